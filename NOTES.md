@@ -1,0 +1,51 @@
+# Notes
+
+## Open questions
+The brief leaves these open. Each says what the app does today.
+
+- **Does a cap cover flat sums too?** Yes, since "a sponsor never owes more than their cap". If Gran promises one child $25 flat, and another $1 a lap up to $30, she owes at most $30 in all.
+- **What if two walkers write down different caps for one sponsor?** The lowest holds, so nobody is asked for more than they said. The organizer is shown the disagreement, and can correct it.
+- **When are two sponsors the same person?** When they have the same email address or phone number. So a family that knows a sponsor's address can join in their cap, lower it, and learn what it is and what the other walkers earn in all. If that's too trusting, make joining by invitation only, in share/joining.stet.
+- **When do promises close?** For each walker, when their laps are confirmed. The walkathon's date only drives the countdown, so a rain delay or a make-up walk locks nobody out.
+
+## Rules that always hold
+Money
+1. A sponsor never owes more than their cap, however many children they back.
+2. Under the cap, each walker is owed just what they earned. Over it, the whole cap is divided in proportion to what each earned, to within a cent, and no cent is lost or made up.
+3. Walking another lap never lowers a walker's total.
+4. Nothing is marked collected until all of that sponsor's walkers have confirmed counts.
+5. What's marked collected is exactly what's owed, and nobody is collected from twice for one promise.
+6. Once any of a sponsor's money is collected, their promises and their walkers' counts can't change.
+
+Laps
+
+7. Walkers can't change lap counts. Only a marshal or an organizer can, and never for a walker of their own.
+8. A confirmed count has to be reopened before it can change.
+
+Walkers and promises
+
+9. Only a walker's own family, or an organizer, can change the walker, their promises or what's collected for them.
+10. Once a walker's laps are confirmed, only an organizer can change the walker or their promises.
+11. A sponsor has one promise for each walker, and every promise and count belongs to a walker.
+
+Who sees what
+
+| Who | Sees | Does |
+|-|-|-|
+| A visitor | The walkathon's name, date and goal | Joins, or signs in |
+| A family, which is any account | Their own walkers and sponsors, and the school's totals. Of a shared sponsor, the cap, how many other walkers there are and what those earn in all, but never who they are | Adds walkers, enters promises, marks them collected |
+| A marshal | Also every walker's name, class and laps, but no other family's sponsors or money | Enters, confirms and reopens counts |
+| An organizer | Everything | All of that, for any walker. Sets up the walkathon, invites people and gives roles |
+
+## Other rules
+- An account can have up to 40 walkers, so that a parent or a teacher can sign in for children who have no email. A walker can have up to 200 promises.
+- Amounts are in dollars, from $0.01 to $10,000. A count is from 0 to 300 laps.
+- Email addresses match whatever their case. Phone numbers match by their last ten digits.
+- Until a count is confirmed, figures are estimates, which take the walker to reach their lap goal, or their count so far if that's higher.
+- A lap "raises" only what sponsors would owe on top. Once a shared cap is full, a lap just moves some of it from the other walkers, and the chart shows that apart.
+- When a cap doesn't divide evenly, the fractions of a cent are carried on to the promises that were entered later.
+- A child who doesn't walk is confirmed at 0 laps. Their flat sums are still owed.
+- A promise that comes to $0.00 has nothing to collect.
+- A collection can be undone, which is the way to correct a count or a promise afterward.
+- Removing a walker removes their promises. Once they have a count, only an organizer from another family can remove them, and not while it's confirmed.
+- A server holds one walkathon.
