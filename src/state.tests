@@ -14,10 +14,10 @@ fn walker_of(family: Str) -> Private<Walker> {
   Private(family, Walker { name: "A child", class_name: "3B", lap_goal: 20 })
 }
 
-test "only staff can set someone else's name" {
+test "only an organizer can set someone else's name" {
   expect is_allowed("ann", current => current.names.put("ann", "Ann"))
   expect not is_allowed("bo", current => current.names.put("ann", "Ann"))
-  expect is_allowed("bo", Role.staff.rank(), current => current.names.put("ann", "Ann"))
+  expect is_allowed("bo", Role.organizer.rank(), current => current.names.put("ann", "Ann"))
 }
 
 test "only their family can change a walker" {
