@@ -1,0 +1,141 @@
+// Divides what one sponsor owes among the walkers whom they back.
+import ../share/money { Cents }
+import ../share/terms { Terms }
+import ../share/walking { Laps }
+
+// One of a sponsor's promises, and how far its walker went.
+pub data Promise { terms: Terms, laps: Laps }
+
+pub fn Promise.earned(self) -> Size { @terms.earned(@laps) }
+
+pub fn total_earned(promises: [Promise]) -> Cents { promises.sum(it => it.earned()) }
+
+// A sponsor has one cap. If their walkers wrote down different ones, it's the lowest.
+pub fn cap_of(promises: [Promise]) -> Size? {
+  claim every promise in promises {
+    if promise.terms.cap() is some(stated) { result is some(cap) and cap <= stated }
+  }
+
+  claim if result is some(cap) {
+    any promise in promises { promise.terms.cap() == some(cap) }
+  }
+
+  promises.filter_map(it => it.terms.cap()).min().map(cents => Size(cents))
+}
+
+// All that one promise's share depends on, besides what it earns itself: the sponsor's cap, and
+// what their earlier and later promises earn.
+pub data Stake { cap: Size?, earlier: Size, later: Size }
+
+pub fn stake_of(promises: [Promise], at: Size) -> Stake {
+  require at < promises.size
+
+  Stake {
+    cap: cap_of(promises),
+    earlier: total_earned(promises[..at]),
+    later: total_earned(promises[at + 1..]),
+  }
+}
+
+// What the sponsor owes to all of their walkers, if this promise earns `earned`.
+pub fn Stake.owed_in_all(self, earned: Size) -> Cents {
+  total: Cents = @earlier + earned + @later
+  min(total, @cap else total)
+}
+
+pub fn Stake.share(self, earned: Size) -> Cents {
+  (owed, total) = (@owed_in_all(earned), @earlier + earned + @later)
+  mark(@earlier + earned, owed, total) - mark(@earlier, owed, total)
+}
+
+// Picture the promises end to end on a tape, which shrinks from `total` cents long to `owed`. This
+// gives where a mark on it ends up. Rounding the marks between promises, and not their lengths,
+// means that no cent is lost or made up.
+fn mark(position: Cents, owed: Cents, total: Cents) -> Cents {
+  require 0 <= position <= total and 0 <= owed <= total
+  claim if total == 0 { result == 0 } else { 0 <= owed * position - result * total < total }
+
+  if total == 0 { 0 } else { Int(i128(owed) * position / total) }
+}
+
+// What the sponsor owes for each of their promises.
+pub fn shares(promises: [Promise]) -> List<Cents> {
+  spec all_earned = total_earned(promises)
+  claim result.size == promises.size
+
+  // The sponsor owes what was earned, or else their whole cap.
+  claim result.sum() == min(all_earned, cap_of(promises) else all_earned)
+
+  // Each share is less than a cent from its exact proportion.
+  claim every i in 0..promises.size {
+    is_in_proportion(result[i], result.sum(), promises[i].earned(), all_earned)
+  }
+
+  // No sponsor is asked for more than a cap that they named to any walker.
+  claim every promise in promises {
+    if promise.terms.cap() is some(stated) { result.sum() <= stated }
+  }
+
+  // No walker gets more than they earned, or has to pay.
+  claim every i in 0..promises.size { 0 <= result[i] <= promises[i].earned() }
+
+  (cap, total) = (cap_of(promises), total_earned(promises))
+  owed = min(total, cap else total)
+  var divided = List<Cents>(), start = 0
+  for at, promise in promises {
+    invariant start == promises[..at].sum(it => it.earned()) and 0 <= start <= total
+    invariant divided.size == at and divided.sum() == mark(start, owed, total)
+    invariant every i in 0..at {
+      is_in_proportion(divided[i], owed, promises[i].earned(), total)
+    }
+
+    invariant every i in 0..at { 0 <= divided[i] <= promises[i].earned() }
+
+    end = start + promise.earned()
+    proof gap_is_fair(start, end, owed, total)
+    divided.push(mark(end, owed, total) - mark(start, owed, total))
+    start = end
+  }
+
+  divided
+}
+
+proof fn gap_is_fair(start: Cents, end: Cents, owed: Cents, total: Cents) {
+  require 0 <= start <= end <= total and 0 <= owed <= total
+
+  spec gap = mark(end, owed, total) - mark(start, owed, total)
+  claim is_in_proportion(gap, owed, end - start, total)
+  claim 0 <= gap <= end - start
+}
+
+spec fn is_in_proportion(share: Int, owed: Int, earned: Int, total: Int) -> Bool {
+  total == 0 or -total < share * total - owed * earned < total
+}
+
+// Rounding never makes a walker's share drop when they earn more.
+pub proof fn earning_more_never_costs(stake: Stake, less: Size, more: Size) {
+  require less <= more
+  claim stake.share(less) <= stake.share(more)
+
+  start = stake.earlier
+  (owed, total) = (stake.owed_in_all(less), start + less + stake.later)
+  (new_owed, new_total) = (stake.owed_in_all(more), start + more + stake.later)
+  if total > 0 {
+    mark_keeps_order(start, new_owed, new_total, start, owed, total)
+    mark_keeps_order(start + less, owed, total, start + more, new_owed, new_total)
+  }
+}
+
+proof fn mark_keeps_order(
+  a: Cents,
+  a_owed: Cents,
+  a_total: Cents,
+  b: Cents,
+  b_owed: Cents,
+  b_total: Cents,
+) {
+  require 0 <= a <= a_total and 0 <= a_owed <= a_total and a_total > 0
+  require 0 <= b <= b_total and 0 <= b_owed <= b_total and b_total > 0
+  require a_owed * a * b_total <= b_owed * b * a_total
+  claim mark(a, a_owed, a_total) <= mark(b, b_owed, b_total)
+}
