@@ -19,7 +19,7 @@ import ./state { database }
 
 // Only these functions can look inside a private row. This doesn't cover a copy of what they
 // return.
-claim never uses private_rows.read_as except [access.open]
+claim never uses private_rows.read_as except [access.open, access.open_for_marshal]
 
 fn main() {
   system.private_file_modes()  // so that this machine's other users can't read what it saves

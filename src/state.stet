@@ -4,8 +4,9 @@ import server/members
 import server/private_rows { Private }
 import server/saved_state
 import server/store
-import ../share/walking { ClassName, LapGoal, WalkerName }
+import ../share/walking { ClassName, LapGoal, Laps, WalkerName }
 import ./roles { Role }
+import ./rules
 
 // A form shows the message that follows each `where`.
 pub type UserName = Text
@@ -19,15 +20,29 @@ pub WalkerIndexes is store.Indexes<Text, Private<Walker>> {
   fn add_keys(edit self, _id: Text, walker: Private<Walker>) { @family.add(walker.owner) }
 }
 
+// `revision` goes up with each change, so that a late Confirm can't undo a newer Reopen.
+pub data Count { laps: Laps, is_confirmed: Bool, marshal_id: Text, revision: Int }
+
 pub type State {
   // By user id. Show these to others, and not email addresses.
   pub names: store.Table<Text, UserName> = store.Table(),
 
   // By id. A walker's owner is their family's account.
   pub walkers: store.Table<Text, Private<Walker>, store.InMemory, WalkerIndexes> = store.Table(),
+
+  // By walker id. A walker has none until a marshal enters one.
+  pub counts: store.Table<Text, Count> = store.Table(),
 }
 
 pub State is store.Tables
+
+pub fn State.family_of(self, walker_id: Str) -> Text? { @walkers.get(walker_id)?.owner }
+
+pub fn State.is_confirmed(self, walker_id: Str) -> Bool {
+  claim result == (@counts.row(walker_id) is some(count) and count.is_confirmed)
+
+  @counts.get(walker_id)?.is_confirmed else false
+}
 
 pub const database = saved_state.Database<State>.new()
 
@@ -45,20 +60,15 @@ pub State is saved_state.Stored {
   keeps_jobs = true
   staff_role = Role.organizer.rank()  // The lowest rank for an export that takes `Staff`.
 
-  // This runs after every change, whichever mutation, job or sign-up made it. If a rule is broken,
-  // nothing is saved. To add a rule, copy one of these, and test it in state.tests.
+  // These run after every change, and nothing is saved if one is broken.
   fn rules(before: State, after: State, edit tx: saved_state.Tx) {
-    // A new table won't compile until it's listed here. Give it a rule, or write `name: _`.
-    State { names, walkers } = after
+    // A new table won't compile until it's listed here. Give it a rule in rules.stet.
+    State { names: _, walkers: _, counts: _ } = after
+    actor = rules.Actor { id: tx.user_id, rank: tx.role }
 
-    only_own_name = names.all_changes(before.names, (member_id, _, _) => member_id == tx.user_id)
-    tx.guard_rule(
-      "only an organizer can set someone else's name",
-      only_own_name or roles.is_organizer(tx.role),
-    )
-
-    only_own_walkers = walkers.all_old_rows(before.walkers, row => row.owner == tx.user_id)
-      and walkers.all_new_values(before.walkers, row => row.owner, owner => owner == tx.user_id)
-    tx.guard_rule("only their family can change a walker", only_own_walkers)
+    tx.guard_rule("only an organizer sets another's name", rules.own_name(before, after, actor))
+    tx.guard_rule("a family changes only its own walkers", rules.own_walkers(before, after, actor))
+    tx.guard_rule("walkers can't change lap counts", rules.marshals_count(before, after, actor))
+    tx.guard_rule("a confirmed count is reopened first", rules.reopened_first(before, after))
   }
 }

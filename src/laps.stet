@@ -1,0 +1,88 @@
+// The lap desk, where marshals enter counts and confirm them.
+import calls { Seen }
+import fields
+import server/backend { User }
+import ../share/walking { Laps, max_laps }
+import ./access
+import ./account
+import ./state { Count, State, Walker }
+
+pub type Stage = not_counted | counting | confirmed
+
+// A walker's count as a marshal sees it. They pass it back with a decision, which is refused if
+// any of it has changed since.
+pub data Tally { walker_id: Text, name: Text, laps: Laps?, stage: Stage, revision: Int }
+
+pub data DeskRow { tally: Tally, class_name: Text, counted_by: Text, is_own: Bool }
+
+pub Tally is fields.Fields
+pub DeskRow is fields.Fields
+
+pub fn stage_of(count: Count?) -> Stage {
+  entered = count else return :not_counted
+  if entered.is_confirmed { :confirmed } else { :counting }
+}
+
+fn tally_of(db: State, walker_id: Str, walker: Walker) -> Tally {
+  count = db.counts.get(walker_id)
+  revision = count?.revision else 0
+  Tally { walker_id, name: walker.name, laps: count?.laps, stage: stage_of(count), revision }
+}
+
+export query desk(user: User, db: State) -> List<DeskRow> {
+  access.roster(db, user).map((id, walker) => DeskRow {
+    tally: tally_of(db, id, walker),
+    class_name: walker.class_name,
+    counted_by: account.name_of(db, db.counts.get(id)?.marshal_id else ""),
+    is_own: access.is_own(db, user, id),
+  })
+}
+
+export mutation enter(user: User, edit db: State, seen: Seen<Tally>, laps: Laps, is_final: Bool) {
+  tally = open_tally(db, user, seen.value.walker_id)
+  check_unchanged(seen, tally)
+  save(edit db, user, tally, laps, is_confirmed: is_final)
+}
+
+// This takes no Seen, so that marshals who are tallying at the same time don't stop each other.
+export mutation add_one(user: User, edit db: State, walker_id: Text) {
+  tally = open_tally(db, user, walker_id)
+  laps = Laps.of((tally.laps else 0) + 1)
+    else fail calls.invalid("A count can't go over {max_laps} laps.")
+  save(edit db, user, tally, laps, is_confirmed: false)
+}
+
+export mutation confirm(user: User, edit db: State, seen: Seen<Tally>) {
+  tally = open_tally(db, user, seen.value.walker_id)
+  check_unchanged(seen, tally)
+  laps = tally.laps else fail calls.invalid("Enter {tally.name}'s laps first, even if that's 0.")
+  save(edit db, user, tally, laps, is_confirmed: true)
+}
+
+export mutation reopen(user: User, edit db: State, seen: Seen<Tally>) {
+  id = seen.value.walker_id
+  tally = tally_of(db, id, access.walker_to_count(db, user, id))
+  check_unchanged(seen, tally)
+  (:confirmed, some(laps)) = (tally.stage, tally.laps) else return
+  save(edit db, user, tally, laps, is_confirmed: false)
+}
+
+// A count that this marshal may still change.
+fn open_tally(db: State, user: User, walker_id: Str) -> Tally {
+  walker = access.walker_to_count(db, user, walker_id)
+  if db.is_confirmed(walker_id) {
+    fail calls.invalid("{walker.name}'s laps are already confirmed. Reopen them to make a change.")
+  }
+
+  tally_of(db, walker_id, walker)
+}
+
+fn check_unchanged(seen: Seen<Tally>, tally: Tally) {
+  message = "{tally.name}'s count has just changed. Check it, and try again."
+  seen.check_unchanged(tally, message: message)
+}
+
+fn save(edit db: State, user: User, tally: Tally, laps: Laps, is_confirmed: Bool) {
+  count = Count { laps, is_confirmed, marshal_id: user.id, revision: tally.revision + 1 }
+  db.counts.put(tally.walker_id, count)
+}

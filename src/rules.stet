@@ -1,0 +1,39 @@
+// The rules in NOTES.md, as tests of one change to the State. `State.rules` applies them all.
+import ./roles { is_marshal, is_organizer }
+import ./state { State }
+
+// Whoever is making the change.
+pub data Actor { id: Text, rank: Int }
+
+fn Actor.looks_after(self, db: State, walker_id: Str) -> Bool {
+  is_organizer(@rank) or db.family_of(walker_id) == @id
+}
+
+fn Actor.may_change(self, db: State, walker_id: Str) -> Bool {
+  @looks_after(db, walker_id) and (is_organizer(@rank) or not db.is_confirmed(walker_id))
+}
+
+pub fn own_name(before: State, after: State, actor: Actor) -> Bool {
+  is_organizer(actor.rank) or after.names.all_changes(before.names, (id, _, _) => id == actor.id)
+}
+
+// A walker never moves to another account, or a marshal could give theirs away and count them.
+pub fn own_walkers(before: State, after: State, actor: Actor) -> Bool {
+  after.walkers.all_changes(before.walkers, (id, was, now) => match was {
+    none => now?.owner == actor.id
+    some(saved) => actor.may_change(before, id) and (now is none or now?.owner == saved.owner)
+  })
+}
+
+pub fn marshals_count(before: State, after: State, actor: Actor) -> Bool {
+  after.counts.all_changes(before.counts, (id, _, _) => {
+    is_marshal(actor.rank) and before.family_of(id) is some(family) and family != actor.id
+  })
+}
+
+// All that can happen to a confirmed count is that it's reopened, with the same laps.
+pub fn reopened_first(before: State, after: State) -> Bool {
+  after.counts.all_changes(before.counts, (id, was, now) => {
+    not before.is_confirmed(id) or (now?.laps == was?.laps and now?.is_confirmed == false)
+  })
+}
