@@ -37,6 +37,9 @@ pub view Shell(children: view()) in Layout {
       <a class="brand" href="/"><Icon name={icons.footprints}/>"Pledges by the Lap"</a>
       <nav>
         <a href="/" aria-current={current("")}><Icon name={icons.house}/>"Home"</a>
+        if @me.role is not :family {
+          <a href="/laps" aria-current={current("laps")}><Icon name={icons.flag}/>"Lap desk"</a>
+        }
         if @me.role is :organizer {
           <a href="/people" aria-current={current("people")}><Icon name={icons.users}/>"People"</a>
         }

@@ -1,0 +1,132 @@
+// The marshal's screen, which lists every walker and their count.
+import calls
+import extra/data_table { DataTable, FilterOption, column }
+import widgets/dialog { Dialog }
+import ../../src/laps { DeskRow, Stage, Tally }
+import ./layout { Field, Shell }
+
+table label_of(stage: Stage) -> Str {
+  :not_counted => "Not counted"
+  :counting    => "To confirm"
+  :confirmed   => "Confirmed"
+}
+
+view LapsScreen() at "/laps" in Shell {
+  live rows = await Server.laps.desk()
+  live stages = Stage.all.map(it => FilterOption { value: it.name, label: label_of(it) })
+  live columns = [
+    column("tally.name", "Walker"),
+    column("class_name", "Class", filter: true),
+    column("tally.laps", "Laps", cell_class: "card-top", searchable: false),
+    column("tally.stage", "Status", options: @stages),
+    data_table.actions_column("Count", width: 280),
+  ]
+  live table =
+    data_table.table(@rows, row => row.tally.walker_id, @columns, default_sort: "tally.name")
+  var entering_for: Text? = none
+
+  <title>"Lap desk"</title>
+  <hgroup>
+    <h1>"Lap desk"</h1>
+    <p>"Tap +1 as walkers pass, or enter the total from their card. Confirm anyone absent at 0."</p>
+  </hgroup>
+  <dl class="stats">
+    <div>
+      <dt>"Laps walked"</dt><dd>{@rows.sum(row => Int(row.tally.laps else 0)).with_commas()}</dd>
+    </div>
+    for stage in Stage.all key stage {
+      <div><dt>{label_of(stage)}</dt><dd>"{@rows.count(row => row.tally.stage == stage)}"</dd></div>
+    }
+  </dl>
+  <DataTable
+    table={@table}
+    label="Walkers"
+    class="with-buttons"
+    empty="Nobody has signed up to walk yet."
+  >
+    view cell(row, field) {
+      match field {
+        "tally.laps" => <strong class="laps">
+          if row.tally.laps is some(count) { "{count}" } else { "–" }
+        </strong>
+        "tally.stage" => <Status row={row}/>
+        "actions" if row.is_own => <small class="muted">"Another marshal counts your walker"</small>
+        "actions" => <Buttons tally={row.tally} on.enter={@entering_for = row.tally.walker_id}/>
+        else => "{@table.cell_text(row, field)}"
+      }
+    }
+  </DataTable>
+  if @rows.first_where(row => row.tally.walker_id == @entering_for) is some(row) {
+    <EntryDialog key={row.tally.walker_id} tally={row.tally} on.close={@entering_for = none}/>
+  }
+}
+
+view Status(row: DeskRow) {
+  live stage = row.tally.stage
+
+  <span class="status" class.success={@stage is :confirmed} class.warning={@stage is :counting}>
+    if @stage is :confirmed { "Confirmed by {row.counted_by}" } else { {label_of(@stage)} }
+  </span>
+}
+
+view Buttons(tally: Tally, on.enter) {
+  live decision = calls.deciding_on(tally)
+
+  <div class="buttons">
+    if tally.stage is :confirmed {
+      <button
+        class="ghost"
+        aria-label="Reopen {tally.name}"
+        on.click={await Server.laps.reopen(@decision.seen)}
+      >
+        "Reopen"
+      </button>
+    } else {
+      <button
+        aria-label="+1 lap for {tally.name}"
+        on.click={await Server.laps.add_one(tally.walker_id)}
+      >
+        "+1"
+      </button>
+      <button aria-label="Enter laps for {tally.name}" on.click={on.enter()}>"Enter laps"</button>
+      <button
+        aria-label="Confirm {tally.name}"
+        disabled={tally.laps is none}
+        on.click={await Server.laps.confirm(@decision.seen)}
+      >
+        "Confirm"
+      </button>
+    }
+  </div>
+}
+
+view EntryDialog(tally: Tally, on.close) {
+  live decision = calls.deciding_on(tally)
+
+  <Dialog aria-label="Lap count" on.close={on.close()}>
+    <form
+      on.submit={
+        await Server.laps.enter(@decision.seen, form)
+        await on.close()
+      }
+    >
+      <hgroup>
+        <h2>"How far did {tally.name} walk?"</h2>
+        if tally.laps is some(count) { <p>"{count.with_noun("lap", "laps")} counted so far"</p> }
+      </hgroup>
+      <Field
+        label="Laps completed"
+        name="laps"
+        inputmode="numeric"
+        autocomplete="off"
+        required
+        autofocus
+      />
+      <footer>
+        <button type="button" class="ghost" on.click={on.close()}>"Cancel"</button>
+        <button name="is_final" value="false">"Save"</button>
+        <button name="is_final" value="true" class="primary">"Save and confirm"</button>
+      </footer>
+    </form>
+  </Dialog>
+}
