@@ -4,9 +4,10 @@ import calls
 import server/backend { User }
 import server/private_rows { Private }
 import ./roles { is_marshal, is_organizer }
-import ./state { State, Walker }
+import ./state { Pledge, Sponsor, State, Walker }
 
 const no_such_walker = "That walker wasn't found. They may have been removed."
+const no_such_pledge = "That promise wasn't found. It may have been removed."
 
 // ## Families and organizers
 
@@ -27,6 +28,39 @@ pub fn own_walkers(db: State, user: User) -> Map<Text, Walker> {
   }
 
   found
+}
+
+// Another family's walker isn't found, so that nobody can tell which ids exist.
+pub fn walker(db: State, user: User, id: Str) -> Walker {
+  stored = db.walkers.get(id) else fail calls.not_found(no_such_walker)
+  open(user, stored) else fail calls.not_found(no_such_walker)
+}
+
+// Whether it's too late for this user to change a walker, or the walker's pledges.
+pub fn is_closed(db: State, user: User, walker_id: Str) -> Bool {
+  db.is_confirmed(walker_id) and not is_organizer(user.role)
+}
+
+// Returns the id of the walker's family, which is the owner of whatever is saved for them.
+pub fn check_may_change(db: State, user: User, walker_id: Str) -> Text {
+  name = walker(db, user, walker_id).name
+  if is_closed(db, user, walker_id) {
+    fail calls.forbidden("{name}'s laps are confirmed, so only an organizer can change this now.")
+  }
+
+  db.family_of(walker_id) else never
+}
+
+pub fn pledge(db: State, user: User, id: Str) -> (Pledge, Sponsor) {
+  saved = db.pledges.get(id) else fail calls.not_found(no_such_pledge)
+  sponsor = copy (open(user, saved.sponsor) else fail calls.not_found(no_such_pledge))
+  _ = walker(db, user, saved.walker_id)
+  (saved, sponsor)
+}
+
+pub fn pledge_ids(db: State, user: User, walker_id: Str) -> List<Text> {
+  _ = walker(db, user, walker_id)
+  db.pledges.all_with_key(it => it.walker, walker_id).keys()
 }
 
 // ## Marshals

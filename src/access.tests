@@ -2,8 +2,10 @@ import server/access_test { Customer }
 import server/scenarios { anonymous }
 import server/two_worlds
 import ./account { joined, signed_in }
+import ./caps { per_lap }
 import ./main { play }
 import ./people { invited }
+import ./pledges { add_pledge }
 import ./walkers { add_walker }
 
 // This fails if a user can see or change what's another's, or use what's only for staff. It finds
@@ -40,7 +42,8 @@ fn set_up_users(name: Str) -> Customer {
   expect signed_out.post("/_calls/sign_out", "").status() == 204
   ((marshal, _), (leaver, leaver_id)) =
     (invited("marshal-{name}", :marshal), invited("left-{name}", :organizer))
-  _ = add_walker(leaver, "Child of left-{name}")
+  _ = add_pledge(leaver, add_walker(leaver, "Child of left-{name}"), "aunt-{name}", :flat(5.00))
+  _ = add_pledge(user, add_walker(user, "Child of {name}"), "gran-{name}", per_lap(1.00, 30.00))
   Customer {
     people: [user],
     staff: [copy admin, copy marshal],

@@ -5,6 +5,7 @@ import ./account
 import ./account_mail
 import ./laps
 import ./people
+import ./pledges
 import ./reset
 import ./state { database }
 import ./walkers
@@ -21,6 +22,7 @@ pub fn add(edit router: backend.Router) {
   account.add_routes(edit router)
   laps.add_routes(edit router)
   people.add_routes(edit router)
+  pledges.add_routes(edit router)
   reset.add_routes(edit router)
   walkers.add_routes(edit router)
   backend.add_sign_out(edit router, database)

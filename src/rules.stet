@@ -37,3 +37,19 @@ pub fn reopened_first(before: State, after: State) -> Bool {
     not before.is_confirmed(id) or (now?.laps == was?.laps and now?.is_confirmed == false)
   })
 }
+
+pub fn own_pledges(before: State, after: State, actor: Actor) -> Bool {
+  after.pledges.all_changes(before.pledges, (_, was, now) => {
+    (was is not some(saved) or actor.may_change(before, saved.walker_id))
+      and (now is not some(pledge) or actor.may_change(before, pledge.walker_id))
+  })
+}
+
+pub fn walkers_exist(before: State, after: State) -> Bool {
+  State { walkers, counts, pledges, .. } = after
+  pledges.all_new_values(before.pledges, pledge => pledge.walker_id, id => walkers.has(id))
+    and counts.all_changes(before.counts, (id, _, now) => now is none or walkers.has(id))
+    and walkers.all_changes(before.walkers, (id, _, now) => {
+      now is not none or (not counts.has(id) and pledges.count_by(it => it.walker, id) == 0)
+    })
+}

@@ -4,6 +4,7 @@ import server/members
 import server/private_rows { Private }
 import server/saved_state
 import server/store
+import ../share/terms { Terms }
 import ../share/walking { ClassName, LapGoal, Laps, WalkerName }
 import ./roles { Role }
 import ./rules
@@ -23,6 +24,27 @@ pub WalkerIndexes is store.Indexes<Text, Private<Walker>> {
 // `revision` goes up with each change, so that a late Confirm can't undo a newer Reopen.
 pub data Count { laps: Laps, is_confirmed: Bool, marshal_id: Text, revision: Int }
 
+// Who made a promise, as the walker's family wrote it down.
+pub data Sponsor { name: Text, contact: Text }
+
+// Pledges that have the same `sponsor_key` come under one cap. Dividing that takes every family's
+// terms, so only who the sponsor is can be private.
+pub data Pledge { walker_id: Text, sponsor_key: Text, sponsor: Private<Sponsor>, terms: Terms }
+
+pub data PledgeIndexes {
+  walker: store.Index<Text>,
+  sponsor: store.Index<Text>,
+  pair: store.Index<(Text, Text)>,
+}
+
+pub PledgeIndexes is store.Indexes<Text, Pledge> {
+  fn add_keys(edit self, _id: Text, pledge: Pledge) {
+    @walker.add(pledge.walker_id)
+    @sponsor.add(pledge.sponsor_key)
+    @pair.add_unique((pledge.walker_id, pledge.sponsor_key))
+  }
+}
+
 pub type State {
   // By user id. Show these to others, and not email addresses.
   pub names: store.Table<Text, UserName> = store.Table(),
@@ -32,6 +54,9 @@ pub type State {
 
   // By walker id. A walker has none until a marshal enters one.
   pub counts: store.Table<Text, Count> = store.Table(),
+
+  // By id, which is also the order that they were entered in.
+  pub pledges: store.Table<Text, Pledge, store.InMemory, PledgeIndexes> = store.Table(),
 }
 
 pub State is store.Tables
@@ -63,12 +88,17 @@ pub State is saved_state.Stored {
   // These run after every change, and nothing is saved if one is broken.
   fn rules(before: State, after: State, edit tx: saved_state.Tx) {
     // A new table won't compile until it's listed here. Give it a rule in rules.stet.
-    State { names: _, walkers: _, counts: _ } = after
+    State { names: _, walkers: _, counts: _, pledges: _ } = after
     actor = rules.Actor { id: tx.user_id, rank: tx.role }
 
     tx.guard_rule("only an organizer sets another's name", rules.own_name(before, after, actor))
     tx.guard_rule("a family changes only its own walkers", rules.own_walkers(before, after, actor))
     tx.guard_rule("walkers can't change lap counts", rules.marshals_count(before, after, actor))
     tx.guard_rule("a confirmed count is reopened first", rules.reopened_first(before, after))
+    tx.guard_rule("a family changes only its own pledges", rules.own_pledges(before, after, actor))
+  }
+
+  fn invariants(before: State, after: State, edit checks: saved_state.Checks) {
+    checks.guard_rule("each pledge and count has a walker", rules.walkers_exist(before, after))
   }
 }

@@ -1,14 +1,27 @@
 // These tests break each rule in `State.rules` on purpose. The mutations never do, so nothing else
 // would notice if a rule were weakened or removed.
+import ./caps { per_lap }
 
-// Ann's Mia has 10 laps confirmed, and Bo's Sam has 30 that aren't.
+// Ann's Mia has 10 laps confirmed, and Bo's Sam has 30 that aren't. Gran gives each $1 a lap, up to
+// $20, so Mia's share is $5.
 fn sample() -> State {
   var db = State {}
   db.walkers.insert("mia", walker_of("ann"))
   db.walkers.insert("sam", walker_of("bo"))
   set_count(edit db, "mia", 10, true)
   set_count(edit db, "sam", 30, false)
+  db.pledges.insert("for mia", pledge_to("mia"))
+  db.pledges.insert("for sam", pledge_to("sam"))
   db
+}
+
+fn pledge_to(
+  walker_id: Str,
+  sponsor_key: Str = "gran",
+  terms: Terms = per_lap(1.00, 20.00),
+) -> Pledge {
+  sponsor = Private("a family", Sponsor { name: "A sponsor", contact: "" })
+  Pledge { walker_id, sponsor_key, sponsor, terms }
 }
 
 fn walker_of(family: Str, name: Str = "A child") -> Private<Walker> {
@@ -54,4 +67,24 @@ test "a confirmed count is reopened first" {
   expect not sample()
     .allows("max", :organizer, db => set_count(edit db, "mia", 11, each(true, false)))
   expect not sample().allows("max", :organizer, db => db.counts.remove("mia"))
+}
+
+test "a family changes only its own pledges, until the walker is confirmed" {
+  expect sample().allows("bo", :family, db => db.pledges.put("new", pledge_to("sam", "joe")))
+  expect sample().allows("olga", :organizer, db => db.pledges.remove("for mia"))
+  expect not sample().allows("ann", :marshal, db => db.pledges.remove(each("for mia", "for sam")))
+  expect not sample()
+    .allows("ann", :marshal, db => db.pledges.put("new", pledge_to(each("mia", "sam"), "joe")))
+}
+
+test "each pledge and count has a walker" {
+  expect not sample().allows("olga", :organizer, db => db.pledges.put("new", pledge_to("nobody")))
+  (removes_count, removes_pledge) = (each(true, false), each(true, false))
+  is_allowed = sample().allows("olga", :organizer, db => {
+    db.walkers.remove("sam")
+    if removes_count { db.counts.remove("sam") }
+    if removes_pledge { db.pledges.remove("for sam") }
+  })
+
+  expect is_allowed == (removes_count and removes_pledge)
 }

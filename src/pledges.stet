@@ -1,0 +1,92 @@
+// Entering, correcting and removing sponsors' promises.
+import calls { Edit, Seen }
+import server/backend { Tx, User }
+import server/private_rows { Private }
+import ../share/terms { Terms }
+import ./access
+import ./contacts
+import ./state { Pledge, Sponsor, State }
+
+const max_pledges = 200
+
+pub type SponsorName = Text
+  where not it.is_blank() and it.char_count() <= 60, "Enter a name of up to 60 characters."
+
+pub type Contact = Text where it.char_count() <= 254, "That's too long for an email address."
+
+// What a family types about a promise.
+pub data Details { name: SponsorName, contact: Contact, terms: Terms }
+
+pub data Written { id: Text, details: Details }
+
+pub fn written(db: State, user: User, id: Str) -> Written {
+  (pledge, sponsor) = access.pledge(db, user, id)
+  Written {
+    id,
+    details: Details { name: sponsor.name, contact: sponsor.contact, terms: pledge.terms },
+  }
+}
+
+// One promise from each of the family's sponsors, to copy for a brother or a sister.
+export query family_sponsors(user: User, db: State) -> List<Written> {
+  var by_sponsor = Map<Text, Written>()
+  for walker_id, _ in access.own_walkers(db, user) {
+    for id in access.pledge_ids(db, user, walker_id) {
+      by_sponsor[access.pledge(db, user, id).0.sponsor_key] = written(db, user, id)
+    }
+  }
+
+  by_sponsor.values()
+}
+
+export mutation add(
+  user: User,
+  edit db: State,
+  edit tx: Tx,
+  walker_id: Text,
+  details: Details,
+) -> Text {
+  id = tx.new_id()
+  pledge = checked_pledge(db, user, id, walker_id, details)
+  if db.pledges.count_by(it => it.walker, walker_id) >= max_pledges {
+    fail calls.invalid("A walker can have up to {max_pledges} promises.")
+  }
+
+  db.pledges.insert(id, pledge)
+  id
+}
+
+export mutation update(user: User, edit db: State, id: Text, change: Edit<Details>) -> Details {
+  (saved, _) = access.pledge(db, user, id)
+  details = change.over(written(db, user, id).details)
+  db.pledges.put(id, checked_pledge(db, user, id, saved.walker_id, details))
+  details
+}
+
+export mutation remove(user: User, edit db: State, seen: Seen<Written>) {
+  id = seen.value.id
+  (saved, _) = access.pledge(db, user, id)
+  _ = access.check_may_change(db, user, saved.walker_id)
+  seen.check_unchanged(written(db, user, id))
+  db.pledges.remove(id)
+}
+
+// Returns the row to save under `id`, or refuses it.
+fn checked_pledge(db: State, user: User, id: Str, walker_id: Str, details: Details) -> Pledge {
+  family = access.check_may_change(db, user, walker_id)
+  Details { name, contact, terms } = details
+  sponsor_key = contacts.sponsor_key(contact) else fail calls.invalid(
+    "Enter an email address, or a phone number with its area code.",
+    field: "contact",
+  )
+
+  if db.pledges.find(it => it.pair, (walker_id, sponsor_key)) is some((other_id, _))
+      and other_id != id {
+    fail calls.invalid(
+      "This sponsor is already on the list. Edit that promise instead.",
+      field: "contact",
+    )
+  }
+
+  Pledge { walker_id, sponsor_key, sponsor: Private(family, Sponsor { name, contact }), terms }
+}

@@ -1,0 +1,86 @@
+import server/scenarios { TestClient }
+import ./account { joined, signed_in }
+import ./caps { per_lap }
+import ./laps { confirm_laps }
+import ./main { play }
+import ./people { invited }
+import ./walkers { add_walker }
+
+// A sponsor's address comes from their name, so the same name means the same sponsor.
+pub fn from_sponsor(name: Str, terms: Terms) -> Details {
+  Details { name, contact: "{name.replace(" ", ".").lower_ascii()}@example.org", terms }
+}
+
+pub fn add_pledge(family: TestClient, walker_id: Str, sponsor: Str, terms: Terms) -> Written {
+  details = from_sponsor(sponsor, terms)
+  Written { id: family.send(Server.pledges.add(walker_id, details)), details }
+}
+
+pub fn change_pledge(family: TestClient, pledge: Written, sponsor: Str, terms: Terms) {
+  change = Edit.of(pledge.details, from_sponsor(sponsor, terms))
+  _ = family.send(Server.pledges.update(pledge.id, change))
+}
+
+pub fn remove_pledge(family: TestClient, pledge: Written) {
+  family.send(Server.pledges.remove(Seen.of(pledge)))
+}
+
+test "a sponsor has one promise for each walker" with scenarios {
+  play(() => {
+    ann = joined("ann")
+    (mia, leo) = (add_walker(ann, "Mia"), add_walker(ann, "Leo"))
+    _ = (add_pledge(ann, mia, "Gran", :flat(5.00)), add_pledge(ann, leo, "Gran", :flat(5.00)))
+    joe = add_pledge(ann, mia, "Joe", :flat(5.00))
+    expect add_pledge(ann, mia, "Gran", per_lap(1.00)) fails e and e.message.contains("already on")
+    expect change_pledge(ann, joe, "Gran", per_lap(1.00)) fails e
+      and e.message.contains("already on")
+    expect ann.send(Server.pledges.family_sponsors()).size == 2
+  })
+}
+
+test "neither another family nor a marshal can touch a walker's promises" with scenarios {
+  play(() => {
+    (ann, (bo, _)) = (joined("ann"), invited("bo", each(:family, :marshal)))
+    mia = add_walker(ann, "Mia")
+    gran = add_pledge(ann, mia, "Gran", :flat(5.00))
+    expect add_pledge(bo, mia, "Joe", :flat(5.00)) fails e and e.kind is :not_found
+    expect change_pledge(bo, gran, "Gran", :flat(9.00)) fails e and e.kind is :not_found
+    expect remove_pledge(bo, gran) fails e and e.kind is :not_found
+  })
+}
+
+test "once the laps are confirmed, only an organizer can change the promises" with scenarios {
+  play(() => {
+    (ann, admin) = (joined("ann"), signed_in("admin"))
+    mia = add_walker(ann, "Mia")
+    gran = add_pledge(ann, mia, "Gran", per_lap(1.00))
+    confirm_laps(admin, mia, 10)
+    why = "Mia's laps are confirmed, so only an organizer can change this now."
+    expect add_pledge(ann, mia, "Joe", :flat(5.00)) fails e and e.message == why
+    expect change_pledge(ann, gran, "Gran", per_lap(9.00)) fails e and e.message == why
+    expect remove_pledge(ann, gran) fails e and e.message == why
+
+    change_pledge(admin, gran, "Gran", per_lap(2.00))
+    expect ann.send(Server.pledges.family_sponsors())[0].details.terms == per_lap(2.00)
+  })
+}
+
+test "a screen that's behind can't overwrite or remove a newer promise" with scenarios {
+  play(() => {
+    ann = joined("ann")
+    as_it_was = add_pledge(ann, add_walker(ann, "Mia"), "Gran", per_lap(1.00))
+    change_pledge(ann, as_it_was, "Gran", per_lap(1.00, 20.00))
+    expect change_pledge(ann, as_it_was, "Gran", per_lap(2.00)) fails e
+      and e.code == "changed_elsewhere"
+    expect remove_pledge(ann, as_it_was) fails e and e.code == "changed_elsewhere"
+  })
+}
+
+test "a walker can have 200 promises, and no more" with scenarios {
+  play(() => {
+    ann = joined("ann")
+    mia = add_walker(ann, "Mia")
+    for number in 1..=200 { _ = add_pledge(ann, mia, "Friend {number}", :flat(1.00)) }
+    expect add_pledge(ann, mia, "Gran", :flat(1.00)) fails e and e.message.contains("up to 200")
+  })
+}
