@@ -30,10 +30,11 @@ pub fn own_walkers(db: State, user: User) -> Map<Text, Walker> {
   found
 }
 
+pub fn find_walker(db: State, user: User, id: Str) -> Walker? { open(user, try db.walkers.get(id)) }
+
 // Another family's walker isn't found, so that nobody can tell which ids exist.
 pub fn walker(db: State, user: User, id: Str) -> Walker {
-  stored = db.walkers.get(id) else fail calls.not_found(no_such_walker)
-  open(user, stored) else fail calls.not_found(no_such_walker)
+  find_walker(db, user, id) else fail calls.not_found(no_such_walker)
 }
 
 // Whether it's too late for this user to change a walker, or the walker's pledges.
@@ -49,6 +50,18 @@ pub fn check_may_change(db: State, user: User, walker_id: Str) -> Text {
   }
 
   db.family_of(walker_id) else never
+}
+
+// Removing a walker would remove their count, which their own family may never touch.
+pub fn check_may_remove(db: State, user: User, walker_id: Str) {
+  family = check_may_change(db, user, walker_id)
+  if db.counts.has(walker_id) and family == user.id {
+    fail calls.forbidden(
+      "This walker has laps counted, so ask an organizer from another family to remove them."
+    )
+  }
+
+  if db.is_confirmed(walker_id) { fail calls.invalid("Reopen this walker's count first.") }
 }
 
 pub fn pledge(db: State, user: User, id: Str) -> (Pledge, Sponsor) {

@@ -16,10 +16,15 @@ import ./access
 import ./people
 import ./routes
 import ./state { database }
+import ./ledger
 
-// Only these functions can look inside a private row. This doesn't cover a copy of what they
-// return.
-claim never uses private_rows.read_as except [access.open, access.open_for_marshal]
+// Only these functions can look inside a private row. The last gives out just a number of laps, for
+// estimating a shared cap. This doesn't cover a copy of what they return.
+claim never uses private_rows.read_as except [
+  access.open,
+  access.open_for_marshal,
+  ledger.expected_laps,
+]
 
 fn main() {
   system.private_file_modes()  // so that this machine's other users can't read what it saves

@@ -1,5 +1,5 @@
 // The children whom a family has signed up to walk.
-import calls
+import calls { Edit, Seen }
 import server/backend { Tx, User }
 import server/private_rows { Private }
 import ../share/walking { ClassName, LapGoal, WalkerName }
@@ -11,18 +11,14 @@ const max_walkers = 40
 // What a family types about a walker.
 pub data Profile { name: WalkerName, class_name: ClassName, lap_goal: LapGoal = 20 }
 
-pub data Summary { key id: Text, profile: Profile }
-
-fn Profile.new(walker: Walker) -> Profile {
+pub fn Profile.new(walker: Walker) -> Profile {
   Profile { name: walker.name, class_name: walker.class_name, lap_goal: walker.lap_goal }
 }
 
+// Classes are listed and filtered by name, so "3b " is saved as "3B".
 fn Profile.to_walker(self) -> Walker {
-  Walker { name: @name, class_name: @class_name, lap_goal: @lap_goal }
-}
-
-export query mine(user: User, db: State) -> List<Summary> {
-  access.own_walkers(db, user).map((id, walker) => Summary { id, profile: Profile(walker) })
+  tidied = @class_name.words().list().join(" ").upper_ascii()
+  Walker { name: @name, class_name: ClassName.of(tidied) else @class_name, lap_goal: @lap_goal }
 }
 
 export mutation add(user: User, edit db: State, edit tx: Tx, profile: Profile) -> Text {
@@ -33,4 +29,21 @@ export mutation add(user: User, edit db: State, edit tx: Tx, profile: Profile) -
   id = tx.new_id()
   db.walkers.insert(id, Private(user.id, profile.to_walker()))
   id
+}
+
+export mutation update(user: User, edit db: State, id: Text, change: Edit<Profile>) -> Profile {
+  family = access.check_may_change(db, user, id)
+  walker = change.over(Profile(access.walker(db, user, id))).to_walker()
+  db.walkers.put(id, Private(family, walker))
+  Profile(walker)
+}
+
+// The walker's promises go too, so the person has to have seen how many there are.
+export mutation remove(user: User, edit db: State, id: Text, seen_pledges: Seen<Int>) {
+  access.check_may_remove(db, user, id)
+  pledge_ids = access.pledge_ids(db, user, id)
+  seen_pledges.check_unchanged(pledge_ids.size)
+  for pledge_id in pledge_ids { db.pledges.remove(pledge_id) }
+  db.counts.remove(id)
+  db.walkers.remove(id)
 }

@@ -1,6 +1,9 @@
 import server/scenarios { TestClient }
-import ./account { joined }
+import ./account { joined, signed_in }
+import ./books
+import ./laps { confirm_laps, enter_laps, seen_tally }
 import ./main { play }
+import ./pledges { add_pledge }
 
 // Returns the new walker's id.
 pub fn add_walker(
@@ -16,7 +19,7 @@ test "a family sees its own walkers, and no others" with scenarios {
   play(() => {
     (ann, bo) = (joined("ann"), joined("bo"))
     _ = (add_walker(ann, "Mia"), add_walker(bo, "Sam"), add_walker(ann, "Leo"))
-    expect ann.send(Server.walkers.mine()).map(it => Text(it.profile.name)) == ["Mia", "Leo"]
+    expect ann.send(Server.books.mine()).map(it => Text(it.profile.name)) == ["Mia", "Leo"]
   })
 }
 
@@ -26,5 +29,38 @@ test "an account can have 40 walkers, and no more" with scenarios {
     for number in 1..=40 { _ = add_walker(teacher, "Child {number}") }
     expect add_walker(teacher, "One more") fails e
       and e.message == "An account can have up to 40 walkers."
+  })
+}
+
+pub fn remove_walker(family: TestClient, id: Str, pledges_seen: Int = 0) {
+  family.send(Server.walkers.remove(id, Seen.of(pledges_seen)))
+}
+
+test "a family can't get rid of a count by removing or renaming the walker" with scenarios {
+  play(() => {
+    (ann, admin) = (joined("ann"), signed_in("admin"))
+    mia = add_walker(ann, "Mia")
+    enter_laps(admin, mia, 2)
+    expect remove_walker(ann, mia) fails e and e.message.contains("has laps counted")
+
+    confirm_laps(admin, mia, 2)
+    profile = ann.send(Server.books.one(mia)).profile
+    renaming = Server.walkers.update(mia, Edit.of(profile, Profile { ..profile, name: "Leo" }))
+    expect ann.send(renaming) fails e and e.kind is :forbidden
+    expect remove_walker(admin, mia) fails e and e.message == "Reopen this walker's count first."
+
+    admin.send(Server.laps.reopen(seen_tally(admin, mia)))
+    remove_walker(admin, mia)
+    expect ann.send(Server.books.mine()).is_empty()
+  })
+}
+
+test "a walker isn't removed by a stranger, or with a promise that wasn't seen" with scenarios {
+  play(() => {
+    ann = joined("ann")
+    mia = add_walker(ann, "Mia")
+    _ = add_pledge(ann, mia, "Gran", :flat(5.00))
+    expect remove_walker(joined("bo"), mia, 1) fails e and e.kind is :not_found
+    expect remove_walker(ann, mia, 0) fails e and e.code == "changed_elsewhere"
   })
 }

@@ -1,9 +1,9 @@
 // The first screen, which has the family's walkers.
-import ../../src/walkers
+import ../../src/books
 import ./layout { Shell }
 
 view HomeScreen() at "/" in Shell {
-  live family = await Server.walkers.mine()
+  live family = await Server.books.mine()
 
   <header>
     <h1>"Your walkers"</h1>

@@ -1,0 +1,81 @@
+// A walker's pledge book, which has what each of their promises comes to.
+import server/backend { User }
+import ../share/money { Cents }
+import ../share/walking { Laps }
+import ./access
+import ./ledger { Account }
+import ./pledges { Written }
+import ./state { State }
+import ./walkers { Profile }
+
+// What a family may know about the other walkers whom one of their sponsors backs. `names` has a
+// few of those whom the user could look up anyway, such as a brother or a sister.
+pub data Others { count: Int, names: List<Text>, earned: Cents }
+
+pub data Line {
+  pledge: Written,
+  earned: Cents,
+  share: Cents,
+  cap: Cents?,
+  others: Others,
+  unconfirmed: Int,
+}
+
+pub data Book {
+  key walker_id: Text,
+  profile: Profile,
+  counted: Laps?,
+  is_confirmed: Bool,
+  expected_laps: Laps,
+  may_change: Bool,
+  lines: List<Line>,
+}
+
+const max_names = 3
+
+export query mine(user: User, db: State) -> List<Book> {
+  access.own_walkers(db, user).keys().map(id => book_of(db, user, id))
+}
+
+export query one(user: User, db: State, walker_id: Text) -> Book { book_of(db, user, walker_id) }
+
+fn book_of(db: State, user: User, walker_id: Str) -> Book {
+  profile = Profile(access.walker(db, user, walker_id))
+  Book {
+    walker_id,
+    profile,
+    counted: db.counts.get(walker_id)?.laps,
+    is_confirmed: db.is_confirmed(walker_id),
+    expected_laps: ledger.expected_laps(db, walker_id),
+    may_change: not access.is_closed(db, user, walker_id),
+    lines: access.pledge_ids(db, user, walker_id).map(id => line_of(db, user, id)),
+  }
+}
+
+fn line_of(db: State, user: User, id: Str) -> Line {
+  (pledge, _) = access.pledge(db, user, id)
+  account = ledger.account_of(db, pledge.sponsor_key)
+  entry = account.entry(id)
+  Line {
+    pledge: pledges.written(db, user, id),
+    earned: entry.promise.earned(),
+    share: entry.share,
+    cap: account.cap,
+    others: Others {
+      count: account.entries.size - 1,
+      names: names_beside(db, user, account, id),
+      earned: account.earned() - entry.promise.earned(),
+    },
+    unconfirmed: account.unconfirmed(),
+  }
+}
+
+fn names_beside(db: State, user: User, account: Account, pledge_id: Str) -> List<Text> {
+  var names = List<Text>()
+  for entry in account.entries {
+    if entry.pledge_id == pledge_id or names.size == max_names { continue }
+    if access.find_walker(db, user, entry.walker_id) is some(walker) { names.push(walker.name) }
+  }
+
+  names
+}

@@ -1,0 +1,61 @@
+// Works out what each sponsor owes, from the saved promises and counts. No total is ever stored,
+// so none can go out of date. An account spans families, so it has nobody's name in it.
+import server/private_rows
+import ../share/money { Cents }
+import ../share/walking { Laps }
+import ./caps { Promise, Stake }
+import ./state { State }
+
+pub data Entry {
+  pledge_id: Text,
+  walker_id: Text,
+  promise: Promise,
+  is_confirmed: Bool,
+  share: Cents,
+}
+
+// All of one sponsor's promises, in the order that they were entered.
+pub data Account { sponsor_key: Text, cap: Cents?, entries: List<Entry> }
+
+// The laps that figures go by. Until a count is confirmed, the walker is taken to reach their goal.
+pub fn expected_laps(db: State, walker_id: Str) -> Laps {
+  claim if succeeds and db.counts.row(walker_id) is some(saved) and saved.is_confirmed {
+    result == saved.laps
+  }
+
+  count = db.counts.get(walker_id)
+  if count is some(final) and final.is_confirmed { return final.laps }
+  stored = db.walkers.get(walker_id) else panic("each pledge has a walker")
+  walker = stored.read(private_rows.read_as(stored.owner)) else never
+  max(Int(walker.lap_goal), count?.laps else 0)
+}
+
+pub fn account_of(db: State, sponsor_key: Str) -> Account {
+  pledges = db.pledges.all_with_key(it => it.sponsor, sponsor_key).to_list()
+  promises = pledges.map(((_, pledge)) => Promise {
+    terms: pledge.terms,
+    laps: expected_laps(db, pledge.walker_id),
+  })
+
+  shares = caps.shares(promises)
+  entries = List.filled_by(pledges.size, i => Entry {
+    pledge_id: pledges[i].0,
+    walker_id: pledges[i].1.walker_id,
+    promise: promises[i],
+    is_confirmed: db.is_confirmed(pledges[i].1.walker_id),
+    share: shares[i],
+  })
+
+  Account { sponsor_key, cap: caps.cap_of(promises), entries }
+}
+
+pub fn Account.earned(self) -> Cents { @entries.sum(it => it.promise.earned()) }
+pub fn Account.owed(self) -> Cents { @entries.sum(it => it.share) }
+pub fn Account.unconfirmed(self) -> Int { @entries.count(it => not it.is_confirmed) }
+
+pub fn Account.entry(self, pledge_id: Str) -> Entry { @entries[@position(pledge_id)] }
+
+fn Account.position(self, pledge_id: Str) -> Size {
+  @entries.find_where(it => it.pledge_id == pledge_id)
+    else panic("a pledge is in its sponsor's account")
+}
