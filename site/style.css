@@ -15,6 +15,8 @@
 
 h1 { font-weight: 750; overflow-wrap: anywhere }
 .hint { display: block; margin-top: .3rem; color: var(--muted-foreground) }
+.field-pair { display: grid; grid-template-columns: 1fr 1fr; gap: 1rem }
+.field-pair > * { min-width: 0 }
 .short-form { max-width: 28rem }
 @media print { .screen-only { display: none } }
 

@@ -1,14 +1,46 @@
 // The first screen, which has the family's walkers.
-import ../../src/books
+import avatar { Avatar }
+import icons { Icon }
+import ../../share/money { dollars }
+import ../../src/books { Book }
 import ./layout { Shell }
+import ./walker_dialogs { NewWalkerDialog }
+import ./wording { CountStatus, laps_text, total_of }
 
 view HomeScreen() at "/" in Shell {
   live family = await Server.books.mine()
+  var is_adding = false
 
   <header>
-    <h1>"Your walkers"</h1>
+    <h2>"Your walkers"</h2>
+    <button class="primary" on.click={@is_adding = true}>
+      <Icon name={icons.plus}/>"Add a walker"
+    </button>
   </header>
-  <ul class="list">
-    for walker in @family { <li>{walker.profile.name}</li> }
+  if @family.is_empty() {
+    <p class="empty">
+      "Add each child who's walking. Brothers and sisters can share this account."
+    </p>
+  }
+  <ul class="walkers">
+    for book in @family { <li><WalkerCard book={book}/></li> }
   </ul>
+  if @is_adding { <NewWalkerDialog on.close={@is_adding = false}/> }
+}
+
+view WalkerCard(book: Book) {
+  live sponsors = book.lines.size.with_noun("sponsor", "sponsors")
+
+  <a class="card walker" href="/walkers/{book.walker_id}">
+    <div class="who">
+      <Avatar name={book.profile.name}/>
+      <h3>{book.profile.name}</h3>
+      <span class="badge">{book.profile.class_name}</span>
+    </div>
+    <p>
+      <strong class="total">{dollars(total_of(book))}</strong>
+      <span class="muted basis">"from {@sponsors}, at {laps_text(book.expected_laps)}"</span>
+    </p>
+    <div class="row"><CountStatus book={book}/><Icon name={icons.arrow_right} class="end"/></div>
+  </a>
 }

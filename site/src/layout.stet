@@ -66,9 +66,10 @@ pub view Field(label: Str, hint: Str = "", ...input) {
   </div>
 }
 
-// The buttons at the end of a dialog's form.
-pub view FormButtons(submit: Str, on.cancel) {
+// The buttons at the end of a dialog's form. `children` goes at the other side.
+pub view FormButtons(submit: Str, on.cancel, children: view()) {
   <footer>
+    <div style.flex="1">children()</div>
     <button type="button" on.click={on.cancel()}>"Cancel"</button>
     <button class="primary">{submit}</button>
   </footer>

@@ -1,0 +1,45 @@
+import test_tabs { css, open_tab }
+import server/scenarios
+import ../account { join_by_form }
+import ../books { small_school }
+import ../laps { confirm_laps, enter_laps }
+import ../main { play }
+
+test "a parent joins, and adds, edits and removes a walker" with scenarios, test_tabs {
+  play(() => {
+    tab = open_tab("/")
+    join_by_form(tab, "ann")
+    tab.click("Add a walker")
+    tab.type("Walker's name", "Mia")
+    tab.type("Class", "3b")
+    tab.type("Lap goal", "0")
+    tab.click("Add walker")
+    expect tab.is_visible("Choose a goal of 1 to 300 laps.")
+    tab.type("Lap goal", "12")
+    tab.click("Add walker")
+    expect tab.is_visible("Class 3B, aiming for 12 laps")
+
+    tab.click("Edit walker")
+    tab.type("Lap goal", "15")
+    tab.click("Save")
+    expect tab.is_visible("Class 3B, aiming for 15 laps")
+
+    tab.click("Edit walker")
+    tab.click("Remove walker")
+    tab.click("Remove")
+    expect tab.address() == "/" and tab.screen().contains("Add each child who's walking.")
+  })
+}
+
+test "the first screen has each of the family's totals and counts" with scenarios, test_tabs {
+  play(() => {
+    school = small_school()
+    enter_laps(school.admin, school.mia, 7)
+    confirm_laps(school.admin, school.leo, 10)
+    tab = school.ann.open_tab("/")
+    expect tab.texts(css(".walker h3")) == ["Mia", "Leo"]
+    expect tab.texts(css(".total")) == ["$65.00", "$7.50"]
+    expect tab.texts(css(".basis")) == ["from 3 sponsors, at 20 laps", "from 1 sponsor, at 10 laps"]
+    expect tab.texts(css(".walker .status")) == ["7 laps so far", "10 laps confirmed"]
+  })
+}
