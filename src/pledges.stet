@@ -27,12 +27,15 @@ pub fn written(db: State, user: User, id: Str) -> Written {
   }
 }
 
-// One promise from each of the family's sponsors, to copy for a brother or a sister.
-export query family_sponsors(user: User, db: State) -> List<Written> {
-  var by_sponsor = Map<Text, Written>()
-  for walker_id, _ in access.own_walkers(db, user) {
-    for id in access.pledge_ids(db, user, walker_id) {
-      by_sponsor[access.pledge(db, user, id).0.sponsor_key] = written(db, user, id)
+// The sponsors of the user's other walkers who haven't yet promised this one anything, to copy.
+export query family_sponsors(user: User, db: State, walker_id: Text) -> List<Details> {
+  _ = access.walker(db, user, walker_id)
+  var by_sponsor = Map<Text, Details>()
+  for sibling_id, _ in access.own_walkers(db, user) {
+    for id in access.pledge_ids(db, user, sibling_id) {
+      sponsor_key = access.pledge(db, user, id).0.sponsor_key
+      if db.pledges.count_by(it => it.pair, (walker_id, sponsor_key)) > 0 { continue }
+      by_sponsor[sponsor_key] = written(db, user, id).details
     }
   }
 

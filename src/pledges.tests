@@ -1,5 +1,6 @@
 import server/scenarios { TestClient }
 import ./account { joined, signed_in }
+import ./books
 import ./caps { per_lap }
 import ./laps { confirm_laps }
 import ./main { play }
@@ -34,7 +35,7 @@ test "a sponsor has one promise for each walker" with scenarios {
     expect add_pledge(ann, mia, "Gran", per_lap(1.00)) fails e and e.message.contains("already on")
     expect change_pledge(ann, joe, "Gran", per_lap(1.00)) fails e
       and e.message.contains("already on")
-    expect ann.send(Server.pledges.family_sponsors()).size == 2
+    expect ann.send(Server.pledges.family_sponsors(leo)) == [joe.details]
   })
 }
 
@@ -61,7 +62,7 @@ test "once the laps are confirmed, only an organizer can change the promises" wi
     expect remove_pledge(ann, gran) fails e and e.message == why
 
     change_pledge(admin, gran, "Gran", per_lap(2.00))
-    expect ann.send(Server.pledges.family_sponsors())[0].details.terms == per_lap(2.00)
+    expect ann.send(Server.books.one(mia)).lines[0].pledge.details.terms == per_lap(2.00)
   })
 }
 

@@ -2,6 +2,7 @@
 import icons { Icon }
 import ../../src/books
 import ./layout { Shell }
+import ./pledge_list { PledgeList }
 import ./walker_dialogs { EditWalkerDialog }
 import ./wording { CountStatus, laps_text }
 
@@ -25,6 +26,7 @@ view WalkerScreen(id: Text) at "/walkers/{id}" in Shell {
       </button>
     }
   </header>
+  <PledgeList book={@book}/>
   if @is_editing {
     <EditWalkerDialog key={id} book={@book} on.close={@is_editing = false}/>
   }
