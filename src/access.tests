@@ -19,7 +19,7 @@ test "each route keeps users apart" with scenarios {
     :shared("/_calls/account/join"),
     :shared("/_calls/reset/*"),
     // A walker's share of a cap depends on other families. The tests below cover what's hidden.
-    :shared_reply("/_calls/books/*"),
+    :shared_reply("/_calls/books/* /_calls/forecast/*"),
   ])
 }
 

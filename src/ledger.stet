@@ -55,6 +55,10 @@ pub fn Account.unconfirmed(self) -> Int { @entries.count(it => not it.is_confirm
 
 pub fn Account.entry(self, pledge_id: Str) -> Entry { @entries[@position(pledge_id)] }
 
+pub fn Account.stake(self, pledge_id: Str) -> Stake {
+  caps.stake_of(@entries.map(it => it.promise), @position(pledge_id))
+}
+
 fn Account.position(self, pledge_id: Str) -> Size {
   @entries.find_where(it => it.pledge_id == pledge_id)
     else panic("a pledge is in its sponsor's account")

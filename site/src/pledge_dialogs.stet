@@ -11,7 +11,8 @@ import ../../src/pledges { Details, Written }
 import ./layout { Field, FormButtons }
 
 pub view NewPledgeDialog(book: Book, on.close) {
-  var draft = Draft<Details>.blank().preset((edit new) => new.terms.set(:per_lap(terms.PerLap { rate: 1.00 })))
+  var draft = Draft<Details>.blank()
+    .preset((edit new) => new.terms.set(:per_lap(terms.PerLap { rate: 1.00 })))
   live known = Server.pledges.family_sponsors(book.walker_id)
   live matches = (@known else []).filter(it => text_search.contains(it.name, @draft.name.text()))
 
@@ -40,7 +41,9 @@ pub view NewPledgeDialog(book: Book, on.close) {
             on.pick={@draft.set(value)}
             autofocus
           >
-            view row(sponsor) { <span class="two-lines">{sponsor.name}<small>{sponsor.contact}</small></span> }
+            view row(sponsor) {
+              <span class="two-lines">{sponsor.name}<small>{sponsor.contact}</small></span>
+            }
           </Combobox>
         </label>
       </div>
@@ -91,7 +94,9 @@ view PledgeFields(edit details: Draft<Details>) {
     required
   />
   <fieldset class="row" aria-label="Kind of promise">
-    <label><input type="radio" value="per_lap" checked={edit @details.terms}/> "So much a lap"</label>
+    <label>
+      <input type="radio" value="per_lap" checked={edit @details.terms}/> "So much a lap"
+    </label>
     <label><input type="radio" value="flat" checked={edit @details.terms}/> "A flat sum"</label>
   </fieldset>
   if @details.terms.flat.is_on() {
@@ -99,10 +104,17 @@ view PledgeFields(edit details: Draft<Details>) {
   } else {
     <div>
       <div class="field-pair">
-        <Field label="For each lap ($)" inputmode="decimal" value={edit @details.terms.per_lap.rate} required/>
+        <Field
+          label="For each lap ($)"
+          inputmode="decimal"
+          value={edit @details.terms.per_lap.rate}
+          required
+        />
         <Field label="Cap ($), if any" inputmode="decimal" value={edit @details.terms.per_lap.cap}/>
       </div>
-      <small class="hint">"A cap is the most they'll give in all, to every child they sponsor."</small>
+      <small class="hint">
+        "A cap is the most they'll give in all, to every child they sponsor."
+      </small>
     </div>
   }
 }

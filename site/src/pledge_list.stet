@@ -7,7 +7,15 @@ import ../../src/books { Book, Line }
 import ./pledge_dialogs { EditPledgeDialog, NewPledgeDialog }
 import ./wording { cap_note, laps_text }
 
-data Row { id: Text, name: Text, contact: Text, terms: Text, note: Text, earned: Cents, share: Cents }
+data Row {
+  id: Text,
+  name: Text,
+  contact: Text,
+  terms: Text,
+  note: Text,
+  earned: Cents,
+  share: Cents,
+}
 
 Row is fields.Fields
 
@@ -39,7 +47,9 @@ pub view PledgeList(book: Book) {
   <header class="row">
     <h2>"Promises"</h2>
     if book.may_change {
-      <button class="primary end screen-only" on.click={@is_adding = true}><Icon name={icons.plus}/>"Add a sponsor"</button>
+      <button class="primary end screen-only" on.click={@is_adding = true}>
+        <Icon name={icons.plus}/>"Add a sponsor"
+      </button>
     } else {
       <small class="muted end">"The laps are confirmed, so ask an organizer for any change."</small>
     }
@@ -51,11 +61,15 @@ pub view PledgeList(book: Book) {
       view cell(row, field) {
         match field {
           "name" => <span class="two-lines"><b>{row.name}</b><small>{row.contact}</small></span>
-          "terms" => <span class="two-lines"><span>{row.terms}</span><small class="cap-note">{row.note}</small></span>
+          "terms" => <span class="two-lines">
+            <span>{row.terms}</span><small class="cap-note">{row.note}</small>
+          </span>
           "earned" => <span class="muted">{dollars(row.earned)}</span>
           "share" => <strong>{dollars(row.share)}</strong>
           else => if book.may_change {
-            <button class="ghost icon" aria-label="Edit {row.name}" on.click={@editing_id = row.id}><Icon name={icons.pencil}/></button>
+            <button class="ghost icon" aria-label="Edit {row.name}" on.click={@editing_id = row.id}>
+              <Icon name={icons.pencil}/>
+            </button>
           }
         }
       }
@@ -63,7 +77,9 @@ pub view PledgeList(book: Book) {
     if @table.page_count > 1 { <data_table.Footer table={@table}/> }
   }
 
-  if @is_adding { <NewPledgeDialog key={book.walker_id} book={book} on.close={@is_adding = false}/> }
+  if @is_adding {
+    <NewPledgeDialog key={book.walker_id} book={book} on.close={@is_adding = false}/>
+  }
   if book.lines.first_where(line => line.pledge.id == @editing_id) is some(line) {
     <EditPledgeDialog key={line.pledge.id} pledge={line.pledge} on.close={@editing_id = none}/>
   }

@@ -9,7 +9,9 @@ pub fn total_of(book: Book) -> Cents { book.lines.sum(line => line.share) }
 // Explains what the sponsor's cap does to this promise. It's empty if there's nothing to say.
 pub fn cap_note(line: Line) -> Text {
   cap = line.cap else return ""
-  if line.others.count == 0 { return if line.earned >= cap { "The cap is reached." } else { "" } }
+  if line.others.count == 0 {
+    return if line.earned >= cap { "The cap is reached." } else { "" }
+  }
 
   shared = "{short_dollars(cap)} cap shared with {others_text(line.others)}"
   total = line.earned + line.others.earned
@@ -20,7 +22,10 @@ pub fn cap_note(line: Line) -> Text {
 fn others_text(others: Others) -> Text {
   var parts = others.names
   unnamed = others.count - others.names.size
-  if unnamed > 0 { parts.push(unnamed.with_noun("other walker", "other walkers")) }
+  if unnamed > 0 {
+    parts.push(unnamed.with_noun("other walker", "other walkers"))
+  }
+
   last = parts.pop() else return "nobody"
   if parts.is_empty() { last } else { "{parts.join(", ")} and {last}" }
 }
