@@ -1,11 +1,12 @@
-import calls { Edit }
+import calls { Edit, Seen }
 import server/access_test { Customer }
 import server/scenarios { anonymous }
 import server/two_worlds
 import ./account { joined, signed_in }
 import ./books
 import ./caps { per_lap }
-import ./laps { enter_laps, seen_tally }
+import ./collecting
+import ./laps { confirm_laps, enter_laps, seen_tally }
 import ./main { play }
 import ./people { invited }
 import ./pledges { Details, add_pledge }
@@ -90,6 +91,10 @@ fn set_up_users(name: Str) -> Customer {
     (invited("marshal-{name}", :marshal), invited("left-{name}", :organizer))
   _ = add_pledge(leaver, add_walker(leaver, "Child of left-{name}"), "aunt-{name}", :flat(5.00))
   _ = add_pledge(user, add_walker(user, "Child of {name}"), "gran-{name}", per_lap(1.00, 30.00))
+  finisher = add_walker(user, "Finisher of {name}")
+  _ = add_pledge(user, finisher, "uncle-{name}", :flat(5.00))
+  confirm_laps(admin, finisher, 10)
+  user.send(Server.collecting.collect(Seen.of(user.send(Server.books.one(finisher)).lines[0].bill)))
   Customer {
     people: [user],
     staff: [copy admin, copy marshal],

@@ -3,6 +3,7 @@ import server/backend { User }
 import ../share/money { Cents }
 import ../share/walking { Laps }
 import ./access
+import ./collecting { Bill }
 import ./ledger { Account }
 import ./pledges { Written }
 import ./state { State }
@@ -15,7 +16,7 @@ pub data Others { count: Int, names: List<Text>, earned: Cents }
 pub data Line {
   pledge: Written,
   earned: Cents,
-  share: Cents,
+  bill: Bill,
   cap: Cents?,
   others: Others,
   unconfirmed: Int,
@@ -59,7 +60,7 @@ fn line_of(db: State, user: User, id: Str) -> Line {
   Line {
     pledge: pledges.written(db, user, id),
     earned: entry.promise.earned(),
-    share: entry.share,
+    bill: collecting.bill_of(account, id),
     cap: account.cap,
     others: Others {
       count: account.entries.size - 1,

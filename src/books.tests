@@ -39,7 +39,7 @@ pub fn School.line(self, walker_id: Str, sponsor: Str) -> Line {
 }
 
 fn School.grans_shares(self) -> List<Cents> {
-  [copy @mia, copy @leo, copy @sam].map(id => @line(id, "Gran").share)
+  [copy @mia, copy @leo, copy @sam].map(id => @line(id, "Gran").bill.amount)
 }
 
 test "an estimate goes by the goal, until the count passes that or is confirmed" with scenarios {
@@ -63,7 +63,7 @@ test "a walker who leaves a sponsor frees their part of the cap" with scenarios 
       change_pledge(school.bo, school.line(school.sam, "Gran").pledge, "Nana", per_lap(2.00))
     }
 
-    expect school.line(school.mia, "Gran").share == 4000
+    expect school.line(school.mia, "Gran").bill.amount == 4000
   })
 }
 

@@ -64,6 +64,12 @@ export mutation reopen(user: User, edit db: State, seen: Seen<Tally>) {
   tally = tally_of(db, id, access.walker_to_count(db, user, id))
   check_unchanged(seen, tally)
   (:confirmed, some(laps)) = (tally.stage, tally.laps) else return
+  if db.has_paying_sponsor(id) {
+    fail calls.invalid(
+      "A sponsor of {tally.name}'s has already paid. Ask an organizer to undo that first."
+    )
+  }
+
   save(edit db, user, tally, laps, is_confirmed: false)
 }
 

@@ -4,7 +4,7 @@ import server/private_rows
 import ../share/money { Cents }
 import ../share/walking { Laps }
 import ./caps { Promise, Stake }
-import ./state { State }
+import ./state { Collection, State }
 
 pub data Entry {
   pledge_id: Text,
@@ -12,10 +12,14 @@ pub data Entry {
   promise: Promise,
   is_confirmed: Bool,
   share: Cents,
+  collection: Collection?,
 }
 
 // All of one sponsor's promises, in the order that they were entered.
 pub data Account { sponsor_key: Text, cap: Cents?, entries: List<Entry> }
+
+// A promise is `waiting` until all of its sponsor's walkers have confirmed counts.
+pub type Standing = waiting | due | collected | nothing_owed
 
 // The laps that figures go by. Until a count is confirmed, the walker is taken to reach their goal.
 pub fn expected_laps(db: State, walker_id: Str) -> Laps {
@@ -44,6 +48,7 @@ pub fn account_of(db: State, sponsor_key: Str) -> Account {
     promise: promises[i],
     is_confirmed: db.is_confirmed(pledges[i].1.walker_id),
     share: shares[i],
+    collection: db.collections.get((sponsor_key, pledges[i].0)),
   })
 
   Account { sponsor_key, cap: caps.cap_of(promises), entries }
@@ -51,7 +56,18 @@ pub fn account_of(db: State, sponsor_key: Str) -> Account {
 
 pub fn Account.earned(self) -> Cents { @entries.sum(it => it.promise.earned()) }
 pub fn Account.owed(self) -> Cents { @entries.sum(it => it.share) }
+pub fn Account.collected(self) -> Cents { @entries.sum(it => it.collection?.amount else 0) }
 pub fn Account.unconfirmed(self) -> Int { @entries.count(it => not it.is_confirmed) }
+
+pub fn Account.standing(self, entry: Entry) -> Standing {
+  standing_of(@unconfirmed(), entry.share, entry.collection?.amount else 0)
+}
+
+pub fn standing_of(unconfirmed: Int, owed: Cents, collected: Cents) -> Standing {
+  if unconfirmed > 0 { return :waiting }
+  if owed == 0 { return :nothing_owed }
+  if collected == owed { :collected } else { :due }
+}
 
 pub fn Account.entry(self, pledge_id: Str) -> Entry { @entries[@position(pledge_id)] }
 

@@ -4,6 +4,7 @@ import server/backend { Tx, User }
 import server/private_rows { Private }
 import ../share/terms { Terms }
 import ./access
+import ./collecting
 import ./contacts
 import ./state { Pledge, Sponsor, State }
 
@@ -60,7 +61,8 @@ export mutation add(
 }
 
 export mutation update(user: User, edit db: State, id: Text, change: Edit<Details>) -> Details {
-  (saved, _) = access.pledge(db, user, id)
+  (saved, sponsor) = access.pledge(db, user, id)
+  collecting.check_none_collected(db, saved.sponsor_key, sponsor.name)
   details = change.over(written(db, user, id).details)
   db.pledges.put(id, checked_pledge(db, user, id, saved.walker_id, details))
   details
@@ -68,8 +70,9 @@ export mutation update(user: User, edit db: State, id: Text, change: Edit<Detail
 
 export mutation remove(user: User, edit db: State, seen: Seen<Written>) {
   id = seen.value.id
-  (saved, _) = access.pledge(db, user, id)
+  (saved, sponsor) = access.pledge(db, user, id)
   _ = access.check_may_change(db, user, saved.walker_id)
+  collecting.check_none_collected(db, saved.sponsor_key, sponsor.name)
   seen.check_unchanged(written(db, user, id))
   db.pledges.remove(id)
 }
@@ -91,5 +94,6 @@ fn checked_pledge(db: State, user: User, id: Str, walker_id: Str, details: Detai
     )
   }
 
+  collecting.check_none_collected(db, sponsor_key, name)
   Pledge { walker_id, sponsor_key, sponsor: Private(family, Sponsor { name, contact }), terms }
 }

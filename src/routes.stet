@@ -4,6 +4,7 @@ import server/http
 import ./account
 import ./account_mail
 import ./books
+import ./collecting
 import ./forecast
 import ./laps
 import ./people
@@ -23,6 +24,7 @@ pub fn config() -> http.Config {
 pub fn add(edit router: backend.Router) {
   account.add_routes(edit router)
   books.add_routes(edit router)
+  collecting.add_routes(edit router)
   forecast.add_routes(edit router)
   laps.add_routes(edit router)
   people.add_routes(edit router)

@@ -1,4 +1,5 @@
 // The rules in NOTES.md, as tests of one change to the State. `State.rules` applies them all.
+import ./ledger
 import ./roles { is_marshal, is_organizer }
 import ./state { State }
 
@@ -43,6 +44,39 @@ pub fn own_pledges(before: State, after: State, actor: Actor) -> Bool {
     (was is not some(saved) or actor.may_change(before, saved.walker_id))
       and (now is not some(pledge) or actor.may_change(before, pledge.walker_id))
   })
+}
+
+pub fn own_collections(before: State, after: State, actor: Actor) -> Bool {
+  after.collections.all_changes(before.collections, (key, _, _) => {
+    before.pledges.get(key.1) is some(pledge) and actor.looks_after(before, pledge.walker_id)
+  })
+}
+
+pub fn confirmed_first(before: State, after: State) -> Bool {
+  after.collections.all_changes(before.collections, (key, _, now) => {
+    now is none
+      or (after.pledges.get(key.1)?.sponsor_key == key.0 and after.has_final_counts(key.0))
+  })
+}
+
+// A collection is made once, for the promise's whole share.
+pub fn exact_amounts(before: State, after: State) -> Bool {
+  after.collections.all_changes(before.collections, (key, was, now) => {
+    collection = now else return true
+    entries = ledger.account_of(after, key.0).entries
+    was is none and entries.any(it => it.pledge_id == key.1 and it.share == collection.amount)
+  })
+}
+
+pub fn paid_pledges_stay(before: State, after: State) -> Bool {
+  after.pledges.all_changes(before.pledges, (_, was, now) => {
+    (was is not some(saved) or not after.has_paid(saved.sponsor_key))
+      and (now is not some(pledge) or not after.has_paid(pledge.sponsor_key))
+  })
+}
+
+pub fn paid_counts_stay(before: State, after: State) -> Bool {
+  after.counts.all_changes(before.counts, (id, _, _) => not after.has_paying_sponsor(id))
 }
 
 pub fn walkers_exist(before: State, after: State) -> Bool {

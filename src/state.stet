@@ -4,6 +4,7 @@ import server/members
 import server/private_rows { Private }
 import server/saved_state
 import server/store
+import ../share/money { Cents }
 import ../share/terms { Terms }
 import ../share/walking { ClassName, LapGoal, Laps, WalkerName }
 import ./roles { Role }
@@ -45,6 +46,8 @@ pub PledgeIndexes is store.Indexes<Text, Pledge> {
   }
 }
 
+pub data Collection { amount: Cents, at: Moment }
+
 pub type State {
   // By user id. Show these to others, and not email addresses.
   pub names: store.Table<Text, UserName> = store.Table(),
@@ -57,6 +60,9 @@ pub type State {
 
   // By id, which is also the order that they were entered in.
   pub pledges: store.Table<Text, Pledge, store.InMemory, PledgeIndexes> = store.Table(),
+
+  // By sponsor key and pledge id.
+  pub collections: store.Table<(Text, Text), Collection> = store.Table(),
 }
 
 pub State is store.Tables
@@ -67,6 +73,20 @@ pub fn State.is_confirmed(self, walker_id: Str) -> Bool {
   claim result == (@counts.row(walker_id) is some(count) and count.is_confirmed)
 
   @counts.get(walker_id)?.is_confirmed else false
+}
+
+// Whether every walker whom this sponsor backs has a confirmed count.
+pub fn State.has_final_counts(self, sponsor_key: Str) -> Bool {
+  backed = @pledges.all_with_key(it => it.sponsor, sponsor_key).values()
+  backed.all(pledge => @is_confirmed(pledge.walker_id))
+}
+
+// Whether anything has been collected from this sponsor, for any walker.
+pub fn State.has_paid(self, sponsor_key: Str) -> Bool { @collections.count_under(sponsor_key) > 0 }
+
+pub fn State.has_paying_sponsor(self, walker_id: Str) -> Bool {
+  backers = @pledges.all_with_key(it => it.walker, walker_id).values()
+  backers.any(pledge => @has_paid(pledge.sponsor_key))
 }
 
 pub const database = saved_state.Database<State>.new()
@@ -88,7 +108,7 @@ pub State is saved_state.Stored {
   // These run after every change, and nothing is saved if one is broken.
   fn rules(before: State, after: State, edit tx: saved_state.Tx) {
     // A new table won't compile until it's listed here. Give it a rule in rules.stet.
-    State { names: _, walkers: _, counts: _, pledges: _ } = after
+    State { names: _, walkers: _, counts: _, pledges: _, collections: _ } = after
     actor = rules.Actor { id: tx.user_id, rank: tx.role }
 
     tx.guard_rule("only an organizer sets another's name", rules.own_name(before, after, actor))
@@ -96,6 +116,14 @@ pub State is saved_state.Stored {
     tx.guard_rule("walkers can't change lap counts", rules.marshals_count(before, after, actor))
     tx.guard_rule("a confirmed count is reopened first", rules.reopened_first(before, after))
     tx.guard_rule("a family changes only its own pledges", rules.own_pledges(before, after, actor))
+    tx.guard_rule(
+      "a family marks only its own collections",
+      rules.own_collections(before, after, actor),
+    )
+    tx.guard_rule("collecting waits for every count", rules.confirmed_first(before, after))
+    tx.guard_rule("what's collected is what's owed", rules.exact_amounts(before, after))
+    tx.guard_rule("a paid sponsor's pledges are final", rules.paid_pledges_stay(before, after))
+    tx.guard_rule("a paid sponsor's counts are final", rules.paid_counts_stay(before, after))
   }
 
   fn invariants(before: State, after: State, edit checks: saved_state.Checks) {

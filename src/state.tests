@@ -88,3 +88,40 @@ test "each pledge and count has a walker" {
 
   expect is_allowed == (removes_count and removes_pledge)
 }
+
+// Sam's count is confirmed too.
+fn after_the_walk() -> State {
+  var db = sample()
+  set_count(edit db, "sam", 30, true)
+  db
+}
+
+fn collect_for_mia(edit db: State, amount: Cents = 500, sponsor_key: Str = "gran") {
+  db.collections.put((sponsor_key, "for mia"), Collection { amount, at: Moment.epoch() })
+}
+
+test "nothing is collected until all of the sponsor's walkers are confirmed" {
+  expect after_the_walk().allows("ann", :family, db => collect_for_mia(edit db))
+  expect not sample()
+    .allows("ann", :organizer, db => collect_for_mia(edit db, sponsor_key: each("gran", "joe")))
+}
+
+test "what's collected is what's owed" {
+  expect not after_the_walk()
+    .allows("ann", :organizer, db => collect_for_mia(edit db, each(499, 501, 1000)))
+}
+
+test "a family marks only its own collections" {
+  expect after_the_walk().allows("olga", :organizer, db => collect_for_mia(edit db))
+  expect not after_the_walk().allows("bo", :marshal, db => collect_for_mia(edit db))
+}
+
+test "once a sponsor has paid for one walker, nothing behind their shares can change" {
+  var paid = after_the_walk()
+  collect_for_mia(edit paid)
+  paid.walkers.insert("leo", walker_of("ann"))
+  expect paid.allows("olga", :organizer, db => db.pledges.put("new", pledge_to("sam", "joe")))
+  expect not paid.allows("olga", :organizer, db => db.pledges.put("new", pledge_to("leo")))
+  expect not paid.allows("olga", :organizer, db => db.pledges.remove("for sam"))
+  expect not paid.allows("olga", :organizer, db => set_count(edit db, "sam", 30, false))
+}

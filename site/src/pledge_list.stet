@@ -28,7 +28,7 @@ fn Row.new(line: Line) -> Row {
     terms: details.terms.describe(),
     note: cap_note(line),
     earned: line.earned,
-    share: line.share,
+    share: line.bill.amount,
   }
 }
 

@@ -4,7 +4,7 @@ import ../../src/books { Book, Line, Others }
 
 pub fn laps_text(count: Int) -> Text { count.with_noun("lap", "laps") }
 
-pub fn total_of(book: Book) -> Cents { book.lines.sum(line => line.share) }
+pub fn total_of(book: Book) -> Cents { book.lines.sum(line => line.bill.amount) }
 
 // Explains what the sponsor's cap does to this promise. It's empty if there's nothing to say.
 pub fn cap_note(line: Line) -> Text {

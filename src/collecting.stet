@@ -1,0 +1,55 @@
+// Marking what a sponsor owes as collected, and undoing that.
+import calls { Seen }
+import server/backend { Tx, User }
+import ../share/money { Cents }
+import ./access
+import ./ledger { Account, Standing }
+import ./state { Collection, State }
+
+// What someone is looking at when they mark it. If any of it has changed since, they're refused.
+pub data Bill { pledge_id: Text, amount: Cents, standing: Standing, collected_at: Moment? }
+
+pub fn bill_of(account: Account, pledge_id: Str) -> Bill {
+  entry = account.entry(pledge_id)
+  Bill {
+    pledge_id,
+    amount: entry.share,
+    standing: account.standing(entry),
+    collected_at: entry.collection?.at,
+  }
+}
+
+export mutation collect(user: User, edit db: State, edit tx: Tx, seen: Seen<Bill>) {
+  id = seen.value.pledge_id
+  (pledge, sponsor) = access.pledge(db, user, id)
+  if not db.has_final_counts(pledge.sponsor_key) {
+    fail calls.invalid("Wait until all of {sponsor.name}'s walkers have their laps confirmed.")
+  }
+
+  key = (pledge.sponsor_key, id)
+  if db.collections.has(key) { fail calls.invalid("That's already marked as collected.") }
+
+  bill = bill_of(ledger.account_of(db, pledge.sponsor_key), id)
+  seen.check_unchanged(bill)
+  if bill.amount == 0 {
+    fail calls.invalid("{sponsor.name} owes nothing for this promise.")
+  }
+
+  db.collections.insert(key, Collection { amount: bill.amount, at: tx.now })
+}
+
+export mutation undo(user: User, edit db: State, seen: Seen<Bill>) {
+  id = seen.value.pledge_id
+  (pledge, _) = access.pledge(db, user, id)
+  seen.check_unchanged(bill_of(ledger.account_of(db, pledge.sponsor_key), id))
+  db.collections.remove((pledge.sponsor_key, id))
+}
+
+// Any change to a sponsor's promises could change a share that they've already paid.
+pub fn check_none_collected(db: State, sponsor_key: Str, name: Str) {
+  if db.has_paid(sponsor_key) {
+    fail calls.invalid(
+      "Money has been collected from {name}, so their promises are final. An organizer can undo that."
+    )
+  }
+}
