@@ -2,6 +2,8 @@
 import ./money { Amount, Cents, short_dollars }
 import ./walking { Laps }
 
+pub const max_pledges = 200  // for one walker
+
 // The cap is the most that the sponsor will give in all, to every walker whom they back.
 pub data PerLap { rate: Amount, cap: Amount? = none }
 

@@ -18,9 +18,10 @@ h1 { font-weight: 750; overflow-wrap: anywhere }
 .field-pair { display: grid; grid-template-columns: 1fr 1fr; gap: 1rem }
 .field-pair > * { min-width: 0 }
 .short-form { max-width: 28rem }
-@media print { .screen-only { display: none } }
+@media print { .screen-only { display: none !important } }
 
-/* A table's cell that has a second, quieter line. */
+/* What goes in a table's cells. */
+.row-buttons { display: flex; justify-content: end; gap: .5rem }
 .two-lines { display: grid }
 .two-lines small { color: var(--muted-foreground); font-weight: 400 }
 

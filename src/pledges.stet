@@ -2,13 +2,11 @@
 import calls { Edit, Seen }
 import server/backend { Tx, User }
 import server/private_rows { Private }
-import ../share/terms { Terms }
+import ../share/terms { Terms, max_pledges }
 import ./access
 import ./collecting
 import ./contacts
 import ./state { Pledge, Sponsor, State }
-
-const max_pledges = 200
 
 pub type SponsorName = Text
   where not it.is_blank() and it.char_count() <= 60, "Enter a name of up to 60 characters."

@@ -5,7 +5,7 @@ import ../../share/money { dollars }
 import ../../src/books { Book }
 import ./layout { Shell }
 import ./walker_dialogs { NewWalkerDialog }
-import ./wording { CountStatus, laps_text, total_of }
+import ./wording { CountStatus, laps_text, total_of, total_where }
 
 view HomeScreen() at "/" in Shell {
   live family = await Server.books.mine()
@@ -30,6 +30,7 @@ view HomeScreen() at "/" in Shell {
 
 view WalkerCard(book: Book) {
   live sponsors = book.lines.size.with_noun("sponsor", "sponsors")
+  live due = total_where(book, :due)
 
   <a class="card walker" href="/walkers/{book.walker_id}">
     <div class="who">
@@ -41,6 +42,10 @@ view WalkerCard(book: Book) {
       <strong class="total">{dollars(total_of(book))}</strong>
       <span class="muted basis">"from {@sponsors}, at {laps_text(book.expected_laps)}"</span>
     </p>
-    <div class="row"><CountStatus book={book}/><Icon name={icons.arrow_right} class="end"/></div>
+    <div class="row">
+      <CountStatus book={book}/>
+      if @due > 0 { <span class="badge warning">"{dollars(@due)} to collect"</span> }
+      <Icon name={icons.arrow_right} class="end"/>
+    </div>
   </a>
 }

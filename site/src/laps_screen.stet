@@ -72,7 +72,7 @@ view Status(row: DeskRow) {
 view Buttons(tally: Tally, on.enter) {
   live decision = calls.deciding_on(tally)
 
-  <div class="buttons">
+  <div class="row-buttons">
     if tally.stage is :confirmed {
       <button
         class="ghost"

@@ -1,5 +1,4 @@
 // Shows a walker what their next lap would raise, and lets them try other distances.
-import widgets/tooltips { Tooltips }
 import ../../share/money { Cents, dollars }
 import ../../share/walking { max_laps }
 import ../../src/books { Book }
@@ -57,7 +56,6 @@ pub view OneMoreLap(book: Book, forecast: [Lap]) {
         </button>
       </div>
     </div>
-    <Tooltips/>
   </div>
 }
 

@@ -1,8 +1,9 @@
 // A walker's promises, and what each comes to.
 import fields
 import icons { Icon }
-import extra/data_table { column }
+import extra/data_table { Query, column }
 import ../../share/money { Cents, dollars }
+import ../../share/terms { max_pledges }
 import ../../src/books { Book, Line }
 import ./pledge_dialogs { EditPledgeDialog, NewPledgeDialog }
 import ./wording { cap_note, laps_text }
@@ -40,7 +41,9 @@ pub view PledgeList(book: Book) {
     column("share", "After caps", cell_class: "card-top"),
     data_table.actions_column("Edit"),
   ]
-  live table = data_table.table(book.lines.map(line => Row(line)), row => row.id, @columns)
+  var query = Query { page_size: max_pledges }
+  live rows = book.lines.map(line => Row(line))
+  live table = data_table.table(@rows, row => row.id, @columns, @query, on.query: @query = value)
   var is_adding = false
   var editing_id: Text? = none
 
@@ -74,7 +77,6 @@ pub view PledgeList(book: Book) {
         }
       }
     </data_table.Table>
-    if @table.page_count > 1 { <data_table.Footer table={@table}/> }
   }
 
   if @is_adding {

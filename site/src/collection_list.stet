@@ -1,0 +1,87 @@
+// Who owes a walker what, with a button to mark each one collected.
+import calls
+import fields
+import icons { Icon }
+import extra/data_table { Query, column }
+import widgets/toasts
+import ../../share/money { Cents, dollars }
+import ../../share/terms { max_pledges }
+import ../../src/books { Book, Line }
+import ../../src/ledger { Standing }
+import ./bills { CollectButton, StandingBadge }
+import ./wording { cap_note, laps_text, total_where }
+
+data Row { line: Line, name: Text, amount: Cents, standing: Standing }
+
+Row is fields.Fields
+
+fn Row.new(line: Line) -> Row {
+  Row { line, name: line.pledge.details.name, amount: line.bill.amount, standing: line.bill.standing }
+}
+
+pub view CollectionList(book: Book) {
+  live columns = [
+    column("name", "Sponsor", cell_class: "wrap"),
+    column("working", "How it adds up", cell_class: "wrap", has_data: false),
+    column("amount", "Owes", cell_class: "card-top"),
+    column("standing", "Status"),
+    data_table.actions_column("Collect", width: 210),
+  ]
+  live rows = book.lines.map(line => Row(line))
+  var query = Query { page_size: max_pledges }
+  live table = data_table.table(@rows, row => row.line.pledge.id, @columns, @query, on.query: @query = value)
+
+  <dl class="stats">
+    <div><dt>"To collect"</dt><dd>{dollars(total_where(book, :due))}</dd></div>
+    <div><dt>"Collected"</dt><dd>{dollars(total_where(book, :collected))}</dd></div>
+    <div><dt>"Waiting for counts"</dt><dd>{dollars(total_where(book, :waiting))}</dd></div>
+  </dl>
+  <data_table.Table table={@table} label="Collection list" empty="There are no promises to collect.">
+    view cell(row, field) {
+      match field {
+        "name" => <span class="two-lines"><b>{row.name}</b><small>{row.line.pledge.details.contact}</small></span>
+        "working" => <span class="two-lines"><span>{working(row.line, book.expected_laps)}</span><small>{cap_note(row.line)}</small></span>
+        "amount" if row.standing is :waiting => <span class="muted">"about {dollars(row.amount)}"</span>
+        "amount" => <strong>{dollars(row.amount)}</strong>
+        "standing" => <StandingBadge standing={row.standing} unconfirmed={row.line.unconfirmed}/>
+        else => <div class="row-buttons screen-only">
+          if row.standing is :due { <CopyNoteButton sponsor={row.name} note={thank_you(book, row.line)}/> }
+          <CollectButton bill={row.line.bill} name={row.name}/>
+        </div>
+      }
+    }
+  </data_table.Table>
+  <p class="screen-only"><button on.click={Window.print()}><Icon name={icons.printer}/>"Print this list"</button></p>
+}
+
+view CopyNoteButton(sponsor: Str, note: Str) {
+  <button
+    class="ghost icon"
+    aria-label="Copy a note for {sponsor}"
+    data-tip="Copy a note to send"
+    on.click={
+      if await Clipboard.write(note) {
+        toasts.show("Copied. Paste it into a message to {sponsor}.", kind: :success)
+      } else {
+        toasts.show("This browser didn't allow copying.", kind: :error)
+      }
+    }
+  >
+    <Icon name={icons.message_square_heart}/>
+  </button>
+}
+
+fn working(line: Line, laps: Int) -> Text {
+  match line.pledge.details.terms {
+    :per_lap(deal) => "{laps_text(laps)} × {dollars(deal.rate.units)} = {dollars(line.earned)}"
+    :flat(_) => "{dollars(line.earned)} flat"
+  }
+}
+
+fn thank_you(book: Book, line: Line) -> Text {
+  (walker, promise) = (book.profile.name, line.pledge.details)
+  cut = if line.bill.amount < line.earned { " under your cap" } else { "" }
+  "Dear {promise.name}, {walker} walked {laps_text(book.expected_laps)}! "
+    + "Your promise ({promise.terms.describe()}) comes to {dollars(line.bill.amount)} for {walker}{cut}. "
+    + "Thank you!"
+}

@@ -1,0 +1,60 @@
+import test_tabs { css }
+import server/scenarios { becomes_true, wait }
+import ../books { small_school }
+import ../collecting { after_the_walk }
+import ../laps { confirm_laps }
+import ../main { play }
+import ./reading { column, stats }
+
+test "a collection list fills in as the counts are confirmed" with scenarios, test_tabs {
+  play(() => {
+    school = small_school()
+    tab = school.ann.open_tab("/walkers/{school.mia}")
+    tab.click("Collection list")
+    expect tab.is_visible("The list will be here once a marshal has confirmed Mia's laps.")
+
+    confirm_laps(school.admin, school.mia, 24)
+    expect becomes_true(2s, () => column(tab, 3) == ["about $32.72", "$11.25", "$25.00"])
+    expect column(tab, 4) == ["Waiting for 2 counts", "To collect", "To collect"]
+    expect stats(tab) == ["To collect: $36.25", "Collected: $0.00", "Waiting for counts: $32.72"]
+    expect not tab.is_visible("Mark collected: Gran")
+
+    confirm_laps(school.admin, school.leo, 12)
+    confirm_laps(school.admin, school.sam, 15)
+    expect becomes_true(2s, () => column(tab, 3) == ["$32.00", "$11.25", "$25.00"])
+    expect tab.texts(css("tbody .two-lines > span"))
+      == ["24 laps × $2.00 = $48.00", "24 laps × $0.50 = $12.00", "$25.00 flat"]
+    expect tab.is_visible(
+      "$60 cap shared with Leo and 1 other walker, and split by earnings: $48 out of $90."
+    )
+  })
+}
+
+test "a walker asks a sponsor, marks them collected and undoes a slip" with scenarios, test_tabs {
+  play(() => {
+    school = after_the_walk()
+    tab = school.ann.open_tab("/walkers/{school.mia}")
+    tab.click("Copy a note for Gran")
+    expect tab.copied()
+      == "Dear Gran, Mia walked 24 laps! Your promise ($2 a lap, up to $60) comes to $32.00 for Mia under your cap. Thank you!"
+    tab.click("Mark collected: Gran")
+    tab.click("Mark collected: Pat")
+    expect stats(tab) == ["To collect: $11.25", "Collected: $57.00", "Waiting for counts: $0.00"]
+    wait(1s)
+    tab.click("Undo: Pat")
+    expect column(tab, 4) == ["Collected", "To collect", "To collect"]
+    tab.click("Home")
+    expect tab.texts(css(".walker .badge.warning")) == ["$36.25 to collect", "$8.00 to collect"]
+  })
+}
+
+test "a collection whose reply is lost is saved, with no complaint" with scenarios, test_tabs {
+  play(() => {
+    school = after_the_walk()
+    tab = school.bo.open_tab("/walkers/{school.sam}")
+    tab.set_network(:lost_reply(1))
+    tab.click("Mark collected: Gran")
+    wait(45s)
+    expect stats(tab)[1] == "Collected: $20.00" and not tab.screen().contains("already")
+  })
+}
