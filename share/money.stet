@@ -2,6 +2,7 @@
 
 pub type Dollars = Decimal(2)
 pub type Amount = Dollars where 0.01 <= it <= 10_000, "Enter an amount from $0.01 to $10,000."
+pub type Goal = Dollars where 1 <= it <= 10_000_000, "Enter a goal from $1 to $10,000,000."
 pub type Cents = Int
 
 // Writes 123456 as $1,234.56.

@@ -21,6 +21,7 @@ test "each route keeps users apart" with scenarios {
     :shared("/_calls/reset/*"),
     // A walker's share of a cap depends on other families. The tests below cover what's hidden.
     :shared_reply("/_calls/books/* /_calls/forecast/*"),
+    :shared_reply("/_calls/walkathon/poster /_calls/walkathon/totals"),
   ])
 }
 
@@ -82,6 +83,8 @@ test "neither another family nor a marshal can tell who a walker's sponsors are"
   })
 }
 
+const only_for_organizers = "/_calls/people/* /_calls/walkathon/update"
+
 // This is called for each of two users, on one server. If the test can't make an export work, it
 // prints a line to add here, and a release waits for that.
 fn set_up_users(name: Str) -> Customer {
@@ -98,8 +101,8 @@ fn set_up_users(name: Str) -> Customer {
   Customer {
     people: [user],
     staff: [copy admin, copy marshal],
-    staff_only: ["/_calls/people/*", "/_calls/laps/*"],
-    refused: [(signed_out, "/_calls/account/me"), (marshal, "/_calls/people/*")],
+    staff_only: [only_for_organizers, "/_calls/laps/*"],
+    refused: [(signed_out, "/_calls/account/me"), (marshal, only_for_organizers)],
     leavers: [(leaver, admin.new_call(Server.people.set_disabled(leaver_id, true)))],
   }
 }

@@ -54,6 +54,16 @@ pub fn account_of(db: State, sponsor_key: Str) -> Account {
   Account { sponsor_key, cap: caps.cap_of(promises), entries }
 }
 
+pub fn all_accounts(db: State) -> List<Account> {
+  var accounts = List<Account>(), seen_keys = Set<Text>()
+  for row in db.pledges.all() {
+    sponsor_key = row.value().sponsor_key
+    if seen_keys.add(sponsor_key) { accounts.push(account_of(db, sponsor_key)) }
+  }
+
+  accounts
+}
+
 pub fn Account.earned(self) -> Cents { @entries.sum(it => it.promise.earned()) }
 pub fn Account.owed(self) -> Cents { @entries.sum(it => it.share) }
 pub fn Account.collected(self) -> Cents { @entries.sum(it => it.collection?.amount else 0) }

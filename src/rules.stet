@@ -14,6 +14,10 @@ fn Actor.may_change(self, db: State, walker_id: Str) -> Bool {
   @looks_after(db, walker_id) and (is_organizer(@rank) or not db.is_confirmed(walker_id))
 }
 
+pub fn organizers_plan(before: State, after: State, actor: Actor) -> Bool {
+  is_organizer(actor.rank) or after.walkathon == before.walkathon
+}
+
 pub fn own_name(before: State, after: State, actor: Actor) -> Bool {
   is_organizer(actor.rank) or after.names.all_changes(before.names, (id, _, _) => id == actor.id)
 }

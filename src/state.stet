@@ -1,10 +1,11 @@
 // What the server saves, and the rules that it follows. Rows are held in memory, and each change is
 // synced to a log on disk before the reply is sent.
+import time
 import server/members
 import server/private_rows { Private }
 import server/saved_state
 import server/store
-import ../share/money { Cents }
+import ../share/money { Cents, Goal }
 import ../share/terms { Terms }
 import ../share/walking { ClassName, LapGoal, Laps, WalkerName }
 import ./roles { Role }
@@ -13,6 +14,8 @@ import ./rules
 // A form shows the message that follows each `where`.
 pub type UserName = Text
   where not it.is_blank() and it.char_count() <= 100, "Enter a name of up to 100 characters."
+
+pub data Walkathon { name: Text = "Our walkathon", day: time.Date? = none, goal: Goal? = none }
 
 pub data Walker { name: WalkerName, class_name: ClassName, lap_goal: LapGoal }
 
@@ -49,6 +52,8 @@ pub PledgeIndexes is store.Indexes<Text, Pledge> {
 pub data Collection { amount: Cents, at: Moment }
 
 pub type State {
+  pub walkathon: Walkathon = Walkathon {},
+
   // By user id. Show these to others, and not email addresses.
   pub names: store.Table<Text, UserName> = store.Table(),
 
@@ -108,9 +113,13 @@ pub State is saved_state.Stored {
   // These run after every change, and nothing is saved if one is broken.
   fn rules(before: State, after: State, edit tx: saved_state.Tx) {
     // A new table won't compile until it's listed here. Give it a rule in rules.stet.
-    State { names: _, walkers: _, counts: _, pledges: _, collections: _ } = after
+    State { walkathon: _, names: _, walkers: _, counts: _, pledges: _, collections: _ } = after
     actor = rules.Actor { id: tx.user_id, rank: tx.role }
 
+    tx.guard_rule(
+      "only an organizer edits the walkathon",
+      rules.organizers_plan(before, after, actor),
+    )
     tx.guard_rule("only an organizer sets another's name", rules.own_name(before, after, actor))
     tx.guard_rule("a family changes only its own walkers", rules.own_walkers(before, after, actor))
     tx.guard_rule("walkers can't change lap counts", rules.marshals_count(before, after, actor))

@@ -39,6 +39,11 @@ fn State.allows(self, user_id: Str, role: Role, make_edit: fn(edit State)) -> Bo
   tx.broken_rule is none
 }
 
+test "only an organizer edits the walkathon" {
+  expect sample().allows("olga", :organizer, db => { db.walkathon.name = "Fun run" })
+  expect not sample().allows("max", :marshal, db => { db.walkathon.name = "Fun run" })
+}
+
 test "only an organizer sets another's name" {
   expect sample().allows("ann", :family, db => db.names.put("ann", "Ann"))
   expect sample().allows("bo", :organizer, db => db.names.put("ann", "Ann"))

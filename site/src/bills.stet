@@ -17,11 +17,18 @@ pub view CollectButton(bill: Bill, name: Str) {
   live decision = calls.deciding_on(bill)
 
   if bill.standing is :due {
-    <button aria-label="Mark collected: {name}" on.click={await Server.collecting.collect(@decision.seen)}>
+    <button
+      aria-label="Mark collected: {name}"
+      on.click={await Server.collecting.collect(@decision.seen)}
+    >
       "Mark collected"
     </button>
   } else if bill.standing is :collected {
-    <button class="ghost" aria-label="Undo: {name}" on.click={await Server.collecting.undo(@decision.seen)}>
+    <button
+      class="ghost"
+      aria-label="Undo: {name}"
+      on.click={await Server.collecting.undo(@decision.seen)}
+    >
       "Undo"
     </button>
   }

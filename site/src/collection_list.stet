@@ -1,5 +1,4 @@
 // Who owes a walker what, with a button to mark each one collected.
-import calls
 import fields
 import icons { Icon }
 import extra/data_table { Query, column }
@@ -16,7 +15,12 @@ data Row { line: Line, name: Text, amount: Cents, standing: Standing }
 Row is fields.Fields
 
 fn Row.new(line: Line) -> Row {
-  Row { line, name: line.pledge.details.name, amount: line.bill.amount, standing: line.bill.standing }
+  Row {
+    line,
+    name: line.pledge.details.name,
+    amount: line.bill.amount,
+    standing: line.bill.standing,
+  }
 }
 
 pub view CollectionList(book: Book) {
@@ -29,29 +33,44 @@ pub view CollectionList(book: Book) {
   ]
   live rows = book.lines.map(line => Row(line))
   var query = Query { page_size: max_pledges }
-  live table = data_table.table(@rows, row => row.line.pledge.id, @columns, @query, on.query: @query = value)
+  live table =
+    data_table.table(@rows, row => row.line.pledge.id, @columns, @query, on.query: @query = value)
 
   <dl class="stats">
     <div><dt>"To collect"</dt><dd>{dollars(total_where(book, :due))}</dd></div>
     <div><dt>"Collected"</dt><dd>{dollars(total_where(book, :collected))}</dd></div>
     <div><dt>"Waiting for counts"</dt><dd>{dollars(total_where(book, :waiting))}</dd></div>
   </dl>
-  <data_table.Table table={@table} label="Collection list" empty="There are no promises to collect.">
+  <data_table.Table
+    table={@table}
+    label="Collection list"
+    empty="There are no promises to collect."
+  >
     view cell(row, field) {
       match field {
-        "name" => <span class="two-lines"><b>{row.name}</b><small>{row.line.pledge.details.contact}</small></span>
-        "working" => <span class="two-lines"><span>{working(row.line, book.expected_laps)}</span><small>{cap_note(row.line)}</small></span>
-        "amount" if row.standing is :waiting => <span class="muted">"about {dollars(row.amount)}"</span>
+        "name" => <span class="two-lines">
+          <b>{row.name}</b><small>{row.line.pledge.details.contact}</small>
+        </span>
+        "working" => <span class="two-lines">
+          <span>{working(row.line, book.expected_laps)}</span><small>{cap_note(row.line)}</small>
+        </span>
+        "amount" if row.standing is :waiting => <span class="muted">
+          "about {dollars(row.amount)}"
+        </span>
         "amount" => <strong>{dollars(row.amount)}</strong>
         "standing" => <StandingBadge standing={row.standing} unconfirmed={row.line.unconfirmed}/>
         else => <div class="row-buttons screen-only">
-          if row.standing is :due { <CopyNoteButton sponsor={row.name} note={thank_you(book, row.line)}/> }
+          if row.standing is :due {
+            <CopyNoteButton sponsor={row.name} note={thank_you(book, row.line)}/>
+          }
           <CollectButton bill={row.line.bill} name={row.name}/>
         </div>
       }
     }
   </data_table.Table>
-  <p class="screen-only"><button on.click={Window.print()}><Icon name={icons.printer}/>"Print this list"</button></p>
+  <p class="screen-only">
+    <button on.click={Window.print()}><Icon name={icons.printer}/>"Print this list"</button>
+  </p>
 }
 
 view CopyNoteButton(sponsor: Str, note: Str) {

@@ -2,15 +2,22 @@
 import avatar { Avatar }
 import icons { Icon }
 import ../../share/money { dollars }
+import ../../src/account
 import ../../src/books { Book }
+import ../../src/walkathon
+import ./banner { Banner }
 import ./layout { Shell }
 import ./walker_dialogs { NewWalkerDialog }
 import ./wording { CountStatus, laps_text, total_of, total_where }
 
 view HomeScreen() at "/" in Shell {
+  live me = await Server.account.me()
+  live poster = await Server.walkathon.poster()
+  live totals = await Server.walkathon.totals()
   live family = await Server.books.mine()
   var is_adding = false
 
+  <Banner poster={@poster} totals={@totals} may_edit={@me.role is :organizer}/>
   <header>
     <h2>"Your walkers"</h2>
     <button class="primary" on.click={@is_adding = true}>
@@ -44,7 +51,9 @@ view WalkerCard(book: Book) {
     </p>
     <div class="row">
       <CountStatus book={book}/>
-      if @due > 0 { <span class="badge warning">"{dollars(@due)} to collect"</span> }
+      if @due > 0 {
+        <span class="badge warning">"{dollars(@due)} to collect"</span>
+      }
       <Icon name={icons.arrow_right} class="end"/>
     </div>
   </a>

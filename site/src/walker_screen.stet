@@ -37,8 +37,17 @@ view WalkerScreen(id: Text, edit show: Part? = none) at "/walkers/{id}" in Shell
       </button>
     }
   </header>
-  <tabs.Tabs id="book" class="screen-only" aria-label="Pledge book" items={Part.all} selected={@part} on.select={@show = value}>
-    view label(item) { if item is :promises { "Promises" } else { "Collection list" } }
+  <tabs.Tabs
+    id="book"
+    class="screen-only"
+    aria-label="Pledge book"
+    items={Part.all}
+    selected={@part}
+    on.select={@show = value}
+  >
+    view label(item) {
+      if item is :promises { "Promises" } else { "Collection list" }
+    }
   </tabs.Tabs>
   <tabs.Panel id="book" class="stack" style.gap="1.5rem">
     match @part {
@@ -47,7 +56,9 @@ view WalkerScreen(id: Text, edit show: Part? = none) at "/walkers/{id}" in Shell
         <PledgeList book={@book}/>
       }
       :collection if @book.is_confirmed => <CollectionList book={@book}/>
-      :collection => <p class="empty">"The list will be here once a marshal has confirmed {@profile.name}'s laps."</p>
+      :collection => <p class="empty">
+        "The list will be here once a marshal has confirmed {@profile.name}'s laps."
+      </p>
     }
   </tabs.Panel>
   if @is_editing {
