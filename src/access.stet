@@ -3,6 +3,7 @@
 import calls
 import server/backend { User }
 import server/private_rows { Private }
+import ./ledger { Account }
 import ./roles { is_marshal, is_organizer }
 import ./state { Pledge, Sponsor, State, Walker }
 
@@ -108,4 +109,20 @@ pub fn walker_to_count(db: State, user: User, id: Str) -> Walker {
   }
 
   open_for_marshal(user, stored)
+}
+
+// ## Organizers
+
+fn check_organizer(user: User) {
+  if not is_organizer(user.role) { fail calls.forbidden("Only an organizer can see that.") }
+}
+
+pub fn all_accounts(db: State, user: User) -> List<Account> {
+  check_organizer(user)
+  ledger.all_accounts(db)
+}
+
+pub fn account(db: State, user: User, sponsor_key: Str) -> Account {
+  check_organizer(user)
+  ledger.account_of(db, sponsor_key)
 }

@@ -10,6 +10,7 @@ import ./laps
 import ./people
 import ./pledges
 import ./reset
+import ./sponsors
 import ./state { database }
 import ./walkathon
 import ./walkers
@@ -31,6 +32,7 @@ pub fn add(edit router: backend.Router) {
   people.add_routes(edit router)
   pledges.add_routes(edit router)
   reset.add_routes(edit router)
+  sponsors.add_routes(edit router)
   walkathon.add_routes(edit router)
   walkers.add_routes(edit router)
   backend.add_sign_out(edit router, database)

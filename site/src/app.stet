@@ -8,6 +8,7 @@ import ./laps_screen
 import ./layout { Layout }
 import ./people_screen
 import ./reset_screens
+import ./sponsor_screens
 import ./walker_screen
 import ./welcome { Welcome }
 

@@ -1,0 +1,121 @@
+// The organizer's list of sponsors, and each one's statement.
+import icons { Icon }
+import extra/data_table { DataTable, FilterOption, column }
+import ../../share/money { dollars }
+import ../../src/sponsors { Doubt, Portion, Summary }
+import ./bills { CollectButton, StandingBadge }
+import ./layout { Shell }
+
+table label_of(doubt: Doubt) -> Str {
+  :caps_differ => "Caps differ"
+  :same_name   => "Listed twice?"
+}
+
+view SponsorsScreen() at "/sponsors" in Shell {
+  live everyone = await Server.sponsors.list()
+  live doubts = Doubt.all.map(it => FilterOption { value: it.name, label: label_of(it) })
+  live columns = [
+    column("name", "Sponsor", also_shows: ["contact"]),
+    column("walkers", "Walkers", cell_class: "wide-only"),
+    column("cap", "Cap", cell_class: "wide-only", searchable: false),
+    column("owed", "Owes", searchable: false),
+    column("collected", "Collected", searchable: false),
+    column("standing", "Status", filter: true),
+    column("doubt", "To check", options: @doubts, cell_class: "card-top"),
+  ]
+  live table = data_table.table(@everyone, it => it.sponsor_key, @columns, default_sort: "name")
+
+  <title>"Sponsors"</title>
+  <hgroup>
+    <h1>"Sponsors"</h1>
+    <p>
+      "If someone is listed twice, give their promises the same email or phone to put them under one cap."
+    </p>
+  </hgroup>
+  <DataTable table={@table} label="Sponsors" empty="No promises have been entered yet.">
+    view cell(sponsor, field) {
+      match field {
+        "name" => <span class="two-lines">
+          <a class="row-link" href="/sponsors/{sponsor.sponsor_key}">{sponsor.name}</a>
+          <small>{sponsor.contact}</small>
+        </span>
+        "walkers" => "{sponsor.walkers}"
+        "cap" => "{cap_text(sponsor)}"
+        "owed" => <strong>{dollars(sponsor.owed)}</strong>
+        "collected" => "{dollars(sponsor.collected)}"
+        "standing" => <StandingBadge standing={sponsor.standing} unconfirmed={sponsor.unconfirmed}/>
+        else => if sponsor.doubt is some(doubt) {
+          <span class="badge danger">{label_of(doubt)}</span>
+        }
+      }
+    }
+  </DataTable>
+}
+
+fn cap_text(sponsor: Summary) -> Text { sponsor.cap.map(cap => dollars(cap)) else "None" }
+
+view StatementScreen(sponsor_key: Text) at "/sponsors/{sponsor_key}" in Shell {
+  live statement = await Server.sponsors.statement(sponsor_key)
+  live sponsor = @statement.summary
+
+  <title>{@sponsor.name}</title>
+  <header>
+    <hgroup><h1>{@sponsor.name}</h1><p>{@sponsor.contact}</p></hgroup>
+    <button class="screen-only" on.click={Window.print()}>
+      <Icon name={icons.printer}/>"Print"
+    </button>
+  </header>
+  <dl class="stats">
+    <div><dt>"Earned"</dt><dd>{dollars(@sponsor.earned)}</dd></div>
+    <div><dt>"Cap"</dt><dd>{cap_text(@sponsor)}</dd></div>
+    <div>
+      <dt>
+        if @sponsor.unconfirmed > 0 { "Expected to owe" } else { "Owes" }
+      </dt>
+      <dd>{dollars(@sponsor.owed)}</dd>
+    </div>
+    <div><dt>"Collected"</dt><dd>{dollars(@sponsor.collected)}</dd></div>
+  </dl>
+  if @sponsor.doubt == :caps_differ {
+    <p class="alert warning">
+      "These promises disagree about the cap, so the lowest holds. To correct one, open its walker."
+    </p>
+  }
+  <Portions portions={@statement.portions}/>
+}
+
+view Portions(portions: List<Portion>) {
+  live columns = [
+    column("walker", "Walker"),
+    column("promise", "Promise", cell_class: "wrap", has_data: false),
+    column("laps", "Laps"),
+    column("earned", "Earned"),
+    column("share", "Share", numeric: true, has_data: false),
+    column("status", "Status", has_data: false),
+    data_table.actions_column("Collect", width: 160),
+  ]
+  live table = data_table.table(portions, it => it.walker_id, @columns)
+
+  <data_table.Table table={@table} label="Their walkers">
+    view cell(portion, field) {
+      match field {
+        "walker" => <a href="/walkers/{portion.walker_id}?show=promises">{portion.walker}</a>
+        "promise" => <span class="two-lines">
+          <span>{portion.terms.describe()}</span><small>"as {portion.known_as}"</small>
+        </span>
+        "laps" if portion.is_confirmed => "{portion.laps}"
+        "laps" => <span class="muted">"about {portion.laps}"</span>
+        "earned" => "{dollars(portion.earned)}"
+        "share" => <strong>{dollars(portion.bill.amount)}</strong>
+        "status" => <StandingBadge
+          standing={portion.bill.standing}
+          unconfirmed={portions.count(it => not it.is_confirmed)}
+        />
+        else => <div class="row-buttons screen-only">
+          <CollectButton bill={portion.bill} name={portion.walker}/>
+        </div>
+      }
+    }
+  </data_table.Table>
+  if portions.size > data_table.Query {}.page_size { <data_table.Footer table={@table}/> }
+}

@@ -1,0 +1,50 @@
+import test_tabs { css }
+import server/scenarios { wait }
+import ../account { signed_in }
+import ../books { small_school }
+import ../caps { per_lap }
+import ../collecting { after_the_walk }
+import ../main { play }
+import ../pledges { Details, add_pledge }
+import ./reading { column, stats }
+
+test "an organizer reads a sponsor's statement, and collects part of it" with scenarios, test_tabs {
+  play(() => {
+    tab = signed_in("admin").open_tab("/sponsors")
+    expect tab.is_visible("No promises have been entered yet.")
+    _ = after_the_walk()
+    wait(2s)
+    expect column(tab, 2) == ["3", "1", "1"] and column(tab, 3) == ["$60.00", "$11.25", "None"]
+    expect column(tab, 4) == ["$60.00", "$11.25", "$25.00"]
+      and column(tab, 7) == ["Caps differ", "", ""]
+
+    tab.click("Gran")
+    expect column(tab, 1) == ["Mia", "Leo", "Sam"] and column(tab, 3) == ["24", "12", "15"]
+    expect column(tab, 4) == ["$48.00", "$12.00", "$30.00"]
+    expect column(tab, 5) == ["$32.00", "$8.00", "$20.00"]
+    tab.click("Mark collected: Sam")
+    expect stats(tab) == ["Earned: $90.00", "Cap: $60.00", "Owes: $60.00", "Collected: $20.00"]
+    tab.click("Sponsors")
+    expect column(tab, 5) == ["$20.00", "$0.00", "$0.00"] and column(tab, 6)[0] == "To collect"
+  })
+}
+
+test "a sponsor who is listed twice is flagged, and can be put under one cap"
+    with scenarios, test_tabs {
+  play(() => {
+    school = small_school()
+    _ = add_pledge(school.ann, school.mia, "Al Ruiz", per_lap(1.00, 14.00))
+    by_phone = Details { name: "al ruiz", contact: "415 555 0100", terms: per_lap(1.00, 14.00) }
+    _ = school.bo.send(Server.pledges.add(school.sam, by_phone))
+    tab = school.admin.open_tab("/sponsors")
+    expect column(tab, 7) == ["Listed twice?", "Listed twice?", "Caps differ", "", ""]
+
+    tab.visit("/walkers/{school.sam}")
+    tab.click("Edit al ruiz")
+    tab.type("Their email or phone", "Al.Ruiz@example.org")
+    tab.click("Save")
+    tab.click("Sponsors")
+    tab.click("Al Ruiz")
+    expect column(tab, 3) == ["about 20", "about 15"] and column(tab, 5) == ["$8.00", "$6.00"]
+  })
+}
