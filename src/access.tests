@@ -83,7 +83,8 @@ test "neither another family nor a marshal can tell who a walker's sponsors are"
   })
 }
 
-const only_for_organizers = "/_calls/people/* /_calls/sponsors/* /_calls/walkathon/update"
+const only_for_organizers =
+  "/_calls/people/* /_calls/reports/* /_calls/sponsors/* /_calls/walkathon/update"
 
 // This is called for each of two users, on one server. If the test can't make an export work, it
 // prints a line to add here, and a release waits for that.

@@ -9,6 +9,7 @@ import ./forecast
 import ./laps
 import ./people
 import ./pledges
+import ./reports
 import ./reset
 import ./sponsors
 import ./state { database }
@@ -31,6 +32,7 @@ pub fn add(edit router: backend.Router) {
   laps.add_routes(edit router)
   people.add_routes(edit router)
   pledges.add_routes(edit router)
+  reports.add_routes(edit router)
   reset.add_routes(edit router)
   sponsors.add_routes(edit router)
   walkathon.add_routes(edit router)

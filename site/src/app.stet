@@ -3,6 +3,7 @@
 import calls { CallError }
 import site
 import ./account_screen
+import ./all_walkers_screen
 import ./home_screen
 import ./laps_screen
 import ./layout { Layout }

@@ -23,6 +23,7 @@ pub view LapChart(laps: [Lap], walked: Int, goal: Int, on.pick: Int) {
       if number == 0 { continue }
       <div
         class="lap"
+        role="presentation"
         class.done={number <= walked}
         class.next={number == walked + 1}
         data-tip={describe(number, lap)}

@@ -43,6 +43,9 @@ pub view Shell(children: view()) in Layout {
           <a href="/laps" aria-current={current("laps")}><Icon name={icons.flag}/>"Lap desk"</a>
         }
         if @me.role is :organizer {
+          <a href="/all-walkers" aria-current={current("all-walkers")}>
+            <Icon name={icons.footprints}/>"Walkers"
+          </a>
           <a href="/sponsors" aria-current={current("sponsors")}>
             <Icon name={icons.hand_heart}/>"Sponsors"
           </a>

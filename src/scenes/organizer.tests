@@ -3,7 +3,8 @@ import server/scenarios { wait }
 import ../account { signed_in }
 import ../books { small_school }
 import ../caps { per_lap }
-import ../collecting { after_the_walk }
+import ../collecting { after_the_walk, seen_bill }
+import ../laps { confirm_laps }
 import ../main { play }
 import ../pledges { Details, add_pledge }
 import ./reading { column, stats }
@@ -46,5 +47,41 @@ test "a sponsor who is listed twice is flagged, and can be put under one cap"
     tab.click("Sponsors")
     tab.click("Al Ruiz")
     expect column(tab, 3) == ["about 20", "about 15"] and column(tab, 5) == ["$8.00", "$6.00"]
+  })
+}
+
+test "an organizer sees each walker's totals, and those of a class" with scenarios, test_tabs {
+  play(() => {
+    school = small_school()
+    confirm_laps(school.admin, school.mia, 20)
+    confirm_laps(school.admin, school.leo, 10)
+    school.ann.send(Server.collecting.collect(seen_bill(school, school.mia, "Pat")))
+    tab = school.admin.open_tab("/all-walkers")
+    expect tab.texts(css(".row-link")) == ["Mia", "Sam", "Leo"]
+      and column(tab, 4) == ["3", "1", "1"]
+    expect column(tab, 5) == ["$65.00", "$22.50", "$7.50"]
+    expect column(tab, 6) == ["$25.00", "$0.00", "$0.00"]
+    expect column(tab, 7) == ["$10.00", "$0.00", "$0.00"]
+    expect stats(tab)
+      == ["Laps walked: 30", "Expected: $95.00", "Collected: $25.00", "To collect: $10.00"]
+    tab.type(css("input[type=search]"), "3B")
+    wait(1s)
+    expect stats(tab)[..2] == ["Laps walked: 20", "Expected: $87.50"]
+  })
+}
+
+test "the spreadsheet has a row for each promise" with scenarios, test_tabs {
+  play(() => {
+    school = after_the_walk()
+    school.bo.send(Server.collecting.collect(seen_bill(school, school.sam, "Gran")))
+    tab = school.admin.open_tab("/all-walkers")
+    tab.click("Download spreadsheet")
+    expect tab.downloads()[0].text().replace("\"", "").lines()[1..] == [
+      "Gran,gran@example.org,Mia,3B,$2 a lap, up to $60,24,48.00,32.00,To collect",
+      "Gran,gran@example.org,Leo,1A,$1 a lap, up to $60,12,12.00,8.00,To collect",
+      "Gran,gran@example.org,Sam,3B,$2 a lap, up to $100,15,30.00,20.00,Collected",
+      "Joe,joe@example.org,Mia,3B,$0.50 a lap, up to $11.25,24,12.00,11.25,To collect",
+      "Pat,pat@example.org,Mia,3B,$25 flat,24,25.00,25.00,To collect",
+    ]
   })
 }
