@@ -64,12 +64,6 @@ export mutation reopen(user: User, edit db: State, seen: Seen<Tally>) {
   tally = tally_of(db, id, access.walker_to_count(db, user, id))
   check_unchanged(seen, tally)
   (:confirmed, some(laps)) = (tally.stage, tally.laps) else return
-  if db.has_paying_sponsor(id) {
-    fail calls.invalid(
-      "A sponsor of {tally.name}'s has already paid. Ask an organizer to undo that first."
-    )
-  }
-
   save(edit db, user, tally, laps, is_confirmed: false)
 }
 
@@ -89,6 +83,12 @@ fn check_unchanged(seen: Seen<Tally>, tally: Tally) {
 }
 
 fn save(edit db: State, user: User, tally: Tally, laps: Laps, is_confirmed: Bool) {
+  if db.has_paying_sponsor(tally.walker_id) {
+    fail calls.invalid(
+      "A sponsor of {tally.name}'s has already paid. Ask an organizer to undo that first."
+    )
+  }
+
   count = Count { laps, is_confirmed, marshal_id: user.id, revision: tally.revision + 1 }
   db.counts.put(tally.walker_id, count)
 }

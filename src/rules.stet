@@ -80,7 +80,7 @@ pub fn paid_pledges_stay(before: State, after: State) -> Bool {
 }
 
 pub fn paid_counts_stay(before: State, after: State) -> Bool {
-  after.counts.all_changes(before.counts, (id, _, _) => not after.has_paying_sponsor(id))
+  after.counts.all_changes(before.counts, (id, _, _) => not before.has_paying_sponsor(id))
 }
 
 pub fn walkers_exist(before: State, after: State) -> Bool {

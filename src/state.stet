@@ -82,6 +82,13 @@ pub fn State.is_confirmed(self, walker_id: Str) -> Bool {
 
 // Whether every walker whom this sponsor backs has a confirmed count.
 pub fn State.has_final_counts(self, sponsor_key: Str) -> Bool {
+  // The rules and the mutations both call this, so only this claim would notice a mistake in it.
+  claim result == every id: Text {
+    if @pledges.row(id) is some(row) and row.sponsor_key == sponsor_key {
+      @is_confirmed(row.walker_id)
+    }
+  }
+
   backed = @pledges.all_with_key(it => it.sponsor, sponsor_key).values()
   backed.all(pledge => @is_confirmed(pledge.walker_id))
 }
@@ -90,6 +97,10 @@ pub fn State.has_final_counts(self, sponsor_key: Str) -> Bool {
 pub fn State.has_paid(self, sponsor_key: Str) -> Bool { @collections.count_under(sponsor_key) > 0 }
 
 pub fn State.has_paying_sponsor(self, walker_id: Str) -> Bool {
+  claim result == any id: Text {
+    @pledges.row(id) is some(row) and row.walker_id == walker_id and @has_paid(row.sponsor_key)
+  }
+
   backers = @pledges.all_with_key(it => it.walker, walker_id).values()
   backers.any(pledge => @has_paid(pledge.sponsor_key))
 }
@@ -110,29 +121,63 @@ pub State is saved_state.Stored {
   keeps_jobs = true
   staff_role = Role.organizer.rank()  // The lowest rank for an export that takes `Staff`.
 
-  // These run after every change, and nothing is saved if one is broken.
+  // These are proved for every mutation, and also run after every change.
   fn rules(before: State, after: State, edit tx: saved_state.Tx) {
     // A new table won't compile until it's listed here. Give it a rule in rules.stet.
     State { walkathon: _, names: _, walkers: _, counts: _, pledges: _, collections: _ } = after
     actor = rules.Actor { id: tx.user_id, rank: tx.role }
 
-    tx.guard_rule(
+    kept_walkathon = tx.keeps_rule(
       "only an organizer edits the walkathon",
       rules.organizers_plan(before, after, actor),
     )
-    tx.guard_rule("only an organizer sets another's name", rules.own_name(before, after, actor))
-    tx.guard_rule("a family changes only its own walkers", rules.own_walkers(before, after, actor))
-    tx.guard_rule("walkers can't change lap counts", rules.marshals_count(before, after, actor))
-    tx.guard_rule("a confirmed count is reopened first", rules.reopened_first(before, after))
-    tx.guard_rule("a family changes only its own pledges", rules.own_pledges(before, after, actor))
-    tx.guard_rule(
+    proved require kept_walkathon
+
+    kept_names =
+      tx.keeps_rule("only an organizer sets another's name", rules.own_name(before, after, actor))
+    proved require kept_names
+
+    kept_walkers = tx.keeps_rule(
+      "a family changes only its own walkers",
+      rules.own_walkers(before, after, actor),
+    )
+    proved require kept_walkers
+
+    kept_counts =
+      tx.keeps_rule("walkers can't change lap counts", rules.marshals_count(before, after, actor))
+    proved require kept_counts
+
+    kept_confirmations =
+      tx.keeps_rule("a confirmed count is reopened first", rules.reopened_first(before, after))
+    proved require kept_confirmations
+
+    kept_pledges = tx.keeps_rule(
+      "a family changes only its own pledges",
+      rules.own_pledges(before, after, actor),
+    )
+    proved require kept_pledges
+
+    kept_collections = tx.keeps_rule(
       "a family marks only its own collections",
       rules.own_collections(before, after, actor),
     )
-    tx.guard_rule("collecting waits for every count", rules.confirmed_first(before, after))
-    tx.guard_rule("what's collected is what's owed", rules.exact_amounts(before, after))
-    tx.guard_rule("a paid sponsor's pledges are final", rules.paid_pledges_stay(before, after))
-    tx.guard_rule("a paid sponsor's counts are final", rules.paid_counts_stay(before, after))
+    proved require kept_collections
+
+    kept_waiting =
+      tx.keeps_rule("collecting waits for every count", rules.confirmed_first(before, after))
+    proved require kept_waiting
+
+    kept_amounts =
+      tx.keeps_rule("what's collected is what's owed", rules.exact_amounts(before, after))
+    proved require kept_amounts
+
+    kept_paid_pledges =
+      tx.keeps_rule("a paid sponsor's pledges are final", rules.paid_pledges_stay(before, after))
+    proved require kept_paid_pledges
+
+    kept_paid_counts =
+      tx.keeps_rule("a paid sponsor's counts are final", rules.paid_counts_stay(before, after))
+    proved require kept_paid_counts
   }
 
   fn invariants(before: State, after: State, edit checks: saved_state.Checks) {

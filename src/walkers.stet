@@ -41,9 +41,23 @@ export mutation update(user: User, edit db: State, id: Text, change: Edit<Profil
 // The walker's promises go too, so the person has to have seen how many there are.
 export mutation remove(user: User, edit db: State, id: Text, seen_pledges: Seen<Int>) {
   access.check_may_remove(db, user, id)
-  pledge_ids = access.pledge_ids(db, user, id)
-  seen_pledges.check_unchanged(pledge_ids.size)
-  for pledge_id in pledge_ids { db.pledges.remove(pledge_id) }
+  seen_pledges.check_unchanged(db.pledges.count_by(it => it.walker, id))
+  if db.has_paying_sponsor(id) {
+    fail calls.invalid("One of their sponsors has already paid.")
+  }
+
+  pledge_ids = db.pledges.all_with_key(it => it.walker, id).keys()
+  spec original = db.pledges
+  for pledge_id in pledge_ids {
+    // Only this walker's promises go, so no sponsor who has paid loses one.
+    invariant every key: Text {
+      identical(db.pledges.row(key), original.row(key))
+        or (db.pledges.row(key) is none and original.row(key)?.walker_id == id)
+    }
+
+    db.pledges.remove(pledge_id)
+  }
+
   db.counts.remove(id)
   db.walkers.remove(id)
 }
