@@ -14,6 +14,7 @@
 }
 
 h1 { font-weight: 750; overflow-wrap: anywhere }
+main.flow { row-gap: 1.4rem }
 .hint { display: block; margin-top: .3rem; color: var(--muted-foreground) }
 .field-pair { display: grid; grid-template-columns: 1fr 1fr; gap: 1rem }
 .field-pair > * { min-width: 0 }

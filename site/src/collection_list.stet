@@ -29,7 +29,6 @@ pub view CollectionList(book: Book) {
     column("working", "How it adds up", cell_class: "wrap", has_data: false),
     column("amount", "Owes", cell_class: "card-top"),
     column("standing", "Status"),
-    data_table.actions_column("Collect", width: 210),
   ]
   live rows = book.lines.map(line => Row(line))
   var query = Query { page_size: max_pledges }
@@ -58,19 +57,27 @@ pub view CollectionList(book: Book) {
           "about {dollars(row.amount)}"
         </span>
         "amount" => <strong>{dollars(row.amount)}</strong>
-        "standing" => <StandingBadge standing={row.standing} unconfirmed={row.line.unconfirmed}/>
-        else => <div class="row-buttons screen-only">
-          if row.standing is :due {
-            <CopyNoteButton sponsor={row.name} note={thank_you(book, row.line)}/>
-          }
-          <CollectButton bill={row.line.bill} name={row.name}/>
-        </div>
+        else => <Status book={book} line={row.line}/>
       }
     }
   </data_table.Table>
   <p class="screen-only">
     <button on.click={Window.print()}><Icon name={icons.printer}/>"Print this list"</button>
   </p>
+}
+
+view Status(book: Book, line: Line) {
+  live name = line.pledge.details.name
+
+  <div class="standing">
+    <StandingBadge standing={line.bill.standing} unconfirmed={line.unconfirmed}/>
+    <div class="row-buttons screen-only">
+      <CollectButton bill={line.bill} name={@name}/>
+      if line.bill.standing is :due {
+        <CopyNoteButton sponsor={@name} note={thank_you(book, line)}/>
+      }
+    </div>
+  </div>
 }
 
 view CopyNoteButton(sponsor: Str, note: Str) {

@@ -38,12 +38,7 @@ view LapsScreen() at "/laps" in Shell {
       <div><dt>{label_of(stage)}</dt><dd>"{@rows.count(row => row.tally.stage == stage)}"</dd></div>
     }
   </dl>
-  <DataTable
-    table={@table}
-    label="Walkers"
-    class="with-buttons"
-    empty="Nobody has signed up to walk yet."
-  >
+  <DataTable table={@table} label="Walkers" empty="Nobody has signed up to walk yet.">
     view cell(row, field) {
       match field {
         "tally.laps" => <strong class="laps">

@@ -24,7 +24,7 @@ pub view OneMoreLap(book: Book, forecast: [Lap]) {
         <p class="outcome">{outcome(@walked + 1, forecast[@walked].total, next.total)}</p>
         if next.moved > 0 {
           <small class="muted">
-            "That includes {dollars(next.moved)} from other walkers' shares of a full cap."
+            "{dollars(next.moved)} of that rise isn't new money, but a bigger share of a full cap."
           </small>
         }
         if next.raised == 0 and not book.is_confirmed {

@@ -32,7 +32,7 @@ view WalkerScreen(id: Text, edit show: Part? = none) at "/walkers/{id}" in Shell
       </p>
     </hgroup>
     if @book.may_change {
-      <button class="ghost screen-only" on.click={@is_editing = true}>
+      <button class="screen-only" style.flex="none" on.click={@is_editing = true}>
         <Icon name={icons.pencil}/>"Edit walker"
       </button>
     }

@@ -11,5 +11,5 @@
 }
 
 h1 { font-size: clamp(1.9rem, 5vw, 2.6rem) }
-ol { display: grid; gap: .4rem; font-size: 1.1rem; color: var(--muted-foreground) }
+ol { display: grid; gap: .4rem; padding-inline-start: 1.25rem; font-size: clamp(.95rem, 2vw, 1.1rem); color: var(--muted-foreground) }
 li::marker { color: var(--primary-text); font-weight: 700 }

@@ -18,7 +18,8 @@ pub fn cap_note(line: Line) -> Text {
     return if line.earned >= cap { "The cap is reached." } else { "" }
   }
 
-  shared = "{short_dollars(cap)} cap shared with {others_text(line.others)}"
+  lead = if line.pledge.details.terms.cap() == cap { "" } else { "Another promise sets the cap. " }
+  shared = "{lead}{short_dollars(cap)} cap shared with {others_text(line.others)}"
   total = line.earned + line.others.earned
   if total <= cap { return "{shared}." }
   "{shared}, and split by earnings: {short_dollars(line.earned)} out of {short_dollars(total)}."

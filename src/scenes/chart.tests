@@ -28,7 +28,7 @@ test "the chart shows each lap's worth, as one cap fills and then another"
     expect tab.texts(css(".tick")) == ["1", "5", "10", "15", "20", "25", "30"]
     expect tab.texts(css(".goal ~ .tick")) == ["20"]
     expect headline(tab) == ["$0.50", "Lap 21 takes the total from $65.00 to $66.23."]
-    expect tab.is_visible("That includes $0.73 from other walkers' shares of a full cap.")
+    expect tab.is_visible("$0.73 of that rise isn't new money, but a bigger share of a full cap.")
 
     tab.type("Laps walked", "0")
     expect headline(tab) == ["$2.50", "Lap 1 takes the total from $25.00 to $27.50."]

@@ -15,7 +15,7 @@ test "a collection list fills in as the counts are confirmed" with scenarios, te
 
     confirm_laps(school.admin, school.mia, 24)
     expect becomes_true(2s, () => column(tab, 3) == ["about $32.72", "$11.25", "$25.00"])
-    expect column(tab, 4) == ["Waiting for 2 counts", "To collect", "To collect"]
+    expect tab.texts(css("tbody .badge")) == ["Waiting for 2 counts", "To collect", "To collect"]
     expect stats(tab) == ["To collect: $36.25", "Collected: $0.00", "Waiting for counts: $32.72"]
     expect not tab.is_visible("Mark collected: Gran")
 
@@ -42,7 +42,7 @@ test "a walker asks a sponsor, marks them collected and undoes a slip" with scen
     expect stats(tab) == ["To collect: $11.25", "Collected: $57.00", "Waiting for counts: $0.00"]
     wait(1s)
     tab.click("Undo: Pat")
-    expect column(tab, 4) == ["Collected", "To collect", "To collect"]
+    expect tab.texts(css("tbody .badge")) == ["Collected", "To collect", "To collect"]
     tab.click("Home")
     expect tab.texts(css(".walker .badge.warning")) == ["$36.25 to collect", "$8.00 to collect"]
   })

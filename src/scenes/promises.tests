@@ -80,6 +80,16 @@ test "a sister's sponsor is picked from a list, and comes under one cap" with sc
   })
 }
 
+test "a walker is told when another family's lower cap holds" with scenarios, test_tabs {
+  play(() => {
+    school = small_school()
+    tab = school.bo.open_tab("/walkers/{school.sam}")
+    expect terms_shown(tab) == ["$2 a lap, up to $100"] and column(tab, 4) == ["$22.50"]
+    expect tab.screen()
+      .contains("Another promise sets the cap. $60 cap shared with 2 other walkers")
+  })
+}
+
 test "a promise is added once, whatever the network does" with scenarios, test_tabs {
   play(() => {
     ann = joined("ann")
