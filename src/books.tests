@@ -3,8 +3,10 @@ import ./account { joined, signed_in }
 import ./caps { per_lap }
 import ./laps { confirm_laps, enter_laps }
 import ./main { play }
+import ./people { invited }
 import ./pledges { add_pledge, change_pledge }
 import ./walkers { add_walker, remove_walker }
+import ./forecast
 
 pub data School {
   admin: TestClient,
@@ -74,6 +76,16 @@ test "a family is told the names of only its own walkers" with scenarios {
       == Others { count: 2, names: ["Leo"], earned: 4000 }
     expect school.bo.send(Server.books.one(school.sam)).lines[0].others
       == Others { count: 2, names: [], earned: 5000 }
-    expect school.bo.send(Server.books.one(school.mia)) fails e and e.kind is :not_found
+  })
+}
+
+test "neither another family nor a marshal can read a walker's money" with scenarios {
+  play(() => {
+    School { bo, mia, .. } = small_school()
+    for stranger in [bo, invited("max", :marshal).0] {
+      expect stranger.send(Server.books.one(mia)) fails e and e.kind is :not_found
+      expect stranger.send(Server.forecast.by_lap(mia)) fails e and e.kind is :not_found
+      expect stranger.send(Server.pledges.family_sponsors(mia)) fails e and e.kind is :not_found
+    }
   })
 }

@@ -1,0 +1,94 @@
+// Plays a walkathon in any order through the real server, and checks the brief's rules after each
+// step. The checks work from the promises and the laps alone, and share no code with the ledger.
+import calls { Seen }
+import server/scenarios
+import ../share/money { Amount, Dollars }
+import ../share/terms { Terms }
+import ./books { Book, Line, School }
+import ./caps { per_lap }
+import ./collecting { after_the_walk }
+import ./laps { confirm_laps, seen_tally }
+import ./main { play }
+import ./pledges { add_pledge, change_pledge, remove_pledge }
+import ./walkathon
+
+type OneOfThree = Int where 0 <= it <= 2
+type Price = Int where 1 <= it <= 5_000
+
+type Move = flat(Price) | capped(Price, Price) | remove | recount(Laps) | reopen | collect | undo
+
+data Step { walker: OneOfThree, sponsor: OneOfThree, move: Move }
+
+const sponsor_names: List<Text> = ["Gran", "Joe", "Pat"]
+
+fn amount(cents: Price) -> Amount { Dollars.units(cents) }
+
+fn take_step(school: School, step: Step) {
+  admin = school.admin
+  id = copy [copy school.mia, copy school.leo, copy school.sam][step.walker]
+  name = sponsor_names[step.sponsor]
+  lines = admin.send(Server.books.one(id)).lines
+  line = lines.first_where(it => it.pledge.details.name == name)
+  match (step.move, line) {
+    (:flat(sum), _) => set_terms(school, id, name, line, :flat(amount(sum)))
+    (:capped(rate, cap), _) => set_terms(school, id, name, line, per_lap(amount(rate), amount(cap)))
+    (:reopen, _) => admin.send(Server.laps.reopen(seen_tally(admin, id)))
+    (:recount(count), _) => {
+      admin.send(Server.laps.reopen(seen_tally(admin, id)))
+      confirm_laps(admin, id, count)
+    }
+    (:remove, some(found)) => remove_pledge(admin, found.pledge)
+    (:collect, some(found)) => admin.send(Server.collecting.collect(Seen.of(found.bill)))
+    (:undo, some(found)) => admin.send(Server.collecting.undo(Seen.of(found.bill)))
+    (_, none) => {}
+  }
+}
+
+fn set_terms(school: School, walker_id: Str, name: Str, line: Line?, terms: Terms) {
+  if line is some(found) {
+    return change_pledge(school.admin, found.pledge, name, terms)
+  }
+
+  _ = add_pledge(school.admin, walker_id, name, terms)
+}
+
+fn check_sponsor(all_books: [Book], name: Str) {
+  var earnings = List<Int>(), owed = List<Int>(), limit = Int.max_value()
+  var has_paid = false, is_final = true
+  for book in all_books {
+    line = book.lines.first_where(it => it.pledge.details.name == name) else continue
+    match line.pledge.details.terms {
+      :flat(sum) => earnings.push(sum.units)
+      :per_lap(deal) => {
+        earnings.push(deal.rate.units * book.expected_laps)
+        limit = min(limit, deal.cap?.units else limit)
+      }
+    }
+
+    owed.push(line.bill.amount)
+    has_paid = has_paid or line.bill.collected_at is not none
+    is_final = is_final and book.is_confirmed
+  }
+
+  expect is_final or not has_paid
+  expect owed.sum() == min(earnings.sum(), limit)
+  for i, share in owed {
+    expect (share * earnings.sum() - owed.sum() * earnings[i]).abs() < max(earnings.sum(), 1)
+  }
+}
+
+test "in any order of events, caps hold and what's collected is what's owed" (steps: [Step; 12])
+    with scenarios {
+  set_time_limit(5m)
+  play(() => {
+    school = after_the_walk()
+    for step in steps {
+      // A step may be refused, but only with a reason that's meant for a person.
+      take_step(school, step) catch e { expect e.kind is :invalid }
+      all_books = [copy school.ann, copy school.bo].flat_map(it => it.send(Server.books.mine()))
+      for name in sponsor_names { check_sponsor(all_books, name) }
+      paid = all_books.flat_map(book => book.lines.filter(it => it.bill.collected_at is not none))
+      expect school.ann.send(Server.walkathon.totals()).collected == paid.sum(it => it.bill.amount)
+    }
+  })
+}
