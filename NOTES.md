@@ -40,6 +40,8 @@ Who sees what
 ## Other rules
 - An account can have up to 40 walkers, so that a parent or a teacher can sign in for children who have no email. A walker can have up to 200 promises.
 - Amounts are in dollars, from $0.01 to $10,000. A count is from 0 to 300 laps.
+- A promise needs the sponsor's email address, or their phone number with its area code.
+- A class's name is saved in capitals, so "3b" and "3B" are one class.
 - Email addresses match whatever their case. Phone numbers match by their last ten digits.
 - Until a count is confirmed, figures are estimates, which take the walker to reach their lap goal, or their count so far if that's higher.
 - A lap "raises" only what sponsors would owe on top. Once a shared cap is full, a lap just moves some of it from the other walkers, and the chart shows that apart.
