@@ -34,6 +34,7 @@ The proofs are about calls that finish, and trust Stet's store. They don't show 
 ## What's only tested
 - That two spellings of an email address or a phone number are taken for one sponsor.
 - That the ledger hands the right promises and laps to the proved division, and that the chart agrees with that division.
+- The lookups that the rules share with the mutations: a rank's role, a walker's family, and whether a sponsor has paid.
 - Who sees what. The compiler checks that only three functions can look inside a walker or a sponsor. What each query then sends is tested.
 - That every promise and count has a walker, and that a sponsor has one promise for each. Both are also checked on every change.
 - All that the page shows, and what happens with stale screens, races, lost replies and restarts.

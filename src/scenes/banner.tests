@@ -3,7 +3,7 @@ import server/scenarios { wait }
 import ../account { joined, signed_in }
 import ../books { small_school }
 import ../collecting { after_the_walk }
-import ../laps { enter_laps }
+import ../laps { confirm_laps, enter_laps }
 import ../main { play }
 import ../pledges { add_pledge }
 import ../walkers { add_walker }
@@ -12,6 +12,7 @@ test "an organizer sets a goal, and a family sees the school's progress" with sc
   play(() => {
     school = small_school()
     enter_laps(school.admin, school.sam, 7)
+    confirm_laps(school.admin, school.mia, 20)
     office = school.admin.open_tab("/")
     office.click("Set name, date and goal")
     office.type("Name", "Spring Walk")
@@ -21,7 +22,7 @@ test "an organizer sets a goal, and a family sees the school's progress" with sc
 
     tab = school.bo.open_tab("/")
     expect tab.texts(css(".when span")) == ["Friday, March 12, 2027", "In 11 days"]
-    expect tab.texts(css(".figures li")) == ["3 walkers", "3 sponsors", "7 laps walked"]
+    expect tab.texts(css(".figures li")) == ["3 walkers", "3 sponsors", "27 laps walked"]
     expect tab.texts(css(".infield > *")) == ["$95", "expected of $380"]
     expect tab.attribute(css(".walked"), "stroke-dasharray") == "25 100"
     expect not tab.is_visible("Set name, date and goal")

@@ -35,6 +35,8 @@ test "the chart shows each lap's worth, as one cap fills and then another"
     tab.type("Laps walked", "10")
     expect headline(tab) == ["$0.50", "Lap 11 takes the total from $50.00 to $51.79."]
     expect next_bar(tab) == ["250", "50", "121", "129"]
+    expect tab.attribute(css(".next svg"), "viewBox") == "0 0 1 300"
+    expect tab.attribute(css(".next"), "data-tip") == "Lap 11 raises $0.50, for a total of $51.79"
     tab.type("Laps walked", "22")
     expect headline(tab) == ["$0.25", "Lap 23 takes the total from $67.42 to $68.34."]
     tab.type("Laps walked", "23")

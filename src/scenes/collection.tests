@@ -58,3 +58,18 @@ test "a collection whose reply is lost is saved, with no complaint" with scenari
     expect stats(tab)[1] == "Collected: $20.00" and not tab.screen().contains("already")
   })
 }
+
+test "a child who was absent has nothing to collect, and holds nobody up"
+    with scenarios, test_tabs {
+  play(() => {
+    school = small_school()
+    confirm_laps(school.admin, school.mia, 20)
+    confirm_laps(school.admin, school.leo, 0)
+    confirm_laps(school.admin, school.sam, 5)
+    tab = school.ann.open_tab("/walkers/{school.leo}")
+    expect column(tab, 3) == ["$0.00"] and column(tab, 4) == ["Nothing owed"]
+    tab.visit("/walkers/{school.mia}")
+    expect column(tab, 3)[0] == "$40.00" and tab.is_visible("Mark collected: Gran")
+    expect tab.is_visible("$60 cap shared with Leo and 1 other walker.")
+  })
+}

@@ -33,6 +33,11 @@ test "a marshal tallies, enters, confirms and reopens counts" with scenarios, te
     tab.click("Confirm Leo")
     expect stats(tab) == ["Laps walked: 19", "Not counted: 1", "To confirm: 0", "Confirmed: 2"]
     tab.click("Reopen Mia")
+    wait(1s)
+    tab.click("Enter laps for Mia")
+    tab.type("Laps completed", "16")
+    tab.click("Save")
+    expect column(tab, 3) == ["2", "16", "–"]
     expect column(tab, 4) == ["Confirmed by max", "To confirm", "Not counted"]
   })
 }

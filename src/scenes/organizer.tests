@@ -37,8 +37,10 @@ test "a sponsor who is listed twice is flagged, and can be put under one cap"
     _ = add_pledge(school.ann, school.mia, "Al Ruiz", per_lap(1.00, 14.00))
     by_phone = Details { name: "al ruiz", contact: "415 555 0100", terms: per_lap(1.00, 14.00) }
     _ = school.bo.send(Server.pledges.add(school.sam, by_phone))
+    another_pat = Details { name: "Pat", contact: "pat@example.net", terms: :flat(5.00) }
+    _ = school.bo.send(Server.pledges.add(school.sam, another_pat))
     tab = school.admin.open_tab("/sponsors")
-    expect column(tab, 7) == ["Listed twice?", "Listed twice?", "Caps differ", "", ""]
+    expect column(tab, 7) == ["Listed twice?", "Listed twice?", "Caps differ", "", "", ""]
 
     tab.visit("/walkers/{school.sam}")
     tab.click("Edit al ruiz")
