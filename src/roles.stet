@@ -15,6 +15,21 @@ pub fn with_rank(rank: Int) -> Role {
 }
 
 // An organizer is a marshal too.
-pub fn is_marshal(rank: Int) -> Bool { rank >= Role.marshal.rank() }
+pub fn is_marshal(rank: Int) -> Bool {
+  claim result == (rank >= 1)  // Accounts are saved with these numbers, so they're written out.
 
-pub fn is_organizer(rank: Int) -> Bool { rank >= Role.organizer.rank() }
+  rank >= Role.marshal.rank()
+}
+
+pub fn is_organizer(rank: Int) -> Bool {
+  claim result == (rank >= 5)
+
+  rank >= Role.organizer.rank()
+}
+
+// Whoever is given a role is shown as having it, and has its powers and no others.
+pub proof fn a_role_gives_just_its_powers(role: Role) {
+  claim is_marshal(role.rank()) == (role is :marshal | :organizer)
+  claim is_organizer(role.rank()) == (role is :organizer)
+  claim with_rank(role.rank()) == role
+}

@@ -72,7 +72,14 @@ pub type State {
 
 pub State is store.Tables
 
-pub fn State.family_of(self, walker_id: Str) -> Text? { @walkers.get(walker_id)?.owner }
+// The rules and the mutations share these lookups, so only their own claims would notice a mistake
+// in one.
+
+pub fn State.family_of(self, walker_id: Str) -> Text? {
+  claim result == @walkers.row(walker_id)?.owner
+
+  @walkers.get(walker_id)?.owner
+}
 
 pub fn State.is_confirmed(self, walker_id: Str) -> Bool {
   claim result == (@counts.row(walker_id) is some(count) and count.is_confirmed)
@@ -82,7 +89,6 @@ pub fn State.is_confirmed(self, walker_id: Str) -> Bool {
 
 // Whether every walker whom this sponsor backs has a confirmed count.
 pub fn State.has_final_counts(self, sponsor_key: Str) -> Bool {
-  // The rules and the mutations both call this, so only this claim would notice a mistake in it.
   claim result == every id: Text {
     if @pledges.row(id) is some(row) and row.sponsor_key == sponsor_key {
       @is_confirmed(row.walker_id)
@@ -94,7 +100,11 @@ pub fn State.has_final_counts(self, sponsor_key: Str) -> Bool {
 }
 
 // Whether anything has been collected from this sponsor, for any walker.
-pub fn State.has_paid(self, sponsor_key: Str) -> Bool { @collections.count_under(sponsor_key) > 0 }
+pub fn State.has_paid(self, sponsor_key: Str) -> Bool {
+  claim result == any id: Text { @collections.row((sponsor_key, id)) is not none }
+
+  @collections.count_under(sponsor_key) > 0
+}
 
 pub fn State.has_paying_sponsor(self, walker_id: Str) -> Bool {
   claim result == any id: Text {
