@@ -1,7 +1,7 @@
 // The rules in NOTES.md, as tests of one change to the State. `State.rules` applies them all.
 import ./ledger
 import ./roles { is_marshal, is_organizer }
-import ./state { State }
+import ./state { Pledge, State }
 
 // Whoever is making the change.
 pub data Actor { id: Text, rank: Int }
@@ -91,3 +91,55 @@ pub fn walkers_exist(before: State, after: State) -> Bool {
       now is not none or (not counts.has(id) and pledges.count_by(it => it.walker, id) == 0)
     })
 }
+
+pub fn one_each(before: State, after: State) -> Bool {
+  // At a start, `before` is empty and `after` has whatever was saved.
+  if before.pledges.size() == 0 { return are_all_different(after) }
+  after.pledges.all_changes(before.pledges, (id, _, now) => {
+    now is not some(pledge) or is_only(after, id, pledge)
+  })
+}
+
+fn are_all_different(db: State) -> Bool {
+  claim result == has_no_repeats(db)
+
+  for (id, pledge) in db.pledges.all().to_list() {
+    if not is_only(db, id, pledge) { return false }
+  }
+
+  true
+}
+
+// Whether no other pledge is from the same sponsor to the same walker.
+fn is_only(db: State, id: Str, pledge: Pledge) -> Bool {
+  claim result == every other_id: Text {
+    if other_id != id and db.pledges.row(other_id) is some(other) {
+      other.walker_id != pledge.walker_id or other.sponsor_key != pledge.sponsor_key
+    }
+  }
+
+  alike = db.pledges.all_with_key(it => it.pair, (pledge.walker_id, pledge.sponsor_key))
+  alike.keys().all(other_id => other_id == id)
+}
+
+// ## What's true of all the rows at once
+
+// Rule 11.
+pub spec fn is_linked(db: State) -> Bool { all_have_walkers(db) and has_no_repeats(db) }
+
+spec fn all_have_walkers(db: State) -> Bool {
+  every id: Text {
+    (db.counts.row(id) is none or db.walkers.row(id) is not none)
+      and (db.pledges.row(id) is not some(pledge) or db.walkers.row(pledge.walker_id) is not none)
+  }
+}
+
+spec fn has_no_repeats(db: State) -> Bool {
+  every a: Text, b: Text {
+    if a != b and db.pledges.row(a) is some(one) and db.pledges.row(b) is some(other) {
+      one.walker_id != other.walker_id or one.sponsor_key != other.sponsor_key
+    }
+  }
+}
+
+pub proof fn a_new_server_is_linked() { claim is_linked(State {}) }

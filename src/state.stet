@@ -191,6 +191,15 @@ pub State is saved_state.Stored {
   }
 
   fn invariants(before: State, after: State, edit checks: saved_state.Checks) {
-    checks.guard_rule("each pledge and count has a walker", rules.walkers_exist(before, after))
+    kept_links =
+      checks.keeps_rule("each pledge and count has a walker", rules.walkers_exist(before, after))
+    proved require kept_links
+
+    kept_pairs =
+      checks.keeps_rule("a sponsor has one pledge for each walker", rules.one_each(before, after))
+    proved require kept_pairs
+
+    // Those look only at what changed. This shows that they're enough to cover every row.
+    proved require if rules.is_linked(before) and checks.have_passed() { rules.is_linked(after) }
   }
 }

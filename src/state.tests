@@ -94,6 +94,21 @@ test "each pledge and count has a walker" {
   expect is_allowed == (removes_count and removes_pledge)
 }
 
+test "a sponsor has one pledge for each walker" {
+  expect not sample().allows("olga", :organizer, db => db.pledges.put("new", pledge_to("sam")))
+  expect not sample().allows("olga", :organizer, db => db.pledges.put("for mia", pledge_to("sam")))
+
+  // From no pledges at all, as at a start.
+  db = State { ..sample(), pledges: store.Table() }
+  second = each("mia", "sam")
+  is_allowed = db.allows("olga", :organizer, after => {
+    after.pledges.put("first", pledge_to("sam"))
+    after.pledges.put("second", pledge_to(second))
+  })
+
+  expect is_allowed == (second == "mia")
+}
+
 // Sam's count is confirmed too.
 fn after_the_walk() -> State {
   var db = sample()

@@ -40,6 +40,8 @@ export mutation update(user: User, edit db: State, id: Text, change: Edit<Profil
 
 // The walker's promises go too, so the person has to have seen how many there are.
 export mutation remove(user: User, edit db: State, id: Text, seen_pledges: Seen<Int>) {
+  claim if succeeds { db.pledges.rows_with(it => it.walker, id).size() == 0 }
+
   access.check_may_remove(db, user, id)
   seen_pledges.check_unchanged(db.pledges.count_by(it => it.walker, id))
   if db.has_paying_sponsor(id) {
@@ -48,7 +50,9 @@ export mutation remove(user: User, edit db: State, id: Text, seen_pledges: Seen<
 
   pledge_ids = db.pledges.all_with_key(it => it.walker, id).keys()
   spec original = db.pledges
-  for pledge_id in pledge_ids {
+  for done, pledge_id in pledge_ids {
+    invariant every i in 0..done { db.pledges.row(pledge_ids[i]) is none }
+
     // Only this walker's promises go, so no sponsor who has paid loses one.
     invariant every key: Text {
       identical(db.pledges.row(key), original.row(key))
@@ -58,6 +62,11 @@ export mutation remove(user: User, edit db: State, id: Text, seen_pledges: Seen<
     db.pledges.remove(pledge_id)
   }
 
+  // None of their promises is left without a walker.
+  spec left = db.pledges.rows_with(it => it.walker, id)
+  prove every key: Text { not left.has(key) }
+  prove if left.size() > 0 { left.has(left.keys()[0]) }
+  prove left.size() == 0
   db.counts.remove(id)
   db.walkers.remove(id)
 }
