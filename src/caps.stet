@@ -2,13 +2,22 @@
 import ../share/money { Cents }
 import ../share/terms { Terms }
 import ../share/walking { Laps }
+import ./model
 
 // One of a sponsor's promises, and how far its walker went.
 pub data Promise { terms: Terms, laps: Laps }
 
-pub fn Promise.earned(self) -> Size { @terms.earned(@laps) }
+pub fn Promise.earned(self) -> Size {
+  claim result == model.earned(self)
 
-pub fn total_earned(promises: [Promise]) -> Cents { promises.sum(it => it.earned()) }
+  @terms.earned(@laps)
+}
+
+pub fn total_earned(promises: [Promise]) -> Cents {
+  claim result == promises.sum(model.earned)
+
+  promises.sum(it => it.earned())
+}
 
 // A sponsor has one cap. If their walkers wrote down different ones, it's the lowest.
 pub fn cap_of(promises: [Promise]) -> Size? {
@@ -19,6 +28,8 @@ pub fn cap_of(promises: [Promise]) -> Size? {
   claim if result is some(cap) {
     any promise in promises { promise.terms.cap() == some(cap) }
   }
+
+  claim result == model.lowest_cap(promises)
 
   promises.filter_map(it => it.terms.cap()).min().map(cents => Size(cents))
 }
@@ -79,6 +90,8 @@ pub fn shares(promises: [Promise]) -> List<Cents> {
   // No walker gets more than they earned, or has to pay.
   claim every i in 0..promises.size { 0 <= result[i] <= promises[i].earned() }
 
+  claim every i in 0..promises.size { result[i] == model.share(promises, i) }
+
   (cap, total) = (cap_of(promises), total_earned(promises))
   owed = min(total, cap else total)
   var divided = List<Cents>(), start = 0
@@ -90,6 +103,7 @@ pub fn shares(promises: [Promise]) -> List<Cents> {
     }
 
     invariant every i in 0..at { 0 <= divided[i] <= promises[i].earned() }
+    invariant every i in 0..at { divided[i] == model.share(promises, i) }
 
     end = start + promise.earned()
     proof gap_is_fair(start, end, owed, total)

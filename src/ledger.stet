@@ -4,7 +4,8 @@ import server/private_rows
 import ../share/money { Cents }
 import ../share/walking { Laps }
 import ./caps { Promise, Stake }
-import ./state { Collection, State }
+import ./model
+import ./state { Collection, Pledge, State }
 
 pub data Entry {
   pledge_id: Text,
@@ -27,6 +28,8 @@ pub fn expected_laps(db: State, walker_id: Str) -> Laps {
     result == saved.laps
   }
 
+  claim result == model.laps_of(db, walker_id)
+
   count = db.counts.get(walker_id)
   if count is some(final) and final.is_confirmed { return final.laps }
   stored = db.walkers.get(walker_id) else panic("each pledge has a walker")
@@ -34,14 +37,59 @@ pub fn expected_laps(db: State, walker_id: Str) -> Laps {
   max(Int(walker.lap_goal), count?.laps else 0)
 }
 
+// It has each of the sponsor's saved pledges once, and no others, and each has its own share.
+pub spec fn Account.is_true_to(self, db: State) -> Bool {
+  promises = model.promises_from(db, @sponsor_key)
+  all_earned = promises.sum(model.earned)
+  @entries.map(it => it.pledge_id) == model.pledges_from(db, @sponsor_key).map(row => row.0)
+    and (every entry in @entries { entry.is_true_to(db) })
+    and identical(@entries.map(it => it.promise), promises)
+    and @cap == model.lowest_cap(promises)
+    and @entries.sum(it => it.share) == min(all_earned, @cap else all_earned)
+}
+
+pub spec fn Entry.is_true_to(self, db: State) -> Bool {
+  db.pledges.row(@pledge_id) is some(pledge)
+    and @walker_id == pledge.walker_id
+    and identical(@promise, model.promise_of(db, pledge))
+    and @is_confirmed == (db.counts.row(@walker_id)?.is_confirmed == true)
+    and @share == model.owed_for(db, @pledge_id)
+    and identical(@collection, db.collections.row((pledge.sponsor_key, @pledge_id)))
+}
+
+fn pledges_from(db: State, sponsor_key: Str) -> List<(Text, Pledge)> {
+  claim identical(result, model.pledges_from(db, sponsor_key))
+
+  found = db.pledges.all_with_key(it => it.sponsor, sponsor_key).to_list()
+  spec wanted = model.pledges_from(db, sponsor_key)
+  prove model.is_by_id(found)
+  prove every row in found { wanted.has(row) }
+  prove every row in wanted { found.has(row) }
+  proof same_members_sorted(found, wanted, (a, b) => a.0 < b.0)
+  found
+}
+
 pub fn account_of(db: State, sponsor_key: Str) -> Account {
-  pledges = db.pledges.all_with_key(it => it.sponsor, sponsor_key).to_list()
+  claim result.sponsor_key == sponsor_key and result.is_true_to(db)
+
+  // The sponsor isn't billed more than a cap that's saved on any of their pledges.
+  claim every id: Text {
+    if db.pledges.row(id) is some(pledge)
+        and pledge.sponsor_key == sponsor_key
+        and pledge.terms.cap() is some(cap) {
+      result.entries.sum(it => it.share) <= cap
+    }
+  }
+
+  pledges = pledges_from(db, sponsor_key)
   promises = pledges.map(((_, pledge)) => Promise {
     terms: pledge.terms,
     laps: expected_laps(db, pledge.walker_id),
   })
 
+  prove identical(promises, model.promises_from(db, sponsor_key))
   shares = caps.shares(promises)
+  proof model.each_is_owed_its_share(db, sponsor_key)
   entries = List.filled_by(pledges.size, i => Entry {
     pledge_id: pledges[i].0,
     walker_id: pledges[i].1.walker_id,
@@ -51,6 +99,10 @@ pub fn account_of(db: State, sponsor_key: Str) -> Account {
     collection: db.collections.get((sponsor_key, pledges[i].0)),
   })
 
+  prove every i in 0..entries.size { entries[i].share == model.owed_for(db, entries[i].pledge_id) }
+  prove every i in 0..entries.size { entries[i].is_true_to(db) }
+  prove entries.map(it => it.share) == shares
+  prove entries.sum(it => it.share) == shares.sum()
   Account { sponsor_key, cap: caps.cap_of(promises), entries }
 }
 

@@ -1,0 +1,111 @@
+// What each promise comes to, said plainly in terms of the saved rows. Claims compare the code with
+// this. It's never built, and it calls none of the code that it judges, so keep the two apart.
+import server/private_rows
+import ../share/terms { Terms }
+import ../share/walking { Laps }
+import ./caps { Promise }
+import ./state { Pledge, State }
+
+// ## One sponsor's promises
+
+pub spec fn earned(promise: Promise) -> Int {
+  claim result >= 0
+
+  match promise.terms {
+    :flat(sum) => sum.units
+    :per_lap(deal) => deal.rate.units * promise.laps
+  }
+}
+
+pub spec fn stated_cap(terms: Terms) -> Int? {
+  if terms is :per_lap(deal) { deal.cap?.units } else { none }
+}
+
+pub spec fn lowest_cap(promises: [Promise]) -> Int? {
+  claim every promise in promises {
+    if stated_cap(promise.terms) is some(stated) { result is some(cap) and cap <= stated }
+  }
+
+  claim if result is some(cap) {
+    cap > 0 and any promise in promises { stated_cap(promise.terms) == cap }
+  }
+
+  last = promises.last() else return none
+  others = lowest_cap(promises[..promises.size - 1])
+  stated = stated_cap(last.terms) else return others
+  min(stated, others else stated)
+}
+
+// What the sponsor owes for a promise that earns `own`, given what their earlier and later ones
+// earn.
+pub spec fn portion(cap: Int?, earlier: Int, own: Int, later: Int) -> Int {
+  total = earlier + own + later
+  owed = min(total, cap else total)
+  if total == 0 { 0 } else { owed * (earlier + own) / total - owed * earlier / total }
+}
+
+// The share of the promise at `at`, if it earned `own` and the others stayed as they are.
+pub spec fn share_if(promises: [Promise], at: Int, own: Int) -> Int {
+  portion(lowest_cap(promises), promises[..at].sum(earned), own, promises[at + 1..].sum(earned))
+}
+
+pub spec fn share(promises: [Promise], at: Int) -> Int {
+  share_if(promises, at, earned(promises[at]))
+}
+
+// ## The saved rows
+
+// A confirmed count, or else the higher of the walker's goal and their count so far.
+pub spec fn laps_of(db: State, walker_id: Str) -> Laps {
+  count = db.counts.row(walker_id)
+  if count is some(final) and final.is_confirmed { return final.laps }
+  stored = db.walkers.row(walker_id) else return 0
+  walker = stored.read(private_rows.read_as(stored.owner)) else return 0
+  max(Int(walker.lap_goal), count?.laps else 0)
+}
+
+// By id, which is the order that they were entered in.
+pub spec fn pledges_from(db: State, sponsor_key: Str) -> [(Text, Pledge)] {
+  claim is_by_id(result)
+  claim every row in result {
+    row.1.sponsor_key == sponsor_key and identical(db.pledges.row(row.0), some(row.1))
+  }
+
+  claim every id: Text {
+    if db.pledges.row(id)?.sponsor_key == sponsor_key {
+      any row in result { row.0 == id }
+    }
+  }
+
+  db.pledges.entries().filter(row => row.1.sponsor_key == sponsor_key)
+}
+
+pub spec fn promise_of(db: State, pledge: Pledge) -> Promise {
+  Promise { terms: pledge.terms, laps: laps_of(db, pledge.walker_id) }
+}
+
+pub spec fn promises_from(db: State, sponsor_key: Str) -> [Promise] {
+  pledges_from(db, sponsor_key).map(row => promise_of(db, row.1))
+}
+
+// What the sponsor owes for the pledge that has this id.
+pub spec fn owed_for(db: State, id: Str) -> Int {
+  pledge = db.pledges.row(id) else return 0
+  at = pledges_from(db, pledge.sponsor_key).find_where(row => row.0 == id) else return 0
+  share(promises_from(db, pledge.sponsor_key), at)
+}
+
+pub spec fn is_by_id(rows: [(Text, Pledge)]) -> Bool {
+  every j in 0..rows.size {
+    every i in 0..j { rows[i].0 < rows[j].0 }
+  }
+}
+
+pub proof fn each_is_owed_its_share(db: State, sponsor_key: Str) {
+  spec rows = pledges_from(db, sponsor_key)
+  claim every i in 0..rows.size {
+    owed_for(db, rows[i].0) == share(promises_from(db, sponsor_key), i)
+  }
+
+  prove every i in 0..rows.size { rows.find_where(row => row.0 == rows[i].0) == i }
+}
