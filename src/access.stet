@@ -4,6 +4,7 @@ import calls
 import server/backend { User }
 import server/private_rows { Private }
 import ./ledger { Account }
+import ./model
 import ./roles { is_marshal, is_organizer }
 import ./state { Pledge, Sponsor, State, Walker }
 
@@ -73,8 +74,12 @@ pub fn pledge(db: State, user: User, id: Str) -> (Pledge, Sponsor) {
 }
 
 pub fn pledge_ids(db: State, user: User, walker_id: Str) -> List<Text> {
+  claim if succeeds { identical(result, model.pledges_to(db, walker_id)) }
+
   _ = walker(db, user, walker_id)
-  db.pledges.all_with_key(it => it.walker, walker_id).keys()
+  ids = db.pledges.all_with_key(it => it.walker, walker_id).keys()
+  proof same_members_sorted(ids, model.pledges_to(db, walker_id), (a, b) => a < b)
+  ids
 }
 
 // ## Marshals

@@ -5,6 +5,7 @@ import ../share/walking { Laps }
 import ./access
 import ./collecting { Bill }
 import ./ledger { Account }
+import ./model
 import ./pledges { Written }
 import ./state { State }
 import ./walkers { Profile }
@@ -35,12 +36,33 @@ pub data Book {
 const max_names = 3
 
 export query mine(user: User, db: State) -> List<Book> {
+  claim if succeeds {
+    every book in result { book.is_true_to(db) }
+  }
+
   access.own_walkers(db, user).keys().map(id => book_of(db, user, id))
 }
 
-export query one(user: User, db: State, walker_id: Text) -> Book { book_of(db, user, walker_id) }
+export query one(user: User, db: State, walker_id: Text) -> Book {
+  claim if succeeds { result.walker_id == walker_id and result.is_true_to(db) }
+
+  book_of(db, user, walker_id)
+}
+
+// It has a line for each of the walker's pledges, which bills what's owed for it.
+pub spec fn Book.is_true_to(self, db: State) -> Bool {
+  @lines.map(line => line.pledge.id) == model.pledges_to(db, @walker_id)
+    and (every line in @lines { line.is_true_to(db) })
+    and @expected_laps == model.laps_of(db, @walker_id)
+}
+
+spec fn Line.is_true_to(self, db: State) -> Bool {
+  @bill.pledge_id == @pledge.id and @bill.is_true_to(db)
+}
 
 fn book_of(db: State, user: User, walker_id: Str) -> Book {
+  claim if succeeds { result.walker_id == walker_id and result.is_true_to(db) }
+
   profile = Profile(access.walker(db, user, walker_id))
   Book {
     walker_id,
@@ -54,6 +76,8 @@ fn book_of(db: State, user: User, walker_id: Str) -> Book {
 }
 
 fn line_of(db: State, user: User, id: Str) -> Line {
+  claim if succeeds { result.pledge.id == id and result.is_true_to(db) }
+
   (pledge, _) = access.pledge(db, user, id)
   account = ledger.account_of(db, pledge.sponsor_key)
   entry = account.entry(id)

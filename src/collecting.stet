@@ -4,12 +4,25 @@ import server/backend { Tx, User }
 import ../share/money { Cents }
 import ./access
 import ./ledger { Account, Standing }
+import ./model
 import ./state { Collection, State }
 
 // What someone is looking at when they mark it. If any of it has changed since, they're refused.
 pub data Bill { pledge_id: Text, amount: Cents, standing: Standing, collected_at: Moment? }
 
+pub spec fn Bill.is_true_to(self, db: State) -> Bool {
+  pledge = db.pledges.row(@pledge_id) else return false
+  @amount == model.owed_for(db, @pledge_id)
+    and @collected_at == db.collections.row((pledge.sponsor_key, @pledge_id))?.at
+    and (@standing is not :waiting) == model.has_final_counts(db, pledge.sponsor_key)
+}
+
 pub fn bill_of(account: Account, pledge_id: Str) -> Bill {
+  claim result.pledge_id == pledge_id
+  claim every db: State {
+    if account.is_true_to(db) { result.is_true_to(db) }
+  }
+
   entry = account.entry(pledge_id)
   Bill {
     pledge_id,

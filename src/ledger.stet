@@ -107,8 +107,26 @@ pub fn account_of(db: State, sponsor_key: Str) -> Account {
 }
 
 pub fn all_accounts(db: State) -> List<Account> {
+  claim every account in result { account.is_true_to(db) and not account.entries.is_empty() }
+
+  // No sponsor is left out, or counted twice.
+  claim every id: Text {
+    if db.pledges.row(id) is some(pledge) {
+      any account in result { account.sponsor_key == pledge.sponsor_key }
+    }
+  }
+
+  claim every j in 0..result.size {
+    every i in 0..j { result[i].sponsor_key != result[j].sponsor_key }
+  }
+
   var accounts = List<Account>(), seen_keys = Set<Text>()
   for row in db.pledges.all() {
+    invariant every account in accounts { seen_keys.has(account.sponsor_key) }
+    invariant every j in 0..accounts.size {
+      every i in 0..j { accounts[i].sponsor_key != accounts[j].sponsor_key }
+    }
+
     sponsor_key = row.value().sponsor_key
     if seen_keys.add(sponsor_key) { accounts.push(account_of(db, sponsor_key)) }
   }
@@ -131,7 +149,11 @@ pub fn standing_of(unconfirmed: Int, owed: Cents, collected: Cents) -> Standing 
   if collected == owed { :collected } else { :due }
 }
 
-pub fn Account.entry(self, pledge_id: Str) -> Entry { @entries[@position(pledge_id)] }
+pub fn Account.entry(self, pledge_id: Str) -> Entry {
+  claim result.pledge_id == pledge_id and any entry in @entries { identical(entry, result) }
+
+  @entries[@position(pledge_id)]
+}
 
 pub fn Account.stake(self, pledge_id: Str) -> Stake {
   caps.stake_of(@entries.map(it => it.promise), @position(pledge_id))

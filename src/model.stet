@@ -95,6 +95,29 @@ pub spec fn owed_for(db: State, id: Str) -> Int {
   share(promises_from(db, pledge.sponsor_key), at)
 }
 
+pub spec fn has_final_counts(db: State, sponsor_key: Str) -> Bool {
+  every row in pledges_from(db, sponsor_key) {
+    db.counts.row(row.1.walker_id)?.is_confirmed == true
+  }
+}
+
+// The ids of a walker's pledges, in order.
+pub spec fn pledges_to(db: State, walker_id: Str) -> [Text] {
+  claim every j in 0..result.size {
+    every i in 0..j { result[i] < result[j] }
+  }
+
+  claim every id: Text {
+    result.has(id) == (db.pledges.row(id)?.walker_id == walker_id)
+  }
+
+  db.pledges.entries().filter(row => row.1.walker_id == walker_id).map(row => row.0)
+}
+
+pub spec fn total_for(db: State, walker_id: Str) -> Int {
+  pledges_to(db, walker_id).sum(id => owed_for(db, id))
+}
+
 pub spec fn is_by_id(rows: [(Text, Pledge)]) -> Bool {
   every j in 0..rows.size {
     every i in 0..j { rows[i].0 < rows[j].0 }

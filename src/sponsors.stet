@@ -8,6 +8,7 @@ import ../share/terms { Terms }
 import ./access
 import ./collecting { Bill }
 import ./ledger { Account, Standing }
+import ./model
 import ./state { Sponsor, State }
 
 // Something that the organizer should ask the sponsor about.
@@ -51,12 +52,39 @@ export query list(user: User, db: State) -> List<Summary> {
 }
 
 export query statement(user: User, db: State, sponsor_key: Text) -> Statement {
+  // It has a bill for each of the sponsor's pledges, and they add up to what it says is owed.
+  claim if succeeds {
+    result.portions.map(it => it.bill.pledge_id)
+      == model.pledges_from(db, sponsor_key).map(row => row.0)
+  }
+
+  claim if succeeds {
+    every portion in result.portions { portion.bill.is_true_to(db) }
+  }
+
+  claim if succeeds {
+    result.summary.owed == result.portions.sum(it => it.bill.amount)
+  }
+
   account = access.account(db, user, sponsor_key)
   if account.entries.is_empty() { fail calls.not_found("That sponsor has no promises now.") }
   Statement { summary: summary_of(db, user, account), portions: portions_of(db, user, account) }
 }
 
 fn portions_of(db: State, user: User, account: Account) -> List<Portion> {
+  proved require account.is_true_to(db)
+  claim if succeeds {
+    result.map(it => it.bill.pledge_id) == account.entries.map(it => it.pledge_id)
+  }
+
+  claim if succeeds {
+    every portion in result { portion.bill.is_true_to(db) }
+  }
+
+  claim if succeeds {
+    result.map(it => it.bill.amount) == account.entries.map(it => it.share)
+  }
+
   account.entries.map(entry => Portion {
     walker_id: entry.walker_id,
     walker: access.walker(db, user, entry.walker_id).name,
