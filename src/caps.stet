@@ -40,6 +40,9 @@ pub data Stake { cap: Size?, earlier: Size, later: Size }
 
 pub fn stake_of(promises: [Promise], at: Size) -> Stake {
   require at < promises.size
+  claim result.cap == model.lowest_cap(promises)
+  claim result.earlier == promises[..at].sum(model.earned)
+  claim result.later == promises[at + 1..].sum(model.earned)
 
   Stake {
     cap: cap_of(promises),
@@ -50,11 +53,16 @@ pub fn stake_of(promises: [Promise], at: Size) -> Stake {
 
 // What the sponsor owes to all of their walkers, if this promise earns `earned`.
 pub fn Stake.owed_in_all(self, earned: Size) -> Cents {
+  spec all_earned = @earlier + earned + @later
+  claim result == min(all_earned, @cap else all_earned)
+
   total: Cents = @earlier + earned + @later
   min(total, @cap else total)
 }
 
 pub fn Stake.share(self, earned: Size) -> Cents {
+  claim result == model.portion(@cap, @earlier, earned, @later)
+
   (owed, total) = (@owed_in_all(earned), @earlier + earned + @later)
   mark(@earlier + earned, owed, total) - mark(@earlier, owed, total)
 }
@@ -90,6 +98,7 @@ pub fn shares(promises: [Promise]) -> List<Cents> {
   // No walker gets more than they earned, or has to pay.
   claim every i in 0..promises.size { 0 <= result[i] <= promises[i].earned() }
 
+  // This settles where the odd cents go, which the chart and rule 3 depend on.
   claim every i in 0..promises.size { result[i] == model.share(promises, i) }
 
   (cap, total) = (cap_of(promises), total_earned(promises))
@@ -131,25 +140,5 @@ pub proof fn earning_more_never_costs(stake: Stake, less: Size, more: Size) {
   require less <= more
   claim stake.share(less) <= stake.share(more)
 
-  start = stake.earlier
-  (owed, total) = (stake.owed_in_all(less), start + less + stake.later)
-  (new_owed, new_total) = (stake.owed_in_all(more), start + more + stake.later)
-  if total > 0 {
-    mark_keeps_order(start, new_owed, new_total, start, owed, total)
-    mark_keeps_order(start + less, owed, total, start + more, new_owed, new_total)
-  }
-}
-
-proof fn mark_keeps_order(
-  a: Cents,
-  a_owed: Cents,
-  a_total: Cents,
-  b: Cents,
-  b_owed: Cents,
-  b_total: Cents,
-) {
-  require 0 <= a <= a_total and 0 <= a_owed <= a_total and a_total > 0
-  require 0 <= b <= b_total and 0 <= b_owed <= b_total and b_total > 0
-  require a_owed * a * b_total <= b_owed * b * a_total
-  claim mark(a, a_owed, a_total) <= mark(b, b_owed, b_total)
+  model.portion_grows(stake.cap, stake.earlier, stake.later, less, more)
 }

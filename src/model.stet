@@ -118,6 +118,46 @@ pub spec fn total_for(db: State, walker_id: Str) -> Int {
   pledges_to(db, walker_id).sum(id => owed_for(db, id))
 }
 
+// ## If one walker went a different distance
+
+pub spec fn owed_if(db: State, id: Str, laps: Laps) -> Int {
+  pledge = db.pledges.row(id) else return 0
+  at = pledges_from(db, pledge.sponsor_key).find_where(row => row.0 == id) else return 0
+  share_if(promises_from(db, pledge.sponsor_key), at, earned(Promise { terms: pledge.terms, laps }))
+}
+
+// What that pledge's sponsor would then owe to all of their walkers.
+pub spec fn owed_in_all_if(db: State, id: Str, laps: Laps) -> Int {
+  pledge = db.pledges.row(id) else return 0
+  promises = promises_from(db, pledge.sponsor_key)
+  by_others = promises.sum(earned) - earned(promise_of(db, pledge))
+  total = by_others + earned(Promise { terms: pledge.terms, laps })
+  min(total, lowest_cap(promises) else total)
+}
+
+// What the sponsor owes on top for this lap, and what it moves from their other walkers.
+pub spec fn raised_by(db: State, id: Str, lap: Laps) -> Int {
+  if lap == 0 {
+    0
+  } else {
+    owed_in_all_if(db, id, lap) - owed_in_all_if(db, id, lap - 1)
+  }
+}
+
+pub spec fn moved_by(db: State, id: Str, lap: Laps) -> Int {
+  if lap == 0 {
+    0
+  } else {
+    owed_if(db, id, lap) - owed_if(db, id, lap - 1) - raised_by(db, id, lap)
+  }
+}
+
+pub spec fn total_if(db: State, walker_id: Str, laps: Laps) -> Int {
+  pledges_to(db, walker_id).sum(id => owed_if(db, id, laps))
+}
+
+// ## Lemmas
+
 pub spec fn is_by_id(rows: [(Text, Pledge)]) -> Bool {
   every j in 0..rows.size {
     every i in 0..j { rows[i].0 < rows[j].0 }
@@ -131,4 +171,50 @@ pub proof fn each_is_owed_its_share(db: State, sponsor_key: Str) {
   }
 
   prove every i in 0..rows.size { rows.find_where(row => row.0 == rows[i].0) == i }
+}
+
+pub proof fn total_grows(db: State, walker_id: Str, fewer: Laps, more: Laps) {
+  require fewer <= more
+  claim total_if(db, walker_id, fewer) <= total_if(db, walker_id, more)
+
+  ids = pledges_to(db, walker_id)
+  prove every id in ids { owed_if(db, id, fewer) <= owed_if(db, id, more) } by {
+    share_grows(db, id, fewer, more)
+  }
+
+  sum_le(ids, id => owed_if(db, id, fewer), id => owed_if(db, id, more))
+}
+
+proof fn share_grows(db: State, id: Str, fewer: Laps, more: Laps) {
+  require fewer <= more
+  claim owed_if(db, id, fewer) <= owed_if(db, id, more)
+
+  Pledge { sponsor_key, terms, .. } = db.pledges.row(id) else return
+  at = pledges_from(db, sponsor_key).find_where(row => row.0 == id) else return
+  promises = promises_from(db, sponsor_key)
+  portion_grows(
+    lowest_cap(promises),
+    promises[..at].sum(earned),
+    promises[at + 1..].sum(earned),
+    earned(Promise { terms, laps: fewer }),
+    earned(Promise { terms, laps: more }),
+  )
+}
+
+// The earlier promises' part of the cap can only shrink, and so can the later ones'.
+pub proof fn portion_grows(cap: Int?, earlier: Int, later: Int, less: Int, more: Int) {
+  require (cap else 0) >= 0 and earlier >= 0 and later >= 0 and 0 <= less <= more
+  claim portion(cap, earlier, less, later) <= portion(cap, earlier, more, later)
+
+  (total, new_total) = (earlier + less + later, earlier + more + later)
+  (owed, new_owed) = (min(total, cap else total), min(new_total, cap else new_total))
+  if total > 0 {
+    rounding_keeps_order(new_owed * earlier, new_total, owed * earlier, total)
+    rounding_keeps_order(owed * (earlier + less), total, new_owed * (earlier + more), new_total)
+  }
+}
+
+proof fn rounding_keeps_order(a: Int, a_divisor: Int, b: Int, b_divisor: Int) {
+  require a >= 0 and b >= 0 and a_divisor > 0 and b_divisor > 0 and a * b_divisor <= b * a_divisor
+  claim a / a_divisor <= b / b_divisor
 }
