@@ -10,6 +10,7 @@ import ../share/terms { Terms }
 import ../share/walking { ClassName, LapGoal, Laps, WalkerName }
 import ./roles { Role }
 import ./rules
+import ./settled
 
 // A form shows the message that follows each `where`.
 pub type UserName = Text
@@ -188,6 +189,11 @@ pub State is saved_state.Stored {
     kept_paid_counts =
       tx.keeps_rule("a paid sponsor's counts are final", rules.paid_counts_stay(before, after))
     proved require kept_paid_counts
+
+    // With `settled.stays_square`, this keeps each collection right for as long as it's saved.
+    if not tx.skips_proof {
+      proved require settled.respects_collections(before, after)
+    }
   }
 
   fn invariants(before: State, after: State, edit checks: saved_state.Checks) {

@@ -1,0 +1,86 @@
+// Rules 4 and 5 are tested when money is marked collected. This shows that no later change can make
+// them false, such as a new promise that would shrink a share that's been paid.
+import ./model { laps_of, owed_for, pledges_from, promises_from }
+import ./state { State }
+
+// Each collection is for a saved pledge whose sponsor's counts are confirmed, and is what's owed.
+pub spec fn is_square(db: State) -> Bool {
+  opaque
+
+  every sponsor_key: Text, id: Text {
+    if db.collections.row((sponsor_key, id)) is some(collection) {
+      is_payable(db, sponsor_key, id, collection.amount)
+    }
+  }
+}
+
+pub spec fn is_payable(db: State, sponsor_key: Str, id: Str, amount: Int) -> Bool {
+  db.pledges.row(id)?.sponsor_key == sponsor_key
+    and model.has_final_counts(db, sponsor_key)
+    and amount == owed_for(db, id)
+}
+
+// What `State.rules` proves of every change: each collection is either right as things now stand,
+// or was there before, along with all that its amount depends on.
+pub spec fn respects_collections(before: State, after: State) -> Bool {
+  every sponsor_key: Text, id: Text {
+    if after.collections.row((sponsor_key, id)) is some(collection) {
+      if identical(before.collections.row((sponsor_key, id)), some(collection)) {
+        is_untouched(before, after, sponsor_key)
+      } else {
+        is_payable(after, sponsor_key, id, collection.amount)
+      }
+    }
+  }
+}
+
+// Whether the sponsor has the same pledges, and their walkers have the same counts.
+spec fn is_untouched(before: State, after: State, sponsor_key: Str) -> Bool {
+  every id: Text {
+    if before.pledges.row(id) is some(pledge) and pledge.sponsor_key == sponsor_key {
+      identical(after.pledges.row(id), some(pledge))
+        and identical(after.counts.row(pledge.walker_id), before.counts.row(pledge.walker_id))
+    } else {
+      after.pledges.row(id)?.sponsor_key != sponsor_key
+    }
+  }
+}
+
+pub proof fn a_new_server_is_square() { claim is_square(State {}) }
+
+pub proof fn stays_square(before: State, after: State) {
+  require is_square(before) and respects_collections(before, after)
+  claim is_square(after)
+
+  prove every sponsor_key: Text, id: Text {
+    if after.collections.row((sponsor_key, id)) is some(collection) {
+      is_payable(after, sponsor_key, id, collection.amount)
+    }
+  } by {
+    stays_payable(
+      before,
+      after,
+      sponsor_key,
+      id,
+      after.collections.row((sponsor_key, id))?.amount else 0,
+    )
+  }
+}
+
+proof fn stays_payable(before: State, after: State, sponsor_key: Str, id: Str, amount: Int) {
+  spec was_payable = is_payable(before, sponsor_key, id, amount)
+  claim if was_payable and is_untouched(before, after, sponsor_key) {
+    is_payable(after, sponsor_key, id, amount)
+  }
+
+  if not (was_payable and is_untouched(before, after, sponsor_key)) { return }
+  (was, now) = (pledges_from(before, sponsor_key), pledges_from(after, sponsor_key))
+  prove every row in was { now.has(row) }
+  prove every row in now { was.has(row) }
+  same_members_sorted(was, now, (a, b) => a.0 < b.0)
+  prove every row in was {
+    laps_of(before, row.1.walker_id) == laps_of(after, row.1.walker_id)
+  }
+
+  prove identical(promises_from(before, sponsor_key), promises_from(after, sponsor_key))
+}
