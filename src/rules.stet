@@ -92,6 +92,13 @@ pub fn walkers_exist(before: State, after: State) -> Bool {
     })
 }
 
+// Under any other owner, a sponsor would be hidden from the family that has to collect from them.
+pub fn families_own_sponsors(before: State, after: State) -> Bool {
+  after.pledges.all_changes(before.pledges, (_, _, now) => {
+    now is not some(pledge) or after.family_of(pledge.walker_id) == pledge.sponsor.owner
+  })
+}
+
 pub fn one_each(before: State, after: State) -> Bool {
   // At a start, `before` is empty and `after` has whatever was saved.
   if before.pledges.size() == 0 { return are_all_different(after) }
@@ -124,13 +131,14 @@ fn is_only(db: State, id: Str, pledge: Pledge) -> Bool {
 
 // ## What's true of all the rows at once
 
-// Rule 11.
+// Rules 11 and 12.
 pub spec fn is_linked(db: State) -> Bool { all_have_walkers(db) and has_no_repeats(db) }
 
 spec fn all_have_walkers(db: State) -> Bool {
   every id: Text {
     (db.counts.row(id) is none or db.walkers.row(id) is not none)
-      and (db.pledges.row(id) is not some(pledge) or db.walkers.row(pledge.walker_id) is not none)
+      and (db.pledges.row(id) is not some(pledge)
+        or db.walkers.row(pledge.walker_id)?.owner == pledge.sponsor.owner)
   }
 }
 

@@ -205,6 +205,12 @@ pub State is saved_state.Stored {
       checks.keeps_rule("a sponsor has one pledge for each walker", rules.one_each(before, after))
     proved require kept_pairs
 
+    kept_owners = checks.keeps_rule(
+      "a pledge's sponsor is private to its walker's family",
+      rules.families_own_sponsors(before, after),
+    )
+    proved require kept_owners
+
     // Those look only at what changed. This shows that they're enough to cover every row.
     proved require if rules.is_linked(before) and checks.have_passed() { rules.is_linked(after) }
   }

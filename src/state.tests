@@ -20,8 +20,12 @@ fn pledge_to(
   sponsor_key: Str = "gran",
   terms: Terms = per_lap(1.00, 20.00),
 ) -> Pledge {
-  sponsor = Private("a family", Sponsor { name: "A sponsor", contact: "" })
+  sponsor = sponsor_of(if walker_id == "sam" { "bo" } else { "ann" })
   Pledge { walker_id, sponsor_key, sponsor, terms }
+}
+
+fn sponsor_of(family: Str) -> Private<Sponsor> {
+  Private(family, Sponsor { name: "A sponsor", contact: "" })
 }
 
 fn walker_of(family: Str, name: Str = "A child") -> Private<Walker> {
@@ -107,6 +111,12 @@ test "a sponsor has one pledge for each walker" {
   })
 
   expect is_allowed == (second == "mia")
+}
+
+test "a pledge's sponsor is private to its walker's family" {
+  owner = each("bo", "ann", "olga")
+  pledge = Pledge { ..pledge_to("sam", "joe"), sponsor: sponsor_of(owner) }
+  expect sample().allows("olga", :organizer, db => db.pledges.put("new", pledge)) == (owner == "bo")
 }
 
 // Sam's count is confirmed too.
