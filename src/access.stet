@@ -24,12 +24,23 @@ pub fn open<T>(user: User, stored: Private<T>) -> read T? {
 
 // The user's own walkers by id, in the order that they were added.
 pub fn own_walkers(db: State, user: User) -> Map<Text, Walker> {
+  claim every id: Text { result.has(id) == (db.walkers.row(id)?.owner == user.id) }
+
   var found = Map<Text, Walker>()
   for row in db.walkers.all_with_key(it => it.family, user.id) {
+    invariant every id, _ in found { db.walkers.row(id)?.owner == user.id }
+    invariant every id: Text {
+      if db.walkers.row(id)?.owner == user.id { found.has(id) or _rest.rows_left().has(id) }
+    }
+
     if open(user, row.value()) is some(walker) { found[row.key()] = walker }
   }
 
   found
+}
+
+pub spec fn may_see(db: State, user: User, walker_id: Str) -> Bool {
+  db.walkers.row(walker_id) is some(stored) and (stored.owner == user.id or is_organizer(user.role))
 }
 
 pub fn find_walker(db: State, user: User, id: Str) -> Walker? { open(user, try db.walkers.get(id)) }
@@ -74,6 +85,7 @@ pub fn pledge(db: State, user: User, id: Str) -> (Pledge, Sponsor) {
 }
 
 pub fn pledge_ids(db: State, user: User, walker_id: Str) -> List<Text> {
+  claim succeeds == may_see(db, user, walker_id)
   claim if succeeds { identical(result, model.pledges_to(db, walker_id)) }
 
   _ = walker(db, user, walker_id)

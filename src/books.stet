@@ -7,6 +7,7 @@ import ./collecting { Bill }
 import ./ledger { Account }
 import ./model
 import ./pledges { Written }
+import ./rules
 import ./state { State }
 import ./walkers { Profile }
 
@@ -40,6 +41,12 @@ export query mine(user: User, db: State) -> List<Book> {
     every book in result { book.is_true_to(db) }
   }
 
+  claim if succeeds {
+    every id: Text {
+      (any book in result { book.walker_id == id }) == (db.walkers.row(id)?.owner == user.id)
+    }
+  }
+
   access.own_walkers(db, user).keys().map(id => book_of(db, user, id))
 }
 
@@ -62,8 +69,18 @@ spec fn Line.is_true_to(self, db: State) -> Bool {
 
 fn book_of(db: State, user: User, walker_id: Str) -> Book {
   claim if succeeds { result.walker_id == walker_id and result.is_true_to(db) }
+  claim if rules.is_linked(db) and access.may_see(db, user, walker_id) { succeeds }
 
   profile = Profile(access.walker(db, user, walker_id))
+  ids = access.pledge_ids(db, user, walker_id)
+  var lines = List<Line>()
+  for done, id in ids {
+    invariant lines.map(line => line.pledge.id) == ids[..done]
+    invariant every line in lines { line.is_true_to(db) }
+
+    lines.push(line_of(db, user, id))
+  }
+
   Book {
     walker_id,
     profile,
@@ -71,12 +88,17 @@ fn book_of(db: State, user: User, walker_id: Str) -> Book {
     is_confirmed: db.is_confirmed(walker_id),
     expected_laps: ledger.expected_laps(db, walker_id),
     may_change: not access.is_closed(db, user, walker_id),
-    lines: access.pledge_ids(db, user, walker_id).map(id => line_of(db, user, id)),
+    lines,
   }
 }
 
 fn line_of(db: State, user: User, id: Str) -> Line {
   claim if succeeds { result.pledge.id == id and result.is_true_to(db) }
+  claim if rules.is_linked(db)
+      and db.pledges.row(id) is some(saved)
+      and access.may_see(db, user, saved.walker_id) {
+    succeeds
+  }
 
   (pledge, _) = access.pledge(db, user, id)
   account = ledger.account_of(db, pledge.sponsor_key)
