@@ -1,0 +1,145 @@
+// access.tests lets a shared route send anything. Each of these plays a whole walkathon twice,
+// changing only a secret, and fails if any route sends an outsider something different.
+import calls { Edit, Seen }
+import server/scenarios { Reply, TestClient, anonymous }
+import server/two_worlds
+import ./account { joined, signed_in }
+import ./caps { per_lap }
+import ./collecting { Bill }
+import ./laps { Tally, enter_laps, seen_tally }
+import ./main { play }
+import ./people { invited }
+import ./pledges { Details, Written, add_pledge, change_pledge }
+import ./walkers { Profile, add_walker }
+import ./walkathon
+
+// Ann has Mia, Bo has Sam, and Max is a marshal. Gran backs both children, under one cap.
+data Cast {
+  admin: TestClient,
+  ann: TestClient,
+  bo: TestClient,
+  max: TestClient,
+  mia: Text,
+  sam: Text,
+  gran_to_mia: Written,
+}
+
+fn Cast.new() -> Cast {
+  (ann, bo, (max, _)) = (joined("ann"), joined("bo"), invited("max", :marshal))
+  (mia, sam) = (add_walker(ann, "Mia"), add_walker(bo, "Sam"))
+  gran_to_mia = add_pledge(ann, mia, "Gran", per_lap(1.00, 9.00))
+  _ = add_pledge(bo, sam, "Gran", :flat(5.00))
+  Cast { admin: signed_in("admin"), ann, bo, max, mia, sam, gran_to_mia }
+}
+
+fn Cast.all_but_ann(self) -> List<TestClient> { [copy @bo, copy @max, anonymous()] }
+
+fn Cast.bills(self, walker_id: Str) -> List<Seen<Bill>> {
+  @admin.send(Server.books.one(walker_id)).lines.map(line => Seen.of(line.bill))
+}
+
+fn Cast.rewrite_gran(self, details: Details) -> Reply {
+  @ann.post_call(Server.pledges.update(@gran_to_mia.id, Edit.of(@gran_to_mia.details, details)))
+}
+
+// two_worlds can't make up a bill or a tally that's accepted. So here the outsiders confirm,
+// reopen, collect and undo, and meet each refusal that another family's rows can cause.
+fn Cast.walk_and_collect(self) {
+  Cast { admin, ann, bo, max, mia, sam, .. } = self
+  change_pledge(bo, bo.send(Server.books.one(sam)).lines[0].pledge, "Gran", :flat(6.00))
+  for outsider in [copy bo, copy max] {
+    expect change_pledge(outsider, @gran_to_mia, "Gran", :flat(6.00)) fails e
+      and e.kind is :not_found
+  }
+
+  enter_laps(max, sam, 15)
+  max.send(Server.laps.confirm(seen_tally(max, sam)))
+  expect bo.send(Server.collecting.collect(@bills(sam)[0])) fails e
+    and e.message.starts_with("Wait until")
+
+  enter_laps(max, mia, 5)
+  expect bo.send(Server.laps.confirm(unnamed_tally(admin, mia))) fails e and e.kind is :forbidden
+  max.send(Server.laps.confirm(seen_tally(max, mia)))
+  expect bo.send(Server.laps.reopen(unnamed_tally(admin, mia))) fails e and e.kind is :forbidden
+  max.send(Server.laps.reopen(seen_tally(max, mia)))
+  max.send(Server.laps.add_one(mia))
+  max.send(Server.laps.confirm(seen_tally(max, mia)))
+  @pry()
+
+  for bill in @bills(mia) { ann.send(Server.collecting.collect(bill)) }
+  @pry()
+  for id in [copy mia, copy sam] {
+    expect max.send(Server.laps.reopen(seen_tally(max, id))) fails e
+      and e.message.contains("has already paid")
+  }
+
+  expect add_pledge(bo, add_walker(bo, "Latecomer"), "Gran", :flat(1.00)) fails e
+    and e.message.contains("Money has been collected")
+  bo.send(Server.collecting.collect(@bills(sam)[0]))
+  bo.send(Server.collecting.undo(@bills(sam)[0]))
+}
+
+// Bo doesn't know the name, so it mustn't be in what he sends.
+fn unnamed_tally(admin: TestClient, walker_id: Str) -> Seen<Tally> {
+  Seen.of(Tally { ..seen_tally(admin, walker_id).value, name: "" })
+}
+
+// The outsiders read the school's totals, and try to mark Mia's bills by guessing at them.
+fn Cast.pry(self) {
+  for outsider in [copy @bo, copy @max] {
+    _ = outsider.send(Server.walkathon.totals())
+    for bill in @bills(@mia) {
+      guess = Seen.of(Bill { ..bill.value, amount: 500 })
+      expect outsider.send(Server.collecting.collect(guess)) fails e and e.kind is :not_found
+      expect outsider.send(Server.collecting.undo(guess)) fails e and e.kind is :not_found
+    }
+  }
+}
+
+test "only an organizer can tell what a family's email address is" with scenarios {
+  set_time_limit(5m)
+  two_worlds.run(play, worlds => {
+    cast = Cast()
+    _ = worlds.secretly_either(
+      owner: cast.admin,
+      outsiders: cast.all_but_ann(),
+      () => cast.admin.post_call(Server.people.invite("Cy", "cy@example.com", :family)),
+      () => cast.admin.post_call(Server.people.invite("Cy", "di@example.com", :family)),
+    )
+    cast.walk_and_collect()
+  })
+}
+
+test "sharing a sponsor doesn't reveal who the other family's child is" with scenarios {
+  set_time_limit(5m)
+  two_worlds.run(play, worlds => {
+    cast = Cast()
+    _ = worlds.secretly_either(
+      owner: cast.ann,
+      outsiders: [copy cast.bo, anonymous()],
+      () => cast.rewrite_mia(Profile { name: "Amy", class_name: "1A" }),
+      () => cast.rewrite_mia(Profile { name: "Zoe", class_name: "5C" }),
+    )
+    cast.walk_and_collect()
+  })
+}
+
+fn Cast.rewrite_mia(self, profile: Profile) -> Reply {
+  was = @ann.send(Server.books.one(@mia)).profile
+  @ann.post_call(Server.walkers.update(@mia, Edit.of(was, profile)))
+}
+
+test "neither another family nor a marshal can tell who a walker's sponsors are" with scenarios {
+  set_time_limit(5m)
+  two_worlds.run(play, worlds => {
+    cast = Cast()
+    gran = cast.gran_to_mia.details
+    _ = worlds.secretly_either(
+      owner: cast.ann,
+      outsiders: cast.all_but_ann(),
+      () => cast.rewrite_gran(Details { ..gran, name: "Edith" }),
+      () => cast.rewrite_gran(Details { ..gran, name: "Nana" }),
+    )
+    cast.walk_and_collect()
+  })
+}
