@@ -3,13 +3,15 @@
 import calls { Edit, Seen }
 import server/scenarios { Reply, TestClient, anonymous }
 import server/two_worlds
+import ../share/money { Amount }
+import ../share/terms { Terms }
 import ./account { joined, signed_in }
 import ./caps { per_lap }
 import ./collecting { Bill }
 import ./laps { Tally, enter_laps, seen_tally }
 import ./main { play }
 import ./people { invited }
-import ./pledges { Details, Written, add_pledge, change_pledge }
+import ./pledges { Details, Written, add_pledge, change_pledge, from_sponsor }
 import ./walkers { Profile, add_walker }
 import ./walkathon
 
@@ -66,7 +68,10 @@ fn Cast.walk_and_collect(self) {
   max.send(Server.laps.confirm(seen_tally(max, mia)))
   @pry()
 
-  for bill in @bills(mia) { ann.send(Server.collecting.collect(bill)) }
+  for bill in @bills(mia) {
+    if bill.value.standing is :due { ann.send(Server.collecting.collect(bill)) }
+  }
+
   @pry()
   for id in [copy mia, copy sam] {
     expect max.send(Server.laps.reopen(seen_tally(max, id))) fails e
@@ -142,4 +147,65 @@ test "neither another family nor a marshal can tell who a walker's sponsors are"
     )
     cast.walk_and_collect()
   })
+}
+
+test "outsiders can't tell how to reach a sponsor whom they don't share" with scenarios {
+  set_time_limit(5m)
+  two_worlds.run(play, worlds => {
+    cast = Cast()
+    joe = from_sponsor("Joe", :flat(5.00))
+    _ = worlds.secretly_either(
+      owner: cast.ann,
+      outsiders: cast.all_but_ann(),
+      () => cast.add_for_mia(Details { ..joe, contact: "joe@example.net" }),
+      () => cast.add_for_mia(Details { ..joe, contact: "415 555 0100" }),
+    )
+    cast.walk_and_collect()
+  })
+}
+
+// Both worlds come to $3 a lap and $25 flat, under caps that no count reaches. So the school's
+// totals are the same in each, whatever count a marshal enters.
+test "outsiders can't tell what each sponsor promised, beyond the school's totals" with scenarios {
+  set_time_limit(5m)
+  two_worlds.run(play, worlds => {
+    cast = Cast()
+    _ = worlds.secretly_either(
+      owner: cast.ann,
+      outsiders: cast.all_but_ann(),
+      () => cast.promise_mia(per_lap(1.00, 400.00), per_lap(2.00), :flat(25.00)),
+      () => cast.promise_mia(:flat(25.00), per_lap(0.50, 200.00), per_lap(2.50, 900.00)),
+    )
+    cast.walk_and_collect()
+  })
+}
+
+// Leo's count is never confirmed, so Joe pays in neither world.
+test "outsiders can't tell what each walker raised, beyond the school's totals" with scenarios {
+  set_time_limit(5m)
+  two_worlds.run(play, worlds => {
+    cast = Cast()
+    leo = add_walker(cast.ann, "Leo")
+    _ = worlds.secretly_either(
+      owner: cast.ann,
+      outsiders: cast.all_but_ann(),
+      () => cast.split_joes_gift(leo, for_mia: 5.00, for_leo: 20.00),
+      () => cast.split_joes_gift(leo, for_mia: 18.00, for_leo: 7.00),
+    )
+    cast.walk_and_collect()
+  })
+}
+
+fn Cast.add_for_mia(self, details: Details) -> Reply {
+  @ann.post_call(Server.pledges.add(@mia, details))
+}
+
+fn Cast.promise_mia(self, joe: Terms, pat: Terms, kim: Terms) -> Reply {
+  _ = (add_pledge(@ann, @mia, "Joe", joe), add_pledge(@ann, @mia, "Pat", pat))
+  @add_for_mia(from_sponsor("Kim", kim))
+}
+
+fn Cast.split_joes_gift(self, leo: Str, for_mia: Amount, for_leo: Amount) -> Reply {
+  _ = add_pledge(@ann, leo, "Joe", :flat(for_leo))
+  @add_for_mia(from_sponsor("Joe", :flat(for_mia)))
 }
