@@ -5,6 +5,7 @@ import ../share/money { Cents }
 import ./access
 import ./ledger { Account, Standing }
 import ./model
+import ./rules
 import ./state { Collection, State }
 
 // What someone is looking at when they mark it. If any of it has changed since, they're refused.
@@ -33,6 +34,10 @@ pub fn bill_of(account: Account, pledge_id: Str) -> Bill {
 }
 
 export mutation collect(user: User, edit db: State, edit tx: Tx, seen: Seen<Bill>) {
+  // What's marked collected is the amount that the person was looking at.
+  claim if succeeds { collected_for(db, seen.value.pledge_id) == seen.value.amount }
+  claim if may_collect(old db, user, seen) { succeeds }
+
   id = seen.value.pledge_id
   (pledge, sponsor) = access.pledge(db, user, id)
   if not db.has_final_counts(pledge.sponsor_key) {
@@ -52,10 +57,30 @@ export mutation collect(user: User, edit db: State, edit tx: Tx, seen: Seen<Bill
 }
 
 export mutation undo(user: User, edit db: State, seen: Seen<Bill>) {
+  claim if succeeds { collected_for(db, seen.value.pledge_id) is none }
+
   id = seen.value.pledge_id
   (pledge, _) = access.pledge(db, user, id)
   seen.check_unchanged(bill_of(ledger.account_of(db, pledge.sponsor_key), id))
   db.collections.remove((pledge.sponsor_key, id))
+}
+
+pub spec fn collected_for(db: State, id: Str) -> Cents? {
+  pledge = try db.pledges.row(id)
+  db.collections.row((pledge.sponsor_key, id))?.amount
+}
+
+// Whether the user is looking at a bill of theirs that's due, on a screen that's up to date.
+pub spec fn may_collect(db: State, user: User, seen: Seen<Bill>) -> Bool {
+  bill = seen.value
+  pledge = db.pledges.row(bill.pledge_id) else return false
+  rules.is_linked(db)
+    and access.may_see(db, user, pledge.walker_id)
+    and bill.is_true_to(db)
+    and bill.standing is :due
+    and bill.amount > 0
+    and bill.collected_at is none
+    and seen.check_unchanged(bill) succeeds
 }
 
 // Any change to a sponsor's promises could change a share that they've already paid.

@@ -5,6 +5,7 @@ import server/backend { User }
 import ../share/walking { Laps, max_laps }
 import ./access
 import ./account
+import ./roles { is_marshal }
 import ./state { Count, State, Walker }
 
 pub type Stage = not_counted | counting | confirmed
@@ -38,7 +39,24 @@ export query desk(user: User, db: State) -> List<DeskRow> {
   })
 }
 
+// Whether rules 6 and 7 let this user change the walker's count.
+pub spec fn may_count(db: State, user: User, id: Str) -> Bool {
+  is_marshal(user.role)
+    and db.family_of(id) is some(family)
+    and family != user.id
+    and not db.has_paying_sponsor(id)
+}
+
+pub spec fn has_count(db: State, id: Str, laps: Int?, is_confirmed: Bool) -> Bool {
+  db.counts.row(id) is some(count)
+    and laps == Int(count.laps)
+    and count.is_confirmed == is_confirmed
+}
+
 export mutation enter(user: User, edit db: State, seen: Seen<Tally>, laps: Laps, is_final: Bool) {
+  claim if succeeds { has_count(db, seen.value.walker_id, laps, is_final) }
+  claim db.counts.differs_only_at(old db.counts, seen.value.walker_id)
+
   tally = open_tally(db, user, seen.value.walker_id)
   check_unchanged(seen, tally)
   save(edit db, user, tally, laps, is_confirmed: is_final)
@@ -46,6 +64,14 @@ export mutation enter(user: User, edit db: State, seen: Seen<Tally>, laps: Laps,
 
 // This takes no Seen, so that marshals who are tallying at the same time don't stop each other.
 export mutation add_one(user: User, edit db: State, walker_id: Text) {
+  spec so_far = (old db).counts.row(walker_id)?.laps else 0
+  claim succeeds
+    == (may_count(old db, user, walker_id)
+      and not (old db).is_confirmed(walker_id)
+      and so_far < 300)
+  claim if succeeds { has_count(db, walker_id, so_far + 1, false) }
+  claim db.counts.differs_only_at(old db.counts, walker_id)
+
   tally = open_tally(db, user, walker_id)
   laps = Laps.of((tally.laps else 0) + 1)
     else fail calls.invalid("A count can't go over {max_laps} laps.")
@@ -53,6 +79,9 @@ export mutation add_one(user: User, edit db: State, walker_id: Text) {
 }
 
 export mutation confirm(user: User, edit db: State, seen: Seen<Tally>) {
+  claim if succeeds { has_count(db, seen.value.walker_id, seen.value.laps, true) }
+  claim db.counts.differs_only_at(old db.counts, seen.value.walker_id)
+
   tally = open_tally(db, user, seen.value.walker_id)
   check_unchanged(seen, tally)
   laps = tally.laps else fail calls.invalid("Enter {tally.name}'s laps first, even if that's 0.")
@@ -60,6 +89,12 @@ export mutation confirm(user: User, edit db: State, seen: Seen<Tally>) {
 }
 
 export mutation reopen(user: User, edit db: State, seen: Seen<Tally>) {
+  claim if succeeds and seen.value.stage is :confirmed {
+    has_count(db, seen.value.walker_id, seen.value.laps, false)
+  }
+
+  claim db.counts.differs_only_at(old db.counts, seen.value.walker_id)
+
   id = seen.value.walker_id
   tally = tally_of(db, id, access.walker_to_count(db, user, id))
   check_unchanged(seen, tally)

@@ -48,6 +48,9 @@ export mutation add(
   walker_id: Text,
   details: Details,
 ) -> Text {
+  claim if succeeds { is_saved(db, result, walker_id, details) }
+  claim if succeeds { db.pledges.differs_only_at(old db.pledges, result) }
+
   id = tx.new_id()
   pledge = checked_pledge(db, user, id, walker_id, details)
   if db.pledges.count_by(it => it.walker, walker_id) >= max_pledges {
@@ -59,6 +62,12 @@ export mutation add(
 }
 
 export mutation update(user: User, edit db: State, id: Text, change: Edit<Details>) -> Details {
+  claim if succeeds {
+    (old db).pledges.row(id) is some(was) and is_saved(db, id, was.walker_id, result)
+  }
+
+  claim db.pledges.differs_only_at(old db.pledges, id)
+
   (saved, sponsor) = access.pledge(db, user, id)
   collecting.check_none_collected(db, saved.sponsor_key, sponsor.name)
   details = change.over(written(db, user, id).details)
@@ -67,12 +76,23 @@ export mutation update(user: User, edit db: State, id: Text, change: Edit<Detail
 }
 
 export mutation remove(user: User, edit db: State, seen: Seen<Written>) {
+  claim if succeeds { db.pledges.row(seen.value.id) is none }
+  claim db.pledges.differs_only_at(old db.pledges, seen.value.id)
+
   id = seen.value.id
   (saved, sponsor) = access.pledge(db, user, id)
   _ = access.check_may_change(db, user, saved.walker_id)
   collecting.check_none_collected(db, saved.sponsor_key, sponsor.name)
   seen.check_unchanged(written(db, user, id))
   db.pledges.remove(id)
+}
+
+// Whether the walker has these terms, under the cap of whoever has this contact.
+pub spec fn is_saved(db: State, id: Str, walker_id: Str, details: Details) -> Bool {
+  db.pledges.row(id) is some(pledge)
+    and pledge.walker_id == walker_id
+    and identical(pledge.terms, details.terms)
+    and contacts.sponsor_key(details.contact) == pledge.sponsor_key
 }
 
 // Returns the row to save under `id`, or refuses it.
