@@ -64,7 +64,15 @@ pub spec fn Book.is_true_to(self, db: State) -> Bool {
 }
 
 spec fn Line.is_true_to(self, db: State) -> Bool {
-  @bill.pledge_id == @pledge.id and @bill.is_true_to(db)
+  saved = db.pledges.row(@pledge.id) else return false
+  promises = model.promises_from(db, saved.sponsor_key)
+  @bill.pledge_id == @pledge.id
+    and @bill.is_true_to(db)
+    and identical(@pledge.details.terms, saved.terms)
+    and @earned == model.earned(model.promise_of(db, saved))
+    and @cap == model.lowest_cap(promises)
+    and @others.count == promises.size - 1
+    and @earned + @others.earned == promises.sum(model.earned)
 }
 
 fn book_of(db: State, user: User, walker_id: Str) -> Book {

@@ -13,9 +13,18 @@ pub data Bill { pledge_id: Text, amount: Cents, standing: Standing, collected_at
 
 pub spec fn Bill.is_true_to(self, db: State) -> Bool {
   pledge = db.pledges.row(@pledge_id) else return false
+  collection = db.collections.row((pledge.sponsor_key, @pledge_id))
+  is_final = model.has_final_counts(db, pledge.sponsor_key)
+  has_right_standing = match @standing {
+    :waiting => not is_final
+    :nothing_owed => is_final and @amount == 0
+    :collected => is_final and @amount != 0 and collection?.amount == @amount
+    :due => is_final and @amount != 0 and collection?.amount != @amount
+  }
+
   @amount == model.owed_for(db, @pledge_id)
-    and @collected_at == db.collections.row((pledge.sponsor_key, @pledge_id))?.at
-    and (@standing is not :waiting) == model.has_final_counts(db, pledge.sponsor_key)
+    and @collected_at == collection?.at
+    and has_right_standing
 }
 
 pub fn bill_of(account: Account, pledge_id: Str) -> Bill {

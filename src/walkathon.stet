@@ -4,6 +4,7 @@ import time
 import server/backend { Staff, User }
 import ../share/money { Cents, Goal }
 import ./ledger
+import ./model
 import ./state { State, Walkathon }
 
 pub type Title = Text
@@ -35,6 +36,10 @@ export mutation update(_: Staff, edit db: State, change: Edit<Poster>) -> Poster
 
 // This doesn't read the user, so it runs once for all the pages that follow it.
 export query totals(_user: User, db: State) -> Totals {
+  claim if succeeds {
+    result.pledged == db.pledges.entries().sum(row => model.owed_for(db, row.0))
+  }
+
   accounts = ledger.all_accounts(db)
   Totals {
     walkers: db.walkers.size(),
