@@ -1,0 +1,117 @@
+// A server that refused everything would keep every rule. So this has each kind of person try each
+// change at each stage, and expects it to be accepted just when NOTES.md allows it.
+import calls { Edit, Seen }
+import server/scenarios { TestClient }
+import ./account { joined, signed_in }
+import ./books
+import ./caps { per_lap }
+import ./collecting
+import ./laps { confirm_laps, enter_laps, seen_tally }
+import ./main { play }
+import ./people { invited }
+import ./pledges { add_pledge, change_pledge, remove_pledge }
+import ./roles { Role }
+import ./walkers { Profile, add_walker, remove_walker }
+
+// Gran backs Mia and Sam, who are in different families. Each attempt is about Mia.
+table Stage       | is_counted: Bool | is_confirmed: Bool | has_paid: Bool {
+  not_counted     | false            | false              | false
+  counting        | true             | false              | false
+  waiting_for_sam | true             | true               | false
+  due             | true             | true               | false
+  paid_to_sam     | true             | true               | true
+  paid_to_mia     | true             | true               | true
+}
+
+type Attempt =
+  | rename
+  | remove_walker
+  | add_sponsor
+  | change_promise
+  | remove_promise
+  | enter
+  | add_lap
+  | confirm
+  | reopen
+  | collect
+  | undo
+
+fn is_allowed(attempt: Attempt, stage: Stage, role: Role, is_family: Bool) -> Bool {
+  looks_after = is_family or role is :organizer
+  may_change = role is :organizer or (is_family and not stage.is_confirmed)
+  may_count = role is not :family and not is_family
+  match attempt {
+    :rename | :add_sponsor => may_change
+    :change_promise | :remove_promise => may_change and not stage.has_paid
+    :remove_walker => looks_after and not stage.is_confirmed and (may_count or not stage.is_counted)
+    :enter | :add_lap => may_count and not stage.is_confirmed
+    :confirm => may_count and stage is :counting
+    :collect => looks_after and stage is :due | :paid_to_sam
+    // With nothing to reopen or undo, these are accepted and change nothing.
+    :reopen => may_count and not stage.has_paid
+    :undo => looks_after
+  }
+}
+
+// Returns Mia's id.
+fn reach(stage: Stage, admin: TestClient, family: TestClient) -> Text {
+  (mia, sam) = (add_walker(family, "Mia"), add_walker(joined("bo"), "Sam"))
+  for id in [copy mia, copy sam] { _ = add_pledge(admin, id, "Gran", per_lap(1.00, 20.00)) }
+  if stage.is_counted { enter_laps(admin, mia, 10) }
+  if stage.is_confirmed { confirm_laps(admin, mia, 10) }
+  if stage is :due or stage.has_paid { confirm_laps(admin, sam, 30) }
+  if stage.has_paid {
+    try_it(:collect, admin, admin, if stage is :paid_to_mia { mia } else { sam })
+  }
+
+  mia
+}
+
+// The organizer looks everything up, so that nobody is refused for having a stale screen.
+fn try_it(attempt: Attempt, caller: TestClient, admin: TestClient, id: Str) {
+  (book, tally) = (admin.send(Server.books.one(id)), seen_tally(admin, id))
+  line = book.lines[0]
+  match attempt {
+    :rename => {
+      change = Edit.of(book.profile, Profile { ..book.profile, name: "Amy" })
+      _ = caller.send(Server.walkers.update(id, change))
+    }
+    :remove_walker => remove_walker(caller, id, pledges_seen: 1)
+    :add_sponsor => _ = add_pledge(caller, id, "Joe", :flat(5.00))
+    :change_promise => change_pledge(caller, line.pledge, "Gran", :flat(5.00))
+    :remove_promise => remove_pledge(caller, line.pledge)
+    :enter => caller.send(Server.laps.enter(tally, 12, false))
+    :add_lap => caller.send(Server.laps.add_one(id))
+    :confirm => caller.send(Server.laps.confirm(tally))
+    :reopen => caller.send(Server.laps.reopen(tally))
+    :collect => caller.send(Server.collecting.collect(Seen.of(line.bill)))
+    :undo => caller.send(Server.collecting.undo(Seen.of(line.bill)))
+  }
+}
+
+test "each change is accepted just when the rules allow it" with scenarios {
+  set_time_limit(5m)
+  (attempt, stage) = (each(Attempt.all), each(Stage.all))
+  (role, is_family) = (each(Role.all), each(true, false))
+  play(() => {
+    (admin, (caller, _)) = (signed_in("admin"), invited("cy", role))
+    mia = reach(stage, admin, if is_family { copy caller } else { joined("ann") })
+    before = admin.send(Server.books.one(mia))
+    if not is_allowed(attempt, stage, role, is_family) {
+      expect try_it(attempt, caller, admin, mia) fails e
+        and e.kind is :invalid | :forbidden | :not_found
+      expect admin.send(Server.books.one(mia)) == before
+      return
+    }
+
+    try_it(attempt, caller, admin, mia)
+    if attempt is :remove_walker {
+      expect admin.send(Server.books.one(mia)) fails e and e.kind is :not_found
+      return
+    }
+
+    is_idle = (attempt is :reopen and not stage.is_confirmed)
+      or (attempt is :undo and stage is not :paid_to_mia)
+    expect (admin.send(Server.books.one(mia)) == before) == is_idle
+  })
+}
