@@ -1,7 +1,7 @@
 // Plays a walkathon in any order through the real server, and checks the brief's rules after each
 // step. The checks work from the promises and the laps alone, and share no code with the ledger.
 import calls { Seen }
-import server/scenarios
+import server/scenarios { TestClient }
 import ../share/money { Amount, Dollars }
 import ../share/terms { Terms }
 import ./books { Book, Line, School }
@@ -10,6 +10,8 @@ import ./collecting { after_the_walk }
 import ./laps { confirm_laps, seen_tally }
 import ./main { play }
 import ./pledges { add_pledge, change_pledge, remove_pledge }
+import ./reports
+import ./sponsors
 import ./walkathon
 
 type OneOfThree = Int where 0 <= it <= 2
@@ -77,6 +79,49 @@ fn check_sponsor(all_books: [Book], name: Str) {
   }
 }
 
+// No claim covers these reports, so they're compared with the books, which are proved.
+fn check_reports(admin: TestClient, all_books: [Book]) {
+  by_walker = admin.send(Server.reports.by_walker())
+  expect by_walker.map(it => it.id) == all_books.map(it => it.walker_id)
+  for i, book in all_books {
+    expect by_walker[i].laps == book.counted and by_walker[i].sponsors == book.lines.size
+    expect by_walker[i].raised == book.lines.sum(it => it.bill.amount)
+    expect by_walker[i].collected == sum_of(book.lines, :collected)
+    expect by_walker[i].due == sum_of(book.lines, :due)
+  }
+
+  lines = all_books.flat_map(book => book.lines)
+  summaries = admin.send(Server.sponsors.list())
+  expect summaries.sum(it => it.walkers) == lines.size
+  for summary in summaries {
+    theirs = lines.filter(it => it.pledge.details.name == summary.name)
+    expect summary.cap == theirs[0].cap and summary.earned == theirs.sum(it => it.earned)
+    expect summary.owed == theirs.sum(it => it.bill.amount)
+    expect summary.collected == sum_of(theirs, :collected)
+    expect (summary.standing is :due) == theirs.any(it => it.bill.standing is :due)
+  }
+
+  rows = admin.send(Server.reports.spreadsheet()).replace("\"", "").lines()
+  expect rows.size == 1 + lines.size
+  for book in all_books {
+    for line in book.lines {
+      who = "{line.pledge.details.contact},{book.profile.name},"
+      figures =
+        ",{book.expected_laps},{Dollars.units(line.earned)},{Dollars.units(line.bill.amount)},"
+      expect rows.any(row => row.contains(who) and row.contains(figures))
+    }
+  }
+
+  totals = admin.send(Server.walkathon.totals())
+  expect totals.laps == all_books.sum(it => it.counted else 0) and totals.sponsors == summaries.size
+  expect totals.is_final
+    == (not lines.is_empty() and lines.all(it => it.bill.standing is not :waiting))
+}
+
+fn sum_of(lines: [Line], standing: Standing) -> Cents {
+  lines.filter(it => it.bill.standing == standing).sum(it => it.bill.amount)
+}
+
 test "in any order of events, caps hold and what's collected is what's owed" (steps: [Step; 12])
     with scenarios {
   set_time_limit(5m)
@@ -87,6 +132,7 @@ test "in any order of events, caps hold and what's collected is what's owed" (st
       take_step(school, step) catch e { expect e.kind is :invalid }
       all_books = [copy school.ann, copy school.bo].flat_map(it => it.send(Server.books.mine()))
       for name in sponsor_names { check_sponsor(all_books, name) }
+      check_reports(school.admin, all_books)
       paid = all_books.flat_map(book => book.lines.filter(it => it.bill.collected_at is not none))
       expect school.ann.send(Server.walkathon.totals()).collected == paid.sum(it => it.bill.amount)
     }
