@@ -1,5 +1,7 @@
 // Works out what each sponsor owes, from the saved promises and counts. No total is ever stored,
 // so none can go out of date. An account spans families, so it has nobody's name in it.
+part ledger_sums
+
 import server/private_rows
 import ../share/money { Cents }
 import ../share/walking { Laps }
@@ -110,12 +112,7 @@ pub fn all_accounts(db: State) -> List<Account> {
   claim every account in result { account.is_true_to(db) and not account.entries.is_empty() }
 
   // No sponsor is left out, or counted twice.
-  claim every id: Text {
-    if db.pledges.row(id) is some(pledge) {
-      any account in result { account.sponsor_key == pledge.sponsor_key }
-    }
-  }
-
+  claim every id: Text { is_listed(db, id, result) }
   claim every j in 0..result.size {
     every i in 0..j { result[i].sponsor_key != result[j].sponsor_key }
   }
@@ -138,56 +135,9 @@ pub fn all_accounts(db: State) -> List<Account> {
   accounts
 }
 
-// Each pledge is in just one account, so adding up by sponsor or by pledge gives the same sum.
-proof fn accounts_add_up(db: State, accounts: [Account]) {
-  require every account in accounts { account.is_true_to(db) }
-  require every row in db.pledges.entries() {
-    any account in accounts { account.sponsor_key == row.1.sponsor_key }
-  }
-
-  require every j in 0..accounts.size {
-    every i in 0..j { accounts[i].sponsor_key != accounts[j].sponsor_key }
-  }
-
-  claim accounts.sum(account => account.entries.sum(it => it.share))
-    == db.pledges.entries().sum(row => model.owed_for(db, row.0))
-
-  rows = db.pledges.entries()
-  prove every account in accounts {
-    account.entries.sum(it => it.share) == rows.sum(row => account.part(db, row))
-  } by {
-    account_adds_up(db, account)
-  }
-
-  prove every row in rows {
-    model.owed_for(db, row.0) == accounts.sum(account => account.part(db, row))
-  } by {
-    if accounts.find_where(it => it.sponsor_key == row.1.sponsor_key) is some(at) {
-      sum_differs_at(accounts, at, account => account.part(db, row), _ => 0)
-    }
-  }
-
-  sum_by_rows_or_columns(
-    accounts,
-    rows,
-    (account, row) => account.part(db, row),
-    account => account.entries.sum(it => it.share),
-    row => model.owed_for(db, row.0),
-  )
-}
-
-proof fn account_adds_up(db: State, account: Account) {
-  require account.is_true_to(db)
-  claim account.entries.sum(it => it.share)
-    == db.pledges.entries().sum(row => account.part(db, row))
-
-  own = model.pledges_from(db, account.sponsor_key)
-  prove account.entries.map(it => it.share) == own.map(row => model.owed_for(db, row.0))
-  prove account.entries.sum(it => it.share) == own.sum(row => model.owed_for(db, row.0))
-}
-
-spec fn Account.part(self, db: State, row: (Text, Pledge)) -> Int {
-  if row.1.sponsor_key == @sponsor_key { model.owed_for(db, row.0) } else { 0 }
+spec fn is_listed(db: State, pledge_id: Str, accounts: [Account]) -> Bool {
+  pledge = db.pledges.row(pledge_id) else return true
+  any account in accounts { account.sponsor_key == pledge.sponsor_key }
 }
 
 pub fn Account.earned(self) -> Cents { @entries.sum(it => it.promise.earned()) }
