@@ -49,7 +49,6 @@ fn add_pledge(edit laps: List<Lap>, db: State, id: Str, pledge: Pledge) {
 
   stake = stake_of(db, id, pledge)
   for number in 0..max_laps + 1 {
-    invariant laps.size == max_laps + 1
     invariant every n: Laps {
       if n < number {
         laps[n].has_added(old laps[n], db, id, n)

@@ -23,7 +23,6 @@ proof fn accounts_add_up(db: State, accounts: [Account]) {
   prove every row in rows {
     model.owed_for(db, row.0) == accounts.sum(account => account.part(db, row))
   } by {
-    prove is_listed(db, row.0, accounts)
     if accounts.find_where(it => it.sponsor_key == row.1.sponsor_key) is some(at) {
       sum_differs_at(accounts, at, account => account.part(db, row), _ => 0)
     }

@@ -169,8 +169,6 @@ pub proof fn each_is_owed_its_share(db: State, sponsor_key: Str) {
   claim every i in 0..rows.size {
     owed_for(db, rows[i].0) == share(promises_from(db, sponsor_key), i)
   }
-
-  prove every i in 0..rows.size { rows.find_where(row => row.0 == rows[i].0) == i }
 }
 
 pub proof fn total_grows(db: State, walker_id: Str, fewer: Laps, more: Laps) {
@@ -209,7 +207,10 @@ pub proof fn portion_grows(cap: Int?, earlier: Int, later: Int, less: Int, more:
   (total, new_total) = (earlier + less + later, earlier + more + later)
   (owed, new_owed) = (min(total, cap else total), min(new_total, cap else new_total))
   if total > 0 {
+    // The share starts no later than it did,
     rounding_keeps_order(new_owed * earlier, new_total, owed * earlier, total)
+
+    // and ends no sooner.
     rounding_keeps_order(owed * (earlier + less), total, new_owed * (earlier + more), new_total)
   }
 }

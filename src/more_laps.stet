@@ -67,8 +67,9 @@ pub proof fn more_laps_never_cost(before: State, after: State, walker_id: Text) 
   require laps_of(before, walker_id) <= laps_of(after, walker_id)
   claim total_for(before, walker_id) <= total_for(after, walker_id)
 
-  total_follows_laps(before, before, walker_id)
+  // Both totals are points on the same chart, which never falls.
   total_follows_laps(before, after, walker_id)
+  total_follows_laps(before, before, walker_id)
   model.total_grows(before, walker_id, laps_of(before, walker_id), laps_of(after, walker_id))
 }
 
@@ -98,7 +99,6 @@ proof fn share_follows_laps(before: State, after: State, walker_id: Text, id: Te
   (was, now) = (promises_from(before, pledge.sponsor_key), promises_from(after, pledge.sponsor_key))
   prove every i in 0..rows.size { i == at or rows[i].1.walker_id != walker_id }
   prove every i in 0..rows.size { i == at or identical(was[i], now[i]) }
-  prove every i in 0..rows.size { identical(was[i].terms, now[i].terms) }
   prove identical(was[..at], now[..at])
   prove identical(was[at + 1..], now[at + 1..])
   prove model.lowest_cap(was) == model.lowest_cap(now)

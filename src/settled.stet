@@ -75,8 +75,10 @@ proof fn stays_payable(before: State, after: State, sponsor_key: Str, id: Str, a
 
   if not (was_payable and is_untouched(before, after, sponsor_key)) { return }
   (was, now) = (pledges_from(before, sponsor_key), pledges_from(after, sponsor_key))
-  prove every row in was { now.has(row) }
+
+  // Both lists have the same rows, in order of id, so they're equal.
   prove every row in now { was.has(row) }
+  prove every row in was { now.has(row) }
   same_members_sorted(was, now, (a, b) => a.0 < b.0)
   prove every row in was {
     laps_of(before, row.1.walker_id) == laps_of(after, row.1.walker_id)
