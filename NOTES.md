@@ -6,6 +6,7 @@ The brief leaves these open. Each says what the app does today.
 - **Does a cap cover flat sums too?** Yes, since "a sponsor never owes more than their cap". If Gran promises one child $25 flat, and another $1 a lap up to $30, she owes at most $30 in all.
 - **What if two walkers write down different caps for one sponsor?** The lowest holds, so nobody is asked for more than they said. The organizer is shown the disagreement, and can correct it.
 - **When are two sponsors the same person?** When they have the same email address or phone number. So a family that knows a sponsor's address can join in their cap, lower it, and learn what it is and what the other walkers earn in all. If that's too trusting, make joining by invitation only, in share/joining.stet.
+- **Should the school's totals be exact and live?** They are, for every account, so someone who watches them can see what one change was worth. A marshal can raise a walker's count by a lap, and read off what that walker's sponsors give for it in all, though not who they are. If that's too much, the totals would have to be rounded, delayed or kept to organizers.
 - **When do promises close?** For each walker, when their laps are confirmed. The walkathon's date only drives the countdown, so a rain delay or a make-up walk locks nobody out.
 
 ## Rules that always hold
@@ -34,8 +35,8 @@ Who sees what
 | Who | Sees | Does |
 |-|-|-|
 | A visitor | The walkathon's name, date and goal | Joins, or signs in |
-| A family, which is any account | Their own walkers and sponsors, and the school's totals. Of a shared sponsor, the cap, how many other walkers there are and what those earn in all, but never who they are | Adds walkers, enters promises, marks them collected |
-| A marshal | Also every walker's name, class and laps, but no other family's sponsors or money | Enters, confirms and reopens counts |
+| A family, which is any account | Their own walkers and sponsors, and the school's totals. Of a shared sponsor, the cap, whether they've paid, how many other walkers there are, how many of those are unconfirmed and what they earn in all, but never who they are | Adds walkers, enters promises, marks them collected |
+| A marshal | Also every walker's name, class and laps, but no other family's sponsors or money. If a count can't be reopened, that some sponsor of the walker's has paid | Enters, confirms and reopens counts |
 | An organizer | Everything | All of that, for any walker. Sets up the walkathon, invites people and gives roles |
 
 ## Other rules

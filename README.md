@@ -18,29 +18,46 @@ Open http://127.0.0.1:8081, and sign in with those as the organizer. Families cr
 To check a change, run `stet prove --thorough` and `stet test --thorough --scripts`.
 
 ## What's proved
-For any list of one sponsor's promises and laps (src/caps.stet):
-- The sponsor owes what was earned or their cap, whichever is less, and never more than a cap that they named to any walker.
-- Each walker's share is less than a cent from its exact proportion, and is never negative or more than they earned.
-- In the chart's formula, earning more never lowers a walker's share.
+The money, for any saved promises and counts:
+- A sponsor owes what was earned or their cap, whichever is less, and never more than a cap that they named to any walker. Each walker's share is less than a cent from its exact proportion, and is never negative or more than they earned (src/caps.stet).
+- A sponsor's account has each of their saved promises once, at its own walker's laps and with its own share (src/ledger.stet).
+- A walker's book and a sponsor's statement have one bill for each of their promises, which is for that share and says truly whether it's waiting, due or collected. The school's pledged total is the sum of all the shares.
+- Another lap never lowers the sum of a walker's bills. For every count, the chart's total is what they'd be billed if that count were confirmed and nothing else changed (src/more_laps.stet). What a lap "raises" is what their sponsors would owe on top (src/forecast.stet).
 
 For every mutation (src/rules.stet), and checked again on every change:
 - Only a marshal or an organizer changes a count, and never for a walker in their own account. A confirmed count has to be reopened first.
 - Nothing is marked collected until all of that sponsor's walkers have confirmed counts. While any of their money is marked collected, their promises and those counts can't change.
-- A promise has at most one collection, which is for the share that the ledger gives it.
+- A promise has at most one collection, which is for what's owed. It follows that no later change makes a collection wrong (src/settled.stet).
 - Only a walker's family or an organizer changes the walker, their promises or their collections. Once the count is confirmed, only an organizer changes the first two.
+- Every promise and count has a walker, a sponsor has one promise for each walker, and the sponsor's details belong to that walker's family.
 
-The proofs are about calls that finish, and trust Stet's store. They don't show that a fair request is accepted.
+The lookups that those rules share with the mutations are proved too: a rank's powers, a walker's family, whether counts are confirmed and whether a sponsor has paid.
+
+For particular requests:
+- Adding a lap is accepted just when the rules allow it. A bill that's due can be collected by its family or an organizer, from a screen that's up to date.
+- A count, and a new promise's terms, are saved as they were sent. A collection is for the amount that the person was looking at.
+
+Who sees what (src/privacy.stet):
+- A walker's family and the organizers get the walker's book and chart. Anyone else gets a refusal that doesn't depend on the data. A family's list has just its own walkers.
+- Only organizers get the sponsors' list and statements, the totals by walker and the spreadsheet.
+- Just marshals and organizers get the lap desk, which is the same whatever has been promised or collected.
+
+Where the proofs stop:
+- They're about calls that finish without a panic, and end at the value that a query returns. They trust Stet's store, and its sign-in to say who is calling.
+- Those about requests cover the ones named here, and not one that's added later.
+- They take two promises to be one sponsor's if they're saved under the same key.
+- Rows that another release saved are checked at a start against rules 11 and 12 of NOTES.md, which the proofs about laps and accepted requests rely on. Their collections aren't checked again.
 
 ## What's only tested
-- That two spellings of an email address or a phone number are taken for one sponsor.
-- That the ledger hands the right promises and laps to the proved division, and that the chart agrees with that division.
-- The lookups that the rules share with the mutations: a rank's role, a walker's family, and whether a sponsor has paid.
-- Who sees what. The compiler checks that only three functions can look inside a walker or a sponsor. What each query then sends is tested.
-- That every promise and count has a walker, and that a sponsor has one promise for each. Both are also checked on every change.
+- That two spellings of an email address or a phone number get the same key.
+- That the other changes to walkers, promises, counts and collections are accepted when they're allowed, and what an edit saves. src/rules.tests tries each one, as each kind of person, at each stage of a walkathon.
+- The sponsors' list, the totals by walker, the spreadsheet and the school's other totals, which are compared with the books after random steps.
+- The names in a reply, the number of counts that a bill waits for, and a statement's other figures.
+- That no reply or refusal tells an outsider a family's email address, who another family's child is, a sponsor's name or contact, or an amount beyond the school's totals (src/privacy.tests). Timing isn't compared, and NOTES.md says what the totals and a shared sponsor do give away. The compiler checks that only three functions can look inside a walker or a sponsor.
 - All that the page shows, and what happens with stale screens, races, lost replies and restarts.
 
 ## Finding your way
-- src/ is the server. Start at state.stet for the data, access.stet for who may do what, and ledger.stet for the sums.
+- src/ is the server. Start at state.stet for the data, access.stet for who may do what, and ledger.stet for the sums. model.stet says what those should come to, for the claims.
 - site/src/ is the page, and share/ has the types that both use.
 - src/scenes/ tests the page as each kind of person.
 
