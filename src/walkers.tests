@@ -55,6 +55,20 @@ test "a family can't get rid of a count by removing or renaming the walker" with
   })
 }
 
+test "a family can't swap two children's counts by swapping their names" with scenarios {
+  play(() => {
+    (ann, admin) = (joined("ann"), signed_in("admin"))
+    (mia, leo) = (add_walker(ann, "Mia"), add_walker(ann, "Leo"))
+    enter_laps(admin, mia, 2)
+    enter_laps(admin, leo, 30)
+    profiles = ann.send(Server.books.mine()).map(it => it.profile)
+    _ = ann.post_call(Server.walkers.update(mia, Edit.of(profiles[0], profiles[1])))
+    _ = ann.post_call(Server.walkers.update(leo, Edit.of(profiles[1], profiles[0])))
+    desk = admin.send(Server.laps.desk())
+    expect desk.map(row => "{row.tally.name}: {row.tally.laps else 0}") == ["Mia: 2", "Leo: 30"]
+  })
+}
+
 test "a walker isn't removed by a stranger, or with a promise that wasn't seen" with scenarios {
   play(() => {
     ann = joined("ann")
