@@ -17,15 +17,17 @@ import ./more_laps  // so that it's proved
 import ./people
 import ./privacy  // so that it's proved
 import ./routes
+import ./rules
 import ./state { database }
 import ./ledger
 
-// Only these functions can look inside a private row. The last gives out just a number of laps, for
-// estimating a shared cap. This doesn't cover a copy of what they return.
+// Only these functions can look inside a private row. The last two give out just a number of laps,
+// and whether a rule is kept. This doesn't cover a copy of what they return.
 claim never uses private_rows.read_as except [
   access.open,
   access.open_for_marshal,
   ledger.expected_laps,
+  rules.laps_stay_with_the_child,
 ]
 
 fn main() {

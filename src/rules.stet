@@ -1,4 +1,5 @@
 // The rules in NOTES.md, as tests of one change to the State. `State.rules` applies them all.
+import server/private_rows
 import ./ledger
 import ./roles { is_marshal, is_organizer }
 import ./state { Pledge, State }
@@ -33,6 +34,20 @@ pub fn own_walkers(before: State, after: State, actor: Actor) -> Bool {
 pub fn marshals_count(before: State, after: State, actor: Actor) -> Bool {
   after.counts.all_changes(before.counts, (id, _, _) => {
     is_marshal(actor.rank) and before.family_of(id) is some(family) and family != actor.id
+  })
+}
+
+// Marshals know a walker by name and class, so changing those would give the laps to another child.
+pub fn laps_stay_with_the_child(before: State, after: State, actor: Actor) -> Bool {
+  after.walkers.all_changes(before.walkers, (id, was, now) => {
+    saved = was else return true
+    if saved.owner != actor.id or not before.counts.has(id) { return true }
+    reader = private_rows.read_as(actor.id)
+    walker = saved.read(reader) else never
+    now is some(stored)
+      and stored.read(reader) is some(edited)
+      and edited.name == walker.name
+      and edited.class_name == walker.class_name
   })
 }
 

@@ -158,6 +158,12 @@ pub State is saved_state.Stored {
       tx.keeps_rule("walkers can't change lap counts", rules.marshals_count(before, after, actor))
     proved require kept_counts
 
+    kept_children = tx.keeps_rule(
+      "a family can't give a count to another child",
+      rules.laps_stay_with_the_child(before, after, actor),
+    )
+    proved require kept_children
+
     kept_confirmations =
       tx.keeps_rule("a confirmed count is reopened first", rules.reopened_first(before, after))
     proved require kept_confirmations

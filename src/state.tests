@@ -28,8 +28,13 @@ fn sponsor_of(family: Str) -> Private<Sponsor> {
   Private(family, Sponsor { name: "A sponsor", contact: "" })
 }
 
-fn walker_of(family: Str, name: Str = "A child") -> Private<Walker> {
-  Private(family, Walker { name, class_name: "3B", lap_goal: 20 })
+fn walker_of(
+  family: Str,
+  name: Str = "A child",
+  class_name: Str = "3B",
+  lap_goal: Int = 20,
+) -> Private<Walker> {
+  Private(family, Walker { name, class_name, lap_goal })
 }
 
 fn set_count(edit db: State, walker_id: Str, laps: Laps, is_confirmed: Bool) {
@@ -55,7 +60,7 @@ test "only an organizer sets another's name" {
 }
 
 test "a family changes only its own walkers, until they're confirmed" {
-  expect sample().allows("bo", :family, db => db.walkers.put("sam", walker_of("bo", "Sam")))
+  expect sample().allows("bo", :family, db => db.walkers.put("sam", walker_of("bo", lap_goal: 40)))
   expect sample().allows("olga", :organizer, db => db.walkers.put("mia", walker_of("ann", "Mia")))
   expect not sample().allows("ann", :marshal, db => db.walkers.put("mia", walker_of("ann", "Mia")))
   expect not sample().allows("ann", :marshal, db => db.walkers.put("sam", walker_of("bo", "Sam")))
@@ -69,6 +74,14 @@ test "walkers can't change lap counts" {
   expect not sample()
     .allows("bo", each(:family, :marshal, :organizer), db => set_count(edit db, "sam", 31, false))
   expect not sample().allows("bo", :family, db => db.counts.remove("sam"))
+}
+
+test "a family can't give a count to another child" {
+  (role, uncounted) = (each(Role.all), State { ..sample(), counts: store.Table() })
+  other_child = each(walker_of("bo", "Leo"), walker_of("bo", class_name: "1A"))
+  expect not sample().allows("bo", role, db => db.walkers.put("sam", other_child))
+  expect uncounted.allows("bo", role, db => db.walkers.put("sam", other_child))
+  expect sample().allows("olga", :organizer, db => db.walkers.put("sam", other_child))
 }
 
 test "a confirmed count is reopened first" {
