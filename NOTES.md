@@ -20,7 +20,7 @@ Money
 
 Laps
 
-7. Walkers can't change lap counts. Only a marshal or an organizer can, and never for a walker of their own.
+7. Walkers can't change lap counts. Only a marshal or an organizer can, and never for a walker in their own account. Once a walker has a count, their own account can't change their name or class either.
 8. A confirmed count has to be reopened before it can change.
 
 Walkers and promises

@@ -25,7 +25,7 @@ The money, for any saved promises and counts:
 - Another lap never lowers the sum of a walker's bills. For every count, the chart's total is what they'd be billed if that count were confirmed and nothing else changed (src/more_laps.stet). What a lap "raises" is what their sponsors would owe on top (src/forecast.stet).
 
 For every mutation (src/rules.stet), and checked again on every change:
-- Only a marshal or an organizer changes a count, and never for a walker in their own account. A confirmed count has to be reopened first.
+- Only a marshal or an organizer changes a count, and never for a walker in their own account. Nor can that account change a counted walker's name or class. A confirmed count has to be reopened first.
 - Nothing is marked collected until all of that sponsor's walkers have confirmed counts. While any of their money is marked collected, their promises and those counts can't change.
 - A promise has at most one collection, which is for what's owed. It follows that no later change makes a collection wrong (src/settled.stet).
 - Only a walker's family or an organizer changes the walker, their promises or their collections. Once the count is confirmed, only an organizer changes the first two.
@@ -53,7 +53,7 @@ Where the proofs stop:
 - That the other changes to walkers, promises, counts and collections are accepted when they're allowed, and what an edit saves. src/rules.tests tries each one, as each kind of person, at each stage of a walkathon.
 - The sponsors' list, the totals by walker, the spreadsheet and the school's other totals, which are compared with the books after random steps.
 - The names in a reply, the number of counts that a bill waits for, and a statement's other figures.
-- That no reply or refusal tells an outsider a family's email address, who another family's child is, a sponsor's name or contact, or an amount beyond the school's totals (src/privacy.tests). Timing isn't compared, and NOTES.md says what the totals and a shared sponsor do give away. The compiler checks that only three functions can look inside a walker or a sponsor.
+- That no reply or refusal tells an outsider a family's email address, who another family's child is, a sponsor's name or contact, or an amount beyond the school's totals (src/privacy.tests). Timing isn't compared, and NOTES.md says what the totals and a shared sponsor do give away. The compiler checks that only four functions can look inside a walker or a sponsor.
 - All that the page shows, and what happens with stale screens, races, lost replies and restarts.
 
 ## Finding your way

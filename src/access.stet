@@ -65,15 +65,19 @@ pub fn check_may_change(db: State, user: User, walker_id: Str) -> Text {
   db.family_of(walker_id) else never
 }
 
-// Removing a walker would remove their count, which their own family may never touch.
-pub fn check_may_remove(db: State, user: User, walker_id: Str) {
-  family = check_may_change(db, user, walker_id)
-  if db.counts.has(walker_id) and family == user.id {
+// Renaming a walker would move their count, and removing them would erase it. Their own family may
+// do neither.
+pub fn check_not_own_count(db: State, user: User, walker_id: Str, request: Str) {
+  if db.counts.has(walker_id) and is_own(db, user, walker_id) {
     fail calls.forbidden(
-      "This walker has laps counted, so ask an organizer from another family to remove them."
+      "This walker has laps counted, so ask an organizer from another family to {request}."
     )
   }
+}
 
+pub fn check_may_remove(db: State, user: User, walker_id: Str) {
+  _ = check_may_change(db, user, walker_id)
+  check_not_own_count(db, user, walker_id, "remove them")
   if db.is_confirmed(walker_id) { fail calls.invalid("Reopen this walker's count first.") }
 }
 

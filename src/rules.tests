@@ -25,6 +25,7 @@ table Stage       | is_counted: Bool | is_confirmed: Bool | has_paid: Bool {
 
 type Attempt =
   | rename
+  | change_goal
   | remove_walker
   | add_sponsor
   | change_promise
@@ -41,7 +42,8 @@ fn is_allowed(attempt: Attempt, stage: Stage, role: Role, is_family: Bool) -> Bo
   may_change = role is :organizer or (is_family and not stage.is_confirmed)
   may_count = role is not :family and not is_family
   match attempt {
-    :rename | :add_sponsor => may_change
+    :rename => may_change and not (is_family and stage.is_counted)
+    :change_goal | :add_sponsor => may_change
     :change_promise | :remove_promise => may_change and not stage.has_paid
     :remove_walker => looks_after and not stage.is_confirmed and (may_count or not stage.is_counted)
     :enter | :add_lap => may_count and not stage.is_confirmed
@@ -74,6 +76,10 @@ fn try_it(attempt: Attempt, caller: TestClient, admin: TestClient, id: Str) {
   match attempt {
     :rename => {
       change = Edit.of(book.profile, Profile { ..book.profile, name: "Amy" })
+      _ = caller.send(Server.walkers.update(id, change))
+    }
+    :change_goal => {
+      change = Edit.of(book.profile, Profile { ..book.profile, lap_goal: 40 })
       _ = caller.send(Server.walkers.update(id, change))
     }
     :remove_walker => remove_walker(caller, id, pledges_seen: 1)

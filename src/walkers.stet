@@ -33,7 +33,12 @@ export mutation add(user: User, edit db: State, edit tx: Tx, profile: Profile) -
 
 export mutation update(user: User, edit db: State, id: Text, change: Edit<Profile>) -> Profile {
   family = access.check_may_change(db, user, id)
-  walker = change.over(Profile(access.walker(db, user, id))).to_walker()
+  saved = access.walker(db, user, id)
+  walker = change.over(Profile(saved)).to_walker()
+  if walker.name != saved.name or walker.class_name != saved.class_name {
+    access.check_not_own_count(db, user, id, "change their name or class")
+  }
+
   db.walkers.put(id, Private(family, walker))
   Profile(walker)
 }
