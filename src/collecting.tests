@@ -1,11 +1,12 @@
 import tasks
 import server/scenarios { kill, start }
+import ./account { joined }
 import ./books { School, small_school }
 import ./caps { per_lap }
 import ./laps { confirm_laps, seen_tally }
 import ./main { play }
 import ./people { invited }
-import ./pledges { add_pledge, change_pledge, remove_pledge }
+import ./pledges { add_pledge, change_pledge, from_sponsor, remove_pledge }
 import ./walkers { add_walker }
 
 // Gran's promises earn $48, $12 and $30, so her $60 is split into $32, $8 and $20. Joe's earns $12,
@@ -63,6 +64,16 @@ test "an amount that a recount has changed, or that's nothing, isn't collected" 
     expect ann.send(Server.collecting.collect(as_it_was)) fails e and e.code == "changed_elsewhere"
     expect bo.send(Server.collecting.collect(seen_bill(school, sam, "Gran"))) fails e
       and e.message == "Gran owes nothing for this promise."
+  })
+}
+
+test "a stranger can't cut a bill that's due, or put it back to waiting" with scenarios {
+  play(() => {
+    (school, eve) = (after_the_walk(), joined("eve"))
+    tiny_cap = from_sponsor("Pat", per_lap(0.01, 0.01))
+    _ = eve.post_call(Server.pledges.add(add_walker(eve, "Nobody"), tiny_cap))
+    bill = school.line(school.mia, "Pat").bill
+    expect bill.amount == 2500 and bill.standing is :due
   })
 }
 
