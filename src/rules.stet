@@ -65,6 +65,13 @@ pub fn own_pledges(before: State, after: State, actor: Actor) -> Bool {
   })
 }
 
+// A new promise would put the sponsor's other bills back to waiting, and could change their shares.
+pub fn billed_sponsors_are_closed(before: State, after: State, actor: Actor) -> Bool {
+  is_organizer(actor.rank) or after.pledges.all_changes(before.pledges, (_, _, now) => {
+    now is not some(pledge) or not before.is_billed(pledge.sponsor_key)
+  })
+}
+
 pub fn own_collections(before: State, after: State, actor: Actor) -> Bool {
   after.collections.all_changes(before.collections, (key, _, _) => {
     before.pledges.get(key.1) is some(pledge) and actor.looks_after(before, pledge.walker_id)

@@ -1,5 +1,6 @@
 // Rules 4 and 5 are tested when money is marked collected. This shows that no later change can make
-// them false, such as a new promise that would shrink a share that's been paid.
+// them false, such as a new promise that would shrink a share that's been paid. It also shows that
+// no family can change a bill once it's due.
 import ./model { laps_of, owed_for, pledges_from, promises_from }
 import ./state { State }
 
@@ -34,6 +35,23 @@ pub spec fn respects_collections(before: State, after: State) -> Bool {
   }
 }
 
+// What `State.rules` proves of every change that a family makes.
+pub spec fn respects_final_bills(before: State, after: State) -> Bool {
+  every id: Text {
+    if before.pledges.row(id) is some(pledge) and not is_waiting(before, pledge.sponsor_key) {
+      is_untouched(before, after, pledge.sponsor_key)
+    }
+  }
+}
+
+spec fn is_waiting(db: State, sponsor_key: Str) -> Bool {
+  any id: Text {
+    db.pledges.row(id) is some(pledge)
+      and pledge.sponsor_key == sponsor_key
+      and db.counts.row(pledge.walker_id)?.is_confirmed != true
+  }
+}
+
 // Whether the sponsor has the same pledges, and their walkers have the same counts.
 spec fn is_untouched(before: State, after: State, sponsor_key: Str) -> Bool {
   every id: Text {
@@ -65,6 +83,22 @@ pub proof fn stays_square(before: State, after: State) {
       after.collections.row((sponsor_key, id))?.amount else 0,
     )
   }
+}
+
+pub proof fn a_final_bill_stays(
+  before: State,
+  after: State,
+  sponsor_key: Text,
+  id: Str,
+  amount: Int,
+) {
+  require respects_final_bills(before, after) and is_payable(before, sponsor_key, id, amount)
+  claim is_payable(after, sponsor_key, id, amount)
+
+  prove not is_waiting(before, sponsor_key)
+  prove is_untouched(before, after, sponsor_key)
+
+  stays_payable(before, after, sponsor_key, id, amount)
 }
 
 proof fn stays_payable(before: State, after: State, sponsor_key: Str, id: Str, amount: Int) {

@@ -100,6 +100,15 @@ pub fn State.has_final_counts(self, sponsor_key: Str) -> Bool {
   backed.all(pledge => @is_confirmed(pledge.walker_id))
 }
 
+// Whether this sponsor has promises, and none of them is waiting for a count.
+pub fn State.is_billed(self, sponsor_key: Str) -> Bool {
+  claim result
+    == (@has_final_counts(sponsor_key)
+      and any id: Text { @pledges.row(id)?.sponsor_key == sponsor_key })
+
+  @pledges.count_by(it => it.sponsor, sponsor_key) > 0 and @has_final_counts(sponsor_key)
+}
+
 // Whether anything has been collected from this sponsor, for any walker.
 pub fn State.has_paid(self, sponsor_key: Str) -> Bool {
   claim result == any id: Text { @collections.row((sponsor_key, id)) is not none }
@@ -174,6 +183,12 @@ pub State is saved_state.Stored {
     )
     proved require kept_pledges
 
+    kept_bills = tx.keeps_rule(
+      "only an organizer adds to a sponsor who has been billed",
+      rules.billed_sponsors_are_closed(before, after, actor),
+    )
+    proved require kept_bills
+
     kept_collections = tx.keeps_rule(
       "a family marks only its own collections",
       rules.own_collections(before, after, actor),
@@ -196,9 +211,12 @@ pub State is saved_state.Stored {
       tx.keeps_rule("a paid sponsor's counts are final", rules.paid_counts_stay(before, after))
     proved require kept_paid_counts
 
-    // With `settled.stays_square`, this keeps each collection right for as long as it's saved.
     if not tx.skips_proof {
+      // With `settled.stays_square`, this keeps each collection right for as long as it's saved.
       proved require settled.respects_collections(before, after)
+
+      // With `settled.a_final_bill_stays`, this shows that no family can change a bill that's due.
+      proved require roles.is_marshal(actor.rank) or settled.respects_final_bills(before, after)
     }
   }
 

@@ -139,6 +139,16 @@ fn after_the_walk() -> State {
   db
 }
 
+test "only an organizer adds to a sponsor who has been billed" {
+  is_billed = each(true, false)
+  var start = if is_billed { after_the_walk() } else { sample() }
+  start.walkers.insert("leo", walker_of("ann"))
+  role = each(Role.all)
+  expect start.allows("ann", role, db => db.pledges.put("new", pledge_to("leo", "joe")))
+  expect start.allows("ann", role, db => db.pledges.put("new", pledge_to("leo")))
+    == (role is :organizer or not is_billed)
+}
+
 fn collect_for_mia(edit db: State, amount: Cents = 500, sponsor_key: Str = "gran") {
   db.collections.put((sponsor_key, "for mia"), Collection { amount, at: Moment.epoch() })
 }
