@@ -26,7 +26,7 @@ Laps
 Walkers and promises
 
 9. Only a walker's own family, or an organizer, can change the walker, their promises or what's collected for them.
-10. Once a walker's laps are confirmed, only an organizer can change the walker or their promises.
+10. Once a walker's laps are confirmed, only an organizer can change the walker or their promises. Once all of a sponsor's walkers are confirmed, only an organizer can add a promise from that sponsor. So no family can change a bill that's due.
 11. A sponsor has one promise for each walker, and every promise and count belongs to a walker.
 12. A sponsor's name and contact belong to the walker's family, even if an organizer entered them.
 

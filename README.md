@@ -29,6 +29,7 @@ For every mutation (src/rules.stet), and checked again on every change:
 - Nothing is marked collected until all of that sponsor's walkers have confirmed counts. While any of their money is marked collected, their promises and those counts can't change.
 - A promise has at most one collection, which is for what's owed. It follows that no later change makes a collection wrong (src/settled.stet).
 - Only a walker's family or an organizer changes the walker, their promises or their collections. Once the count is confirmed, only an organizer changes the first two.
+- Once all of a sponsor's counts are confirmed, only an organizer adds a promise from them. It follows that nobody but a marshal or an organizer can change a bill that's due (src/settled.stet).
 - Every promise and count has a walker, a sponsor has one promise for each walker, and the sponsor's details belong to that walker's family.
 
 The lookups that those rules share with the mutations are proved too: a rank's powers, a walker's family, whether counts are confirmed and whether a sponsor has paid.

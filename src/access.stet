@@ -81,6 +81,15 @@ pub fn check_may_remove(db: State, user: User, walker_id: Str) {
   if db.is_confirmed(walker_id) { fail calls.invalid("Reopen this walker's count first.") }
 }
 
+// Another promise would change bills that the sponsor's other walkers have already been given.
+pub fn check_may_join(db: State, user: User, sponsor_key: Str, name: Str) {
+  if db.is_billed(sponsor_key) and not is_organizer(user.role) {
+    fail calls.forbidden(
+      "What {name} owes has been worked out, so ask an organizer to add this promise."
+    )
+  }
+}
+
 pub fn pledge(db: State, user: User, id: Str) -> (Pledge, Sponsor) {
   saved = db.pledges.get(id) else fail calls.not_found(no_such_pledge)
   sponsor = copy (open(user, saved.sponsor) else fail calls.not_found(no_such_pledge))

@@ -113,5 +113,6 @@ fn checked_pledge(db: State, user: User, id: Str, walker_id: Str, details: Detai
   }
 
   collecting.check_none_collected(db, sponsor_key, name)
+  access.check_may_join(db, user, sponsor_key, name)
   Pledge { walker_id, sponsor_key, sponsor: Private(family, Sponsor { name, contact }), terms }
 }

@@ -66,6 +66,23 @@ test "once the laps are confirmed, only an organizer can change the promises" wi
   })
 }
 
+test "only an organizer can add a latecomer to a sponsor who has been billed" with scenarios {
+  play(() => {
+    (ann, admin) = (joined("ann"), signed_in("admin"))
+    (mia, leo) = (add_walker(ann, "Mia"), add_walker(ann, "Leo"))
+    _ = add_pledge(ann, mia, "Gran", per_lap(1.00))
+    confirm_laps(admin, mia, 10)
+    joe = add_pledge(ann, leo, "Joe", :flat(5.00))
+    why = "What Gran owes has been worked out, so ask an organizer to add this promise."
+    expect add_pledge(ann, leo, "Gran", :flat(5.00)) fails e and e.message == why
+    expect change_pledge(ann, joe, "Gran", :flat(5.00)) fails e and e.message == why
+
+    // Gran is then waiting for Leo's count, so his family can correct the promise as usual.
+    change_pledge(ann, add_pledge(admin, leo, "Gran", :flat(5.00)), "Gran", :flat(6.00))
+    expect ann.send(Server.books.one(leo)).lines[1].bill.amount == 600
+  })
+}
+
 test "a screen that's behind can't overwrite or remove a newer promise" with scenarios {
   play(() => {
     ann = joined("ann")
