@@ -8,6 +8,14 @@ test "an address matches whatever its case, and a number however it's written" {
   expect are_same("4155550100", "\u{202d}(415)\u{a0}555\u{2011}0100\u{202c}")
 }
 
+test "a number matches with or without its country's code" {
+  expect are_same("+61 412 345 678", "0412 345 678")
+}
+
+test "an extension doesn't make a second sponsor" {
+  expect sponsor_key("415-555-0100 (12)") is none
+}
+
 test "different people stay apart" {
   expect not are_same("gran@example.com", "gran@example.org")
   expect not are_same("415 555 0100", "515 555 0100")
