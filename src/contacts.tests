@@ -24,3 +24,37 @@ test "different people stay apart" {
 test "anything else is refused, so that unknown sponsors don't all share a cap" {
   expect sponsor_key(each("", "none", "gran@", "555-0100", "415 555 0100 x12")) is none
 }
+
+// `trunk` is dialed before a number at home, and `length` leaves it out.
+table Country | code: Str | trunk: Str | length: Int {
+  america     | "1"       | "1"        | 10
+  australia   | "61"      | "0"        | 9
+  britain     | "44"      | "0"        | 10
+  france      | "33"      | "0"        | 9
+  germany     | "49"      | "0"        | 11
+  india       | "91"      | ""         | 10
+  ireland     | "353"     | "0"        | 9
+  nigeria     | "234"     | "0"        | 10
+}
+
+type Digit = Int where 0 <= it <= 9
+type FirstDigit = Int where 2 <= it <= 9
+
+test "however a number is dialed, it's one sponsor, and another number isn't" (
+  first: FirstDigit,
+  rest: [Digit; 10],
+) {
+  for country in Country.all {
+    (code, trunk) = (country.code, country.trunk)
+    number: Text = "{first}{rest[..country.length - 1].map(it => "{it}").join("")}"
+    for prefix in ["+{code} ", "(+{code}) ", "00{code}-", "011 {code} "] {
+      expect are_same("{trunk}{number}", "{prefix}{number}")
+    }
+
+    if trunk == "0" { expect are_same("0{number}", "+{code} (0){number}") }
+    for at in max(number.size - 10, 0)..number.size {
+      other: Text = "{number[..at]}{if number[at] == '7' { 8 } else { 7 }}{number[at + 1..]}"
+      expect not are_same("+{code} {number}", "+{code} {other}")
+    }
+  }
+}
