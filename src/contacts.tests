@@ -13,7 +13,7 @@ test "a number matches with or without its country's code" {
 }
 
 test "an extension doesn't make a second sponsor" {
-  expect sponsor_key("415-555-0100 (12)") is none
+  expect sponsor_key(each("415-555-0100 (12)", "+1 415 555 0100 12", "415 555 0100 +12")) is none
 }
 
 test "different people stay apart" {

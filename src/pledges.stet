@@ -100,7 +100,7 @@ fn checked_pledge(db: State, user: User, id: Str, walker_id: Str, details: Detai
   family = access.check_may_change(db, user, walker_id)
   Details { name, contact, terms } = details
   sponsor_key = contacts.sponsor_key(contact) else fail calls.invalid(
-    "Enter an email address, or a phone number with its area code.",
+    "Enter an email address, or a phone number with its area code. Put + before a country's code.",
     field: "contact",
   )
 

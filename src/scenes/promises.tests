@@ -58,8 +58,9 @@ test "each mistake in a promise is explained, and what was typed stays" with sce
     tab.type("Sponsor's name", "Gran")
     tab.type("For each lap ($)", "1")
     tab.click("Add promise")
-    expect tab.texts(css(".field-error"))
-      == ["Enter an email address, or a phone number with its area code."]
+    expect tab.texts(css(".field-error")) == [
+      "Enter an email address, or a phone number with its area code. Put + before a country's code.",
+    ]
     expect tab.value("Sponsor's name") == "Gran"
   })
 }
