@@ -52,6 +52,36 @@ test "a sponsor who is listed twice is flagged, and can be put under one cap"
   })
 }
 
+test "a flat sum that's cut by another family's cap is flagged" with scenarios, test_tabs {
+  play(() => {
+    school = small_school()
+    _ = add_pledge(school.bo, school.sam, "Pat", per_lap(0.01, 0.01))
+    tab = school.admin.open_tab("/sponsors")
+    expect column(tab, 4)[2] == "$0.01" and column(tab, 7)[2] == "Caps differ"
+    tab.click("Pat")
+    expect tab.screen().contains("These promises disagree about the cap")
+  })
+}
+
+test "a sponsor can be both listed twice and have caps that differ" with scenarios, test_tabs {
+  play(() => {
+    school = small_school()
+    first = Details {
+      name: each("Al Ruiz", "Al"),
+      contact: "al.ruiz@example.org",
+      terms: per_lap(1.00, 14.00),
+    }
+
+    _ = school.ann.send(Server.pledges.add(school.mia, first))
+    _ = add_pledge(school.ann, school.leo, "Al Ruiz", per_lap(1.00, 41.00))
+    by_phone = Details { ..first, name: "Al Ruiz", contact: "415 555 0100" }
+    _ = school.bo.send(Server.pledges.add(school.sam, by_phone))
+    tab = school.admin.open_tab("/sponsors")
+    expect column(tab, 7).count(it => it.contains("Listed twice?")) == 2
+    expect column(tab, 7)[0].contains("Caps differ")
+  })
+}
+
 test "an organizer sees each walker's totals, and those of a class" with scenarios, test_tabs {
   play(() => {
     school = small_school()
