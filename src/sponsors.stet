@@ -46,9 +46,24 @@ pub Summary is fields.Fields
 pub Portion is fields.Fields
 
 export query list(user: User, db: State) -> List<Summary> {
+  // No walker loses money to a cap that their family didn't write down, without it being flagged.
+  claim if succeeds {
+    every summary in result {
+      if cuts_by_surprise(db, summary.sponsor_key) { summary.doubt == :caps_differ }
+    }
+  }
+
   var summaries = access.all_accounts(db, user).map(account => summary_of(db, user, account))
   flag_namesakes(edit summaries)
   summaries
+}
+
+spec fn cuts_by_surprise(db: State, sponsor_key: Str) -> Bool {
+  cap = model.lowest_cap(model.promises_from(db, sponsor_key))
+  any row in model.pledges_from(db, sponsor_key) {
+    model.owed_for(db, row.0) < model.earned(model.promise_of(db, row.1))
+      and model.stated_cap(row.1.terms) != cap
+  }
 }
 
 export query statement(user: User, db: State, sponsor_key: Text) -> Statement {
