@@ -23,6 +23,7 @@ The money, for any saved promises and counts:
 - A sponsor's account has each of their saved promises once, at its own walker's laps and with its own share (src/ledger.stet).
 - A walker's book and a sponsor's statement have one bill for each of their promises, which is for that share and says truly whether it's waiting, due or collected. The school's pledged total is the sum of all the shares.
 - Another lap never lowers the sum of a walker's bills. For every count, the chart's total is what they'd be billed if that count were confirmed and nothing else changed (src/more_laps.stet). What a lap "raises" is what their sponsors would owe on top (src/forecast.stet).
+- If a promise is cut by a cap that it doesn't name, its sponsor's row in the organizer's list is flagged (src/sponsors.stet).
 
 For every mutation (src/rules.stet), and checked again on every change:
 - Only a marshal or an organizer changes a count, and never for a walker in their own account. Nor can that account change a counted walker's name or class. A confirmed count has to be reopened first.
@@ -53,6 +54,7 @@ Where the proofs stop:
 - That two spellings of an email address or a phone number get the same key.
 - That the other changes to walkers, promises, counts and collections are accepted when they're allowed, and what an edit saves. src/rules.tests tries each one, as each kind of person, at each stage of a walkathon.
 - The sponsors' list, the totals by walker, the spreadsheet and the school's other totals, which are compared with the books after random steps.
+- That a sponsor who may be listed twice is flagged, and that nobody is flagged without cause.
 - The names in a reply, the number of counts that a bill waits for, and a statement's other figures.
 - That no reply or refusal tells an outsider a family's email address, who another family's child is, a sponsor's name or contact, or an amount beyond the school's totals (src/privacy.tests). Timing isn't compared, and NOTES.md says what the totals and a shared sponsor do give away. The compiler checks that only four functions can look inside a walker or a sponsor.
 - All that the page shows, and what happens with stale screens, races, lost replies and restarts.

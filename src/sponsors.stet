@@ -12,7 +12,7 @@ import ./model
 import ./state { Sponsor, State }
 
 // Something that the organizer should ask the sponsor about.
-pub type Doubt = caps_differ | same_name
+pub type Doubt = caps_differ | listed_twice
 
 pub data Summary {
   sponsor_key: Text,
@@ -25,7 +25,7 @@ pub data Summary {
   collected: Cents,
   unconfirmed: Int,
   standing: Standing,
-  doubt: Doubt?,
+  doubts: List<Doubt>,
 }
 
 // One walker's part of a statement. `known_as` is what their family calls the sponsor.
@@ -46,16 +46,30 @@ pub Summary is fields.Fields
 pub Portion is fields.Fields
 
 export query list(user: User, db: State) -> List<Summary> {
-  // No walker loses money to a cap that their family didn't write down, without it being flagged.
   claim if succeeds {
-    every summary in result {
-      if cuts_by_surprise(db, summary.sponsor_key) { summary.doubt == :caps_differ }
-    }
+    every summary in result { summary.flags_any_cut(db) }
   }
 
-  var summaries = access.all_accounts(db, user).map(account => summary_of(db, user, account))
-  flag_namesakes(edit summaries)
+  accounts = access.all_accounts(db, user)
+  var uses = Map<Text, Int>()
+  for account in accounts {
+    for alias in aliases_of(db, user, account) { uses.get_or_insert(alias, 0) += 1 }
+  }
+
+  var summaries = List<Summary>()
+  for account in accounts {
+    invariant every summary in summaries { summary.flags_any_cut(db) }
+
+    is_listed_twice = aliases_of(db, user, account).any(alias => uses.get(alias) != 1)
+    summaries.push(summary_of(db, user, account, is_listed_twice: is_listed_twice))
+  }
+
   summaries
+}
+
+// If a walker loses money to a cap that isn't on their own promise, the organizer is told.
+spec fn Summary.flags_any_cut(self, db: State) -> Bool {
+  @doubts.has(:caps_differ) or not cuts_by_surprise(db, @sponsor_key)
 }
 
 spec fn cuts_by_surprise(db: State, sponsor_key: Str) -> Bool {
@@ -113,7 +127,16 @@ fn portions_of(db: State, user: User, account: Account) -> List<Portion> {
 }
 
 // A sponsor goes by the name on their first promise.
-fn summary_of(db: State, user: User, account: Account) -> Summary {
+fn summary_of(db: State, user: User, account: Account, is_listed_twice: Bool = false) -> Summary {
+  claim if succeeds {
+    result.sponsor_key == account.sponsor_key and result.owed == account.entries.sum(it => it.share)
+  }
+
+  claim if succeeds and account.is_true_to(db) { result.flags_any_cut(db) }
+
+  var doubts = List<Doubt>()
+  if do_caps_differ(account) { doubts.push(:caps_differ) }
+  if is_listed_twice { doubts.push(:listed_twice) }
   (_, Sponsor { name, contact }) = access.pledge(db, user, account.entries[0].pledge_id)
   Summary {
     sponsor_key: account.sponsor_key,
@@ -126,23 +149,27 @@ fn summary_of(db: State, user: User, account: Account) -> Summary {
     collected: account.collected(),
     unconfirmed: account.unconfirmed(),
     standing: ledger.standing_of(account.unconfirmed(), account.owed(), account.collected()),
-    doubt: if do_caps_differ(account) { :caps_differ } else { none },
+    doubts,
   }
 }
 
+// A flat sum names no cap, so it disagrees only with one that cuts it.
 fn do_caps_differ(account: Account) -> Bool {
-  account.entries.any(
-    it => it.promise.terms is :per_lap(_) and it.promise.terms.cap() != account.cap
-  )
+  account.entries.any(entry => match entry.promise.terms {
+    :per_lap(_) => entry.promise.terms.cap() != account.cap
+    :flat(_) => entry.share < entry.promise.earned()
+  })
 }
 
 // Someone who gave one family an email address and another a phone number has two caps. Only full
 // names are compared, since half of the school has a sponsor called Grandma.
-fn flag_namesakes(edit summaries: List<Summary>) {
-  var uses = Map<Text, Int>()
-  for summary in summaries { uses.get_or_insert(unicode.name_key(summary.name), 0) += 1 }
-  for edit summary in summaries {
-    name = unicode.name_key(summary.name)
-    if name.has(' ') and uses.get(name) != 1 { summary.doubt = :same_name }
+fn aliases_of(db: State, user: User, account: Account) -> Set<Text> {
+  var aliases = Set<Text>()
+  for entry in account.entries {
+    (_, sponsor) = access.pledge(db, user, entry.pledge_id)
+    name = unicode.name_key(sponsor.name)
+    if name.has(' ') { aliases.add(name) }
   }
+
+  aliases
 }

@@ -37,7 +37,7 @@ test "a sponsor is flagged just when a full name of theirs is another's too" (
           and mentions.any(it => it.mailbox != own.mailbox and it.name.person == own.name.person)
       })
 
-      expect (summary.doubt == :same_name) == has_namesake
+      expect summary.doubts.has(:listed_twice) == has_namesake
     }
   })
 }

@@ -8,7 +8,7 @@ import ./layout { Shell }
 
 table label_of(doubt: Doubt) -> Str {
   :caps_differ => "Caps differ"
-  :same_name   => "Listed twice?"
+  :listed_twice  => "Listed twice?"
 }
 
 view SponsorsScreen() at "/sponsors" in Shell {
@@ -21,7 +21,7 @@ view SponsorsScreen() at "/sponsors" in Shell {
     column("owed", "Owes", searchable: false),
     column("collected", "Collected", searchable: false),
     column("standing", "Status", filter: true),
-    column("doubt", "To check", options: @doubts, cell_class: "card-top"),
+    column("doubts", "To check", options: @doubts, cell_class: "card-top"),
   ]
   live table = data_table.table(@everyone, it => it.sponsor_key, @columns, default_sort: "name")
 
@@ -44,9 +44,9 @@ view SponsorsScreen() at "/sponsors" in Shell {
         "owed" => <strong>{dollars(sponsor.owed)}</strong>
         "collected" => "{dollars(sponsor.collected)}"
         "standing" => <StandingBadge standing={sponsor.standing} unconfirmed={sponsor.unconfirmed}/>
-        else => if sponsor.doubt is some(doubt) {
-          <span class="badge danger">{label_of(doubt)}</span>
-        }
+        else => <span class="row">
+          for doubt in sponsor.doubts key doubt { <span class="badge danger">{label_of(doubt)}</span> }
+        </span>
       }
     }
   </DataTable>
@@ -76,7 +76,7 @@ view StatementScreen(sponsor_key: Text) at "/sponsors/{sponsor_key}" in Shell {
     </div>
     <div><dt>"Collected"</dt><dd>{dollars(@sponsor.collected)}</dd></div>
   </dl>
-  if @sponsor.doubt == :caps_differ {
+  if @sponsor.doubts.has(:caps_differ) {
     <p class="alert warning">
       "These promises disagree about the cap, so the lowest holds. To correct one, open its walker."
     </p>

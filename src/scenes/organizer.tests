@@ -79,6 +79,9 @@ test "a sponsor can be both listed twice and have caps that differ" with scenari
     tab = school.admin.open_tab("/sponsors")
     expect column(tab, 7).count(it => it.contains("Listed twice?")) == 2
     expect column(tab, 7)[0].contains("Caps differ")
+    tab.click("Filter by To check")
+    tab.click("Caps differ")
+    expect tab.texts(css(".row-link")) == [first.name, "Gran"]
   })
 }
 
