@@ -7,6 +7,7 @@ import ../share/money { Cents }
 import ../share/terms { Terms }
 import ./access
 import ./collecting { Bill }
+import ./contacts
 import ./ledger { Account, Standing }
 import ./model
 import ./state { Sponsor, State }
@@ -169,6 +170,9 @@ fn aliases_of(db: State, user: User, account: Account) -> Set<Text> {
     (_, sponsor) = access.pledge(db, user, entry.pledge_id)
     name = unicode.name_key(sponsor.name)
     if name.has(' ') { aliases.add(name) }
+
+    // An earlier release may have saved this contact under another key.
+    if contacts.sponsor_key(sponsor.contact) is some(key) { aliases.add(key) }
   }
 
   aliases

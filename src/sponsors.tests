@@ -1,7 +1,9 @@
+import server/private_rows { Private }
 import server/scenarios
 import ./account { signed_in }
 import ./main { play }
 import ./pledges { Details }
+import ./state { Pledge, Walker }
 import ./walkers { add_walker }
 
 table Name | typed: Str   | person: Str? {
@@ -40,4 +42,21 @@ test "a sponsor is flagged just when a full name of theirs is another's too" (
       expect summary.doubts.has(:listed_twice) == has_namesake
     }
   })
+}
+
+test "a number that an earlier release saved under another key is still recognized" {
+  var db = State {}
+  sponsor = Private("ann", Sponsor { name: "Gran", contact: "+61 412 345 678" })
+  for id in ["old", "new"] {
+    db.walkers.insert(id, Private("ann", Walker {
+      name: "A child",
+      class_name: "3B",
+      lap_goal: 20,
+    }))
+
+    db.pledges.insert(id, Pledge { walker_id: id, sponsor_key: id, sponsor, terms: :flat(5.00) })
+  }
+
+  aliases = ledger.all_accounts(db).map(it => aliases_of(db, backend.fake_user("ann"), it))
+  expect aliases[0].size == 1 and aliases[0] == aliases[1]
 }
