@@ -4,6 +4,7 @@ import ../account { join_by_form }
 import ../books { small_school }
 import ../laps { confirm_laps, enter_laps }
 import ../main { play }
+import ../pledges { add_pledge, remove_pledge }
 
 test "a parent joins, and adds, edits and removes a walker" with scenarios, test_tabs {
   play(() => {
@@ -28,6 +29,20 @@ test "a parent joins, and adds, edits and removes a walker" with scenarios, test
     tab.click("Remove walker")
     tab.click("Remove")
     expect tab.address() == "/" and tab.screen().contains("Add each child who's walking.")
+  })
+}
+
+test "a walker isn't removed with a promise that replaced the one on the screen"
+    with scenarios, test_tabs {
+  play(() => {
+    school = small_school()
+    tab = school.admin.open_tab("/walkers/{school.leo}")
+    tab.click("Edit walker")
+    tab.click("Remove walker")
+    remove_pledge(school.ann, school.line(school.leo, "Gran").pledge)
+    _ = add_pledge(school.ann, school.leo, "Kim", :flat(500.00))
+    tab.click("Remove")
+    expect school.line(school.leo, "Kim").bill.amount == 50_000
   })
 }
 
