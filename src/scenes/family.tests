@@ -1,10 +1,12 @@
+import calls { Edit }
 import test_tabs { css, open_tab }
-import server/scenarios
+import server/scenarios { wait }
 import ../account { join_by_form }
-import ../books { small_school }
+import ../books { School, small_school }
 import ../laps { confirm_laps, enter_laps }
 import ../main { play }
-import ../pledges { add_pledge, remove_pledge }
+import ../pledges { add_pledge, change_pledge, remove_pledge }
+import ../walkers { Profile }
 
 test "a parent joins, and adds, edits and removes a walker" with scenarios, test_tabs {
   play(() => {
@@ -43,6 +45,47 @@ test "a walker isn't removed with a promise that replaced the one on the screen"
     _ = add_pledge(school.ann, school.leo, "Kim", :flat(500.00))
     tab.click("Remove")
     expect school.line(school.leo, "Kim").bill.amount == 50_000
+  })
+}
+
+type Meanwhile = new_promise | lost_promise | new_terms | new_sponsor | rename | count | sams_count
+
+fn change_leo(school: School, change: Meanwhile) {
+  School { admin, ann, leo, sam, .. } = school
+  book = ann.send(Server.books.one(leo))
+  gran = book.lines[0].pledge
+  match change {
+    :new_promise => _ = add_pledge(ann, leo, "Kim", :flat(5.00))
+    :lost_promise => remove_pledge(ann, gran)
+    :new_terms => change_pledge(ann, gran, "Gran", :flat(5.00))
+    :new_sponsor => change_pledge(ann, gran, "Kim", gran.details.terms)
+    :rename => {
+      renaming = Edit.of(book.profile, Profile { ..book.profile, name: "Amy" })
+      _ = ann.send(Server.walkers.update(leo, renaming))
+    }
+    :count => enter_laps(admin, leo, 17)
+    :sams_count => enter_laps(admin, sam, 40)  // This changes only Leo's share of Gran's cap.
+  }
+}
+
+test "a walker is removed just when all that goes with them is as it was seen"
+    with scenarios, test_tabs {
+  play(() => {
+    (school, change) = (small_school(), each(Meanwhile.all))
+    tab = school.admin.open_tab("/walkers/{school.leo}")
+    tab.click("Edit walker")
+    tab.click("Remove walker")
+    change_leo(school, change)
+    wait(each(0s, 3s))
+    tab.click("Remove")
+    is_removed = school.ann.send(Server.books.mine()).size == 1
+    expect is_removed == (change is :sams_count)
+    if is_removed { return }
+
+    wait(3s)
+    tab.click("Remove walker")
+    tab.click("Remove")
+    expect school.ann.send(Server.books.mine()).size == 1
   })
 }
 
