@@ -9,7 +9,7 @@ import ./laps { confirm_laps }
 import ./main { play }
 import ./people { invited }
 import ./pledges { add_pledge }
-import ./walkers { add_walker }
+import ./walkers { add_walker, remove_walker }
 
 // This finds each export by itself, and fails if a user can see or change what's another's, or use
 // what's only for marshals and organizers.
@@ -36,6 +36,7 @@ fn set_up_users(name: Str) -> Customer {
     (invited("marshal-{name}", :marshal), invited("left-{name}", :organizer))
   _ = add_pledge(leaver, add_walker(leaver, "Child of left-{name}"), "aunt-{name}", :flat(5.00))
   _ = add_pledge(user, add_walker(user, "Child of {name}"), "gran-{name}", per_lap(1.00, 30.00))
+  remove_walker(user, user.send(Server.books.one(add_walker(user, "Dropout of {name}"))))
   finisher = add_walker(user, "Finisher of {name}")
   _ = add_pledge(user, finisher, "uncle-{name}", :flat(5.00))
   confirm_laps(admin, finisher, 10)

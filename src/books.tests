@@ -60,7 +60,7 @@ test "a walker who leaves a sponsor frees their part of the cap" with scenarios 
   play(() => {
     school = small_school()
     if each(true, false) {
-      remove_walker(school.bo, school.sam, pledges_seen: 1)
+      remove_walker(school.bo, school.bo.send(Server.books.one(school.sam)))
     } else {
       change_pledge(school.bo, school.line(school.sam, "Gran").pledge, "Nana", per_lap(2.00))
     }

@@ -82,7 +82,7 @@ fn try_it(attempt: Attempt, caller: TestClient, admin: TestClient, id: Str) {
       change = Edit.of(book.profile, Profile { ..book.profile, lap_goal: 40 })
       _ = caller.send(Server.walkers.update(id, change))
     }
-    :remove_walker => remove_walker(caller, id, pledges_seen: 1)
+    :remove_walker => remove_walker(caller, book)
     :add_sponsor => _ = add_pledge(caller, id, "Joe", :flat(5.00))
     :change_promise => change_pledge(caller, line.pledge, "Gran", :flat(5.00))
     :remove_promise => remove_pledge(caller, line.pledge)

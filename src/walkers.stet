@@ -2,8 +2,9 @@
 import calls { Edit, Seen }
 import server/backend { Tx, User }
 import server/private_rows { Private }
-import ../share/walking { ClassName, LapGoal, WalkerName }
+import ../share/walking { ClassName, LapGoal, Laps, WalkerName }
 import ./access
+import ./pledges { Written }
 import ./state { State, Walker }
 
 const max_walkers = 40
@@ -43,12 +44,22 @@ export mutation update(user: User, edit db: State, id: Text, change: Edit<Profil
   Profile(walker)
 }
 
-// The walker's promises go too, so the person has to have seen how many there are.
-export mutation remove(user: User, edit db: State, id: Text, seen_pledges: Seen<Int>) {
+// All that's lost when a walker is removed, which the person has to have seen.
+pub data Removal { profile: Profile, counted: Laps?, pledges: List<Written> }
+
+fn removal_of(db: State, user: User, id: Str) -> Removal {
+  Removal {
+    profile: Profile(access.walker(db, user, id)),
+    counted: db.counts.get(id)?.laps,
+    pledges: access.pledge_ids(db, user, id).map(it => pledges.written(db, user, it)),
+  }
+}
+
+export mutation remove(user: User, edit db: State, id: Text, seen: Seen<Removal>) {
   claim if succeeds { db.pledges.rows_with(it => it.walker, id).size() == 0 }
 
   access.check_may_remove(db, user, id)
-  seen_pledges.check_unchanged(db.pledges.count_by(it => it.walker, id))
+  seen.check_unchanged(removal_of(db, user, id))
   if db.has_paying_sponsor(id) {
     fail calls.invalid("One of their sponsors has already paid.")
   }

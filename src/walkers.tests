@@ -1,6 +1,6 @@
 import server/scenarios { TestClient }
 import ./account { joined, signed_in }
-import ./books
+import ./books { Book }
 import ./laps { confirm_laps, enter_laps, seen_tally }
 import ./main { play }
 import ./pledges { add_pledge }
@@ -32,8 +32,11 @@ test "an account can have 40 walkers, and no more" with scenarios {
   })
 }
 
-pub fn remove_walker(family: TestClient, id: Str, pledges_seen: Int = 0) {
-  family.send(Server.walkers.remove(id, Seen.of(pledges_seen)))
+// `book` is what the caller is looking at.
+pub fn remove_walker(caller: TestClient, book: Book) {
+  promises = book.lines.map(line => line.pledge)
+  removal = Removal { profile: book.profile, counted: book.counted, pledges: promises }
+  caller.send(Server.walkers.remove(book.walker_id, Seen.of(removal)))
 }
 
 test "a family can't get rid of a count by removing or renaming the walker" with scenarios {
@@ -41,16 +44,17 @@ test "a family can't get rid of a count by removing or renaming the walker" with
     (ann, admin) = (joined("ann"), signed_in("admin"))
     mia = add_walker(ann, "Mia")
     enter_laps(admin, mia, 2)
-    expect remove_walker(ann, mia) fails e and e.message.contains("has laps counted")
+    book = ann.send(Server.books.one(mia))
+    expect remove_walker(ann, book) fails e and e.message.contains("has laps counted")
 
     confirm_laps(admin, mia, 2)
     profile = ann.send(Server.books.one(mia)).profile
     renaming = Server.walkers.update(mia, Edit.of(profile, Profile { ..profile, name: "Leo" }))
     expect ann.send(renaming) fails e and e.kind is :forbidden
-    expect remove_walker(admin, mia) fails e and e.message == "Reopen this walker's count first."
+    expect remove_walker(admin, book) fails e and e.message == "Reopen this walker's count first."
 
     admin.send(Server.laps.reopen(seen_tally(admin, mia)))
-    remove_walker(admin, mia)
+    remove_walker(admin, book)
     expect ann.send(Server.books.mine()).is_empty()
   })
 }
@@ -73,8 +77,10 @@ test "a walker isn't removed by a stranger, or with a promise that wasn't seen" 
   play(() => {
     ann = joined("ann")
     mia = add_walker(ann, "Mia")
+    as_it_was = ann.send(Server.books.one(mia))
     _ = add_pledge(ann, mia, "Gran", :flat(5.00))
-    expect remove_walker(joined("bo"), mia, 1) fails e and e.kind is :not_found
-    expect remove_walker(ann, mia, 0) fails e and e.code == "changed_elsewhere"
+    expect remove_walker(joined("bo"), ann.send(Server.books.one(mia))) fails e
+      and e.kind is :not_found
+    expect remove_walker(ann, as_it_was) fails e and e.code == "changed_elsewhere"
   })
 }

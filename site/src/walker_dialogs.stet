@@ -4,7 +4,7 @@ import editing { Draft }
 import router
 import widgets/dialog { Dialog }
 import ../../src/books { Book }
-import ../../src/walkers { Profile }
+import ../../src/walkers { Profile, Removal }
 import ./layout { Field, FormButtons }
 
 pub view NewWalkerDialog(on.close) {
@@ -28,7 +28,11 @@ pub view NewWalkerDialog(on.close) {
 
 pub view EditWalkerDialog(book: Book, on.close) {
   var draft = Draft.of(book.profile)
-  live decision = calls.deciding_on(Int(book.lines.size))
+  live decision = calls.deciding_on(Removal {
+    profile: book.profile,
+    counted: book.counted,
+    pledges: book.lines.map(line => line.pledge),
+  })
 
   action remove() {
     skip if running

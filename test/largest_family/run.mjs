@@ -77,6 +77,11 @@ async function check() {
   assert.equal(sum((await timed("reports/by_walker")).map((it) => it.raised)), allCaps);
   assert.equal((await timed("forecast/by_lap", { walker_id: ids[0] }))[21].raised, 0);
   assert.equal((await timed("reports/spreadsheet")).trim().split("\n").length, 8_001);
+
+  const book = await call("books/one", { walker_id: ids[0] });
+  const seen = { profile: book.profile, pledges: book.lines.map((line) => line.pledge) };
+  await timed("walkers/remove", { id: ids[0], seen });
+  assert.equal((await call("walkathon/totals")).walkers, 39);
 }
 
 const folder = mkdtempSync(`${tmpdir()}/pledges-`);
