@@ -9,6 +9,8 @@ import ./walkers { add_walker }
 table Name | typed: Str   | person: Str? {
   al       | "Al Ruiz"    | "Al"
   al_lower | "al ruiz "   | "Al"
+  al_spaced | "Al  Ruiz" | "Al"
+  al_pasted | "Al\u{a0}Ruiz" | "Al"
   edith    | "Edith Shaw" | "Edith"
   nickname | "Gran"       | none
 }

@@ -23,6 +23,18 @@ test "a family sees its own walkers, and no others" with scenarios {
   })
 }
 
+test "a class is one class in any alphabet, however it's spaced" with scenarios {
+  play(() => {
+    ann = joined("ann")
+    for typed in ["3б", "e\u{301}toile", "room\u{a0} 5\u{a0}"] {
+      _ = add_walker(ann, "A child", class_name: typed)
+    }
+
+    expect ann.send(Server.books.mine()).map(it => Text(it.profile.class_name))
+      == ["3Б", "ÉTOILE", "ROOM 5"]
+  })
+}
+
 test "an account can have 40 walkers, and no more" with scenarios {
   play(() => {
     teacher = joined("ann")
