@@ -10,6 +10,7 @@ import ./collecting { Bill }
 import ./contacts
 import ./ledger { Account, Standing }
 import ./model
+import ./spelling
 import ./state { Sponsor, State }
 
 // Something that the organizer should ask the sponsor about.
@@ -168,7 +169,7 @@ fn aliases_of(db: State, user: User, account: Account) -> Set<Text> {
   var aliases = Set<Text>()
   for entry in account.entries {
     (_, sponsor) = access.pledge(db, user, entry.pledge_id)
-    name = unicode.name_key(sponsor.name)
+    name = unicode.name_key(spelling.tidy(sponsor.name))
     if name.has(' ') { aliases.add(name) }
 
     // An earlier release may have saved this contact under another key.

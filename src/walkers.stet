@@ -1,10 +1,12 @@
 // The children whom a family has signed up to walk.
 import calls { Edit, Seen }
+import unicode
 import server/backend { Tx, User }
 import server/private_rows { Private }
 import ../share/walking { ClassName, LapGoal, Laps, WalkerName }
 import ./access
 import ./pledges { Written }
+import ./spelling
 import ./state { State, Walker }
 
 const max_walkers = 40
@@ -16,9 +18,10 @@ pub fn Profile.new(walker: Walker) -> Profile {
   Profile { name: walker.name, class_name: walker.class_name, lap_goal: walker.lap_goal }
 }
 
-// Classes are listed and filtered by name, so "3b " is saved as "3B".
+// Classes are listed and filtered by name, so "3b " is saved as "3B". Capitals can make a name too
+// long, since ß becomes SS, and then it's kept as it was typed.
 fn Profile.to_walker(self) -> Walker {
-  tidied = @class_name.words().list().join(" ").upper_ascii()
+  tidied = unicode.upper(spelling.tidy(@class_name))
   Walker { name: @name, class_name: ClassName.of(tidied) else @class_name, lap_goal: @lap_goal }
 }
 
