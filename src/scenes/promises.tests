@@ -4,6 +4,7 @@ import ../account { joined }
 import ../books { small_school }
 import ../laps { confirm_laps }
 import ../main { play }
+import ../pledges { add_pledge }
 import ../walkers { add_walker }
 import ./reading { column }
 
@@ -78,6 +79,18 @@ test "a sister's sponsor is picked from a list, and comes under one cap" with sc
       "$60 cap shared with Mia and 1 other walker, and split by earnings: $10 out of $80.",
       "$11.25 cap shared with Mia, and split by earnings: $5 out of $15.",
     ]
+  })
+}
+
+test "an organizer picks from the walker's family's sponsors, and not their own"
+    with scenarios, test_tabs {
+  play(() => {
+    school = small_school()
+    _ = add_pledge(school.admin, add_walker(school.admin, "Zed"), "Joan", :flat(5.00))
+    tab = school.admin.open_tab("/walkers/{school.leo}")
+    tab.click("Add a sponsor")
+    tab.type("Sponsor's name", "Jo")
+    expect tab.texts(css("[role=option] small")) == ["joe@example.org"]
   })
 }
 
