@@ -39,6 +39,36 @@ test "a sponsor has one promise for each walker" with scenarios {
   })
 }
 
+type Child = Int where 0 <= it <= 5
+type Relative = gran | joe | pat
+
+data Backing { child: Child, relative: Relative }
+
+test "whoever asks, the suggestions are the siblings' sponsors whom the walker lacks" (
+  backings: [Backing; 8],
+) with scenarios {
+  play(() => {
+    // Each family has two children.
+    families = [signed_in("admin"), joined("ann"), joined("bo")]
+    ids = List.filled_by(6, child => add_walker(families[child / 2], "Child {child}"))
+    for it in Set.of(backings) {
+      _ = add_pledge(families[it.child / 2], ids[it.child], it.relative.name, :flat(5.00))
+    }
+
+    for child in 0..6 {
+      wanted = Relative.all.filter(relative => {
+        backed = backings.filter(it => it.relative == relative and it.child / 2 == child / 2)
+        not backed.is_empty() and backed.all(it => it.child != child)
+      })
+
+      for asker in [0, child / 2] {
+        offered = families[asker].send(Server.pledges.family_sponsors(ids[child]))
+        expect offered.map(it => Text(it.name)).sorted() == wanted.map(it => Text(it.name))
+      }
+    }
+  })
+}
+
 test "neither another family nor a marshal can touch a walker's promises" with scenarios {
   play(() => {
     (ann, (bo, _)) = (joined("ann"), invited("bo", each(:family, :marshal)))
