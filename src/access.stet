@@ -50,6 +50,13 @@ pub fn walker(db: State, user: User, id: Str) -> Walker {
   find_walker(db, user, id) else fail calls.not_found(no_such_walker)
 }
 
+// This walker and the others in their account, which isn't the user's if an organizer is asking.
+pub fn family_walker_ids(db: State, user: User, walker_id: Str) -> List<Text> {
+  _ = walker(db, user, walker_id)
+  family = db.family_of(walker_id) else never
+  db.walkers.all_with_key(it => it.family, family).keys()
+}
+
 // Whether it's too late for this user to change a walker, or the walker's pledges.
 pub fn is_closed(db: State, user: User, walker_id: Str) -> Bool {
   db.is_confirmed(walker_id) and not is_organizer(user.role)

@@ -26,11 +26,10 @@ pub fn written(db: State, user: User, id: Str) -> Written {
   }
 }
 
-// The sponsors of the user's other walkers who haven't yet promised this one anything, to copy.
+// The sponsors of the family's other walkers who haven't yet promised this one anything, to copy.
 export query family_sponsors(user: User, db: State, walker_id: Text) -> List<Details> {
-  _ = access.walker(db, user, walker_id)
   var by_sponsor = Map<Text, Details>()
-  for sibling_id, _ in access.own_walkers(db, user) {
+  for sibling_id in access.family_walker_ids(db, user, walker_id) {
     for id in access.pledge_ids(db, user, sibling_id) {
       sponsor_key = access.pledge(db, user, id).0.sponsor_key
       if db.pledges.count_by(it => it.pair, (walker_id, sponsor_key)) > 0 { continue }
