@@ -38,9 +38,12 @@ export mutation add(user: User, edit db: State, edit tx: Tx, profile: Profile) -
 export mutation update(user: User, edit db: State, id: Text, change: Edit<Profile>) -> Profile {
   family = access.check_may_change(db, user, id)
   saved = access.walker(db, user, id)
-  walker = change.over(Profile(saved)).to_walker()
-  if walker.name != saved.name or walker.class_name != saved.class_name {
+  typed = change.over(Profile(saved))
+  walker = if typed.name == saved.name and typed.class_name == saved.class_name {
+    Walker { ..saved, lap_goal: typed.lap_goal }
+  } else {
     access.check_not_own_count(db, user, id, "change their name or class")
+    typed.to_walker()
   }
 
   db.walkers.put(id, Private(family, walker))

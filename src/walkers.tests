@@ -85,6 +85,18 @@ test "a family can't swap two children's counts by swapping their names" with sc
   })
 }
 
+// Tidying this class a second time would respell it, as it might one from an earlier release.
+test "a new goal is never mistaken for a change of class" with scenarios {
+  play(() => {
+    ann = joined("ann")
+    mia = add_walker(ann, "Mia", class_name: "\u{390}")
+    enter_laps(signed_in("admin"), mia, 2)
+    was = ann.send(Server.books.one(mia)).profile
+    now = Profile { ..was, lap_goal: 40 }
+    expect ann.send(Server.walkers.update(mia, Edit.of(was, now))) == now
+  })
+}
+
 test "a walker isn't removed by a stranger, or with a promise that wasn't seen" with scenarios {
   play(() => {
     ann = joined("ann")
