@@ -58,3 +58,10 @@ test "however a number is dialed, it's one sponsor, and another number isn't" (
     }
   }
 }
+
+test "any run of digits gets a key or a refusal, whatever its spacing" (digits: List<Digit>) {
+  parts = digits.map(it => "{it}")
+  for start in ["", "+", "00", "011"] {
+    expect sponsor_key("{start}{parts.join("")}") == sponsor_key(" {start} {parts.join("-")}")
+  }
+}
