@@ -95,9 +95,6 @@ pub proof fn a_final_bill_stays(
   require respects_final_bills(before, after) and is_payable(before, sponsor_key, id, amount)
   claim is_payable(after, sponsor_key, id, amount)
 
-  prove not is_waiting(before, sponsor_key)
-  prove is_untouched(before, after, sponsor_key)
-
   stays_payable(before, after, sponsor_key, id, amount)
 }
 

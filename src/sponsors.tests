@@ -6,13 +6,13 @@ import ./pledges { Details }
 import ./state { Pledge, Walker }
 import ./walkers { add_walker }
 
-table Name | typed: Str   | person: Str? {
-  al       | "Al Ruiz"    | "Al"
-  al_lower | "al ruiz "   | "Al"
-  al_spaced | "Al  Ruiz" | "Al"
+table Name  | typed: Str     | person: Str? {
+  al        | "Al Ruiz"      | "Al"
+  al_lower  | "al ruiz "     | "Al"
+  al_spaced | "Al  Ruiz"     | "Al"
   al_pasted | "Al\u{a0}Ruiz" | "Al"
-  edith    | "Edith Shaw" | "Edith"
-  nickname | "Gran"       | none
+  edith     | "Edith Shaw"   | "Edith"
+  nickname  | "Gran"         | none
 }
 
 type Mailbox = Int where 0 <= it <= 3

@@ -7,8 +7,8 @@ import ./bills { CollectButton, StandingBadge }
 import ./layout { Shell }
 
 table label_of(doubt: Doubt) -> Str {
-  :caps_differ => "Caps differ"
-  :listed_twice  => "Listed twice?"
+  :caps_differ  => "Caps differ"
+  :listed_twice => "Listed twice?"
 }
 
 view SponsorsScreen() at "/sponsors" in Shell {
@@ -45,7 +45,9 @@ view SponsorsScreen() at "/sponsors" in Shell {
         "collected" => "{dollars(sponsor.collected)}"
         "standing" => <StandingBadge standing={sponsor.standing} unconfirmed={sponsor.unconfirmed}/>
         else => <span class="row">
-          for doubt in sponsor.doubts key doubt { <span class="badge danger">{label_of(doubt)}</span> }
+          for doubt in sponsor.doubts key doubt {
+            <span class="badge danger">{label_of(doubt)}</span>
+          }
         </span>
       }
     }
