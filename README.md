@@ -30,7 +30,7 @@ For every mutation (src/rules.stet), and checked again on every change:
 - Nothing is marked collected until all of that sponsor's walkers have confirmed counts. While any of their money is marked collected, their promises and those counts can't change.
 - A promise has at most one collection, which is for what's owed. It follows that no later change makes a collection wrong (src/settled.stet).
 - Only a walker's family or an organizer changes the walker, their promises or their collections. Once the count is confirmed, only an organizer changes the first two.
-- Once all of a sponsor's counts are confirmed, only an organizer adds a promise from them. It follows that nobody but a marshal or an organizer can change a bill that's due (src/settled.stet).
+- Once all of a sponsor's counts are confirmed, only an organizer adds a promise from them. It follows that nobody but a marshal or an organizer can change a due bill's amount, or put it back to waiting (src/settled.stet).
 - Every promise and count has a walker, a sponsor has one promise for each walker, and the sponsor's details belong to that walker's family.
 
 The lookups that those rules share with the mutations are proved too: a rank's powers, a walker's family, whether counts are confirmed and whether a sponsor has paid.
@@ -47,12 +47,14 @@ Who sees what (src/privacy.stet):
 Where the proofs stop:
 - They're about calls that finish without a panic, and end at the value that a query returns. They trust Stet's store, and its sign-in to say who is calling.
 - Those about requests cover the ones named here, and not one that's added later.
-- They take two promises to be one sponsor's if they're saved under the same key.
+- They take two promises to be one sponsor's just when they're saved under the same key, so a person with two keys has two caps.
+- They take a family to be one account, and a promise to be whatever a family entered. NOTES.md's open questions say what that allows.
 - Rows that another release saved are checked at a start against rules 11 and 12 of NOTES.md, which the proofs about laps and accepted requests rely on. Their collections aren't checked again.
 
 ## What's only tested
 - That two spellings of an email address or a phone number get the same key.
 - That the other changes to walkers, promises, counts and collections are accepted when they're allowed, and what an edit saves. src/rules.tests tries each one, as each kind of person, at each stage of a walkathon.
+- That a walker is removed only with the details, count and promises that were on the screen, and which sponsors are suggested for a walker.
 - The sponsors' list, the totals by walker, the spreadsheet and the school's other totals, which are compared with the books after random steps.
 - That a sponsor who may be listed twice is flagged, and that nobody is flagged without cause.
 - The names in a reply, the number of counts that a bill waits for, and a statement's other figures.
