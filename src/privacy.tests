@@ -12,7 +12,7 @@ import ./laps { Tally, enter_laps, seen_tally }
 import ./main { play }
 import ./people { invited }
 import ./pledges { Details, Written, add_pledge, change_pledge, from_sponsor }
-import ./walkers { Profile, add_walker }
+import ./walkers { Profile, Removal, add_walker, remove_walker }
 import ./walkathon
 
 // Ann has Mia, Bo has Sam, and Max is a marshal. Gran backs both children, under one cap.
@@ -54,6 +54,7 @@ fn Cast.walk_and_collect(self) {
       and e.kind is :not_found
   }
 
+  @remove_walkers()
   enter_laps(max, sam, 15)
   max.send(Server.laps.confirm(seen_tally(max, sam)))
   expect bo.send(Server.collecting.collect(@bills(sam)[0])) fails e
@@ -82,6 +83,15 @@ fn Cast.walk_and_collect(self) {
     and e.message.contains("Money has been collected")
   bo.send(Server.collecting.collect(@bills(sam)[0]))
   bo.send(Server.collecting.undo(@bills(sam)[0]))
+}
+
+// Bo removes a walker who shares Gran's cap, and tries to remove Mia by guessing who she is.
+fn Cast.remove_walkers(self) {
+  dropout = add_walker(@bo, "Dropout")
+  _ = add_pledge(@bo, dropout, "Gran", :flat(1.00))
+  remove_walker(@bo, @bo.send(Server.books.one(dropout)))
+  guess = Removal { profile: Profile { name: "Amy", class_name: "1A" }, counted: none, pledges: [] }
+  expect @bo.send(Server.walkers.remove(@mia, Seen.of(guess))) fails e and e.kind is :not_found
 }
 
 // Bo doesn't know the name, so it mustn't be in what he sends.
