@@ -163,3 +163,8 @@ pub fn account(db: State, user: User, sponsor_key: Str) -> Account {
   check_organizer(user)
   ledger.account_of(db, sponsor_key)
 }
+
+pub fn school_code(db: State, user: User) -> Text? {
+  check_organizer(user)
+  open(user, try db.school_code)
+}

@@ -11,6 +11,7 @@ import ./people
 import ./pledges
 import ./reports
 import ./reset
+import ./school_code
 import ./sponsors
 import ./state { database }
 import ./walkathon
@@ -34,6 +35,7 @@ pub fn add(edit router: backend.Router) {
   pledges.add_routes(edit router)
   reports.add_routes(edit router)
   reset.add_routes(edit router)
+  school_code.add_routes(edit router)
   sponsors.add_routes(edit router)
   walkathon.add_routes(edit router)
   walkers.add_routes(edit router)

@@ -19,6 +19,10 @@ pub fn organizers_plan(before: State, after: State, actor: Actor) -> Bool {
   is_organizer(actor.rank) or after.walkathon == before.walkathon
 }
 
+pub fn organizers_set_the_code(before: State, after: State, actor: Actor) -> Bool {
+  is_organizer(actor.rank) or after.school_code == before.school_code
+}
+
 pub fn own_name(before: State, after: State, actor: Actor) -> Bool {
   is_organizer(actor.rank) or after.names.all_changes(before.names, (id, _, _) => id == actor.id)
 }

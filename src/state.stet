@@ -52,8 +52,14 @@ pub PledgeIndexes is store.Indexes<Text, Pledge> {
 
 pub data Collection { amount: Cents, at: Moment }
 
+// No account has this id, so only an organizer can look inside.
+pub fn for_organizers(code: Str) -> Private<Text> { Private("organizers", Text(code)) }
+
 pub type State {
   pub walkathon: Walkathon = Walkathon {},
+
+  // While there's one, a family has to give it to add its first walker.
+  pub school_code: Private<Text>? = none,
 
   // By user id. Show these to others, and not email addresses.
   pub names: store.Table<Text, UserName> = store.Table(),
@@ -144,7 +150,16 @@ pub State is saved_state.Stored {
   // These are proved for every mutation, and also run after every change.
   fn rules(before: State, after: State, edit tx: saved_state.Tx) {
     // A new table won't compile until it's listed here. Give it a rule in rules.stet.
-    State { walkathon: _, names: _, walkers: _, counts: _, pledges: _, collections: _ } = after
+    State {
+      walkathon: _,
+      school_code: _,
+      names: _,
+      walkers: _,
+      counts: _,
+      pledges: _,
+      collections: _,
+    } = after
+
     actor = rules.Actor { id: tx.user_id, rank: tx.role }
 
     kept_walkathon = tx.keeps_rule(
@@ -152,6 +167,12 @@ pub State is saved_state.Stored {
       rules.organizers_plan(before, after, actor),
     )
     proved require kept_walkathon
+
+    kept_code = tx.keeps_rule(
+      "only an organizer changes the school code",
+      rules.organizers_set_the_code(before, after, actor),
+    )
+    proved require kept_code
 
     kept_names =
       tx.keeps_rule("only an organizer sets another's name", rules.own_name(before, after, actor))

@@ -53,6 +53,15 @@ test "only an organizer edits the walkathon" {
   expect not sample().allows("max", :marshal, db => { db.walkathon.name = "Fun run" })
 }
 
+test "only an organizer makes, replaces or turns off the school code" {
+  (role, with_code) = (each(Role.all), State { ..sample(), school_code: for_organizers("OLD") })
+  is_allowed = role is :organizer
+  expect each(sample(), copy with_code)
+      .allows("ann", role, db => { db.school_code = for_organizers("NEW") })
+    == is_allowed
+  expect with_code.allows("ann", role, db => { db.school_code = none }) == is_allowed
+}
+
 test "only an organizer sets another's name" {
   expect sample().allows("ann", :family, db => db.names.put("ann", "Ann"))
   expect sample().allows("bo", :organizer, db => db.names.put("ann", "Ann"))
