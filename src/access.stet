@@ -6,6 +6,7 @@ import server/private_rows { Private }
 import ./ledger { Account }
 import ./model
 import ./roles { is_marshal, is_organizer }
+import ./spelling
 import ./state { Pledge, Sponsor, State, Walker }
 
 const no_such_walker = "That walker wasn't found. They may have been removed."
@@ -37,6 +38,27 @@ pub fn own_walkers(db: State, user: User) -> Map<Text, Walker> {
   }
 
   found
+}
+
+// Whether this user has to give the school code to add a walker.
+pub fn needs_code(db: State, user: User) -> Bool {
+  db.school_code is not none
+    and not is_marshal(user.role)
+    and db.walkers.count_by(it => it.family, user.id) == 0
+}
+
+pub fn check_may_add_walker(db: State, user: User, typed_code: Text?) {
+  if not needs_code(db, user) { return }
+  typed = typed_code
+    else fail calls.invalid("Enter the code from the school's flyer.", field: "school_code")
+
+  // This compares two private rows, so a family's request never looks inside the saved one.
+  if db.school_code != state.for_organizers(spelling.plain_code(typed)) {
+    fail calls.invalid(
+      "That isn't the school's code. Check the flyer, or ask an organizer.",
+      field: "school_code",
+    )
+  }
 }
 
 pub spec fn may_see(db: State, user: User, walker_id: Str) -> Bool {

@@ -12,6 +12,7 @@ import ./laps { Tally, enter_laps, seen_tally }
 import ./main { play }
 import ./people { invited }
 import ./pledges { Details, Written, add_pledge, change_pledge, from_sponsor }
+import ./school_code { Setting, make_code, seen_setting }
 import ./walkers { Profile, Removal, add_walker, remove_walker }
 import ./walkathon
 
@@ -123,6 +124,36 @@ test "only an organizer can tell what a family's email address is" with scenario
     )
     cast.walk_and_collect()
   })
+}
+
+// two_worlds would copy the code from the organizer's reply into a request to add a walker, which
+// is rightly accepted in just one world. So the scene makes those requests itself.
+test "only an organizer can tell what the school code is" with scenarios {
+  set_time_limit(5m)
+  two_worlds.run(play, except: ["POST /_calls/walkers/add"], worlds => {
+    (cast, newcomer) = (Cast(), joined("cy"))
+    _ = worlds.secretly_either(
+      owner: cast.admin,
+      outsiders: cast.all_but_ann() + [copy cast.ann, copy newcomer],
+      () => cast.make_codes(1),
+      () => cast.make_codes(2),
+    )
+    guess = Seen.of(Setting { code: "ABCDEFGHJK" })
+    expect add_walker(newcomer, "Zoe") fails e and e.kind is :invalid
+    expect add_walker(newcomer, "Zoe", code: guess.value.code) fails e and e.kind is :invalid
+    for outsider in [copy newcomer, copy cast.max] {
+      expect outsider.send(Server.school_code.make(guess)) fails e and e.kind is :forbidden
+      expect outsider.send(Server.school_code.turn_off(guess)) fails e and e.kind is :forbidden
+    }
+
+    cast.walk_and_collect()
+  })
+}
+
+// Both worlds draw the same random numbers, so one has to make more codes to end with another.
+fn Cast.make_codes(self, count: Int) -> Reply {
+  for _ in 1..count { _ = make_code(@admin) }
+  @admin.post_call(Server.school_code.make(seen_setting(@admin)))
 }
 
 test "sharing a sponsor doesn't reveal who the other family's child is" with scenarios {

@@ -1,8 +1,10 @@
 import tasks
-import server/scenarios { TestClient, anonymous }
+import server/scenarios { TestClient, anonymous, checkpoint, kill, start }
 import ./account { joined, signed_in }
+import ./books
 import ./main { play }
 import ./people { invited }
+import ./walkers { add_walker, remove_walker }
 
 pub fn seen_setting(organizer: TestClient) -> Seen<Setting> {
   Seen.of(organizer.send(Server.school_code.setting()))
@@ -66,5 +68,65 @@ test "of two organizers who make a code at once, one is told of the other's" wit
       expect replies.count(reply => reply.status() == 200) == 1
       expect replies.count(reply => reply.contains("has just changed")) == 1
     })
+  })
+}
+
+fn is_asked(client: TestClient) -> Bool { client.send(Server.walkers.needs_code()) }
+
+fn check_refused(family: TestClient, code: Text?) {
+  expect add_walker(family, "A child", code: code) fails e
+    and e.kind is :invalid
+    and e.field == "school_code"
+  expect is_asked(family) and family.send(Server.books.mine()).is_empty()
+}
+
+test "only a family's first walker takes the code" with scenarios {
+  play(() => {
+    (admin, ann, bo) = (signed_in("admin"), joined("ann"), joined("bo"))
+    expect not is_asked(ann)
+    _ = add_walker(ann, "Mia")
+    code = make_code(admin)
+    check_refused(bo, none)
+    wrong_codes: List<Text> = ["ABCDEFGHJK", "", " - ", code[..9], code[1..], "{code}A"]
+    for wrong in wrong_codes { check_refused(bo, wrong) }
+    _ = add_walker(bo, "Leo", code: "{code[..5]}-{code[5..]}".lower_ascii())
+
+    for client in [ann, copy bo, invited("max", :marshal).0, admin] {
+      expect not is_asked(client)
+      _ = add_walker(client, "Sam")
+    }
+
+    expect bo.send(Server.books.mine()).map(it => Text(it.profile.name)) == ["Leo", "Sam"]
+  })
+}
+
+test "a family with no walker needs the newest code, until that's turned off" with scenarios {
+  play(() => {
+    (admin, bo, cy) = (signed_in("admin"), joined("bo"), joined("cy"))
+    old_code = make_code(admin)
+    leo = bo.send(Server.books.one(add_walker(bo, "Leo", code: old_code)))
+    new_code = make_code(admin)
+    expect bo.send(Server.books.mine()) == [leo]
+    _ = add_walker(bo, "Sam", code: old_code)
+
+    check_refused(cy, old_code)
+    remove_walker(cy, cy.send(Server.books.one(add_walker(cy, "Zoe", code: new_code))))
+    check_refused(cy, none)
+    admin.send(Server.school_code.turn_off(seen_setting(admin)))
+    expect not is_asked(cy)
+    _ = add_walker(cy, "Zoe")
+  })
+}
+
+test "the code outlasts a restart, and is never logged or mailed" with scenarios {
+  play(() => {
+    (admin, since) = (signed_in("admin"), checkpoint())
+    (code, bo) = (make_code(admin), joined("bo"))
+    kill()
+    start([])
+    expect seen_setting(admin).value.code == code
+    check_refused(bo, none)
+    _ = add_walker(bo, "Leo", code: code)
+    expect since.places_reached(code).is_empty()
   })
 }

@@ -25,7 +25,16 @@ fn Profile.to_walker(self) -> Walker {
   Walker { name: @name, class_name: ClassName.of(tidied) else @class_name, lap_goal: @lap_goal }
 }
 
-export mutation add(user: User, edit db: State, edit tx: Tx, profile: Profile) -> Text {
+export query needs_code(user: User, db: State) -> Bool { access.needs_code(db, user) }
+
+export mutation add(
+  user: User,
+  edit db: State,
+  edit tx: Tx,
+  profile: Profile,
+  school_code: Text? = none,
+) -> Text {
+  access.check_may_add_walker(db, user, school_code)
   if access.own_walkers(db, user).size >= max_walkers {
     fail calls.invalid("An account can have up to {max_walkers} walkers.")
   }

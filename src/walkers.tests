@@ -11,8 +11,9 @@ pub fn add_walker(
   name: Str,
   lap_goal: Int = 20,
   class_name: Str = "3B",
+  code: Text? = none,
 ) -> Text {
-  family.send(Server.walkers.add(Profile { name, class_name, lap_goal }))
+  family.send(Server.walkers.add(Profile { name, class_name, lap_goal }, school_code: code))
 }
 
 test "a family sees its own walkers, and no others" with scenarios {
