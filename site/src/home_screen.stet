@@ -5,8 +5,10 @@ import ../../share/money { dollars }
 import ../../src/account
 import ../../src/books { Book }
 import ../../src/walkathon
+import ../../src/walkers
 import ./banner { Banner }
 import ./layout { Shell }
+import ./school_code_panel { SchoolCodePanel }
 import ./walker_dialogs { NewWalkerDialog }
 import ./wording { CountStatus, laps_text, total_of, total_where }
 
@@ -15,9 +17,11 @@ view HomeScreen() at "/" in Shell {
   live poster = await Server.walkathon.poster()
   live totals = await Server.walkathon.totals()
   live family = await Server.books.mine()
+  live needs_code = await Server.walkers.needs_code()
   var is_adding = false
 
   <Banner poster={@poster} totals={@totals} may_edit={@me.role is :organizer}/>
+  if @me.role is :organizer { <SchoolCodePanel/> }
   <header>
     <h2>"Your walkers"</h2>
     <button class="primary" on.click={@is_adding = true}>
@@ -32,7 +36,7 @@ view HomeScreen() at "/" in Shell {
   <ul class="walkers">
     for book in @family { <li><WalkerCard book={book}/></li> }
   </ul>
-  if @is_adding { <NewWalkerDialog on.close={@is_adding = false}/> }
+  if @is_adding { <NewWalkerDialog needs_code={@needs_code} on.close={@is_adding = false}/> }
 }
 
 view WalkerCard(book: Book) {

@@ -7,7 +7,7 @@ import ../../src/books { Book }
 import ../../src/walkers { Profile, Removal }
 import ./layout { Field, FormButtons }
 
-pub view NewWalkerDialog(on.close) {
+pub view NewWalkerDialog(needs_code: Bool, on.close) {
   var draft = Draft<Profile>.blank()
 
   <Dialog aria-label="New walker" on.close={on.close()}>
@@ -21,6 +21,9 @@ pub view NewWalkerDialog(on.close) {
     >
       <h2>"Who's walking?"</h2>
       <ProfileFields profile={edit @draft}/>
+      if needs_code {
+        <Field label="School code" hint="It's on the flyer that the school sent home." name="school_code" autocomplete="off" autocapitalize="characters" spellcheck="false"/>
+      }
       <FormButtons submit="Add walker" on.cancel={on.close()}/>
     </form>
   </Dialog>
