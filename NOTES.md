@@ -55,7 +55,7 @@ Who sees what
 - A class's name is saved in capitals, so "3b" and "3B" are one class.
 - Email addresses match whatever their case. Phone numbers match by their last ten digits, as they're dialed in their own country, so +61 412 345 678 is 0412 345 678. The country itself isn't compared. A country's code needs a + or an exit code such as 00, since it can't otherwise be told from an extension.
 - The sponsors' list says "Caps differ" if a promise by the lap doesn't name the cap that holds, or a cap cuts a flat sum. It says "Listed twice?" if a sponsor's phone number, or any full name that they go by, is another's too. A promise is only matched to a sponsor when it's saved.
-- The list says "Uneven split?" just when a sponsor's walkers earn more than the cap in all, they're in two or more accounts, and the promises aren't all by the lap at one rate. So equal flat sums can be flagged too. It goes by estimates until counts are confirmed, and shows beside any other warning. No warning changes an amount or stops collecting.
+- The list says "Uneven split?" just when a sponsor's walkers earn more than the cap in all, they're in two or more accounts, and the promises aren't all by the lap at one rate. It goes by estimates until counts are confirmed, and shows beside any other warning. No warning changes an amount or stops collecting.
 - Until a count is confirmed, figures are estimates, which take the walker to reach their lap goal, or their count so far if that's higher.
 - A lap "raises" only what sponsors would owe on top. Once a shared cap is full, a lap just moves some of it from the other walkers, and the chart shows that apart.
 - When a cap doesn't divide evenly, the fractions of a cent are carried on to the promises that were entered later.

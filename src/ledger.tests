@@ -99,6 +99,7 @@ fn check_reports(admin: TestClient, all_books: [Book]) {
     expect summary.owed == theirs.sum(it => it.bill.amount)
     expect summary.collected == sum_of(theirs, :collected)
     expect (summary.standing is :due) == theirs.any(it => it.bill.standing is :due)
+    expect summary.doubts.has(:uneven_split) == is_uneven(all_books, summary.name)
   }
 
   rows = admin.send(Server.reports.spreadsheet()).replace("\"", "").lines()
@@ -116,6 +117,22 @@ fn check_reports(admin: TestClient, all_books: [Book]) {
   expect totals.laps == all_books.sum(it => it.counted else 0) and totals.sponsors == summaries.size
   expect totals.is_final
     == (not lines.is_empty() and lines.all(it => it.bill.standing is not :waiting))
+}
+
+// Sam is the only walker who isn't Ann's.
+fn is_uneven(all_books: [Book], name: Str) -> Bool {
+  var rates = Set<Int>(), are_anns = Set<Bool>(), has_flat_sum = false, is_cut = false
+  for book in all_books {
+    line = book.lines.first_where(it => it.pledge.details.name == name) else continue
+    are_anns.add(book.profile.name != "Sam")
+    is_cut = is_cut or line.bill.amount < line.earned
+    match line.pledge.details.terms {
+      :flat(_) => has_flat_sum = true
+      :per_lap(deal) => _ = rates.add(deal.rate.units)
+    }
+  }
+
+  is_cut and are_anns.size == 2 and (has_flat_sum or rates.size > 1)
 }
 
 fn sum_of(lines: [Line], standing: Standing) -> Cents {

@@ -14,7 +14,7 @@ import ./spelling
 import ./state { Sponsor, State }
 
 // Something that the organizer should ask the sponsor about.
-pub type Doubt = caps_differ | listed_twice
+pub type Doubt = caps_differ | listed_twice | uneven_split
 
 pub data Summary {
   sponsor_key: Text,
@@ -139,6 +139,7 @@ fn summary_of(db: State, user: User, account: Account, is_listed_twice: Bool = f
   var doubts = List<Doubt>()
   if do_caps_differ(account) { doubts.push(:caps_differ) }
   if is_listed_twice { doubts.push(:listed_twice) }
+  if is_split_unevenly(db, account) { doubts.push(:uneven_split) }
   (_, Sponsor { name, contact }) = access.pledge(db, user, account.entries[0].pledge_id)
   Summary {
     sponsor_key: account.sponsor_key,
@@ -161,6 +162,16 @@ fn do_caps_differ(account: Account) -> Bool {
     :per_lap(_) => entry.promise.terms.cap() != account.cap
     :flat(_) => entry.share < entry.promise.earned()
   })
+}
+
+// Once a cap is full, a family that writes down a larger promise takes from the others' shares.
+fn is_split_unevenly(db: State, account: Account) -> Bool {
+  cap = account.cap else return false
+  first = account.entries[0]
+  (family, rate) = (db.family_of(first.walker_id), first.promise.terms.rate())
+  account.earned() > cap
+    and account.entries.any(it => db.family_of(it.walker_id) != family)
+    and (rate is none or account.entries.any(it => it.promise.terms.rate() != rate))
 }
 
 // Someone who gave one family an email address and another a phone number has two caps. Only full

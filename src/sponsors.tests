@@ -1,8 +1,11 @@
 import server/private_rows { Private }
 import server/scenarios
-import ./account { signed_in }
+import ./account { joined, signed_in }
+import ./books
+import ./caps { per_lap }
+import ./laps { confirm_laps, enter_laps }
 import ./main { play }
-import ./pledges { Details }
+import ./pledges { Details, add_pledge }
 import ./state { Pledge, Walker }
 import ./walkers { add_walker }
 
@@ -61,4 +64,70 @@ test "a number that an earlier release saved under another key is still recogniz
 
   aliases = ledger.all_accounts(db).map(it => aliases_of(db, backend.fake_user("ann"), it))
   expect aliases[0].size == 1 and aliases[0] == aliases[1]
+}
+
+// Gran backs Ann's Mia, who walks 20 laps, and Leo, who is Bo's unless they're siblings.
+data Split {
+  to_mia: Terms = per_lap(1.00, 60.00),
+  to_leo: Terms = per_lap(29.00, 60.00),
+  leos_laps: Int = 20,
+  are_siblings: Bool = false,
+  shares: List<Cents>,
+  doubts: List<Doubt> = [],
+}
+
+test "an uneven split is flagged, and can still be collected" with scenarios {
+  split = each(
+    Split { shares: [200, 5800], doubts: [:uneven_split] },
+    Split { to_leo: per_lap(1.00, 60.00), leos_laps: 60, shares: [1500, 4500] },
+    Split { to_leo: per_lap(2.00, 60.00), shares: [2000, 4000] },
+    Split { are_siblings: true, shares: [200, 5800] },
+    Split { to_leo: :flat(100.00), shares: [1000, 5000], doubts: [:caps_differ, :uneven_split] },
+    // They earn one cent more than the cap.
+    Split {
+      to_leo: per_lap(40.01, 60.00),
+      leos_laps: 1,
+      shares: [1999, 4001],
+      doubts: [:uneven_split],
+    },
+    Split {
+      to_leo: per_lap(1.00, 90.00),
+      leos_laps: 60,
+      shares: [1500, 4500],
+      doubts: [:caps_differ],
+    },
+    Split { to_mia: per_lap(1.00), to_leo: per_lap(29.00), shares: [2000, 58_000] },
+    Split { to_mia: :flat(20.00), shares: [200, 5800], doubts: [:caps_differ, :uneven_split] },
+  )
+  play(() => {
+    (admin, ann) = (signed_in("admin"), joined("ann"))
+    families = [copy ann, if split.are_siblings { ann } else { joined("bo") }]
+    ids = [add_walker(families[0], "Mia"), add_walker(families[1], "Leo")]
+    _ = add_pledge(families[0], ids[0], "Gran", split.to_mia)
+    _ = add_pledge(families[1], ids[1], "Gran", split.to_leo)
+    confirm_laps(admin, ids[0], 20)
+    confirm_laps(admin, ids[1], split.leos_laps)
+    expect admin.send(Server.sponsors.list())[0].doubts == split.doubts
+    for i, family in families {
+      bill = family.send(Server.books.one(ids[i])).lines[0].bill
+      expect bill.amount == split.shares[i]
+      family.send(Server.collecting.collect(calls.Seen.of(bill)))
+    }
+
+    expect admin.send(Server.sponsors.list())[0].collected == split.shares.sum()
+  })
+}
+
+test "until counts are confirmed, an uneven split goes by the estimates" with scenarios {
+  play(() => {
+    admin = signed_in("admin")
+    (mia, leo) = (add_walker(joined("ann"), "Mia", 21), add_walker(joined("bo"), "Leo", 20))
+    _ = add_pledge(admin, mia, "Gran", per_lap(1.00, 60.00))
+    _ = add_pledge(admin, leo, "Gran", per_lap(2.00, 60.00))
+    expect admin.send(Server.sponsors.list())[0].doubts == [:uneven_split]
+    confirm_laps(admin, mia, 20)
+    expect admin.send(Server.sponsors.list())[0].doubts.is_empty()
+    enter_laps(admin, leo, 21)
+    expect admin.send(Server.sponsors.list())[0].doubts == [:uneven_split]
+  })
 }

@@ -9,6 +9,7 @@ import ./layout { Shell }
 table label_of(doubt: Doubt) -> Str {
   :caps_differ  => "Caps differ"
   :listed_twice => "Listed twice?"
+  :uneven_split => "Uneven split?"
 }
 
 view SponsorsScreen() at "/sponsors" in Shell {

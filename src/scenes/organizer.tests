@@ -17,7 +17,7 @@ test "an organizer reads a sponsor's statement, and collects part of it" with sc
     wait(2s)
     expect column(tab, 2) == ["3", "1", "1"] and column(tab, 3) == ["$60.00", "$11.25", "None"]
     expect column(tab, 4) == ["$60.00", "$11.25", "$25.00"]
-      and column(tab, 7) == ["Caps differ", "", ""]
+      and column(tab, 7) == ["Caps differ Uneven split?", "", ""]
 
     tab.click("Gran")
     expect column(tab, 1) == ["Mia", "Leo", "Sam"] and column(tab, 3) == ["24", "12", "15"]
@@ -40,7 +40,8 @@ test "a sponsor who is listed twice is flagged, and can be put under one cap"
     another_pat = Details { name: "Pat", contact: "pat@example.net", terms: :flat(5.00) }
     _ = school.bo.send(Server.pledges.add(school.sam, another_pat))
     tab = school.admin.open_tab("/sponsors")
-    expect column(tab, 7) == ["Listed twice?", "Listed twice?", "Caps differ", "", "", ""]
+    expect column(tab, 7)
+      == ["Listed twice?", "Listed twice?", "Caps differ Uneven split?", "", "", ""]
 
     tab.visit("/walkers/{school.sam}")
     tab.click("Edit al ruiz")
@@ -57,7 +58,7 @@ test "a flat sum that's cut by another family's cap is flagged" with scenarios, 
     school = small_school()
     _ = add_pledge(school.bo, school.sam, "Pat", per_lap(0.01, 0.01))
     tab = school.admin.open_tab("/sponsors")
-    expect column(tab, 4)[2] == "$0.01" and column(tab, 7)[2] == "Caps differ"
+    expect column(tab, 4)[2] == "$0.01" and column(tab, 7)[2] == "Caps differ Uneven split?"
     tab.click("Pat")
     expect tab.screen().contains("These promises disagree about the cap")
   })
@@ -82,6 +83,18 @@ test "a sponsor can be both listed twice and have caps that differ" with scenari
     tab.click("Filter by To check")
     tab.click("Caps differ")
     expect tab.texts(css(".row-link")) == [first.name, "Gran"]
+  })
+}
+
+test "an uneven split shows beside other warnings, and has a filter" with scenarios, test_tabs {
+  play(() => {
+    school = small_school()
+    _ = add_pledge(school.bo, school.sam, "Joe", per_lap(29.00, 11.25))
+    tab = school.admin.open_tab("/sponsors")
+    expect tab.texts(css(".badge.danger")) == ["Caps differ", "Uneven split?", "Uneven split?"]
+    tab.click("Filter by To check")
+    tab.click("Uneven split?")
+    expect tab.texts(css(".row-link")) == ["Gran", "Joe"]
   })
 }
 
