@@ -7,7 +7,7 @@ import ./ledger { Account }
 import ./model
 import ./roles { is_marshal, is_organizer }
 import ./spelling
-import ./state { Pledge, Sponsor, State, Walker }
+import ./state { Collection, Pledge, Sponsor, State, Walker }
 
 const no_such_walker = "That walker wasn't found. They may have been removed."
 const no_such_pledge = "That promise wasn't found. It may have been removed."
@@ -124,6 +124,11 @@ pub fn pledge(db: State, user: User, id: Str) -> (Pledge, Sponsor) {
   sponsor = copy (open(user, saved.sponsor) else fail calls.not_found(no_such_pledge))
   _ = walker(db, user, saved.walker_id)
   (saved, sponsor)
+}
+
+// For a user who may see the collection's pledge.
+pub fn may_undo(user: User, collection: Collection) -> Bool {
+  is_organizer(user.role) or collection.marker_id is none or collection.marker_id == user.id
 }
 
 pub fn pledge_ids(db: State, user: User, walker_id: Str) -> List<Text> {

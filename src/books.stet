@@ -3,7 +3,7 @@ import server/backend { User }
 import ../share/money { Cents }
 import ../share/walking { Laps }
 import ./access
-import ./collecting { Bill }
+import ./collecting { Bill, Mark }
 import ./ledger { Account }
 import ./model
 import ./pledges { Written }
@@ -19,6 +19,7 @@ pub data Line {
   pledge: Written,
   earned: Cents,
   bill: Bill,
+  mark: Mark?,
   cap: Cents?,
   others: Others,
   unconfirmed: Int,
@@ -115,6 +116,7 @@ fn line_of(db: State, user: User, id: Str) -> Line {
     pledge: pledges.written(db, user, id),
     earned: entry.promise.earned(),
     bill: collecting.bill_of(account, id),
+    mark: collecting.mark_of(db, user, entry),
     cap: account.cap,
     others: Others {
       count: account.entries.size - 1,

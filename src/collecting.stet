@@ -3,7 +3,8 @@ import calls { Seen }
 import server/backend { Tx, User }
 import ../share/money { Cents }
 import ./access
-import ./ledger { Account, Standing }
+import ./account { name_of }
+import ./ledger { Account, Entry, Standing }
 import ./model
 import ./rules
 import ./state { Collection, State }
@@ -42,6 +43,17 @@ pub fn bill_of(account: Account, pledge_id: Str) -> Bill {
   }
 }
 
+// Who marked a bill collected, if that was kept, and whether the user may undo it.
+pub data Mark { marker: Text?, may_undo: Bool }
+
+pub fn mark_of(db: State, user: User, entry: Entry) -> Mark? {
+  collection = try entry.collection
+  Mark {
+    marker: collection.marker_id.map(id => name_of(db, id)),
+    may_undo: access.may_undo(user, collection),
+  }
+}
+
 export mutation collect(user: User, edit db: State, edit tx: Tx, seen: Seen<Bill>) {
   // What's marked collected is the amount that the person was looking at.
   claim if succeeds { collected_for(db, seen.value.pledge_id) == seen.value.amount }
@@ -62,7 +74,7 @@ export mutation collect(user: User, edit db: State, edit tx: Tx, seen: Seen<Bill
     fail calls.invalid("{sponsor.name} owes nothing for this promise.")
   }
 
-  db.collections.insert(key, Collection { amount: bill.amount, at: tx.now })
+  db.collections.insert(key, Collection { amount: bill.amount, at: tx.now, marker_id: user.id })
 }
 
 export mutation undo(user: User, edit db: State, seen: Seen<Bill>) {
@@ -70,8 +82,13 @@ export mutation undo(user: User, edit db: State, seen: Seen<Bill>) {
 
   id = seen.value.pledge_id
   (pledge, _) = access.pledge(db, user, id)
+  key = (pledge.sponsor_key, id)
+  if db.collections.get(key) is some(collection) and not access.may_undo(user, collection) {
+    fail calls.forbidden("Someone else marked this collected, so ask an organizer to undo it.")
+  }
+
   seen.check_unchanged(bill_of(ledger.account_of(db, pledge.sponsor_key), id))
-  db.collections.remove((pledge.sponsor_key, id))
+  db.collections.remove(key)
 }
 
 pub spec fn collected_for(db: State, id: Str) -> Cents? {

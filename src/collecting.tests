@@ -114,6 +114,32 @@ test "of a collection and a recount that race, just one happens" with scenarios 
   })
 }
 
+test "a family's late Undo doesn't remove the mark that an organizer has made since"
+    with scenarios {
+  play(() => {
+    school = after_the_walk()
+    School { ann, admin, mia, .. } = school
+    collecting = Server.collecting.collect(seen_bill(school, mia, "Gran"))
+    ann.send(collecting)
+    undoing = Server.collecting.undo(seen_bill(school, mia, "Gran"))
+    admin.send(undoing)
+    admin.send(collecting)
+    expect ann.send(undoing) fails e and e.message.contains("ask an organizer")
+  })
+}
+
+test "a former organizer's mark stays theirs, but is out of their reach" with scenarios {
+  play(() => {
+    (school, (olga, olga_id)) = (after_the_walk(), invited("olga", :organizer))
+    olga.send(Server.collecting.collect(seen_bill(school, school.mia, "Gran")))
+    school.admin.send(Server.people.set_role(olga_id, :marshal))
+    undoing = Server.collecting.undo(seen_bill(school, school.mia, "Gran"))
+    expect olga.send(undoing) fails e and e.kind is :not_found
+    expect school.ann.send(undoing) fails e and e.kind is :forbidden
+    expect school.line(school.mia, "Gran").mark?.marker == "olga"
+  })
+}
+
 test "a collection that's sent again after a crash is saved, and outlasts a restart"
     with scenarios {
   play(() => {

@@ -82,6 +82,18 @@ pub fn own_collections(before: State, after: State, actor: Actor) -> Bool {
   })
 }
 
+pub fn marks_are_signed(before: State, after: State, actor: Actor) -> Bool {
+  after.collections.all_changes(before.collections, (_, _, now) => {
+    now is not some(collection) or collection.marker_id == actor.id
+  })
+}
+
+pub fn others_marks_stay(before: State, after: State, actor: Actor) -> Bool {
+  is_organizer(actor.rank) or after.collections.all_changes(before.collections, (_, was, _) => {
+    was?.marker_id is not some(marker_id) or marker_id == actor.id
+  })
+}
+
 pub fn confirmed_first(before: State, after: State) -> Bool {
   after.collections.all_changes(before.collections, (key, _, now) => {
     now is none

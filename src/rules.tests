@@ -13,7 +13,8 @@ import ./pledges { add_pledge, change_pledge, remove_pledge }
 import ./roles { Role }
 import ./walkers { Profile, add_walker, remove_walker }
 
-// Gran backs Mia and Sam, who are in different families. Each attempt is about Mia.
+// Gran backs Mia and Sam, who are in different families. Each attempt is about Mia. Her
+// family marks her bill in `paid_to_mia`, and the first organizer does in `paid_at_office`.
 table Stage       | is_counted: Bool | is_confirmed: Bool | has_paid: Bool {
   not_counted     | false            | false              | false
   counting        | true             | false              | false
@@ -21,6 +22,7 @@ table Stage       | is_counted: Bool | is_confirmed: Bool | has_paid: Bool {
   due             | true             | true               | false
   paid_to_sam     | true             | true               | true
   paid_to_mia     | true             | true               | true
+  paid_at_office  | true             | true               | true
 }
 
 type Attempt =
@@ -51,7 +53,7 @@ fn is_allowed(attempt: Attempt, stage: Stage, role: Role, is_family: Bool) -> Bo
     :collect => looks_after and stage is :due | :paid_to_sam
     // With nothing to reopen or undo, these are accepted and change nothing.
     :reopen => may_count and not stage.has_paid
-    :undo => looks_after
+    :undo => role is :organizer or (is_family and stage is not :paid_at_office)
   }
 }
 
@@ -63,7 +65,8 @@ fn reach(stage: Stage, admin: TestClient, family: TestClient) -> Text {
   if stage.is_confirmed { confirm_laps(admin, mia, 10) }
   if stage is :due or stage.has_paid { confirm_laps(admin, sam, 30) }
   if stage.has_paid {
-    try_it(:collect, admin, admin, if stage is :paid_to_mia { mia } else { sam })
+    marker = if stage is :paid_to_mia { family } else { admin }
+    try_it(:collect, marker, admin, if stage is :paid_to_sam { sam } else { mia })
   }
 
   mia
@@ -117,7 +120,7 @@ test "each change is accepted just when the rules allow it" with scenarios {
     }
 
     is_idle = (attempt is :reopen and not stage.is_confirmed)
-      or (attempt is :undo and stage is not :paid_to_mia)
+      or (attempt is :undo and stage is not :paid_to_mia | :paid_at_office)
     expect (admin.send(Server.books.one(mia)) == before) == is_idle
   })
 }

@@ -6,7 +6,7 @@ import server/backend { User }
 import ../share/money { Cents }
 import ../share/terms { Terms }
 import ./access
-import ./collecting { Bill }
+import ./collecting { Bill, Mark }
 import ./contacts
 import ./ledger { Account, Standing }
 import ./model
@@ -40,6 +40,7 @@ pub data Portion {
   is_confirmed: Bool,
   earned: Cents,
   bill: Bill,
+  mark: Mark?,
 }
 
 pub data Statement { summary: Summary, portions: List<Portion> }
@@ -125,6 +126,7 @@ fn portions_of(db: State, user: User, account: Account) -> List<Portion> {
     is_confirmed: entry.is_confirmed,
     earned: entry.promise.earned(),
     bill: collecting.bill_of(account, entry.pledge_id),
+    mark: collecting.mark_of(db, user, entry),
   })
 }
 

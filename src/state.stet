@@ -50,7 +50,8 @@ pub PledgeIndexes is store.Indexes<Text, Pledge> {
   }
 }
 
-pub data Collection { amount: Cents, at: Moment }
+// `marker_id` is the account that marked it. It's none if it was saved before those were kept.
+pub data Collection { amount: Cents, at: Moment, marker_id: Text? = none }
 
 // No account has this id, so only an organizer can look inside.
 pub fn for_organizers(code: Str) -> Private<Text> { Private("organizers", Text(code)) }
@@ -215,6 +216,18 @@ pub State is saved_state.Stored {
       rules.own_collections(before, after, actor),
     )
     proved require kept_collections
+
+    kept_markers = tx.keeps_rule(
+      "a collection keeps who marked it",
+      rules.marks_are_signed(before, after, actor),
+    )
+    proved require kept_markers
+
+    kept_marks = tx.keeps_rule(
+      "only an organizer undoes another's mark",
+      rules.others_marks_stay(before, after, actor),
+    )
+    proved require kept_marks
 
     kept_waiting =
       tx.keeps_rule("collecting waits for every count", rules.confirmed_first(before, after))

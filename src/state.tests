@@ -158,8 +158,13 @@ test "only an organizer adds to a sponsor who has been billed" {
     == (role is :organizer or not is_billed)
 }
 
-fn collect_for_mia(edit db: State, amount: Cents = 500, sponsor_key: Str = "gran") {
-  db.collections.put((sponsor_key, "for mia"), Collection { amount, at: Moment.epoch() })
+fn collect_for_mia(
+  edit db: State,
+  amount: Cents = 500,
+  sponsor_key: Str = "gran",
+  marker_id: Text? = "ann",
+) {
+  db.collections.put((sponsor_key, "for mia"), Collection { amount, at: Moment.epoch(), marker_id })
 }
 
 test "nothing is collected until all of the sponsor's walkers are confirmed" {
@@ -174,8 +179,27 @@ test "what's collected is what's owed" {
 }
 
 test "a family marks only its own collections" {
-  expect after_the_walk().allows("olga", :organizer, db => collect_for_mia(edit db))
-  expect not after_the_walk().allows("bo", :marshal, db => collect_for_mia(edit db))
+  expect after_the_walk()
+    .allows("olga", :organizer, db => collect_for_mia(edit db, marker_id: "olga"))
+  expect not after_the_walk()
+    .allows("bo", :marshal, db => collect_for_mia(edit db, marker_id: "bo"))
+}
+
+test "a collection keeps who marked it" {
+  (role, marker_id) = (each(Role.all), each<Text?>("ann", "olga", none))
+  expect after_the_walk().allows("ann", role, db => collect_for_mia(edit db, marker_id: marker_id))
+    == (marker_id == "ann")
+}
+
+test "only an organizer undoes another's mark, and nobody takes it over" {
+  (role, marker_id) = (each(Role.all), each<Text?>("ann", "olga", none))
+  var paid = after_the_walk()
+  collect_for_mia(edit paid, marker_id: marker_id)
+  expect paid.allows("ann", role, db => db.collections.remove(("gran", "for mia")))
+    == (role is :organizer or marker_id != "olga")
+  if marker_id != "ann" {
+    expect not paid.allows("ann", role, db => collect_for_mia(edit db))
+  }
 }
 
 test "once a sponsor has paid for one walker, nothing behind their shares can change" {

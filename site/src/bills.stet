@@ -1,6 +1,6 @@
 // Whether money has been collected, and the button that changes that.
 import calls
-import ../../src/collecting { Bill }
+import ../../src/collecting { Bill, Mark }
 import ../../src/ledger { Standing }
 
 pub view StandingBadge(standing: Standing, unconfirmed: Int) {
@@ -12,8 +12,15 @@ pub view StandingBadge(standing: Standing, unconfirmed: Int) {
   }
 }
 
+pub view BillStatus(bill: Bill, mark: Mark?, unconfirmed: Int) {
+  <div>
+    <StandingBadge standing={bill.standing} unconfirmed={unconfirmed}/>
+    if mark?.marker is some(name) { <small class="hint marker">"Marked by {name}"</small> }
+  </div>
+}
+
 // `name` tells this row's button from the others.
-pub view CollectButton(bill: Bill, name: Str) {
+pub view CollectButton(bill: Bill, mark: Mark?, name: Str) {
   live decision = calls.deciding_on(bill)
 
   if bill.standing is :due {
@@ -23,7 +30,7 @@ pub view CollectButton(bill: Bill, name: Str) {
     >
       "Mark collected"
     </button>
-  } else if bill.standing is :collected {
+  } else if bill.standing is :collected and mark?.may_undo == true {
     <button
       class="ghost"
       aria-label="Undo: {name}"

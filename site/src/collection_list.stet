@@ -7,7 +7,7 @@ import ../../share/money { Cents, dollars }
 import ../../share/terms { max_pledges }
 import ../../src/books { Book, Line }
 import ../../src/ledger { Standing }
-import ./bills { CollectButton, StandingBadge }
+import ./bills { BillStatus, CollectButton }
 import ./wording { cap_note, laps_text, total_where }
 
 data Row { line: Line, name: Text, amount: Cents, standing: Standing }
@@ -70,9 +70,9 @@ view Status(book: Book, line: Line) {
   live name = line.pledge.details.name
 
   <div class="standing">
-    <StandingBadge standing={line.bill.standing} unconfirmed={line.unconfirmed}/>
+    <BillStatus bill={line.bill} mark={line.mark} unconfirmed={line.unconfirmed}/>
     <div class="row-buttons screen-only">
-      <CollectButton bill={line.bill} name={@name}/>
+      <CollectButton bill={line.bill} mark={line.mark} name={@name}/>
       if line.bill.standing is :due {
         <CopyNoteButton sponsor={@name} note={thank_you(book, line)}/>
       }

@@ -36,7 +36,9 @@ view HomeScreen() at "/" in Shell {
   <ul class="walkers">
     for book in @family { <li><WalkerCard book={book}/></li> }
   </ul>
-  if @is_adding { <NewWalkerDialog needs_code={@needs_code} on.close={@is_adding = false}/> }
+  if @is_adding {
+    <NewWalkerDialog needs_code={@needs_code} on.close={@is_adding = false}/>
+  }
 }
 
 view WalkerCard(book: Book) {

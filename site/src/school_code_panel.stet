@@ -16,7 +16,12 @@ view Panel(setting: Setting) {
     skip if running
 
     detail = "The code on the flyers will stop working. Walkers who have been added will stay."
-    if await dialog.confirm("Replace the school code?", detail: detail, accept: "Replace", is_destructive: true) {
+    if await dialog.confirm(
+      "Replace the school code?",
+      detail: detail,
+      accept: "Replace",
+      is_destructive: true,
+    ) {
       await Server.school_code.make(@decision.seen)
     }
   }
@@ -25,7 +30,12 @@ view Panel(setting: Setting) {
     skip if running
 
     detail = "Anyone will be able to add a walker, and this code can't be brought back."
-    if await dialog.confirm("Turn off the school code?", detail: detail, accept: "Turn off", is_destructive: true) {
+    if await dialog.confirm(
+      "Turn off the school code?",
+      detail: detail,
+      accept: "Turn off",
+      is_destructive: true,
+    ) {
       await Server.school_code.turn_off(@decision.seen)
     }
   }
@@ -34,7 +44,9 @@ view Panel(setting: Setting) {
     <div class="card school-code">
       <p>
         "School code: " <code>{code}</code>
-        <small class="hint">"Put it on the flyer. A family needs it to add its first walker."</small>
+        <small class="hint">
+          "Put it on the flyer. A family needs it to add its first walker."
+        </small>
       </p>
       <div class="row screen-only">
         <button on.click={replace_code()}>"Replace code"</button>

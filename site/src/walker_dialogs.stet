@@ -22,7 +22,14 @@ pub view NewWalkerDialog(needs_code: Bool, on.close) {
       <h2>"Who's walking?"</h2>
       <ProfileFields profile={edit @draft}/>
       if needs_code {
-        <Field label="School code" hint="It's on the flyer that the school sent home." name="school_code" autocomplete="off" autocapitalize="characters" spellcheck="false"/>
+        <Field
+          label="School code"
+          hint="It's on the flyer that the school sent home."
+          name="school_code"
+          autocomplete="off"
+          autocapitalize="characters"
+          spellcheck="false"
+        />
       }
       <FormButtons submit="Add walker" on.cancel={on.close()}/>
     </form>

@@ -1,9 +1,16 @@
+import calls { Seen }
 import test_tabs { css }
 import server/scenarios { becomes_true, wait }
+import ../account { joined, signed_in }
 import ../books { small_school }
+import ../caps { per_lap }
 import ../collecting { after_the_walk }
 import ../laps { confirm_laps }
 import ../main { play }
+import ../people { invited }
+import ../pledges { add_pledge }
+import ../walkathon
+import ../walkers { add_walker }
 import ./reading { column, stats }
 
 test "a collection list fills in as the counts are confirmed" with scenarios, test_tabs {
@@ -45,6 +52,38 @@ test "a walker asks a sponsor, marks them collected and undoes a slip" with scen
     expect tab.texts(css("tbody .badge")) == ["Collected", "To collect", "To collect"]
     tab.click("Home")
     expect tab.texts(css(".walker .badge.warning")) == ["$36.25 to collect", "$8.00 to collect"]
+  })
+}
+
+test "a family sees who marked a bill, and can undo only its own mark" with scenarios, test_tabs {
+  play(() => {
+    (admin, (olga, _), ann) = (signed_in("admin"), invited("olga", :organizer), joined("ann"))
+    (mia, leo) = (add_walker(ann, "Mia"), add_walker(joined("bo"), "Leo"))
+    _ = add_pledge(admin, mia, "Gran", per_lap(1.00, 60.00))
+    _ = add_pledge(admin, leo, "Gran", per_lap(29.00, 60.00))
+    for id in [copy mia, leo] { confirm_laps(admin, id, 20) }
+    olga.open_tab("/walkers/{mia}").click("Mark collected: Gran")
+
+    tab = ann.open_tab("/walkers/{mia}")
+    expect tab.texts(css(".marker")) == ["Marked by olga"] and not tab.is_visible("Undo: Gran")
+    bill = Seen.of(ann.send(Server.books.one(mia)).lines[0].bill)
+    expect ann.send(Server.collecting.undo(bill)) fails e
+      and e.message == "Someone else marked this collected, so ask an organizer to undo it."
+    expect ann.send(Server.walkathon.totals()).collected == 200
+
+    office = admin.open_tab("/sponsors")
+    office.click("Gran")
+    expect column(office, 6) == ["Collected Marked by olga", "To collect"]
+    office.click("Undo: Mia")
+    wait(2s)
+    expect column(office, 6) == ["To collect", "To collect"] and tab.count(css(".marker")) == 0
+
+    tab.click("Mark collected: Gran")
+    wait(2s)
+    expect tab.texts(css(".marker")) == ["Marked by ann"]
+    expect office.texts(css(".marker")) == ["Marked by ann"] and office.is_visible("Undo: Mia")
+    tab.click("Undo: Gran")
+    expect stats(tab)[..2] == ["To collect: $2.00", "Collected: $0.00"]
   })
 }
 

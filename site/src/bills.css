@@ -1,0 +1,1 @@
+.marker { max-width: 14rem; white-space: normal; overflow-wrap: anywhere }
