@@ -88,7 +88,7 @@ pub view EditPledgeDialog(pledge: Written, on.close) {
 view PledgeFields(edit details: Draft<Details>) {
   <Field
     label="Their email or phone"
-    hint="If they sponsor other children too, this is how we match them up."
+    hint="Use the same email or phone that they gave their other walkers, so that one cap covers them all."
     value={edit @details.contact}
     autocomplete="off"
     required

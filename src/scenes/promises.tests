@@ -52,6 +52,7 @@ test "each mistake in a promise is explained, and what was typed stays" with sce
     ann = joined("ann")
     tab = ann.open_tab("/walkers/{add_walker(ann, "Mia")}")
     begin_promise(tab, " ", "555-0100")
+    expect tab.screen().contains("Use the same email or phone that they gave their other walkers")
     tab.type("For each lap ($)", "-1")
     tab.click("Add promise")
     expect tab.is_visible("Enter a name of up to 60 characters.")
