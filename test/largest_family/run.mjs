@@ -1,50 +1,8 @@
 // 40 walkers each have the same 200 sponsors, who give $1 a lap up to $100.01.
 import assert from "node:assert/strict";
-import { spawn } from "node:child_process";
-import { once } from "node:events";
-import { mkdtempSync, rmSync } from "node:fs";
-import { createServer } from "node:net";
-import { tmpdir } from "node:os";
-import { setTimeout as sleep } from "node:timers/promises";
+import { call, signIn, withServer } from "../helpers/server.mjs";
 
-const port = await freePort();
-const site = `http://127.0.0.1:${port}`;
 const login = { email: "admin@example.com", password: crypto.randomUUID() };
-let cookie = "";
-
-async function freePort() {
-  const listener = createServer().listen(0, "127.0.0.1");
-  await once(listener, "listening");
-  const { port } = listener.address();
-  await once(listener.close(), "close");
-  return port;
-}
-
-async function waitUntilUp() {
-  for (let tries = 0; tries < 300; tries++) {
-    if (await fetch(`${site}/healthz`).then((reply) => reply.ok, () => false)) return;
-    await sleep(100);
-  }
-  assert.fail("the server didn't start");
-}
-
-async function call(name, args = {}) {
-  const reply = await fetch(`${site}/_calls/${name}`, {
-    method: "POST",
-    headers: {
-      "content-type": "application/json",
-      "idempotency-key": crypto.randomUUID(),
-      origin: site,
-      cookie,
-    },
-    body: JSON.stringify(args),
-    signal: AbortSignal.timeout(10_000),
-  });
-  const body = await reply.text();
-  assert(reply.ok, `${name}: ${reply.status} ${body}`);
-  cookie ||= reply.headers.getSetCookie().map((line) => line.split(";")[0]).join("; ");
-  return body && JSON.parse(body);
-}
 
 async function timed(name, args) {
   console.time(name);
@@ -64,8 +22,7 @@ async function addWalker(name) {
 }
 
 async function check() {
-  await waitUntilUp();
-  await call("account/sign_in", login);
+  await signIn(login);
   const ids = await Promise.all(Array.from({ length: 40 }, (_, i) => addWalker(`Child ${i}`)));
 
   const allCaps = 200 * 10_001;
@@ -84,17 +41,4 @@ async function check() {
   assert.equal((await call("walkathon/totals")).walkers, 39);
 }
 
-const folder = mkdtempSync(`${tmpdir()}/pledges-`);
-const server = spawn(process.argv[2], {
-  env: { PORT: port, DATA: `${folder}/data`, ADMIN_EMAIL: login.email, ADMIN_PASSWORD: login.password },
-  stdio: "ignore",
-  timeout: 300_000,
-});
-const stopped = once(server, "exit");
-try {
-  await check();
-} finally {
-  server.kill();
-  await stopped;
-  rmSync(folder, { recursive: true });
-}
+await withServer(() => ({ ADMIN_EMAIL: login.email, ADMIN_PASSWORD: login.password }), check);

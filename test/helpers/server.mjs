@@ -1,0 +1,72 @@
+// Starts the built server, and calls it as the page would.
+import assert from "node:assert/strict";
+import { spawn } from "node:child_process";
+import { once } from "node:events";
+import { mkdtempSync, rmSync } from "node:fs";
+import { createServer } from "node:net";
+import { tmpdir } from "node:os";
+import { setTimeout as sleep } from "node:timers/promises";
+
+const port = await freePort();
+const site = `http://127.0.0.1:${port}`;
+let cookie = "";
+
+async function freePort() {
+  const listener = createServer().listen(0, "127.0.0.1");
+  await once(listener, "listening");
+  const { port } = listener.address();
+  await once(listener.close(), "close");
+  return port;
+}
+
+async function waitUntilUp() {
+  for (let tries = 0; tries < 300; tries++) {
+    if (await fetch(`${site}/healthz`).then((reply) => reply.ok, () => false)) return;
+    await sleep(100);
+  }
+  assert.fail("the server didn't start");
+}
+
+export async function call(name, args = {}) {
+  const reply = await fetch(`${site}/_calls/${name}`, {
+    method: "POST",
+    headers: {
+      "content-type": "application/json",
+      "idempotency-key": crypto.randomUUID(),
+      origin: site,
+      cookie,
+    },
+    body: JSON.stringify(args),
+    signal: AbortSignal.timeout(10_000),
+  });
+  const body = await reply.text();
+  assert(reply.ok, `${name}: ${reply.status} ${body}`);
+  cookie ||= reply.headers.getSetCookie().map((line) => line.split(";")[0]).join("; ");
+  return body && JSON.parse(body);
+}
+
+// Later requests are this person's.
+export async function signIn(login) {
+  cookie = "";
+  await call("account/sign_in", login);
+}
+
+// Runs `check` while the server is up. `prepare` is given the folder that will hold data/, and
+// returns any settings.
+export async function withServer(prepare, check) {
+  const folder = mkdtempSync(`${tmpdir()}/pledges-`);
+  const server = spawn(process.argv[2], {
+    env: { PORT: port, DATA: `${folder}/data`, ...prepare(folder) },
+    stdio: "ignore",
+    timeout: 300_000,
+  });
+  const stopped = once(server, "exit");
+  try {
+    await waitUntilUp();
+    await check();
+  } finally {
+    server.kill();
+    await stopped;
+    rmSync(folder, { recursive: true });
+  }
+}
