@@ -45,6 +45,13 @@ export async function call(name, args = {}) {
   return body && JSON.parse(body);
 }
 
+// The document for a screen, which has its queries' results in it.
+export async function page(path) {
+  const reply = await fetch(site + path, { headers: { accept: "text/html", cookie } });
+  assert(reply.ok, `${path}: ${reply.status}`);
+  return reply.text();
+}
+
 // Later requests are this person's.
 export async function signIn(login) {
   cookie = "";

@@ -1,0 +1,32 @@
+// The build at commit 1ab5163 saved data.tar.gz. Gran gives Ann's Mia $1 a lap and Bo's Leo $29,
+// each up to $60. Both are confirmed at 20 laps, and the organizer has marked Mia's $2 collected.
+import assert from "node:assert/strict";
+import { execFileSync } from "node:child_process";
+import { call, page, signIn, withServer } from "../helpers/server.mjs";
+
+const become = (name) => signIn({ email: `${name}@example.com`, password: "a-test-password" });
+const totals = { walkers: 2, laps: 40, sponsors: 1, pledged: 6000, collected: 200, is_final: true };
+
+function unpack(folder) {
+  execFileSync("tar", ["-xzf", `${import.meta.dirname}/data.tar.gz`, "-C", folder]);
+  return {};
+}
+
+await withServer(unpack, async () => {
+  await become("admin");
+  assert.deepEqual(await call("school_code/setting"), {});
+  assert.deepEqual(await call("walkathon/totals"), totals);
+  await call("school_code/make", { seen: {} });
+  const { code } = await call("school_code/setting");
+  assert.match(code, /^[2-9A-HJKMNP-Z]{10}$/);
+
+  await become("ann");
+  const home = await page("/");
+  assert(home.includes("Mia") && !home.includes(code));
+  const line = async () => (await call("books/mine"))[0].lines[0];
+  assert.deepEqual((await line()).mark, { may_undo: true });
+  await call("collecting/undo", { seen: (await line()).bill });
+  assert.deepEqual(await call("walkathon/totals"), { ...totals, collected: 0 });
+  await call("collecting/collect", { seen: (await line()).bill });
+  assert.deepEqual((await line()).mark, { marker: "Ann", may_undo: true });
+});
