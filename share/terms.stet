@@ -20,13 +20,6 @@ pub fn Terms.earned(self, laps: Laps) -> Cents {
   }
 }
 
-pub fn Terms.rate(self) -> Cents? {
-  match self {
-    :per_lap(per_lap) => per_lap.rate.units
-    :flat(_) => none
-  }
-}
-
 pub fn Terms.cap(self) -> Cents? {
   claim if self is :per_lap(deal) and deal.cap is some(limit) {
     result == some(limit.units)

@@ -42,9 +42,7 @@ pub fn own_walkers(db: State, user: User) -> Map<Text, Walker> {
 
 // Whether this user has to give the school code to add a walker.
 pub fn needs_code(db: State, user: User) -> Bool {
-  db.school_code is not none
-    and not is_marshal(user.role)
-    and db.walkers.count_by(it => it.family, user.id) == 0
+  db.school_code is not none and not is_marshal(user.role) and own_walkers(db, user).is_empty()
 }
 
 pub fn check_may_add_walker(db: State, user: User, typed_code: Text?) {

@@ -101,6 +101,31 @@ pub spec fn has_final_counts(db: State, sponsor_key: Str) -> Bool {
   }
 }
 
+pub spec fn is_uneven(db: State, sponsor_key: Str) -> Bool {
+  promises = promises_from(db, sponsor_key)
+  lowest_cap(promises) is some(cap)
+    and promises.sum(earned) > cap
+    and spans_families(db, sponsor_key)
+    and not has_one_rate(promises)
+}
+
+pub spec fn spans_families(db: State, sponsor_key: Str) -> Bool {
+  rows = pledges_from(db, sponsor_key)
+  any a in rows {
+    any b in rows {
+      db.walkers.row(a.1.walker_id)?.owner != db.walkers.row(b.1.walker_id)?.owner
+    }
+  }
+}
+
+pub spec fn has_one_rate(promises: [Promise]) -> Bool {
+  every a in promises {
+    every b in promises {
+      a.terms is :per_lap(one) and b.terms is :per_lap(other) and one.rate == other.rate
+    }
+  }
+}
+
 // The ids of a walker's pledges, in order.
 pub spec fn pledges_to(db: State, walker_id: Str) -> [Text] {
   claim every j in 0..result.size {

@@ -7,6 +7,7 @@ import ./laps
 import ./pledges
 import ./reports
 import ./rules
+import ./school_code
 import ./sponsors
 import ./state { State }
 
@@ -80,4 +81,10 @@ pub fn the_desk_shows_no_money(edit db: State, other: State, user: User) -> Proo
   db.collections = copy other.collections
   after = outcome(() => laps.desk(user, db))
   proof_only(identical(before, after))
+}
+
+pub fn just_organizers_get_the_code(db: State, user: User) -> Bool fails nothing {
+  claim result
+
+  (outcome(() => school_code.setting(user, db)) is :replied(_)) == (user.role >= organizer_rank)
 }

@@ -6,6 +6,7 @@ import server/backend { User }
 import ../share/money { Cents }
 import ../share/terms { Terms }
 import ./access
+import ./caps { Promise }
 import ./collecting { Bill, Mark }
 import ./contacts
 import ./ledger { Account, Standing }
@@ -50,7 +51,7 @@ pub Portion is fields.Fields
 
 export query list(user: User, db: State) -> List<Summary> {
   claim if succeeds {
-    every summary in result { summary.flags_any_cut(db) }
+    every summary in result { summary.flags_any_cut(db) and summary.flags_just_uneven(db) }
   }
 
   accounts = access.all_accounts(db, user)
@@ -62,6 +63,7 @@ export query list(user: User, db: State) -> List<Summary> {
   var summaries = List<Summary>()
   for account in accounts {
     invariant every summary in summaries { summary.flags_any_cut(db) }
+    invariant every summary in summaries { summary.flags_just_uneven(db) }
 
     is_listed_twice = aliases_of(db, user, account).any(alias => uses.get(alias) != 1)
     summaries.push(summary_of(db, user, account, is_listed_twice: is_listed_twice))
@@ -81,6 +83,10 @@ spec fn cuts_by_surprise(db: State, sponsor_key: Str) -> Bool {
     model.owed_for(db, row.0) < model.earned(model.promise_of(db, row.1))
       and model.stated_cap(row.1.terms) != cap
   }
+}
+
+spec fn Summary.flags_just_uneven(self, db: State) -> Bool {
+  @doubts.has(:uneven_split) == model.is_uneven(db, @sponsor_key)
 }
 
 export query statement(user: User, db: State, sponsor_key: Text) -> Statement {
@@ -137,6 +143,7 @@ fn summary_of(db: State, user: User, account: Account, is_listed_twice: Bool = f
   }
 
   claim if succeeds and account.is_true_to(db) { result.flags_any_cut(db) }
+  claim if succeeds and account.is_true_to(db) { result.flags_just_uneven(db) }
 
   var doubts = List<Doubt>()
   if do_caps_differ(account) { doubts.push(:caps_differ) }
@@ -168,12 +175,25 @@ fn do_caps_differ(account: Account) -> Bool {
 
 // Once a cap is full, a family that writes down a larger promise takes from the others' shares.
 fn is_split_unevenly(db: State, account: Account) -> Bool {
+  claim if account.is_true_to(db) { result == model.is_uneven(db, account.sponsor_key) }
+
   cap = account.cap else return false
-  first = account.entries[0]
-  (family, rate) = (db.family_of(first.walker_id), first.promise.terms.rate())
-  account.earned() > cap
-    and account.entries.any(it => db.family_of(it.walker_id) != family)
-    and (rate is none or account.entries.any(it => it.promise.terms.rate() != rate))
+  promises = account.entries.map(it => it.promise)
+  caps.total_earned(promises) > cap and spans_families(db, account) and not has_one_rate(promises)
+}
+
+fn spans_families(db: State, account: Account) -> Bool {
+  claim if account.is_true_to(db) { result == model.spans_families(db, account.sponsor_key) }
+
+  first = db.family_of(account.entries[0].walker_id)
+  account.entries.any(it => db.family_of(it.walker_id) != first)
+}
+
+fn has_one_rate(promises: [Promise]) -> Bool {
+  claim result == model.has_one_rate(promises)
+
+  :per_lap(first) = promises[0].terms else return false
+  promises.all(it => it.terms is :per_lap(deal) and deal.rate == first.rate)
 }
 
 // Someone who gave one family an email address and another a phone number has two caps. Only full

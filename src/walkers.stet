@@ -25,7 +25,19 @@ fn Profile.to_walker(self) -> Walker {
   Walker { name: @name, class_name: ClassName.of(tidied) else @class_name, lap_goal: @lap_goal }
 }
 
-export query needs_code(user: User, db: State) -> Bool { access.needs_code(db, user) }
+// Rule 14.
+pub spec fn is_let_in(db: State, user: User, typed_code: Text?) -> Bool {
+  saved = db.school_code else return true
+  user.role >= 1
+    or (any id: Text { db.walkers.row(id)?.owner == user.id })
+    or (typed_code is some(typed) and saved == state.for_organizers(spelling.plain_code(typed)))
+}
+
+export query needs_code(user: User, db: State) -> Bool {
+  claim succeeds and result != is_let_in(db, user, none)
+
+  access.needs_code(db, user)
+}
 
 export mutation add(
   user: User,
@@ -34,6 +46,11 @@ export mutation add(
   profile: Profile,
   school_code: Text? = none,
 ) -> Text {
+  claim if succeeds { is_let_in(old db, user, school_code) } else { identical(db, old db) }
+  claim if is_let_in(old db, user, school_code) and access.own_walkers(old db, user).size < 40 {
+    succeeds
+  }
+
   access.check_may_add_walker(db, user, school_code)
   if access.own_walkers(db, user).size >= max_walkers {
     fail calls.invalid("An account can have up to {max_walkers} walkers.")
@@ -45,6 +62,11 @@ export mutation add(
 }
 
 export mutation update(user: User, edit db: State, id: Text, change: Edit<Profile>) -> Profile {
+  // An edit is no way to get a walker without the school code.
+  claim every key: Text {
+    db.walkers.row(key)?.owner == (old db).walkers.row(key)?.owner
+  }
+
   family = access.check_may_change(db, user, id)
   saved = access.walker(db, user, id)
   typed = change.over(Profile(saved))
