@@ -172,7 +172,7 @@ fn is_only(db: State, id: Str, pledge: Pledge) -> Bool {
 // Rules 11 and 12.
 pub spec fn is_linked(db: State) -> Bool { all_have_walkers(db) and has_no_repeats(db) }
 
-spec fn all_have_walkers(db: State) -> Bool {
+pub spec fn all_have_walkers(db: State) -> Bool {
   every id: Text {
     (db.counts.row(id) is none or db.walkers.row(id) is not none)
       and (db.pledges.row(id) is not some(pledge)
@@ -180,7 +180,7 @@ spec fn all_have_walkers(db: State) -> Bool {
   }
 }
 
-spec fn has_no_repeats(db: State) -> Bool {
+pub spec fn has_no_repeats(db: State) -> Bool {
   every a: Text, b: Text {
     if a != b and db.pledges.row(a) is some(one) and db.pledges.row(b) is some(other) {
       one.walker_id != other.walker_id or one.sponsor_key != other.sponsor_key

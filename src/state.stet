@@ -270,6 +270,10 @@ pub State is saved_state.Stored {
     proved require kept_owners
 
     // Those look only at what changed. This shows that they're enough to cover every row.
+    // The two halves of `is_linked` are easier to prove one at a time.
+    spec is_checked = rules.is_linked(before) and checks.have_passed()
+    proved require if is_checked { rules.all_have_walkers(after) }
+    proved require if is_checked { rules.has_no_repeats(after) }
     proved require if rules.is_linked(before) and checks.have_passed() { rules.is_linked(after) }
   }
 }
