@@ -25,6 +25,8 @@ await withServer(unpack, async () => {
   assert(home.includes("Mia") && !home.includes(code));
   const line = async () => (await call("books/mine"))[0].lines[0];
   assert.deepEqual((await line()).mark, { may_undo: true });
+  const list = await page(`/walkers/${(await call("books/mine"))[0].walker_id}`);
+  assert(list.includes("Undo: Gran") && !list.includes("Marked by"));
   await call("collecting/undo", { seen: (await line()).bill });
   assert.deepEqual(await call("walkathon/totals"), { ...totals, collected: 0 });
   await call("collecting/collect", { seen: (await line()).bill });
