@@ -43,6 +43,7 @@ Who sees what
 - Anyone can make an account. A server has no school code until an organizer makes one, and while there's none, anyone can add a walker. The organizer's home screen says so.
 - A school code is ten random letters and digits, without 0, O, 1, I or L. Case, spaces and hyphens don't matter when it's typed, and any dash counts as a hyphen.
 - Only a family that has no walker is asked for the code, which includes one that has removed its last. Marshals and organizers aren't. Replacing the code leaves existing walkers alone.
+- An organizer is asked before a code is replaced or turned off, and is refused if another organizer has just changed it.
 - An account can have up to 40 walkers, so that a parent or a teacher can sign in for children who have no email. A walker can have up to 200 promises.
 - Amounts are in dollars, from $0.01 to $10,000. A count is from 0 to 300 laps.
 - A promise needs the sponsor's email address, or their phone number with its area code.

@@ -4,7 +4,7 @@ A pledge book for a school walkathon, written in Stet.
 
 - **Families** enter their sponsors' promises, each a flat sum or so much a lap with an optional cap. A chart shows what every further lap would raise. After the walk, each walker gets a collection list, on which a sponsor who backed several children has one cap divided among them.
 - **Marshals** tally laps at the lap desk, and confirm the counts.
-- **Organizers** set the date and the goal, see every walker and sponsor, download a spreadsheet and give out roles. They can demote or disable each other.
+- **Organizers** set the date, the goal and the school code, see every walker and sponsor, download a spreadsheet and give out roles. They can demote or disable each other.
 
 [NOTES.md](NOTES.md) has the rules, and the choices made where the brief is silent.
 
@@ -15,6 +15,12 @@ It needs Node 22.15 or later to build and test.
 
 Open http://127.0.0.1:8081, and sign in with those as the organizer. Families create their own accounts, and `stet run` prints the codes that it would mail them. Invite a marshal from People, since nobody can count their own walker's laps. The server also starts with no settings, and then has no organizer.
 
+**Make a school code first,** on the organizer's home screen, and send it home on the flyer. A family needs it to add its first walker. Until there's one, anyone on the internet can add a walker, and they keep it when a code is made.
+
+Two limits remain:
+- **Two contacts mean two caps.** A sponsor who is entered once by email and once by phone can be billed their cap twice, until an organizer corrects a contact.
+- **Any family with a walker can still join a sponsor's cap,** until that sponsor's counts are all confirmed. So it can lower the cap, take most of it or learn what the sponsor gives. Check the sponsors' list for "Caps differ", "Listed twice?" and "Uneven split?" before the counts are confirmed.
+
 To check a change, run `stet prove --thorough` and `stet test --thorough --scripts`.
 
 ## What's proved
@@ -24,6 +30,7 @@ The money, for any saved promises and counts:
 - A walker's book and a sponsor's statement have one bill for each of their promises, which is for that share and says truly whether it's waiting, due or collected. The school's pledged total is the sum of all the shares.
 - Another lap never lowers the sum of a walker's bills. For every count, the chart's total is what they'd be billed if that count were confirmed and nothing else changed (src/more_laps.stet). What a lap "raises" is what their sponsors would owe on top (src/forecast.stet).
 - If a promise is cut by a cap that it doesn't name, its sponsor's row in the organizer's list is flagged (src/sponsors.stet).
+- That row has an uneven split just when the sponsor's walkers earn more than the cap, are in two or more accounts, and aren't all promised one rate by the lap.
 
 For every mutation (src/rules.stet), and checked again on every change:
 - Only a marshal or an organizer changes a count, and never for a walker in their own account. Nor can that account change a counted walker's name or class. A confirmed count has to be reopened first.
@@ -31,35 +38,41 @@ For every mutation (src/rules.stet), and checked again on every change:
 - A promise has at most one collection, which is for what's owed. It follows that no later change makes a collection wrong (src/settled.stet).
 - Only a walker's family or an organizer changes the walker, their promises or their collections. Once the count is confirmed, only an organizer changes the first two.
 - Once all of a sponsor's counts are confirmed, only an organizer adds a promise from them. It follows that nobody but a marshal or an organizer can change a due bill's amount, or put it back to waiting (src/settled.stet).
+- A new collection records the account that marked it, and only an organizer undoes one that's recorded as another account's.
+- Only an organizer makes, replaces or turns off the school code.
 - Every promise and count has a walker, a sponsor has one promise for each walker, and the sponsor's details belong to that walker's family.
 
 The lookups that those rules share with the mutations are proved too: a rank's powers, a walker's family, whether counts are confirmed and whether a sponsor has paid.
 
 For particular requests:
+- While there's a school code, a family with no walker can add one only by giving it, and a refusal saves nothing. Nobody else is asked for it, and whoever gives it or isn't asked is accepted, up to 40 walkers. Editing a walker gives no account a new one (src/walkers.stet).
 - Adding a lap is accepted just when the rules allow it. A bill that's due can be collected by its family or an organizer, from a screen that's up to date.
 - A count, and a new promise's terms, are saved as they were sent. A collection is for the amount that the person was looking at.
 
 Who sees what (src/privacy.stet):
 - A walker's family and the organizers get the walker's book and chart. Anyone else gets a refusal that doesn't depend on the data. A family's list has just its own walkers.
 - Only organizers get the sponsors' list and statements, the totals by walker and the spreadsheet.
+- The query for the school code answers just organizers.
 - Just marshals and organizers get the lap desk, which is the same whatever has been promised or collected.
 
 Where the proofs stop:
 - They're about calls that finish without a panic, and end at the value that a query returns. They trust Stet's store, and its sign-in to say who is calling.
 - Those about requests cover the ones named here, and not one that's added later.
 - They take two promises to be one sponsor's just when they're saved under the same key, so a person with two keys has two caps.
-- They take a family to be one account, and a promise to be whatever a family entered. NOTES.md's open questions say what that allows.
+- They take a family to be one account, and a promise to be whatever a family entered. NOTES.md's other rules say what that allows.
 - Rows that another release saved are checked at a start against rules 11 and 12 of NOTES.md, which the proofs about laps and accepted requests rely on. Their collections aren't checked again.
 
 ## What's only tested
 - That two spellings of an email address or a phone number get the same key.
+- What a school code is made of, and that just case, spaces, dashes and invisible characters are ignored when it's typed.
 - That the other changes to walkers, promises, counts and collections are accepted when they're allowed, and what an edit saves. src/rules.tests tries each one, as each kind of person, at each stage of a walkathon.
 - That a walker is removed only with the details, count and promises that were on the screen, and which sponsors are suggested for a walker.
 - The sponsors' list, the totals by walker, the spreadsheet and the school's other totals, which are compared with the books after random steps.
-- That a sponsor who may be listed twice is flagged, and that nobody is flagged without cause.
-- The names in a reply, the number of counts that a bill waits for, and a statement's other figures.
-- That no reply or refusal tells an outsider a family's email address, who another family's child is, a sponsor's name or contact, or an amount beyond the school's totals (src/privacy.tests). Timing isn't compared, and NOTES.md says what the totals and a shared sponsor do give away. The compiler checks that only four functions can look inside a walker or a sponsor.
+- That a sponsor who may be listed twice is flagged, and that nobody gets "Listed twice?" or "Caps differ" without cause.
+- The names in a reply, whether it offers Undo, the number of counts that a bill waits for, and a statement's other figures.
+- That no reply or refusal tells an outsider the school code, a family's email address, who another family's child is, a sponsor's name or contact, or an amount beyond the school's totals (src/privacy.tests). Timing isn't compared, and NOTES.md says what the totals and a shared sponsor do give away. The compiler checks that only four functions can look inside a walker, a sponsor or the saved code.
 - All that the page shows, and what happens with stale screens, races, lost replies and restarts.
+- That data from before there were school codes or names on marks still opens (test/old_data.sh).
 
 ## Finding your way
 - src/ is the server. Start at state.stet for the data, access.stet for who may do what, and ledger.stet for the sums. model.stet says what those should come to, for the claims.
