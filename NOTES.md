@@ -8,9 +8,9 @@ Money
 1. A sponsor never owes more than their cap, however many children they back.
 2. Under the cap, each walker is owed just what they earned. Over it, the whole cap is divided in proportion to what each earned, to within a cent, and no cent is lost or made up.
 3. Walking another lap never lowers a walker's total.
-4. Nothing is marked collected until all of that sponsor's walkers have confirmed counts.
-5. What's marked collected is exactly what's owed, and a promise has at most one collection.
-6. Once any of a sponsor's money is collected, their promises and their walkers' counts can't change.
+4. No bill is paid more than its share, or at all before its sponsor's counts are all confirmed.
+5. What's received plus what families hold equals what's paid on bills plus gifts, to the cent.
+6. While any of a sponsor's payments stands, however small, their promises and their walkers' counts can't change.
 
 Laps
 
@@ -19,11 +19,14 @@ Laps
 
 Walkers and promises
 
-9. Only a walker's own family, or an organizer, can change the walker, their promises or what's collected for them.
+9. Only a walker's own family, or an organizer, can change the walker or their promises, or record a payment for them.
 10. Once a walker's laps are confirmed, only an organizer can change the walker or their promises. Once all of a sponsor's walkers are confirmed, only an organizer can add a promise from that sponsor. So no family can change a bill that's due.
 11. A sponsor has one promise for each walker, and every promise and count belongs to a walker.
 12. A sponsor's name and contact belong to the walker's family, even if an organizer entered them.
-13. A collection keeps who marked it. Nobody but an organizer undoes a mark that's recorded as another account's.
+
+Payments
+
+13. A payment keeps who recorded, received and voided it, and when, and is never edited or deleted. Nobody but an organizer receives one, or voids one that's been received. A family can void only one that it still holds.
 
 The school code
 
@@ -35,9 +38,9 @@ Who sees what
 | Who | Sees | Does |
 |-|-|-|
 | A visitor | The walkathon's name, date and goal | Joins, or signs in |
-| A family, which is any account | Their own walkers and sponsors, who marked each of their collections, the school's totals, and whether they need the school code. Of a shared sponsor, the cap, whether they've paid, how many other walkers there are, how many of those are unconfirmed and what they earn in all, but never who they are. Of any address that they try, whether it's a sponsor's who has been billed or has paid | Adds walkers, enters promises, marks them collected |
+| A family, which is any account | Their own walkers and sponsors, the payments that they recorded, what they have to hand in, the school's totals, and whether they need the school code. Of a payment that an organizer recorded, only their own walkers' parts, the method, the date and who recorded it. Of a shared sponsor, the cap, whether they've paid, how many other walkers there are, how many of those are unconfirmed and what they earn in all, but never who they are. Of any address that they try, whether it's a sponsor's who has been billed or has paid | Adds walkers, enters promises, records payments and voids those that they hold |
 | A marshal | Also every walker's name, class and laps, but no other family's sponsors or money. If a count can't be reopened, that some sponsor of the walker's has paid | Enters, confirms and reopens counts |
-| An organizer | Everything | All of that, for any walker. Undoes anyone's mark, sets up the walkathon and the school code, invites people and gives roles |
+| An organizer | Everything | All of that, for any walker. Records one payment for all of a sponsor's bills, receives and voids any payment, sets up the walkathon and the school code, invites people and gives roles |
 
 ## Other rules
 - Anyone can make an account. A server has no school code until an organizer makes one, and while there's none, anyone can add a walker. The organizer's home screen says so.
@@ -62,7 +65,14 @@ Who sees what
 - When a cap doesn't divide evenly, the fractions of a cent are carried on to the promises that were entered later.
 - A child who doesn't walk is confirmed at 0 laps. Their flat sums are still owed.
 - A promise that comes to $0.00 has nothing to collect.
-- A collection can be undone, which is the way to correct a count or a promise afterward. An organizer can undo any mark. A family can undo its own, and is told to ask an organizer about any other. A former organizer can't undo their marks for another family's walker, by rule 9.
-- The collection list and the sponsor's statement name whoever marked a collection. A mark from before names were kept shows none, and the walker's family or an organizer can undo it.
+- A payment is for one bill, for all of a sponsor's bills in the recorder's own account or, by an organizer, for all of a sponsor's bills. It's by cash, check or other, and may have a note of up to 60 characters.
+- A payment is from $0.01 to $10,000 over what's left on its bills. It's refused if nothing is left, or if what's left on any of them has changed since the person saw it.
+- A payment is divided in proportion to what's left on each bill, with fractions of a cent carried on as for a cap. The rest is a gift to the school, which belongs to no bill or walker, and isn't in "Collected".
+- A bill with some paid and some left is "Part paid". On the sponsors' list, a sponsor is "To collect" until nothing is left on any of their bills.
+- "To collect" leaves out bills that are waiting for a count. In the spreadsheet, Left is always Owed less Paid, so on an "Estimate" row it's an estimate too.
+- A payment that an organizer records is received at once, even for their own walker. Any other is with the family, gift included, until an organizer receives it. A later change of role doesn't alter that.
+- Voiding a sponsor's payments is the way to correct a count or a promise afterward. A payment is voided whole, and the others keep their parts and gifts. Receiving or voiding is refused if the payment has been received or voided since it was shown.
+- A bill lists the payments that stand and paid at least a cent of it. A void payment is listed only on the Payments screen, where it keeps the sponsor's name and contact from its first bill.
+- Each mark from before there were payments becomes a payment by "other" when the server starts, with the same amount, time and name, or no name if it had none. It's with the walker's family, unless another account marked it. Then that account received it, at the same time.
 - Removing a walker removes their promises. Once they have a count, only an organizer from another family can remove them, and not while it's confirmed.
 - A server holds one walkathon.
