@@ -84,6 +84,11 @@ view StatementScreen(sponsor_key: Text) at "/sponsors/{sponsor_key}" in Shell {
       "These promises disagree about the cap, so the lowest holds. To correct one, open its walker."
     </p>
   }
+  if @sponsor.doubts.has(:uneven_split) {
+    <p class="alert warning">
+      "The cap is divided between families, and these promises aren't all at one rate a lap, so a larger one takes from the other walkers. Check them with the sponsor. To correct one, open its walker."
+    </p>
+  }
   <Portions portions={@statement.portions}/>
 }
 

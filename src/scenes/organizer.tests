@@ -98,6 +98,19 @@ test "an uneven split shows beside other warnings, and has a filter" with scenar
   })
 }
 
+test "a statement explains an uneven split, if it has one" with scenarios, test_tabs {
+  play(() => {
+    school = small_school()
+    tab = school.admin.open_tab("/sponsors")
+    tab.click("Joe")
+    expect tab.count(css(".alert")) == 0
+    _ = add_pledge(school.bo, school.sam, "Joe", per_lap(29.00, 11.25))
+    wait(2s)
+    expect tab.texts(css(".alert")) is [only]
+      and only.starts_with("The cap is divided between families")
+  })
+}
+
 test "an organizer sees each walker's totals, and those of a class" with scenarios, test_tabs {
   play(() => {
     school = small_school()
