@@ -1,4 +1,4 @@
-// Divides what one sponsor owes among the walkers whom they back.
+// Divides what one sponsor owes, or pays, among the walkers whom they back.
 import ../share/money { Cents }
 import ../share/terms { Terms }
 import ../share/walking { Laps }
@@ -101,22 +101,30 @@ pub fn shares(promises: [Promise]) -> List<Cents> {
   // This settles where the odd cents go, which the chart and rule 3 depend on.
   claim every i in 0..promises.size { result[i] == model.share(promises, i) }
 
-  (cap, total) = (cap_of(promises), total_earned(promises))
-  owed = min(total, cap else total)
+  total = total_earned(promises)
+  divide(min(total, cap_of(promises) else total), promises.map(it => it.earned()))
+}
+
+// Divides `amount` in proportion to `sizes`, carrying fractions of a cent on to the later ones.
+pub fn divide(amount: Cents, sizes: [Size]) -> List<Cents> {
+  require 0 <= amount <= sizes.sum()
+  claim result.size == sizes.size and result.sum() == amount
+  claim every i in 0..sizes.size { is_in_proportion(result[i], amount, sizes[i], sizes.sum()) }
+  claim every i in 0..sizes.size { 0 <= result[i] <= sizes[i] }
+  claim every i in 0..sizes.size { result[i] == model.part(amount, sizes, i) }
+
+  total: Cents = sizes.sum()
   var divided = List<Cents>(), start = 0
-  for at, promise in promises {
-    invariant start == promises[..at].sum(it => it.earned()) and 0 <= start <= total
-    invariant divided.size == at and divided.sum() == mark(start, owed, total)
-    invariant every i in 0..at {
-      is_in_proportion(divided[i], owed, promises[i].earned(), total)
-    }
+  for at, size in sizes {
+    invariant start == sizes[..at].sum() and 0 <= start <= total
+    invariant divided.size == at and divided.sum() == mark(start, amount, total)
+    invariant every i in 0..at { is_in_proportion(divided[i], amount, sizes[i], total) }
+    invariant every i in 0..at { 0 <= divided[i] <= sizes[i] }
+    invariant every i in 0..at { divided[i] == model.part(amount, sizes, i) }
 
-    invariant every i in 0..at { 0 <= divided[i] <= promises[i].earned() }
-    invariant every i in 0..at { divided[i] == model.share(promises, i) }
-
-    end = start + promise.earned()
-    proof gap_is_fair(start, end, owed, total)
-    divided.push(mark(end, owed, total) - mark(start, owed, total))
+    end = start + size
+    proof gap_is_fair(start, end, amount, total)
+    divided.push(mark(end, amount, total) - mark(start, amount, total))
     start = end
   }
 

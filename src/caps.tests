@@ -43,3 +43,9 @@ test "a promise's stake gives the same share as dividing the whole" (promises: L
     expect stake_of(promises, at).share(promises[at].earned()) == share
   }
 }
+
+test "any amount is divided as a cap is" {
+  expect divide(2500, [2200, 800, 2000]) == [1100, 400, 1000]
+  expect divide(1000, [3200, 800, 2000]) == [533, 133, 334]
+  expect divide(1, [2667, 667, 1666, 0]) == [0, 0, 1, 0]
+}

@@ -53,6 +53,11 @@ pub spec fn share(promises: [Promise], at: Int) -> Int {
   share_if(promises, at, earned(promises[at]))
 }
 
+// What the item at `at` gets, if up to `amount` is divided in the same way among these `sizes`.
+pub spec fn part(amount: Int, sizes: [Size], at: Int) -> Int {
+  portion(amount, sizes[..at].sum(), sizes[at], sizes[at + 1..].sum())
+}
+
 // ## The saved rows
 
 // A confirmed count, or else the higher of the walker's goal and their count so far.
