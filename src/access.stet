@@ -7,7 +7,7 @@ import ./ledger { Account }
 import ./model
 import ./roles { is_marshal, is_organizer }
 import ./spelling
-import ./state { Collection, Pledge, Sponsor, State, Walker }
+import ./state { Payment, Pledge, Sponsor, State, Walker }
 
 const no_such_walker = "That walker wasn't found. They may have been removed."
 const no_such_pledge = "That promise wasn't found. It may have been removed."
@@ -124,9 +124,12 @@ pub fn pledge(db: State, user: User, id: Str) -> (Pledge, Sponsor) {
   (saved, sponsor)
 }
 
-// For a user who may see the collection's pledge.
-pub fn may_undo(user: User, collection: Collection) -> Bool {
-  is_organizer(user.role) or collection.marker_id is none or collection.marker_id == user.id
+// Whether a payment that this user records is received at once.
+pub fn takes_for_school(user: User) -> Bool { is_organizer(user.role) }
+
+// For a payment that stands.
+pub fn may_void(user: User, payment: Payment) -> Bool {
+  is_organizer(user.role) or (payment.slip.owner == user.id and payment.custody() is :held)
 }
 
 pub fn pledge_ids(db: State, user: User, walker_id: Str) -> List<Text> {

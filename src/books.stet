@@ -116,7 +116,7 @@ fn line_of(db: State, user: User, id: Str) -> Line {
     pledge: pledges.written(db, user, id),
     earned: entry.promise.earned(),
     bill: collecting.bill_of(account, id),
-    mark: collecting.mark_of(db, user, entry),
+    mark: collecting.mark_of(db, user, account, id),
     cap: account.cap,
     others: Others {
       count: account.entries.size - 1,

@@ -1,30 +1,31 @@
 // Marking what a sponsor owes as collected, and undoing that.
 import calls { Seen }
 import server/backend { Tx, User }
+import server/private_rows { Private }
 import ../share/money { Cents }
 import ./access
 import ./account { name_of }
-import ./ledger { Account, Entry, Standing }
+import ./ledger { Account, Standing }
 import ./model
 import ./rules
-import ./state { Collection, State }
+import ./state { Part, Payment, Slip, Stamp, State }
 
 // What someone is looking at when they mark it. If any of it has changed since, they're refused.
-pub data Bill { pledge_id: Text, amount: Cents, standing: Standing, collected_at: Moment? }
+pub data Bill { pledge_id: Text, amount: Cents, paid: Cents, left: Cents, standing: Standing }
 
 pub spec fn Bill.is_true_to(self, db: State) -> Bool {
   pledge = db.pledges.row(@pledge_id) else return false
-  collection = db.collections.row((pledge.sponsor_key, @pledge_id))
   is_final = model.has_final_counts(db, pledge.sponsor_key)
   has_right_standing = match @standing {
     :waiting => not is_final
     :nothing_owed => is_final and @amount == 0
-    :collected => is_final and @amount != 0 and collection?.amount == @amount
-    :due => is_final and @amount != 0 and collection?.amount != @amount
+    :collected => is_final and @amount != 0 and @left == 0
+    :due => is_final and @amount != 0 and @left != 0
   }
 
   @amount == model.owed_for(db, @pledge_id)
-    and @collected_at == collection?.at
+    and @paid == model.paid_for(db, @pledge_id)
+    and @left == @amount - @paid
     and has_right_standing
 }
 
@@ -38,25 +39,29 @@ pub fn bill_of(account: Account, pledge_id: Str) -> Bill {
   Bill {
     pledge_id,
     amount: entry.share,
+    paid: entry.paid,
+    left: entry.left(),
     standing: account.standing(entry),
-    collected_at: entry.collection?.at,
   }
 }
 
 // Who marked a bill collected, if that was kept, and whether the user may undo it.
 pub data Mark { marker: Text?, may_undo: Bool }
 
-pub fn mark_of(db: State, user: User, entry: Entry) -> Mark? {
-  collection = try entry.collection
+pub fn mark_of(db: State, user: User, account: Account, pledge_id: Str) -> Mark? {
+  (_, payment) = try account.payments.first_where(row => row.1.parts.has(pledge_id))
   Mark {
-    marker: collection.marker_id.map(id => name_of(db, id)),
-    may_undo: access.may_undo(user, collection),
+    marker: payment.recorder_id.map(id => name_of(db, id)),
+    may_undo: access.may_void(user, payment),
   }
 }
 
 export mutation collect(user: User, edit db: State, edit tx: Tx, seen: Seen<Bill>) {
   // What's marked collected is the amount that the person was looking at.
-  claim if succeeds { collected_for(db, seen.value.pledge_id) == seen.value.amount }
+  claim if succeeds {
+    model.paid_for(db, seen.value.pledge_id) == seen.value.amount
+  }
+
   claim if may_collect(old db, user, seen) { succeeds }
 
   id = seen.value.pledge_id
@@ -65,35 +70,40 @@ export mutation collect(user: User, edit db: State, edit tx: Tx, seen: Seen<Bill
     fail calls.invalid("Wait until all of {sponsor.name}'s walkers have their laps confirmed.")
   }
 
-  key = (pledge.sponsor_key, id)
-  if db.collections.has(key) { fail calls.invalid("That's already marked as collected.") }
-
   bill = bill_of(ledger.account_of(db, pledge.sponsor_key), id)
+  if bill.paid > 0 { fail calls.invalid("That's already marked as collected.") }
   seen.check_unchanged(bill)
-  if bill.amount == 0 {
-    fail calls.invalid("{sponsor.name} owes nothing for this promise.")
-  }
+  part =
+    Part.of(bill.amount) else fail calls.invalid("{sponsor.name} owes nothing for this promise.")
 
-  db.collections.insert(key, Collection { amount: bill.amount, at: tx.now, marker_id: user.id })
+  is_received = access.takes_for_school(user)
+  db.payments.insert(tx.new_id(), Payment {
+    sponsor_key: pledge.sponsor_key,
+    amount: bill.amount,
+    method: :other,
+    parts: Map.of([copy id], it => (copy it, part)),
+    slip: Private(if is_received { state.organizers } else { user.id }, Slip {
+      sponsor,
+      note: none,
+    }),
+    recorder_id: user.id,
+    recorded_at: tx.now,
+    received: if is_received { Stamp { user_id: user.id, at: tx.now } } else { none },
+    voided: none,
+  })
 }
 
-export mutation undo(user: User, edit db: State, seen: Seen<Bill>) {
-  claim if succeeds { collected_for(db, seen.value.pledge_id) is none }
-
+export mutation undo(user: User, edit db: State, edit tx: Tx, seen: Seen<Bill>) {
   id = seen.value.pledge_id
   (pledge, _) = access.pledge(db, user, id)
-  key = (pledge.sponsor_key, id)
-  if db.collections.get(key) is some(collection) and not access.may_undo(user, collection) {
+  account = ledger.account_of(db, pledge.sponsor_key)
+  (payment_id, payment) = account.payments.first_where(row => row.1.parts.has(id)) else return
+  if not access.may_void(user, payment) {
     fail calls.forbidden("Someone else marked this collected, so ask an organizer to undo it.")
   }
 
-  seen.check_unchanged(bill_of(ledger.account_of(db, pledge.sponsor_key), id))
-  db.collections.remove(key)
-}
-
-pub spec fn collected_for(db: State, id: Str) -> Cents? {
-  pledge = try db.pledges.row(id)
-  db.collections.row((pledge.sponsor_key, id))?.amount
+  seen.check_unchanged(bill_of(account, id))
+  db.payments.put(payment_id, Payment { ..payment, voided: Stamp { user_id: user.id, at: tx.now } })
 }
 
 // Whether the user is looking at a bill of theirs that's due, on a screen that's up to date.
@@ -105,7 +115,7 @@ pub spec fn may_collect(db: State, user: User, seen: Seen<Bill>) -> Bool {
     and bill.is_true_to(db)
     and bill.standing is :due
     and bill.amount > 0
-    and bill.collected_at is none
+    and bill.paid == 0
     and seen.check_unchanged(bill) succeeds
 }
 

@@ -1,5 +1,5 @@
-// Works out what each sponsor owes, from the saved promises and counts. No total is ever stored,
-// so none can go out of date. An account spans families, so it has nobody's name in it.
+// Works out what each sponsor owes and has paid, from the saved rows. No total is ever stored, so
+// none can go out of date. An account spans families, so nobody's name can be read from it.
 part ledger_sums
 
 import server/private_rows
@@ -7,7 +7,7 @@ import ../share/money { Cents }
 import ../share/walking { Laps }
 import ./caps { Promise, Stake }
 import ./model
-import ./state { Collection, Pledge, State }
+import ./state { Payment, Pledge, State }
 
 pub data Entry {
   pledge_id: Text,
@@ -15,11 +15,17 @@ pub data Entry {
   promise: Promise,
   is_confirmed: Bool,
   share: Cents,
-  collection: Collection?,
+  paid: Cents,
 }
 
-// All of one sponsor's promises, in the order that they were entered.
-pub data Account { sponsor_key: Text, cap: Cents?, entries: List<Entry> }
+// All of one sponsor's promises, and their payments that stand, in the order that they were
+// entered.
+pub data Account {
+  sponsor_key: Text,
+  cap: Cents?,
+  entries: List<Entry>,
+  payments: List<(Text, Payment)>,
+}
 
 // A promise is `waiting` until all of its sponsor's walkers have confirmed counts.
 pub type Standing = waiting | due | collected | nothing_owed
@@ -56,7 +62,7 @@ pub spec fn Entry.is_true_to(self, db: State) -> Bool {
     and identical(@promise, model.promise_of(db, pledge))
     and @is_confirmed == (db.counts.row(@walker_id)?.is_confirmed == true)
     and @share == model.owed_for(db, @pledge_id)
-    and identical(@collection, db.collections.row((pledge.sponsor_key, @pledge_id)))
+    and @paid == model.paid_for(db, @pledge_id)
 }
 
 fn pledges_from(db: State, sponsor_key: Str) -> List<(Text, Pledge)> {
@@ -69,6 +75,31 @@ fn pledges_from(db: State, sponsor_key: Str) -> List<(Text, Pledge)> {
   prove every row in wanted { found.has(row) }
   proof same_members_sorted(found, wanted, (a, b) => a.0 < b.0)
   found
+}
+
+fn payments_from(db: State, sponsor_key: Str) -> List<(Text, Payment)> {
+  claim identical(result, model.payments_from(db, sponsor_key))
+
+  found = db.payments.all_with_key(it => it.sponsor, sponsor_key).to_list()
+  spec wanted = model.payments_from(db, sponsor_key)
+  prove model.is_by_id(found)
+  prove every row in found { wanted.has(row) }
+  prove every row in wanted { found.has(row) }
+  proof same_members_sorted(found, wanted, (a, b) => a.0 < b.0)
+  found
+}
+
+fn paid_by_pledge(payments: [(Text, Payment)]) -> Map<Text, Cents> {
+  claim every id: Text {
+    (result.get(id) else 0) == payments.sum(row => model.part_of(row.1, id))
+  }
+
+  var paid = Map<Text, Cents>()
+  for (_, payment) in payments {
+    for id, part in payment.parts { paid.get_or_insert(id, 0) += part }
+  }
+
+  paid
 }
 
 pub fn account_of(db: State, sponsor_key: Str) -> Account {
@@ -92,20 +123,22 @@ pub fn account_of(db: State, sponsor_key: Str) -> Account {
   prove identical(promises, model.promises_from(db, sponsor_key))
   shares = caps.shares(promises)
   proof model.each_is_owed_its_share(db, sponsor_key)
+  payments = payments_from(db, sponsor_key)
+  paid = paid_by_pledge(payments)
   entries = List.filled_by(pledges.size, i => Entry {
     pledge_id: pledges[i].0,
     walker_id: pledges[i].1.walker_id,
     promise: promises[i],
     is_confirmed: db.is_confirmed(pledges[i].1.walker_id),
     share: shares[i],
-    collection: db.collections.get((sponsor_key, pledges[i].0)),
+    paid: paid.get(pledges[i].0) else 0,
   })
 
   prove every i in 0..entries.size { entries[i].share == model.owed_for(db, entries[i].pledge_id) }
   prove every i in 0..entries.size { entries[i].is_true_to(db) }
   prove entries.map(it => it.share) == shares
   prove entries.sum(it => it.share) == shares.sum()
-  Account { sponsor_key, cap: caps.cap_of(promises), entries }
+  Account { sponsor_key, cap: caps.cap_of(promises), entries, payments }
 }
 
 pub fn all_accounts(db: State) -> List<Account> {
@@ -140,13 +173,15 @@ spec fn is_listed(db: State, pledge_id: Str, accounts: [Account]) -> Bool {
   any account in accounts { account.sponsor_key == pledge.sponsor_key }
 }
 
+pub fn Entry.left(self) -> Cents { @share - @paid }
+
 pub fn Account.earned(self) -> Cents { @entries.sum(it => it.promise.earned()) }
 pub fn Account.owed(self) -> Cents { @entries.sum(it => it.share) }
-pub fn Account.collected(self) -> Cents { @entries.sum(it => it.collection?.amount else 0) }
+pub fn Account.collected(self) -> Cents { @entries.sum(it => it.paid) }
 pub fn Account.unconfirmed(self) -> Int { @entries.count(it => not it.is_confirmed) }
 
 pub fn Account.standing(self, entry: Entry) -> Standing {
-  standing_of(@unconfirmed(), entry.share, entry.collection?.amount else 0)
+  standing_of(@unconfirmed(), entry.share, entry.paid)
 }
 
 pub fn standing_of(unconfirmed: Int, owed: Cents, collected: Cents) -> Standing {

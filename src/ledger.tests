@@ -68,7 +68,7 @@ fn check_sponsor(all_books: [Book], name: Str) {
     }
 
     owed.push(line.bill.amount)
-    has_paid = has_paid or line.bill.collected_at is not none
+    has_paid = has_paid or line.bill.paid > 0
     is_final = is_final and book.is_confirmed
   }
 
@@ -150,7 +150,7 @@ test "in any order of events, caps hold and what's collected is what's owed" (st
       all_books = [copy school.ann, copy school.bo].flat_map(it => it.send(Server.books.mine()))
       for name in sponsor_names { check_sponsor(all_books, name) }
       check_reports(school.admin, all_books)
-      paid = all_books.flat_map(book => book.lines.filter(it => it.bill.collected_at is not none))
+      paid = all_books.flat_map(book => book.lines.filter(it => it.bill.paid > 0))
       expect school.ann.send(Server.walkathon.totals()).collected == paid.sum(it => it.bill.amount)
     }
   })

@@ -4,7 +4,7 @@ import server/private_rows
 import ../share/terms { Terms }
 import ../share/walking { Laps }
 import ./caps { Promise }
-import ./state { Pledge, State }
+import ./state { Payment, Pledge, State }
 
 // ## One sponsor's promises
 
@@ -100,6 +100,23 @@ pub spec fn owed_for(db: State, id: Str) -> Int {
   share(promises_from(db, pledge.sponsor_key), at)
 }
 
+// The sponsor's payments that stand, by id.
+pub spec fn payments_from(db: State, sponsor_key: Str) -> [(Text, Payment)] {
+  claim is_by_id(result)
+
+  db.payments.entries().filter(row => row.1.sponsor_key == sponsor_key and row.1.voided is none)
+}
+
+// What has been paid for the pledge that has this id.
+pub spec fn paid_for(db: State, id: Str) -> Int {
+  pledge = db.pledges.row(id) else return 0
+  payments_from(db, pledge.sponsor_key).sum(row => part_of(row.1, id))
+}
+
+pub spec fn part_of(payment: Payment, id: Str) -> Int {
+  if payment.parts.get(id) is some(cents) { cents } else { 0 }
+}
+
 pub spec fn has_final_counts(db: State, sponsor_key: Str) -> Bool {
   every row in pledges_from(db, sponsor_key) {
     db.counts.row(row.1.walker_id)?.is_confirmed == true
@@ -188,7 +205,7 @@ pub spec fn total_if(db: State, walker_id: Str, laps: Laps) -> Int {
 
 // ## Lemmas
 
-pub spec fn is_by_id(rows: [(Text, Pledge)]) -> Bool {
+pub spec fn is_by_id<T>(rows: [(Text, T)]) -> Bool {
   every j in 0..rows.size {
     every i in 0..j { rows[i].0 < rows[j].0 }
   }

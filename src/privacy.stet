@@ -78,7 +78,7 @@ pub fn the_desk_shows_no_money(edit db: State, other: State, user: User) -> Proo
 
   before = outcome(() => laps.desk(user, db))
   db.pledges = copy other.pledges
-  db.collections = copy other.collections
+  db.payments = copy other.payments
   after = outcome(() => laps.desk(user, db))
   proof_only(identical(before, after))
 }

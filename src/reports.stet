@@ -38,8 +38,8 @@ export query by_walker(user: User, db: State) -> List<WalkerTotal> {
       edit total = totals.get(entry.walker_id) else panic("each pledge has a walker")
       total.sponsors += 1
       total.raised += entry.share
-      total.collected += entry.collection?.amount else 0
-      if is_final and entry.collection is none { total.due += entry.share }
+      total.collected += entry.paid
+      if is_final { total.due += entry.left() }
     }
   }
 

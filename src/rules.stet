@@ -2,10 +2,12 @@
 import server/private_rows
 import ./ledger
 import ./roles { is_marshal, is_organizer }
-import ./state { Pledge, State }
+import ./state { Payment, Pledge, Stamp, State }
 
-// Whoever is making the change.
-pub data Actor { id: Text, rank: Int }
+// Whoever is making the change, and when.
+pub data Actor { id: Text, rank: Int, now: Moment }
+
+fn Actor.stamp(self) -> Stamp { Stamp { user_id: @id, at: @now } }
 
 fn Actor.looks_after(self, db: State, walker_id: Str) -> Bool {
   is_organizer(@rank) or db.family_of(walker_id) == @id
@@ -76,38 +78,82 @@ pub fn billed_sponsors_are_closed(before: State, after: State, actor: Actor) -> 
   })
 }
 
-pub fn own_collections(before: State, after: State, actor: Actor) -> Bool {
-  after.collections.all_changes(before.collections, (key, _, _) => {
-    before.pledges.get(key.1) is some(pledge) and actor.looks_after(before, pledge.walker_id)
+pub fn no_more_marks(before: State, after: State) -> Bool {
+  after.collections.all_changes(before.collections, (_, _, _) => false)
+}
+
+fn all_new_payments(before: State, after: State, rule: fn(Payment) -> Bool) -> Bool {
+  after.payments.all_changes(before.payments, (_, was, now) => {
+    was is not none or now is not some(payment) or rule(payment)
   })
 }
 
-pub fn marks_are_signed(before: State, after: State, actor: Actor) -> Bool {
-  after.collections.all_changes(before.collections, (_, _, now) => {
-    now is not some(collection) or collection.marker_id == actor.id
+pub fn own_bills(before: State, after: State, actor: Actor) -> Bool {
+  all_new_payments(before, after, payment => payment.parts.all((id, _) => {
+    after.pledges.get(id) is some(pledge)
+      and pledge.sponsor_key == payment.sponsor_key
+      and actor.looks_after(before, pledge.walker_id)
+  }))
+}
+
+// An organizer's payment is received at once, and any other is with whoever recorded it.
+pub fn payments_are_signed(before: State, after: State, actor: Actor) -> Bool {
+  all_new_payments(before, after, payment => {
+    is_in_right_hands = if is_organizer(actor.rank) {
+      payment.slip.owner == state.organizers and payment.received == actor.stamp()
+    } else {
+      payment.slip.owner == actor.id and payment.received is none
+    }
+
+    is_in_right_hands
+      and payment.recorder_id == actor.id
+      and payment.recorded_at == actor.now
+      and payment.voided is none
   })
 }
 
-pub fn others_marks_stay(before: State, after: State, actor: Actor) -> Bool {
-  is_organizer(actor.rank) or after.collections.all_changes(before.collections, (_, was, _) => {
-    was?.marker_id is not some(marker_id) or marker_id == actor.id
+// All that can happen to a payment is that it's received or voided.
+pub fn payments_stay(before: State, after: State) -> Bool {
+  after.payments.all_changes(before.payments, (_, was, now) => {
+    saved = was else return true
+    now is some(payment)
+      and payment == Payment { ..saved, received: payment.received, voided: payment.voided }
+  })
+}
+
+pub fn organizers_receive(before: State, after: State, actor: Actor) -> Bool {
+  after.payments.all_changes(before.payments, (_, was, now) => {
+    (some(saved), some(payment)) = (was, now) else return true
+    if payment.received == saved.received { return true }
+    is_organizer(actor.rank) and saved.custody() is :held and payment.received == actor.stamp()
+  })
+}
+
+pub fn holders_void(before: State, after: State, actor: Actor) -> Bool {
+  after.payments.all_changes(before.payments, (_, was, now) => {
+    (some(saved), some(payment)) = (was, now) else return true
+    if payment.voided == saved.voided { return true }
+    is_holder = saved.slip.owner == actor.id and saved.received is none
+    (is_organizer(actor.rank) or is_holder)
+      and saved.voided is none
+      and payment.voided == actor.stamp()
   })
 }
 
 pub fn confirmed_first(before: State, after: State) -> Bool {
-  after.collections.all_changes(before.collections, (key, _, now) => {
-    now is none
-      or (after.pledges.get(key.1)?.sponsor_key == key.0 and after.has_final_counts(key.0))
+  all_new_payments(before, after, payment => after.has_final_counts(payment.sponsor_key))
+}
+
+pub fn within_shares(before: State, after: State) -> Bool {
+  all_new_payments(before, after, payment => {
+    ledger.account_of(after, payment.sponsor_key).entries.all(entry => {
+      entry.paid <= entry.share or not payment.parts.has(entry.pledge_id)
+    })
   })
 }
 
-// A collection is made once, for the promise's whole share.
-pub fn exact_amounts(before: State, after: State) -> Bool {
-  after.collections.all_changes(before.collections, (key, was, now) => {
-    collection = now else return true
-    entries = ledger.account_of(after, key.0).entries
-    was is none and entries.any(it => it.pledge_id == key.1 and it.share == collection.amount)
-  })
+pub fn gifts_in_range(before: State, after: State) -> Bool {
+  all_new_payments(before, after, payment => 0 <= payment.gift() <= 1_000_000)
 }
 
 pub fn paid_pledges_stay(before: State, after: State) -> Bool {

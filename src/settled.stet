@@ -1,18 +1,24 @@
-// Rules 4 and 5 are tested when money is marked collected. This shows that no later change can make
-// them false, such as a new promise that would shrink a share that's been paid. It also shows that
-// no family can change a bill once it's due.
-import ./model { laps_of, owed_for, pledges_from, promises_from }
+// Rule 4 is tested when a payment is recorded. This shows that no later change can make it false,
+// such as a new promise that would shrink a share that's been paid. It also shows that no family
+// can change a bill once it's due.
+import ./model { laps_of, owed_for, paid_for, pledges_from, promises_from }
 import ./state { State }
 
-// Each collection is for a saved pledge whose sponsor's counts are confirmed, and is what's owed.
+// Each part of a payment that stands is for a bill of that sponsor's, which isn't overpaid.
 pub spec fn is_square(db: State) -> Bool {
-  opaque
-
-  every sponsor_key: Text, id: Text {
-    if db.collections.row((sponsor_key, id)) is some(collection) {
-      is_payable(db, sponsor_key, id, collection.amount)
+  every payment_id: Text, id: Text {
+    if db.payments.row(payment_id) is some(payment)
+        and payment.voided is none
+        and payment.parts.has(id) {
+      is_rightly_paid(db, payment.sponsor_key, id)
     }
   }
+}
+
+spec fn is_rightly_paid(db: State, sponsor_key: Str, id: Str) -> Bool {
+  db.pledges.row(id)?.sponsor_key == sponsor_key
+    and model.has_final_counts(db, sponsor_key)
+    and paid_for(db, id) <= owed_for(db, id)
 }
 
 pub spec fn is_payable(db: State, sponsor_key: Str, id: Str, amount: Int) -> Bool {
@@ -21,15 +27,18 @@ pub spec fn is_payable(db: State, sponsor_key: Str, id: Str, amount: Int) -> Boo
     and amount == owed_for(db, id)
 }
 
-// What `State.rules` proves of every change: each collection is either right as things now stand,
-// or was there before, along with all that its amount depends on.
-pub spec fn respects_collections(before: State, after: State) -> Bool {
-  every sponsor_key: Text, id: Text {
-    if after.collections.row((sponsor_key, id)) is some(collection) {
-      if identical(before.collections.row((sponsor_key, id)), some(collection)) {
-        is_untouched(before, after, sponsor_key)
+// What `State.rules` proves of every change: each part of a new payment is right as things now
+// stand. Any other payment that stands did so before, with the same parts and the same shares.
+pub spec fn respects_payments(before: State, after: State) -> Bool {
+  every payment_id: Text {
+    if after.payments.row(payment_id) is some(payment) and payment.voided is none {
+      if before.payments.row(payment_id) is some(saved) {
+        saved.voided is none
+          and saved.sponsor_key == payment.sponsor_key
+          and identical(saved.parts, payment.parts)
+          and is_untouched(before, after, payment.sponsor_key)
       } else {
-        is_payable(after, sponsor_key, id, collection.amount)
+        every id, _ in payment.parts { is_rightly_paid(after, payment.sponsor_key, id) }
       }
     }
   }
@@ -67,22 +76,8 @@ spec fn is_untouched(before: State, after: State, sponsor_key: Str) -> Bool {
 pub proof fn a_new_server_is_square() { claim is_square(State {}) }
 
 pub proof fn stays_square(before: State, after: State) {
-  require is_square(before) and respects_collections(before, after)
+  require is_square(before) and respects_payments(before, after)
   claim is_square(after)
-
-  prove every sponsor_key: Text, id: Text {
-    if after.collections.row((sponsor_key, id)) is some(collection) {
-      is_payable(after, sponsor_key, id, collection.amount)
-    }
-  } by {
-    stays_payable(
-      before,
-      after,
-      sponsor_key,
-      id,
-      after.collections.row((sponsor_key, id))?.amount else 0,
-    )
-  }
 }
 
 pub proof fn a_final_bill_stays(

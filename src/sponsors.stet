@@ -132,7 +132,7 @@ fn portions_of(db: State, user: User, account: Account) -> List<Portion> {
     is_confirmed: entry.is_confirmed,
     earned: entry.promise.earned(),
     bill: collecting.bill_of(account, entry.pledge_id),
-    mark: collecting.mark_of(db, user, entry),
+    mark: collecting.mark_of(db, user, account, entry.pledge_id),
   })
 }
 

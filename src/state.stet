@@ -6,6 +6,7 @@ import server/private_rows { Private }
 import server/saved_state
 import server/store
 import ../share/money { Cents, Goal }
+import ../share/paying { Method, Note }
 import ../share/terms { Terms }
 import ../share/walking { ClassName, LapGoal, Laps, WalkerName }
 import ./roles { Role }
@@ -50,11 +51,63 @@ pub PledgeIndexes is store.Indexes<Text, Pledge> {
   }
 }
 
-// `marker_id` is the account that marked it. It's none if it was saved before those were kept.
-pub data Collection { amount: Cents, at: Moment, marker_id: Text? = none }
+// No account has this id, so only an organizer can look inside a row that it owns.
+pub const organizers = "organizers"
 
-// No account has this id, so only an organizer can look inside.
-pub fn for_organizers(code: Str) -> Private<Text> { Private("organizers", Text(code)) }
+pub fn for_organizers(code: Str) -> Private<Text> { Private(organizers, Text(code)) }
+
+// Who did something, and when.
+pub data Stamp { user_id: Text, at: Moment }
+
+// A payment has its own copy of who the sponsor is, since it may outlast their promises.
+pub data Slip { sponsor: Sponsor, note: Note? }
+
+pub type Part = Cents where it > 0
+
+pub data Payment {
+  sponsor_key: Text,
+  amount: Cents,
+  method: Method,
+
+  // What it paid on each bill, by pledge id. The rest of the amount is a gift to the school.
+  parts: Map<Text, Part>,
+
+  // Its owner is the family that took the money, or `organizers` if one of those did.
+  slip: Private<Slip>,
+
+  // This is none if it was a mark that had no name.
+  recorder_id: Text?,
+  recorded_at: Moment,
+  received: Stamp?,
+  voided: Stamp?,
+}
+
+// A payment is `held` by a family until an organizer receives it.
+pub type Custody = held | received | void
+
+pub fn Payment.custody(self) -> Custody {
+  claim (result is :void) == (@voided is not none)
+  claim (result is :held) == (@voided is none and @received is none)
+
+  if @voided is not none { return :void }
+  if @received is none { :held } else { :received }
+}
+
+pub fn Payment.gift(self) -> Cents { @amount - @parts.values().sum(part => Int(part)) }
+
+// A void payment is in neither.
+pub data PaymentIndexes { sponsor: store.Index<Text>, holder: store.Index<Text> }
+
+pub PaymentIndexes is store.Indexes<Text, Payment> {
+  fn add_keys(edit self, _id: Text, payment: Payment) {
+    if payment.custody() is not :void { @sponsor.add(payment.sponsor_key) }
+    if payment.custody() is :held { @holder.add(payment.slip.owner) }
+  }
+}
+
+// How a bill was marked collected before there were payments. `marker_id` is the account that
+// marked it. It's none if it was saved before those were kept.
+pub data Collection { amount: Cents, at: Moment, marker_id: Text? = none }
 
 pub type State {
   pub walkathon: Walkathon = Walkathon {},
@@ -74,7 +127,10 @@ pub type State {
   // By id, which is also the order that they were entered in.
   pub pledges: store.Table<Text, Pledge, store.InMemory, PledgeIndexes> = store.Table(),
 
-  // By sponsor key and pledge id.
+  // By id, which is also the order that they were recorded in.
+  pub payments: store.Table<Text, Payment, store.InMemory, PaymentIndexes> = store.Table(),
+
+  // By sponsor key and pledge id. Only earlier releases add to this.
   pub collections: store.Table<(Text, Text), Collection> = store.Table(),
 }
 
@@ -116,11 +172,13 @@ pub fn State.is_billed(self, sponsor_key: Str) -> Bool {
   @pledges.count_by(it => it.sponsor, sponsor_key) > 0 and @has_final_counts(sponsor_key)
 }
 
-// Whether anything has been collected from this sponsor, for any walker.
+// Whether any payment from this sponsor stands, for any walker.
 pub fn State.has_paid(self, sponsor_key: Str) -> Bool {
-  claim result == any id: Text { @collections.row((sponsor_key, id)) is not none }
+  claim result == any id: Text {
+    @payments.row(id) is some(row) and row.sponsor_key == sponsor_key and row.voided is none
+  }
 
-  @collections.count_under(sponsor_key) > 0
+  @payments.count_by(it => it.sponsor, sponsor_key) > 0
 }
 
 pub fn State.has_paying_sponsor(self, walker_id: Str) -> Bool {
@@ -158,10 +216,11 @@ pub State is saved_state.Stored {
       walkers: _,
       counts: _,
       pledges: _,
+      payments: _,
       collections: _,
     } = after
 
-    actor = rules.Actor { id: tx.user_id, rank: tx.role }
+    actor = rules.Actor { id: tx.user_id, rank: tx.role, now: tx.now }
 
     kept_walkathon = tx.keeps_rule(
       "only an organizer edits the walkathon",
@@ -211,31 +270,46 @@ pub State is saved_state.Stored {
     )
     proved require kept_bills
 
-    kept_collections = tx.keeps_rule(
-      "a family marks only its own collections",
-      rules.own_collections(before, after, actor),
-    )
-    proved require kept_collections
-
-    kept_markers = tx.keeps_rule(
-      "a collection keeps who marked it",
-      rules.marks_are_signed(before, after, actor),
-    )
-    proved require kept_markers
-
-    kept_marks = tx.keeps_rule(
-      "only an organizer undoes another's mark",
-      rules.others_marks_stay(before, after, actor),
-    )
+    kept_marks =
+      tx.keeps_rule("nothing is marked without a payment", rules.no_more_marks(before, after))
     proved require kept_marks
+
+    kept_payments = tx.keeps_rule(
+      "a family records payments only for its own bills",
+      rules.own_bills(before, after, actor),
+    )
+    proved require kept_payments
+
+    kept_recorders = tx.keeps_rule(
+      "a payment keeps who recorded it",
+      rules.payments_are_signed(before, after, actor),
+    )
+    proved require kept_recorders
+
+    kept_records =
+      tx.keeps_rule("a payment is never edited or deleted", rules.payments_stay(before, after))
+    proved require kept_records
+
+    kept_receipts = tx.keeps_rule(
+      "only an organizer receives a payment",
+      rules.organizers_receive(before, after, actor),
+    )
+    proved require kept_receipts
+
+    kept_voids =
+      tx.keeps_rule("a family voids only what it holds", rules.holders_void(before, after, actor))
+    proved require kept_voids
 
     kept_waiting =
       tx.keeps_rule("collecting waits for every count", rules.confirmed_first(before, after))
     proved require kept_waiting
 
     kept_amounts =
-      tx.keeps_rule("what's collected is what's owed", rules.exact_amounts(before, after))
+      tx.keeps_rule("no bill is paid more than its share", rules.within_shares(before, after))
     proved require kept_amounts
+
+    kept_gifts = tx.keeps_rule("a gift is from $0 to $10,000", rules.gifts_in_range(before, after))
+    proved require kept_gifts
 
     kept_paid_pledges =
       tx.keeps_rule("a paid sponsor's pledges are final", rules.paid_pledges_stay(before, after))
@@ -246,8 +320,8 @@ pub State is saved_state.Stored {
     proved require kept_paid_counts
 
     if not tx.skips_proof {
-      // With `settled.stays_square`, this keeps each collection right for as long as it's saved.
-      proved require settled.respects_collections(before, after)
+      // With `settled.stays_square`, this keeps each payment right for as long as it stands.
+      proved require settled.respects_payments(before, after)
 
       // With `settled.a_final_bill_stays`, this shows that no family can change a bill that's due.
       proved require roles.is_marshal(actor.rank) or settled.respects_final_bills(before, after)

@@ -158,56 +158,127 @@ test "only an organizer adds to a sponsor who has been billed" {
     == (role is :organizer or not is_billed)
 }
 
-fn collect_for_mia(
-  edit db: State,
-  amount: Cents = 500,
-  sponsor_key: Str = "gran",
-  marker_id: Text? = "ann",
-) {
-  db.collections.put((sponsor_key, "for mia"), Collection { amount, at: Moment.epoch(), marker_id })
-}
+fn stamp(user_id: Str) -> Stamp { Stamp { user_id, at: Moment.epoch() } }
 
-test "nothing is collected until all of the sponsor's walkers are confirmed" {
-  expect after_the_walk().allows("ann", :family, db => collect_for_mia(edit db))
-  expect not sample()
-    .allows("ann", :organizer, db => collect_for_mia(edit db, sponsor_key: each("gran", "joe")))
-}
-
-test "what's collected is what's owed" {
-  expect not after_the_walk()
-    .allows("ann", :organizer, db => collect_for_mia(edit db, each(499, 501, 1000)))
-}
-
-test "a family marks only its own collections" {
-  expect after_the_walk()
-    .allows("olga", :organizer, db => collect_for_mia(edit db, marker_id: "olga"))
-  expect not after_the_walk()
-    .allows("bo", :marshal, db => collect_for_mia(edit db, marker_id: "bo"))
-}
-
-test "a collection keeps who marked it" {
-  (role, marker_id) = (each(Role.all), each<Text?>("ann", "olga", none))
-  expect after_the_walk().allows("ann", role, db => collect_for_mia(edit db, marker_id: marker_id))
-    == (marker_id == "ann")
-}
-
-test "only an organizer undoes another's mark, and nobody takes it over" {
-  (role, marker_id) = (each(Role.all), each<Text?>("ann", "olga", none))
-  var paid = after_the_walk()
-  collect_for_mia(edit paid, marker_id: marker_id)
-  expect paid.allows("ann", role, db => db.collections.remove(("gran", "for mia")))
-    == (role is :organizer or marker_id != "olga")
-  if marker_id != "ann" {
-    expect not paid.allows("ann", role, db => collect_for_mia(edit db))
+// A payment for Mia that a family has recorded, and still holds.
+fn held_by(family: Str, part: Part = 200) -> Payment {
+  Payment {
+    sponsor_key: "gran",
+    amount: part,
+    method: :cash,
+    parts: Map.of([part], it => (Text("for mia"), it)),
+    slip: Private(family, Slip { sponsor: Sponsor { name: "Gran", contact: "" }, note: none }),
+    recorder_id: Text(family),
+    recorded_at: Moment.epoch(),
+    received: none,
+    voided: none,
   }
 }
 
-test "once a sponsor has paid for one walker, nothing behind their shares can change" {
-  var paid = after_the_walk()
-  collect_for_mia(edit paid)
+fn taken_by(organizer: Str) -> Payment {
+  Payment { ..held_by(organizers), recorder_id: Text(organizer), received: stamp(organizer) }
+}
+
+fn State.may_save(self, user_id: Str, role: Role, payment: Payment, id: Str = "first") -> Bool {
+  @allows(user_id, role, db => db.payments.put(id, payment))
+}
+
+fn after_paying(payment: Payment) -> State {
+  var db = after_the_walk()
+  db.payments.put("first", payment)
+  db
+}
+
+test "nothing is marked without a payment" {
+  mark = Collection { amount: 500, at: Moment.epoch() }
+  expect not after_the_walk()
+    .allows("olga", :organizer, db => db.collections.put(("gran", "for mia"), mark))
+}
+
+test "nothing is paid until all of the sponsor's walkers are confirmed" {
+  expect after_the_walk().may_save("olga", :organizer, taken_by("olga"))
+  expect not sample()
+    .may_save("olga", :organizer, Payment { ..taken_by("olga"), sponsor_key: each("gran", "joe") })
+}
+
+test "no bill is paid more than its share, by the payments that stand" {
+  (part, voided) = (each(1, 300, 301, 500, 501), each(none, some(stamp("ann"))))
+  expect after_paying(Payment { ..held_by("ann"), voided })
+      .may_save("ann", :family, held_by("ann", part), id: "second")
+    == (part <= if voided is none { 300 } else { 500 })
+}
+
+test "a gift is from $0 to $10,000" {
+  amount = each(499, 500, 1_000_500, 1_000_501)
+  expect after_the_walk().may_save("ann", :family, Payment { ..held_by("ann", 500), amount })
+    == (amount is 500 | 1_000_500)
+}
+
+test "a family records payments only for its own bills" {
+  family = each("ann", "bo")
+  expect after_the_walk().may_save(family, :marshal, held_by(family)) == (family == "ann")
+}
+
+test "a payment keeps who recorded it, and when" {
+  forged = each(
+    Payment { ..held_by("ann"), recorder_id: "olga" },
+    Payment { ..held_by("ann"), recorder_id: none },
+    Payment { ..held_by("ann"), recorded_at: Moment.epoch() + 1s },
+    Payment { ..held_by("ann"), received: stamp("olga") },
+    Payment { ..held_by("ann"), voided: stamp("olga") },
+    Payment { ..held_by("bo"), recorder_id: "ann" },
+  )
+  expect not after_the_walk().may_save("ann", :family, forged)
+}
+
+test "just an organizer's payment is received at once" {
+  role = each(Role.all)
+  expect after_the_walk().may_save("ann", role, taken_by("ann")) == (role is :organizer)
+  expect after_the_walk().may_save("ann", role, held_by("ann")) == (role is not :organizer)
+}
+
+test "a payment is never edited or deleted" {
+  paid = after_paying(held_by("ann"))
+  edited = each(held_by("ann", 100), held_by("bo"), Payment { ..held_by("ann"), method: :check })
+  expect not paid.may_save("olga", :organizer, edited)
+  expect not paid.allows("olga", :organizer, db => db.payments.remove("first"))
+}
+
+test "only an organizer receives a payment, once, and in their own name" {
+  (role, receiver) = (each(Role.all), each("ann", "olga"))
+  received = Payment { ..held_by("ann"), received: stamp(receiver) }
+  expect after_paying(held_by("ann")).may_save("ann", role, received)
+    == (role is :organizer and receiver == "ann")
+  expect not after_paying(received)
+    .may_save("cy", :organizer, Payment { ..received, received: each(none, some(stamp("cy"))) })
+}
+
+test "a family voids only what it holds, and an organizer voids any payment" {
+  (user_id, role) = (each("ann", "bo"), each(Role.all))
+  saved =
+    each(held_by("ann"), Payment { ..held_by("ann"), received: stamp("olga") }, taken_by("ann"))
+  expect after_paying(saved).may_save(user_id, role, Payment { ..saved, voided: stamp(user_id) })
+    == (role is :organizer or saved == held_by(user_id))
+  expect not after_paying(saved).may_save(user_id, role, Payment { ..saved, voided: stamp("cy") })
+}
+
+test "a void payment stays as it is" {
+  void = Payment { ..held_by("ann"), voided: stamp("ann") }
+  changed = each(
+    held_by("ann"),
+    Payment { ..void, voided: stamp("olga") },
+    Payment { ..void, received: stamp("olga") },
+  )
+  expect not after_paying(void).may_save("olga", :organizer, changed)
+}
+
+test "while a sponsor has paid even a cent, nothing behind their shares can change" {
+  voided = each(none, some(stamp("ann")))
+  var paid = after_paying(Payment { ..held_by("ann", 1), voided })
   paid.walkers.insert("leo", walker_of("ann"))
+  is_open = voided is not none
   expect paid.allows("olga", :organizer, db => db.pledges.put("new", pledge_to("sam", "joe")))
-  expect not paid.allows("olga", :organizer, db => db.pledges.put("new", pledge_to("leo")))
-  expect not paid.allows("olga", :organizer, db => db.pledges.remove("for sam"))
-  expect not paid.allows("olga", :organizer, db => set_count(edit db, "sam", 30, false))
+  expect paid.allows("olga", :organizer, db => db.pledges.put("new", pledge_to("leo"))) == is_open
+  expect paid.allows("olga", :organizer, db => db.pledges.remove("for sam")) == is_open
+  expect paid.allows("olga", :organizer, db => set_count(edit db, "sam", 30, false)) == is_open
 }
