@@ -14,6 +14,7 @@ import server/private_rows
 import server/saved_state
 import ./access
 import ./more_laps  // so that it's proved
+import ./old_marks
 import ./people
 import ./privacy  // so that it's proved
 import ./routes
@@ -21,12 +22,14 @@ import ./rules
 import ./state { database }
 import ./ledger
 
-// Only these functions can look inside a private row. The last two give out just a number of laps,
-// and whether a rule is kept. This doesn't cover a copy of what they return.
+// Only these functions can look inside a private row. The last three give out just a number of
+// laps, another private row and whether a rule is kept. This doesn't cover a copy of what they
+// return.
 claim never uses private_rows.read_as except [
   access.open,
   access.open_for_marshal,
   ledger.expected_laps,
+  old_marks.payment_for,
   rules.laps_stay_with_the_child,
 ]
 
@@ -39,6 +42,7 @@ fn main() {
   with saved_state.Store = database.open(state.store_options) {
     // After a deploy, a returning visitor then downloads only what has changed in the scripts.
     earlier_pages.remember(edit page, database.upload_folder().path)
+    old_marks.convert()
     people.add_first_organizer()
 
     // Up to four cores serve requests. They share what's provided above, and each has its own

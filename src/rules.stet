@@ -78,6 +78,11 @@ pub fn billed_sponsors_are_closed(before: State, after: State, actor: Actor) -> 
   })
 }
 
+// No mark is left by the time that requests are served, so none of those can pass for this.
+pub fn is_converting_marks(before: State, after: State, actor: Actor) -> Bool {
+  actor.id == "" and after.collections.size() < before.collections.size()
+}
+
 pub fn no_more_marks(before: State, after: State) -> Bool {
   after.collections.all_changes(before.collections, (_, _, _) => false)
 }

@@ -130,7 +130,7 @@ pub type State {
   // By id, which is also the order that they were recorded in.
   pub payments: store.Table<Text, Payment, store.InMemory, PaymentIndexes> = store.Table(),
 
-  // By sponsor key and pledge id. Only earlier releases add to this.
+  // By sponsor key and pledge id. It's empty once a start has turned these into payments.
   pub collections: store.Table<(Text, Text), Collection> = store.Table(),
 }
 
@@ -221,6 +221,13 @@ pub State is saved_state.Stored {
     } = after
 
     actor = rules.Actor { id: tx.user_id, rank: tx.role, now: tx.now }
+
+    // These payments weren't made by the actor, and no proof knows what an earlier release saved.
+    if rules.is_converting_marks(before, after, actor) {
+      is_square = rules.confirmed_first(before, after) and rules.within_shares(before, after)
+      tx.guard_rule("an old mark pays no more than was due", is_square)
+      return
+    }
 
     kept_walkathon = tx.keeps_rule(
       "only an organizer edits the walkathon",

@@ -4,7 +4,7 @@ import ./caps { per_lap }
 
 // Ann's Mia has 10 laps confirmed, and Bo's Sam has 30 that aren't. Gran gives each $1 a lap, up to
 // $20, so Mia's share is $5.
-fn sample() -> State {
+pub fn sample() -> State {
   var db = State {}
   db.walkers.insert("mia", walker_of("ann"))
   db.walkers.insert("sam", walker_of("bo"))
@@ -161,13 +161,13 @@ test "only an organizer adds to a sponsor who has been billed" {
 fn stamp(user_id: Str) -> Stamp { Stamp { user_id, at: Moment.epoch() } }
 
 // A payment for Mia that a family has recorded, and still holds.
-fn held_by(family: Str, part: Part = 200) -> Payment {
+pub fn held_by(family: Str, part: Part = 200) -> Payment {
   Payment {
     sponsor_key: "gran",
     amount: part,
     method: :cash,
     parts: Map.of([part], it => (Text("for mia"), it)),
-    slip: Private(family, Slip { sponsor: Sponsor { name: "Gran", contact: "" }, note: none }),
+    slip: Private(family, Slip { sponsor: Sponsor { name: "A sponsor", contact: "" }, note: none }),
     recorder_id: Text(family),
     recorded_at: Moment.epoch(),
     received: none,
@@ -175,7 +175,7 @@ fn held_by(family: Str, part: Part = 200) -> Payment {
   }
 }
 
-fn taken_by(organizer: Str) -> Payment {
+pub fn taken_by(organizer: Str) -> Payment {
   Payment { ..held_by(organizers), recorder_id: Text(organizer), received: stamp(organizer) }
 }
 
@@ -193,6 +193,19 @@ test "nothing is marked without a payment" {
   mark = Collection { amount: 500, at: Moment.epoch() }
   expect not after_the_walk()
     .allows("olga", :organizer, db => db.collections.put(("gran", "for mia"), mark))
+}
+
+test "only a start turns a mark into a payment, which can't overpay its bill" {
+  (user_id, part) = (each("", "olga"), each(500, 501))
+  var marked = after_the_walk()
+  marked.collections.put(("gran", "for mia"), Collection { amount: 500, at: Moment.epoch() })
+  is_allowed = marked.allows(user_id, :organizer, db => {
+    db.collections.remove(("gran", "for mia"))
+    db.payments.put("first", held_by("ann", part))
+  })
+
+  expect is_allowed == (user_id == "" and part == 500)
+  expect not after_the_walk().may_save("", :family, held_by("ann"))
 }
 
 test "nothing is paid until all of the sponsor's walkers are confirmed" {
