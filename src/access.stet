@@ -11,6 +11,7 @@ import ./state { Payment, Pledge, Sponsor, State, Walker }
 
 const no_such_walker = "That walker wasn't found. They may have been removed."
 const no_such_pledge = "That promise wasn't found. It may have been removed."
+const no_such_payment = "That payment wasn't found."
 
 // ## Families and organizers
 
@@ -127,9 +128,18 @@ pub fn pledge(db: State, user: User, id: Str) -> (Pledge, Sponsor) {
 // Whether a payment that this user records is received at once.
 pub fn takes_for_school(user: User) -> Bool { is_organizer(user.role) }
 
-// For a payment that stands.
-pub fn may_void(user: User, payment: Payment) -> Bool {
-  is_organizer(user.role) or (payment.slip.owner == user.id and payment.custody() is :held)
+pub fn payment(db: State, user: User, id: Str) -> Payment {
+  saved = db.payments.get(id) else fail calls.not_found(no_such_payment)
+  if open(user, saved.slip) is none { fail calls.not_found(no_such_payment) }
+  saved
+}
+
+pub fn may_void(user: User, saved: Payment) -> Bool {
+  match saved.custody() {
+    :held => is_organizer(user.role) or saved.slip.owner == user.id
+    :received => is_organizer(user.role)
+    :void => false
+  }
 }
 
 pub fn pledge_ids(db: State, user: User, walker_id: Str) -> List<Text> {

@@ -3,9 +3,10 @@ import server/backend { User }
 import ../share/money { Cents }
 import ../share/walking { Laps }
 import ./access
-import ./collecting { Bill, Mark }
+import ./collecting { Bill }
 import ./ledger { Account }
 import ./model
+import ./payments { Credit }
 import ./pledges { Written }
 import ./rules
 import ./state { State }
@@ -19,7 +20,7 @@ pub data Line {
   pledge: Written,
   earned: Cents,
   bill: Bill,
-  mark: Mark?,
+  credits: List<Credit>,
   cap: Cents?,
   others: Others,
   unconfirmed: Int,
@@ -116,7 +117,7 @@ fn line_of(db: State, user: User, id: Str) -> Line {
     pledge: pledges.written(db, user, id),
     earned: entry.promise.earned(),
     bill: collecting.bill_of(account, id),
-    mark: collecting.mark_of(db, user, account, id),
+    credits: payments.credits_of(db, user, account, id),
     cap: account.cap,
     others: Others {
       count: account.entries.size - 1,

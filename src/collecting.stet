@@ -1,10 +1,9 @@
-// Marking what a sponsor owes as collected, and undoing that.
+// Marking what a sponsor owes as collected.
 import calls { Seen }
 import server/backend { Tx, User }
 import server/private_rows { Private }
 import ../share/money { Cents }
 import ./access
-import ./account { name_of }
 import ./ledger { Account, Standing }
 import ./model
 import ./rules
@@ -45,17 +44,6 @@ pub fn bill_of(account: Account, pledge_id: Str) -> Bill {
   }
 }
 
-// Who marked a bill collected, if that was kept, and whether the user may undo it.
-pub data Mark { marker: Text?, may_undo: Bool }
-
-pub fn mark_of(db: State, user: User, account: Account, pledge_id: Str) -> Mark? {
-  (_, payment) = try account.payments.first_where(row => row.1.parts.has(pledge_id))
-  Mark {
-    marker: payment.recorder_id.map(id => name_of(db, id)),
-    may_undo: access.may_void(user, payment),
-  }
-}
-
 export mutation collect(user: User, edit db: State, edit tx: Tx, seen: Seen<Bill>) {
   // What's marked collected is the amount that the person was looking at.
   claim if succeeds {
@@ -93,19 +81,6 @@ export mutation collect(user: User, edit db: State, edit tx: Tx, seen: Seen<Bill
   })
 }
 
-export mutation undo(user: User, edit db: State, edit tx: Tx, seen: Seen<Bill>) {
-  id = seen.value.pledge_id
-  (pledge, _) = access.pledge(db, user, id)
-  account = ledger.account_of(db, pledge.sponsor_key)
-  (payment_id, payment) = account.payments.first_where(row => row.1.parts.has(id)) else return
-  if not access.may_void(user, payment) {
-    fail calls.forbidden("Someone else marked this collected, so ask an organizer to undo it.")
-  }
-
-  seen.check_unchanged(bill_of(account, id))
-  db.payments.put(payment_id, Payment { ..payment, voided: Stamp { user_id: user.id, at: tx.now } })
-}
-
 // Whether the user is looking at a bill of theirs that's due, on a screen that's up to date.
 pub spec fn may_collect(db: State, user: User, seen: Seen<Bill>) -> Bool {
   bill = seen.value
@@ -123,7 +98,7 @@ pub spec fn may_collect(db: State, user: User, seen: Seen<Bill>) -> Bool {
 pub fn check_none_collected(db: State, sponsor_key: Str, name: Str) {
   if db.has_paid(sponsor_key) {
     fail calls.invalid(
-      "Money has been collected from {name}, so their promises are final. An organizer can undo that."
+      "Money has been collected from {name}, so their promises are final. An organizer can void their payments."
     )
   }
 }

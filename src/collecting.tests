@@ -5,6 +5,7 @@ import ./books { School, small_school }
 import ./caps { per_lap }
 import ./laps { confirm_laps, seen_tally }
 import ./main { play }
+import ./payments { seen_payment }
 import ./people { invited }
 import ./pledges { add_pledge, change_pledge, from_sponsor, remove_pledge }
 import ./walkers { add_walker }
@@ -39,13 +40,12 @@ test "a shared sponsor waits for another family's count, but the others don't" w
   })
 }
 
-test "only the walker's family or an organizer can collect or undo" with scenarios {
+test "only the walker's family or an organizer can collect" with scenarios {
   play(() => {
     school = after_the_walk()
     bill = seen_bill(school, school.mia, "Gran")
     for stranger in [copy school.bo, invited("max", :marshal).0] {
       expect stranger.send(Server.collecting.collect(bill)) fails e and e.kind is :not_found
-      expect stranger.send(Server.collecting.undo(bill)) fails e and e.kind is :not_found
     }
 
     school.admin.send(Server.collecting.collect(bill))
@@ -77,7 +77,7 @@ test "a stranger can't cut a bill that's due, or put it back to waiting" with sc
   })
 }
 
-test "once a sponsor has paid, their shares are fixed until that's undone" with scenarios {
+test "once a sponsor has paid, their shares are fixed until that's voided" with scenarios {
   play(() => {
     school = after_the_walk()
     School { ann, bo, admin, mia, sam, .. } = school
@@ -92,7 +92,7 @@ test "once a sponsor has paid, their shares are fixed until that's undone" with 
     expect admin.send(reopening) fails e and e.message.contains("has already paid")
     remove_pledge(admin, joes)
 
-    admin.send(Server.collecting.undo(seen_bill(school, mia, "Gran")))
+    admin.send(Server.payments.void(seen_payment(school, mia)))
     admin.send(reopening)
   })
 }
@@ -111,32 +111,6 @@ test "of a collection and a recount that race, just one happens" with scenarios 
       expected: Standing = if replies[0].status() == 200 { :collected } else { :waiting }
       expect school.line(school.mia, "Gran").bill.standing == expected
     })
-  })
-}
-
-test "a family's late Undo doesn't remove the mark that an organizer has made since"
-    with scenarios {
-  play(() => {
-    school = after_the_walk()
-    School { ann, admin, mia, .. } = school
-    collecting = Server.collecting.collect(seen_bill(school, mia, "Gran"))
-    ann.send(collecting)
-    undoing = Server.collecting.undo(seen_bill(school, mia, "Gran"))
-    admin.send(undoing)
-    admin.send(collecting)
-    expect ann.send(undoing) fails e and e.message.contains("ask an organizer")
-  })
-}
-
-test "a former organizer's mark stays theirs, but is out of their reach" with scenarios {
-  play(() => {
-    (school, (olga, olga_id)) = (after_the_walk(), invited("olga", :organizer))
-    olga.send(Server.collecting.collect(seen_bill(school, school.mia, "Gran")))
-    school.admin.send(Server.people.set_role(olga_id, :marshal))
-    undoing = Server.collecting.undo(seen_bill(school, school.mia, "Gran"))
-    expect olga.send(undoing) fails e and e.kind is :not_found
-    expect school.ann.send(undoing) fails e and e.kind is :forbidden
-    expect school.line(school.mia, "Gran").mark?.marker == "olga"
   })
 }
 

@@ -120,7 +120,7 @@ fn check_unchanged(seen: Seen<Tally>, tally: Tally) {
 fn save(edit db: State, user: User, tally: Tally, laps: Laps, is_confirmed: Bool) {
   if db.has_paying_sponsor(tally.walker_id) {
     fail calls.invalid(
-      "A sponsor of {tally.name}'s has already paid. Ask an organizer to undo that first."
+      "A sponsor of {tally.name}'s has already paid. Ask an organizer to void their payments first."
     )
   }
 

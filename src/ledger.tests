@@ -9,6 +9,7 @@ import ./caps { per_lap }
 import ./collecting { after_the_walk }
 import ./laps { confirm_laps, seen_tally }
 import ./main { play }
+import ./payments
 import ./pledges { add_pledge, change_pledge, remove_pledge }
 import ./reports
 import ./sponsors
@@ -17,7 +18,7 @@ import ./walkathon
 type OneOfThree = Int where 0 <= it <= 2
 type Price = Int where 1 <= it <= 5_000
 
-type Move = flat(Price) | capped(Price, Price) | remove | recount(Laps) | reopen | collect | undo
+type Move = flat(Price) | capped(Price, Price) | remove | recount(Laps) | reopen | collect | void
 
 data Step { walker: OneOfThree, sponsor: OneOfThree, move: Move }
 
@@ -41,7 +42,9 @@ fn take_step(school: School, step: Step) {
     }
     (:remove, some(found)) => remove_pledge(admin, found.pledge)
     (:collect, some(found)) => admin.send(Server.collecting.collect(Seen.of(found.bill)))
-    (:undo, some(found)) => admin.send(Server.collecting.undo(Seen.of(found.bill)))
+    (:void, some(found)) => if found.credits.first()?.receipt is some(receipt) {
+      admin.send(Server.payments.void(Seen.of(receipt.status)))
+    }
     (_, none) => {}
   }
 }

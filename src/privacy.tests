@@ -10,6 +10,7 @@ import ./caps { per_lap }
 import ./collecting { Bill }
 import ./laps { Tally, enter_laps, seen_tally }
 import ./main { play }
+import ./payments { Status }
 import ./people { invited }
 import ./pledges { Details, Written, add_pledge, change_pledge, from_sponsor }
 import ./school_code { Setting, make_code, seen_setting }
@@ -41,12 +42,17 @@ fn Cast.bills(self, walker_id: Str) -> List<Seen<Bill>> {
   @admin.send(Server.books.one(walker_id)).lines.map(line => Seen.of(line.bill))
 }
 
+fn Cast.payments(self, walker_id: Str) -> List<Seen<Status>> {
+  credits = @admin.send(Server.books.one(walker_id)).lines.flat_map(line => line.credits)
+  credits.filter_map(it => it.receipt?.status).map(status => Seen.of(status))
+}
+
 fn Cast.rewrite_gran(self, details: Details) -> Reply {
   @ann.post_call(Server.pledges.update(@gran_to_mia.id, Edit.of(@gran_to_mia.details, details)))
 }
 
 // two_worlds can't make up a bill or a tally that's accepted. So here the outsiders confirm,
-// reopen, collect and undo, and meet each refusal that another family's rows can cause.
+// reopen, collect and void, and meet each refusal that another family's rows can cause.
 fn Cast.walk_and_collect(self) {
   Cast { admin, ann, bo, max, mia, sam, .. } = self
   change_pledge(bo, bo.send(Server.books.one(sam)).lines[0].pledge, "Gran", :flat(6.00))
@@ -83,7 +89,7 @@ fn Cast.walk_and_collect(self) {
   expect add_pledge(bo, add_walker(bo, "Latecomer"), "Gran", :flat(1.00)) fails e
     and e.message.contains("Money has been collected")
   bo.send(Server.collecting.collect(@bills(sam)[0]))
-  bo.send(Server.collecting.undo(@bills(sam)[0]))
+  bo.send(Server.payments.void(@payments(sam)[0]))
 }
 
 // Bo removes a walker who shares Gran's cap, and tries to remove Mia by guessing who she is.
@@ -100,14 +106,17 @@ fn unnamed_tally(admin: TestClient, walker_id: Str) -> Seen<Tally> {
   Seen.of(Tally { ..seen_tally(admin, walker_id).value, name: "" })
 }
 
-// The outsiders read the school's totals, and try to mark Mia's bills by guessing at them.
+// The outsiders read the school's totals, and try to change Mia's bills by guessing at them.
 fn Cast.pry(self) {
   for outsider in [copy @bo, copy @max] {
     _ = outsider.send(Server.walkathon.totals())
     for bill in @bills(@mia) {
       guess = Seen.of(Bill { ..bill.value, amount: 500 })
       expect outsider.send(Server.collecting.collect(guess)) fails e and e.kind is :not_found
-      expect outsider.send(Server.collecting.undo(guess)) fails e and e.kind is :not_found
+    }
+
+    for payment in @payments(@mia) {
+      expect outsider.send(Server.payments.void(payment)) fails e and e.kind is :not_found
     }
   }
 }

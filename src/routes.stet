@@ -7,6 +7,7 @@ import ./books
 import ./collecting
 import ./forecast
 import ./laps
+import ./payments
 import ./people
 import ./pledges
 import ./reports
@@ -31,6 +32,7 @@ pub fn add(edit router: backend.Router) {
   collecting.add_routes(edit router)
   forecast.add_routes(edit router)
   laps.add_routes(edit router)
+  payments.add_routes(edit router)
   people.add_routes(edit router)
   pledges.add_routes(edit router)
   reports.add_routes(edit router)

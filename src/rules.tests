@@ -8,6 +8,7 @@ import ./caps { per_lap }
 import ./collecting
 import ./laps { confirm_laps, enter_laps, seen_tally }
 import ./main { play }
+import ./payments { Status }
 import ./people { invited }
 import ./pledges { add_pledge, change_pledge, remove_pledge }
 import ./roles { Role }
@@ -37,7 +38,7 @@ type Attempt =
   | confirm
   | reopen
   | collect
-  | undo
+  | void
 
 fn is_allowed(attempt: Attempt, stage: Stage, role: Role, is_family: Bool) -> Bool {
   looks_after = is_family or role is :organizer
@@ -51,9 +52,10 @@ fn is_allowed(attempt: Attempt, stage: Stage, role: Role, is_family: Bool) -> Bo
     :enter | :add_lap => may_count and not stage.is_confirmed
     :confirm => may_count and stage is :counting
     :collect => looks_after and stage is :due | :paid_to_sam
-    // With nothing to reopen or undo, these are accepted and change nothing.
+    :void =>
+      (looks_after and stage is :paid_to_mia) or (role is :organizer and stage is :paid_at_office)
+    // With nothing to reopen, this is accepted and changes nothing.
     :reopen => may_count and not stage.has_paid
-    :undo => role is :organizer or (is_family and stage is not :paid_at_office)
   }
 }
 
@@ -76,6 +78,7 @@ fn reach(stage: Stage, admin: TestClient, family: TestClient) -> Text {
 fn try_it(attempt: Attempt, caller: TestClient, admin: TestClient, id: Str) {
   (book, tally) = (admin.send(Server.books.one(id)), seen_tally(admin, id))
   line = book.lines[0]
+  payment = line.credits.first()?.receipt?.status else Status { id: "none", custody: :held }
   match attempt {
     :rename => {
       change = Edit.of(book.profile, Profile { ..book.profile, name: "Amy" })
@@ -94,7 +97,7 @@ fn try_it(attempt: Attempt, caller: TestClient, admin: TestClient, id: Str) {
     :confirm => caller.send(Server.laps.confirm(tally))
     :reopen => caller.send(Server.laps.reopen(tally))
     :collect => caller.send(Server.collecting.collect(Seen.of(line.bill)))
-    :undo => caller.send(Server.collecting.undo(Seen.of(line.bill)))
+    :void => caller.send(Server.payments.void(Seen.of(payment)))
   }
 }
 
@@ -119,8 +122,7 @@ test "each change is accepted just when the rules allow it" with scenarios {
       return
     }
 
-    is_idle = (attempt is :reopen and not stage.is_confirmed)
-      or (attempt is :undo and stage is not :paid_to_mia | :paid_at_office)
+    is_idle = attempt is :reopen and not stage.is_confirmed
     expect (admin.send(Server.books.one(mia)) == before) == is_idle
   })
 }

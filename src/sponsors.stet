@@ -7,10 +7,11 @@ import ../share/money { Cents }
 import ../share/terms { Terms }
 import ./access
 import ./caps { Promise }
-import ./collecting { Bill, Mark }
+import ./collecting { Bill }
 import ./contacts
 import ./ledger { Account, Standing }
 import ./model
+import ./payments { Credit }
 import ./spelling
 import ./state { Sponsor, State }
 
@@ -41,7 +42,7 @@ pub data Portion {
   is_confirmed: Bool,
   earned: Cents,
   bill: Bill,
-  mark: Mark?,
+  credits: List<Credit>,
 }
 
 pub data Statement { summary: Summary, portions: List<Portion> }
@@ -132,7 +133,7 @@ fn portions_of(db: State, user: User, account: Account) -> List<Portion> {
     is_confirmed: entry.is_confirmed,
     earned: entry.promise.earned(),
     bill: collecting.bill_of(account, entry.pledge_id),
-    mark: collecting.mark_of(db, user, account, entry.pledge_id),
+    credits: payments.credits_of(db, user, account, entry.pledge_id),
   })
 }
 

@@ -1,7 +1,11 @@
-// Whether money has been collected, and the button that changes that.
+// What has been paid on a bill, and the buttons that change that.
 import calls
-import ../../src/collecting { Bill, Mark }
+import locale
+import widgets/dialog
+import ../../share/money { dollars }
+import ../../src/collecting { Bill }
 import ../../src/ledger { Standing }
+import ../../src/payments { Credit, Receipt }
 
 pub view StandingBadge(standing: Standing, unconfirmed: Int) {
   match standing {
@@ -12,15 +16,55 @@ pub view StandingBadge(standing: Standing, unconfirmed: Int) {
   }
 }
 
-pub view BillStatus(bill: Bill, mark: Mark?, unconfirmed: Int) {
-  <div>
-    <StandingBadge standing={bill.standing} unconfirmed={unconfirmed}/>
-    if mark?.marker is some(name) { <small class="hint marker">"Marked by {name}"</small> }
-  </div>
+// `name` tells this bill's buttons from the others.
+pub view Credits(credits: List<Credit>, name: Str) {
+  for position, credit in credits key position {
+    <div class="credit">
+      <span class="two-lines">
+        <span>
+          "{dollars(credit.part)} · {credit.method.label()} · {locale.moment_date(credit.at)}"
+        </span>
+        if credit.recorder is some(recorder) { <small>"Recorded by {recorder}"</small> }
+        if credit.receipt is some(receipt) {
+          if receipt.amount != credit.part { <small>"Part of {amount_text(receipt)}"</small> }
+          if receipt.note is some(note) { <small>{note}</small> }
+        }
+      </span>
+      if credit.receipt is some(receipt) and receipt.may_void {
+        <VoidButton key={receipt.status.id} receipt={receipt} name={name}/>
+      }
+    </div>
+  }
+}
+
+fn amount_text(receipt: Receipt) -> Text {
+  if receipt.gift == 0 { return dollars(receipt.amount) }
+  "{dollars(receipt.amount)}, with a gift of {dollars(receipt.gift)}"
+}
+
+pub view VoidButton(receipt: Receipt, name: Str) {
+  live decision = calls.deciding_on(receipt.status)
+
+  <button
+    class="ghost small screen-only"
+    aria-label="Void {dollars(receipt.amount)}: {name}"
+    on.click={
+      if await dialog.confirm(
+        "Void {receipt.sponsor}'s payment of {dollars(receipt.amount)}?",
+        detail: "All of it will stop counting, on every bill that it paid. This can't be undone.",
+        accept: "Void payment",
+        is_destructive: true,
+      ) {
+        await Server.payments.void(@decision.seen)
+      }
+    }
+  >
+    "Void"
+  </button>
 }
 
 // `name` tells this row's button from the others.
-pub view CollectButton(bill: Bill, mark: Mark?, name: Str) {
+pub view CollectButton(bill: Bill, name: Str) {
   live decision = calls.deciding_on(bill)
 
   if bill.standing is :due {
@@ -29,14 +73,6 @@ pub view CollectButton(bill: Bill, mark: Mark?, name: Str) {
       on.click={await Server.collecting.collect(@decision.seen)}
     >
       "Mark collected"
-    </button>
-  } else if bill.standing is :collected and mark?.may_undo == true {
-    <button
-      class="ghost"
-      aria-label="Undo: {name}"
-      on.click={await Server.collecting.undo(@decision.seen)}
-    >
-      "Undo"
     </button>
   }
 }

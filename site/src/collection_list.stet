@@ -7,7 +7,7 @@ import ../../share/money { Cents, dollars }
 import ../../share/terms { max_pledges }
 import ../../src/books { Book, Line }
 import ../../src/ledger { Standing }
-import ./bills { BillStatus, CollectButton }
+import ./bills { CollectButton, Credits, StandingBadge }
 import ./wording { cap_note, laps_text, total_where }
 
 data Row { line: Line, name: Text, amount: Cents, standing: Standing }
@@ -70,14 +70,15 @@ view Status(book: Book, line: Line) {
   live name = line.pledge.details.name
 
   <div class="standing">
-    <BillStatus bill={line.bill} mark={line.mark} unconfirmed={line.unconfirmed}/>
+    <StandingBadge standing={line.bill.standing} unconfirmed={line.unconfirmed}/>
     <div class="row-buttons screen-only">
-      <CollectButton bill={line.bill} mark={line.mark} name={@name}/>
+      <CollectButton bill={line.bill} name={@name}/>
       if line.bill.standing is :due {
         <CopyNoteButton sponsor={@name} note={thank_you(book, line)}/>
       }
     </div>
   </div>
+  <Credits credits={line.credits} name={@name}/>
 }
 
 view CopyNoteButton(sponsor: Str, note: Str) {

@@ -3,7 +3,7 @@ import icons { Icon }
 import extra/data_table { DataTable, FilterOption, column }
 import ../../share/money { dollars }
 import ../../src/sponsors { Doubt, Portion, Summary }
-import ./bills { BillStatus, CollectButton, StandingBadge }
+import ./bills { CollectButton, Credits, StandingBadge }
 import ./layout { Shell }
 
 table label_of(doubt: Doubt) -> Str {
@@ -115,13 +115,15 @@ view Portions(portions: List<Portion>) {
         "laps" => <span class="muted">"about {portion.laps}"</span>
         "earned" => "{dollars(portion.earned)}"
         "share" => <strong>{dollars(portion.bill.amount)}</strong>
-        "status" => <BillStatus
-          bill={portion.bill}
-          mark={portion.mark}
-          unconfirmed={portions.count(it => not it.is_confirmed)}
-        />
+        "status" => <div>
+          <StandingBadge
+            standing={portion.bill.standing}
+            unconfirmed={portions.count(it => not it.is_confirmed)}
+          />
+          <Credits credits={portion.credits} name={portion.walker}/>
+        </div>
         else => <div class="row-buttons screen-only">
-          <CollectButton bill={portion.bill} mark={portion.mark} name={portion.walker}/>
+          <CollectButton bill={portion.bill} name={portion.walker}/>
         </div>
       }
     }

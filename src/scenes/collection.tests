@@ -1,4 +1,3 @@
-import calls { Seen }
 import test_tabs { css }
 import server/scenarios { becomes_true, wait }
 import ../account { joined, signed_in }
@@ -37,7 +36,7 @@ test "a collection list fills in as the counts are confirmed" with scenarios, te
   })
 }
 
-test "a walker asks a sponsor, marks them collected and undoes a slip" with scenarios, test_tabs {
+test "a walker asks a sponsor, marks them collected and voids a slip" with scenarios, test_tabs {
   play(() => {
     school = after_the_walk()
     tab = school.ann.open_tab("/walkers/{school.mia}")
@@ -48,14 +47,19 @@ test "a walker asks a sponsor, marks them collected and undoes a slip" with scen
     tab.click("Mark collected: Pat")
     expect stats(tab) == ["To collect: $11.25", "Collected: $57.00", "Waiting for counts: $0.00"]
     wait(1s)
-    tab.click("Undo: Pat")
+    tab.click("Void $25.00: Pat")
+    expect tab.is_visible("Void Pat's payment of $25.00?")
+    tab.click("Cancel")
+    expect stats(tab)[1] == "Collected: $57.00"
+    tab.click("Void $25.00: Pat")
+    tab.click("Void payment")
     expect tab.texts(css("tbody .badge")) == ["Collected", "To collect", "To collect"]
     tab.click("Home")
     expect tab.texts(css(".walker .badge.warning")) == ["$36.25 to collect", "$8.00 to collect"]
   })
 }
 
-test "a family sees who marked a bill, and can undo only its own mark" with scenarios, test_tabs {
+test "a family sees who recorded a payment, and can void only its own" with scenarios, test_tabs {
   play(() => {
     (admin, (olga, _), ann) = (signed_in("admin"), invited("olga", :organizer), joined("ann"))
     (mia, leo) = (add_walker(ann, "Mia"), add_walker(joined("bo"), "Leo"))
@@ -65,24 +69,24 @@ test "a family sees who marked a bill, and can undo only its own mark" with scen
     olga.open_tab("/walkers/{mia}").click("Mark collected: Gran")
 
     tab = ann.open_tab("/walkers/{mia}")
-    expect tab.texts(css(".marker")) == ["Marked by olga"] and not tab.is_visible("Undo: Gran")
-    bill = Seen.of(ann.send(Server.books.one(mia)).lines[0].bill)
-    expect ann.send(Server.collecting.undo(bill)) fails e
-      and e.message == "Someone else marked this collected, so ask an organizer to undo it."
+    olgas = "$2.00 · Other · Mar 1, 2027 Recorded by olga"
+    expect tab.texts(css(".credit")) == [olgas]
     expect ann.send(Server.walkathon.totals()).collected == 200
 
     office = admin.open_tab("/sponsors")
     office.click("Gran")
-    expect column(office, 6) == ["Collected Marked by olga", "To collect"]
-    office.click("Undo: Mia")
+    expect column(office, 6) == ["Collected {olgas} Void", "To collect"]
+    office.click("Void $2.00: Mia")
+    office.click("Void payment")
     wait(2s)
-    expect column(office, 6) == ["To collect", "To collect"] and tab.count(css(".marker")) == 0
+    expect column(office, 6) == ["To collect", "To collect"] and tab.count(css(".credit")) == 0
 
     tab.click("Mark collected: Gran")
     wait(2s)
-    expect tab.texts(css(".marker")) == ["Marked by ann"]
-    expect office.texts(css(".marker")) == ["Marked by ann"] and office.is_visible("Undo: Mia")
-    tab.click("Undo: Gran")
+    anns = "$2.00 · Other · Mar 1, 2027 Recorded by ann Void"
+    expect tab.texts(css(".credit")) == [anns] and office.texts(css(".credit")) == [anns]
+    tab.click("Void $2.00: Gran")
+    tab.click("Void payment")
     expect stats(tab)[..2] == ["To collect: $2.00", "Collected: $0.00"]
   })
 }

@@ -4,6 +4,7 @@ import { call, page, signIn, withServer } from "../helpers/server.mjs";
 
 const become = (name) => signIn({ email: `${name}@example.com`, password: "a-test-password" });
 const line = async () => (await call("books/mine"))[0].lines[0];
+const summary = (it) => [it.part, it.method, it.recorder, it.receipt.status.custody];
 const totals = { walkers: 2, laps: 40, sponsors: 1, pledged: 6000, collected: 200, is_final: true };
 
 const unpack = (name) => (folder) => {
@@ -24,22 +25,32 @@ await withServer(unpack("data"), async () => {
   await become("ann");
   const home = await page("/");
   assert(home.includes("Mia") && !home.includes(code));
-  assert.deepEqual((await line()).mark, { may_undo: true });
+  const [credit] = (await line()).credits;
+  assert.deepEqual(summary(credit), [200, "other", undefined, "held"]);
   const list = await page(`/walkers/${(await call("books/mine"))[0].walker_id}`);
-  assert(list.includes("Undo: Gran") && !list.includes("Marked by"));
-  await call("collecting/undo", { seen: (await line()).bill });
+  assert(list.includes("Void $2.00: Gran") && !list.includes("Recorded by"));
+  await call("payments/void", { seen: credit.receipt.status });
   assert.deepEqual(await call("walkathon/totals"), { ...totals, collected: 0 });
   await call("collecting/collect", { seen: (await line()).bill });
-  assert.deepEqual((await line()).mark, { marker: "Ann", may_undo: true });
+  assert.deepEqual((await line()).credits.map(summary), [[200, "other", "Ann", "held"]]);
 });
 
 // The build at commit c11a797 saved this. Gran owes Ann's Mia $32, her Leo $8 and Bo's Sam $20. The
 // organizer marked Sam's bill, and then Ann marked Mia's.
 await withServer(unpack("named_marks"), async () => {
-  await become("bo");
+  await become("admin");
   assert.equal((await call("walkathon/totals")).collected, 5200);
-  assert.deepEqual((await line()).mark, { marker: "Organizer", may_undo: false });
+  const [{ sponsor_key }] = await call("sponsors/list");
+  const { portions } = await call("sponsors/statement", { sponsor_key });
+  const [mias, sams] = portions.flatMap((portion) => portion.credits);
+  assert.deepEqual(summary(mias), [3200, "other", "Ann", "held"]);
+  assert.deepEqual(summary(sams), [2000, "other", "Organizer", "received"]);
+  assert.deepEqual([mias.at, sams.at], ["2027-01-08T10:39:23.071Z", "2027-01-08T10:39:21.560Z"]);
+
+  await become("bo");
+  await assert.rejects(call("payments/void", { seen: sams.receipt.status }), /wasn't found/);
 
   await become("ann");
-  assert.deepEqual((await line()).mark, { marker: "Ann", may_undo: true });
+  await call("payments/void", { seen: mias.receipt.status });
+  assert.equal((await call("walkathon/totals")).collected, 2000);
 });

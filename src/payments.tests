@@ -1,0 +1,57 @@
+import server/scenarios
+import ./books { School }
+import ./collecting { after_the_walk, seen_bill }
+import ./main { play }
+import ./people { invited }
+
+// The newest payment on a bill, as an organizer sees it.
+pub fn last_receipt(school: School, walker_id: Str, sponsor: Str = "Gran") -> Receipt {
+  school.line(walker_id, sponsor).credits.last()?.receipt else panic("nothing is paid")
+}
+
+pub fn seen_payment(school: School, walker_id: Str) -> Seen<Status> {
+  Seen.of(last_receipt(school, walker_id).status)
+}
+
+test "only its own family or an organizer can void a payment" with scenarios {
+  play(() => {
+    school = after_the_walk()
+    school.ann.send(Server.collecting.collect(seen_bill(school, school.mia, "Gran")))
+    voiding = Server.payments.void(seen_payment(school, school.mia))
+    for stranger in [copy school.bo, invited("max", :marshal).0] {
+      expect stranger.send(voiding) fails e and e.kind is :not_found
+    }
+
+    each(copy school.ann, copy school.admin).send(voiding)
+    expect school.line(school.mia, "Gran").credits.is_empty()
+  })
+}
+
+test "a family's late Void doesn't touch the payment that an organizer has recorded since"
+    with scenarios {
+  play(() => {
+    school = after_the_walk()
+    School { ann, admin, mia, .. } = school
+    collecting = Server.collecting.collect(seen_bill(school, mia, "Gran"))
+    ann.send(collecting)
+    voiding = Server.payments.void(seen_payment(school, mia))
+    admin.send(voiding)
+    admin.send(collecting)
+    expect ann.send(voiding) fails e and e.message == "That payment is already void."
+    expect school.line(mia, "Gran").bill.paid == 3200
+  })
+}
+
+test "a former organizer's payment stays in their name, but is out of their reach" with scenarios {
+  play(() => {
+    (school, (olga, olga_id)) = (after_the_walk(), invited("olga", :organizer))
+    olga.send(Server.collecting.collect(seen_bill(school, school.mia, "Gran")))
+    school.admin.send(Server.people.set_role(olga_id, :marshal))
+    voiding = Server.payments.void(seen_payment(school, school.mia))
+    for caller in [olga, copy school.ann] {
+      expect caller.send(voiding) fails e and e.kind is :not_found
+    }
+
+    expect school.line(school.mia, "Gran").credits[0].recorder == "olga"
+  })
+}
