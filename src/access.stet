@@ -3,6 +3,7 @@
 import calls
 import server/backend { User }
 import server/private_rows { Private }
+import ./collecting { Bills }
 import ./ledger { Account }
 import ./model
 import ./roles { is_marshal, is_organizer }
@@ -125,6 +126,25 @@ pub fn pledge(db: State, user: User, id: Str) -> (Pledge, Sponsor) {
   (saved, sponsor)
 }
 
+// The key of the sponsor who owes these bills, if the user may record a payment for them.
+pub fn sponsor_of(db: State, user: User, bills: Bills) -> Text {
+  match bills {
+    :one(id) => pledge(db, user, id).0.sponsor_key
+    :own(id) => {
+      (saved, _) = pledge(db, user, id)
+      if not is_own(db, user, saved.walker_id) {
+        fail calls.forbidden("That walker isn't in your own account.")
+      }
+
+      saved.sponsor_key
+    }
+    :all(sponsor_key) => {
+      check_organizer(user, "record a payment for all of a sponsor's bills")
+      sponsor_key
+    }
+  }
+}
+
 // Whether a payment that this user records is received at once.
 pub fn takes_for_school(user: User) -> Bool { is_organizer(user.role) }
 
@@ -188,8 +208,8 @@ pub fn walker_to_count(db: State, user: User, id: Str) -> Walker {
 
 // ## Organizers
 
-fn check_organizer(user: User) {
-  if not is_organizer(user.role) { fail calls.forbidden("Only an organizer can see that.") }
+fn check_organizer(user: User, request: Str = "see that") {
+  if not is_organizer(user.role) { fail calls.forbidden("Only an organizer can {request}.") }
 }
 
 pub fn all_accounts(db: State, user: User) -> List<Account> {

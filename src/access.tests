@@ -1,10 +1,9 @@
-import calls { Seen }
 import server/access_test { Customer }
 import server/scenarios
 import ./account { joined, signed_in }
 import ./books
 import ./caps { per_lap }
-import ./collecting
+import ./collecting { balance_of, pay }
 import ./laps { confirm_laps }
 import ./main { play }
 import ./people { invited }
@@ -39,7 +38,12 @@ fn set_up_users(name: Str) -> Customer {
   finisher = add_walker(user, "Finisher of {name}")
   _ = add_pledge(user, finisher, "uncle-{name}", :flat(5.00))
   confirm_laps(admin, finisher, 10)
-  user.send(Server.collecting.collect(Seen.of(user.send(Server.books.one(finisher)).lines[0].bill)))
+  pay(
+    user,
+    balance_of(user.send(Server.books.one(finisher)).lines[0].bill),
+    2.00,
+    note: "From {name}",
+  )
   Customer {
     people: [user],
     staff: [copy admin, copy marshal],

@@ -1,13 +1,16 @@
 import tasks
-import server/scenarios { kill, start }
-import ./account { joined }
+import server/scenarios { TestClient, kill, start }
+import ../share/money { Dollars }
+import ./account { joined, signed_in }
 import ./books { School, small_school }
 import ./caps { per_lap }
 import ./laps { confirm_laps, seen_tally }
 import ./main { play }
-import ./payments { seen_payment }
+import ./payments { last_receipt, seen_payment }
 import ./people { invited }
 import ./pledges { add_pledge, change_pledge, from_sponsor, remove_pledge }
+import ./sponsors
+import ./walkathon
 import ./walkers { add_walker }
 
 // Gran's promises earn $48, $12 and $30, so her $60 is split into $32, $8 and $20. Joe's earns $12,
@@ -22,6 +25,169 @@ pub fn after_the_walk() -> School {
 
 pub fn seen_bill(school: School, walker_id: Str, sponsor: Str) -> Seen<Bill> {
   Seen.of(school.line(walker_id, sponsor).bill)
+}
+
+// The same, with no sponsor but Gran.
+pub fn grans_bills() -> School {
+  (admin, ann, bo) = (signed_in("admin"), joined("ann"), joined("bo"))
+  (mia, leo, sam) = (add_walker(ann, "Mia"), add_walker(ann, "Leo"), add_walker(bo, "Sam"))
+  _ = add_pledge(ann, mia, "Gran", per_lap(2.00, 60.00))
+  _ = add_pledge(ann, leo, "Gran", per_lap(1.00, 60.00))
+  _ = add_pledge(bo, sam, "Gran", per_lap(2.00, 60.00))
+  confirm_laps(admin, mia, 24)
+  confirm_laps(admin, leo, 12)
+  confirm_laps(admin, sam, 15)
+  School { admin, ann, bo, mia, leo, sam }
+}
+
+pub fn balance_of(bill: Bill) -> Balance {
+  Balance { bills: :one(bill.pledge_id), left: [bill.left] }
+}
+
+pub fn one_bill(school: School, walker_id: Str, sponsor: Str = "Gran") -> Balance {
+  balance_of(school.line(walker_id, sponsor).bill)
+}
+
+pub fn anns_bills(school: School) -> Balance {
+  Balance { bills: :own(school.line(school.leo, "Gran").pledge.id), left: left_to_pay(school)[..2] }
+}
+
+pub fn all_bills(school: School) -> Balance {
+  sponsor_key = school.admin.send(Server.sponsors.list())[0].sponsor_key
+  Balance { bills: :all(sponsor_key), left: left_to_pay(school) }
+}
+
+// What's left on Gran's bills for Mia, Leo and Sam.
+pub fn left_to_pay(school: School) -> List<Cents> {
+  [copy school.mia, copy school.leo, copy school.sam].map(id => school.line(id, "Gran").bill.left)
+}
+
+pub fn pay(
+  caller: TestClient,
+  balance: Balance,
+  amount: PaidAmount,
+  method: Method = :cash,
+  note: Note? = none,
+) {
+  _ = caller.send(Server.collecting.record(Seen.of(balance), Tender { amount, method, note }))
+}
+
+// Ann holds $10 and $20, of which $5 is a gift. The school has a $25 check, and Sam has $10 left.
+pub fn after_three_payments() -> School {
+  school = grans_bills()
+  pay(school.ann, one_bill(school, school.mia), 10.00)
+  pay(school.admin, all_bills(school), 25.00, :check, "No. 1042")
+  pay(school.ann, anns_bills(school), 20.00)
+  school
+}
+
+fn parts_paid(school: School) -> List<List<Cents>> {
+  [copy school.mia, copy school.leo, copy school.sam].map(
+    id => school.line(id, "Gran").credits.map(it => it.part)
+  )
+}
+
+test "a payment is divided by what's left on its bills, and the rest is a gift" with scenarios {
+  play(() => {
+    school = after_three_payments()
+    expect parts_paid(school) == [[1000, 1100, 1100], [400, 400], [1000]]
+    expect last_receipt(school, school.leo).gift == 500 and left_to_pay(school) == [0, 0, 1000]
+    expect school.bo.send(Server.walkathon.totals()).collected == 5000
+    for paid_up in [
+      one_bill(school, school.mia),
+      one_bill(school, school.leo),
+      anns_bills(school),
+    ] {
+      expect pay(school.ann, paid_up, 1.00) fails e and e.message == "Nothing is left to pay."
+    }
+
+    pay(school.admin, all_bills(school), 10.01)
+    expect parts_paid(school) == [[1000, 1100, 1100], [400, 400], [1000, 1000]]
+  })
+}
+
+test "fractions of a cent are carried on to later bills" with scenarios {
+  play(() => {
+    school = grans_bills()
+    pay(school.admin, all_bills(school), 10.00)
+    pay(school.admin, all_bills(school), 0.01)
+    pay(school.admin, all_bills(school), 49.99)
+    expect parts_paid(school) == [[533, 2667], [133, 667], [334, 1, 1665]]
+    expect last_receipt(school, school.sam).gift == 0
+    for id in [copy school.mia, copy school.leo, copy school.sam] {
+      expect school.line(id, "Gran").bill.standing is :collected
+    }
+  })
+}
+
+test "a payment is from a cent to $10,000 over what's left" with scenarios {
+  play(() => {
+    school = grans_bills()
+    School { ann, admin, mia, sam, .. } = school
+    balance = one_bill(school, mia)
+    admin.send(Server.laps.reopen(seen_tally(admin, sam)))
+    expect pay(ann, balance, 1.00) fails e and e.message.starts_with("Wait until")
+    confirm_laps(admin, sam, 15)
+    expect PaidAmount.of(0.00) is none
+    for too_much in [Dollars.units(1_003_201), Dollars.units(Int.max_value())] {
+      expect pay(ann, balance, too_much) fails e
+        and e.message == "Enter an amount of up to $10,032.00."
+    }
+
+    pay(ann, balance, 10_032.00)
+    expect last_receipt(school, mia).gift == 1_000_000
+    ann.send(Server.payments.void(seen_payment(school, mia)))
+    expect left_to_pay(school) == [3200, 800, 2000]
+  })
+}
+
+test "a payment is refused if what's left on any of its bills has changed" with scenarios {
+  play(() => {
+    school = grans_bills()
+    School { ann, admin, mia, leo, .. } = school
+    (mias, leos) = (one_bill(school, mia), one_bill(school, leo))
+    pay(admin, mias, 5.00)
+    expect pay(ann, mias, 5.00) fails e and e.code == "changed_elsewhere"
+
+    // The sum stays the same.
+    both = anns_bills(school)
+    pay(ann, leos, 5.00)
+    admin.send(Server.payments.void(seen_payment(school, mia)))
+    expect pay(ann, both, 5.00) fails e and e.code == "changed_elsewhere"
+  })
+}
+
+test "only an organizer pays all of a sponsor's bills, and only a family all of its own"
+    with scenarios {
+  play(() => {
+    school = grans_bills()
+    for caller in [copy school.bo, invited("max", :marshal).0] {
+      expect pay(caller, all_bills(school), 1.00) fails e and e.kind is :forbidden
+      expect pay(caller, anns_bills(school), 1.00) fails e and e.kind is :not_found
+    }
+
+    expect pay(school.admin, anns_bills(school), 1.00) fails e and e.kind is :forbidden
+  })
+}
+
+test "of two payments that race for what's left, just one is saved" with scenarios {
+  play(() => {
+    school = grans_bills()
+    attempts = [(copy school.ann, anns_bills(school)), (copy school.admin, all_bills(school))]
+    simulate(only: [], () => {
+      replies = tasks.map_index(2, i => {
+        (caller, balance) = attempts[i]
+        caller.post_call(Server.collecting.record(Seen.of(balance), Tender {
+          amount: 30.00,
+          method: :cash,
+        }))
+      })
+
+      expect replies.count(reply => reply.status() == 200) == 1
+      expect left_to_pay(school)
+        == if replies[0].status() == 200 { [800, 200, 2000] } else { [1600, 400, 1000] }
+    })
+  })
 }
 
 test "a shared sponsor waits for another family's count, but the others don't" with scenarios {

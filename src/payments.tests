@@ -1,6 +1,6 @@
 import server/scenarios
 import ./books { School }
-import ./collecting { after_the_walk, seen_bill }
+import ./collecting { after_the_walk, after_three_payments, left_to_pay, seen_bill }
 import ./main { play }
 import ./people { invited }
 
@@ -53,5 +53,28 @@ test "a former organizer's payment stays in their name, but is out of their reac
     }
 
     expect school.line(school.mia, "Gran").credits[0].recorder == "olga"
+  })
+}
+
+test "a void payment counts toward nothing, and the others keep their parts and gifts"
+    with scenarios {
+  play(() => {
+    school = after_three_payments()
+    school.admin.send(Server.payments.void(seen_payment(school, school.sam)))
+    expect left_to_pay(school) == [1100, 400, 2000] and last_receipt(school, school.mia).gift == 500
+  })
+}
+
+test "of an organizer's payment, a family gets only its part, the method, the date and the name"
+    with scenarios {
+  play(() => {
+    school = after_three_payments()
+    at = school.line(school.sam, "Gran").credits[0].at
+    check = Credit { part: 1000, method: :check, recorder: "Organizer", at, receipt: none }
+    expect school.bo.send(Server.books.mine())[0].lines[0].credits == [copy check]
+    expect school.ann.send(Server.books.mine())[0].lines[0].credits[1]
+      == Credit { ..check, part: 1100 }
+    expect school.bo.send(Server.payments.void(seen_payment(school, school.sam))) fails e
+      and e.kind is :not_found
   })
 }
