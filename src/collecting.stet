@@ -21,7 +21,8 @@ pub spec fn Bill.is_true_to(self, db: State) -> Bool {
     :waiting => not is_final
     :nothing_owed => is_final and @amount == 0
     :collected => is_final and @amount != 0 and @left == 0
-    :due => is_final and @amount != 0 and @left != 0
+    :part_paid => is_final and @paid != 0 and @left != 0
+    :due => is_final and @amount != 0 and @paid == 0
   }
 
   @amount == model.owed_for(db, @pledge_id)

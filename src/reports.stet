@@ -47,7 +47,7 @@ export query by_walker(user: User, db: State) -> List<WalkerTotal> {
 }
 
 const headings: List<Text> = [
-  "Sponsor", "Contact", "Walker", "Class", "Promise", "Laps", "Earned", "Owed", "Status",
+  "Sponsor", "Contact", "Walker", "Class", "Promise", "Laps", "Earned", "Owed", "Paid", "Left", "Status",
 ]
 
 // A CSV file with a row for each promise.
@@ -67,6 +67,8 @@ export query spreadsheet(user: User, db: State) -> Text {
         "{entry.promise.laps}",
         Dollars.units(entry.promise.earned()).text(),
         Dollars.units(entry.share).text(),
+        Dollars.units(entry.paid).text(),
+        Dollars.units(entry.left()).text(),
         status_of(sponsors_account.standing(entry)),
       ])
     }
@@ -79,6 +81,7 @@ export query spreadsheet(user: User, db: State) -> Text {
 table status_of(standing: Standing) -> Str {
   :waiting      => "Estimate"
   :due          => "To collect"
+  :part_paid    => "Part paid"
   :collected    => "Collected"
   :nothing_owed => "Nothing owed"
 }

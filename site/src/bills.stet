@@ -11,13 +11,17 @@ pub view StandingBadge(standing: Standing, unconfirmed: Int) {
   match standing {
     :waiting => <span class="badge">"Waiting for {unconfirmed.with_noun("count", "counts")}"</span>
     :due => <span class="badge warning">"To collect"</span>
+    :part_paid => <span class="badge warning">"Part paid"</span>
     :collected => <span class="badge success">"Collected"</span>
     :nothing_owed => <span class="badge">"Nothing owed"</span>
   }
 }
 
 // `name` tells this bill's buttons from the others.
-pub view Credits(credits: List<Credit>, name: Str) {
+pub view Credits(bill: Bill, credits: List<Credit>, name: Str) {
+  if bill.standing is :part_paid {
+    <p class="balance">"{dollars(bill.paid)} paid, "<b>"{dollars(bill.left)} left"</b></p>
+  }
   for position, credit in credits key position {
     <div class="credit">
       <span class="two-lines">

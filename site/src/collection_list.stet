@@ -8,7 +8,7 @@ import ../../share/terms { max_pledges }
 import ../../src/books { Book, Line }
 import ../../src/ledger { Standing }
 import ./bills { CollectButton, Credits, StandingBadge }
-import ./wording { cap_note, laps_text, total_where }
+import ./wording { cap_note, is_payable, laps_text, to_collect }
 
 data Row { line: Line, name: Text, amount: Cents, standing: Standing }
 
@@ -31,14 +31,15 @@ pub view CollectionList(book: Book) {
     column("standing", "Status"),
   ]
   live rows = book.lines.map(line => Row(line))
+  live waiting = @rows.filter(row => row.standing is :waiting).sum(row => row.amount)
   var query = Query { page_size: max_pledges }
   live table =
     data_table.table(@rows, row => row.line.pledge.id, @columns, @query, on.query: @query = value)
 
   <dl class="stats">
-    <div><dt>"To collect"</dt><dd>{dollars(total_where(book, :due))}</dd></div>
-    <div><dt>"Collected"</dt><dd>{dollars(total_where(book, :collected))}</dd></div>
-    <div><dt>"Waiting for counts"</dt><dd>{dollars(total_where(book, :waiting))}</dd></div>
+    <div><dt>"To collect"</dt><dd>{dollars(to_collect(book))}</dd></div>
+    <div><dt>"Collected"</dt><dd>{dollars(book.lines.sum(it => it.bill.paid))}</dd></div>
+    <div><dt>"Waiting for counts"</dt><dd>{dollars(@waiting)}</dd></div>
   </dl>
   <data_table.Table
     table={@table}
@@ -73,12 +74,12 @@ view Status(book: Book, line: Line) {
     <StandingBadge standing={line.bill.standing} unconfirmed={line.unconfirmed}/>
     <div class="row-buttons screen-only">
       <CollectButton bill={line.bill} name={@name}/>
-      if line.bill.standing is :due {
+      if is_payable(line.bill) {
         <CopyNoteButton sponsor={@name} note={thank_you(book, line)}/>
       }
     </div>
   </div>
-  <Credits credits={line.credits} name={@name}/>
+  <Credits bill={line.bill} credits={line.credits} name={@name}/>
 }
 
 view CopyNoteButton(sponsor: Str, note: Str) {
@@ -108,7 +109,13 @@ fn working(line: Line, laps: Int) -> Text {
 fn thank_you(book: Book, line: Line) -> Text {
   (walker, promise) = (book.profile.name, line.pledge.details)
   cut = if line.bill.amount < line.earned { " under your cap" } else { "" }
+  left: Text = if line.bill.paid > 0 {
+    "{dollars(line.bill.paid)} has been paid, so {dollars(line.bill.left)} is left to pay. "
+  } else {
+    ""
+  }
+
   "Dear {promise.name}, {walker} walked {laps_text(book.expected_laps)}! "
     + "Your promise ({promise.terms.describe()}) comes to {dollars(line.bill.amount)} for {walker}{cut}. "
-    + "Thank you!"
+    + "{left}Thank you!"
 }

@@ -10,7 +10,7 @@ import ./banner { Banner }
 import ./layout { Shell }
 import ./school_code_panel { SchoolCodePanel }
 import ./walker_dialogs { NewWalkerDialog }
-import ./wording { CountStatus, laps_text, total_of, total_where }
+import ./wording { CountStatus, laps_text, to_collect, total_of }
 
 view HomeScreen() at "/" in Shell {
   live me = await Server.account.me()
@@ -43,7 +43,7 @@ view HomeScreen() at "/" in Shell {
 
 view WalkerCard(book: Book) {
   live sponsors = book.lines.size.with_noun("sponsor", "sponsors")
-  live due = total_where(book, :due)
+  live due = to_collect(book)
 
   <a class="card walker" href="/walkers/{book.walker_id}">
     <div class="who">

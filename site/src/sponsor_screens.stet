@@ -12,6 +12,14 @@ table label_of(doubt: Doubt) -> Str {
   :uneven_split => "Uneven split?"
 }
 
+// Only a bill can be part paid.
+const standings: List<FilterOption> = [
+  FilterOption { value: "waiting", label: "Waiting" },
+  FilterOption { value: "due", label: "Due" },
+  FilterOption { value: "collected", label: "Collected" },
+  FilterOption { value: "nothing_owed", label: "Nothing owed" },
+]
+
 view SponsorsScreen() at "/sponsors" in Shell {
   live everyone = await Server.sponsors.list()
   live doubts = Doubt.all.map(it => FilterOption { value: it.name, label: label_of(it) })
@@ -21,7 +29,7 @@ view SponsorsScreen() at "/sponsors" in Shell {
     column("cap", "Cap", cell_class: "wide-only", searchable: false),
     column("owed", "Owes", searchable: false),
     column("collected", "Collected", searchable: false),
-    column("standing", "Status", filter: true),
+    column("standing", "Status", options: standings),
     column("doubts", "To check", options: @doubts, cell_class: "card-top"),
   ]
   live table = data_table.table(@everyone, it => it.sponsor_key, @columns, default_sort: "name")
@@ -120,7 +128,7 @@ view Portions(portions: List<Portion>) {
             standing={portion.bill.standing}
             unconfirmed={portions.count(it => not it.is_confirmed)}
           />
-          <Credits credits={portion.credits} name={portion.walker}/>
+          <Credits bill={portion.bill} credits={portion.credits} name={portion.walker}/>
         </div>
         else => <div class="row-buttons screen-only">
           <CollectButton bill={portion.bill} name={portion.walker}/>

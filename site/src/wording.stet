@@ -1,14 +1,16 @@
 // Figures and phrases that several screens show.
 import ../../share/money { Cents, short_dollars }
 import ../../src/books { Book, Line, Others }
-import ../../src/ledger { Standing }
+import ../../src/collecting { Bill }
 
 pub fn laps_text(count: Int) -> Text { count.with_noun("lap", "laps") }
 
 pub fn total_of(book: Book) -> Cents { book.lines.sum(line => line.bill.amount) }
 
-pub fn total_where(book: Book, standing: Standing) -> Cents {
-  book.lines.filter(line => line.bill.standing == standing).sum(line => line.bill.amount)
+pub fn is_payable(bill: Bill) -> Bool { bill.standing is :due | :part_paid }
+
+pub fn to_collect(book: Book) -> Cents {
+  book.lines.filter(line => is_payable(line.bill)).sum(line => line.bill.left)
 }
 
 // Explains what the sponsor's cap does to this promise. It's empty if there's nothing to say.

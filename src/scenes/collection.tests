@@ -3,7 +3,7 @@ import server/scenarios { becomes_true, wait }
 import ../account { joined, signed_in }
 import ../books { small_school }
 import ../caps { per_lap }
-import ../collecting { after_the_walk }
+import ../collecting { after_the_walk, grans_bills, one_bill, pay }
 import ../laps { confirm_laps }
 import ../main { play }
 import ../people { invited }
@@ -56,6 +56,23 @@ test "a walker asks a sponsor, marks them collected and voids a slip" with scena
     expect tab.texts(css("tbody .badge")) == ["Collected", "To collect", "To collect"]
     tab.click("Home")
     expect tab.texts(css(".walker .badge.warning")) == ["$36.25 to collect", "$8.00 to collect"]
+  })
+}
+
+test "a part-paid bill shows what's paid and left, and its note asks for the rest"
+    with scenarios, test_tabs {
+  play(() => {
+    school = grans_bills()
+    pay(school.ann, one_bill(school, school.mia), 10.00)
+    tab = school.ann.open_tab("/walkers/{school.mia}")
+    expect column(tab, 3) == ["$32.00"] and tab.texts(css("tbody .badge")) == ["Part paid"]
+    expect tab.texts(css(".balance")) == ["$10.00 paid, $22.00 left"]
+    expect stats(tab) == ["To collect: $22.00", "Collected: $10.00", "Waiting for counts: $0.00"]
+    tab.click("Copy a note for Gran")
+    expect tab.copied()
+      == "Dear Gran, Mia walked 24 laps! Your promise ($2 a lap, up to $60) comes to $32.00 for Mia under your cap. $10.00 has been paid, so $22.00 is left to pay. Thank you!"
+    tab.click("Home")
+    expect tab.texts(css(".walker .badge.warning")) == ["$22.00 to collect", "$8.00 to collect"]
   })
 }
 

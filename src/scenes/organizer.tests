@@ -3,7 +3,7 @@ import server/scenarios { wait }
 import ../account { signed_in }
 import ../books { small_school }
 import ../caps { per_lap }
-import ../collecting { after_the_walk, seen_bill }
+import ../collecting { after_the_walk, one_bill, pay }
 import ../laps { confirm_laps }
 import ../main { play }
 import ../pledges { Details, add_pledge }
@@ -27,6 +27,9 @@ test "an organizer reads a sponsor's statement, and collects part of it" with sc
     expect stats(tab) == ["Earned: $90.00", "Cap: $60.00", "Owes: $60.00", "Collected: $20.00"]
     tab.click("Sponsors")
     expect column(tab, 5) == ["$20.00", "$0.00", "$0.00"] and column(tab, 6)[0] == "To collect"
+    tab.click("Filter by Status")
+    tab.click("Due")
+    expect tab.texts(css(".row-link")) == ["Gran", "Joe", "Pat"]
   })
 }
 
@@ -116,15 +119,16 @@ test "an organizer sees each walker's totals, and those of a class" with scenari
     school = small_school()
     confirm_laps(school.admin, school.mia, 20)
     confirm_laps(school.admin, school.leo, 10)
-    school.ann.send(Server.collecting.collect(seen_bill(school, school.mia, "Pat")))
+    pay(school.ann, one_bill(school, school.mia, "Pat"), 30.00)
+    pay(school.ann, one_bill(school, school.mia, "Joe"), 4.00)
     tab = school.admin.open_tab("/all-walkers")
     expect tab.texts(css(".row-link")) == ["Mia", "Sam", "Leo"]
       and column(tab, 4) == ["3", "1", "1"]
     expect column(tab, 5) == ["$65.00", "$22.50", "$7.50"]
-    expect column(tab, 6) == ["$25.00", "$0.00", "$0.00"]
-    expect column(tab, 7) == ["$10.00", "$0.00", "$0.00"]
+    expect column(tab, 6) == ["$29.00", "$0.00", "$0.00"]
+    expect column(tab, 7) == ["$6.00", "$0.00", "$0.00"]
     expect stats(tab)
-      == ["Laps walked: 30", "Expected: $95.00", "Collected: $25.00", "To collect: $10.00"]
+      == ["Laps walked: 30", "Expected: $95.00", "Collected: $29.00", "To collect: $6.00"]
     tab.type(css("input[type=search]"), "3B")
     wait(1s)
     expect stats(tab)[..2] == ["Laps walked: 20", "Expected: $87.50"]
@@ -134,15 +138,17 @@ test "an organizer sees each walker's totals, and those of a class" with scenari
 test "the spreadsheet has a row for each promise" with scenarios, test_tabs {
   play(() => {
     school = after_the_walk()
-    school.bo.send(Server.collecting.collect(seen_bill(school, school.sam, "Gran")))
+    pay(school.ann, one_bill(school, school.mia), 10.00)
+    pay(school.bo, one_bill(school, school.sam), 21.00)
     tab = school.admin.open_tab("/all-walkers")
     tab.click("Download spreadsheet")
-    expect tab.downloads()[0].text().replace("\"", "").lines()[1..] == [
-      "Gran,gran@example.org,Mia,3B,$2 a lap, up to $60,24,48.00,32.00,To collect",
-      "Gran,gran@example.org,Leo,1A,$1 a lap, up to $60,12,12.00,8.00,To collect",
-      "Gran,gran@example.org,Sam,3B,$2 a lap, up to $100,15,30.00,20.00,Collected",
-      "Joe,joe@example.org,Mia,3B,$0.50 a lap, up to $11.25,24,12.00,11.25,To collect",
-      "Pat,pat@example.org,Mia,3B,$25 flat,24,25.00,25.00,To collect",
+    expect tab.downloads()[0].text().replace("\"", "").lines() == [
+      "Sponsor,Contact,Walker,Class,Promise,Laps,Earned,Owed,Paid,Left,Status",
+      "Gran,gran@example.org,Mia,3B,$2 a lap, up to $60,24,48.00,32.00,10.00,22.00,Part paid",
+      "Gran,gran@example.org,Leo,1A,$1 a lap, up to $60,12,12.00,8.00,0.00,8.00,To collect",
+      "Gran,gran@example.org,Sam,3B,$2 a lap, up to $100,15,30.00,20.00,20.00,0.00,Collected",
+      "Joe,joe@example.org,Mia,3B,$0.50 a lap, up to $11.25,24,12.00,11.25,0.00,11.25,To collect",
+      "Pat,pat@example.org,Mia,3B,$25 flat,24,25.00,25.00,0.00,25.00,To collect",
     ]
   })
 }
