@@ -55,6 +55,16 @@ pub type Bills = one(pledge_id: Text) | own(pledge_id: Text) | all(sponsor_key: 
 // order that they were promised. If any of that has changed since, they're refused.
 pub data Balance { bills: Bills, left: List<Cents> }
 
+pub data OwnBill { walker: Text, left: Cents }
+
+// The bills in `:own(pledge_id)`. There are none if an organizer asks about another family's.
+export query own_bills(user: User, db: State, pledge_id: Text) -> List<OwnBill> {
+  (pledge, _) = access.pledge(db, user, pledge_id)
+  if not access.is_own(db, user, pledge.walker_id) { return [] }
+  entries_in(db, user, pledge.sponsor_key, :own(pledge_id))
+    .map(it => OwnBill { walker: access.walker(db, user, it.walker_id).name, left: it.left() })
+}
+
 // What someone types about a payment.
 pub data Tender { amount: PaidAmount, method: Method, note: Note? = none }
 
@@ -68,7 +78,7 @@ export mutation record(
 ) -> Text {
   bills = seen.value.bills
   sponsor_key = access.sponsor_of(db, user, bills)
-  entries = ledger.account_of(db, sponsor_key).entries.filter(it => bills.has(db, user, it))
+  entries = entries_in(db, user, sponsor_key, bills)
   first = entries.first() else fail calls.not_found("That sponsor has no promises now.")
   (_, sponsor) = access.pledge(db, user, first.pledge_id)
   if not db.has_final_counts(sponsor_key) {
@@ -94,12 +104,12 @@ export mutation record(
   id
 }
 
-fn Bills.has(self, db: State, user: User, entry: Entry) -> Bool {
-  match self {
+fn entries_in(db: State, user: User, sponsor_key: Str, bills: Bills) -> List<Entry> {
+  ledger.account_of(db, sponsor_key).entries.filter(entry => match bills {
     :one(pledge_id) => entry.pledge_id == pledge_id
     :own(_) => access.is_own(db, user, entry.walker_id)
     :all(_) => true
-  }
+  })
 }
 
 fn check_amount(seen: Seen<Balance>, left: [Cents], amount: Cents) {

@@ -6,6 +6,7 @@ import ../../share/money { dollars }
 import ../../src/collecting { Bill }
 import ../../src/ledger { Standing }
 import ../../src/payments { Credit, Receipt }
+import ./wording { is_payable }
 
 pub view StandingBadge(standing: Standing, unconfirmed: Int) {
   match standing {
@@ -68,15 +69,8 @@ pub view VoidButton(receipt: Receipt, name: Str) {
 }
 
 // `name` tells this row's button from the others.
-pub view CollectButton(bill: Bill, name: Str) {
-  live decision = calls.deciding_on(bill)
-
-  if bill.standing is :due {
-    <button
-      aria-label="Mark collected: {name}"
-      on.click={await Server.collecting.collect(@decision.seen)}
-    >
-      "Mark collected"
-    </button>
+pub view PayButton(bill: Bill, name: Str, on.click) {
+  if is_payable(bill) {
+    <button aria-label="Record payment: {name}" on.click={on.click()}>"Record payment"</button>
   }
 }

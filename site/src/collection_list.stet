@@ -1,4 +1,4 @@
-// Who owes a walker what, with a button to mark each one collected.
+// Who owes a walker what, with a button to record each payment.
 import fields
 import icons { Icon }
 import extra/data_table { Query, column }
@@ -6,9 +6,11 @@ import widgets/toasts
 import ../../share/money { Cents, dollars }
 import ../../share/terms { max_pledges }
 import ../../src/books { Book, Line }
+import ../../src/collecting { Balance, OwnBill }
 import ../../src/ledger { Standing }
-import ./bills { CollectButton, Credits, StandingBadge }
-import ./wording { cap_note, is_payable, laps_text, to_collect }
+import ./bills { Credits, PayButton, StandingBadge }
+import ./payment_dialog { Choice, PaymentDialog, one_bill }
+import ./wording { cap_note, is_payable, laps_text, list_text, to_collect }
 
 data Row { line: Line, name: Text, amount: Cents, standing: Standing }
 
@@ -35,6 +37,7 @@ pub view CollectionList(book: Book) {
   var query = Query { page_size: max_pledges }
   live table =
     data_table.table(@rows, row => row.line.pledge.id, @columns, @query, on.query: @query = value)
+  var paying_id: Text? = none
 
   <dl class="stats">
     <div><dt>"To collect"</dt><dd>{dollars(to_collect(book))}</dd></div>
@@ -58,22 +61,46 @@ pub view CollectionList(book: Book) {
           "about {dollars(row.amount)}"
         </span>
         "amount" => <strong>{dollars(row.amount)}</strong>
-        else => <Status book={book} line={row.line}/>
+        else => <Status book={book} line={row.line} on.pay={@paying_id = row.line.pledge.id}/>
       }
     }
   </data_table.Table>
   <p class="screen-only">
     <button on.click={Window.print()}><Icon name={icons.printer}/>"Print this list"</button>
   </p>
+  if book.lines.first_where(line => line.pledge.id == @paying_id) is some(line) {
+    <BillDialog key={line.pledge.id} walker={book.profile.name} line={line} on.close={@paying_id = none}/>
+  }
 }
 
-view Status(book: Book, line: Line) {
+view BillDialog(walker: Str, line: Line, on.close) {
+  live own_bills = Server.collecting.own_bills(line.pledge.id)
+
+  if @own_bills is some(own_bills) {
+    <PaymentDialog
+      sponsor={line.pledge.details.name}
+      first={one_bill(walker, line.bill)}
+      wider={together(line.pledge.id, own_bills)}
+      on.close={on.close()}
+    />
+  }
+}
+
+fn together(pledge_id: Str, own_bills: [OwnBill]) -> Choice? {
+  if own_bills.size < 2 { return none }
+  Choice {
+    walkers: if own_bills.size > 3 { "{own_bills.size} walkers" } else { list_text(own_bills.map(it => it.walker)) },
+    balance: Balance { bills: :own(pledge_id), left: own_bills.map(it => it.left) },
+  }
+}
+
+view Status(book: Book, line: Line, on.pay) {
   live name = line.pledge.details.name
 
   <div class="standing">
     <StandingBadge standing={line.bill.standing} unconfirmed={line.unconfirmed}/>
     <div class="row-buttons screen-only">
-      <CollectButton bill={line.bill} name={@name}/>
+      <PayButton bill={line.bill} name={@name} on.click={on.pay()}/>
       if is_payable(line.bill) {
         <CopyNoteButton sponsor={@name} note={thank_you(book, line)}/>
       }

@@ -2,9 +2,11 @@
 import icons { Icon }
 import extra/data_table { DataTable, FilterOption, column }
 import ../../share/money { dollars }
-import ../../src/sponsors { Doubt, Portion, Summary }
-import ./bills { CollectButton, Credits, StandingBadge }
+import ../../src/collecting { Balance }
+import ../../src/sponsors { Doubt, Portion, Statement, Summary }
+import ./bills { Credits, PayButton, StandingBadge }
 import ./layout { Shell }
+import ./payment_dialog { Choice, PaymentDialog, one_bill }
 
 table label_of(doubt: Doubt) -> Str {
   :caps_differ  => "Caps differ"
@@ -68,6 +70,7 @@ fn cap_text(sponsor: Summary) -> Text { sponsor.cap.map(cap => dollars(cap)) els
 view StatementScreen(sponsor_key: Text) at "/sponsors/{sponsor_key}" in Shell {
   live statement = await Server.sponsors.statement(sponsor_key)
   live sponsor = @statement.summary
+  var is_paying = false
 
   <title>{@sponsor.name}</title>
   <header>
@@ -75,6 +78,9 @@ view StatementScreen(sponsor_key: Text) at "/sponsors/{sponsor_key}" in Shell {
     <button class="screen-only" on.click={Window.print()}>
       <Icon name={icons.printer}/>"Print"
     </button>
+    if @sponsor.standing is :due and @sponsor.walkers > 1 {
+      <button class="primary screen-only" on.click={@is_paying = true}>"Record payment for all"</button>
+    }
   </header>
   <dl class="stats">
     <div><dt>"Earned"</dt><dd>{dollars(@sponsor.earned)}</dd></div>
@@ -98,6 +104,17 @@ view StatementScreen(sponsor_key: Text) at "/sponsors/{sponsor_key}" in Shell {
     </p>
   }
   <Portions portions={@statement.portions}/>
+  if @is_paying {
+    <PaymentDialog sponsor={@sponsor.name} first={all_bills(@statement)} on.close={@is_paying = false}/>
+  }
+}
+
+fn all_bills(statement: Statement) -> Choice {
+  left = statement.portions.map(it => it.bill.left)
+  Choice {
+    walkers: left.size.with_noun("walker", "walkers"),
+    balance: Balance { bills: :all(statement.summary.sponsor_key), left },
+  }
 }
 
 view Portions(portions: List<Portion>) {
@@ -108,9 +125,10 @@ view Portions(portions: List<Portion>) {
     column("earned", "Earned"),
     column("share", "Share", numeric: true, has_data: false),
     column("status", "Status", has_data: false),
-    data_table.actions_column("Collect", width: 160),
+    data_table.actions_column("Collect", width: 176),
   ]
   live table = data_table.table(portions, it => it.walker_id, @columns)
+  var paying_id: Text? = none
 
   <data_table.Table table={@table} label="Their walkers">
     view cell(portion, field) {
@@ -131,10 +149,18 @@ view Portions(portions: List<Portion>) {
           <Credits bill={portion.bill} credits={portion.credits} name={portion.walker}/>
         </div>
         else => <div class="row-buttons screen-only">
-          <CollectButton bill={portion.bill} name={portion.walker}/>
+          <PayButton bill={portion.bill} name={portion.walker} on.click={@paying_id = portion.bill.pledge_id}/>
         </div>
       }
     }
   </data_table.Table>
   if portions.size > data_table.Query {}.page_size { <data_table.Footer table={@table}/> }
+  if portions.first_where(it => it.bill.pledge_id == @paying_id) is some(portion) {
+    <PaymentDialog
+      key={portion.bill.pledge_id}
+      sponsor={portion.known_as}
+      first={one_bill(portion.walker, portion.bill)}
+      on.close={@paying_id = none}
+    />
+  }
 }

@@ -34,6 +34,10 @@ fn others_text(others: Others) -> Text {
     parts.push(unnamed.with_noun("other walker", "other walkers"))
   }
 
+  list_text(parts)
+}
+
+pub fn list_text(take parts: List<Text>) -> Text {
   last = parts.pop() else return "nobody"
   if parts.is_empty() { last } else { "{parts.join(", ")} and {last}" }
 }

@@ -10,6 +10,7 @@ import ../people { invited }
 import ../pledges { add_pledge }
 import ../walkathon
 import ../walkers { add_walker }
+import ./payment_form { pay_in_full }
 import ./reading { column, stats }
 
 test "a collection list fills in as the counts are confirmed" with scenarios, test_tabs {
@@ -23,7 +24,7 @@ test "a collection list fills in as the counts are confirmed" with scenarios, te
     expect becomes_true(2s, () => column(tab, 3) == ["about $32.72", "$11.25", "$25.00"])
     expect tab.texts(css("tbody .badge")) == ["Waiting for 2 counts", "To collect", "To collect"]
     expect stats(tab) == ["To collect: $36.25", "Collected: $0.00", "Waiting for counts: $32.72"]
-    expect not tab.is_visible("Mark collected: Gran")
+    expect not tab.is_visible("Record payment: Gran")
 
     confirm_laps(school.admin, school.leo, 12)
     confirm_laps(school.admin, school.sam, 15)
@@ -36,15 +37,15 @@ test "a collection list fills in as the counts are confirmed" with scenarios, te
   })
 }
 
-test "a walker asks a sponsor, marks them collected and voids a slip" with scenarios, test_tabs {
+test "a walker asks a sponsor, records their payment and voids a slip" with scenarios, test_tabs {
   play(() => {
     school = after_the_walk()
     tab = school.ann.open_tab("/walkers/{school.mia}")
     tab.click("Copy a note for Gran")
     expect tab.copied()
       == "Dear Gran, Mia walked 24 laps! Your promise ($2 a lap, up to $60) comes to $32.00 for Mia under your cap. Thank you!"
-    tab.click("Mark collected: Gran")
-    tab.click("Mark collected: Pat")
+    pay_in_full(tab, "Gran")
+    pay_in_full(tab, "Pat")
     expect stats(tab) == ["To collect: $11.25", "Collected: $57.00", "Waiting for counts: $0.00"]
     wait(1s)
     tab.click("Void $25.00: Pat")
@@ -83,10 +84,10 @@ test "a family sees who recorded a payment, and can void only its own" with scen
     _ = add_pledge(admin, mia, "Gran", per_lap(1.00, 60.00))
     _ = add_pledge(admin, leo, "Gran", per_lap(29.00, 60.00))
     for id in [copy mia, leo] { confirm_laps(admin, id, 20) }
-    olga.open_tab("/walkers/{mia}").click("Mark collected: Gran")
+    pay_in_full(olga.open_tab("/walkers/{mia}"), "Gran")
 
     tab = ann.open_tab("/walkers/{mia}")
-    olgas = "$2.00 · Other · Mar 1, 2027 Recorded by olga"
+    olgas = "$2.00 · Cash · Mar 1, 2027 Recorded by olga"
     expect tab.texts(css(".credit")) == [olgas]
     expect ann.send(Server.walkathon.totals()).collected == 200
 
@@ -98,9 +99,9 @@ test "a family sees who recorded a payment, and can void only its own" with scen
     wait(2s)
     expect column(office, 6) == ["To collect", "To collect"] and tab.count(css(".credit")) == 0
 
-    tab.click("Mark collected: Gran")
+    pay_in_full(tab, "Gran")
     wait(2s)
-    anns = "$2.00 · Other · Mar 1, 2027 Recorded by ann Void"
+    anns = "$2.00 · Cash · Mar 1, 2027 Recorded by ann Void"
     expect tab.texts(css(".credit")) == [anns] and office.texts(css(".credit")) == [anns]
     tab.click("Void $2.00: Gran")
     tab.click("Void payment")
@@ -108,14 +109,17 @@ test "a family sees who recorded a payment, and can void only its own" with scen
   })
 }
 
-test "a collection whose reply is lost is saved, with no complaint" with scenarios, test_tabs {
+test "a payment whose reply is lost is saved once, with no complaint" with scenarios, test_tabs {
   play(() => {
     school = after_the_walk()
     tab = school.bo.open_tab("/walkers/{school.sam}")
+    tab.click("Record payment: Gran")
+    tab.type("Amount ($)", "5")
     tab.set_network(:lost_reply(1))
-    tab.click("Mark collected: Gran")
+    tab.click("Save payment")
     wait(45s)
-    expect stats(tab)[1] == "Collected: $20.00" and not tab.screen().contains("already")
+    expect stats(tab)[1] == "Collected: $5.00" and tab.count(css(".credit")) == 1
+    expect not tab.is_visible("Save payment") and not tab.screen().contains("changed")
   })
 }
 
@@ -129,7 +133,7 @@ test "a child who was absent has nothing to collect, and holds nobody up"
     tab = school.ann.open_tab("/walkers/{school.leo}")
     expect column(tab, 3) == ["$0.00"] and column(tab, 4) == ["Nothing owed"]
     tab.visit("/walkers/{school.mia}")
-    expect column(tab, 3)[0] == "$40.00" and tab.is_visible("Mark collected: Gran")
+    expect column(tab, 3)[0] == "$40.00" and tab.is_visible("Record payment: Gran")
     expect tab.is_visible("$60 cap shared with Leo and 1 other walker.")
   })
 }

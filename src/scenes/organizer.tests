@@ -7,6 +7,7 @@ import ../collecting { after_the_walk, one_bill, pay }
 import ../laps { confirm_laps }
 import ../main { play }
 import ../pledges { Details, add_pledge }
+import ./payment_form { pay_in_full }
 import ./reading { column, stats }
 
 test "an organizer reads a sponsor's statement, and collects part of it" with scenarios, test_tabs {
@@ -23,7 +24,7 @@ test "an organizer reads a sponsor's statement, and collects part of it" with sc
     expect column(tab, 1) == ["Mia", "Leo", "Sam"] and column(tab, 3) == ["24", "12", "15"]
     expect column(tab, 4) == ["$48.00", "$12.00", "$30.00"]
     expect column(tab, 5) == ["$32.00", "$8.00", "$20.00"]
-    tab.click("Mark collected: Sam")
+    pay_in_full(tab, "Sam")
     expect stats(tab) == ["Earned: $90.00", "Cap: $60.00", "Owes: $60.00", "Collected: $20.00"]
     tab.click("Sponsors")
     expect column(tab, 5) == ["$20.00", "$0.00", "$0.00"] and column(tab, 6)[0] == "To collect"
