@@ -23,10 +23,6 @@ pub fn after_the_walk() -> School {
   school
 }
 
-pub fn seen_bill(school: School, walker_id: Str, sponsor: Str) -> Seen<Bill> {
-  Seen.of(school.line(walker_id, sponsor).bill)
-}
-
 // The same, with no sponsor but Gran.
 pub fn grans_bills() -> School {
   (admin, ann, bo) = (signed_in("admin"), joined("ann"), joined("bo"))
@@ -70,6 +66,10 @@ pub fn pay(
   note: Note? = none,
 ) {
   _ = caller.send(Server.collecting.record(Seen.of(balance), Tender { amount, method, note }))
+}
+
+pub fn pay_up(caller: TestClient, balance: Balance) {
+  pay(caller, balance, Dollars.units(balance.left.sum()))
 }
 
 // Ann holds $10 and $20, of which $5 is a gift. The school has a $25 check, and Sam has $10 left.
@@ -194,13 +194,12 @@ test "a shared sponsor waits for another family's count, but the others don't" w
   play(() => {
     school = small_school()
     School { ann, admin, mia, leo, .. } = school
-    expect ann.send(Server.collecting.collect(seen_bill(school, mia, "Pat"))) fails e
-      and e.message.starts_with("Wait until")
+    expect pay_up(ann, one_bill(school, mia, "Pat")) fails e and e.message.starts_with("Wait until")
     confirm_laps(admin, mia, 24)
     confirm_laps(admin, leo, 12)
-    ann.send(Server.collecting.collect(seen_bill(school, mia, "Pat")))
+    pay_up(ann, one_bill(school, mia, "Pat"))
     for caller in [copy ann, copy admin] {
-      expect caller.send(Server.collecting.collect(seen_bill(school, mia, "Gran"))) fails e
+      expect pay_up(caller, one_bill(school, mia)) fails e
         and e.message == "Wait until all of Gran's walkers have their laps confirmed."
     }
   })
@@ -209,14 +208,13 @@ test "a shared sponsor waits for another family's count, but the others don't" w
 test "only the walker's family or an organizer can collect" with scenarios {
   play(() => {
     school = after_the_walk()
-    bill = seen_bill(school, school.mia, "Gran")
+    bill = one_bill(school, school.mia)
     for stranger in [copy school.bo, invited("max", :marshal).0] {
-      expect stranger.send(Server.collecting.collect(bill)) fails e and e.kind is :not_found
+      expect pay_up(stranger, bill) fails e and e.kind is :not_found
     }
 
-    school.admin.send(Server.collecting.collect(bill))
-    expect school.ann.send(Server.collecting.collect(bill)) fails e
-      and e.message == "That's already marked as collected."
+    pay_up(school.admin, bill)
+    expect pay_up(school.ann, bill) fails e and e.message == "Nothing is left to pay."
   })
 }
 
@@ -224,12 +222,11 @@ test "an amount that a recount has changed, or that's nothing, isn't collected" 
   play(() => {
     school = after_the_walk()
     School { ann, bo, admin, mia, sam, .. } = school
-    as_it_was = seen_bill(school, mia, "Gran")
+    as_it_was = one_bill(school, mia)
     admin.send(Server.laps.reopen(seen_tally(admin, sam)))
     confirm_laps(admin, sam, 0)
-    expect ann.send(Server.collecting.collect(as_it_was)) fails e and e.code == "changed_elsewhere"
-    expect bo.send(Server.collecting.collect(seen_bill(school, sam, "Gran"))) fails e
-      and e.message == "Gran owes nothing for this promise."
+    expect pay_up(ann, as_it_was) fails e and e.code == "changed_elsewhere"
+    expect pay(bo, one_bill(school, sam), 1.00) fails e and e.message == "Nothing is left to pay."
   })
 }
 
@@ -247,7 +244,7 @@ test "once a sponsor has paid, their shares are fixed until that's voided" with 
   play(() => {
     school = after_the_walk()
     School { ann, bo, admin, mia, sam, .. } = school
-    ann.send(Server.collecting.collect(seen_bill(school, mia, "Gran")))
+    pay(ann, one_bill(school, mia), 0.01)
     (for_sam, joes) = (school.line(sam, "Gran").pledge, school.line(mia, "Joe").pledge)
     why = "Money has been collected from Gran"
     expect add_pledge(bo, add_walker(bo, "Latecomer"), "Gran", :flat(5.00)) fails e
@@ -266,7 +263,11 @@ test "once a sponsor has paid, their shares are fixed until that's voided" with 
 test "of a collection and a recount that race, just one happens" with scenarios {
   play(() => {
     school = after_the_walk()
-    collecting = Server.collecting.collect(seen_bill(school, school.mia, "Gran"))
+    collecting = Server.collecting.record(Seen.of(one_bill(school, school.mia)), Tender {
+      amount: 32.00,
+      method: :cash,
+    })
+
     reopening = Server.laps.reopen(seen_tally(school.admin, school.sam))
     simulate(only: [], () => {
       replies = tasks.map_index(2, i => {
@@ -280,17 +281,20 @@ test "of a collection and a recount that race, just one happens" with scenarios 
   })
 }
 
-test "a collection that's sent again after a crash is saved, and outlasts a restart"
+test "a payment that's sent again after a crash is saved once, and outlasts a restart"
     with scenarios {
   play(() => {
     school = after_the_walk()
     same_call = school.ann.with_header("idempotency-key", "from-gran")
-    collecting = Server.collecting.collect(seen_bill(school, school.mia, "Gran"))
+    collecting = Server.collecting.record(Seen.of(one_bill(school, school.mia)), Tender {
+      amount: 5.00,
+      method: :cash,
+    })
+
     _ = simulate(() => same_call.post_call(collecting))
-    same_call.send(collecting)
+    _ = same_call.send(collecting)
     kill()
     start([])
-    bill = school.line(school.mia, "Gran").bill
-    expect bill.standing is :collected and bill.amount == 3200
+    expect parts_paid(school) == [[500], [], []]
   })
 }

@@ -6,7 +6,7 @@ import ../share/money { Amount, Dollars }
 import ../share/terms { Terms }
 import ./books { Book, Line, School }
 import ./caps { per_lap }
-import ./collecting { after_the_walk }
+import ./collecting { after_the_walk, balance_of, pay }
 import ./laps { confirm_laps, seen_tally }
 import ./main { play }
 import ./payments
@@ -41,7 +41,8 @@ fn take_step(school: School, step: Step) {
       confirm_laps(admin, id, count)
     }
     (:remove, some(found)) => remove_pledge(admin, found.pledge)
-    (:collect, some(found)) => admin.send(Server.collecting.collect(Seen.of(found.bill)))
+    (:collect, some(found)) =>
+      pay(admin, balance_of(found.bill), Dollars.units(max(found.bill.left, 1)))
     (:void, some(found)) => if found.credits.first()?.receipt is some(receipt) {
       admin.send(Server.payments.void(Seen.of(receipt.status)))
     }

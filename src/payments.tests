@@ -1,6 +1,6 @@
 import server/scenarios
 import ./books { School }
-import ./collecting { after_the_walk, after_three_payments, left_to_pay, seen_bill }
+import ./collecting { after_the_walk, after_three_payments, left_to_pay, one_bill, pay_up }
 import ./main { play }
 import ./people { invited }
 
@@ -16,7 +16,7 @@ pub fn seen_payment(school: School, walker_id: Str) -> Seen<Status> {
 test "only its own family or an organizer can void a payment" with scenarios {
   play(() => {
     school = after_the_walk()
-    school.ann.send(Server.collecting.collect(seen_bill(school, school.mia, "Gran")))
+    pay_up(school.ann, one_bill(school, school.mia))
     voiding = Server.payments.void(seen_payment(school, school.mia))
     for stranger in [copy school.bo, invited("max", :marshal).0] {
       expect stranger.send(voiding) fails e and e.kind is :not_found
@@ -32,11 +32,10 @@ test "a family's late Void doesn't touch the payment that an organizer has recor
   play(() => {
     school = after_the_walk()
     School { ann, admin, mia, .. } = school
-    collecting = Server.collecting.collect(seen_bill(school, mia, "Gran"))
-    ann.send(collecting)
+    pay_up(ann, one_bill(school, mia))
     voiding = Server.payments.void(seen_payment(school, mia))
     admin.send(voiding)
-    admin.send(collecting)
+    pay_up(admin, one_bill(school, mia))
     expect ann.send(voiding) fails e and e.message == "That payment is already void."
     expect school.line(mia, "Gran").bill.paid == 3200
   })
@@ -45,7 +44,7 @@ test "a family's late Void doesn't touch the payment that an organizer has recor
 test "a former organizer's payment stays in their name, but is out of their reach" with scenarios {
   play(() => {
     (school, (olga, olga_id)) = (after_the_walk(), invited("olga", :organizer))
-    olga.send(Server.collecting.collect(seen_bill(school, school.mia, "Gran")))
+    pay_up(olga, one_bill(school, school.mia))
     school.admin.send(Server.people.set_role(olga_id, :marshal))
     voiding = Server.payments.void(seen_payment(school, school.mia))
     for caller in [olga, copy school.ann] {

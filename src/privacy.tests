@@ -7,7 +7,7 @@ import ../share/money { Amount }
 import ../share/terms { Terms }
 import ./account { joined, signed_in }
 import ./caps { per_lap }
-import ./collecting { Bill }
+import ./collecting { Bill, balance_of, pay, pay_up }
 import ./laps { Tally, enter_laps, seen_tally }
 import ./main { play }
 import ./payments { Status }
@@ -38,8 +38,8 @@ fn Cast.new() -> Cast {
 
 fn Cast.all_but_ann(self) -> List<TestClient> { [copy @bo, copy @max, anonymous()] }
 
-fn Cast.bills(self, walker_id: Str) -> List<Seen<Bill>> {
-  @admin.send(Server.books.one(walker_id)).lines.map(line => Seen.of(line.bill))
+fn Cast.bills(self, walker_id: Str) -> List<Bill> {
+  @admin.send(Server.books.one(walker_id)).lines.map(line => line.bill)
 }
 
 fn Cast.payments(self, walker_id: Str) -> List<Seen<Status>> {
@@ -64,8 +64,7 @@ fn Cast.walk_and_collect(self) {
   @remove_walkers()
   enter_laps(max, sam, 15)
   max.send(Server.laps.confirm(seen_tally(max, sam)))
-  expect bo.send(Server.collecting.collect(@bills(sam)[0])) fails e
-    and e.message.starts_with("Wait until")
+  expect pay_up(bo, balance_of(@bills(sam)[0])) fails e and e.message.starts_with("Wait until")
 
   enter_laps(max, mia, 5)
   expect bo.send(Server.laps.confirm(unnamed_tally(admin, mia))) fails e and e.kind is :forbidden
@@ -77,7 +76,7 @@ fn Cast.walk_and_collect(self) {
   @pry()
 
   for bill in @bills(mia) {
-    if bill.value.standing is :due { ann.send(Server.collecting.collect(bill)) }
+    if bill.standing is :due { pay_up(ann, balance_of(bill)) }
   }
 
   @pry()
@@ -88,7 +87,7 @@ fn Cast.walk_and_collect(self) {
 
   expect add_pledge(bo, add_walker(bo, "Latecomer"), "Gran", :flat(1.00)) fails e
     and e.message.contains("Money has been collected")
-  bo.send(Server.collecting.collect(@bills(sam)[0]))
+  pay_up(bo, balance_of(@bills(sam)[0]))
   bo.send(Server.payments.void(@payments(sam)[0]))
 }
 
@@ -111,8 +110,8 @@ fn Cast.pry(self) {
   for outsider in [copy @bo, copy @max] {
     _ = outsider.send(Server.walkathon.totals())
     for bill in @bills(@mia) {
-      guess = Seen.of(Bill { ..bill.value, amount: 500 })
-      expect outsider.send(Server.collecting.collect(guess)) fails e and e.kind is :not_found
+      guess = balance_of(Bill { ..bill, left: 500 })
+      expect pay_up(outsider, guess) fails e and e.kind is :not_found
     }
 
     for payment in @payments(@mia) {

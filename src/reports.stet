@@ -47,7 +47,8 @@ export query by_walker(user: User, db: State) -> List<WalkerTotal> {
 }
 
 const headings: List<Text> = [
-  "Sponsor", "Contact", "Walker", "Class", "Promise", "Laps", "Earned", "Owed", "Paid", "Left", "Status",
+  "Sponsor", "Contact", "Walker", "Class", "Promise", "Laps", "Earned", "Owed", "Paid", "Left",
+  "Status",
 ]
 
 // A CSV file with a row for each promise.

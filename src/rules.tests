@@ -5,7 +5,7 @@ import server/scenarios { TestClient }
 import ./account { joined, signed_in }
 import ./books
 import ./caps { per_lap }
-import ./collecting
+import ./collecting { balance_of, pay }
 import ./laps { confirm_laps, enter_laps, seen_tally }
 import ./main { play }
 import ./payments { Status }
@@ -15,7 +15,7 @@ import ./roles { Role }
 import ./walkers { Profile, add_walker, remove_walker }
 
 // Gran backs Mia and Sam, who are in different families. Each attempt is about Mia. Her
-// family marks her bill in `paid_to_mia`, and the first organizer does in `paid_at_office`.
+// family collects her bill in `paid_to_mia`, and the first organizer does in `paid_at_office`.
 table Stage       | is_counted: Bool | is_confirmed: Bool | has_paid: Bool {
   not_counted     | false            | false              | false
   counting        | true             | false              | false
@@ -96,7 +96,7 @@ fn try_it(attempt: Attempt, caller: TestClient, admin: TestClient, id: Str) {
     :add_lap => caller.send(Server.laps.add_one(id))
     :confirm => caller.send(Server.laps.confirm(tally))
     :reopen => caller.send(Server.laps.reopen(tally))
-    :collect => caller.send(Server.collecting.collect(Seen.of(line.bill)))
+    :collect => pay(caller, balance_of(line.bill), 15.00)
     :void => caller.send(Server.payments.void(Seen.of(payment)))
   }
 }

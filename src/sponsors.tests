@@ -3,6 +3,7 @@ import server/scenarios
 import ./account { joined, signed_in }
 import ./books
 import ./caps { per_lap }
+import ./collecting { balance_of, pay_up }
 import ./laps { confirm_laps, enter_laps }
 import ./main { play }
 import ./pledges { Details, add_pledge }
@@ -111,7 +112,7 @@ test "an uneven split is flagged, and can still be collected" with scenarios {
     for i, family in families {
       bill = family.send(Server.books.one(ids[i])).lines[0].bill
       expect bill.amount == split.shares[i]
-      family.send(Server.collecting.collect(calls.Seen.of(bill)))
+      pay_up(family, balance_of(bill))
     }
 
     expect admin.send(Server.sponsors.list())[0].collected == split.shares.sum()

@@ -69,7 +69,12 @@ pub view CollectionList(book: Book) {
     <button on.click={Window.print()}><Icon name={icons.printer}/>"Print this list"</button>
   </p>
   if book.lines.first_where(line => line.pledge.id == @paying_id) is some(line) {
-    <BillDialog key={line.pledge.id} walker={book.profile.name} line={line} on.close={@paying_id = none}/>
+    <BillDialog
+      key={line.pledge.id}
+      walker={book.profile.name}
+      line={line}
+      on.close={@paying_id = none}
+    />
   }
 }
 
@@ -89,7 +94,11 @@ view BillDialog(walker: Str, line: Line, on.close) {
 fn together(pledge_id: Str, own_bills: [OwnBill]) -> Choice? {
   if own_bills.size < 2 { return none }
   Choice {
-    walkers: if own_bills.size > 3 { "{own_bills.size} walkers" } else { list_text(own_bills.map(it => it.walker)) },
+    walkers: if own_bills.size > 3 {
+      "{own_bills.size} walkers"
+    } else {
+      list_text(own_bills.map(it => it.walker))
+    },
     balance: Balance { bills: :own(pledge_id), left: own_bills.map(it => it.left) },
   }
 }

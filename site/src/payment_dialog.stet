@@ -31,6 +31,7 @@ pub view PaymentDialog(sponsor: Str, first: Choice, wider: Choice? = none, on.cl
     if first.in_full() is some(amount) { new.amount.set(amount) }
     new.method.set(:cash)
   })
+
   live gift = (@draft.amount.value()?.units else 0) - @left
 
   // An amount that the person has typed stays.
@@ -54,10 +55,12 @@ pub view PaymentDialog(sponsor: Str, first: Choice, wider: Choice? = none, on.cl
       if wider is not none {
         <fieldset class="row" aria-label="Bills">
           <label>
-            <input type="radio" checked={not @is_wider} on.change={choose(false)}/> "{first.walkers} alone"
+            <input type="radio" checked={not @is_wider} on.change={choose(false)}/>
+            "{first.walkers} alone"
           </label>
           <label>
-            <input type="radio" checked={@is_wider} on.change={choose(true)}/> "{@second.walkers} together"
+            <input type="radio" checked={@is_wider} on.change={choose(true)}/>
+            "{@second.walkers} together"
           </label>
         </fieldset>
       }

@@ -79,7 +79,9 @@ view StatementScreen(sponsor_key: Text) at "/sponsors/{sponsor_key}" in Shell {
       <Icon name={icons.printer}/>"Print"
     </button>
     if @sponsor.standing is :due and @sponsor.walkers > 1 {
-      <button class="primary screen-only" on.click={@is_paying = true}>"Record payment for all"</button>
+      <button class="primary screen-only" on.click={@is_paying = true}>
+        "Record payment for all"
+      </button>
     }
   </header>
   <dl class="stats">
@@ -105,7 +107,11 @@ view StatementScreen(sponsor_key: Text) at "/sponsors/{sponsor_key}" in Shell {
   }
   <Portions portions={@statement.portions}/>
   if @is_paying {
-    <PaymentDialog sponsor={@sponsor.name} first={all_bills(@statement)} on.close={@is_paying = false}/>
+    <PaymentDialog
+      sponsor={@sponsor.name}
+      first={all_bills(@statement)}
+      on.close={@is_paying = false}
+    />
   }
 }
 
@@ -149,7 +155,11 @@ view Portions(portions: List<Portion>) {
           <Credits bill={portion.bill} credits={portion.credits} name={portion.walker}/>
         </div>
         else => <div class="row-buttons screen-only">
-          <PayButton bill={portion.bill} name={portion.walker} on.click={@paying_id = portion.bill.pledge_id}/>
+          <PayButton
+            bill={portion.bill}
+            name={portion.walker}
+            on.click={@paying_id = portion.bill.pledge_id}
+          />
         </div>
       }
     }

@@ -31,8 +31,11 @@ await withServer(unpack("data"), async () => {
   assert(list.includes("Void $2.00: Gran") && !list.includes("Recorded by"));
   await call("payments/void", { seen: credit.receipt.status });
   assert.deepEqual(await call("walkathon/totals"), { ...totals, collected: 0 });
-  await call("collecting/collect", { seen: (await line()).bill });
-  assert.deepEqual((await line()).credits.map(summary), [[200, "other", "Ann", "held"]]);
+  const seen = { bills: { one: (await line()).pledge.id }, left: [200] };
+  const pay = (amount) => call("collecting/record", { seen, tender: { amount, method: "cash" } });
+  await assert.rejects(pay(0), /at least \$0.01/);
+  await pay(2);
+  assert.deepEqual((await line()).credits.map(summary), [[200, "cash", "Ann", "held"]]);
 });
 
 // The build at commit c11a797 saved this. Gran owes Ann's Mia $32, her Leo $8 and Bo's Sam $20. The
