@@ -222,6 +222,14 @@ pub fn account(db: State, user: User, sponsor_key: Str) -> Account {
   ledger.account_of(db, sponsor_key)
 }
 
+// By id, which is oldest first.
+pub fn all_payments(db: State, user: User) -> List<(Text, Payment)> {
+  check_organizer(user)
+  db.payments.all().to_list()
+}
+
+pub fn check_may_receive(user: User) { check_organizer(user, "receive a payment") }
+
 pub fn school_code(db: State, user: User) -> Text? {
   check_organizer(user)
   open(user, try db.school_code)

@@ -23,7 +23,7 @@ test "each route keeps users apart" with scenarios {
   ])
 }
 
-const only_for_organizers = "/_calls/people/* /_calls/reports/* /_calls/school_code/* /_calls/sponsors/* /_calls/walkathon/update"
+const only_for_organizers = "/_calls/people/* /_calls/reports/* /_calls/school_code/* /_calls/sponsors/* /_calls/treasury/overview /_calls/treasury/receive /_calls/treasury/receive_all /_calls/walkathon/update"
 
 // This is called for each of two users, on one server. If the test can't make an export work, it
 // prints a line to add here, and a release waits for that.

@@ -1,5 +1,6 @@
 // What people see of a payment, and voiding one.
 import calls { Seen }
+import fields
 import server/backend { Tx, User }
 import ../share/money { Cents }
 import ../share/paying { Method }
@@ -15,11 +16,15 @@ pub data Status { id: Text, custody: Custody }
 pub data Receipt {
   status: Status,
   sponsor: Text,
+  contact: Text,
   amount: Cents,
   gift: Cents,
   note: Text?,
   may_void: Bool,
 }
+
+pub Status is fields.Fields
+pub Receipt is fields.Fields
 
 // One bill's part of a payment.
 pub data Credit { part: Cents, method: Method, recorder: Text?, at: Moment, receipt: Receipt? }
@@ -29,6 +34,7 @@ pub fn receipt_of(user: User, id: Str, payment: Payment) -> Receipt? {
   Receipt {
     status: Status { id, custody: payment.custody() },
     sponsor: slip.sponsor.name,
+    contact: slip.sponsor.contact,
     amount: payment.amount,
     gift: payment.gift(),
     note: slip.note.map(note => Text(note)),

@@ -10,6 +10,7 @@ import ./rules
 import ./school_code
 import ./sponsors
 import ./state { State }
+import ./treasury
 
 const marshal_rank = 1
 const organizer_rank = 5
@@ -63,6 +64,7 @@ pub fn only_organizers_get_reports(db: State, user: User, sponsor_key: Text) -> 
     and outcome(() => sponsors.statement(user, db, sponsor_key)) is :refused(_)
     and outcome(() => reports.by_walker(user, db)) is :refused(_)
     and outcome(() => reports.spreadsheet(user, db)) is :refused(_)
+    and outcome(() => treasury.overview(user, db)) is :refused(_)
 }
 
 pub fn just_marshals_get_the_desk(db: State, user: User) -> Bool fails nothing {

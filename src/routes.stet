@@ -15,6 +15,7 @@ import ./reset
 import ./school_code
 import ./sponsors
 import ./state { database }
+import ./treasury
 import ./walkathon
 import ./walkers
 
@@ -39,6 +40,7 @@ pub fn add(edit router: backend.Router) {
   reset.add_routes(edit router)
   school_code.add_routes(edit router)
   sponsors.add_routes(edit router)
+  treasury.add_routes(edit router)
   walkathon.add_routes(edit router)
   walkers.add_routes(edit router)
   backend.add_sign_out(edit router, database)

@@ -12,6 +12,7 @@ import ./payments { Status }
 import ./people { invited }
 import ./pledges { add_pledge, change_pledge, remove_pledge }
 import ./roles { Role }
+import ./treasury
 import ./walkers { Profile, add_walker, remove_walker }
 
 // Gran backs Mia and Sam, who are in different families. Each attempt is about Mia. Her
@@ -39,6 +40,7 @@ type Attempt =
   | reopen
   | collect
   | void
+  | receive
 
 fn is_allowed(attempt: Attempt, stage: Stage, role: Role, is_family: Bool) -> Bool {
   looks_after = is_family or role is :organizer
@@ -54,6 +56,8 @@ fn is_allowed(attempt: Attempt, stage: Stage, role: Role, is_family: Bool) -> Bo
     :collect => looks_after and stage is :due | :paid_to_sam
     :void =>
       (looks_after and stage is :paid_to_mia) or (role is :organizer and stage is :paid_at_office)
+    // If the family is an organizer, its payment was received at once.
+    :receive => role is :organizer and not is_family and stage is :paid_to_mia
     // With nothing to reopen, this is accepted and changes nothing.
     :reopen => may_count and not stage.has_paid
   }
@@ -98,6 +102,7 @@ fn try_it(attempt: Attempt, caller: TestClient, admin: TestClient, id: Str) {
     :reopen => caller.send(Server.laps.reopen(tally))
     :collect => pay(caller, balance_of(line.bill), 15.00)
     :void => caller.send(Server.payments.void(Seen.of(payment)))
+    :receive => caller.send(Server.treasury.receive(Seen.of(payment)))
   }
 }
 
