@@ -1,4 +1,4 @@
-// The organizer's list of every walker, and what each has raised and handed in.
+// The organizer's list of every walker, and what each has raised and collected.
 import browser
 import icons { Icon }
 import extra/data_table { DataTable, column }

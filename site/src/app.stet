@@ -7,6 +7,7 @@ import ./all_walkers_screen
 import ./home_screen
 import ./laps_screen
 import ./layout { Layout }
+import ./payments_screen
 import ./people_screen
 import ./reset_screens
 import ./sponsor_screens

@@ -10,7 +10,7 @@ import ../../src/collecting { Balance, OwnBill }
 import ../../src/ledger { Standing }
 import ./bills { Credits, PayButton, StandingBadge }
 import ./payment_dialog { Choice, PaymentDialog, one_bill }
-import ./wording { cap_note, is_payable, laps_text, list_text, to_collect }
+import ./wording { cap_note, is_payable, laps_text, names_text, to_collect }
 
 data Row { line: Line, name: Text, amount: Cents, standing: Standing }
 
@@ -94,11 +94,7 @@ view BillDialog(walker: Str, line: Line, on.close) {
 fn together(pledge_id: Str, own_bills: [OwnBill]) -> Choice? {
   if own_bills.size < 2 { return none }
   Choice {
-    walkers: if own_bills.size > 3 {
-      "{own_bills.size} walkers"
-    } else {
-      list_text(own_bills.map(it => it.walker))
-    },
+    walkers: names_text(own_bills.map(it => it.walker)),
     balance: Balance { bills: :own(pledge_id), left: own_bills.map(it => it.left) },
   }
 }

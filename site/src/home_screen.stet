@@ -4,6 +4,7 @@ import icons { Icon }
 import ../../share/money { dollars }
 import ../../src/account
 import ../../src/books { Book }
+import ../../src/treasury
 import ../../src/walkathon
 import ../../src/walkers
 import ./banner { Banner }
@@ -18,10 +19,14 @@ view HomeScreen() at "/" in Shell {
   live totals = await Server.walkathon.totals()
   live family = await Server.books.mine()
   live needs_code = await Server.walkers.needs_code()
+  live to_hand_in = await Server.treasury.to_hand_in()
   var is_adding = false
 
   <Banner poster={@poster} totals={@totals} may_edit={@me.role is :organizer}/>
   if @me.role is :organizer { <SchoolCodePanel/> }
+  if @to_hand_in > 0 {
+    <p class="alert warning">"You have {dollars(@to_hand_in)} to hand in to the school."</p>
+  }
   <header>
     <h2>"Your walkers"</h2>
     <button class="primary" on.click={@is_adding = true}>

@@ -49,6 +49,9 @@ pub view Shell(children: view()) in Layout {
           <a href="/sponsors" aria-current={current("sponsors")}>
             <Icon name={icons.hand_heart}/>"Sponsors"
           </a>
+          <a href="/payments" aria-current={current("payments")}>
+            <Icon name={icons.banknote}/>"Payments"
+          </a>
           <a href="/people" aria-current={current("people")}><Icon name={icons.users}/>"People"</a>
         }
       </nav>

@@ -1,6 +1,6 @@
 // Figures and phrases that several screens show.
 import ../../share/money { Cents, short_dollars }
-import ../../src/books { Book, Line, Others }
+import ../../src/books { Book, Line }
 import ../../src/collecting { Bill }
 
 pub fn laps_text(count: Int) -> Text { count.with_noun("lap", "laps") }
@@ -21,23 +21,23 @@ pub fn cap_note(line: Line) -> Text {
   }
 
   lead = if line.pledge.details.terms.cap() == cap { "" } else { "Another promise sets the cap. " }
-  shared = "{lead}{short_dollars(cap)} cap shared with {others_text(line.others)}"
+  shared =
+    "{lead}{short_dollars(cap)} cap shared with {few_text(line.others.names, line.others.count)}"
   total = line.earned + line.others.earned
   if total <= cap { return "{shared}." }
   "{shared}, and split by earnings: {short_dollars(line.earned)} out of {short_dollars(total)}."
 }
 
-fn others_text(others: Others) -> Text {
-  var parts = others.names
-  unnamed = others.count - others.names.size
+// Names the first few of these walkers, and counts the rest.
+pub fn names_text(names: [Text]) -> Text { few_text(names[..min(names.size, 3)], names.size) }
+
+fn few_text(names: [Text], count: Int) -> Text {
+  var parts: List<Text> = names
+  unnamed = count - names.size
   if unnamed > 0 {
     parts.push(unnamed.with_noun("other walker", "other walkers"))
   }
 
-  list_text(parts)
-}
-
-pub fn list_text(take parts: List<Text>) -> Text {
   last = parts.pop() else return "nobody"
   if parts.is_empty() { last } else { "{parts.join(", ")} and {last}" }
 }
