@@ -18,7 +18,15 @@ import ./walkathon
 type OneOfThree = Int where 0 <= it <= 2
 type Price = Int where 1 <= it <= 5_000
 
-type Move = flat(Price) | capped(Price, Price) | remove | recount(Laps) | reopen | collect | void
+type Move =
+  | flat(Price)
+  | capped(Price, Price)
+  | remove
+  | recount(Laps)
+  | reopen
+  | collect
+  | pay(Price)
+  | void
 
 data Step { walker: OneOfThree, sponsor: OneOfThree, move: Move }
 
@@ -43,6 +51,7 @@ fn take_step(school: School, step: Step) {
     (:remove, some(found)) => remove_pledge(admin, found.pledge)
     (:collect, some(found)) =>
       pay(admin, balance_of(found.bill), Dollars.units(max(found.bill.left, 1)))
+    (:pay(sum), some(found)) => pay(admin, balance_of(found.bill), Dollars.units(sum))
     (:void, some(found)) => if found.credits.first()?.receipt is some(receipt) {
       admin.send(Server.payments.void(Seen.of(receipt.status)))
     }
@@ -72,6 +81,7 @@ fn check_sponsor(all_books: [Book], name: Str) {
     }
 
     owed.push(line.bill.amount)
+    expect line.bill.paid <= line.bill.amount and line.bill.paid == line.credits.sum(it => it.part)
     has_paid = has_paid or line.bill.paid > 0
     is_final = is_final and book.is_confirmed
   }
@@ -90,8 +100,8 @@ fn check_reports(admin: TestClient, all_books: [Book]) {
   for i, book in all_books {
     expect by_walker[i].laps == book.counted and by_walker[i].sponsors == book.lines.size
     expect by_walker[i].raised == book.lines.sum(it => it.bill.amount)
-    expect by_walker[i].collected == sum_of(book.lines, :collected)
-    expect by_walker[i].due == sum_of(book.lines, :due)
+    expect by_walker[i].collected == book.lines.sum(it => it.bill.paid)
+    expect by_walker[i].due == book.lines.filter(is_payable).sum(it => it.bill.left)
   }
 
   lines = all_books.flat_map(book => book.lines)
@@ -101,8 +111,8 @@ fn check_reports(admin: TestClient, all_books: [Book]) {
     theirs = lines.filter(it => it.pledge.details.name == summary.name)
     expect summary.cap == theirs[0].cap and summary.earned == theirs.sum(it => it.earned)
     expect summary.owed == theirs.sum(it => it.bill.amount)
-    expect summary.collected == sum_of(theirs, :collected)
-    expect (summary.standing is :due) == theirs.any(it => it.bill.standing is :due)
+    expect summary.collected == theirs.sum(it => it.bill.paid)
+    expect (summary.standing is :due) == theirs.any(is_payable)
     expect summary.doubts.has(:uneven_split) == is_uneven(all_books, summary.name)
   }
 
@@ -111,8 +121,10 @@ fn check_reports(admin: TestClient, all_books: [Book]) {
   for book in all_books {
     for line in book.lines {
       who = "{line.pledge.details.contact},{book.profile.name},"
-      figures =
-        ",{book.expected_laps},{Dollars.units(line.earned)},{Dollars.units(line.bill.amount)},"
+      sums = [line.earned, line.bill.amount, line.bill.paid, line.bill.left].map(
+        it => Dollars.units(it).text()
+      )
+      figures = ",{book.expected_laps},{sums.join(",")},"
       expect rows.any(row => row.contains(who) and row.contains(figures))
     }
   }
@@ -139,11 +151,9 @@ fn is_uneven(all_books: [Book], name: Str) -> Bool {
   is_cut and are_anns.size == 2 and (has_flat_sum or rates.size > 1)
 }
 
-fn sum_of(lines: [Line], standing: Standing) -> Cents {
-  lines.filter(it => it.bill.standing == standing).sum(it => it.bill.amount)
-}
+fn is_payable(line: Line) -> Bool { line.bill.standing is :due | :part_paid }
 
-test "in any order of events, caps hold and what's collected is what's owed" (steps: [Step; 12])
+test "in any order of events, caps hold and no bill is overpaid" (steps: [Step; 12])
     with scenarios {
   set_time_limit(5m)
   play(() => {
@@ -154,8 +164,8 @@ test "in any order of events, caps hold and what's collected is what's owed" (st
       all_books = [copy school.ann, copy school.bo].flat_map(it => it.send(Server.books.mine()))
       for name in sponsor_names { check_sponsor(all_books, name) }
       check_reports(school.admin, all_books)
-      paid = all_books.flat_map(book => book.lines.filter(it => it.bill.paid > 0))
-      expect school.ann.send(Server.walkathon.totals()).collected == paid.sum(it => it.bill.amount)
+      paid = all_books.sum(book => book.lines.sum(it => it.bill.paid))
+      expect school.ann.send(Server.walkathon.totals()).collected == paid
     }
   })
 }
