@@ -7,13 +7,15 @@ import ../share/money { Amount }
 import ../share/terms { Terms }
 import ./account { joined, signed_in }
 import ./caps { per_lap }
-import ./collecting { Bill, balance_of, pay, pay_up }
-import ./laps { Tally, enter_laps, seen_tally }
+import ./collecting { Balance, Bill, Tender, balance_of, pay, pay_up }
+import ./laps { Tally, confirm_laps, enter_laps, seen_tally }
 import ./main { play }
 import ./payments { Status }
 import ./people { invited }
 import ./pledges { Details, Written, add_pledge, change_pledge, from_sponsor }
 import ./school_code { Setting, make_code, seen_setting }
+import ./sponsors
+import ./treasury
 import ./walkers { Profile, Removal, add_walker, remove_walker }
 import ./walkathon
 
@@ -42,9 +44,12 @@ fn Cast.bills(self, walker_id: Str) -> List<Bill> {
   @admin.send(Server.books.one(walker_id)).lines.map(line => line.bill)
 }
 
+// Outsiders don't know which have been received, so that mustn't be in what they send.
 fn Cast.payments(self, walker_id: Str) -> List<Seen<Status>> {
   credits = @admin.send(Server.books.one(walker_id)).lines.flat_map(line => line.credits)
-  credits.filter_map(it => it.receipt?.status).map(status => Seen.of(status))
+  credits
+    .filter_map(it => it.receipt?.status)
+    .map(status => Seen.of(Status { ..status, custody: :held }))
 }
 
 fn Cast.rewrite_gran(self, details: Details) -> Reply {
@@ -243,6 +248,74 @@ test "outsiders can't tell what each walker raised, beyond the school's totals" 
     )
     cast.walk_and_collect()
   })
+}
+
+// Gran owes Mia $4 and Sam $5. Both worlds pay all of that, so they differ by a gift.
+test "no family can tell the total or the note of an organizer's payment" with scenarios {
+  set_time_limit(5m)
+  two_worlds.run(play, worlds => {
+    cast = Cast()
+    cast.confirm_counts()
+    sponsor_key = cast.admin.send(Server.sponsors.list())[0].sponsor_key
+    both = Balance { bills: :all(sponsor_key), left: [400, 500] }
+    _ = worlds.secretly_either(
+      owner: cast.admin,
+      outsiders: cast.all_but_ann() + [copy cast.ann],
+      () => post_payment(cast.admin, both, Tender {
+        amount: 9.00,
+        method: :check,
+        note: "No. 1042",
+      }),
+      () => post_payment(cast.admin, both, Tender { amount: 25.00, method: :check }),
+    )
+    cast.pry_at_locks()
+  })
+}
+
+test "outsiders can't tell how a family was paid, or whether it has handed that in" with scenarios {
+  set_time_limit(5m)
+  two_worlds.run(play, worlds => {
+    cast = Cast()
+    cast.confirm_counts()
+    mias = balance_of(cast.bills(cast.mia)[0])
+    _ = worlds.secretly_either(
+      owner: cast.ann,
+      outsiders: cast.all_but_ann(),
+      () => post_payment(cast.ann, mias, Tender { amount: 4.00, method: :cash, note: "In coins" }),
+      () => {
+        reply = post_payment(cast.ann, mias, Tender { amount: 20.00, method: :check })
+        cast.admin.send(Server.treasury.receive(cast.payments(cast.mia)[0]))
+        reply
+      },
+    )
+    pay(cast.bo, balance_of(cast.bills(cast.sam)[0]), 1.00)
+    cast.bo.send(Server.payments.void(cast.payments(cast.sam)[0]))
+    cast.pry_at_locks()
+  })
+}
+
+fn Cast.confirm_counts(self) {
+  for id in [copy @mia, copy @sam] { confirm_laps(@max, id, 4) }
+}
+
+// The outsiders meet the locks that Gran's payment sets, and make the same changes where it
+// doesn't.
+fn Cast.pry_at_locks(self) {
+  Cast { bo, max, sam, .. } = self
+  @pry()
+  promise = bo.send(Server.books.one(sam)).lines[0].pledge
+  expect change_pledge(bo, promise, "Gran", :flat(6.00)) fails e and e.kind is :invalid
+  expect max.send(Server.laps.reopen(seen_tally(max, sam))) fails e and e.kind is :invalid
+
+  latecomer = add_walker(bo, "Latecomer")
+  change_pledge(bo, add_pledge(bo, latecomer, "Joe", :flat(1.00)), "Joe", :flat(2.00))
+  enter_laps(max, latecomer, 3)
+  max.send(Server.laps.confirm(seen_tally(max, latecomer)))
+  max.send(Server.laps.reopen(seen_tally(max, latecomer)))
+}
+
+fn post_payment(caller: TestClient, balance: Balance, tender: Tender) -> Reply {
+  caller.post_call(Server.collecting.record(Seen.of(balance), tender))
 }
 
 fn Cast.add_for_mia(self, details: Details) -> Reply {
