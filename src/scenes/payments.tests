@@ -1,9 +1,16 @@
+import calls { Seen }
 import test_tabs { BrowserTab, css }
 import server/scenarios { wait }
-import ../account { signed_in }
+import ../account { joined, signed_in }
+import ../books
+import ../caps { per_lap }
 import ../collecting { after_three_payments, grans_bills, one_bill, pay }
+import ../laps { seen_tally }
 import ../main { play }
 import ../people { invited }
+import ../pledges { from_sponsor }
+import ../sponsors
+import ../walkers { add_walker, remove_walker }
 import ./reading { stats }
 
 fn rows(tab: BrowserTab, section: Str) -> List<Text> {
@@ -67,5 +74,43 @@ test "the Payments screen starts empty, and is only for organizers" with scenari
     expect not tab.is_visible("Payments")
     tab.visit("/payments")
     expect tab.is_visible("Only an organizer can see that.")
+  })
+}
+
+test "a shop's one check pays 400 bills, and stays listed once it's void"
+    with scenarios, test_tabs {
+  set_time_limit(5m)
+  play(() => {
+    (admin, promise) = (signed_in("admin"), from_sponsor("Shop", per_lap(0.25, 1_000.00)))
+    for number in 0..10 {
+      teacher = joined("teacher{number}")
+      for _ in 0..40 {
+        _ = teacher.send(Server.pledges.add(add_walker(teacher, "A child"), promise))
+      }
+    }
+
+    desk = admin.send(Server.laps.desk())
+    for row in desk { admin.send(Server.laps.enter(Seen.of(row.tally), 20, true)) }
+    statement = Server.sponsors.statement(admin.send(Server.sponsors.list())[0].sponsor_key)
+
+    tab = admin.open_tab("/sponsors")
+    tab.click("Shop")
+    tab.click("Record payment for all")
+    tab.click("Check")
+    tab.click("Save payment")
+    expect admin.send(statement).portions.count(it => it.bill.paid == 250) == 400
+
+    tab.click("Payments")
+    tab.click("Void $1,000.00: Shop")
+    tab.click("Void payment")
+    expect admin.send(statement).portions.count(it => it.bill.standing is :due) == 400
+
+    first = desk[0].tally.walker_id
+    admin.send(Server.laps.reopen(seen_tally(admin, first)))
+    remove_walker(admin, admin.send(Server.books.one(first)))
+    tab.reload()
+    expect rows(tab, "listings") is [row]
+      and row.starts_with("Shop shop@example.org $1,000.00 $0.00 Check")
+      and row.contains("Voided by Organizer")
   })
 }

@@ -50,6 +50,11 @@ await withServer(unpack("named_marks"), async () => {
   assert.deepEqual(summary(sams), [2000, "other", "Organizer", "received"]);
   assert.deepEqual([mias.at, sams.at], ["2027-01-08T10:39:23.071Z", "2027-01-08T10:39:21.560Z"]);
 
+  const { received, holders, payments } = await call("treasury/overview");
+  assert.deepEqual(received.map((it) => it.total), [0, 0, 2000]);
+  assert.deepEqual(holders.map((it) => [it.name, it.holding.total]), [["Ann", 3200]]);
+  assert.deepEqual(payments.map((it) => it.receipt.amount), [3200, 2000]);
+
   await become("bo");
   await assert.rejects(call("payments/void", { seen: sams.receipt.status }), /wasn't found/);
 
