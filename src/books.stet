@@ -49,13 +49,17 @@ export query mine(user: User, db: State) -> List<Book> {
     }
   }
 
-  access.own_walkers(db, user).keys().map(id => book_of(db, user, id))
+  // Brothers and sisters share sponsors, so each one's account is worked out just once.
+  ids = access.own_walkers(db, user).keys()
+  accounts = ledger.accounts_behind(db, ids)
+  ids.map(id => book_of(db, user, accounts, id))
 }
 
 export query one(user: User, db: State, walker_id: Text) -> Book {
   claim if succeeds { result.walker_id == walker_id and result.is_true_to(db) }
 
-  book_of(db, user, walker_id)
+  _ = access.walker(db, user, walker_id)
+  book_of(db, user, ledger.accounts_behind(db, [walker_id]), walker_id)
 }
 
 // It has a line for each of the walker's pledges, which bills what's owed for it.
@@ -77,7 +81,8 @@ spec fn Line.is_true_to(self, db: State) -> Bool {
     and @earned + @others.earned == promises.sum(model.earned)
 }
 
-fn book_of(db: State, user: User, walker_id: Str) -> Book {
+fn book_of(db: State, user: User, accounts: Map<Text, Account>, walker_id: Str) -> Book {
+  proved require ledger.are_true_to(accounts, db)
   claim if succeeds { result.walker_id == walker_id and result.is_true_to(db) }
   claim if rules.is_linked(db) and access.may_see(db, user, walker_id) { succeeds }
 
@@ -88,7 +93,7 @@ fn book_of(db: State, user: User, walker_id: Str) -> Book {
     invariant lines.map(line => line.pledge.id) == ids[..done]
     invariant every line in lines { line.is_true_to(db) }
 
-    lines.push(line_of(db, user, id))
+    lines.push(line_of(db, user, accounts, id))
   }
 
   Book {
@@ -102,7 +107,8 @@ fn book_of(db: State, user: User, walker_id: Str) -> Book {
   }
 }
 
-fn line_of(db: State, user: User, id: Str) -> Line {
+fn line_of(db: State, user: User, accounts: Map<Text, Account>, id: Str) -> Line {
+  proved require ledger.are_true_to(accounts, db)
   claim if succeeds { result.pledge.id == id and result.is_true_to(db) }
   claim if rules.is_linked(db)
       and db.pledges.row(id) is some(saved)
@@ -111,7 +117,8 @@ fn line_of(db: State, user: User, id: Str) -> Line {
   }
 
   (pledge, _) = access.pledge(db, user, id)
-  account = ledger.account_of(db, pledge.sponsor_key)
+  account =
+    accounts.get(pledge.sponsor_key) else panic("each of the walker's sponsors has an account")
   entry = account.entry(id)
   Line {
     pledge: pledges.written(db, user, id),

@@ -141,6 +141,25 @@ pub fn account_of(db: State, sponsor_key: Str) -> Account {
   Account { sponsor_key, cap: caps.cap_of(promises), entries, payments }
 }
 
+// The accounts of these walkers' sponsors, by key.
+pub fn accounts_behind(db: State, walker_ids: [Text]) -> Map<Text, Account> {
+  claim are_true_to(result, db)
+
+  var accounts = Map<Text, Account>()
+  for pledge in walker_ids.flat_map(id => db.pledges.all_with_key(it => it.walker, id).values()) {
+    invariant are_true_to(accounts, db)
+
+    key = pledge.sponsor_key
+    if not accounts.has(key) { accounts[key] = account_of(db, key) }
+  }
+
+  accounts
+}
+
+pub spec fn are_true_to(accounts: Map<Text, Account>, db: State) -> Bool {
+  every key, account in accounts { account.sponsor_key == key and account.is_true_to(db) }
+}
+
 pub fn all_accounts(db: State) -> List<Account> {
   claim every account in result { account.is_true_to(db) and not account.entries.is_empty() }
 
