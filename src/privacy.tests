@@ -12,7 +12,7 @@ import ./laps { Tally, confirm_laps, enter_laps, seen_tally }
 import ./main { play }
 import ./payments { Status }
 import ./people { invited }
-import ./pledges { Details, Written, add_pledge, change_pledge, from_sponsor }
+import ./pledges { Details, Written, add_pledge, change_pledge, from_sponsor, remove_pledge }
 import ./school_code { Setting, make_code, seen_setting }
 import ./sponsors
 import ./treasury
@@ -312,6 +312,8 @@ fn Cast.pry_at_locks(self) {
   enter_laps(max, latecomer, 3)
   max.send(Server.laps.confirm(seen_tally(max, latecomer)))
   max.send(Server.laps.reopen(seen_tally(max, latecomer)))
+  remove_pledge(bo, add_pledge(bo, latecomer, "Pat", :flat(1.00)))
+  remove_walker(bo, bo.send(Server.books.one(add_walker(bo, "Dropout"))))
 }
 
 fn post_payment(caller: TestClient, balance: Balance, tender: Tender) -> Reply {
