@@ -10,6 +10,7 @@ import { setTimeout as sleep } from "node:timers/promises";
 const port = await freePort();
 const site = `http://127.0.0.1:${port}`;
 let cookie = "";
+let log = "";
 
 async function freePort() {
   const listener = createServer().listen(0, "127.0.0.1");
@@ -58,15 +59,24 @@ export async function signIn(login) {
   await call("account/sign_in", login);
 }
 
+// Needs the setting SMTP=log, since it reads the mailed code from the server's log.
+export async function join(name, login) {
+  [cookie, log] = ["", ""];
+  await call("account/join", { name, ...login });
+  const mailedCode = () => log.match(/(?<![\w-])\w{4}-\w{4}-\w{4}(?![\w-])/)?.[0];
+  for (let tries = 0; tries < 300 && !mailedCode(); tries++) await sleep(100);
+  await call("account/join", { name, ...login, code: mailedCode() });
+}
+
 // Runs `check` while the server is up. `prepare` is given the folder that will hold data/, and
 // returns any settings.
 export async function withServer(prepare, check) {
   const folder = mkdtempSync(`${tmpdir()}/pledges-`);
   const server = spawn(process.argv[2], {
     env: { PORT: port, DATA: `${folder}/data`, ...prepare(folder) },
-    stdio: "ignore",
     timeout: 300_000,
   });
+  for (const stream of [server.stdout, server.stderr]) stream.on("data", (text) => (log += text));
   const stopped = once(server, "exit");
   try {
     await waitUntilUp();
