@@ -102,12 +102,12 @@ pub fn shares(promises: [Promise]) -> List<Cents> {
   claim every i in 0..promises.size { result[i] == model.share(promises, i) }
 
   total = total_earned(promises)
-  divide(min(total, cap_of(promises) else total), promises.map(it => it.earned()))
+  divide(min(total, cap_of(promises) else total), promises.map(it => Int(it.earned())))
 }
 
 // Divides `amount` in proportion to `sizes`, carrying fractions of a cent on to the later ones.
-pub fn divide(amount: Cents, sizes: [Size]) -> List<Cents> {
-  require 0 <= amount <= sizes.sum()
+pub fn divide(amount: Cents, sizes: [Cents]) -> List<Cents> {
+  require 0 <= amount <= sizes.sum() and sizes.all(size => size >= 0)
   claim result.size == sizes.size and result.sum() == amount
   claim every i in 0..sizes.size { is_in_proportion(result[i], amount, sizes[i], sizes.sum()) }
   claim every i in 0..sizes.size { 0 <= result[i] <= sizes[i] }

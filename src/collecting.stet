@@ -8,7 +8,8 @@ import ./access
 import ./caps
 import ./ledger { Account, Entry, Standing }
 import ./model
-import ./state { Part, Payment, Slip, Stamp, State }
+import ./rules
+import ./state { Part, Payment, Pledge, Slip, Stamp, State }
 
 pub data Bill { pledge_id: Text, amount: Cents, paid: Cents, left: Cents, standing: Standing }
 
@@ -36,6 +37,12 @@ pub fn bill_of(account: Account, pledge_id: Str) -> Bill {
   }
 
   entry = account.entry(pledge_id)
+  prove every db: State {
+    if account.is_true_to(db) {
+      entry.is_true_to(db) and db.pledges.row(pledge_id)?.sponsor_key == account.sponsor_key
+    }
+  }
+
   Bill {
     pledge_id,
     amount: entry.share,
@@ -74,6 +81,63 @@ export mutation record(
   seen: Seen<Balance>,
   tender: Tender,
 ) -> Text {
+  claim if succeeds {
+    db.payments.row(result) is some(saved)
+      and is_as_tendered(old db, user, saved, seen.value, tender)
+  }
+
+  claim if may_record(old db, user, seen, tender) { succeeds }
+
+  payment = checked_payment(db, user, tx.now, seen, tender)
+  id = tx.new_id()
+  save(edit db, id, payment)
+  id
+}
+
+fn save(edit db: State, payment_id: Str, payment: Payment) {
+  proved require payment.voided is none and fits(db, payment)
+  claim identical(db, State { ..old db, payments: db.payments })
+  claim db.payments.differs_only_at(old db.payments, payment_id)
+  claim (old db).payments.row(payment_id) is none
+    and identical(db.payments.row(payment_id), some(payment))
+  claim every id, _ in payment.parts { model.paid_for(db, id) <= model.owed_for(db, id) }
+
+  spec before = db
+  db.payments.insert(payment_id, payment)
+  prove every id, part in payment.parts {
+    model.paid_for(db, id) == model.paid_for(before, id) + part
+  }
+
+  prove every id: Text { model.owed_for(db, id) == model.owed_for(before, id) }
+}
+
+// Each part is for one of the sponsor's bills, and is no more than what's left on that.
+spec fn fits(db: State, payment: Payment) -> Bool {
+  every id, part in payment.parts {
+    db.pledges.row(id)?.sponsor_key == payment.sponsor_key and part <= model.left_on(db, id)
+  }
+}
+
+// Returns the row to save, or refuses it.
+fn checked_payment(
+  db: State,
+  user: User,
+  now: Moment,
+  seen: Seen<Balance>,
+  tender: Tender,
+) -> Payment {
+  claim if succeeds { is_as_tendered(db, user, result, seen.value, tender) }
+  claim if succeeds { fits(db, result) }
+  claim if succeeds { 0 <= result.gift() <= 1_000_000 }
+  claim if succeeds {
+    every id, _ in result.parts {
+      db.pledges.row(id) is some(pledge)
+        and (user.role >= 5 or db.family_of(pledge.walker_id) == user.id)
+    }
+  }
+
+  claim if may_record(db, user, seen, tender) { succeeds }
+
   bills = seen.value.bills
   sponsor_key = access.sponsor_of(db, user, bills)
   entries = entries_in(db, user, sponsor_key, bills)
@@ -83,27 +147,31 @@ export mutation record(
     fail calls.invalid("Wait until all of {sponsor.name}'s walkers have their laps confirmed.")
   }
 
-  check_amount(seen, entries.map(it => it.left()), tender.amount.units)
+  left = entries.map(it => it.left())
+  prove left == bills.pledge_ids(db, user, sponsor_key).map(id => model.left_on(db, id))
+  check_amount(seen, left, tender.amount.units)
   is_received = access.takes_for_school(user)
   owner = if is_received { state.organizers } else { user.id }
-  id = tx.new_id()
-  db.payments.insert(id, Payment {
+  Payment {
     sponsor_key,
     amount: tender.amount.units,
     method: tender.method,
-    parts: parts_of(tender.amount.units, entries),
+    parts: parts_of(tender.amount.units, entries.map(it => it.pledge_id), left),
     slip: Private(owner, Slip { sponsor, note: tender.note }),
     recorder_id: user.id,
-    recorded_at: tx.now,
-    received: if is_received { Stamp { user_id: user.id, at: tx.now } } else { none },
+    recorded_at: now,
+    received: if is_received { Stamp { user_id: user.id, at: now } } else { none },
     voided: none,
-  })
-
-  id
+  }
 }
 
 fn entries_in(db: State, user: User, sponsor_key: Str, bills: Bills) -> List<Entry> {
-  ledger.account_of(db, sponsor_key).entries.filter(entry => match bills {
+  claim result.map(it => it.pledge_id) == bills.pledge_ids(db, user, sponsor_key)
+  claim every entry in result { entry.is_true_to(db) }
+
+  entries = ledger.account_of(db, sponsor_key).entries
+  proof filters_agree(db, user, bills, entries, model.pledges_from(db, sponsor_key))
+  entries.filter(entry => match bills {
     :one(pledge_id) => entry.pledge_id == pledge_id
     :own(_) => access.is_own(db, user, entry.walker_id)
     :all(_) => true
@@ -111,6 +179,17 @@ fn entries_in(db: State, user: User, sponsor_key: Str, bills: Bills) -> List<Ent
 }
 
 fn check_amount(seen: Seen<Balance>, left: [Cents], amount: Cents) {
+  claim if succeeds {
+    seen.value.left == left and left.sum() != 0 and amount <= left.sum() + 1_000_000
+  }
+
+  claim if seen.value.left == left
+      and left.sum() > 0
+      and amount <= left.sum() + 1_000_000
+      and seen.check_unchanged(seen.value) succeeds {
+    succeeds
+  }
+
   if left.sum() == 0 { fail calls.invalid("Nothing is left to pay.") }
   message = "What's left to pay has just changed. Check it, and try again."
   seen.check_unchanged(Balance { ..seen.value, left }, message: message)
@@ -121,11 +200,27 @@ fn check_amount(seen: Seen<Balance>, left: [Cents], amount: Cents) {
 }
 
 // A bill that gets nothing has no part.
-fn parts_of(amount: Cents, entries: [Entry]) -> Map<Text, Part> {
-  left = entries.map(it => Size(it.left()))
+fn parts_of(amount: Cents, ids: [Text], left: [Cents]) -> Map<Text, Part> {
+  proved require every j in 0..ids.size {
+    every i in 0..j { ids[i] != ids[j] }
+  }
+
+  proved require ids.size == left.size and amount >= 0
+  claim every id, _ in result { ids.has(id) }
+  claim every i in 0..ids.size {
+    (result.get(ids[i]) else 0) == model.part(amount, left, i) <= left[i]
+  }
+
+  claim result.values().sum(part => Int(part)) == min(amount, left.sum())
+
   var parts = Map<Text, Part>()
-  for at, cents in caps.divide(min(amount, left.sum()), left) {
-    if Part.of(cents) is some(part) { parts[entries[at].pledge_id] = part }
+  divided = caps.divide(min(amount, left.sum()), left)
+  for at, cents in divided {
+    invariant every id, _ in parts { ids[..at].has(id) }
+    invariant every i in 0..at { (parts.get(ids[i]) else 0) == divided[i] }
+    invariant parts.values().sum(part => Int(part)) == divided[..at].sum()
+
+    if Part.of(cents) is some(part) { parts[ids[at]] = part }
   }
 
   parts
@@ -137,5 +232,101 @@ pub fn check_none_collected(db: State, sponsor_key: Str, name: Str) {
     fail calls.invalid(
       "Money has been collected from {name}, so their promises are final. An organizer can void their payments."
     )
+  }
+}
+
+// ## What `record` claims
+
+spec fn Bills.owed_by(self, db: State) -> Text? {
+  match self {
+    :one(id) | :own(id) => db.pledges.row(id)?.sponsor_key
+    :all(sponsor_key) => sponsor_key
+  }
+}
+
+spec fn Bills.pledge_ids(self, db: State, user: User, sponsor_key: Str) -> [Text] {
+  claim every j in 0..result.size {
+    every i in 0..j { result[i] < result[j] }
+  }
+
+  claim every id in result {
+    db.pledges.row(id) is some(pledge)
+      and pledge.sponsor_key == sponsor_key
+      and @has(db, user, id, pledge.walker_id)
+  }
+
+  model.pledges_from(db, sponsor_key)
+    .filter(row => @has(db, user, row.0, row.1.walker_id))
+    .map(row => row.0)
+}
+
+spec fn Bills.has(self, db: State, user: User, id: Str, walker_id: Str) -> Bool {
+  match self {
+    :one(only) => id == only
+    :own(_) => db.walkers.row(walker_id)?.owner == user.id
+    :all(_) => true
+  }
+}
+
+// The person saw what was truly left on these bills. The payment is divided by that, and the rest
+// of it is a gift.
+pub spec fn is_as_tendered(
+  db: State,
+  user: User,
+  saved: Payment,
+  seen: Balance,
+  tender: Tender,
+) -> Bool {
+  ids = seen.bills.pledge_ids(db, user, saved.sponsor_key)
+  seen.bills.owed_by(db) == saved.sponsor_key
+    and seen.left == ids.map(id => model.left_on(db, id))
+    and saved.amount == tender.amount.units
+    and saved.method == tender.method
+    and (every i in 0..ids.size {
+      model.part_of(saved, ids[i]) == model.part(saved.amount, seen.left, i)
+    })
+    and seen.left.sum() > 0
+    and saved.gift() == max(0, saved.amount - seen.left.sum())
+}
+
+// Whether the user may pay these bills, has a screen that's up to date and has typed an amount
+// that's allowed.
+pub spec fn may_record(db: State, user: User, seen: Seen<Balance>, tender: Tender) -> Bool {
+  Balance { bills, left } = seen.value
+  sponsor_key = bills.owed_by(db) else return false
+  may_pay = match bills {
+    :one(id) => db.pledges.row(id) is some(pledge) and access.may_see(db, user, pledge.walker_id)
+    :own(id) => db.pledges.row(id) is some(pledge) and db.family_of(pledge.walker_id) == user.id
+    :all(_) => user.role >= 5
+  }
+
+  rules.is_linked(db)
+    and may_pay
+    and model.has_final_counts(db, sponsor_key)
+    and left == bills.pledge_ids(db, user, sponsor_key).map(id => model.left_on(db, id))
+    and left.sum() > 0
+    and tender.amount.units <= left.sum() + 1_000_000
+    and seen.check_unchanged(seen.value) succeeds
+}
+
+proof fn filters_agree(
+  db: State,
+  user: User,
+  bills: Bills,
+  entries: [Entry],
+  rows: [(Text, Pledge)],
+) {
+  require entries.size == rows.size
+  require every i in 0..rows.size {
+    entries[i].pledge_id == rows[i].0 and entries[i].walker_id == rows[i].1.walker_id
+  }
+
+  claim entries
+      .filter(it => bills.has(db, user, it.pledge_id, it.walker_id))
+      .map(it => it.pledge_id)
+    == rows.filter(row => bills.has(db, user, row.0, row.1.walker_id)).map(row => row.0)
+
+  if rows.size > 0 {
+    filters_agree(db, user, bills, entries[..rows.size - 1], rows[..rows.size - 1])
   }
 }

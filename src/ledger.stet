@@ -197,7 +197,14 @@ pub fn Entry.left(self) -> Cents { @share - @paid }
 pub fn Account.earned(self) -> Cents { @entries.sum(it => it.promise.earned()) }
 pub fn Account.owed(self) -> Cents { @entries.sum(it => it.share) }
 pub fn Account.collected(self) -> Cents { @entries.sum(it => it.paid) }
-pub fn Account.unconfirmed(self) -> Int { @entries.count(it => not it.is_confirmed) }
+
+pub fn Account.unconfirmed(self) -> Int {
+  claim every db: State {
+    if @is_true_to(db) { (result == 0) == model.has_final_counts(db, @sponsor_key) }
+  }
+
+  @entries.count(it => not it.is_confirmed)
+}
 
 pub fn Account.standing(self, entry: Entry) -> Standing {
   standing = standing_of(@unconfirmed(), entry.share, entry.paid)

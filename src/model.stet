@@ -54,7 +54,7 @@ pub spec fn share(promises: [Promise], at: Int) -> Int {
 }
 
 // What the item at `at` gets, if up to `amount` is divided in the same way among these `sizes`.
-pub spec fn part(amount: Int, sizes: [Size], at: Int) -> Int {
+pub spec fn part(amount: Int, sizes: [Int], at: Int) -> Int {
   portion(amount, sizes[..at].sum(), sizes[at], sizes[at + 1..].sum())
 }
 
@@ -103,6 +103,19 @@ pub spec fn owed_for(db: State, id: Str) -> Int {
 // The sponsor's payments that stand, by id.
 pub spec fn payments_from(db: State, sponsor_key: Str) -> [(Text, Payment)] {
   claim is_by_id(result)
+  claim every row in result {
+    row.1.sponsor_key == sponsor_key
+      and row.1.voided is none
+      and identical(db.payments.row(row.0), some(row.1))
+  }
+
+  claim every id: Text {
+    if db.payments.row(id) is some(saved)
+        and saved.sponsor_key == sponsor_key
+        and saved.voided is none {
+      any row in result { row.0 == id }
+    }
+  }
 
   db.payments.entries().filter(row => row.1.sponsor_key == sponsor_key and row.1.voided is none)
 }
@@ -113,7 +126,11 @@ pub spec fn paid_for(db: State, id: Str) -> Int {
   payments_from(db, pledge.sponsor_key).sum(row => part_of(row.1, id))
 }
 
+pub spec fn left_on(db: State, id: Str) -> Int { owed_for(db, id) - paid_for(db, id) }
+
 pub spec fn part_of(payment: Payment, id: Str) -> Int {
+  claim result >= 0
+
   if payment.parts.get(id) is some(cents) { cents } else { 0 }
 }
 

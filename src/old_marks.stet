@@ -12,7 +12,11 @@ pub fn convert() {
   marks.sort_by(row => row.1.at)  // so that the payments' ids are in order of time
   for batch in marks.chunks(marks_per_change) {
     database.change(no_caller(), (db, tx) => {
-      for (key, mark) in batch {
+      spec marks_before = db.collections.size()
+      for done, (key, _) in batch {
+        invariant db.collections.size() == marks_before - done
+
+        mark = db.collections.get(key) else panic("only this removes a mark")
         db.payments.insert(tx.new_id(), payment_for(db, key.1, mark))
         db.collections.remove(key)
       }

@@ -1,8 +1,8 @@
 // Rule 4 is tested when a payment is recorded. This shows that no later change can make it false,
 // such as a new promise that would shrink a share that's been paid. It also shows that no family
 // can change a bill once it's due.
-import ./model { laps_of, owed_for, paid_for, pledges_from, promises_from }
-import ./state { State }
+import ./model { laps_of, owed_for, paid_for, part_of, payments_from, pledges_from, promises_from }
+import ./state { Payment, State }
 
 // Each part of a payment that stands is for a bill of that sponsor's, which isn't overpaid.
 pub spec fn is_square(db: State) -> Bool {
@@ -78,6 +78,56 @@ pub proof fn a_new_server_is_square() { claim is_square(State {}) }
 pub proof fn stays_square(before: State, after: State) {
   require is_square(before) and respects_payments(before, after)
   claim is_square(after)
+
+  prove every payment_id: Text, id: Text {
+    if after.payments.row(payment_id) is some(payment)
+        and payment.voided is none
+        and payment.parts.has(id) {
+      is_rightly_paid(after, payment.sponsor_key, id)
+    }
+  } by {
+    stays_rightly_paid(before, after, payment_id, id)
+  }
+}
+
+proof fn stays_rightly_paid(before: State, after: State, payment_id: Text, id: Text) {
+  require is_square(before) and respects_payments(before, after)
+  claim if after.payments.row(payment_id) is some(it) and it.voided is none and it.parts.has(id) {
+    is_rightly_paid(after, it.sponsor_key, id)
+  }
+
+  payment = after.payments.row(payment_id) else return
+  if payment.voided is not none or not payment.parts.has(id) { return }
+  sponsor_key = payment.sponsor_key
+  standing = payments_from(after, sponsor_key)
+
+  // If the bill has a new payment, `respects_payments` says that it's right.
+  if standing.any(row => row.1.parts.has(id) and before.payments.row(row.0) is none) { return }
+
+  // Otherwise its share is the same, and it can only have lost payments.
+  prove is_rightly_paid(before, sponsor_key, id)
+  stays_payable(before, after, sponsor_key, id, owed_for(before, id))
+  fewer_pay_no_more(standing, payments_from(before, sponsor_key), id)
+}
+
+proof fn fewer_pay_no_more(few: [(Text, Payment)], many: [(Text, Payment)], id: Str) {
+  require model.is_by_id(few) and model.is_by_id(many)
+  require every row in few {
+    part_of(row.1, id) == 0 or any other in many {
+      other.0 == row.0 and part_of(other.1, id) == part_of(row.1, id)
+    }
+  }
+
+  claim few.sum(row => part_of(row.1, id)) <= many.sum(row => part_of(row.1, id))
+
+  last = few.last() else return
+  if part_of(last.1, id) == 0 {
+    fewer_pay_no_more(few[..few.size - 1], many, id)
+  } else if many.last()?.0 == last.0 {
+    fewer_pay_no_more(few[..few.size - 1], many[..many.size - 1], id)
+  } else {
+    fewer_pay_no_more(few, many[..many.size - 1], id)
+  }
 }
 
 pub proof fn a_final_bill_stays(

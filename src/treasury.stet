@@ -58,8 +58,17 @@ export mutation receive_all(user: User, edit db: State, edit tx: Tx, seen: Seen<
     holdings_in(held).get(family_id) else Holding { family_id },
     message: message,
   )
+  stamp = Stamp { user_id: user.id, at: tx.now }
+  spec original = db.payments
   for (id, payment) in held {
-    db.payments.put(id, Payment { ..payment, received: Stamp { user_id: user.id, at: tx.now } })
+    invariant every key: Text {
+      identical(db.payments.row(key), original.row(key))
+        or (original.row(key) is some(was)
+          and was.custody() is :held
+          and identical(db.payments.row(key), some(Payment { ..was, received: stamp })))
+    }
+
+    db.payments.put(id, Payment { ..payment, received: stamp })
   }
 }
 
