@@ -171,6 +171,8 @@ pub fn all_accounts(db: State) -> List<Account> {
 
   claim result.sum(account => account.entries.sum(it => it.share))
     == db.pledges.entries().sum(row => model.owed_for(db, row.0))
+  claim result.sum(account => account.entries.sum(it => it.paid))
+    == db.pledges.entries().sum(row => model.paid_for(db, row.0))
 
   var accounts = List<Account>(), seen_keys = Set<Text>()
   for row in db.pledges.all() {
@@ -183,7 +185,8 @@ pub fn all_accounts(db: State) -> List<Account> {
     if seen_keys.add(sponsor_key) { accounts.push(account_of(db, sponsor_key)) }
   }
 
-  proof accounts_add_up(db, accounts)
+  proof accounts_add_up(db, accounts, :owed)
+  proof accounts_add_up(db, accounts, :paid)
   accounts
 }
 

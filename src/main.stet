@@ -13,6 +13,7 @@ import server/http
 import server/private_rows
 import server/saved_state
 import ./access
+import ./balanced   // so that it's proved
 import ./more_laps  // so that it's proved
 import ./old_marks
 import ./people

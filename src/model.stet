@@ -182,6 +182,24 @@ pub spec fn total_for(db: State, walker_id: Str) -> Int {
   pledges_to(db, walker_id).sum(id => owed_for(db, id))
 }
 
+// ## What a payment adds to each of the school's totals
+
+pub spec fn on_bills(payment: Payment) -> Int {
+  if payment.voided is none { payment.parts.values().sum(part => Int(part)) } else { 0 }
+}
+
+pub spec fn given(payment: Payment) -> Int {
+  if payment.voided is none { payment.amount - on_bills(payment) } else { 0 }
+}
+
+pub spec fn held(payment: Payment) -> Int {
+  if payment.voided is none and payment.received is none { payment.amount } else { 0 }
+}
+
+pub spec fn received(payment: Payment) -> Int {
+  if payment.voided is none and payment.received is not none { payment.amount } else { 0 }
+}
+
 // ## If one walker went a different distance
 
 pub spec fn owed_if(db: State, id: Str, laps: Laps) -> Int {

@@ -54,6 +54,9 @@ pub fn credits_of(db: State, user: User, account: Account, pledge_id: Str) -> Li
 }
 
 export mutation void(user: User, edit db: State, edit tx: Tx, seen: Seen<Status>) {
+  claim if succeeds { db.payments.row(seen.value.id)?.voided is not none }
+  claim db.payments.differs_only_at(old db.payments, seen.value.id)
+
   id = seen.value.id
   payment = access.payment(db, user, id)
   if payment.custody() is :void { fail calls.invalid("That payment is already void.") }

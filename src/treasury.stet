@@ -6,6 +6,7 @@ import ../share/money { Cents }
 import ../share/paying { Method }
 import ./access
 import ./account { name_of }
+import ./model
 import ./payments { Receipt, Status }
 import ./state { Payment, Stamp, State }
 
@@ -17,8 +18,12 @@ pub data Holding { family_id: Text, total: Cents = 0, count: Int = 0, newest_id:
 
 // By family.
 fn holdings_in(rows: [(Text, Payment)]) -> Map<Text, Holding> {
+  claim result.values().sum(it => it.total) == rows.sum(row => model.held(row.1))
+
   var holdings = Map<Text, Holding>()
-  for (id, payment) in rows {
+  for done, (id, payment) in rows {
+    invariant holdings.values().sum(it => it.total) == rows[..done].sum(row => model.held(row.1))
+
     if payment.custody() is not :held { continue }
     family_id = payment.slip.owner
     so_far = holdings.get(family_id) else Holding { family_id }
@@ -106,11 +111,22 @@ pub Signature is fields.Fields
 pub Listing is fields.Fields
 
 export query overview(user: User, db: State) -> Overview {
+  spec saved = db.payments.entries()
+  claim if succeeds {
+    result.received.sum(it => it.total) == saved.sum(row => model.received(row.1))
+  }
+
+  claim if succeeds {
+    result.holders.sum(it => it.holding.total) == saved.sum(row => model.held(row.1))
+  }
+
+  claim if succeeds { result.gifts == saved.sum(row => model.given(row.1)) }
+
   rows = access.all_payments(db, user)
   Overview {
     received: Method.all.map(method => Takings { method, total: received_by(method, rows) }),
-    holders: holdings_in(rows).values().map(holding => holder_of(db, user, holding)),
-    gifts: rows.sum(row => if row.1.custody() is :void { 0 } else { row.1.gift() }),
+    holders: holders_of(db, user, holdings_in(rows).values()),
+    gifts: gifts_in(rows),
     payments: rows.map(row => listing_of(db, user, row.0, row.1)).reversed(),
   }
 }
@@ -123,13 +139,27 @@ fn received_by(method: Method, rows: [(Text, Payment)]) -> Cents {
   })
 }
 
-fn holder_of(db: State, user: User, holding: Holding) -> Holder {
-  walker_ids = db.walkers.all_with_key(it => it.family, holding.family_id).keys()
-  Holder {
-    name: name_of(db, holding.family_id),
-    walkers: walker_ids.map(id => Text(access.walker(db, user, id).name)),
-    holding,
+fn gifts_in(rows: [(Text, Payment)]) -> Cents {
+  claim result == rows.sum(row => model.given(row.1))
+
+  rows.sum(row => if row.1.custody() is :void { 0 } else { row.1.gift() })
+}
+
+fn holders_of(db: State, user: User, holdings: [Holding]) -> List<Holder> {
+  claim if succeeds {
+    result.sum(it => it.holding.total) == holdings.sum(it => it.total)
   }
+
+  holdings.map(holding => Holder {
+    name: name_of(db, holding.family_id),
+    walkers: walker_names(db, user, holding.family_id),
+    holding,
+  })
+}
+
+fn walker_names(db: State, user: User, family_id: Str) -> List<Text> {
+  ids = db.walkers.all_with_key(it => it.family, family_id).keys()
+  ids.map(id => Text(access.walker(db, user, id).name))
 }
 
 fn listing_of(db: State, user: User, id: Str, payment: Payment) -> Listing {

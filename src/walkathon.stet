@@ -40,6 +40,10 @@ export query totals(_user: User, db: State) -> Totals {
     result.pledged == db.pledges.entries().sum(row => model.owed_for(db, row.0))
   }
 
+  claim if succeeds {
+    result.collected == db.pledges.entries().sum(row => model.paid_for(db, row.0))
+  }
+
   accounts = ledger.all_accounts(db)
   Totals {
     walkers: db.walkers.size(),
