@@ -73,6 +73,8 @@ Who sees what
 - A payment that an organizer records is received at once, even for their own walker. Any other is with the family, gift included, until an organizer receives it. A later change of role doesn't alter that.
 - Voiding a sponsor's payments is the way to correct a count or a promise afterward. A payment is voided whole, and the others keep their parts and gifts. Receiving or voiding is refused if the payment has been received or voided since it was shown.
 - A bill lists the payments that stand and paid at least a cent of it. A void payment is listed only on the Payments screen, where it keeps the sponsor's name and contact from its first bill.
+- A bill shows each payment's date in the reader's own time zone, so their page is sent its exact time.
+- Receiving doesn't ask first, and can't be undone. A payment that's received by mistake has to be voided and recorded again.
 - Each mark from before there were payments becomes a payment by "other" when the server starts, with the same amount, time and name, or no name if it had none. It's with the walker's family, unless another account marked it. Then that account received it, at the same time.
 - Removing a walker removes their promises. Once they have a count, only an organizer from another family can remove them, and not while it's confirmed.
 - A server holds one walkathon.

@@ -2,9 +2,9 @@
 
 A pledge book for a school walkathon, written in Stet.
 
-- **Families** enter their sponsors' promises, each a flat sum or so much a lap with an optional cap. A chart shows what every further lap would raise. After the walk, each walker gets a collection list, on which a sponsor who backed several children has one cap divided among them.
+- **Families** enter their sponsors' promises, each a flat sum or so much a lap with an optional cap. A chart shows what every further lap would raise. After the walk, each walker gets a collection list, on which a sponsor who backed several children has one cap divided among them. They record each payment there, and their home screen says how much they have to hand in.
 - **Marshals** tally laps at the lap desk, and confirm the counts.
-- **Organizers** set the date, the goal and the school code, see every walker and sponsor, download a spreadsheet and give out roles. They can demote or disable each other.
+- **Organizers** set the date, the goal and the school code, see every walker and sponsor, download a spreadsheet and give out roles. They can record one payment for all of a sponsor's bills on the statement, and receive or void payments on the Payments screen. They can demote or disable each other.
 
 [NOTES.md](NOTES.md) has the rules, and the choices made where the brief is silent.
 
@@ -21,24 +21,28 @@ Two limits remain:
 - **Two contacts mean two caps.** A sponsor who is entered once by email and once by phone can be billed their cap twice, until an organizer corrects a contact.
 - **Any family with a walker can still join a sponsor's cap,** until that sponsor's counts are all confirmed. So it can lower the cap, take most of it or learn what the sponsor gives. Check the sponsors' list for "Caps differ", "Listed twice?" and "Uneven split?" before the counts are confirmed.
 
+**Back up before upgrading from a release that had marks.** The first start turns them into payments, and that release can't open the data afterward.
+
 To check a change, run `stet prove --thorough` and `stet test --thorough --scripts`.
 
 ## What's proved
 The money, for any saved promises and counts:
 - A sponsor owes what was earned or their cap, whichever is less, and never more than a cap that they named to any walker. Each walker's share is less than a cent from its exact proportion, and is never negative or more than they earned (src/caps.stet).
 - A sponsor's account has each of their saved promises once, at its own walker's laps and with its own share (src/ledger.stet).
-- A walker's book and a sponsor's statement have one bill for each of their promises, which is for that share and says truly whether it's waiting, due or collected. The school's pledged total is the sum of all the shares.
+- A walker's book and a sponsor's statement have one bill for each of their promises, which is for that share and says truly what's paid and left, and whether it's waiting, due, part paid or collected. The school's pledged total is the sum of all the shares, and its collected total is the sum of what's paid on them.
 - Another lap never lowers the sum of a walker's bills. For every count, the chart's total is what they'd be billed if that count were confirmed and nothing else changed (src/more_laps.stet). What a lap "raises" is what their sponsors would owe on top (src/forecast.stet).
 - If a promise is cut by a cap that it doesn't name, its sponsor's row in the organizer's list is flagged (src/sponsors.stet).
 - That row has an uneven split just when the sponsor's walkers earn more than the cap, are in two or more accounts, and aren't all promised one rate by the lap.
 
 For every mutation (src/rules.stet), and checked again on every change:
 - Only a marshal or an organizer changes a count, and never for a walker in their own account. Nor can that account change a counted walker's name or class. A confirmed count has to be reopened first.
-- Nothing is marked collected until all of that sponsor's walkers have confirmed counts. While any of their money is marked collected, their promises and those counts can't change.
-- A promise has at most one collection, which is for what's owed. It follows that no later change makes a collection wrong (src/settled.stet).
-- Only a walker's family or an organizer changes the walker, their promises or their collections. Once the count is confirmed, only an organizer changes the first two.
+- Nothing is paid until all of that sponsor's walkers have confirmed counts. While any of their payments stands, their promises and those counts can't change.
+- No payment takes a bill over its share, or has a gift of over $10,000. It follows that no later change leaves a bill overpaid, or paid while it waits for a count (src/settled.stet).
+- So what the Payments screen totals as received and as held by families equals the school's collected total plus that screen's gifts, to the cent. This one is proved from the others, and isn't checked again (src/balanced.stet).
+- Only a walker's family or an organizer changes the walker or their promises, or records a payment for them. Once the count is confirmed, only an organizer changes the first two.
 - Once all of a sponsor's counts are confirmed, only an organizer adds a promise from them. It follows that nobody but a marshal or an organizer can change a due bill's amount, or put it back to waiting (src/settled.stet).
-- A new collection records the account that marked it, and only an organizer undoes one that's recorded as another account's.
+- A payment keeps who recorded, received and voided it, and when. Nothing else about it changes, and it's never deleted.
+- An organizer's payment is received at once, and any other is with the family that recorded it. Nobody but an organizer receives a payment, and a family voids only one that it still holds.
 - Only an organizer makes, replaces or turns off the school code.
 - Every promise and count has a walker, a sponsor has one promise for each walker, and the sponsor's details belong to that walker's family.
 
@@ -46,36 +50,41 @@ The lookups that those rules share with the mutations are proved too: a rank's p
 
 For particular requests:
 - While there's a school code, a family with no walker can add one only by giving it, and a refusal saves nothing. Nobody else is asked for it, and whoever gives it or isn't asked is accepted, up to 40 walkers. Editing a walker gives no account a new one (src/walkers.stet).
-- Adding a lap is accepted just when the rules allow it. A bill that's due can be collected by its family or an organizer, from a screen that's up to date.
-- A count, and a new promise's terms, are saved as they were sent. A collection is for the amount that the person was looking at.
+- Adding a lap is accepted just when the rules allow it.
+- A count, and a new promise's terms, are saved as they were sent.
+- A payment is accepted from anyone who may record it, if the counts are confirmed, something is left, their screen is up to date and it's at most $10,000 over. It's refused if what's left on any of its bills isn't what they saw (src/collecting.stet).
+- A payment's amount and method are saved as they were sent. It's divided by what's left on each bill, with the same rounding as a cap, and just what's beyond that is a gift.
+- Voiding a payment changes no other.
 
 Who sees what (src/privacy.stet):
 - A walker's family and the organizers get the walker's book and chart. Anyone else gets a refusal that doesn't depend on the data. A family's list has just its own walkers.
-- Only organizers get the sponsors' list and statements, the totals by walker and the spreadsheet.
+- Only organizers get the sponsors' list and statements, the totals by walker, the spreadsheet and the Payments screen's data.
 - The query for the school code answers just organizers.
-- Just marshals and organizers get the lap desk, which is the same whatever has been promised or collected.
+- Just marshals and organizers get the lap desk, which is the same whatever has been promised or paid.
 
 Where the proofs stop:
 - They're about calls that finish without a panic, and end at the value that a query returns. They trust Stet's store, and its sign-in to say who is calling.
 - Those about requests cover the ones named here, and not one that's added later.
 - They take two promises to be one sponsor's just when they're saved under the same key, so a person with two keys has two caps.
 - They take a family to be one account, and a promise to be whatever a family entered. NOTES.md's other rules say what that allows.
-- Rows that another release saved are checked at a start against rules 11 and 12 of NOTES.md, which the proofs about laps and accepted requests rely on. Their collections aren't checked again.
+- Rows that another release saved are checked at a start against rules 11 and 12 of NOTES.md, which the proofs about laps and accepted requests rely on. Their payments aren't checked again.
+- The change that turns old marks into payments is outside the rules' proofs. It's checked as it runs, for a bill that's overpaid or whose sponsor's counts aren't confirmed.
 
 ## What's only tested
 - That two spellings of an email address or a phone number get the same key.
 - What a school code is made of, and that just case, spaces, dashes and invisible characters are ignored when it's typed.
-- That the other changes to walkers, promises, counts and collections are accepted when they're allowed, and what an edit saves. src/rules.tests tries each one, as each kind of person, at each stage of a walkathon.
+- That the other changes to walkers, promises, counts and payments are accepted when they're allowed, and what an edit saves. src/rules.tests tries each one, as each kind of person, at each stage of a walkathon.
 - That a walker is removed only with the details, count and promises that were on the screen, and which sponsors are suggested for a walker.
 - The sponsors' list, the totals by walker, the spreadsheet and the school's other totals, which are compared with the books after random steps.
 - That a sponsor who may be listed twice is flagged, and that nobody gets "Listed twice?" or "Caps differ" without cause.
-- The names in a reply, whether it offers Undo, the number of counts that a bill waits for, and a statement's other figures.
-- That no reply or refusal tells an outsider the school code, a family's email address, who another family's child is, a sponsor's name or contact, or an amount beyond the school's totals (src/privacy.tests). Timing isn't compared, and NOTES.md says what the totals and a shared sponsor do give away. The compiler checks that only four functions can look inside a walker, a sponsor or the saved code.
+- The Payments screen's list, its totals for each method and each family, what a family has to hand in, and which payments "Receive all" takes. Those are compared with a plain model after random steps (src/treasury.tests).
+- The names in a reply, a payment's note, which payments a bill lists, whether it offers Void, the number of counts that a bill waits for, and a statement's other figures.
+- That no reply or refusal tells an outsider the school code, a family's email address, who another family's child is, a sponsor's name or contact, another family's payments, the total or the note of an organizer's payment, or an amount beyond the school's totals (src/privacy.tests). Timing isn't compared, and NOTES.md says what the totals and a shared sponsor do give away. The compiler checks that only five functions can look inside a walker, a sponsor, a payment's note or the saved code.
 - All that the page shows, and what happens with stale screens, races, lost replies and restarts.
-- That data from before there were school codes or names on marks still opens (test/old_data.sh).
+- That data from earlier releases still opens, and which payment each of its marks becomes (test/old_data.sh).
 
 ## Finding your way
-- src/ is the server. Start at state.stet for the data, access.stet for who may do what, and ledger.stet for the sums. model.stet says what those should come to, for the claims.
+- src/ is the server. Start at state.stet for the data, access.stet for who may do what, ledger.stet for the sums, collecting.stet for recording a payment and treasury.stet for handing it in. model.stet says what the sums should come to, for the claims.
 - site/src/ is the page, and share/ has the types that both use.
 - src/scenes/ tests the page as each kind of person.
 
