@@ -37,6 +37,7 @@ pub fn payment_for(db: State, pledge_id: Str, mark: Collection) -> Payment {
     none
   }
 
+  owner = if received is none { family } else { state.organizers }
   var parts = Map<Text, Part>()
   parts[pledge_id] = Part.of(mark.amount) else panic("a mark is for at least a cent")
   Payment {
@@ -44,10 +45,7 @@ pub fn payment_for(db: State, pledge_id: Str, mark: Collection) -> Payment {
     amount: mark.amount,
     method: :other,
     parts,
-    slip: Private(if received is none { family } else { state.organizers }, Slip {
-      sponsor,
-      note: none,
-    }),
+    slip: Private(owner, Slip { sponsor, note: none }),
     recorder_id: mark.marker_id,
     recorded_at: mark.at,
     received,
