@@ -1,7 +1,7 @@
 # Notes
 
 ## Open questions
-None.
+- Should "Confirm class" take in the marshal's own walker? The ticket says that it confirms the whole class, but rule 7 says that nobody counts a walker in their own account. Rule 7 is kept, so the rest of the class is confirmed, and the question names who is left for another marshal.
 
 ## Rules that always hold
 Money
@@ -33,13 +33,18 @@ The school code
 14. While there's a code, no family without a walker gets one without giving it.
 15. Nobody but an organizer is ever sent the code, or can make, replace or turn off one.
 
+Confirming a class
+
+16. It gives nobody a count other than the one that they had when the question was shown, or 0 if it named them as absent.
+17. It changes no count in another class, and a refusal changes none at all.
+
 Who sees what
 
 | Who | Sees | Does |
 |-|-|-|
 | A visitor | The walkathon's name, date and goal | Joins, or signs in |
 | A family, which is any account | Their own walkers and sponsors, the payments that they recorded, what they have to hand in, the school's totals, and whether they need the school code. Of a payment that an organizer recorded, only their own walkers' parts, the method, the date and who recorded it. Of a shared sponsor, the cap, whether they've paid, how many other walkers there are, how many of those are unconfirmed and what they earn in all, but never who they are. Of any address that they try, whether it's a sponsor's who has been billed or has paid | Adds walkers, enters promises, records payments and voids those that they hold |
-| A marshal | Also every walker's name, class and laps, but no other family's sponsors or money. If a count can't be reopened, that some sponsor of the walker's has paid | Enters, confirms and reopens counts |
+| A marshal | Also every walker's name, class and laps, but no other family's sponsors or money. If a count can't be reopened, that some sponsor of the walker's has paid | Enters, confirms and reopens counts, and confirms a class |
 | An organizer | Everything | All of that, for any walker. Records one payment for all of a sponsor's bills, receives and voids any payment, sets up the walkathon and the school code, invites people and gives roles |
 
 ## Other rules
@@ -55,6 +60,9 @@ Who sees what
 - Until a sponsor's counts are all confirmed, any family with a walker can join their cap. That family can then lower it, take most of it, hold up collecting, or learn what the sponsor gives.
 - A walker's promises close when their laps are confirmed, so a rate can still be changed during the walk. The walkathon's date only drives the countdown.
 - A marshal is refused only the walkers in their own account. The desk shows who confirmed each count.
+- The desk offers "Confirm class" when its Class filter has just one class, with a walker whom this person can confirm. That takes in the whole class, whatever the page, the search or the Status filter. If only their own walkers are left, the desk says so in place of the button.
+- It asks first, with the number of walkers, their laps in all, and the name of everyone who's "Not counted". Those are confirmed at 0 as absent, and the others at the laps that they have, each in that person's name. A count that's already confirmed stays as it is. Afterward, the desk says how many were confirmed.
+- Confirming a class is refused if, since the question was shown, any count in it has changed, even if it was changed back, or the class has other walkers or one has another name. The desk then asks again, with the new figures.
 - The school's totals are exact and live for every account, so someone who watches them can see what one change was worth. A marshal can tell what a walker's lap raises and, by joining a sponsor's cap, whom that sponsor backs.
 - A class's name is saved in capitals, so "3b" and "3B" are one class.
 - Email addresses match whatever their case. Phone numbers match by their last ten digits, as they're dialed in their own country, so +61 412 345 678 is 0412 345 678. The country itself isn't compared. A country's code needs a + or an exit code such as 00, since it can't otherwise be told from an extension.
@@ -69,7 +77,7 @@ Who sees what
 - A payment is from $0.01 to $10,000 over what's left on its bills. It's refused if nothing is left, or if what's left on any of them has changed since the person saw it.
 - A payment is divided in proportion to what's left on each bill, with fractions of a cent carried on as for a cap. The rest is a gift to the school, which belongs to no bill or walker, and isn't in "Collected".
 - A bill with some paid and some left is "Part paid". On the sponsors' list, a sponsor is "To collect" until nothing is left on any of their bills.
-- "To collect" leaves out bills that are waiting for a count. In the spreadsheet, Left is always Owed less Paid, so on an "Estimate" row it's an estimate too.
+- "To collect" is what's left on bills, and leaves out those that are waiting for a count. So on a sponsor's statement it's $0.00 until all of their walkers are confirmed. In the spreadsheet, Left is always Owed less Paid, so on an "Estimate" row it's an estimate too.
 - A payment that an organizer records is received at once, even for their own walker. Any other is with the family, gift included, until an organizer receives it. A later change of role doesn't alter that.
 - Voiding a sponsor's payments is the way to correct a count or a promise afterward. A payment is voided whole, and the others keep their parts and gifts. Receiving or voiding is refused if the payment has been received or voided since it was shown.
 - A bill lists the payments that stand and paid at least a cent of it. A void payment is listed only on the Payments screen, where it keeps the sponsor's name and contact from its first bill.
