@@ -7,6 +7,7 @@ import ../../src/sponsors { Doubt, Portion, Statement, Summary }
 import ./bills { Credits, PayButton, StandingBadge }
 import ./layout { Shell }
 import ./payment_dialog { Choice, PaymentDialog, one_bill }
+import ./wording { is_payable }
 
 table label_of(doubt: Doubt) -> Str {
   :caps_differ  => "Caps differ"
@@ -70,6 +71,7 @@ fn cap_text(sponsor: Summary) -> Text { sponsor.cap.map(cap => dollars(cap)) els
 view StatementScreen(sponsor_key: Text) at "/sponsors/{sponsor_key}" in Shell {
   live statement = await Server.sponsors.statement(sponsor_key)
   live sponsor = @statement.summary
+  live to_collect = @statement.portions.filter(it => is_payable(it.bill)).sum(it => it.bill.left)
   var is_paying = false
 
   <title>{@sponsor.name}</title>
@@ -94,6 +96,7 @@ view StatementScreen(sponsor_key: Text) at "/sponsors/{sponsor_key}" in Shell {
       <dd>{dollars(@sponsor.owed)}</dd>
     </div>
     <div><dt>"Collected"</dt><dd>{dollars(@sponsor.collected)}</dd></div>
+    <div><dt>"To collect"</dt><dd>{dollars(@to_collect)}</dd></div>
   </dl>
   if @sponsor.doubts.has(:caps_differ) {
     <p class="alert warning">

@@ -25,12 +25,32 @@ test "an organizer reads a sponsor's statement, and collects part of it" with sc
     expect column(tab, 4) == ["$48.00", "$12.00", "$30.00"]
     expect column(tab, 5) == ["$32.00", "$8.00", "$20.00"]
     pay_in_full(tab, "Sam")
-    expect stats(tab) == ["Earned: $90.00", "Cap: $60.00", "Owes: $60.00", "Collected: $20.00"]
+    expect stats(tab) == [
+      "Earned: $90.00", "Cap: $60.00", "Owes: $60.00", "Collected: $20.00", "To collect: $40.00",
+    ]
     tab.click("Sponsors")
     expect column(tab, 5) == ["$20.00", "$0.00", "$0.00"] and column(tab, 6)[0] == "To collect"
     tab.click("Filter by Status")
     tab.click("Due")
     expect tab.texts(css(".row-link")) == ["Gran", "Joe", "Pat"]
+  })
+}
+
+test "a statement's To collect waits for every count, and a gift doesn't lower it"
+    with scenarios, test_tabs {
+  play(() => {
+    school = small_school()
+    confirm_laps(school.admin, school.mia, 24)
+    confirm_laps(school.admin, school.leo, 12)
+    tab = school.admin.open_tab("/sponsors")
+    tab.click("Gran")
+    expect stats(tab)[2..] == ["Expected to owe: $60.00", "Collected: $0.00", "To collect: $0.00"]
+
+    confirm_laps(school.admin, school.sam, 15)
+    pay(school.ann, one_bill(school, school.mia), 10.00)
+    pay(school.ann, one_bill(school, school.leo), 13.00)  // His bill is $8.
+    wait(2s)
+    expect stats(tab)[2..] == ["Owes: $60.00", "Collected: $18.00", "To collect: $42.00"]
   })
 }
 
