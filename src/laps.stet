@@ -16,6 +16,9 @@ pub data Tally { walker_id: Text, name: Text, laps: Laps?, stage: Stage, revisio
 
 pub data DeskRow { tally: Tally, class_name: Text, counted_by: Text, is_own: Bool }
 
+// Every walker in a class, in the desk's order. That includes those who are already confirmed.
+pub data ClassTally { class_name: Text, tallies: List<Tally> }
+
 pub Tally is fields.Fields
 pub DeskRow is fields.Fields
 
@@ -86,6 +89,31 @@ export mutation confirm(user: User, edit db: State, seen: Seen<Tally>) {
   check_unchanged(seen, tally)
   laps = tally.laps else fail calls.invalid("Enter {tally.name}'s laps first, even if that's 0.")
   save(edit db, user, tally, laps, is_confirmed: true)
+}
+
+// Returns how many walkers it confirmed. One who has no count was absent, and gets 0. By rule 7,
+// the user's own walkers are left for another marshal.
+export mutation confirm_class(user: User, edit db: State, seen: Seen<ClassTally>) -> Int {
+  current = class_tally(db, user, seen.value.class_name)
+  seen.check_unchanged(current, message: "Class {current.class_name} has just changed.")
+  open = current.tallies.filter(it => {
+    it.stage is not :confirmed and not access.is_own(db, user, it.walker_id)
+  })
+
+  for tally in open {
+    save(edit db, user, tally, tally.laps else 0, is_confirmed: true)
+  }
+
+  open.size
+}
+
+fn class_tally(db: State, user: User, class_name: Str) -> ClassTally {
+  var tallies = List<Tally>()
+  for id, walker in access.roster(db, user) {
+    if walker.class_name == class_name { tallies.push(tally_of(db, id, walker)) }
+  }
+
+  ClassTally { class_name, tallies }
 }
 
 export mutation reopen(user: User, edit db: State, seen: Seen<Tally>) {

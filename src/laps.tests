@@ -1,10 +1,15 @@
+import calls { Edit }
 import tasks
-import server/scenarios { TestClient }
+import server/scenarios { TestClient, anonymous }
 import ./account { joined, signed_in }
+import ./books
+import ./caps { per_lap }
+import ./collecting { balance_of, pay }
 import ./main { play }
 import ./people { invited }
+import ./pledges { add_pledge }
 import ./roles { Role }
-import ./walkers { add_walker }
+import ./walkers { Profile, add_walker, remove_walker }
 
 pub fn seen_tally(marshal: TestClient, walker_id: Str) -> Seen<Tally> {
   rows = marshal.send(Server.laps.desk())
@@ -77,5 +82,181 @@ test "no lap is lost when marshals tally at the same time" with scenarios {
     })
 
     expect seen_tally(marshals[0], mia).value.laps == 6
+  })
+}
+
+// ## Confirming a class
+
+pub data Finish {
+  admin: TestClient,
+  max: TestClient,
+  ann: TestClient,
+  bo: TestClient,
+  cy: TestClient,
+  mia: Text,
+  sam: Text,
+  zoe: Text,
+  eli: Text,
+  leo: Text,
+}
+
+// Max is a marshal. Leo is in class 1A, and the others are in 3B.
+pub fn at_the_finish() -> Finish {
+  (admin, (max, _)) = (signed_in("admin"), invited("max", :marshal))
+  (ann, bo, cy) = (joined("ann"), joined("bo"), joined("cy"))
+  (mia, sam, zoe) = (add_walker(ann, "Mia"), add_walker(bo, "Sam"), add_walker(bo, "Zoe"))
+  (eli, leo) = (add_walker(cy, "Eli"), add_walker(ann, "Leo", class_name: "1A"))
+  _ = add_pledge(ann, mia, "Gran", per_lap(2.00, 60.00))
+  _ = add_pledge(ann, leo, "Gran", per_lap(1.00, 60.00))
+  _ = add_pledge(bo, sam, "Gran", per_lap(2.00, 60.00))
+  _ = (add_pledge(bo, zoe, "Pat", :flat(25.00)), add_pledge(bo, zoe, "Joe", per_lap(1.00)))
+  _ = add_pledge(cy, eli, "Kim", per_lap(1.00))
+  enter_laps(admin, mia, 24)
+  enter_laps(admin, sam, 15)
+  confirm_laps(admin, eli, 18)
+  enter_laps(admin, leo, 12)
+  Finish { admin, max, ann, bo, cy, mia, sam, zoe, eli, leo }
+}
+
+pub fn Finish.desk(self) -> List<DeskRow> { @admin.send(Server.laps.desk()) }
+
+// Each walker's count, with the name of whoever confirmed it.
+pub fn Finish.counts(self) -> List<Text> {
+  @desk().map(row => {
+    laps = row.tally.laps else return Text(row.tally.name)
+    by = if row.tally.stage is :confirmed { " by {row.counted_by}" } else { "" }
+    "{row.tally.name} {laps}{by}"
+  })
+}
+
+pub fn seen_class(marshal: TestClient, class_name: Str) -> Seen<ClassTally> {
+  rows = marshal.send(Server.laps.desk()).filter(it => it.class_name == class_name)
+  Seen.of(ClassTally { class_name, tallies: rows.map(it => it.tally) })
+}
+
+pub fn move_walker(caller: TestClient, id: Str, class_name: Str) {
+  was = caller.send(Server.books.one(id)).profile
+  _ = caller.send(Server.walkers.update(id, Edit.of(was, Profile { ..was, class_name })))
+}
+
+test "a class is confirmed around a walker who has been paid for, and reopened singly"
+    with scenarios {
+  play(() => {
+    school = at_the_finish()
+    Finish { max, cy, sam, eli, .. } = school
+    pay(cy, balance_of(cy.send(Server.books.one(eli)).lines[0].bill), 18.00)
+    (elis_book, elis_tally) = (cy.send(Server.books.one(eli)), seen_tally(max, eli).value)
+    expect max.send(Server.laps.confirm_class(seen_class(max, "3B"))) == 3
+    expect school.counts()
+      == ["Mia 24 by max", "Sam 15 by max", "Zoe 0 by max", "Eli 18 by Organizer", "Leo 12"]
+    expect cy.send(Server.books.one(eli)) == elis_book and seen_tally(max, eli).value == elis_tally
+
+    max.send(Server.laps.reopen(seen_tally(max, sam)))
+    expect school.counts()[..3] == ["Mia 24 by max", "Sam 15", "Zoe 0 by max"]
+    confirm_laps(max, sam, 17)
+    expect school.counts()[..3] == ["Mia 24 by max", "Sam 17 by max", "Zoe 0 by max"]
+  })
+}
+
+type Meanwhile =
+  | lap_for_sam
+  | lap_for_zoe
+  | ivy_joins
+  | leo_joins
+  | zoe_leaves
+  | zoe_is_removed
+  | zoe_is_renamed
+  | mia_is_confirmed
+  | eli_is_reopened
+  | sam_is_changed_back
+
+fn Finish.change(self, meanwhile: Meanwhile) {
+  Finish { admin, bo, cy, mia, sam, zoe, eli, leo, .. } = self
+  match meanwhile {
+    :lap_for_sam => admin.send(Server.laps.add_one(sam))
+    :lap_for_zoe => admin.send(Server.laps.add_one(zoe))
+    :ivy_joins => _ = add_walker(cy, "Ivy")
+    :leo_joins => move_walker(admin, leo, "3B")
+    :zoe_leaves => move_walker(bo, zoe, "1A")
+    :zoe_is_removed => remove_walker(bo, bo.send(Server.books.one(zoe)))
+    :zoe_is_renamed => {
+      was = bo.send(Server.books.one(zoe)).profile
+      _ = bo.send(Server.walkers.update(zoe, Edit.of(was, Profile { ..was, name: "Ivy" })))
+    }
+    :mia_is_confirmed => confirm_laps(admin, mia, 24)
+    :eli_is_reopened => admin.send(Server.laps.reopen(seen_tally(admin, eli)))
+    :sam_is_changed_back => for laps in [16, 15] { enter_laps(admin, sam, laps) }
+  }
+}
+
+test "a class that has changed since it was seen isn't confirmed" with scenarios {
+  play(() => {
+    school = at_the_finish()
+    seen = seen_class(school.max, "3B")
+    school.change(each(Meanwhile.all))
+    before = school.desk()
+    expect school.max.send(Server.laps.confirm_class(seen)) fails e
+      and e.message == "Class 3B has just changed."
+    expect school.desk() == before
+  })
+}
+
+test "a change in another class doesn't stop one from being confirmed" with scenarios {
+  play(() => {
+    school = at_the_finish()
+    seen = seen_class(school.max, "3B")
+    school.admin.send(Server.laps.add_one(school.leo))
+    _ = add_walker(school.cy, "Ivy", class_name: "1A")
+    expect school.max.send(Server.laps.confirm_class(seen)) == 3
+    expect school.counts()[4..] == ["Leo 13", "Ivy"]
+  })
+}
+
+test "a family or a visitor can't confirm a class" with scenarios {
+  play(() => {
+    school = at_the_finish()
+    (before, confirming) = (school.desk(), Server.laps.confirm_class(seen_class(school.max, "3B")))
+    for family in [joined("di"), copy school.ann] {
+      expect family.send(confirming) fails e and e.message == "Only a marshal can count laps."
+    }
+
+    expect anonymous().send(confirming) fails e and e.kind is :signed_out
+    expect school.desk() == before
+  })
+}
+
+test "confirming a class leaves the user's own walkers for another marshal" with scenarios {
+  play(() => {
+    school = at_the_finish()
+    (di, _) = invited("di", each<Role>(:marshal, :organizer))
+    (zed, _) = (add_walker(di, "Zed"), add_walker(di, "Una"))
+    enter_laps(school.max, zed, 9)
+    expect di.send(Server.laps.confirm_class(seen_class(di, "3B"))) == 3
+    expect di.send(Server.laps.confirm_class(seen_class(di, "3B"))) == 0
+    expect school.counts()[5..] == ["Zed 9", "Una"]
+    expect school.max.send(Server.laps.confirm_class(seen_class(school.max, "3B"))) == 2
+    expect school.counts()[5..] == ["Zed 9 by max", "Una 0 by max"]
+  })
+}
+
+test "of two confirmations of a class and a lap at the same time, just one is accepted"
+    with scenarios {
+  play(() => {
+    school = at_the_finish()
+    confirming = Server.laps.confirm_class(seen_class(school.max, "3B"))
+    simulate(only: [], () => {
+      replies = tasks.map_index(3, i => match i {
+        0 => school.max.post_call(confirming)
+        1 => school.admin.post_call(confirming)
+        else => school.admin.post_call(Server.laps.add_one(school.sam))
+      })
+
+      expect replies.count(it => it.status() < 300) == 1
+      expect school.counts()[..3] == match replies.find_where(it => it.status() < 300) {
+        some(0) => ["Mia 24 by max", "Sam 15 by max", "Zoe 0 by max"]
+        some(1) => ["Mia 24 by Organizer", "Sam 15 by Organizer", "Zoe 0 by Organizer"]
+        else => ["Mia 24", "Sam 16", "Zoe"]
+      }
+    })
   })
 }

@@ -8,7 +8,7 @@ import ../share/terms { Terms }
 import ./account { joined, signed_in }
 import ./caps { per_lap }
 import ./collecting { Balance, Bill, Tender, balance_of, pay, pay_up }
-import ./laps { Tally, confirm_laps, enter_laps, seen_tally }
+import ./laps { ClassTally, Tally, confirm_laps, enter_laps, seen_class, seen_tally }
 import ./main { play }
 import ./payments { Status }
 import ./people { invited }
@@ -94,6 +94,15 @@ fn Cast.walk_and_collect(self) {
     and e.message.contains("Money has been collected")
   pay_up(bo, balance_of(@bills(sam)[0]))
   bo.send(Server.payments.void(@payments(sam)[0]))
+  @confirm_a_class()
+}
+
+// Bo guesses that a class is empty, and Max confirms one.
+fn Cast.confirm_a_class(self) {
+  guess = Seen.of(ClassTally { class_name: "1A", tallies: [] })
+  expect @bo.send(Server.laps.confirm_class(guess)) fails e and e.kind is :forbidden
+  _ = add_walker(@bo, "Absentee", class_name: "6D")
+  expect @max.send(Server.laps.confirm_class(seen_class(@max, "6D"))) == 1
 }
 
 // Bo removes a walker who shares Gran's cap, and tries to remove Mia by guessing who she is.
@@ -311,6 +320,8 @@ fn Cast.pry_at_locks(self) {
   change_pledge(bo, add_pledge(bo, latecomer, "Joe", :flat(1.00)), "Joe", :flat(2.00))
   enter_laps(max, latecomer, 3)
   max.send(Server.laps.confirm(seen_tally(max, latecomer)))
+  max.send(Server.laps.reopen(seen_tally(max, latecomer)))
+  expect max.send(Server.laps.confirm_class(seen_class(max, "3B"))) == 1
   max.send(Server.laps.reopen(seen_tally(max, latecomer)))
   remove_pledge(bo, add_pledge(bo, latecomer, "Pat", :flat(1.00)))
   remove_walker(bo, bo.send(Server.books.one(add_walker(bo, "Dropout"))))
