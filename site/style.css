@@ -21,6 +21,10 @@ main.flow { row-gap: 1.4rem }
 .short-form { max-width: 28rem }
 @media print { .screen-only { display: none !important } }
 
+/* A long question scrolls by itself, so that its start and its buttons both show. */
+[role=alertdialog] p { max-height: 50dvh; overflow-y: auto }
+[role=alertdialog], [data-kind] { overflow-wrap: anywhere }
+
 /* What goes in a table's cells. */
 .row-buttons { display: flex; justify-content: end; gap: .5rem }
 .two-lines { display: grid }

@@ -158,7 +158,7 @@ test "a class is confirmed around a walker who has been paid for, and reopened s
   })
 }
 
-type Meanwhile =
+pub type Meanwhile =
   | lap_for_sam
   | lap_for_zoe
   | ivy_joins
@@ -170,7 +170,7 @@ type Meanwhile =
   | eli_is_reopened
   | sam_is_changed_back
 
-fn Finish.change(self, meanwhile: Meanwhile) {
+pub fn Finish.change(self, meanwhile: Meanwhile) {
   Finish { admin, bo, cy, mia, sam, zoe, eli, leo, .. } = self
   match meanwhile {
     :lap_for_sam => admin.send(Server.laps.add_one(sam))

@@ -3,6 +3,7 @@ import calls
 import extra/data_table { DataTable, FilterOption, column }
 import widgets/dialog { Dialog }
 import ../../src/laps { DeskRow, Stage, Tally }
+import ./confirm_class { ConfirmClass }
 import ./layout { Field, Shell }
 
 table label_of(stage: Stage) -> Str {
@@ -23,6 +24,12 @@ view LapsScreen() at "/laps" in Shell {
   ]
   live table =
     data_table.table(@rows, row => row.tally.walker_id, @columns, default_sort: "tally.name")
+  live chosen_class: Text? = if @table.shown_query.filter_values("class_name") is [only] {
+    only
+  } else {
+    none
+  }
+
   var entering_for: Text? = none
 
   <title>"Lap desk"</title>
@@ -39,6 +46,7 @@ view LapsScreen() at "/laps" in Shell {
     }
   </dl>
   <DataTable table={@table} label="Walkers" empty="Nobody has signed up to walk yet.">
+    view buttons() { <ConfirmClass class_name={@chosen_class} rows={@rows}/> }
     view cell(row, field) {
       match field {
         "tally.laps" => <strong class="laps">

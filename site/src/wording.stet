@@ -31,6 +31,8 @@ pub fn cap_note(line: Line) -> Text {
 // Names the first few of these walkers, and counts the rest.
 pub fn names_text(names: [Text]) -> Text { few_text(names[..min(names.size, 3)], names.size) }
 
+pub fn all_names_text(names: [Text]) -> Text { few_text(names, names.size) }
+
 fn few_text(names: [Text], count: Int) -> Text {
   var parts: List<Text> = names
   unnamed = count - names.size
