@@ -188,9 +188,22 @@ fn check_marshal(user: User) {
 
 // Every walker in the school, by id.
 pub fn roster(db: State, user: User) -> Map<Text, Walker> {
+  claim succeeds == is_marshal(user.role)
+  claim if succeeds {
+    every id: Text { result.get(id) == model.walker_of(db, id) }
+  }
+
   check_marshal(user)
   var found = Map<Text, Walker>()
-  for row in db.walkers.all() { found[row.key()] = open_for_marshal(user, row.value()) }
+  for row in db.walkers.all() {
+    invariant every id, walker in found { model.walker_of(db, id) == walker }
+    invariant every id: Text {
+      if db.walkers.row(id) is not none { found.has(id) or _rest.rows_left().has(id) }
+    }
+
+    found[row.key()] = open_for_marshal(user, row.value())
+  }
+
   found
 }
 

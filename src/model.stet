@@ -4,7 +4,7 @@ import server/private_rows
 import ../share/terms { Terms }
 import ../share/walking { Laps }
 import ./caps { Promise }
-import ./state { Payment, Pledge, State }
+import ./state { Payment, Pledge, State, Walker }
 
 // ## One sponsor's promises
 
@@ -59,6 +59,11 @@ pub spec fn part(amount: Int, sizes: [Int], at: Int) -> Int {
 }
 
 // ## The saved rows
+
+pub spec fn walker_of(db: State, walker_id: Str) -> Walker? {
+  stored = try db.walkers.row(walker_id)
+  stored.read(private_rows.read_as(stored.owner))
+}
 
 // A confirmed count, or else the higher of the walker's goal and their count so far.
 pub spec fn laps_of(db: State, walker_id: Str) -> Laps {

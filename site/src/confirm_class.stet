@@ -40,7 +40,9 @@ pub view ConfirmClass(class_name: Text?, rows: List<DeskRow>) {
 
   if class_name is some(name) {
     if @unconfirmed.any(may_confirm) {
-      <button class="primary" aria-busy={confirm.running} on.click={confirm(name)}>"Confirm class {name}"</button>
+      <button class="primary" aria-busy={confirm.running} on.click={confirm(name)}>
+        "Confirm class {name}"
+      </button>
     } else if not @unconfirmed.is_empty() {
       <small class="muted">{own_walkers_text(@unconfirmed)}</small>
     }
