@@ -62,7 +62,7 @@ Who sees what
 - A marshal is refused only the walkers in their own account. The desk shows who confirmed each count.
 - The desk offers "Confirm class" when its Class filter has just one class, with a walker whom this person can confirm. That takes in the whole class, whatever the page, the search or the Status filter. If only their own walkers are left, the desk says so in place of the button.
 - It asks first, with the number of walkers, their laps in all, and the name of everyone who's "Not counted". Those are confirmed at 0 as absent, and the others at the laps that they have, each in that person's name. A count that's already confirmed stays as it is. Afterward, the desk says how many were confirmed.
-- Confirming a class is refused if, since the question was shown, any count in it has changed, even if it was changed back, or the class has other walkers or one has another name. The desk then asks again, with the new figures.
+- Confirming a class is refused if, since the question was shown, any count in it has changed, even if it was changed back, or a walker has joined, left or been renamed. The desk then asks again with the new figures, unless nobody is left to confirm. A walker who is moved out and back doesn't stop it, since the question is still true.
 - The school's totals are exact and live for every account, so someone who watches them can see what one change was worth. A marshal can tell what a walker's lap raises and, by joining a sponsor's cap, whom that sponsor backs.
 - A class's name is saved in capitals, so "3b" and "3B" are one class.
 - Email addresses match whatever their case. Phone numbers match by their last ten digits, as they're dialed in their own country, so +61 412 345 678 is 0412 345 678. The country itself isn't compared. A country's code needs a + or an exit code such as 00, since it can't otherwise be told from an extension.

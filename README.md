@@ -3,7 +3,7 @@
 A pledge book for a school walkathon, written in Stet.
 
 - **Families** enter their sponsors' promises, each a flat sum or so much a lap with an optional cap. A chart shows what every further lap would raise. After the walk, each walker gets a collection list, on which a sponsor who backed several children has one cap divided among them. They record each payment there, and their home screen says how much they have to hand in.
-- **Marshals** tally laps at the lap desk, and confirm the counts.
+- **Marshals** tally laps at the lap desk, and confirm the counts, singly or a class at a time.
 - **Organizers** set the date, the goal and the school code, see every walker and sponsor, download a spreadsheet and give out roles. They can record one payment for all of a sponsor's bills on the statement, and receive or void payments on the Payments screen. They can demote or disable each other.
 
 [NOTES.md](NOTES.md) has the rules, and the choices made where the brief is silent.
@@ -52,6 +52,7 @@ For particular requests:
 - While there's a school code, a family with no walker can add one only by giving it, and a refusal saves nothing. Nobody else is asked for it, and whoever gives it or isn't asked is accepted, up to 40 walkers. Editing a walker gives no account a new one (src/walkers.stet).
 - Adding a lap is accepted just when the rules allow it.
 - A count, and a new promise's terms, are saved as they were sent.
+- Confirming a class confirms each of its unconfirmed walkers in the user's name, apart from the user's own, and changes no other count. Each gets the laps that the request shows for them, or 0 if it shows none. It's refused unless the request has just that class's walkers, with their counts as they now are, and a refusal changes nothing (src/laps.stet).
 - A payment is accepted from anyone who may record it, if the counts are confirmed, something is left, their screen is up to date and it's at most $10,000 over. It's refused if what's left on any of its bills isn't what they saw (src/collecting.stet).
 - A payment's amount and method are saved as they were sent. It's divided by what's left on each bill, with the same rounding as a cap, and just what's beyond that is a gift.
 - Voiding a payment changes no other.
@@ -74,11 +75,12 @@ Where the proofs stop:
 - That two spellings of an email address or a phone number get the same key.
 - What a school code is made of, and that just case, spaces, dashes and invisible characters are ignored when it's typed.
 - That the other changes to walkers, promises, counts and payments are accepted when they're allowed, and what an edit saves. src/rules.tests tries each one, as each kind of person, at each stage of a walkathon.
+- That confirming a class is accepted when it's allowed, that the question shows the same walkers and counts as the request, and the number that the desk gives afterward (src/scenes/confirm_class.tests).
 - That a walker is removed only with the details, count and promises that were on the screen, and which sponsors are suggested for a walker.
 - The sponsors' list, the totals by walker, the spreadsheet and the school's other totals, which are compared with the books after random steps.
 - That a sponsor who may be listed twice is flagged, and that nobody gets "Listed twice?" or "Caps differ" without cause.
 - The Payments screen's list, its totals for each method and each family, what a family has to hand in, and which payments "Receive all" takes. Those are compared with a plain model after random steps (src/treasury.tests).
-- The names in a reply, a payment's note, which payments a bill lists, whether it offers Void, the number of counts that a bill waits for, and a statement's other figures.
+- The names in a reply, a payment's note, which payments a bill lists, whether it offers Void, the number of counts that a bill waits for, and a statement's other figures, such as "To collect".
 - That no reply or refusal tells an outsider the school code, a family's email address, who another family's child is, a sponsor's name or contact, another family's payments, the total or the note of an organizer's payment, or an amount beyond the school's totals (src/privacy.tests). Timing isn't compared, and NOTES.md says what the totals and a shared sponsor do give away. The compiler checks that only five functions can look inside a walker, a sponsor, a payment's note or the saved code.
 - All that the page shows, and what happens with stale screens, races, lost replies and restarts.
 - That data from earlier releases still opens, and which payment each of its marks becomes (test/old_data.sh).
