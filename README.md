@@ -26,53 +26,57 @@ Two limits remain:
 To check a change, run `stet prove --thorough` and `stet test --thorough --scripts`.
 
 ## What's proved
+A *promise* is what one sponsor offers one walker, and its *bill* is that walker's share of what the sponsor owes. A bill is an estimate until all of the sponsor's walkers have confirmed counts.
+
 The money, for any saved promises and counts:
 - A sponsor owes what was earned or their cap, whichever is less, and never more than a cap that they named to any walker. Each walker's share is less than a cent from its exact proportion, and is never negative or more than they earned (src/caps.stet).
-- A sponsor's account has each of their saved promises once, at its own walker's laps and with its own share (src/ledger.stet).
-- A walker's book and a sponsor's statement have one bill for each of their promises, which is for that share and says truly what's paid and left, and whether it's waiting, due, part paid or collected. The school's pledged total is the sum of all the shares, and its collected total is the sum of what's paid on them.
-- Another lap never lowers the sum of a walker's bills. For every count, the chart's total is what they'd be billed if that count were confirmed and nothing else changed (src/more_laps.stet). What a lap "raises" is what their sponsors would owe on top (src/forecast.stet).
-- If a promise is cut by a cap that it doesn't name, its sponsor's row in the organizer's list is flagged (src/sponsors.stet).
-- That row has an uneven split just when the sponsor's walkers earn more than the cap, are in two or more accounts, and aren't all promised one rate by the lap.
+- Each of a sponsor's promises is counted once, at its own walker's laps (src/ledger.stet).
+- A walker's collection list and a sponsor's statement have one bill for each of their promises. It has the right share, what's paid and what's left, and says truly whether it's waiting, due, part paid or collected.
+- The school's pledged total is the sum of all the bills, and its collected total is the sum of what's paid on them.
+- A walker's next lap never lowers the sum of their own bills. For every count, the chart's total is what they'd be billed if that count were confirmed and nothing else changed (src/more_laps.stet). What a lap "raises" is what their sponsors would owe on top (src/forecast.stet).
+- What the school has received plus what families hold equals what's paid on bills plus gifts, to the cent (src/balanced.stet). This one relies on the rules below.
+- A row of the organizer's list of sponsors says "Caps differ" if a promise is cut by a cap that it doesn't name. It says "Uneven split?" just when the sponsor's walkers earn more than the cap, are in two or more accounts, and aren't all promised one rate by the lap (src/sponsors.stet). That every sponsor has a row is only tested.
 
-For every mutation (src/rules.stet), and checked again on every change:
-- Only a marshal or an organizer changes a count, and never for a walker in their own account. Nor can that account change a counted walker's name or class. A confirmed count has to be reopened first.
-- Nothing is paid until all of that sponsor's walkers have confirmed counts. While any of their payments stands, their promises and those counts can't change.
-- No payment takes a bill over its share, or has a gift of over $10,000. It follows that no later change leaves a bill overpaid, or paid while it waits for a count (src/settled.stet).
-- So what the Payments screen totals as received and as held by families equals the school's collected total plus that screen's gifts, to the cent. This one is proved from the others, and isn't checked again (src/balanced.stet).
-- Only a walker's family or an organizer changes the walker or their promises, or records a payment for them. Once the count is confirmed, only an organizer changes the first two.
-- Once all of a sponsor's counts are confirmed, only an organizer adds a promise from them. It follows that nobody but a marshal or an organizer can change a due bill's amount, or put it back to waiting (src/settled.stet).
+Rules that no request can break (src/rules.stet). The server also checks them on every change:
+- Only a marshal or an organizer changes a count, and never for a walker in their own account. A confirmed count has to be reopened first.
+- Once a walker has a count, their own family can't change their name or class.
+- Only a walker's family or an organizer changes the walker or their promises. Once the count is confirmed, only an organizer does.
+- Once all of a sponsor's counts are confirmed, only an organizer adds a promise from them. So nobody but a marshal or an organizer can change a due bill's amount, or put it back to waiting (src/settled.stet).
+- Only a walker's family or an organizer records a payment on the walker's bills.
+- Nothing is paid until all of that sponsor's walkers have confirmed counts. Their promises and those counts then can't change, unless all of their payments are voided.
+- No payment takes a bill over its share, or has a gift of over $10,000. No later change leaves a bill overpaid, or paid while it waits for a count (src/settled.stet).
 - A payment keeps who recorded, received and voided it, and when. Nothing else about it changes, and it's never deleted.
 - An organizer's payment is received at once, and any other is with the family that recorded it. Nobody but an organizer receives a payment, and a family voids only one that it still holds.
 - Only an organizer makes, replaces or turns off the school code.
-- Every promise and count has a walker, a sponsor has one promise for each walker, and the sponsor's details belong to that walker's family.
+- Every promise and count has a walker, a sponsor has at most one promise for each walker, and the sponsor's details belong to that walker's family.
 
-The lookups that those rules share with the mutations are proved too: a rank's powers, a walker's family, whether counts are confirmed and whether a sponsor has paid.
+The lookups behind those rules are proved too: what each role may do, whose a walker is, whether counts are confirmed and whether a sponsor has paid.
 
 For particular requests:
-- While there's a school code, a family with no walker can add one only by giving it, and a refusal saves nothing. Nobody else is asked for it, and whoever gives it or isn't asked is accepted, up to 40 walkers. Editing a walker gives no account a new one (src/walkers.stet).
-- Adding a lap is accepted just when the rules allow it.
+- While there's a school code, a family with no walker can add one only by giving it, and a refusal saves nothing. Nobody else is asked for it. Whoever gives it or isn't asked is accepted, if they have fewer than 40 walkers. Editing a walker never moves them to another account (src/walkers.stet).
+- A request to add a lap adds just one. It's accepted just when the rules allow it and the count is under 300. That each tap on +1 adds a lap isn't proved, and one can be missed after a lost reply ([REVIEWS.md](REVIEWS.md), bug 2).
 - A count, and a new promise's terms, are saved as they were sent.
-- Confirming a class confirms each of its unconfirmed walkers in the user's name, apart from the user's own, and changes no other count. Each gets the laps that the request shows for them, or 0 if it shows none. It's refused unless the request has just that class's walkers, with their counts as they now are, and a refusal changes nothing (src/laps.stet).
-- A payment is accepted from anyone who may record it, if the counts are confirmed, something is left, their screen is up to date and it's at most $10,000 over. It's refused if what's left on any of its bills isn't what they saw (src/collecting.stet).
-- A payment's amount and method are saved as they were sent. It's divided by what's left on each bill, with the same rounding as a cap, and just what's beyond that is a gift.
+- Confirming a class confirms each of its unconfirmed walkers in the user's name, apart from the user's own, and changes no other count. Each keeps the laps that they had, or gets 0 if they had no count. It's refused unless the request lists just that class's walkers, with their current counts, and a refusal changes nothing (src/laps.stet). That it's accepted otherwise is only tested.
+- A payment is refused unless the request says what's now left on each of its bills. If it does, the payment is accepted from anyone who may record it, as long as the counts are confirmed, something is left and it's at most $10,000 more than that (src/collecting.stet).
+- A payment's amount and method are saved as they were sent. It's divided in proportion to what's left on each bill, with the same rounding as a cap, and just what's beyond that is a gift.
 - Voiding a payment changes no other.
 
 Who sees what (src/privacy.stet):
-- A walker's family and the organizers get the walker's book and chart. Anyone else gets a refusal that doesn't depend on the data. A family's list has just its own walkers.
+- A walker's family and the organizers get the walker's promises, bills and chart. Anyone else who asks is refused, and can't tell whether there is such a walker. A family's list has just its own walkers.
 - Only organizers get the sponsors' list and statements, the totals by walker, the spreadsheet and the Payments screen's data.
-- The query for the school code answers just organizers.
+- Just organizers can look up the school code.
 - Just marshals and organizers get the lap desk, which is the same whatever has been promised or paid.
 
 Where the proofs stop:
-- They're about calls that finish without a panic, and end at the value that a query returns. They trust Stet's store, and its sign-in to say who is calling.
-- Those about requests cover the ones named here, and not one that's added later.
-- They take two promises to be one sponsor's just when they're saved under the same key, so a person with two keys has two caps.
-- They take a family to be one account, and a promise to be whatever a family entered. NOTES.md's other rules say what that allows.
-- Rows that another release saved are checked at a start against rules 11 and 12 of NOTES.md, which the proofs about laps and accepted requests rely on. Their payments aren't checked again.
-- The change that turns old marks into payments is outside the rules' proofs. It's checked as it runs, for a bill that's overpaid or whose sponsor's counts aren't confirmed.
+- **They cover the server, and not the page.** What the page sends, shows and adds up is only tested. They say nothing of a request that ends in a panic, and they trust Stet's store.
+- **A "sponsor" is one email address or phone number.** Telling that two spellings are the same one is only tested, and misses some phone numbers ([REVIEWS.md](REVIEWS.md), bug 1). A person who is saved as two sponsors can be billed their cap twice.
+- **A "family" is one account,** so a marshal can count a child who is in their second account. Who is signed in, and giving out roles, aren't proved.
+- **A "promise" is whatever a family entered,** whether or not the sponsor made it. NOTES.md's other rules say what that allows.
+- **The last two lists cover just the requests that they name.** That no other reply gives private data away is only tested.
+- **The rules about payments aren't proved of data from an earlier release.** Its payments are taken as they are. Its marks are turned into payments at the first start, which checks that no bill is overpaid or paid before its counts are confirmed. Each start also checks rules 11 and 12 of NOTES.md, which the proofs about laps and accepted requests rely on.
 
 ## What's only tested
-- That two spellings of an email address or a phone number get the same key.
+- That two spellings of an email address or a phone number are one sponsor. The phone numbers tested are from eight countries.
 - What a school code is made of, and that just case, spaces, dashes and invisible characters are ignored when it's typed.
 - That the other changes to walkers, promises, counts and payments are accepted when they're allowed, and what an edit saves. src/rules.tests tries each one, as each kind of person, at each stage of a walkathon.
 - That confirming a class is accepted when it's allowed, that the question shows the same walkers and counts as the request, and the number that the desk gives afterward (src/scenes/confirm_class.tests).
