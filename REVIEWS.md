@@ -34,3 +34,38 @@ README.md or NOTES.md allows each of these. Each was tried, and could hurt someo
 - On the built server: a visitor and a stranger, forged class lists, two marshals and a +1 at once, four payments at once, and 20 pairs of contacts. A class of 400 with 8,000 promises was confirmed, the server was killed, and the same request got the same answer. After 4,001 payments the totals balanced, and no report took over 0.04 s.
 - On the page: 17 ways to type an amount, 18 odd class names, 120 classes, double presses, a phone's width, a reload in a form, a lap on its way as the question opens, and an outage or a restart during "Confirm class". A payment was also tried in an outage.
 - Not tried: upgrading old data, and many pages open at once.
+
+## 2027-01-08, a second look, at 905612c
+This looked where the review above didn't. The code is the same, so its three bugs still stand. There are two more, both on the page. None was found in the server's sums or in who may see what.
+
+### Bugs, worst first
+**4. If the network drops during a +1, that walker's later laps are lost, and the desk ends by saying "saved".**
+- Input: Mia has 24 laps. A marshal taps +1, and his phone goes offline after the request has arrived but before its reply. She passes twice more, a minute apart, and he taps +1 each time. Then the network comes back. In a scene, that's `tab.set_network(:lost_reply(1))`, the first tap, and then `:offline`. It was also seen in Chromium, on the built server.
+- Right answer: 27, or else a notice that two laps weren't counted. The desk says "Tap +1 as walkers pass", and her sponsors are billed by that count.
+- What it did: she has 25. During the outage her button is dimmed, with a spinner, and the desk says "Please keep this page open" and "This page will keep checking". The later taps get no notice of their own. Afterward, all that it says is "The change that this page was checking on was saved after all." Unlike in bug 2, the first tap after the outage is counted.
+
+**5. "To be handed in" can hide families who hold money, with no way to page to them.**
+- Input: 26 families each hold $10. On the Payments screen, an organizer sets that table's "Rows per page" to 10, and presses "Receive all" for one family.
+- Right answer: "1–10 of 25", with buttons for the other pages.
+- What it did: the count, the page buttons and "Rows per page" all go. The table looks complete, with 10 families who hold $100, under "With families $250.00". The other 15 aren't shown, and that table has no search. The buttons came back when a 26th family held money again.
+
+### For the owner to decide
+Each was tried, and could hurt someone. The documents allow it, or don't say.
+- **Should a family's extra money pay the sponsor's other bills before it's a gift?** Gran owed $30 for Ann's Mia and $30 for Bo's Sam, and gave Ann one check for her $60 cap. Ann could only record it with a $30 gift. Bo's list and Gran's statement then asked for $30 more, which makes $90.
+- **Should a gift fill a bill that a void has reopened?** On a $30 bill, $10 was recorded and then $30. Once the $10 was voided as a mistake, the bill had $10 left, though a $30 payment stood.
+- **Should the spreadsheet show gifts?** It has none, so it gave $50 paid when the payments came to $90.
+- **Should the desk keep taps that are made offline?** Three laps were tapped in four minutes offline, and left one notice, which gave no name or number: "The server can't be reached. Please try again." The walker's next real lap cleared it, so four laps were counted as one.
+- **Should "Receive all" ask first?** On a phone, a second tap 0.6 seconds after the first received the next family's $40, since their row had moved up. That can't be undone. Quicker double taps were ignored.
+- **Should different names under one contact be flagged?** Two families entered `none@none.com`, for Joe Smith and for Rita Khan, each up to $50. They became one sponsor, listed as Joe Smith with no warning, and each was billed $25 in place of $50.
+- **Should a child who is entered twice be flagged?** Two accounts each added Mia to 3B, with Al's flat $25. "Confirm class" took one for absent, and Al was billed $50, with no warning on the sponsors' list.
+- **Should a statement say "Listed twice?"** Kim Lee had that warning on the list, but not on the statement that's printed and sent. A statement does show the other two warnings.
+- **Should an upgrade match old phone numbers again?** In data from the build at ef2bf40, Gran was `+61 412 345 678`. After upgrading, the very same text made a second sponsor, and was accepted a second time for the same walker. Her $60 cap was billed as $120. The list did say "Listed twice?". Data from c11a797 isn't affected.
+- **Should an old mark with no name count as held by the family?** An organizer marked $20 collected in that same old build. After upgrading, it was counted as money that the family has to hand in.
+
+### What else was tried
+- Upgrading, from data that the builds at ef2bf40 and c11a797 had just saved. With 6,400 marks, the server was killed at eight moments in its first second. Each restart had 6,400 payments, and the same total to the cent.
+- Many pages: a script made the live requests of 200 families' pages, in a school of 400 walkers and 4,800 promises, during four taps a second at the desk. No lap was lost, a tap and the desk's refresh took at most 0.04 s, and the server used about one core and 70 MB.
+- Accounts: two organizers demoting each other at once, inviting a member, joining with an invited address, restarting with a demoted or a new ADMIN_EMAIL, and being disabled with a form open.
+- Text: 16 pairs of email spellings, 10 more pairs of phone numbers, formulas and line breaks in the spreadsheet, and dates from year 1 to 20270.
+- In Chromium: quick taps on a slow network, rows that move under a finger, suggested sponsors, two people editing one promise, the organizer's searches, sorts and totals, and long names with the print styles on.
+- Not tried: backups, a real mail relay, a full disk, and any browser but Chromium.
