@@ -14,7 +14,7 @@ fn toggle(tab: BrowserTab, filter: Str, value: Str) {
   tab.press("escape")
 }
 
-fn desk_for(marshal: TestClient, class_name: Str) -> BrowserTab {
+pub fn desk_for(marshal: TestClient, class_name: Str) -> BrowserTab {
   tab = marshal.open_tab("/laps")
   toggle(tab, "Class", class_name)
   tab

@@ -1,0 +1,125 @@
+import test_server { every_time }
+import test_tabs { BrowserTab, css }
+import server/scenarios { TestClient, kill, start, wait }
+import ../account { joined, signed_in }
+import ../laps { confirm_laps, enter_laps, seen_tally }
+import ../main { play }
+import ../people { invited }
+import ../walkers { add_walker }
+import ./confirm_class { desk_for }
+import ./reading { column }
+
+// Max has the desk open at class 3B, where Ann's Mia has 24 laps and Bo's Sam has 15.
+data Track { admin: TestClient, tab: BrowserTab, mia: Text, sam: Text }
+
+fn Track.new() -> Track {
+  (admin, (max, _)) = (signed_in("admin"), invited("max", :marshal))
+  (mia, sam) = (add_walker(joined("ann"), "Mia"), add_walker(joined("bo"), "Sam"))
+  enter_laps(admin, mia, 24)
+  enter_laps(admin, sam, 15)
+  Track { admin, tab: desk_for(max, "3B"), mia, sam }
+}
+
+// Mia's and Sam's, as the server has them.
+fn Track.laps(self) -> List<Int> {
+  @admin.send(Server.laps.desk()).map(row => Int(row.tally.laps else 0))
+}
+
+fn Track.tap(self, name: Str) { @tab.click("+1 lap for {name}") }
+
+fn Track.reconnect(self) {
+  @tab.set_network(:ok)
+  wait(10s)
+}
+
+fn Track.waiting(self) -> List<Text> { @tab.texts(css(".waiting-laps li")) }
+
+fn Track.notices(self) -> List<Text> { @tab.texts(css(".toast")).map(it => it.replace(" ×", "")) }
+
+test "laps that are tapped while a reply is lost wait, and are then counted"
+    with scenarios, test_tabs {
+  play(() => {
+    track = Track()
+    tab = track.tab
+    tab.set_network(:lost_reply(1))
+    track.tap("Mia")
+    tab.set_network(:offline)
+    for name in ["Mia", "Mia", "Sam"] {
+      wait(1m)
+      track.tap(name)
+    }
+
+    (waiting, statuses) = (track.waiting(), column(tab, 4))
+    decisions = [
+      "Enter laps for Mia", "Confirm Mia", "Enter laps for Sam", "Confirm Sam", "Confirm class 3B",
+    ]
+    were_disabled = decisions.all(it => tab.is_disabled(it))
+    was_told = tab.screen().contains("Keep this desk open.")
+    if each(false, true) {
+      kill()
+      start([])
+    }
+
+    track.reconnect()
+    expect track.laps() == [27, 16] and column(tab, 3) == ["27", "16"]
+    expect waiting == ["3 laps for Mia", "1 lap for Sam"] and was_told and were_disabled
+    expect statuses == ["3 laps waiting", "1 lap waiting"]
+    expect not tab.screen().contains("waiting") and not tab.is_visible("Dismiss")
+    tab.click("Confirm Mia")
+    tab.click("Confirm class 3B")
+    tab.click("Confirm")
+    expect column(tab, 4) == ["Confirmed by max", "Confirmed by max"]
+  })
+}
+
+test "a lap after lost replies is counted, as are those that are tapped offline"
+    with scenarios, test_tabs {
+  play(() => {
+    track = Track()
+    track.tab.set_network(:lost_reply(every_time))
+    track.tap("Mia")
+    wait(45s)
+    track.tab.set_network(:ok)
+    wait(3m)
+    track.tap("Mia")
+    expect track.laps() == [26, 15]
+
+    track.tab.set_network(:offline)
+    for _ in 0..3 {
+      track.tap("Mia")
+      wait(80s)
+    }
+
+    track.tab.set_network(:ok)
+    track.tap("Mia")
+    wait(5s)
+    expect track.laps() == [30, 15] and column(track.tab, 3) == ["30", "15"]
+  })
+}
+
+test "a notice says how many waiting laps were refused, until it's dismissed"
+    with scenarios, test_tabs {
+  (total, is_final, laps, notice) = each(
+    (24, true, 24, "2 laps weren't counted for Mia. Their count was already confirmed."),
+    (299, false, 300, "1 lap wasn't counted for Mia. A count can't go over 300 laps."),
+  )
+  play(() => {
+    track = Track()
+    track.tab.set_network(:offline)
+    for name in ["Mia", "Mia", "Sam"] {
+      track.tap(name)
+      wait(1m)
+    }
+
+    track.admin.send(Server.laps.enter(seen_tally(track.admin, track.mia), total, is_final))
+    track.reconnect()
+    expect track.laps() == [laps, 16] and track.notices() == [notice]
+    expect (seen_tally(track.admin, track.mia).value.stage is :confirmed) == is_final
+    track.tap("Sam")
+    wait(5m)
+    expect track.laps() == [laps, 17] and track.notices() == [notice]
+    track.tab.click("Dismiss")
+    wait(1s)
+    expect track.notices().is_empty()
+  })
+}
