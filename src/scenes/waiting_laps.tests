@@ -1,4 +1,4 @@
-import test_server { every_time }
+import test_server { NetworkMode, every_time }
 import test_tabs { BrowserTab, css }
 import server/scenarios { TestClient, kill, start, wait }
 import ../account { joined, signed_in }
@@ -121,5 +121,98 @@ test "a notice says how many waiting laps were refused, until it's dismissed"
     track.tab.click("Dismiss")
     wait(1s)
     expect track.notices().is_empty()
+  })
+}
+
+// ## Any taps, on any network
+
+type Network = ok | offline | lost_requests | lost_replies | late_request | late_reply | repeat
+
+type Step =
+  | tap_mia
+  | tap_sam
+  | tap_on(Network)
+  | switch_to(Network)
+  | pause
+  | restart
+  | confirm_or_reopen_mia
+
+fn Track.switch_to(self, network: Network) {
+  mode: NetworkMode = match network {
+    :ok => :ok
+    :offline => :offline
+    :lost_requests => :lost_request(every_time)
+    :lost_replies => :lost_reply(every_time)
+    :late_request => :late_request(40s)
+    :late_reply => :late_reply(40s)
+    :repeat => :repeat(40s)
+  }
+
+  @tab.set_network(mode, optional: true)
+}
+
+fn Track.confirm_or_reopen_mia(self) {
+  seen = seen_tally(@admin, @mia)
+  if seen.value.stage is :confirmed {
+    @admin.send(Server.laps.reopen(seen))
+  } else {
+    // A waiting lap may arrive between the look and the decision.
+    @admin.send(Server.laps.confirm(seen)) catch e {
+      expect e.code == "changed_elsewhere"
+      @confirm_or_reopen_mia()
+    }
+  }
+}
+
+// Adds up the numbers that start those lines which name the walker.
+fn laps_in(lines: [Text], name: Str) -> Int {
+  lines
+    .filter(it => it.contains("for {name}"))
+    .sum(it => it.cut(' ').0.to_int() else panic("no number"))
+}
+
+// A tap whose reply is on its way may be both counted and waiting.
+fn Track.expect_taps(self, tapped: [Text]) {
+  laps = @laps()
+  for (name, counted) in [("Mia", laps[0] - 24), ("Sam", laps[1] - 15)] {
+    settled = counted + laps_in(@notices(), name)
+    expect settled <= tapped.count(it => it == name) <= settled + laps_in(@waiting(), name)
+  }
+}
+
+test "each tap is counted once, or is shown as waiting or not counted" (steps: [Step; 10])
+    with scenarios, test_tabs {
+  set_time_limit(5m)
+  play(() => {
+    track = Track()
+    var tapped = List<Text>()
+    for step in steps {
+      match step {
+        :tap_on(network) | :switch_to(network) => track.switch_to(network)
+        :pause => wait(45s)
+        :restart => {
+          kill()
+          start([])
+        }
+        :confirm_or_reopen_mia => track.confirm_or_reopen_mia()
+        :tap_mia | :tap_sam => {}
+      }
+
+      // Mia has no +1 once the desk has heard that she's confirmed.
+      name = if step is :tap_sam { "Sam" } else { "Mia" }
+      if step is :tap_mia | :tap_sam | :tap_on(_) and track.tab.is_visible("+1 lap for {name}") {
+        track.tap(name)
+        tapped.push(name)
+      }
+
+      wait(1s)
+      track.expect_taps(tapped)
+    }
+
+    track.reconnect()
+    wait(45s)
+    expect track.waiting().is_empty()
+    track.expect_taps(tapped)
+    expect not track.notices().any(it => it.contains("Sam"))
   })
 }
