@@ -38,6 +38,10 @@ Confirming a class
 16. It gives nobody a count other than the one that they had when the question was shown, or 0 if it named them as absent.
 17. It changes no count in another class, and a refusal changes none at all.
 
+Tapping +1
+
+18. While the desk stays open, each tap on +1 is either counted exactly once, or shown as waiting or not counted.
+
 Who sees what
 
 | Who | Sees | Does |
@@ -60,6 +64,8 @@ Who sees what
 - Until a sponsor's counts are all confirmed, any family with a walker can join their cap. That family can then lower it, take most of it, hold up collecting, or learn what the sponsor gives.
 - A walker's promises close when their laps are confirmed, so a rate can still be changed during the walk. The walkathon's date only drives the countdown.
 - A marshal is refused only the walkers in their own account. The desk shows who confirmed each count.
+- +1 can be tapped whatever the network does. A lap waits until the server has answered for it, and meanwhile the desk shows how many are waiting for each walker, and says to keep it open. That desk can't enter that walker's total or confirm them, singly or with their class. Other desks know nothing of it, and can.
+- A waiting lap is refused if, when it arrives, the count is confirmed or at 300, the walker has been removed or the marshal has lost that role. A notice then names the walker, how many laps weren't counted and why, and stays until it's dismissed. Reopening the count doesn't bring them back. If the session has ended, laps wait for the marshal to sign in again.
 - The desk offers "Confirm class" when its Class filter has just one class, with a walker whom this person can confirm. That takes in the whole class, whatever the page, the search or the Status filter. If only their own walkers are left, the desk says so in place of the button.
 - It asks first, with the number of walkers, their laps in all, and the name of everyone who's "Not counted". Those are confirmed at 0 as absent, and the others at the laps that they have, each in that person's name. A count that's already confirmed stays as it is. Afterward, the desk says how many were confirmed.
 - Confirming a class is refused if, since the question was shown, any count in it has changed, even if it was changed back, or a walker has joined, left or been renamed. The desk then asks again with the new figures, unless nobody is left to confirm. A walker who is moved out and back doesn't stop it, since the question is still true.

@@ -21,6 +21,10 @@ Two limits remain:
 - **Two contacts mean two caps.** A sponsor who is entered once by email and once by phone can be billed their cap twice, until an organizer corrects a contact.
 - **Any family with a walker can still join a sponsor's cap,** until that sponsor's counts are all confirmed. So it can lower the cap, take most of it or learn what the sponsor gives. Check the sponsors' list for "Caps differ", "Listed twice?" and "Uneven split?" before the counts are confirmed.
 
+The lap desk keeps taps on +1 through a bad network, and saves them when it can. That has two limits:
+- **Waiting laps may not survive leaving the desk.** They're lost if its tab is closed or reloaded, or the marshal signs out. So keep it open until nothing is waiting.
+- **They're added to a total that someone else has entered meanwhile,** even if that total already includes them.
+
 **Back up before upgrading from a release that had marks.** The first start turns them into payments, and that release can't open the data afterward.
 
 To check a change, run `stet prove --thorough` and `stet test --thorough --scripts`.
@@ -39,6 +43,7 @@ The money, for any saved promises and counts:
 
 Rules that no request can break (src/rules.stet). The server also checks them on every change:
 - Only a marshal or an organizer changes a count, and never for a walker in their own account. A confirmed count has to be reopened first.
+- The saved answer to a tap on +1 is never changed or forgotten.
 - Once a walker has a count, their own family can't change their name or class.
 - Only a walker's family or an organizer changes the walker or their promises. Once the count is confirmed, only an organizer does.
 - Once all of a sponsor's counts are confirmed, only an organizer adds a promise from them. So nobody but a marshal or an organizer can change a due bill's amount, or put it back to waiting (src/settled.stet).
@@ -54,7 +59,7 @@ The lookups behind those rules are proved too: what each role may do, whose a wa
 
 For particular requests:
 - While there's a school code, a family with no walker can add one only by giving it, and a refusal saves nothing. Nobody else is asked for it. Whoever gives it or isn't asked is accepted, if they have fewer than 40 walkers. Editing a walker never moves them to another account (src/walkers.stet).
-- A request to add a lap adds just one. It's accepted just when the rules allow it and the count is under 300. That each tap on +1 adds a lap isn't proved, and one can be missed after a lost reply ([REVIEWS.md](REVIEWS.md), bug 2).
+- A tap on +1 that reaches the server adds one lap, and is answered as counted, just when the rules allow it and the count is under 300. Once it has been counted, or refused because the count is confirmed or at 300, sending it again gets the same answer and changes nothing (src/laps.stet). That the desk keeps sending each tap is only tested.
 - A count, and a new promise's terms, are saved as they were sent.
 - Confirming a class confirms each of its unconfirmed walkers in the user's name, apart from the user's own, and changes no other count. Each keeps the laps that they had, or gets 0 if they had no count. It's refused unless the request lists just that class's walkers, with their current counts, and a refusal changes nothing (src/laps.stet). That it's accepted otherwise is only tested.
 - A payment is refused unless the request says what's now left on each of its bills. If it does, the payment is accepted from anyone who may record it, as long as the counts are confirmed, something is left and it's at most $10,000 more than that (src/collecting.stet).
@@ -79,6 +84,7 @@ Where the proofs stop:
 - That two spellings of an email address or a phone number are one sponsor. The phone numbers tested are from eight countries.
 - What a school code is made of, and that just case, spaces, dashes and invisible characters are ignored when it's typed.
 - That the other changes to walkers, promises, counts and payments are accepted when they're allowed, and what an edit saves. src/rules.tests tries each one, as each kind of person, at each stage of a walkathon.
+- That each tap on +1 is counted once, or shown as waiting or not counted, through random taps, outages and restarts, and that a desk can't confirm a walker whose laps it's still holding (src/scenes/waiting_laps.tests).
 - That confirming a class is accepted when it's allowed, that the question shows the same walkers and counts as the request, and the number that the desk gives afterward (src/scenes/confirm_class.tests).
 - That a walker is removed only with the details, count and promises that were on the screen, and which sponsors are suggested for a walker.
 - The sponsors' list, the totals by walker, the spreadsheet and the school's other totals, which are compared with the books after random steps.

@@ -2,12 +2,12 @@
 import calls { Seen }
 import fields
 import server/backend { User }
-import ../share/walking { Laps, max_laps }
+import ../share/walking { Laps }
 import ./access
 import ./account
 import ./model
 import ./roles { is_marshal }
-import ./state { Count, State, Walker }
+import ./state { Count, Fate, State, Walker }
 
 pub type Stage = not_counted | counting | confirmed
 
@@ -66,20 +66,46 @@ export mutation enter(user: User, edit db: State, seen: Seen<Tally>, laps: Laps,
   save(edit db, user, tally, laps, is_confirmed: is_final)
 }
 
+// The desk makes up a UUID for each tap on +1.
+pub type TapId = Text where it.size <= 36
+
 // This takes no Seen, so that marshals who are tallying at the same time don't stop each other.
-export mutation add_one(user: User, edit db: State, walker_id: Text) {
+// A refusal that could later be lifted is saved as the tap's fate, and isn't a failure. Otherwise a
+// late copy of the request could add a lap that the desk has said wasn't counted.
+export mutation add_one(user: User, edit db: State, walker_id: Text, tap_id: TapId) -> Fate {
+  spec earlier = (old db).taps.row((user.id, tap_id))
   spec so_far = (old db).counts.row(walker_id)?.laps else 0
-  claim succeeds
-    == (may_count(old db, user, walker_id)
-      and not (old db).is_confirmed(walker_id)
-      and so_far < 300)
-  claim if succeeds { has_count(db, walker_id, so_far + 1, false) }
+  spec adds_lap = earlier is none
+    and may_count(old db, user, walker_id)
+    and not (old db).is_confirmed(walker_id)
+    and so_far < 300
+
+  // However often a tap is sent, it gets the same answer, and only the first changes anything.
+  claim if succeeds { db.taps.row((user.id, tap_id)) == result }
+  claim if earlier is some(fate) { succeeds and result == fate and identical(db, old db) }
+
+  claim if earlier is none { (succeeds and result is :counted) == adds_lap }
+  claim if adds_lap {
+    has_count(db, walker_id, so_far + 1, false)
+  } else {
+    identical(db.counts, old db.counts)
+  }
+
   claim db.counts.differs_only_at(old db.counts, walker_id)
 
-  tally = open_tally(db, user, walker_id)
-  laps = Laps.of((tally.laps else 0) + 1)
-    else fail calls.invalid("A count can't go over {max_laps} laps.")
-  save(edit db, user, tally, laps, is_confirmed: false)
+  if db.taps.get((user.id, tap_id)) is some(fate) { return fate }
+  tally = tally_of(db, walker_id, access.walker_to_count(db, user, walker_id))
+  fate: Fate = if tally.stage is :confirmed {
+    :already_confirmed
+  } else if Laps.of((tally.laps else 0) + 1) is some(laps) {
+    save(edit db, user, tally, laps, is_confirmed: false)
+    :counted
+  } else {
+    :over_the_limit
+  }
+
+  db.taps.insert((user.id, tap_id), fate)
+  fate
 }
 
 export mutation confirm(user: User, edit db: State, seen: Seen<Tally>) {

@@ -1,6 +1,7 @@
 import calls { Edit }
 import tasks
-import server/scenarios { TestClient, anonymous }
+import uuid
+import server/scenarios { TestClient, anonymous, kill, start, wait }
 import ./account { joined, signed_in }
 import ./books
 import ./caps { per_lap }
@@ -20,6 +21,12 @@ pub fn enter_laps(marshal: TestClient, walker_id: Str, laps: Laps) {
   marshal.send(Server.laps.enter(seen_tally(marshal, walker_id), laps, false))
 }
 
+// Taps +1, and fails unless the lap is counted.
+pub fn add_lap(marshal: TestClient, walker_id: Str) {
+  fate = marshal.send(Server.laps.add_one(walker_id, uuid.v4(Random.bytes(16)).text()))
+  if fate is not :counted { fail calls.invalid(fate.name) }
+}
+
 pub fn confirm_laps(marshal: TestClient, walker_id: Str, laps: Laps) {
   marshal.send(Server.laps.enter(seen_tally(marshal, walker_id), laps, true))
 }
@@ -32,7 +39,7 @@ test "nobody can change their own walker's count, whatever their role" with scen
     enter_laps(admin, mia, 12)
     seen = seen_tally(admin, mia)
     expect ann.send(Server.laps.enter(seen, 99, false)) fails e and e.kind is :forbidden
-    expect ann.send(Server.laps.add_one(mia)) fails e and e.kind is :forbidden
+    expect add_lap(ann, mia) fails e and e.kind is :forbidden
     expect ann.send(Server.laps.confirm(seen)) fails e and e.kind is :forbidden
     admin.send(Server.laps.confirm(seen))
     expect ann.send(Server.laps.reopen(seen_tally(admin, mia))) fails e and e.kind is :forbidden
@@ -43,8 +50,7 @@ test "a family can't see the desk, or count for a friend" with scenarios {
   play(() => {
     (mia, bo) = (add_walker(joined("ann"), "Mia"), joined("bo"))
     expect bo.send(Server.laps.desk()) fails e and e.kind is :forbidden
-    expect bo.send(Server.laps.add_one(mia)) fails e
-      and e.message == "Only a marshal can count laps."
+    expect add_lap(bo, mia) fails e and e.message == "Only a marshal can count laps."
   })
 }
 
@@ -55,10 +61,11 @@ test "a count is entered before it's confirmed, and reopened before it's changed
       and e.message == "Enter Mia's laps first, even if that's 0."
     confirm_laps(max, mia, 299)
     expect enter_laps(max, mia, 13) fails e and e.message.contains("already confirmed")
-    expect max.send(Server.laps.add_one(mia)) fails e and e.message.contains("already confirmed")
+    expect max.send(Server.laps.add_one(mia, "first")) is :already_confirmed
     max.send(Server.laps.reopen(seen_tally(max, mia)))
-    max.send(Server.laps.add_one(mia))
-    expect max.send(Server.laps.add_one(mia)) fails e and e.message.contains("over 300 laps")
+    add_lap(max, mia)
+    expect max.send(Server.laps.add_one(mia, "third")) is :over_the_limit
+    expect seen_tally(max, mia).value.laps == 300
   })
 }
 
@@ -78,10 +85,41 @@ test "no lap is lost when marshals tally at the same time" with scenarios {
     mia = add_walker(joined("ann"), "Mia")
     marshals = [invited("max", :marshal).0, signed_in("admin")]
     simulate(only: [], () => {
-      _ = tasks.map_index(6, i => marshals[i % 2].post_call(Server.laps.add_one(mia)))
+      _ = tasks.map_index(6, i => marshals[i % 2].post_call(Server.laps.add_one(mia, "tap {i}")))
     })
 
     expect seen_tally(marshals[0], mia).value.laps == 6
+  })
+}
+
+test "a tap that's sent several times at once adds one lap for each marshal" with scenarios {
+  play(() => {
+    mia = add_walker(joined("ann"), "Mia")
+    marshals = [invited("max", :marshal).0, signed_in("admin")]
+    simulate(only: [], () => {
+      _ = tasks.map_index(6, i => marshals[i % 2].post_call(Server.laps.add_one(mia, "a tap")))
+    })
+
+    expect seen_tally(marshals[0], mia).value.laps == 2
+  })
+}
+
+test "a tap keeps its answer, whatever has happened since" with scenarios {
+  play(() => {
+    (mia, admin, (max, max_id)) =
+      (add_walker(joined("ann"), "Mia"), signed_in("admin"), invited("max", :marshal))
+    taps = ["first", "second", "third"].map(it => Server.laps.add_one(mia, it))
+    enter_laps(admin, mia, 299)
+    expect max.send(taps[0]) is :counted and max.send(taps[1]) is :over_the_limit
+    confirm_laps(admin, mia, 12)
+    expect max.send(taps[2]) is :already_confirmed
+    admin.send(Server.laps.reopen(seen_tally(admin, mia)))
+    if each(false, true) { admin.send(Server.people.set_role(max_id, :family)) }
+    wait(48h)
+    kill()
+    start([])
+    expect taps.map(it => max.send(it)) == [:counted, :over_the_limit, :already_confirmed]
+    expect seen_tally(admin, mia).value.laps == 12
   })
 }
 
@@ -173,8 +211,8 @@ pub type Meanwhile =
 pub fn Finish.change(self, meanwhile: Meanwhile) {
   Finish { admin, bo, cy, mia, sam, zoe, eli, leo, .. } = self
   match meanwhile {
-    :lap_for_sam => admin.send(Server.laps.add_one(sam))
-    :lap_for_zoe => admin.send(Server.laps.add_one(zoe))
+    :lap_for_sam => add_lap(admin, sam)
+    :lap_for_zoe => add_lap(admin, zoe)
     :ivy_joins => _ = add_walker(cy, "Ivy")
     :leo_joins => move_walker(admin, leo, "3B")
     :zoe_leaves => move_walker(bo, zoe, "1A")
@@ -205,7 +243,7 @@ test "a change in another class doesn't stop one from being confirmed" with scen
   play(() => {
     school = at_the_finish()
     seen = seen_class(school.max, "3B")
-    school.admin.send(Server.laps.add_one(school.leo))
+    add_lap(school.admin, school.leo)
     _ = add_walker(school.cy, "Ivy", class_name: "1A")
     expect school.max.send(Server.laps.confirm_class(seen)) == 3
     expect school.counts()[4..] == ["Leo 13", "Ivy"]
@@ -248,11 +286,13 @@ test "of two confirmations of a class and a lap at the same time, just one is ac
       replies = tasks.map_index(3, i => match i {
         0 => school.max.post_call(confirming)
         1 => school.admin.post_call(confirming)
-        else => school.admin.post_call(Server.laps.add_one(school.sam))
+        else => school.admin.post_call(Server.laps.add_one(school.sam, "a tap"))
       })
 
-      expect replies.count(it => it.status() < 300) == 1
-      expect school.counts()[..3] == match replies.find_where(it => it.status() < 300) {
+      // A refused lap is an answer, and not a failure.
+      accepted = replies.map(it => it.status() < 300 and not it.body.contains("already_confirmed"))
+      expect accepted.count(it => it) == 1
+      expect school.counts()[..3] == match accepted.find(true) {
         some(0) => ["Mia 24 by max", "Sam 15 by max", "Zoe 0 by max"]
         some(1) => ["Mia 24 by Organizer", "Sam 15 by Organizer", "Zoe 0 by Organizer"]
         else => ["Mia 24", "Sam 16", "Zoe"]

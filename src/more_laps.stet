@@ -7,7 +7,7 @@ import ../share/walking { Laps }
 import ./books
 import ./forecast
 import ./laps
-import ./laps { Tally }
+import ./laps { Tally, TapId }
 import ./model {
   laps_of, owed_for, owed_if, pledges_from, pledges_to, promises_from, total_for, total_if,
 }
@@ -19,13 +19,14 @@ pub fn another_lap_never_lowers_a_total(
   family: User,
   marshal: User,
   walker_id: Text,
+  tap_id: TapId,
 ) -> Bool {
   proved require rules.is_linked(db)
   claim if succeeds { result }
 
   spec before = db
   old_total = billed(db, family, walker_id)
-  laps.add_one(marshal, edit db, walker_id)
+  _ = laps.add_one(marshal, edit db, walker_id, tap_id)
   proof more_laps_never_cost(before, db, walker_id)
   old_total <= billed(db, family, walker_id)
 }

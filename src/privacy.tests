@@ -8,7 +8,7 @@ import ../share/terms { Terms }
 import ./account { joined, signed_in }
 import ./caps { per_lap }
 import ./collecting { Balance, Bill, Tender, balance_of, pay, pay_up }
-import ./laps { ClassTally, Tally, confirm_laps, enter_laps, seen_class, seen_tally }
+import ./laps { add_lap, ClassTally, Tally, confirm_laps, enter_laps, seen_class, seen_tally }
 import ./main { play }
 import ./payments { Status }
 import ./people { invited }
@@ -76,7 +76,7 @@ fn Cast.walk_and_collect(self) {
   max.send(Server.laps.confirm(seen_tally(max, mia)))
   expect bo.send(Server.laps.reopen(unnamed_tally(admin, mia))) fails e and e.kind is :forbidden
   max.send(Server.laps.reopen(seen_tally(max, mia)))
-  max.send(Server.laps.add_one(mia))
+  add_lap(max, mia)
   max.send(Server.laps.confirm(seen_tally(max, mia)))
   @pry()
 

@@ -43,6 +43,13 @@ pub fn marshals_count(before: State, after: State, actor: Actor) -> Bool {
   })
 }
 
+// A tap that was forgotten could be counted again.
+pub fn taps_stay(before: State, after: State, actor: Actor) -> Bool {
+  after.taps.all_changes(before.taps, (key, was, _) => {
+    was is none and key.0 == actor.id and is_marshal(actor.rank)
+  })
+}
+
 // Marshals know a walker by name and class, so changing those would give the laps to another child.
 pub fn laps_stay_with_the_child(before: State, after: State, actor: Actor) -> Bool {
   after.walkers.all_changes(before.walkers, (id, was, now) => {

@@ -6,7 +6,7 @@ import ./account { joined, signed_in }
 import ./books
 import ./caps { per_lap }
 import ./collecting { balance_of, pay }
-import ./laps { confirm_laps, enter_laps, seen_tally }
+import ./laps { add_lap, confirm_laps, enter_laps, seen_tally }
 import ./main { play }
 import ./payments { Status }
 import ./people { invited }
@@ -97,7 +97,7 @@ fn try_it(attempt: Attempt, caller: TestClient, admin: TestClient, id: Str) {
     :change_promise => change_pledge(caller, line.pledge, "Gran", :flat(5.00))
     :remove_promise => remove_pledge(caller, line.pledge)
     :enter => caller.send(Server.laps.enter(tally, 12, false))
-    :add_lap => caller.send(Server.laps.add_one(id))
+    :add_lap => add_lap(caller, id)
     :confirm => caller.send(Server.laps.confirm(tally))
     :reopen => caller.send(Server.laps.reopen(tally))
     :collect => pay(caller, balance_of(line.bill), 15.00)

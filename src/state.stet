@@ -30,6 +30,9 @@ pub WalkerIndexes is store.Indexes<Text, Private<Walker>> {
 // `revision` goes up with each change, so that a late Confirm can't undo a newer Reopen.
 pub data Count { laps: Laps, is_confirmed: Bool, marshal_id: Text, revision: Int }
 
+// What became of a tap on +1.
+pub type Fate = counted | already_confirmed | over_the_limit
+
 // Who made a promise, as the walker's family wrote it down.
 pub data Sponsor { name: Text, contact: Text }
 
@@ -124,6 +127,10 @@ pub type State {
   // By walker id. A walker has none until a marshal enters one.
   pub counts: store.Table<Text, Count> = store.Table(),
 
+  // By the marshal's id and the tap's. A desk sends a tap until it's answered, however long that
+  // takes, so these are never removed.
+  pub taps: store.Table<(Text, Text), Fate> = store.Table(),
+
   // By id, which is also the order that they were entered in.
   pub pledges: store.Table<Text, Pledge, store.InMemory, PledgeIndexes> = store.Table(),
 
@@ -215,6 +222,7 @@ pub State is saved_state.Stored {
       names: _,
       walkers: _,
       counts: _,
+      taps: _,
       pledges: _,
       payments: _,
       collections: _,
@@ -254,6 +262,9 @@ pub State is saved_state.Stored {
     kept_counts =
       tx.keeps_rule("walkers can't change lap counts", rules.marshals_count(before, after, actor))
     proved require kept_counts
+
+    kept_taps = tx.keeps_rule("a tap is answered once", rules.taps_stay(before, after, actor))
+    proved require kept_taps
 
     kept_children = tx.keeps_rule(
       "a family can't give a count to another child",

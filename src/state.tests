@@ -85,6 +85,16 @@ test "walkers can't change lap counts" {
   expect not sample().allows("bo", :family, db => db.counts.remove("sam"))
 }
 
+test "a tap is answered once" {
+  var tapped = sample()
+  tapped.taps.insert(("max", "old"), :already_confirmed)
+  expect tapped.allows("max", :marshal, db => db.taps.put(("max", "new"), :counted))
+  expect not tapped.allows("max", :family, db => db.taps.put(("max", "new"), :counted))
+  expect not tapped.allows("olga", :organizer, db => db.taps.put(("max", "new"), :counted))
+  expect not tapped.allows("max", :marshal, db => db.taps.put(("max", "old"), :counted))
+  expect not tapped.allows("max", :marshal, db => db.taps.remove(("max", "old")))
+}
+
 test "a family can't give a count to another child" {
   (role, uncounted) = (each(Role.all), State { ..sample(), counts: store.Table() })
   other_child = each(walker_of("bo", "Leo"), walker_of("bo", class_name: "1A"))

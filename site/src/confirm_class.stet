@@ -3,6 +3,7 @@ import calls { Seen }
 import widgets/dialog
 import widgets/toasts
 import ../../src/laps { ClassTally, DeskRow }
+import ./taps
 import ./wording { all_names_text, laps_text }
 
 // `class_name` is none unless just one class is chosen. Draw this even then, since a request that's
@@ -18,6 +19,11 @@ pub view ConfirmClass(class_name: Text?, rows: List<DeskRow>) {
       walkers = (await Server.laps.desk()).filter(it => it.class_name == chosen)
       if not walkers.any(may_confirm) {
         return toasts.show("{refusal}There's nobody left for you to confirm.")
+      }
+
+      // A lap may have been tapped while the class was being fetched.
+      if walkers.any(has_waiting_laps) {
+        return toasts.show("Class {chosen} has laps waiting, so it can't be confirmed yet.")
       }
 
       detail = "{refusal}{question(walkers)}"
@@ -40,7 +46,12 @@ pub view ConfirmClass(class_name: Text?, rows: List<DeskRow>) {
 
   if class_name is some(name) {
     if @unconfirmed.any(may_confirm) {
-      <button class="primary" aria-busy={confirm.running} on.click={confirm(name)}>
+      <button
+        class="primary"
+        aria-busy={confirm.running}
+        disabled={@unconfirmed.any(has_waiting_laps)}
+        on.click={confirm(name)}
+      >
         "Confirm class {name}"
       </button>
     } else if not @unconfirmed.is_empty() {
@@ -52,6 +63,8 @@ pub view ConfirmClass(class_name: Text?, rows: List<DeskRow>) {
 fn is_unconfirmed(row: DeskRow) -> Bool { row.tally.stage is not :confirmed }
 
 fn may_confirm(row: DeskRow) -> Bool { is_unconfirmed(row) and not row.is_own }
+
+fn has_waiting_laps(row: DeskRow) -> Bool { taps.waiting_for(row.tally.walker_id) > 0 }
 
 fn question(walkers: [DeskRow]) -> Text {
   open = walkers.filter(may_confirm)

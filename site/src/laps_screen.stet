@@ -5,6 +5,8 @@ import widgets/dialog { Dialog }
 import ../../src/laps { DeskRow, Stage, Tally }
 import ./confirm_class { ConfirmClass }
 import ./layout { Field, Shell }
+import ./taps
+import ./wording { laps_text }
 
 table label_of(stage: Stage) -> Str {
   :not_counted => "Not counted"
@@ -66,14 +68,20 @@ view LapsScreen() at "/laps" in Shell {
 
 view Status(row: DeskRow) {
   live stage = row.tally.stage
+  live waiting = taps.waiting_for(row.tally.walker_id)
 
-  <span class="status" class.success={@stage is :confirmed} class.warning={@stage is :counting}>
-    if @stage is :confirmed { "Confirmed by {row.counted_by}" } else { {label_of(@stage)} }
-  </span>
+  if @waiting > 0 {
+    <span class="status warning">"{laps_text(@waiting)} waiting"</span>
+  } else {
+    <span class="status" class.success={@stage is :confirmed} class.warning={@stage is :counting}>
+      if @stage is :confirmed { "Confirmed by {row.counted_by}" } else { {label_of(@stage)} }
+    </span>
+  }
 }
 
 view Buttons(tally: Tally, on.enter) {
   live decision = calls.deciding_on(tally)
+  live is_waiting = taps.waiting_for(tally.walker_id) > 0
 
   <div class="row-buttons">
     if tally.stage is :confirmed {
@@ -85,16 +93,13 @@ view Buttons(tally: Tally, on.enter) {
         "Reopen"
       </button>
     } else {
-      <button
-        aria-label="+1 lap for {tally.name}"
-        on.click={await Server.laps.add_one(tally.walker_id)}
-      >
-        "+1"
+      <button aria-label="+1 lap for {tally.name}" on.click={taps.add(tally)}>"+1"</button>
+      <button aria-label="Enter laps for {tally.name}" disabled={@is_waiting} on.click={on.enter()}>
+        "Enter laps"
       </button>
-      <button aria-label="Enter laps for {tally.name}" on.click={on.enter()}>"Enter laps"</button>
       <button
         aria-label="Confirm {tally.name}"
-        disabled={tally.laps is none}
+        disabled={tally.laps is none or @is_waiting}
         on.click={await Server.laps.confirm(@decision.seen)}
       >
         "Confirm"

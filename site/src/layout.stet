@@ -7,6 +7,7 @@ import widgets/toasts
 import widgets/tooltips
 import ../../src/account
 import ./sign_in { SignInAgain }
+import ./taps { WaitingLaps }
 
 // Goes around every screen.
 pub view Layout(children: view()) {
@@ -16,6 +17,7 @@ pub view Layout(children: view()) {
   // An invisible screen keeps its typing and its scroll position.
   <div class.signed-out={Server.session_ended}>
     children()
+    <WaitingLaps/>
     <dialog.ConfirmDialog/>
     <toasts.ToastList/>
     <tooltips.Tooltips/>

@@ -2,7 +2,7 @@ import test_tabs { BrowserTab, css }
 import server/scenarios { TestClient, becomes_true, kill, start, wait }
 import ../books
 import ../collecting { balance_of, pay }
-import ../laps { Meanwhile, at_the_finish, enter_laps, seen_class }
+import ../laps { add_lap, Meanwhile, at_the_finish, enter_laps, seen_class }
 import ../main { play }
 import ../walkers { add_walker }
 import ./reading { column, stats }
@@ -104,7 +104,7 @@ test "a lap before the question, or in another class, doesn't stop it" with scen
     school.change(:lap_for_sam)
     wait(each(0s, 5s))
     tab.click("Confirm class 3B")
-    school.admin.send(Server.laps.add_one(school.leo))
+    add_lap(school.admin, school.leo)
     wait(5s)
     tab.click("Confirm")
     expect school.counts()

@@ -10,14 +10,14 @@ import ./confirm_class { desk_for }
 import ./reading { column }
 
 // Max has the desk open at class 3B, where Ann's Mia has 24 laps and Bo's Sam has 15.
-data Track { admin: TestClient, tab: BrowserTab, mia: Text, sam: Text }
+data Track { admin: TestClient, tab: BrowserTab, mia: Text, sam: Text, max_id: Text }
 
 fn Track.new() -> Track {
-  (admin, (max, _)) = (signed_in("admin"), invited("max", :marshal))
+  (admin, (max, max_id)) = (signed_in("admin"), invited("max", :marshal))
   (mia, sam) = (add_walker(joined("ann"), "Mia"), add_walker(joined("bo"), "Sam"))
   enter_laps(admin, mia, 24)
   enter_laps(admin, sam, 15)
-  Track { admin, tab: desk_for(max, "3B"), mia, sam }
+  Track { admin, tab: desk_for(max, "3B"), mia, sam, max_id }
 }
 
 // Mia's and Sam's, as the server has them.
@@ -121,6 +121,89 @@ test "a notice says how many waiting laps were refused, until it's dismissed"
     track.tab.click("Dismiss")
     wait(1s)
     expect track.notices().is_empty()
+  })
+}
+
+test "quick taps all count" with scenarios, test_tabs {
+  play(() => {
+    track = Track()
+    track.tab.double_click("+1 lap for Mia")
+    for name in ["Mia", "Sam", "Mia"] { track.tap(name) }
+    expect track.laps() == [28, 16]
+  })
+}
+
+test "waiting laps are added to a total that someone else has entered" with scenarios, test_tabs {
+  play(() => {
+    track = Track()
+    track.tab.set_network(:offline)
+    for _ in 0..2 { track.tap("Mia") }
+    expect track.tab.is_enabled("Confirm Sam") and track.tab.is_enabled("Enter laps for Sam")
+    enter_laps(track.admin, track.mia, 40)
+    track.reconnect()
+    expect track.laps() == [42, 15] and track.notices().is_empty()
+  })
+}
+
+test "a lap that was counted isn't called refused, and one that was refused stays so"
+    with scenarios, test_tabs {
+  play(() => {
+    (track, was_confirmed) = (Track(), each(false, true))
+    track.tab.set_network(:offline)
+    if was_confirmed { track.confirm_or_reopen_mia() }
+    track.tap("Mia")
+    track.tab.set_network(:lost_reply(every_time))
+    wait(5s)
+    track.tab.set_network(:offline)
+    wait(1m)
+    track.confirm_or_reopen_mia()
+    track.reconnect()
+    expect track.laps() == [if was_confirmed { 24 } else { 25 }, 15]
+    expect laps_in(track.notices(), "Mia") == if was_confirmed { 1 } else { 0 }
+    expect not track.tab.screen().contains("saved after all")
+  })
+}
+
+test "a lap that's tapped while the class is being fetched stops the question"
+    with scenarios, test_tabs {
+  play(() => {
+    track = Track()
+    track.tab.set_network(:late_reply(1s), only: "laps/desk")
+    track.tab.click("Confirm class 3B")
+    track.tab.set_network(:lost_request(every_time))
+    track.tap("Mia")
+    wait(45s)
+    expect track.tab.count(css("dialog")) == 0
+    track.reconnect()
+    expect track.laps() == [25, 15] and column(track.tab, 4) == ["To confirm", "To confirm"]
+  })
+}
+
+test "laps wait while the marshal signs in again, and are refused if they're demoted"
+    with scenarios, test_tabs {
+  play(() => {
+    track = Track()
+    track.tab.set_network(:offline)
+    for _ in 0..2 { track.tap("Mia") }
+    is_demoted = each(false, true)
+    if is_demoted {
+      track.admin.send(Server.people.set_role(track.max_id, :family))
+    } else {
+      for is_disabled in [true, false] {
+        track.admin.send(Server.people.set_disabled(track.max_id, is_disabled))
+      }
+    }
+
+    track.reconnect()
+    if not is_demoted {
+      track.tab.type("Email", "max@example.com")
+      track.tab.type("Password", "a-password")
+      track.tab.click("Sign in")
+      wait(10s)
+    }
+
+    expect track.laps() == [if is_demoted { 24 } else { 26 }, 15]
+    expect laps_in(track.notices(), "Mia") == if is_demoted { 2 } else { 0 }
   })
 }
 
