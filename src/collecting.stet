@@ -71,7 +71,12 @@ export query own_bills(user: User, db: State, pledge_id: Text) -> List<OwnBill> 
 }
 
 // What someone types about a payment.
-pub data Tender { amount: PaidAmount, method: Method, note: Note? = none }
+pub data Tender {
+  amount: PaidAmount,
+  method: Method,
+  note: Note? = none,
+  is_gift_meant: Bool = false,
+}
 
 // Returns the payment's id.
 export mutation record(
@@ -84,6 +89,12 @@ export mutation record(
   claim if succeeds {
     db.payments.row(result) is some(saved)
       and is_as_tendered(old db, user, saved, seen.value, tender)
+  }
+
+  // Unless the person says so, none of a sponsor's money becomes a gift while they could still be
+  // asked for more.
+  claim if succeeds and not tender.is_gift_meant {
+    db.payments.row(result) is some(saved) and (saved.gift() == 0 or pays_off(old db, saved))
   }
 
   claim if may_record(old db, user, seen, tender) { succeeds }
@@ -287,6 +298,13 @@ pub spec fn is_as_tendered(
     })
     and seen.left.sum() > 0
     and saved.gift() == max(0, saved.amount - seen.left.sum())
+}
+
+// Whether this payment leaves nothing to pay on any of its sponsor's bills.
+spec fn pays_off(db: State, payment: Payment) -> Bool {
+  every row in model.pledges_from(db, payment.sponsor_key) {
+    model.part_of(payment, row.0) == model.left_on(db, row.0)
+  }
 }
 
 // Whether the user may pay these bills, has a screen that's up to date and has typed an amount
