@@ -82,6 +82,7 @@ Who sees what
 - A payment is for one bill, for all of a sponsor's bills in the recorder's own account or, by an organizer, for all of a sponsor's bills. It's by cash, check or other, and may have a note of up to 60 characters.
 - A payment is from $0.01 to $10,000 over what's left on its bills. It's refused if nothing is left, or if what's left on any of them has changed since the person saw it.
 - A payment is divided in proportion to what's left on each bill, with fractions of a cent carried on as for a cap. The rest is a gift to the school, which belongs to no bill or walker, and isn't in "Collected".
+- If a payment has a gift and leaves out any of the sponsor's bills, the form says that the gift won't pay those, and that an organizer can record one payment for them all. It's then saved only if the person ticks that the extra is meant as a gift. A bill that's paid or comes to $0.00 counts too, so that the question tells a family nothing about another. The tick goes if the gift's amount changes.
 - A bill with some paid and some left is "Part paid". On the sponsors' list, a sponsor is "To collect" until nothing is left on any of their bills.
 - "To collect" is what's left on bills, and leaves out those that are waiting for a count. So on a sponsor's statement it's $0.00 until all of their walkers are confirmed. In the spreadsheet, Left is always Owed less Paid, so on an "Estimate" row it's an estimate too.
 - A payment that an organizer records is received at once, even for their own walker. Any other is with the family, gift included, until an organizer receives it. A later change of role doesn't alter that.

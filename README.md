@@ -62,7 +62,8 @@ For particular requests:
 - A tap on +1 that reaches the server adds one lap, and is answered as counted, just when the rules allow it and the count is under 300. Once it has been counted, or refused because the count is confirmed or at 300, sending it again gets the same answer and changes nothing (src/laps.stet). That the desk keeps sending each tap is only tested.
 - A count, and a new promise's terms, are saved as they were sent.
 - Confirming a class confirms each of its unconfirmed walkers in the user's name, apart from the user's own, and changes no other count. Each keeps the laps that they had, or gets 0 if they had no count. It's refused unless the request lists just that class's walkers, with their current counts, and a refusal changes nothing (src/laps.stet). That it's accepted otherwise is only tested.
-- A payment is refused unless the request says what's now left on each of its bills. If it does, the payment is accepted from anyone who may record it, as long as the counts are confirmed, something is left and it's at most $10,000 more than that (src/collecting.stet).
+- A payment is refused unless the request says what's now left on each of its bills. If it does, the payment is accepted from anyone who may record it, as long as the counts are confirmed, something is left, it's at most $10,000 more than that and it has any tick that it needs (src/collecting.stet).
+- A payment needs a tick, saying that the extra is meant as a gift, just when it has a gift and leaves out one of the sponsor's bills. So without one, no money becomes a gift while the sponsor has anything left to pay. That the form asks for it is only tested.
 - A payment's amount and method are saved as they were sent. It's divided in proportion to what's left on each bill, with the same rounding as a cap, and just what's beyond that is a gift.
 - Voiding a payment changes no other.
 

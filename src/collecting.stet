@@ -147,6 +147,7 @@ fn checked_payment(
     }
   }
 
+  claim if succeeds and not tender.is_gift_meant { result.gift() == 0 or pays_off(db, result) }
   claim if may_record(db, user, seen, tender) { succeeds }
 
   bills = seen.value.bills
@@ -161,6 +162,14 @@ fn checked_payment(
   left = entries.map(it => it.left())
   prove left == bills.pledge_ids(db, user, sponsor_key).map(id => model.left_on(db, id))
   check_amount(seen, left, tender.amount.units)
+  is_gift_unticked = tender.amount.units > left.sum() and not tender.is_gift_meant
+  if is_gift_unticked and leaves_out_a_bill(db, user, sponsor_key, bills) {
+    fail calls.invalid(
+      "Tick this if the extra is a gift. If it isn't, ask an organizer.",
+      field: "is_gift_meant",
+    )
+  }
+
   is_received = access.takes_for_school(user)
   owner = if is_received { state.organizers } else { user.id }
   Payment {
@@ -187,6 +196,13 @@ fn entries_in(db: State, user: User, sponsor_key: Str, bills: Bills) -> List<Ent
     :own(_) => access.is_own(db, user, entry.walker_id)
     :all(_) => true
   })
+}
+
+// A paid bill counts too, or a family would learn whether another has been paid.
+fn leaves_out_a_bill(db: State, user: User, sponsor_key: Str, bills: Bills) -> Bool {
+  claim result == not bills.are_all(db, user, sponsor_key)
+
+  entries_in(db, user, sponsor_key, bills).size < ledger.pledges_from(db, sponsor_key).size
 }
 
 fn check_amount(seen: Seen<Balance>, left: [Cents], amount: Cents) {
@@ -271,6 +287,10 @@ spec fn Bills.pledge_ids(self, db: State, user: User, sponsor_key: Str) -> [Text
     .map(row => row.0)
 }
 
+spec fn Bills.are_all(self, db: State, user: User, sponsor_key: Str) -> Bool {
+  @pledge_ids(db, user, sponsor_key) == model.pledges_from(db, sponsor_key).map(row => row.0)
+}
+
 spec fn Bills.has(self, db: State, user: User, id: Str, walker_id: Str) -> Bool {
   match self {
     :one(only) => id == only
@@ -280,7 +300,7 @@ spec fn Bills.has(self, db: State, user: User, id: Str, walker_id: Str) -> Bool 
 }
 
 // The person saw what was truly left on these bills. The payment is divided by that, and the rest
-// of it is a gift.
+// of it is a gift. If that leaves out a bill, they said that they meant it.
 pub spec fn is_as_tendered(
   db: State,
   user: User,
@@ -298,6 +318,9 @@ pub spec fn is_as_tendered(
     })
     and seen.left.sum() > 0
     and saved.gift() == max(0, saved.amount - seen.left.sum())
+    and (saved.gift() == 0
+      or tender.is_gift_meant
+      or seen.bills.are_all(db, user, saved.sponsor_key))
 }
 
 // Whether this payment leaves nothing to pay on any of its sponsor's bills.
@@ -307,8 +330,8 @@ spec fn pays_off(db: State, payment: Payment) -> Bool {
   }
 }
 
-// Whether the user may pay these bills, has a screen that's up to date and has typed an amount
-// that's allowed.
+// Whether the user may pay these bills, has a screen that's up to date, has typed an amount that's
+// allowed and has ticked any gift that they're asked about.
 pub spec fn may_record(db: State, user: User, seen: Seen<Balance>, tender: Tender) -> Bool {
   Balance { bills, left } = seen.value
   sponsor_key = bills.owed_by(db) else return false
@@ -324,6 +347,9 @@ pub spec fn may_record(db: State, user: User, seen: Seen<Balance>, tender: Tende
     and left == bills.pledge_ids(db, user, sponsor_key).map(id => model.left_on(db, id))
     and left.sum() > 0
     and tender.amount.units <= left.sum() + 1_000_000
+    and (tender.amount.units <= left.sum()
+      or tender.is_gift_meant
+      or bills.are_all(db, user, sponsor_key))
     and seen.check_unchanged(seen.value) succeeds
 }
 

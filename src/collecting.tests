@@ -64,8 +64,10 @@ pub fn pay(
   amount: PaidAmount,
   method: Method = :cash,
   note: Note? = none,
+  is_gift_meant: Bool = true,
 ) {
-  _ = caller.send(Server.collecting.record(Seen.of(balance), Tender { amount, method, note }))
+  tender = Tender { amount, method, note, is_gift_meant }
+  _ = caller.send(Server.collecting.record(Seen.of(balance), tender))
 }
 
 pub fn pay_up(caller: TestClient, balance: Balance) {
@@ -138,6 +140,29 @@ test "a payment is from a cent to $10,000 over what's left" with scenarios {
     expect last_receipt(school, mia).gift == 1_000_000
     ann.send(Server.payments.void(seen_payment(school, mia)))
     expect left_to_pay(school) == [3200, 800, 2000]
+  })
+}
+
+test "a gift needs a tick just when a bill is left out, whether or not that's paid" with scenarios {
+  play(() => {
+    school = grans_bills()
+    School { ann, bo, admin, mia, sam, .. } = school
+    if each(false, true) { pay_up(bo, one_bill(school, sam)) }
+    (caller, balance, is_asked) = each(
+      (copy ann, one_bill(school, mia), true),
+      (copy ann, anns_bills(school), true),
+      (copy admin, one_bill(school, mia), true),
+      (copy admin, all_bills(school), false),
+    )
+    (amount, before) = (Dollars.units(balance.left.sum() + 1), left_to_pay(school))
+    if is_asked {
+      expect pay(caller, balance, amount, is_gift_meant: false) fails e
+        and e.field == "is_gift_meant"
+      expect left_to_pay(school) == before
+    }
+
+    pay(caller, balance, amount, is_gift_meant: is_asked)
+    expect last_receipt(school, mia).gift == 1
   })
 }
 

@@ -65,7 +65,7 @@ pub spec fn Entry.is_true_to(self, db: State) -> Bool {
     and @paid == model.paid_for(db, @pledge_id)
 }
 
-fn pledges_from(db: State, sponsor_key: Str) -> List<(Text, Pledge)> {
+pub fn pledges_from(db: State, sponsor_key: Str) -> List<(Text, Pledge)> {
   claim identical(result, model.pledges_from(db, sponsor_key))
 
   found = db.pledges.all_with_key(it => it.sponsor, sponsor_key).to_list()

@@ -84,6 +84,7 @@ view BillDialog(walker: Str, line: Line, on.close) {
   if @own_bills is some(own_bills) {
     <PaymentDialog
       sponsor={line.pledge.details.name}
+      bill_count={line.others.count + 1}
       first={one_bill(walker, line.bill)}
       wider={together(line.pledge.id, own_bills)}
       on.close={on.close()}

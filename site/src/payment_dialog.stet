@@ -17,7 +17,14 @@ pub fn one_bill(walker: Str, bill: Bill) -> Choice {
 fn Choice.in_full(self) -> PaidAmount? { PaidAmount.of(Dollars.units(@balance.left.sum())) }
 
 // It starts with the `first` choice of bills, and offers the `wider` one if there is one.
-pub view PaymentDialog(sponsor: Str, first: Choice, wider: Choice? = none, on.close) {
+// `bill_count` is how many the sponsor has in all.
+pub view PaymentDialog(
+  sponsor: Str,
+  bill_count: Int,
+  first: Choice,
+  wider: Choice? = none,
+  on.close,
+) {
   var is_wider = false
   live second = wider else first
   live chosen = if @is_wider { @second } else { first }
@@ -30,9 +37,17 @@ pub view PaymentDialog(sponsor: Str, first: Choice, wider: Choice? = none, on.cl
   var draft = Draft<Tender>.blank().preset((edit new) => {
     if first.in_full() is some(amount) { new.amount.set(amount) }
     new.method.set(:cash)
+    new.is_gift_meant.set(false)
   })
 
   live gift = (@draft.amount.value()?.units else 0) - @left
+
+  // A tick is for the gift that was showing.
+  task untick {
+    restart on @gift
+
+    @draft.is_gift_meant.set(false)
+  }
 
   // An amount that the person has typed stays.
   fn choose(wants_wider: Bool) {
@@ -76,6 +91,17 @@ pub view PaymentDialog(sponsor: Str, first: Choice, wider: Choice? = none, on.cl
         <p class="alert warning" role="status">
           "That's {dollars(@gift)} more than is left, which will be a gift to the school."
         </p>
+        if @chosen.balance.left.size < bill_count {
+          <p role="status">
+            "The gift won't pay {sponsor}'s other bills. An organizer can record one payment for them all."
+          </p>
+          <div>
+            <label>
+              <input type="checkbox" checked={edit @draft.is_gift_meant}/>
+              "The extra is meant as a gift"
+            </label>
+          </div>
+        }
       }
       <fieldset class="row" aria-label="Method">
         for method in Method.all {

@@ -112,6 +112,7 @@ view StatementScreen(sponsor_key: Text) at "/sponsors/{sponsor_key}" in Shell {
   if @is_paying {
     <PaymentDialog
       sponsor={@sponsor.name}
+      bill_count={@sponsor.walkers}
       first={all_bills(@statement)}
       on.close={@is_paying = false}
     />
@@ -172,6 +173,7 @@ view Portions(portions: List<Portion>) {
     <PaymentDialog
       key={portion.bill.pledge_id}
       sponsor={portion.known_as}
+      bill_count={portions.size}
       first={one_bill(portion.walker, portion.bill)}
       on.close={@paying_id = none}
     />

@@ -1,7 +1,9 @@
 import test_tabs { BrowserTab, css }
 import server/scenarios { TestClient, wait }
 import ../account { joined, signed_in }
+import ../books
 import ../caps { per_lap }
+import ../collecting { balance_of, pay }
 import ../laps { confirm_laps }
 import ../main { play }
 import ../pledges { add_pledge }
@@ -51,7 +53,7 @@ test "a check for a whole cap isn't made a gift unasked, and an organizer record
     tab.click("Save payment")
     expect bills.payments().is_empty() and tab.is_visible(warning)
     expect tab.texts(css(".field-error"))
-      == ["Tick this if the extra is a gift, or lower the amount."]
+      == ["Tick this if the extra is a gift. If it isn't, ask an organizer."]
     tab.click("Cancel")
 
     office = bills.grans_statement()
@@ -93,5 +95,39 @@ test "nobody is asked for a tick without both a gift and another bill" with scen
     expect not tab.is_visible(tick) and not tab.screen().contains("other bills")
     tab.click("Save payment")
     expect bills.payments() == [saved]
+  })
+}
+
+test "a tick goes when the gift changes" with scenarios, test_tabs {
+  play(() => {
+    bills = Bills()
+    tab = bills.ann.open_tab("/walkers/{bills.mia}")
+    start_payment(tab, "Record payment: Gran", "35")
+    tab.click(tick)
+    if each(true, false) {
+      tab.type("Amount ($)", "60")
+    } else {
+      pay(bills.admin, balance_of(bills.ann.send(Server.books.one(bills.mia)).lines[0].bill), 10.00)
+      wait(2s)
+    }
+
+    expect not tab.is_checked(tick)
+  })
+}
+
+test "a family that has all of a sponsor's bills is asked only if it leaves one out"
+    with scenarios, test_tabs {
+  play(() => {
+    bills = Bills()
+    leo = add_walker(bills.ann, "Leo")
+    _ = add_pledge(bills.admin, leo, "Pat", :flat(10.00))
+    confirm_laps(bills.admin, leo, 5)
+    tab = bills.ann.open_tab("/walkers/{bills.mia}")
+    start_payment(tab, "Record payment: Pat", "40")
+    expect tab.is_visible(tick)
+    tab.click("Mia and Leo together")
+    expect not tab.is_visible(tick)
+    tab.click("Save payment")
+    expect bills.payments() == [(4000, 500)]
   })
 }

@@ -41,6 +41,7 @@ test "a sponsor pays for one walker, then for all, and then too much for a famil
     expect tab.is_visible("That's $9.00 more than is left, which will be a gift to the school.")
     tab.click("Mia and Leo together")
     expect tab.is_visible("That's $5.00 more than is left, which will be a gift to the school.")
+    tab.click("The extra is meant as a gift")
     tab.click("Save payment")
     expect tab.texts(css(".credit")) == [
       "$10.00 · Cash · Mar 1, 2027 Recorded by ann Void",
@@ -79,6 +80,7 @@ test "the form refuses nothing, too much and a long note" with scenarios, test_t
     tab.click("Save payment")
     expect tab.texts(css(".field-error")) == ["Enter an amount of up to $10,032.00."]
     tab.type("Amount ($)", "10032")
+    tab.click("The extra is meant as a gift")
     tab.click("Save payment")
     expect stats(tab)[1] == "Collected: $32.00"
   })

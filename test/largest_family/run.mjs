@@ -54,7 +54,8 @@ async function checkPayments() {
   await Promise.all((await call("books/mine")).map(async (book) => {
     for (const { bill } of book.lines) {
       const seen = { bills: { one: bill.pledge_id }, left: [bill.left] };
-      await call("collecting/record", { seen, tender: { amount: 3, method: "cash" } });
+      const tender = { amount: 3, method: "cash", is_gift_meant: true };
+      await call("collecting/record", { seen, tender });
     }
   }));
 
