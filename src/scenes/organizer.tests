@@ -1,12 +1,13 @@
 import test_tabs { css }
 import server/scenarios { wait }
-import ../account { signed_in }
+import ../account { joined, signed_in }
 import ../books { small_school }
 import ../caps { per_lap }
 import ../collecting { after_the_walk, one_bill, pay }
 import ../laps { confirm_laps }
 import ../main { play }
 import ../pledges { Details, add_pledge }
+import ../walkers { add_walker }
 import ./payment_form { pay_in_full }
 import ./reading { column, stats }
 
@@ -74,6 +75,47 @@ test "a sponsor who is listed twice is flagged, and can be put under one cap"
     tab.click("Sponsors")
     tab.click("Al Ruiz")
     expect column(tab, 3) == ["about 20", "about 15"] and column(tab, 5) == ["$8.00", "$6.00"]
+  })
+}
+
+// Gran promises $5 a lap, up to $60, to Ann's Mia and Bo's Sam, who each walk 20. Returns Sam's id.
+fn enter_gran_twice(for_mia: Str, for_sam: Str) -> Text {
+  (admin, mia, sam) =
+    (signed_in("admin"), add_walker(joined("ann"), "Mia"), add_walker(joined("bo"), "Sam"))
+  gran = Details { name: "Gran", contact: for_mia, terms: per_lap(5.00, 60.00) }
+  _ = admin.send(Server.pledges.add(mia, gran))
+  _ = admin.send(Server.pledges.add(sam, Details { ..gran, contact: for_sam }))
+  for id in [copy mia, copy sam] { confirm_laps(admin, id, 20) }
+  sam
+}
+
+test "two spellings of one phone number are flagged, and can be put under one cap"
+    with scenarios, test_tabs {
+  (first, second) =
+    each(("+36 30 123 4567", "06 30 123 4567"), ("0412 345 678", "0412 345 678 (12)"))
+  play(() => {
+    sam = enter_gran_twice(first, second)
+    tab = signed_in("admin").open_tab("/sponsors")
+    expect column(tab, 7) == ["Listed twice?", "Listed twice?"]
+
+    tab.visit("/walkers/{sam}?show=promises")
+    tab.click("Edit Gran")
+    tab.type("Their email or phone", first)
+    tab.click("Save")
+    tab.click("Sponsors")
+    expect column(tab, 7) == [""]
+    tab.click("Gran")
+    expect column(tab, 5) == ["$30.00", "$30.00"]
+  })
+}
+
+test "different phone numbers aren't flagged, and nor is one that's matched"
+    with scenarios, test_tabs {
+  (first, second, rows) =
+    each(("415 555 0100", "415 555 0101", 2), ("+61 412 345 678", "0412 345 678", 1))
+  play(() => {
+    _ = enter_gran_twice(first, second)
+    expect column(signed_in("admin").open_tab("/sponsors"), 7) == List.filled(rows, Text(""))
   })
 }
 
