@@ -1,12 +1,12 @@
 import server/private_rows { Private }
-import server/scenarios
+import server/scenarios { TestClient }
 import ./account { joined, signed_in }
 import ./books
 import ./caps { per_lap }
 import ./collecting { balance_of, pay_up }
 import ./laps { confirm_laps, enter_laps }
 import ./main { play }
-import ./pledges { Details, add_pledge }
+import ./pledges { Details, Written, add_pledge, remove_pledge }
 import ./state { Pledge, Walker }
 import ./walkers { add_walker }
 
@@ -46,6 +46,77 @@ test "a sponsor is flagged just when a full name of theirs is another's too" (
       })
 
       expect summary.doubts.has(:listed_twice) == has_namesake
+    }
+  })
+}
+
+// The organizer's list, while "Gran" has a promise under each of these that's accepted.
+fn list_for(admin: TestClient, typed: [Text]) -> List<Summary> {
+  var added = List<Written>()
+  for contact in typed.filter(it => contacts.sponsor_key(it) is not none) {
+    details = Details { name: "Gran", contact, terms: :flat(5.00) }
+    id = admin.send(Server.pledges.add(add_walker(admin, "A child"), details))
+    added.push(Written { id, details })
+  }
+
+  rows = admin.send(Server.sponsors.list())
+  for pledge in added { remove_pledge(admin, pledge) }
+  rows
+}
+
+type Digit = Int where 0 <= it <= 9
+type AreaSize = Int where 0 <= it <= 2
+type Dialing = Int where 0 <= it <= 7
+
+test "however two families write one number, it's one sponsor or both are flagged" (
+  digits: [Digit; 12],
+  area_size: AreaSize,
+  dialing: Dialing,
+) with scenarios {
+  all = digits.map(it => "{it}").join("")
+  (code, number) = (all[..2], all[4 - area_size..])
+  starts: List<Text> = ["", "0", "06 ", "8 ", "+{code} ", "+3{code} ", "00{code} ", "+{code} (0)"]
+  play(() => {
+    admin = signed_in("admin")
+    for start in starts {
+      for extension in ["", " (12)"] {
+        rows = list_for(admin, ["{starts[dialing]}{number}", "{start}{number}{extension}"])
+        expect rows.size < 2 or rows.all(it => it.doubts.has(:listed_twice))
+      }
+    }
+  })
+}
+
+// Spellings are cut from one run of digits, so that they overlap by more or less than eight.
+type Offset = Int where 0 <= it <= 5
+
+data Spelling { start: Offset, extra: Offset, is_email: Bool }
+
+fn Spelling.digits(self) -> Str { "234567890987654321357"[@start..@start + 10 + @extra] }
+
+fn Spelling.contact(self) -> Text {
+  if @is_email { "{@digits()}@example.org" } else { "+{@digits()[..4]} {@digits()[4..]}" }
+}
+
+fn Spelling.key(self) -> Text? { contacts.sponsor_key(@contact()) }
+
+fn Spelling.ends_in(self, other: Spelling) -> Bool {
+  other.digits().contains(@digits()[@digits().size - 8..])
+}
+
+test "a sponsor is flagged just when one phone number ends with eight digits of another" (
+  spellings: [Spelling; 4],
+) with scenarios {
+  phones = spellings.filter(it => not it.is_email and it.key() is not none)
+  play(() => {
+    for summary in list_for(signed_in("admin"), spellings.map(it => it.contact())) {
+      is_alike = phones.any(
+        own => own.key() == summary.sponsor_key and phones.any(other => {
+          other.key() != own.key() and (own.ends_in(other) or other.ends_in(own))
+        })
+      )
+
+      expect summary.doubts.has(:listed_twice) == is_alike
     }
   })
 }
