@@ -71,8 +71,9 @@ Who sees what
 - Confirming a class is refused if, since the question was shown, any count in it has changed, even if it was changed back, or a walker has joined, left or been renamed. The desk then asks again with the new figures, unless nobody is left to confirm. A walker who is moved out and back doesn't stop it, since the question is still true.
 - The school's totals are exact and live for every account, so someone who watches them can see what one change was worth. A marshal can tell what a walker's lap raises and, by joining a sponsor's cap, whom that sponsor backs.
 - A class's name is saved in capitals, so "3b" and "3B" are one class.
-- Email addresses match whatever their case. Phone numbers match by their last ten digits, as they're dialed in their own country, so +61 412 345 678 is 0412 345 678. The country itself isn't compared. A country's code needs a + or an exit code such as 00, since it can't otherwise be told from an extension.
-- The sponsors' list says "Caps differ" if a promise by the lap doesn't name the cap that holds, or a cap cuts a flat sum. It says "Listed twice?" if a sponsor's phone number, or any full name that they go by, is another's too. A promise is only matched to a sponsor when it's saved.
+- Email addresses match whatever their case. Phone numbers match by their last ten digits, as they're dialed in their own country, so +61 412 345 678 is 0412 345 678. The country itself isn't compared. A country's code needs a + or an exit code such as 00, since it can't otherwise be told from an extension. Matching can't always be right: +36 30 123 4567 and 06 30 123 4567 are two sponsors, as are 0412 345 678 and 0412 345 678 (12). Each has a cap until an organizer gives their promises one spelling.
+- The sponsors' list says "Caps differ" if a promise by the lap doesn't name the cap that holds, or a cap cuts a flat sum. A promise is only matched to a sponsor when it's saved.
+- The list says "Listed twice?" of two sponsors who share a phone number or any full name that they go by, or if the last eight digits of one's phone number appear in a row among the digits of the other's. That goes by every spelling that's been entered for them. The digits in an email address don't count.
 - The list says "Uneven split?" just when a sponsor's walkers earn more than the cap in all, they're in two or more accounts, and the promises aren't all by the lap at one rate. It goes by estimates until counts are confirmed, and shows beside any other warning. No warning changes an amount or stops collecting.
 - Until a count is confirmed, figures are estimates, which take the walker to reach their lap goal, or their count so far if that's higher.
 - A lap "raises" only what sponsors would owe on top. Once a shared cap is full, a lap just moves some of it from the other walkers, and the chart shows that apart.

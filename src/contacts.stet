@@ -6,6 +6,7 @@ import unicode
 
 // How many of a phone number's last digits are compared.
 const key_digits = 10
+const run_digits = 8
 
 // The key is the same however an email address or a phone number is spelled, and is none for
 // anything else. It's a hash, since any query can read a table's keys.
@@ -13,6 +14,16 @@ pub fn sponsor_key(contact: Str) -> Text? {
   typed = unicode.trim(contact)
   spelling = if Email.read(typed) is some(address) { "{address}" } else { try phone_number(typed) }
   codec.hex(sha256.sha256(spelling))
+}
+
+// Every eight digits in a row of a phone number, from its start to its end. Those may well be the
+// same in two spellings that have different keys. An email address has none.
+pub fn digit_runs(contact: Str) -> List<Text> {
+  if contact.has('@') { return [] }
+  digits = contact.bytes.filter(it => it.is_digit())
+  var runs = List<Text>()
+  for end in run_digits..=digits.size { runs.push(digits[end - run_digits..end].utf8_lossy()) }
+  runs
 }
 
 // The last digits of the number, as it's dialed in its own country.

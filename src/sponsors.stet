@@ -56,17 +56,19 @@ export query list(user: User, db: State) -> List<Summary> {
   }
 
   accounts = access.all_accounts(db, user)
+  endings = phone_endings(db, user, accounts)
+  aliases = accounts.map(account => aliases_of(db, user, account, endings))
   var uses = Map<Text, Int>()
-  for account in accounts {
-    for alias in aliases_of(db, user, account) { uses.get_or_insert(alias, 0) += 1 }
+  for theirs in aliases {
+    for alias in theirs { uses.get_or_insert(alias, 0) += 1 }
   }
 
   var summaries = List<Summary>()
-  for account in accounts {
+  for at, account in accounts {
     invariant every summary in summaries { summary.flags_any_cut(db) }
     invariant every summary in summaries { summary.flags_just_uneven(db) }
 
-    is_listed_twice = aliases_of(db, user, account).any(alias => uses.get(alias) != 1)
+    is_listed_twice = aliases[at].any(alias => uses.get(alias) != 1)
     summaries.push(summary_of(db, user, account, is_listed_twice: is_listed_twice))
   }
 
@@ -197,9 +199,22 @@ fn has_one_rate(promises: [Promise]) -> Bool {
   promises.all(it => it.terms is :per_lap(deal) and deal.rate == first.rate)
 }
 
+// The last eight digits of every phone number that's been entered.
+fn phone_endings(db: State, user: User, accounts: [Account]) -> Set<Text> {
+  var endings = Set<Text>()
+  for account in accounts {
+    for entry in account.entries {
+      (_, sponsor) = access.pledge(db, user, entry.pledge_id)
+      if contacts.digit_runs(sponsor.contact).last() is some(ending) { endings.add(ending) }
+    }
+  }
+
+  endings
+}
+
 // Someone who gave one family an email address and another a phone number has two caps. Only full
 // names are compared, since half of the school has a sponsor called Grandma.
-fn aliases_of(db: State, user: User, account: Account) -> Set<Text> {
+fn aliases_of(db: State, user: User, account: Account, endings: Set<Text>) -> Set<Text> {
   var aliases = Set<Text>()
   for entry in account.entries {
     (_, sponsor) = access.pledge(db, user, entry.pledge_id)
@@ -208,6 +223,11 @@ fn aliases_of(db: State, user: User, account: Account) -> Set<Text> {
 
     // An earlier release may have saved this contact under another key.
     if contacts.sponsor_key(sponsor.contact) is some(key) { aliases.add(key) }
+
+    // A number has its own ending, so it shares this alias with any other that has those digits.
+    for run in contacts.digit_runs(sponsor.contact) {
+      if endings.has(run) { aliases.add(run) }
+    }
   }
 
   aliases

@@ -134,7 +134,7 @@ test "a number that an earlier release saved under another key is still recogniz
     db.pledges.insert(id, Pledge { walker_id: id, sponsor_key: id, sponsor, terms: :flat(5.00) })
   }
 
-  aliases = ledger.all_accounts(db).map(it => aliases_of(db, backend.fake_user("ann"), it))
+  aliases = ledger.all_accounts(db).map(it => aliases_of(db, backend.fake_user("ann"), it, Set()))
   expect aliases[0].size == 1 and aliases[0] == aliases[1]
 }
 
