@@ -50,3 +50,31 @@ test "a printed statement has every bill, from the first page or the last"
     }
   })
 }
+
+fn cents_in(text: Str) -> Int {
+  text.cut('$').1?.replace(",", "").replace(".", "").to_int() else panic("not an amount")
+}
+
+fn go_to_last_page(tab: BrowserTab) {
+  while tab.is_visible("Next page") and tab.is_enabled("Next page") { tab.click("Next page") }
+}
+
+test "a statement's printed bills add up to what it owes, however it's paged or sorted"
+    with scenarios, test_tabs {
+  set_time_limit(5m)
+  count = each(1, 25, 26, 51)
+  play(() => {
+    tab = shops_statement(List.filled_by(count, i => i + 1))
+    for page_size in ["25", "10", "50", "100"] {
+      if has_paging(tab) { tab.type("Rows per page", page_size) }
+      tab.click("Laps")
+      first = column(tab, 1)[0]
+      go_to_last_page(tab)
+      tab.set_printing(true)
+      expect column(tab, 5).sum(it => cents_in(it)) == cents_in(stats(tab)[2])
+      expect Set.of(column(tab, 1)).size == count and column(tab, 1)[0] == first
+      expect not has_paging(tab)
+      tab.set_printing(false)
+    }
+  })
+}
