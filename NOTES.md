@@ -42,6 +42,10 @@ Tapping +1
 
 18. While the desk stays open, each tap on +1 is either counted exactly once, or shown as waiting or not counted.
 
+Statements
+
+19. The bills on a printed statement add up to what it says is owed.
+
 Who sees what
 
 | Who | Sees | Does |
@@ -86,6 +90,7 @@ Who sees what
 - If a payment has a gift and leaves out any of the sponsor's bills, the form says that the gift won't pay those, and that an organizer can record one payment for them all. It's then saved only if the person ticks that the extra is meant as a gift. A bill that's paid or comes to $0.00 counts too, so that the question tells a family nothing about another. The tick goes if the gift's amount changes.
 - A bill with some paid and some left is "Part paid". On the sponsors' list, a sponsor is "To collect" until nothing is left on any of their bills.
 - "To collect" is what's left on bills, and leaves out those that are waiting for a count. So on a sponsor's statement it's $0.00 until all of their walkers are confirmed. In the spreadsheet, Left is always Owed less Paid, so on an "Estimate" row it's an estimate too.
+- A statement prints every bill, in the order that they're sorted on the screen, and with no paging controls. Any other table that has pages prints just the one that's showing.
 - A payment that an organizer records is received at once, even for their own walker. Any other is with the family, gift included, until an organizer receives it. A later change of role doesn't alter that.
 - Voiding a sponsor's payments is the way to correct a count or a promise afterward. A payment is voided whole, and the others keep their parts and gifts. Receiving or voiding is refused if the payment has been received or voided since it was shown.
 - A bill lists the payments that stand and paid at least a cent of it. A void payment is listed only on the Payments screen, where it keeps the sponsor's name and contact from its first bill.

@@ -20,6 +20,7 @@ main.flow { row-gap: 1.4rem }
 .field-pair > * { min-width: 0 }
 .short-form { max-width: 28rem }
 @media print { .screen-only { display: none !important } }
+@media screen { .print-only { display: none } }
 
 /* A long question scrolls by itself, so that its start and its buttons both show. */
 [role=alertdialog] p { max-height: 50dvh; overflow-y: auto }

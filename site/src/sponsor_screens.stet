@@ -1,6 +1,6 @@
 // The organizer's list of sponsors, and each one's statement.
 import icons { Icon }
-import extra/data_table { DataTable, FilterOption, column }
+import extra/data_table { DataTable, FilterOption, Query, column }
 import ../../share/money { dollars }
 import ../../src/collecting { Balance }
 import ../../src/sponsors { Doubt, Portion, Statement, Summary }
@@ -138,9 +138,33 @@ view Portions(portions: List<Portion>) {
     data_table.actions_column("Collect", width: 176),
   ]
   live table = data_table.table(portions, it => it.walker_id, @columns)
+  live is_paged = portions.size > Query {}.page_size
+  live one_page = Query { sort: @table.shown_query.sort, page_size: portions.size }
+  live whole = data_table.table(portions, it => it.walker_id, @columns, @one_page)
   var paying_id: Text? = none
 
-  <data_table.Table table={@table} label="Their walkers">
+  <div class="stack" class.screen-only={@is_paged}>
+    <PortionTable table={@table} on.pay={@paying_id = value}/>
+    if @is_paged { <data_table.Footer table={@table}/> }
+  </div>
+
+  // This is drawn ahead of time, since the browser's own Print doesn't wait for the page.
+  if @is_paged { <div class="print-only"><PortionTable table={@whole}/></div> }
+  if portions.first_where(it => it.bill.pledge_id == @paying_id) is some(portion) {
+    <PaymentDialog
+      key={portion.bill.pledge_id}
+      sponsor={portion.known_as}
+      bill_count={portions.size}
+      first={one_bill(portion.walker, portion.bill)}
+      on.close={@paying_id = none}
+    />
+  }
+}
+
+view PortionTable(table: data_table.table<Portion>, on.pay: Text) {
+  live unconfirmed = table.records.count(it => not it.is_confirmed)
+
+  <data_table.Table table={table} label="Their walkers">
     view cell(portion, field) {
       match field {
         "walker" => <a href="/walkers/{portion.walker_id}?show=promises">{portion.walker}</a>
@@ -152,30 +176,17 @@ view Portions(portions: List<Portion>) {
         "earned" => "{dollars(portion.earned)}"
         "share" => <strong>{dollars(portion.bill.amount)}</strong>
         "status" => <div>
-          <StandingBadge
-            standing={portion.bill.standing}
-            unconfirmed={portions.count(it => not it.is_confirmed)}
-          />
+          <StandingBadge standing={portion.bill.standing} unconfirmed={@unconfirmed}/>
           <Credits bill={portion.bill} credits={portion.credits} name={portion.walker}/>
         </div>
         else => <div class="row-buttons screen-only">
           <PayButton
             bill={portion.bill}
             name={portion.walker}
-            on.click={@paying_id = portion.bill.pledge_id}
+            on.click={on.pay(portion.bill.pledge_id)}
           />
         </div>
       }
     }
   </data_table.Table>
-  if portions.size > data_table.Query {}.page_size { <data_table.Footer table={@table}/> }
-  if portions.first_where(it => it.bill.pledge_id == @paying_id) is some(portion) {
-    <PaymentDialog
-      key={portion.bill.pledge_id}
-      sponsor={portion.known_as}
-      bill_count={portions.size}
-      first={one_bill(portion.walker, portion.bill)}
-      on.close={@paying_id = none}
-    />
-  }
 }
