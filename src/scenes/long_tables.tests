@@ -1,9 +1,11 @@
 import calls { Seen }
 import test_tabs { BrowserTab, css }
-import server/scenarios { wait }
+import server/scenarios { TestClient, wait }
 import ../account { joined, signed_in }
+import ../books
 import ../caps { per_lap }
-import ../laps
+import ../collecting { balance_of, pay_up }
+import ../laps { confirm_laps }
 import ../main { play }
 import ../pledges { add_pledge }
 import ../walkers { add_walker }
@@ -76,5 +78,33 @@ test "a statement's printed bills add up to what it owes, however it's paged or 
       expect not has_paging(tab)
       tab.set_printing(false)
     }
+  })
+}
+
+// Each of these families has a walker, and holds $10 from a sponsor of their own.
+fn families_holding_money(count: Int) -> TestClient {
+  admin = signed_in("admin")
+  for number in 10..10 + count {
+    family = joined("family{number}")
+    id = add_walker(family, "Child {number}")
+    _ = add_pledge(family, id, "Gran {number}", :flat(10.00))
+    confirm_laps(admin, id, 10)
+    pay_up(family, balance_of(family.send(Server.books.one(id)).lines[0].bill))
+  }
+
+  admin
+}
+
+test "To be handed in keeps its pages while it needs them" with scenarios, test_tabs {
+  set_time_limit(2m)
+  play(() => {
+    tab = families_holding_money(26).open_tab("/payments")
+    tab.type(css(".holders select"), "10")
+    tab.click("Receive all: family10")
+    expect tab.texts(css(".holders"))[0].contains("1–10 of 25")
+    wait(1s)
+    tab.click(css(".holders [aria-label='Page 3']"))
+    expect tab.texts(css(".holders tbody b")) == List.filled_by(5, i => "family{31 + i}")
+    expect stats(tab)[1] == "With families: $250.00"
   })
 }
