@@ -1,13 +1,15 @@
 import calls { Seen }
-import test_tabs { BrowserTab, css }
+import test_tabs { BrowserTab, css, role }
 import server/scenarios { TestClient, wait }
+import ../../share/terms { max_pledges }
 import ../account { joined, signed_in }
 import ../books
 import ../caps { per_lap }
 import ../collecting { balance_of, pay_up }
 import ../laps { confirm_laps }
 import ../main { play }
-import ../pledges { add_pledge }
+import ../pledges { add_pledge, remove_pledge }
+import ../treasury
 import ../walkers { add_walker }
 import ./reading { column, stats }
 
@@ -106,5 +108,67 @@ test "To be handed in keeps its pages while it needs them" with scenarios, test_
     tab.click(css(".holders [aria-label='Page 3']"))
     expect tab.texts(css(".holders tbody b")) == List.filled_by(5, i => "family{31 + i}")
     expect stats(tab)[1] == "With families: $250.00"
+  })
+}
+
+// Goes to the first page of the table that's in `area`, and counts the rows from there to its last.
+fn reachable_rows(tab: BrowserTab, area: Str) -> Int {
+  (previous, next) =
+    (css("{area} [aria-label='Previous page']"), css("{area} [aria-label='Next page']"))
+  while tab.is_visible(previous) and tab.is_enabled(previous) { tab.click(previous) }
+  var count = tab.count(css("{area} tbody tr"))
+  while tab.is_visible(next) and tab.is_enabled(next) {
+    tab.click(next)
+    count += tab.count(css("{area} tbody tr"))
+  }
+
+  count
+}
+
+test "a table's rows can all be reached as they go, at any size of page" with scenarios, test_tabs {
+  set_time_limit(5m)
+  (is_statement, page_size) = (each(false, true), each("10", "25", "50"))
+  play(() => {
+    admin = families_holding_money(27)
+    walkers = admin.send(Server.laps.desk()).map(it => it.tally.walker_id)
+    promises = walkers.map(id => add_pledge(admin, id, "A shop", :flat(1.00)))
+    tab = admin.open_tab(if is_statement { "/sponsors" } else { "/payments" })
+    if is_statement { tab.click("A shop") }
+    area = if is_statement { "main" } else { ".holders" }
+    tab.type(css("{area} select:not([aria-label='Sort by'])"), page_size)
+    for left in reverse 1..27 {
+      remove_pledge(admin, promises[left])
+      holding = admin.send(Server.treasury.overview()).holders[0].holding
+      admin.send(Server.treasury.receive_all(Seen.of(holding)))
+      wait(2s)
+      expect reachable_rows(tab, area) == left
+    }
+  })
+}
+
+test "the rows of every other table can all be reached" with scenarios, test_tabs {
+  set_time_limit(5m)
+  play(() => {
+    admin = families_holding_money(26)
+    tab = admin.open_tab("/")
+    for (address, area, count) in [
+      ("/laps", "main", 26),
+      ("/all-walkers", "main", 26),
+      ("/sponsors", "main", 26),
+      ("/payments", ".listings", 26),
+      ("/people", "main", 27),
+    ] {
+      tab.visit(address)
+      expect reachable_rows(tab, area) == count
+    }
+
+    id = add_walker(joined("ann"), "Mia")
+    for number in 0..max_pledges { _ = add_pledge(admin, id, "Sponsor {number}", :flat(1.00)) }
+    confirm_laps(admin, id, 10)
+    tab.visit("/walkers/{id}")
+    for list in ["Promises", "Collection list"] {
+      tab.click(role(:tab, list))
+      expect reachable_rows(tab, "[role=tabpanel]") == max_pledges
+    }
   })
 }
