@@ -42,9 +42,10 @@ Tapping +1
 
 18. While the desk stays open, each tap on +1 is either counted exactly once, or shown as waiting or not counted.
 
-Statements
+Statements and tables
 
 19. The bills on a printed statement add up to what it says is owed.
+20. No table has rows that can't be reached.
 
 Who sees what
 

@@ -94,7 +94,7 @@ Where the proofs stop:
 - The Payments screen's list, its totals for each method and each family, what a family has to hand in, and which payments "Receive all" takes. Those are compared with a plain model after random steps (src/treasury.tests).
 - The names in a reply, a payment's note, which payments a bill lists, whether it offers Void, the number of counts that a bill waits for, and a statement's other figures, such as "To collect".
 - That no reply or refusal tells an outsider the school code, a family's email address, who another family's child is, a sponsor's name or contact, another family's payments, the total or the note of an organizer's payment, or an amount beyond the school's totals (src/privacy.tests). Timing isn't compared, and NOTES.md says what the totals and a shared sponsor do give away. The compiler checks that only five functions can look inside a walker, a sponsor, a payment's note or the saved code.
-- That a printed statement has every bill, which is read back in Chromium (src/scenes/long_tables.tests).
+- That a printed statement has every bill, which is read back in Chromium, and that every row of each table can be reached (src/scenes/long_tables.tests).
 - All that the page shows, and what happens with stale screens, races, lost replies and restarts.
 - That data from earlier releases still opens, and which payment each of its marks becomes (test/old_data.sh).
 

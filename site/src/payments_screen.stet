@@ -7,6 +7,7 @@ import ../../src/payments { Receipt }
 import ../../src/treasury { Holder, Listing }
 import ./bills { VoidButton }
 import ./layout { Shell }
+import ./paging
 import ./wording { names_text }
 
 view PaymentsScreen() at "/payments" in Shell {
@@ -63,7 +64,7 @@ view Holders(holders: List<Holder>) {
       }
     }
   </data_table.Table>
-  if holders.size > data_table.Query {}.page_size { <data_table.Footer table={@table}/> }
+  if paging.is_needed(@table) { <data_table.Footer table={@table}/> }
 }
 
 view ReceiveAllButton(holder: Holder) {

@@ -6,6 +6,7 @@ import ../../src/collecting { Balance }
 import ../../src/sponsors { Doubt, Portion, Statement, Summary }
 import ./bills { Credits, PayButton, StandingBadge }
 import ./layout { Shell }
+import ./paging
 import ./payment_dialog { Choice, PaymentDialog, one_bill }
 import ./wording { is_payable }
 
@@ -138,7 +139,7 @@ view Portions(portions: List<Portion>) {
     data_table.actions_column("Collect", width: 176),
   ]
   live table = data_table.table(portions, it => it.walker_id, @columns)
-  live is_paged = portions.size > Query {}.page_size
+  live is_paged = paging.is_needed(@table)
   live one_page = Query { sort: @table.shown_query.sort, page_size: portions.size }
   live whole = data_table.table(portions, it => it.walker_id, @columns, @one_page)
   var paying_id: Text? = none

@@ -116,10 +116,10 @@ fn reachable_rows(tab: BrowserTab, area: Str) -> Int {
   (previous, next) =
     (css("{area} [aria-label='Previous page']"), css("{area} [aria-label='Next page']"))
   while tab.is_visible(previous) and tab.is_enabled(previous) { tab.click(previous) }
-  var count = tab.count(css("{area} tbody tr"))
+  var count = tab.texts(css("{area} tbody tr")).size
   while tab.is_visible(next) and tab.is_enabled(next) {
     tab.click(next)
-    count += tab.count(css("{area} tbody tr"))
+    count += tab.texts(css("{area} tbody tr")).size
   }
 
   count
