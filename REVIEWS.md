@@ -1,4 +1,5 @@
 # Reviews
+All five bugs below have been dealt with, and the owner has settled the questions. README.md and NOTES.md say what holds today.
 
 ## 2027-01-08, at 1c2e127
 Three bugs, each in an uncommon case. None was found in "Confirm class", in a statement's "To collect" or in dividing money.
