@@ -29,12 +29,22 @@ async function check() {
     if (i % 2) await call("laps/enter", { seen, laps: 300, is_final: false });
   }
 
+  // The first of those turns up after all, and each tap for them arrives twice.
+  const { walker_id } = (await tallies())[0];
+  console.time("laps/add_one, 602 times");
+  for (let lap = 1; lap <= 301; lap++) {
+    const tap = { walker_id, tap_id: crypto.randomUUID() };
+    const fates = await Promise.all([call("laps/add_one", tap), call("laps/add_one", tap)]);
+    assert.deepEqual(fates, Array(2).fill(lap <= 300 ? "counted" : "over_the_limit"));
+  }
+  console.timeEnd("laps/add_one, 602 times");
+
   const seen = { class_name: profile.class_name, tallies: await tallies() };
   console.time("laps/confirm_class");
   assert.equal(await call("laps/confirm_class", { seen }), 40 * families);
   console.timeEnd("laps/confirm_class");
   for (const [i, { laps, stage }] of (await tallies()).entries()) {
-    assert.deepEqual([laps, stage], [i % 2 ? 300 : 0, "confirmed"]);
+    assert.deepEqual([laps, stage], [i % 2 || i === 0 ? 300 : 0, "confirmed"]);
   }
 }
 
