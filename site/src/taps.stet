@@ -24,10 +24,9 @@ pub fn waiting_for(walker_id: Str) -> Int { @waiting.count(it => it.walker_id ==
 // waiting until then. It's a task because Stet takes an action's call for a press, and stops the
 // press after one whose reply was lost.
 task send_all {
-  run while not @waiting.is_empty()
-
-  while @waiting.first() is some(first) {
-    Tap { walker_id, name, .. } = copy first
+  loop {
+    await until not @waiting.is_empty()
+    Tap { walker_id, name, .. } = copy @waiting[0]
     var refused = List<Text>(), reason = ""
     loop {
       next = @waiting.first_where(it => it.walker_id == walker_id and not refused.has(it.id))
