@@ -26,7 +26,7 @@ The lap desk keeps taps on +1 through a bad network, and saves them when it can.
 - **Waiting laps may not survive leaving the desk.** They're lost if its tab is closed or reloaded, or the marshal signs out. So keep it open until nothing is waiting.
 - **They're added to a total that someone else has entered meanwhile,** even if that total already includes them.
 
-**Back up before upgrading from a release that had marks.** The first start turns them into payments, and that release can't open the data afterward.
+**Back up before upgrading from a release that had marks.** The first start turns them into payments, and that release can't open the data afterward. Nor can one from before waiting laps, once a +1 has been saved.
 
 To check a change, run `stet prove --thorough` and `stet test --thorough --scripts`.
 
@@ -100,7 +100,7 @@ Where the proofs stop:
 
 ## Finding your way
 - src/ is the server. Start at state.stet for the data, access.stet for who may do what, ledger.stet for the sums, collecting.stet for recording a payment and treasury.stet for handing it in. model.stet says what the sums should come to, for the claims.
-- site/src/ is the page, and share/ has the types that both use.
+- site/src/ is the page, where taps.stet holds the desk's waiting laps, and share/ has the types that both use.
 - src/scenes/ tests the page as each kind of person.
 
 The page uses Stet's look, data tables, dialogs, tabs, menus, toasts, tooltips and combobox. The chart and the track are drawn by hand, since Stet has no part for charts.
