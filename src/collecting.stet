@@ -9,6 +9,7 @@ import ./caps
 import ./ledger { Account, Entry, Standing }
 import ./model
 import ./rules
+import ./settled
 import ./state { Part, Payment, Pledge, Slip, Stamp, State }
 
 pub data Bill { pledge_id: Text, amount: Cents, paid: Cents, left: Cents, standing: Standing }
@@ -112,6 +113,17 @@ fn save(edit db: State, payment_id: Str, payment: Payment) {
   claim (old db).payments.row(payment_id) is none
     and identical(db.payments.row(payment_id), some(payment))
   claim every id, _ in payment.parts { model.paid_for(db, id) <= model.owed_for(db, id) }
+
+  // The same, as `rules.within_shares` looks at it.
+  claim every account: Account {
+    if account.is_true_to(db) {
+      account.entries.all(it => it.paid <= it.share or not payment.parts.has(it.pledge_id))
+    }
+  }
+
+  claim if model.has_final_counts(old db, payment.sponsor_key) {
+    settled.respects_payments(old db, db)
+  }
 
   spec before = db
   db.payments.insert(payment_id, payment)
