@@ -292,7 +292,12 @@ test "outsiders can't tell how a family was paid, or whether it has handed that 
       outsiders: cast.all_but_ann(),
       () => post_payment(cast.ann, mias, Tender { amount: 4.00, method: :cash, note: "In coins" }),
       () => {
-        reply = post_payment(cast.ann, mias, Tender { amount: 20.00, method: :check, is_gift_meant: true })
+        reply = post_payment(cast.ann, mias, Tender {
+          amount: 20.00,
+          method: :check,
+          is_gift_meant: true,
+        })
+
         cast.admin.send(Server.treasury.receive(cast.payments(cast.mia)[0]))
         reply
       },

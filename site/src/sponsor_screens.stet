@@ -150,7 +150,9 @@ view Portions(portions: List<Portion>) {
   </div>
 
   // This is drawn ahead of time, since the browser's own Print doesn't wait for the page.
-  if @is_paged { <div class="print-only"><PortionTable table={@whole}/></div> }
+  if @is_paged {
+    <div class="print-only"><PortionTable table={@whole}/></div>
+  }
   if portions.first_where(it => it.bill.pledge_id == @paying_id) is some(portion) {
     <PaymentDialog
       key={portion.bill.pledge_id}
