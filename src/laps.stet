@@ -84,6 +84,15 @@ export mutation add_one(user: User, edit db: State, walker_id: Text, tap_id: Tap
   claim if succeeds { db.taps.row((user.id, tap_id)) == result }
   claim if earlier is some(fate) { succeeds and result == fate and identical(db, old db) }
 
+  // A count that's confirmed or at 300 gets such an answer too.
+  claim if may_count(old db, user, walker_id)
+      or (is_marshal(user.role)
+        and (old db).family_of(walker_id) is some(family)
+        and family != user.id
+        and (old db).is_confirmed(walker_id)) {
+    succeeds
+  }
+
   claim if earlier is none { (succeeds and result is :counted) == adds_lap }
   claim if adds_lap {
     has_count(db, walker_id, so_far + 1, false)
