@@ -17,10 +17,11 @@ Open http://127.0.0.1:8081, and sign in with those as the organizer. Families cr
 
 **Make a school code first,** on the organizer's home screen, and send it home on the flyer. A family needs it to add its first walker. Until there's one, anyone on the internet can add a walker, and they keep it when a code is made.
 
-Three limits remain:
+Four limits remain:
 - **Two contacts mean two caps.** A sponsor who is entered once by email and once by phone can be billed their cap twice, until an organizer corrects a contact.
 - **One phone number can be two contacts.** Numbers are matched by their last ten digits, which misses some ways of dialing, such as +36 30 123 4567 and 06 30 123 4567, and some extensions. The sponsors' list says "Listed twice?" if the last eight digits of one appear in the other. That misses a number that's given with two different extensions, and the warning itself changes no bill.
-- **Any family with a walker can still join a sponsor's cap,** until that sponsor's counts are all confirmed. So it can lower the cap, take most of it or learn what the sponsor gives. Check the sponsors' list for "Caps differ", "Listed twice?" and "Uneven split?" before the counts are confirmed.
+- **Any family with a walker can still join a sponsor's cap,** until that sponsor's counts are all confirmed. So it can lower the cap, take most of it, hold up collecting or learn what the sponsor gives. Check the sponsors' list for "Caps differ", "Listed twice?" and "Uneven split?" before the counts are confirmed.
+- **A child who is entered twice is two walkers,** with no warning. A promise that's entered for both is billed for both.
 
 The lap desk keeps taps on +1 through a bad network, and saves them when it can. That has two limits:
 - **Waiting laps may not survive leaving the desk.** They're lost if its tab is closed or reloaded, or the marshal signs out. So keep it open until nothing is waiting.
@@ -78,7 +79,7 @@ Where the proofs stop:
 - **They cover the server, and not the page.** What the page sends, shows and adds up is only tested. They say nothing of a request that ends in a panic, and they trust Stet's store.
 - **A "sponsor" is one email address or phone number.** Telling that two spellings are the same one is only tested, and misses some phone numbers, as above. A person who is saved as two sponsors can be billed their cap twice.
 - **A "family" is one account,** so a marshal can count a child who is in their second account. Who is signed in, and giving out roles, aren't proved.
-- **A "promise" is whatever a family entered,** whether or not the sponsor made it. NOTES.md's other rules say what that allows.
+- **A "promise" is whatever a family entered,** whether or not the sponsor made it. The limits above say what that allows.
 - **The last two lists cover just the requests that they name.** That no other reply gives private data away is only tested.
 - **The rules about payments aren't proved of data from an earlier release.** Its payments are taken as they are. Its marks are turned into payments at the first start, which checks that no bill is overpaid or paid before its counts are confirmed. Each start also checks rules 11 and 12 of NOTES.md, which the proofs about laps and accepted requests rely on.
 

@@ -139,7 +139,7 @@ export mutation confirm_class(user: User, edit db: State, seen: Seen<ClassTally>
     }
   }
 
-  // Rule 17, which needs no help from the store's undoing of a failed change.
+  // The rest of rule 16, which needs no help from the store's undoing of a failed change.
   claim if fails { identical(db, old db) }
   claim every id: Text {
     if succeeds and is_awaiting(old db, user, shown.class_name, id) {
