@@ -1,14 +1,12 @@
 import server/access_test { Customer }
 import server/scenarios
-import ./account { joined, signed_in }
 import ./books
-import ./caps { per_lap }
-import ./collecting { balance_of, pay }
-import ./laps { confirm_laps }
+import ./helpers/accounts { invited, joined, signed_in }
+import ./helpers/requests {
+  add_pledge, add_walker, balance_of, confirm_laps, pay, per_lap, remove_walker,
+}
 import ./main { play }
-import ./people { invited }
-import ./pledges { add_pledge }
-import ./walkers { add_walker, remove_walker }
+import ./people
 
 // This finds each export by itself, and fails if a user can see or change what's another's, or use
 // what's only for marshals and organizers.

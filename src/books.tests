@@ -1,12 +1,11 @@
 import server/scenarios { TestClient }
-import ./account { joined, signed_in }
-import ./caps { per_lap }
-import ./laps { confirm_laps, enter_laps }
-import ./main { play }
-import ./people { invited }
-import ./pledges { add_pledge, change_pledge }
-import ./walkers { add_walker, remove_walker }
 import ./forecast
+import ./helpers/accounts { invited, joined, signed_in }
+import ./helpers/requests {
+  add_pledge, add_walker, change_pledge, confirm_laps, enter_laps, per_lap, remove_walker,
+}
+import ./main { play }
+import ./pledges
 
 pub data School {
   admin: TestClient,

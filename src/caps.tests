@@ -1,7 +1,5 @@
 import ../share/money { Amount }
-import ../share/terms { PerLap }
-
-pub fn per_lap(rate: Amount, cap: Amount? = none) -> Terms { :per_lap(PerLap { rate, cap }) }
+import ./helpers/requests { per_lap }
 
 fn walked(laps: Laps, terms: Terms) -> Promise { Promise { terms, laps } }
 

@@ -1,17 +1,18 @@
 import tasks
-import server/scenarios { TestClient, kill, start }
+import server/scenarios { kill, start }
 import ../share/money { Dollars }
-import ./account { joined, signed_in }
 import ./books { School, small_school }
-import ./caps { per_lap }
-import ./laps { confirm_laps, seen_tally }
+import ./helpers/accounts { invited, joined, signed_in }
+import ./helpers/requests {
+  add_pledge, add_walker, balance_of, change_pledge, confirm_laps, from_sponsor, pay, pay_up,
+  per_lap, remove_pledge, seen_tally,
+}
+import ./laps
 import ./main { play }
 import ./payments { last_receipt, seen_payment }
-import ./people { invited }
-import ./pledges { add_pledge, change_pledge, from_sponsor, remove_pledge }
+import ./pledges
 import ./sponsors
 import ./walkathon
-import ./walkers { add_walker }
 
 // Gran's promises earn $48, $12 and $30, so her $60 is split into $32, $8 and $20. Joe's earns $12,
 // and is capped at $11.25.
@@ -36,10 +37,6 @@ pub fn grans_bills() -> School {
   School { admin, ann, bo, mia, leo, sam }
 }
 
-pub fn balance_of(bill: Bill) -> Balance {
-  Balance { bills: :one(bill.pledge_id), left: [bill.left] }
-}
-
 pub fn one_bill(school: School, walker_id: Str, sponsor: Str = "Gran") -> Balance {
   balance_of(school.line(walker_id, sponsor).bill)
 }
@@ -56,22 +53,6 @@ pub fn all_bills(school: School) -> Balance {
 // What's left on Gran's bills for Mia, Leo and Sam.
 pub fn left_to_pay(school: School) -> List<Cents> {
   [copy school.mia, copy school.leo, copy school.sam].map(id => school.line(id, "Gran").bill.left)
-}
-
-pub fn pay(
-  caller: TestClient,
-  balance: Balance,
-  amount: PaidAmount,
-  method: Method = :cash,
-  note: Note? = none,
-  is_gift_meant: Bool = true,
-) {
-  tender = Tender { amount, method, note, is_gift_meant }
-  _ = caller.send(Server.collecting.record(Seen.of(balance), tender))
-}
-
-pub fn pay_up(caller: TestClient, balance: Balance) {
-  pay(caller, balance, Dollars.units(balance.left.sum()))
 }
 
 // Ann holds $10 and $20, of which $5 is a gift. The school has a $25 check, and Sam has $10 left.

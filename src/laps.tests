@@ -1,35 +1,16 @@
 import calls { Edit }
 import tasks
-import uuid
 import server/scenarios { TestClient, anonymous, kill, start, wait }
-import ./account { joined, signed_in }
 import ./books
-import ./caps { per_lap }
-import ./collecting { balance_of, pay }
+import ./helpers/accounts { invited, joined, signed_in }
+import ./helpers/requests {
+  add_lap, add_pledge, add_walker, balance_of, confirm_laps, enter_laps, move_walker, pay, per_lap,
+  remove_walker, seen_class, seen_tally,
+}
 import ./main { play }
-import ./people { invited }
-import ./pledges { add_pledge }
+import ./people
 import ./roles { Role }
-import ./walkers { Profile, add_walker, remove_walker }
-
-pub fn seen_tally(marshal: TestClient, walker_id: Str) -> Seen<Tally> {
-  rows = marshal.send(Server.laps.desk())
-  Seen.of((rows.first_where(it => it.tally.walker_id == walker_id) else panic("not listed")).tally)
-}
-
-pub fn enter_laps(marshal: TestClient, walker_id: Str, laps: Laps) {
-  marshal.send(Server.laps.enter(seen_tally(marshal, walker_id), laps, false))
-}
-
-// Taps +1, and fails unless the lap is counted.
-pub fn add_lap(marshal: TestClient, walker_id: Str) {
-  fate = marshal.send(Server.laps.add_one(walker_id, uuid.v4(Random.bytes(16)).text()))
-  if fate is not :counted { fail calls.invalid(fate.name) }
-}
-
-pub fn confirm_laps(marshal: TestClient, walker_id: Str, laps: Laps) {
-  marshal.send(Server.laps.enter(seen_tally(marshal, walker_id), laps, true))
-}
+import ./walkers { Profile }
 
 test "nobody can change their own walker's count, whatever their role" with scenarios {
   play(() => {
@@ -165,16 +146,6 @@ pub fn Finish.counts(self) -> List<Text> {
     by = if row.tally.stage is :confirmed { " by {row.counted_by}" } else { "" }
     "{row.tally.name} {laps}{by}"
   })
-}
-
-pub fn seen_class(marshal: TestClient, class_name: Str) -> Seen<ClassTally> {
-  rows = marshal.send(Server.laps.desk()).filter(it => it.class_name == class_name)
-  Seen.of(ClassTally { class_name, tallies: rows.map(it => it.tally) })
-}
-
-pub fn move_walker(caller: TestClient, id: Str, class_name: Str) {
-  was = caller.send(Server.books.one(id)).profile
-  _ = caller.send(Server.walkers.update(id, Edit.of(was, Profile { ..was, class_name })))
 }
 
 test "a class is confirmed around a walker who has been paid for, and reopened singly"

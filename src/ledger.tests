@@ -5,12 +5,13 @@ import server/scenarios { TestClient }
 import ../share/money { Amount, Dollars }
 import ../share/terms { Terms }
 import ./books { Book, Line, School }
-import ./caps { per_lap }
-import ./collecting { after_the_walk, balance_of, pay }
-import ./laps { confirm_laps, seen_tally }
+import ./collecting { after_the_walk }
+import ./helpers/requests {
+  add_pledge, balance_of, change_pledge, confirm_laps, pay, per_lap, remove_pledge, seen_tally,
+}
+import ./laps
 import ./main { play }
 import ./payments
-import ./pledges { add_pledge, change_pledge, remove_pledge }
 import ./reports
 import ./sponsors
 import ./walkathon

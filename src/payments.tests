@@ -1,8 +1,10 @@
 import server/scenarios
 import ./books { School }
-import ./collecting { after_the_walk, after_three_payments, left_to_pay, one_bill, pay_up }
+import ./collecting { after_the_walk, after_three_payments, left_to_pay, one_bill }
+import ./helpers/accounts { invited }
+import ./helpers/requests { pay_up }
 import ./main { play }
-import ./people { invited }
+import ./people
 
 // The newest payment on a bill, as an organizer sees it.
 pub fn last_receipt(school: School, walker_id: Str, sponsor: Str = "Gran") -> Receipt {

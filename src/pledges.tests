@@ -1,30 +1,10 @@
-import server/scenarios { TestClient }
-import ./account { joined, signed_in }
+import server/scenarios
 import ./books
-import ./caps { per_lap }
-import ./laps { confirm_laps }
+import ./helpers/accounts { invited, joined, signed_in }
+import ./helpers/requests {
+  add_pledge, add_walker, change_pledge, confirm_laps, per_lap, remove_pledge,
+}
 import ./main { play }
-import ./people { invited }
-import ./walkers { add_walker }
-
-// A sponsor's address comes from their name, so the same name means the same sponsor.
-pub fn from_sponsor(name: Str, terms: Terms) -> Details {
-  Details { name, contact: "{name.replace(" ", ".").lower_ascii()}@example.org", terms }
-}
-
-pub fn add_pledge(family: TestClient, walker_id: Str, sponsor: Str, terms: Terms) -> Written {
-  details = from_sponsor(sponsor, terms)
-  Written { id: family.send(Server.pledges.add(walker_id, details)), details }
-}
-
-pub fn change_pledge(family: TestClient, pledge: Written, sponsor: Str, terms: Terms) {
-  change = Edit.of(pledge.details, from_sponsor(sponsor, terms))
-  _ = family.send(Server.pledges.update(pledge.id, change))
-}
-
-pub fn remove_pledge(family: TestClient, pledge: Written) {
-  family.send(Server.pledges.remove(Seen.of(pledge)))
-}
 
 test "a sponsor has one promise for each walker" with scenarios {
   play(() => {

@@ -5,19 +5,23 @@ import server/scenarios { Reply, TestClient, anonymous }
 import server/two_worlds
 import ../share/money { Amount }
 import ../share/terms { Terms }
-import ./account { joined, signed_in }
-import ./caps { per_lap }
-import ./collecting { Balance, Bill, Tender, balance_of, pay, pay_up }
-import ./laps { add_lap, ClassTally, Tally, confirm_laps, enter_laps, seen_class, seen_tally }
+import ./collecting { Balance, Bill, Tender }
+import ./helpers/accounts { invited, joined, signed_in }
+import ./helpers/requests {
+  add_lap, add_pledge, add_walker, balance_of, change_pledge, confirm_laps, enter_laps,
+  from_sponsor, make_code, pay, pay_up, per_lap, remove_pledge, remove_walker, seen_class,
+  seen_setting, seen_tally,
+}
+import ./laps { ClassTally, Tally }
 import ./main { play }
 import ./payments { Status }
-import ./people { invited }
-import ./pledges { Details, Written, add_pledge, change_pledge, from_sponsor, remove_pledge }
-import ./school_code { Setting, make_code, seen_setting }
+import ./people
+import ./pledges { Details, Written }
+import ./school_code { Setting }
 import ./sponsors
 import ./treasury
-import ./walkers { Profile, Removal, add_walker, remove_walker }
 import ./walkathon
+import ./walkers { Profile, Removal }
 
 // Ann has Mia, Bo has Sam, and Max is a marshal. Gran backs both children, under one cap.
 data Cast {

@@ -2,18 +2,18 @@
 // change at each stage, and expects it to be accepted just when NOTES.md allows it.
 import calls { Edit, Seen }
 import server/scenarios { TestClient }
-import ./account { joined, signed_in }
 import ./books
-import ./caps { per_lap }
-import ./collecting { balance_of, pay }
-import ./laps { add_lap, confirm_laps, enter_laps, seen_tally }
+import ./helpers/accounts { invited, joined, signed_in }
+import ./helpers/requests {
+  add_lap, add_pledge, add_walker, balance_of, change_pledge, confirm_laps, enter_laps, pay,
+  per_lap, remove_pledge, remove_walker, seen_tally,
+}
+import ./laps
 import ./main { play }
 import ./payments { Status }
-import ./people { invited }
-import ./pledges { add_pledge, change_pledge, remove_pledge }
 import ./roles { Role }
 import ./treasury
-import ./walkers { Profile, add_walker, remove_walker }
+import ./walkers { Profile }
 
 // Gran backs Mia and Sam, who are in different families. Each attempt is about Mia. Her
 // family collects her bill in `paid_to_mia`, and the first organizer does in `paid_at_office`.

@@ -1,20 +1,10 @@
 import tasks
 import server/scenarios { TestClient, anonymous, checkpoint, kill, start }
-import ./account { joined, signed_in }
 import ./books
+import ./helpers/accounts { invited, joined, signed_in }
+import ./helpers/requests { add_walker, make_code, remove_walker, seen_setting }
 import ./main { play }
-import ./people { invited }
-import ./walkers { add_walker, remove_walker }
-
-pub fn seen_setting(organizer: TestClient) -> Seen<Setting> {
-  Seen.of(organizer.send(Server.school_code.setting()))
-}
-
-// Returns the new code.
-pub fn make_code(organizer: TestClient) -> Text {
-  organizer.send(Server.school_code.make(seen_setting(organizer)))
-  seen_setting(organizer).value.code else panic("no code was made")
-}
+import ./walkers
 
 test "a code is ten letters and digits, and any can be in any place but 0, O, 1, I and L" {
   codes = List.filled_by(1_000, _ => random_code())

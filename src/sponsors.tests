@@ -1,14 +1,13 @@
 import server/private_rows { Private }
 import server/scenarios { TestClient }
-import ./account { joined, signed_in }
 import ./books
-import ./caps { per_lap }
-import ./collecting { balance_of, pay_up }
-import ./laps { confirm_laps, enter_laps }
+import ./helpers/accounts { joined, signed_in }
+import ./helpers/requests {
+  add_pledge, add_walker, balance_of, confirm_laps, enter_laps, pay_up, per_lap, remove_pledge,
+}
 import ./main { play }
-import ./pledges { Details, Written, add_pledge, remove_pledge }
+import ./pledges { Details, Written }
 import ./state { Pledge, Walker }
-import ./walkers { add_walker }
 
 table Name  | typed: Str     | person: Str? {
   al        | "Al Ruiz"      | "Al"

@@ -1,6 +1,6 @@
 // These tests break each rule in `State.rules` on purpose. The mutations never do, so nothing else
 // would notice if a rule were weakened or removed.
-import ./caps { per_lap }
+import ./helpers/requests { per_lap }
 
 // Ann's Mia has 10 laps confirmed, and Bo's Sam has 30 that aren't. Gran gives each $1 a lap, up to
 // $20, so Mia's share is $5.

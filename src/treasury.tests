@@ -3,11 +3,12 @@ import server/scenarios { TestClient, kill, start }
 import ../share/money { Dollars }
 import ./books { School }
 import ./collecting {
-  after_three_payments, all_bills, anns_bills, grans_bills, left_to_pay, one_bill, pay,
+  after_three_payments, all_bills, anns_bills, grans_bills, left_to_pay, one_bill,
 }
+import ./helpers/accounts { invited }
+import ./helpers/requests { pay }
 import ./main { play }
 import ./payments { seen_payment }
-import ./people { invited }
 import ./walkathon
 
 fn School.overview(self) -> Overview { @admin.send(Server.treasury.overview()) }

@@ -1,20 +1,11 @@
-import server/scenarios { TestClient }
-import ./account { joined, signed_in }
-import ./books { Book }
-import ./laps { confirm_laps, enter_laps, seen_tally }
-import ./main { play }
-import ./pledges { add_pledge }
-
-// Returns the new walker's id.
-pub fn add_walker(
-  family: TestClient,
-  name: Str,
-  lap_goal: Int = 20,
-  class_name: Str = "3B",
-  code: Text? = none,
-) -> Text {
-  family.send(Server.walkers.add(Profile { name, class_name, lap_goal }, school_code: code))
+import server/scenarios
+import ./books
+import ./helpers/accounts { joined, signed_in }
+import ./helpers/requests {
+  add_pledge, add_walker, confirm_laps, enter_laps, remove_walker, seen_tally,
 }
+import ./laps
+import ./main { play }
 
 test "a family sees its own walkers, and no others" with scenarios {
   play(() => {
@@ -43,13 +34,6 @@ test "an account can have 40 walkers, and no more" with scenarios {
     expect add_walker(teacher, "One more") fails e
       and e.message == "An account can have up to 40 walkers."
   })
-}
-
-// `book` is what the caller is looking at.
-pub fn remove_walker(caller: TestClient, book: Book) {
-  promises = book.lines.map(line => line.pledge)
-  removal = Removal { profile: book.profile, counted: book.counted, pledges: promises }
-  caller.send(Server.walkers.remove(book.walker_id, Seen.of(removal)))
 }
 
 test "a family can't get rid of a count by removing or renaming the walker" with scenarios {

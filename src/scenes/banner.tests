@@ -1,12 +1,10 @@
 import test_tabs { css, open_tab }
 import server/scenarios { wait }
-import ../account { joined, signed_in }
 import ../books { small_school }
 import ../collecting { after_the_walk }
-import ../laps { confirm_laps, enter_laps }
+import ../helpers/accounts { joined, signed_in }
+import ../helpers/requests { add_pledge, add_walker, confirm_laps, enter_laps }
 import ../main { play }
-import ../pledges { add_pledge }
-import ../walkers { add_walker }
 
 test "an organizer sets a goal, and a family sees the school's progress" with scenarios, test_tabs {
   play(() => {

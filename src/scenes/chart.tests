@@ -1,11 +1,9 @@
 import test_tabs { BrowserTab, css }
 import server/scenarios { becomes_true }
-import ../account { joined }
 import ../books { small_school }
-import ../laps { enter_laps }
+import ../helpers/accounts { joined }
+import ../helpers/requests { add_pledge, add_walker, enter_laps }
 import ../main { play }
-import ../pledges { add_pledge }
-import ../walkers { add_walker }
 
 fn headline(tab: BrowserTab) -> List<Text> { tab.texts(css(".gain, .outcome")) }
 

@@ -1,17 +1,12 @@
 import test_tabs { css }
 import server/scenarios { becomes_true, wait }
-import ../account { joined, signed_in }
 import ../books { small_school }
-import ../caps { per_lap }
-import ../collecting { after_the_walk, grans_bills, one_bill, pay }
-import ../laps { confirm_laps }
+import ../collecting { after_the_walk, grans_bills, one_bill }
+import ../helpers/accounts { invited, joined, signed_in }
+import ../helpers/requests { add_pledge, add_walker, confirm_laps, pay, per_lap }
+import ../helpers/screens { column, pay_in_full, stats }
 import ../main { play }
-import ../people { invited }
-import ../pledges { add_pledge }
 import ../walkathon
-import ../walkers { add_walker }
-import ./payment_form { pay_in_full }
-import ./reading { column, stats }
 
 test "a collection list fills in as the counts are confirmed" with scenarios, test_tabs {
   play(() => {

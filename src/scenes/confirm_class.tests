@@ -1,24 +1,10 @@
 import test_tabs { BrowserTab, css }
-import server/scenarios { TestClient, becomes_true, kill, start, wait }
+import server/scenarios { becomes_true, kill, start, wait }
 import ../books
-import ../collecting { balance_of, pay }
-import ../laps { add_lap, Meanwhile, at_the_finish, enter_laps, seen_class }
+import ../helpers/requests { add_lap, add_walker, balance_of, enter_laps, pay, seen_class }
+import ../helpers/screens { column, desk_for, stats, toggle }
+import ../laps { Meanwhile, at_the_finish }
 import ../main { play }
-import ../walkers { add_walker }
-import ./reading { column, stats }
-
-// Checks or unchecks one of a filter's values.
-fn toggle(tab: BrowserTab, filter: Str, value: Str) {
-  tab.click(css("button[aria-label^='Filter by {filter}']"))
-  tab.click(value)
-  tab.press("escape")
-}
-
-pub fn desk_for(marshal: TestClient, class_name: Str) -> BrowserTab {
-  tab = marshal.open_tab("/laps")
-  toggle(tab, "Class", class_name)
-  tab
-}
 
 fn question(tab: BrowserTab) -> Text { tab.texts(css("dialog p")).join(" ") }
 

@@ -1,11 +1,10 @@
 import calls { Edit }
 import test_tabs { css, open_tab }
 import server/scenarios { wait }
-import ../account { join_by_form }
 import ../books { School, small_school }
-import ../laps { confirm_laps, enter_laps }
+import ../helpers/accounts { join_by_form }
+import ../helpers/requests { add_pledge, change_pledge, confirm_laps, enter_laps, remove_pledge }
 import ../main { play }
-import ../pledges { add_pledge, change_pledge, remove_pledge }
 import ../walkers { Profile }
 
 test "a parent joins, and adds, edits and removes a walker" with scenarios, test_tabs {

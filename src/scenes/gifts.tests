@@ -1,15 +1,11 @@
 import test_tabs { BrowserTab, css }
 import server/scenarios { TestClient, wait }
-import ../account { joined, signed_in }
 import ../books
-import ../caps { per_lap }
-import ../collecting { balance_of, pay }
-import ../laps { confirm_laps }
+import ../helpers/accounts { joined, signed_in }
+import ../helpers/requests { add_pledge, add_walker, balance_of, confirm_laps, pay, per_lap }
+import ../helpers/screens { stats }
 import ../main { play }
-import ../pledges { add_pledge }
 import ../treasury
-import ../walkers { add_walker }
-import ./reading { column, stats }
 
 const warning =
   "The gift won't pay Gran's other bills. An organizer can record one payment for them all."

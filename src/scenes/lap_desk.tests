@@ -1,11 +1,9 @@
-import test_tabs { BrowserTab, css }
+import test_tabs
 import server/scenarios { becomes_true, wait }
-import ../account { joined, signed_in }
-import ../laps { enter_laps, seen_tally }
+import ../helpers/accounts { invited, joined, signed_in }
+import ../helpers/requests { add_walker, enter_laps, seen_tally }
+import ../helpers/screens { column, stats }
 import ../main { play }
-import ../people { invited }
-import ../walkers { add_walker }
-import ./reading { column, stats }
 
 test "a marshal tallies, enters, confirms and reopens counts" with scenarios, test_tabs {
   play(() => {

@@ -2,16 +2,16 @@ import calls { Seen }
 import test_tabs { BrowserTab, css, role }
 import server/scenarios { TestClient, wait }
 import ../../share/terms { max_pledges }
-import ../account { joined, signed_in }
 import ../books
-import ../caps { per_lap }
-import ../collecting { balance_of, pay_up }
-import ../laps { confirm_laps }
+import ../helpers/accounts { joined, signed_in }
+import ../helpers/requests {
+  add_pledge, add_walker, balance_of, confirm_laps, pay_up, per_lap, remove_pledge,
+}
+import ../helpers/screens { column, stats }
+import ../laps
 import ../main { play }
-import ../pledges { add_pledge, remove_pledge }
 import ../treasury
-import ../walkers { add_walker }
-import ./reading { column, stats }
+import ../walkers
 
 // A shop promises $1 a lap to each of these walkers, who are confirmed at these counts.
 fn shops_statement(counts: [Int]) -> BrowserTab {

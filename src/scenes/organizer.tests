@@ -1,15 +1,12 @@
 import test_tabs { css }
 import server/scenarios { wait }
-import ../account { joined, signed_in }
 import ../books { small_school }
-import ../caps { per_lap }
-import ../collecting { after_the_walk, one_bill, pay }
-import ../laps { confirm_laps }
+import ../collecting { after_the_walk, one_bill }
+import ../helpers/accounts { joined, signed_in }
+import ../helpers/requests { add_pledge, add_walker, confirm_laps, pay, per_lap }
+import ../helpers/screens { column, pay_in_full, stats }
 import ../main { play }
-import ../pledges { Details, add_pledge }
-import ../walkers { add_walker }
-import ./payment_form { pay_in_full }
-import ./reading { column, stats }
+import ../pledges { Details }
 
 test "an organizer reads a sponsor's statement, and collects part of it" with scenarios, test_tabs {
   play(() => {

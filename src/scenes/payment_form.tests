@@ -1,13 +1,9 @@
-import test_tabs { BrowserTab, css }
+import test_tabs { css }
 import server/scenarios { wait }
-import ../collecting { grans_bills, left_to_pay, one_bill, pay }
+import ../collecting { grans_bills, left_to_pay, one_bill }
+import ../helpers/requests { pay }
+import ../helpers/screens { stats }
 import ../main { play }
-import ./reading { stats }
-
-pub fn pay_in_full(tab: BrowserTab, name: Str) {
-  tab.click("Record payment: {name}")
-  tab.click("Save payment")
-}
 
 test "a sponsor pays for one walker, then for all, and then too much for a family's two"
     with scenarios, test_tabs {

@@ -1,17 +1,15 @@
 import calls { Seen }
 import test_tabs { BrowserTab, css }
 import server/scenarios { wait }
-import ../account { joined, signed_in }
 import ../books
-import ../caps { per_lap }
-import ../collecting { after_three_payments, grans_bills, one_bill, pay }
-import ../laps { seen_tally }
+import ../collecting { after_three_payments, grans_bills, one_bill }
+import ../helpers/accounts { invited, joined, signed_in }
+import ../helpers/requests { add_walker, from_sponsor, pay, per_lap, remove_walker, seen_tally }
+import ../helpers/screens { stats }
+import ../laps
 import ../main { play }
-import ../people { invited }
-import ../pledges { from_sponsor }
+import ../pledges
 import ../sponsors
-import ../walkers { add_walker, remove_walker }
-import ./reading { stats }
 
 fn rows(tab: BrowserTab, section: Str) -> List<Text> {
   tab.texts(css(".{section} tbody tr")).map(row => row.replace("\u{202f}", " "))

@@ -1,12 +1,10 @@
 import test_tabs { BrowserTab, css }
-import server/scenarios { becomes_true, wait }
-import ../account { joined }
+import server/scenarios { wait }
 import ../books { small_school }
-import ../laps { confirm_laps }
+import ../helpers/accounts { joined }
+import ../helpers/requests { add_pledge, add_walker, confirm_laps }
+import ../helpers/screens { column }
 import ../main { play }
-import ../pledges { add_pledge }
-import ../walkers { add_walker }
-import ./reading { column }
 
 fn begin_promise(tab: BrowserTab, name: Str, contact: Str) {
   tab.click("Add a sponsor")

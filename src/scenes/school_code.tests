@@ -1,10 +1,9 @@
 import test_tabs { BrowserTab, css }
 import server/scenarios { TestClient, wait }
-import ../account { joined, signed_in }
+import ../helpers/accounts { invited, joined, signed_in }
+import ../helpers/requests { add_walker, make_code, seen_setting }
 import ../main { play }
-import ../people { invited }
-import ../school_code { make_code, seen_setting }
-import ../walkers { add_walker }
+import ../people
 
 const no_code = "There's no school code, so anyone can add a walker."
 

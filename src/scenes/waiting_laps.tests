@@ -1,13 +1,12 @@
 import test_server { NetworkMode, every_time }
 import test_tabs { BrowserTab, css }
 import server/scenarios { TestClient, kill, start, wait }
-import ../account { joined, signed_in }
-import ../laps { confirm_laps, enter_laps, seen_tally }
+import ../helpers/accounts { invited, joined, signed_in }
+import ../helpers/requests { add_walker, enter_laps, seen_tally }
+import ../helpers/screens { column, desk_for }
+import ../laps
 import ../main { play }
-import ../people { invited }
-import ../walkers { add_walker }
-import ./confirm_class { desk_for }
-import ./reading { column }
+import ../people
 
 // Max has the desk open at class 3B, where Ann's Mia has 24 laps and Bo's Sam has 15.
 data Track { admin: TestClient, tab: BrowserTab, mia: Text, sam: Text, max_id: Text }
