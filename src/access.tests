@@ -3,7 +3,7 @@ import server/scenarios
 import ./books
 import ./helpers/accounts { invited, joined, signed_in }
 import ./helpers/requests {
-  add_pledge, add_walker, balance_of, confirm_laps, pay, per_lap, remove_walker,
+  add_pledge, add_walker, confirm_laps, first_balance, pay, per_lap, remove_walker,
 }
 import ./main { play }
 import ./people
@@ -36,12 +36,7 @@ fn set_up_users(name: Str) -> Customer {
   finisher = add_walker(user, "Finisher of {name}")
   _ = add_pledge(user, finisher, "uncle-{name}", :flat(5.00))
   confirm_laps(admin, finisher, 10)
-  pay(
-    user,
-    balance_of(user.send(Server.books.one(finisher)).lines[0].bill),
-    2.00,
-    note: "From {name}",
-  )
+  pay(user, first_balance(user, finisher), 2.00, note: "From {name}")
   Customer {
     people: [user],
     staff: [copy admin, copy marshal],

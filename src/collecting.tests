@@ -60,7 +60,7 @@ pub fn after_three_payments() -> School {
   school = grans_bills()
   pay(school.ann, one_bill(school, school.mia), 10.00)
   pay(school.admin, all_bills(school), 25.00, :check, "No. 1042")
-  pay(school.ann, anns_bills(school), 20.00)
+  pay(school.ann, anns_bills(school), 20.00, is_gift_meant: true)
   school
 }
 
@@ -113,11 +113,11 @@ test "a payment is from a cent to $10,000 over what's left" with scenarios {
     confirm_laps(admin, sam, 15)
     expect PaidAmount.of(0.00) is none
     for too_much in [Dollars.units(1_003_201), Dollars.units(Int.max_value())] {
-      expect pay(ann, balance, too_much) fails e
+      expect pay(ann, balance, too_much, is_gift_meant: true) fails e
         and e.message == "Enter an amount of up to $10,032.00."
     }
 
-    pay(ann, balance, 10_032.00)
+    pay(ann, balance, 10_032.00, is_gift_meant: true)
     expect last_receipt(school, mia).gift == 1_000_000
     ann.send(Server.payments.void(seen_payment(school, mia)))
     expect left_to_pay(school) == [3200, 800, 2000]
@@ -137,8 +137,7 @@ test "a gift needs a tick just when a bill is left out, whether or not that's pa
     )
     (amount, before) = (Dollars.units(balance.left.sum() + 1), left_to_pay(school))
     if is_asked {
-      expect pay(caller, balance, amount, is_gift_meant: false) fails e
-        and e.field == "is_gift_meant"
+      expect pay(caller, balance, amount) fails e and e.field == "is_gift_meant"
       expect left_to_pay(school) == before
     }
 

@@ -4,8 +4,8 @@ import server/scenarios { TestClient, anonymous, kill, start, wait }
 import ./books
 import ./helpers/accounts { invited, joined, signed_in }
 import ./helpers/requests {
-  add_lap, add_pledge, add_walker, balance_of, confirm_laps, enter_laps, move_walker, pay, per_lap,
-  remove_walker, seen_class, seen_tally,
+  add_lap, add_pledge, add_walker, confirm_laps, enter_laps, first_balance, move_walker, pay,
+  per_lap, remove_walker, seen_class, seen_tally,
 }
 import ./main { play }
 import ./people
@@ -153,7 +153,7 @@ test "a class is confirmed around a walker who has been paid for, and reopened s
   play(() => {
     school = at_the_finish()
     Finish { max, cy, sam, eli, .. } = school
-    pay(cy, balance_of(cy.send(Server.books.one(eli)).lines[0].bill), 18.00)
+    pay(cy, first_balance(cy, eli), 18.00)
     (elis_book, elis_tally) = (cy.send(Server.books.one(eli)), seen_tally(max, eli).value)
     expect max.send(Server.laps.confirm_class(seen_class(max, "3B"))) == 3
     expect school.counts()

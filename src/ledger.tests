@@ -52,7 +52,8 @@ fn take_step(school: School, step: Step) {
     (:remove, some(found)) => remove_pledge(admin, found.pledge)
     (:collect, some(found)) =>
       pay(admin, balance_of(found.bill), Dollars.units(max(found.bill.left, 1)))
-    (:pay(sum), some(found)) => pay(admin, balance_of(found.bill), Dollars.units(sum))
+    (:pay(sum), some(found)) =>
+      pay(admin, balance_of(found.bill), Dollars.units(sum), is_gift_meant: true)
     (:void, some(found)) => if found.credits.first()?.receipt is some(receipt) {
       admin.send(Server.payments.void(Seen.of(receipt.status)))
     }

@@ -100,7 +100,7 @@ fn try_it(attempt: Attempt, caller: TestClient, admin: TestClient, id: Str) {
     :add_lap => add_lap(caller, id)
     :confirm => caller.send(Server.laps.confirm(tally))
     :reopen => caller.send(Server.laps.reopen(tally))
-    :collect => pay(caller, balance_of(line.bill), 15.00)
+    :collect => pay(caller, balance_of(line.bill), 15.00, is_gift_meant: true)
     :void => caller.send(Server.payments.void(Seen.of(payment)))
     :receive => caller.send(Server.treasury.receive(Seen.of(payment)))
   }

@@ -151,11 +151,12 @@ fn record_both(school: School, edit log: List<Paid>, paying: Paying) {
   (caller, left) = (school.client(holder else :admin), left_after(log))
   whole = cover.walkers.sum(i => left[i])
   if whole == 0 {
-    expect pay(caller, balance, Dollars.units(cents), method) fails e and e.kind is :invalid
+    expect pay(caller, balance, Dollars.units(cents), method, is_gift_meant: true) fails e
+      and e.kind is :invalid
     return
   }
 
-  pay(caller, balance, Dollars.units(cents), method)
+  pay(caller, balance, Dollars.units(cents), method, is_gift_meant: true)
   var parts = List.filled(3, 0), carried = 0
   for i in cover.walkers {
     exact = min(Int(cents), whole) * left[i] + carried

@@ -105,13 +105,19 @@ pub fn balance_of(bill: Bill) -> Balance {
   Balance { bills: :one(bill.pledge_id), left: [bill.left] }
 }
 
+// The balance of the bill for the walker's first promise, as it is now.
+pub fn first_balance(caller: TestClient, walker_id: Str) -> Balance {
+  balance_of(caller.send(Server.books.one(walker_id)).lines[0].bill)
+}
+
+// As on the form, "meant as a gift" starts unticked.
 pub fn pay(
   caller: TestClient,
   balance: Balance,
   amount: PaidAmount,
   method: Method = :cash,
   note: Note? = none,
-  is_gift_meant: Bool = true,
+  is_gift_meant: Bool = false,
 ) {
   tender = Tender { amount, method, note, is_gift_meant }
   _ = caller.send(Server.collecting.record(Seen.of(balance), tender))

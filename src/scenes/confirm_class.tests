@@ -1,7 +1,6 @@
 import test_tabs { BrowserTab, css }
 import server/scenarios { becomes_true, kill, start, wait }
-import ../books
-import ../helpers/requests { add_lap, add_walker, balance_of, enter_laps, pay, seen_class }
+import ../helpers/requests { add_lap, add_walker, enter_laps, first_balance, pay, seen_class }
 import ../helpers/screens { column, desk_for, stats, toggle }
 import ../laps { Meanwhile, at_the_finish }
 import ../main { play }
@@ -47,7 +46,7 @@ test "two classes are confirmed, and their sponsor's bills fall due" with scenar
     expect column(statement, 5) == ["$32.00", "$8.00", "$20.00"]
     expect column(statement, 6) == List.filled(3, Text("To collect"))
     expect stats(statement)[4] == "To collect: $60.00"
-    pay(school.ann, balance_of(school.ann.send(Server.books.one(school.mia)).lines[0].bill), 10.00)
+    pay(school.ann, first_balance(school.ann, school.mia), 10.00)
     wait(2s)
     expect stats(statement)[4] == "To collect: $50.00"
 

@@ -1,8 +1,7 @@
 import test_tabs { BrowserTab, css }
 import server/scenarios { TestClient, wait }
-import ../books
 import ../helpers/accounts { joined, signed_in }
-import ../helpers/requests { add_pledge, add_walker, balance_of, confirm_laps, pay, per_lap }
+import ../helpers/requests { add_pledge, add_walker, confirm_laps, first_balance, pay, per_lap }
 import ../helpers/screens { stats }
 import ../main { play }
 import ../treasury
@@ -103,7 +102,7 @@ test "a tick goes when the gift changes" with scenarios, test_tabs {
     if each(true, false) {
       tab.type("Amount ($)", "60")
     } else {
-      pay(bills.admin, balance_of(bills.ann.send(Server.books.one(bills.mia)).lines[0].bill), 10.00)
+      pay(bills.admin, first_balance(bills.ann, bills.mia), 10.00)
       wait(2s)
     }
 

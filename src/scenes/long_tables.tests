@@ -2,10 +2,9 @@ import calls { Seen }
 import test_tabs { BrowserTab, css, role }
 import server/scenarios { TestClient, wait }
 import ../../share/terms { max_pledges }
-import ../books
 import ../helpers/accounts { joined, signed_in }
 import ../helpers/requests {
-  add_pledge, add_walker, balance_of, confirm_laps, pay_up, per_lap, remove_pledge,
+  add_pledge, add_walker, confirm_laps, first_balance, pay_up, per_lap, remove_pledge,
 }
 import ../helpers/screens { column, stats }
 import ../laps
@@ -91,7 +90,7 @@ fn families_holding_money(count: Int) -> TestClient {
     id = add_walker(family, "Child {number}")
     _ = add_pledge(family, id, "Gran {number}", :flat(10.00))
     confirm_laps(admin, id, 10)
-    pay_up(family, balance_of(family.send(Server.books.one(id)).lines[0].bill))
+    pay_up(family, first_balance(family, id))
   }
 
   admin

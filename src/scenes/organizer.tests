@@ -46,7 +46,7 @@ test "a statement's To collect waits for every count, and a gift doesn't lower i
 
     confirm_laps(school.admin, school.sam, 15)
     pay(school.ann, one_bill(school, school.mia), 10.00)
-    pay(school.ann, one_bill(school, school.leo), 13.00)  // His bill is $8.
+    pay(school.ann, one_bill(school, school.leo), 13.00, is_gift_meant: true)  // His bill is $8.
     wait(2s)
     expect stats(tab)[2..] == ["Owes: $60.00", "Collected: $18.00", "To collect: $42.00"]
   })
@@ -199,7 +199,7 @@ test "the spreadsheet has a row for each promise" with scenarios, test_tabs {
   play(() => {
     school = after_the_walk()
     pay(school.ann, one_bill(school, school.mia), 10.00)
-    pay(school.bo, one_bill(school, school.sam), 21.00)
+    pay(school.bo, one_bill(school, school.sam), 21.00, is_gift_meant: true)
     tab = school.admin.open_tab("/all-walkers")
     tab.click("Download spreadsheet")
     expect tab.downloads()[0].text().replace("\"", "").lines() == [
