@@ -4,11 +4,11 @@ import calls { Seen }
 import server/scenarios { TestClient }
 import ../share/money { Amount, Dollars }
 import ../share/terms { Terms }
-import ./books { Book, Line, School }
-import ./collecting { after_the_walk }
+import ./books { Book, Line }
 import ./helpers/requests {
   add_pledge, balance_of, change_pledge, confirm_laps, pay, per_lap, remove_pledge, seen_tally,
 }
+import ./helpers/schools { School, after_the_walk }
 import ./laps
 import ./main { play }
 import ./payments
@@ -37,7 +37,7 @@ fn amount(cents: Price) -> Amount { Dollars.units(cents) }
 
 fn take_step(school: School, step: Step) {
   admin = school.admin
-  id = copy [copy school.mia, copy school.leo, copy school.sam][step.walker]
+  id = school.id(["Mia", "Leo", "Sam"][step.walker])
   name = sponsor_names[step.sponsor]
   lines = admin.send(Server.books.one(id)).lines
   line = lines.first_where(it => it.pledge.details.name == name)

@@ -1,14 +1,10 @@
 import tasks
 import server/scenarios { TestClient, kill, start }
 import ../share/money { Dollars }
-import ./books { School }
-import ./collecting {
-  after_three_payments, all_bills, anns_bills, grans_bills, left_to_pay, one_bill,
-}
-import ./helpers/accounts { invited }
 import ./helpers/requests { pay }
+import ./helpers/schools { School, after_three_payments, grans_bills }
 import ./main { play }
-import ./payments { seen_payment }
+import ./payments
 import ./walkathon
 
 fn School.overview(self) -> Overview { @admin.send(Server.treasury.overview()) }
@@ -31,8 +27,8 @@ test "an organizer's payment is received at once, and a family holds its own, gi
 test "nobody but an organizer receives anything, or gets the list of payments" with scenarios {
   play(() => {
     school = after_three_payments()
-    for caller in [copy school.ann, copy school.bo, invited("max", :marshal).0] {
-      expect caller.send(Server.treasury.receive(seen_payment(school, school.mia))) fails e
+    for caller in [copy school.ann, copy school.bo, copy school.max] {
+      expect caller.send(Server.treasury.receive(school.seen_payment("Mia"))) fails e
         and e.kind is :forbidden
       expect caller.send(Server.treasury.receive_all(school.seen_holding())) fails e
         and e.kind is :forbidden
@@ -44,7 +40,7 @@ test "nobody but an organizer receives anything, or gets the list of payments" w
 test "only an organizer voids what's been handed in, and it all outlasts a restart" with scenarios {
   play(() => {
     school = after_three_payments()
-    School { ann, admin, sam, .. } = school
+    School { ann, admin, .. } = school
     admin.send(Server.treasury.receive_all(school.seen_holding()))
     expect school.received() == [3000, 2500, 0] and ann.send(Server.treasury.to_hand_in()) == 0
     for position in [0, 2] {
@@ -52,12 +48,12 @@ test "only an organizer voids what's been handed in, and it all outlasts a resta
       expect ann.send(Server.payments.void(Seen.of(status))) fails e and e.kind is :forbidden
     }
 
-    admin.send(Server.payments.void(seen_payment(school, sam)))
+    admin.send(Server.payments.void(school.seen_payment("Sam")))
     before = school.overview()
     kill()
     start([])
     expect school.overview() == before and before.gifts == 500 and school.received() == [3000, 0, 0]
-    expect left_to_pay(school) == [1100, 400, 2000]
+    expect school.left_to_pay() == [1100, 400, 2000]
     expect ann.send(Server.walkathon.totals()).collected == 2500
   })
 }
@@ -65,15 +61,15 @@ test "only an organizer voids what's been handed in, and it all outlasts a resta
 test "all that a family holds is received only if those payments haven't changed" with scenarios {
   play(() => {
     school = grans_bills()
-    School { ann, bo, admin, mia, sam, .. } = school
-    pay(ann, one_bill(school, mia), 5.00)
+    School { ann, bo, admin, .. } = school
+    pay(ann, school.one_bill("Mia"), 5.00)
     (stale, voids_it) = (school.seen_holding(), each(false, true))
-    if voids_it { ann.send(Server.payments.void(seen_payment(school, mia))) }
-    pay(ann, one_bill(school, mia), if voids_it { 5.00 } else { 2.00 })
+    if voids_it { ann.send(Server.payments.void(school.seen_payment("Mia"))) }
+    pay(ann, school.one_bill("Mia"), if voids_it { 5.00 } else { 2.00 })
     expect admin.send(Server.treasury.receive_all(stale)) fails e and e.code == "changed_elsewhere"
 
     fresh = school.seen_holding()
-    pay(bo, one_bill(school, sam), 1.00)
+    pay(bo, school.one_bill("Sam"), 1.00)
     admin.send(Server.treasury.receive_all(fresh))
     expect school.received() == [if voids_it { 500 } else { 700 }, 0, 0]
     expect admin.send(Server.treasury.receive_all(fresh)) fails e and e.code == "changed_elsewhere"
@@ -141,11 +137,11 @@ fn record_both(school: School, edit log: List<Paid>, paying: Paying) {
   Paying { cover, is_at_office, cents, method } = paying
   holder = if is_at_office and cover is not :anns { none } else { cover.family }
   balance = match cover {
-    :mia => one_bill(school, school.mia)
-    :leo => one_bill(school, school.leo)
-    :sam => one_bill(school, school.sam)
-    :anns => anns_bills(school)
-    :everyone => all_bills(school)
+    :mia => school.one_bill("Mia")
+    :leo => school.one_bill("Leo")
+    :sam => school.one_bill("Sam")
+    :anns => school.anns_bills()
+    :everyone => school.all_bills()
   }
 
   (caller, left) = (school.client(holder else :admin), left_after(log))
@@ -197,7 +193,7 @@ fn move_both(school: School, edit log: List<Paid>, move: Move) {
 
 fn compare(school: School, log: [Paid]) {
   (shown, standing) = (school.overview(), log.filter(it => not it.is_void))
-  expect left_to_pay(school) == left_after(log)
+  expect school.left_to_pay() == left_after(log)
   expect shown.payments.map(it => (it.receipt.amount, it.receipt.gift, it.voided is not none))
     == log.map(it => (it.amount, it.amount - it.parts.sum(), it.is_void)).reversed()
   expect school.received() == Method.all.map(method => {

@@ -1,16 +1,15 @@
 import test_tabs { css, open_tab }
 import server/scenarios { wait }
-import ../books { small_school }
-import ../collecting { after_the_walk }
 import ../helpers/accounts { joined, signed_in }
-import ../helpers/requests { add_pledge, add_walker, confirm_laps, enter_laps }
+import ../helpers/requests { add_pledge, add_walker }
+import ../helpers/schools { after_the_walk, small_school }
 import ../main { play }
 
 test "an organizer sets a goal, and a family sees the school's progress" with scenarios, test_tabs {
   play(() => {
     school = small_school()
-    enter_laps(school.admin, school.sam, 7)
-    confirm_laps(school.admin, school.mia, 20)
+    school.enter("Sam", 7)
+    school.confirm("Mia", 20)
     office = school.admin.open_tab("/")
     office.click("Set name, date and goal")
     office.type("Name", "Spring Walk")

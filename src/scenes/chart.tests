@@ -1,8 +1,8 @@
 import test_tabs { BrowserTab, css }
 import server/scenarios { becomes_true }
-import ../books { small_school }
 import ../helpers/accounts { joined }
-import ../helpers/requests { add_pledge, add_walker, enter_laps }
+import ../helpers/requests { add_pledge, add_walker }
+import ../helpers/schools { small_school }
 import ../main { play }
 
 fn headline(tab: BrowserTab) -> List<Text> { tab.texts(css(".gain, .outcome")) }
@@ -20,7 +20,7 @@ test "the chart shows each lap's worth, as one cap fills and then another"
     with scenarios, test_tabs {
   play(() => {
     school = small_school()
-    tab = school.ann.open_tab("/walkers/{school.mia}")
+    tab = school.ann.open_tab(school.page("Mia"))
     expect tab.count(css(".lap")) == 30 and tab.count(css(".lap.done")) == 20
     expect tab.texts(css(".gridline")) == ["$0", "$1", "$2", "$3"]
     expect tab.texts(css(".tick")) == ["1", "5", "10", "15", "20", "25", "30"]
@@ -45,8 +45,8 @@ test "the chart shows each lap's worth, as one cap fills and then another"
 test "the chart follows the marshal's count as the child walks" with scenarios, test_tabs {
   play(() => {
     school = small_school()
-    tab = school.ann.open_tab("/walkers/{school.mia}")
-    enter_laps(school.admin, school.mia, 4)
+    tab = school.ann.open_tab(school.page("Mia"))
+    school.enter("Mia", 4)
     expect becomes_true(
       2s,
       () => headline(tab) == ["$2.50", "Lap 5 takes the total from $35.00 to $37.50."],

@@ -1,9 +1,8 @@
 import test_tabs { css }
 import server/scenarios { becomes_true, wait }
-import ../books { small_school }
-import ../collecting { after_the_walk, grans_bills, one_bill }
 import ../helpers/accounts { invited, joined, signed_in }
 import ../helpers/requests { add_pledge, add_walker, confirm_laps, pay, per_lap }
+import ../helpers/schools { after_the_walk, grans_bills, small_school }
 import ../helpers/screens { column, pay_in_full, stats }
 import ../main { play }
 import ../walkathon
@@ -11,18 +10,18 @@ import ../walkathon
 test "a collection list fills in as the counts are confirmed" with scenarios, test_tabs {
   play(() => {
     school = small_school()
-    tab = school.ann.open_tab("/walkers/{school.mia}")
+    tab = school.ann.open_tab(school.page("Mia"))
     tab.click("Collection list")
     expect tab.is_visible("The list will be here once a marshal has confirmed Mia's laps.")
 
-    confirm_laps(school.admin, school.mia, 24)
+    school.confirm("Mia", 24)
     expect becomes_true(2s, () => column(tab, 3) == ["about $32.72", "$11.25", "$25.00"])
     expect tab.texts(css("tbody .badge")) == ["Waiting for 2 counts", "To collect", "To collect"]
     expect stats(tab) == ["To collect: $36.25", "Collected: $0.00", "Waiting for counts: $32.72"]
     expect not tab.is_visible("Record payment: Gran")
 
-    confirm_laps(school.admin, school.leo, 12)
-    confirm_laps(school.admin, school.sam, 15)
+    school.confirm("Leo", 12)
+    school.confirm("Sam", 15)
     expect becomes_true(2s, () => column(tab, 3) == ["$32.00", "$11.25", "$25.00"])
     expect tab.texts(css("tbody .two-lines > span"))
       == ["24 laps × $2.00 = $48.00", "24 laps × $0.50 = $12.00", "$25.00 flat"]
@@ -35,7 +34,7 @@ test "a collection list fills in as the counts are confirmed" with scenarios, te
 test "a walker asks a sponsor, records their payment and voids a slip" with scenarios, test_tabs {
   play(() => {
     school = after_the_walk()
-    tab = school.ann.open_tab("/walkers/{school.mia}")
+    tab = school.ann.open_tab(school.page("Mia"))
     tab.click("Copy a note for Gran")
     expect tab.copied()
       == "Dear Gran, Mia walked 24 laps! Your promise ($2 a lap, up to $60) comes to $32.00 for Mia under your cap. Thank you!"
@@ -59,8 +58,8 @@ test "a part-paid bill shows what's paid and left, and its note asks for the res
     with scenarios, test_tabs {
   play(() => {
     school = grans_bills()
-    pay(school.ann, one_bill(school, school.mia), 10.00)
-    tab = school.ann.open_tab("/walkers/{school.mia}")
+    pay(school.ann, school.one_bill("Mia"), 10.00)
+    tab = school.ann.open_tab(school.page("Mia"))
     expect column(tab, 3) == ["$32.00"] and tab.texts(css("tbody .badge")) == ["Part paid"]
     expect tab.texts(css(".balance")) == ["$10.00 paid, $22.00 left"]
     expect stats(tab) == ["To collect: $22.00", "Collected: $10.00", "Waiting for counts: $0.00"]
@@ -107,7 +106,7 @@ test "a family sees who recorded a payment, and can void only its own" with scen
 test "a payment whose reply is lost is saved once, with no complaint" with scenarios, test_tabs {
   play(() => {
     school = after_the_walk()
-    tab = school.bo.open_tab("/walkers/{school.sam}")
+    tab = school.bo.open_tab(school.page("Sam"))
     tab.click("Record payment: Gran")
     tab.type("Amount ($)", "5")
     tab.set_network(:lost_reply(1))
@@ -122,12 +121,12 @@ test "a child who was absent has nothing to collect, and holds nobody up"
     with scenarios, test_tabs {
   play(() => {
     school = small_school()
-    confirm_laps(school.admin, school.mia, 20)
-    confirm_laps(school.admin, school.leo, 0)
-    confirm_laps(school.admin, school.sam, 5)
-    tab = school.ann.open_tab("/walkers/{school.leo}")
+    school.confirm("Mia", 20)
+    school.confirm("Leo", 0)
+    school.confirm("Sam", 5)
+    tab = school.ann.open_tab(school.page("Leo"))
     expect column(tab, 3) == ["$0.00"] and column(tab, 4) == ["Nothing owed"]
-    tab.visit("/walkers/{school.mia}")
+    tab.visit(school.page("Mia"))
     expect column(tab, 3)[0] == "$40.00" and tab.is_visible("Record payment: Gran")
     expect tab.is_visible("$60 cap shared with Leo and 1 other walker.")
   })

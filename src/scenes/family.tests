@@ -1,9 +1,10 @@
 import calls { Edit }
 import test_tabs { css, open_tab }
 import server/scenarios { wait }
-import ../books { School, small_school }
+import ../books
 import ../helpers/accounts { join_by_form }
-import ../helpers/requests { add_pledge, change_pledge, confirm_laps, enter_laps, remove_pledge }
+import ../helpers/requests { change_pledge, remove_pledge }
+import ../helpers/schools { School, small_school }
 import ../main { play }
 import ../walkers { Profile }
 
@@ -37,24 +38,24 @@ test "a walker isn't removed with a promise that replaced the one on the screen"
     with scenarios, test_tabs {
   play(() => {
     school = small_school()
-    tab = school.admin.open_tab("/walkers/{school.leo}")
+    tab = school.admin.open_tab(school.page("Leo"))
     tab.click("Edit walker")
     tab.click("Remove walker")
-    remove_pledge(school.ann, school.line(school.leo, "Gran").pledge)
-    _ = add_pledge(school.ann, school.leo, "Kim", :flat(500.00))
+    remove_pledge(school.ann, school.line("Leo", "Gran").pledge)
+    school.promise("Kim", "Leo", :flat(500.00))
     tab.click("Remove")
-    expect school.line(school.leo, "Kim").bill.amount == 50_000
+    expect school.line("Leo", "Kim").bill.amount == 50_000
   })
 }
 
 type Meanwhile = new_promise | lost_promise | new_terms | new_sponsor | rename | count | sams_count
 
 fn change_leo(school: School, change: Meanwhile) {
-  School { admin, ann, leo, sam, .. } = school
+  (ann, leo) = (school.ann, school.id("Leo"))
   book = ann.send(Server.books.one(leo))
   gran = book.lines[0].pledge
   match change {
-    :new_promise => _ = add_pledge(ann, leo, "Kim", :flat(5.00))
+    :new_promise => school.promise("Kim", "Leo", :flat(5.00))
     :lost_promise => remove_pledge(ann, gran)
     :new_terms => change_pledge(ann, gran, "Gran", :flat(5.00))
     :new_sponsor => change_pledge(ann, gran, "Kim", gran.details.terms)
@@ -62,8 +63,8 @@ fn change_leo(school: School, change: Meanwhile) {
       renaming = Edit.of(book.profile, Profile { ..book.profile, name: "Amy" })
       _ = ann.send(Server.walkers.update(leo, renaming))
     }
-    :count => enter_laps(admin, leo, 17)
-    :sams_count => enter_laps(admin, sam, 40)  // This changes only Leo's share of Gran's cap.
+    :count => school.enter("Leo", 17)
+    :sams_count => school.enter("Sam", 40)  // This changes only Leo's share of Gran's cap.
   }
 }
 
@@ -71,7 +72,7 @@ test "a walker is removed just when all that goes with them is as it was seen"
     with scenarios, test_tabs {
   play(() => {
     (school, change) = (small_school(), each(Meanwhile.all))
-    tab = school.admin.open_tab("/walkers/{school.leo}")
+    tab = school.admin.open_tab(school.page("Leo"))
     tab.click("Edit walker")
     tab.click("Remove walker")
     change_leo(school, change)
@@ -91,8 +92,8 @@ test "a walker is removed just when all that goes with them is as it was seen"
 test "the first screen has each of the family's totals and counts" with scenarios, test_tabs {
   play(() => {
     school = small_school()
-    enter_laps(school.admin, school.mia, 7)
-    confirm_laps(school.admin, school.leo, 10)
+    school.enter("Mia", 7)
+    school.confirm("Leo", 10)
     tab = school.ann.open_tab("/")
     expect tab.texts(css(".walker h3")) == ["Mia", "Leo"]
     expect tab.texts(css(".total")) == ["$65.00", "$7.50"]

@@ -1,9 +1,8 @@
 import test_tabs { css }
 import server/scenarios { wait }
-import ../books { small_school }
-import ../collecting { after_the_walk, one_bill }
 import ../helpers/accounts { joined, signed_in }
-import ../helpers/requests { add_pledge, add_walker, confirm_laps, pay, per_lap }
+import ../helpers/requests { add_walker, confirm_laps, pay, per_lap }
+import ../helpers/schools { after_the_walk, small_school }
 import ../helpers/screens { column, pay_in_full, stats }
 import ../main { play }
 import ../pledges { Details }
@@ -38,15 +37,15 @@ test "a statement's To collect waits for every count, and a gift doesn't lower i
     with scenarios, test_tabs {
   play(() => {
     school = small_school()
-    confirm_laps(school.admin, school.mia, 24)
-    confirm_laps(school.admin, school.leo, 12)
+    school.confirm("Mia", 24)
+    school.confirm("Leo", 12)
     tab = school.admin.open_tab("/sponsors")
     tab.click("Gran")
     expect stats(tab)[2..] == ["Expected to owe: $60.00", "Collected: $0.00", "To collect: $0.00"]
 
-    confirm_laps(school.admin, school.sam, 15)
-    pay(school.ann, one_bill(school, school.mia), 10.00)
-    pay(school.ann, one_bill(school, school.leo), 13.00, is_gift_meant: true)  // His bill is $8.
+    school.confirm("Sam", 15)
+    pay(school.ann, school.one_bill("Mia"), 10.00)
+    pay(school.ann, school.one_bill("Leo"), 13.00, is_gift_meant: true)  // His bill is $8.
     wait(2s)
     expect stats(tab)[2..] == ["Owes: $60.00", "Collected: $18.00", "To collect: $42.00"]
   })
@@ -56,16 +55,14 @@ test "a sponsor who is listed twice is flagged, and can be put under one cap"
     with scenarios, test_tabs {
   play(() => {
     school = small_school()
-    _ = add_pledge(school.ann, school.mia, "Al Ruiz", per_lap(1.00, 14.00))
-    by_phone = Details { name: "al ruiz", contact: "415 555 0100", terms: per_lap(1.00, 14.00) }
-    _ = school.bo.send(Server.pledges.add(school.sam, by_phone))
-    another_pat = Details { name: "Pat", contact: "pat@example.net", terms: :flat(5.00) }
-    _ = school.bo.send(Server.pledges.add(school.sam, another_pat))
+    school.promise("Al Ruiz", "Mia", per_lap(1.00, 14.00))
+    school.promise("al ruiz", "Sam", per_lap(1.00, 14.00), contact: "415 555 0100")
+    school.promise("Pat", "Sam", :flat(5.00), contact: "pat@example.net")
     tab = school.admin.open_tab("/sponsors")
     expect column(tab, 7)
       == ["Listed twice?", "Listed twice?", "Caps differ Uneven split?", "", "", ""]
 
-    tab.visit("/walkers/{school.sam}")
+    tab.visit(school.page("Sam"))
     tab.click("Edit al ruiz")
     tab.type("Their email or phone", "Al.Ruiz@example.org")
     tab.click("Save")
@@ -119,7 +116,7 @@ test "different phone numbers aren't flagged, and nor is one that's matched"
 test "a flat sum that's cut by another family's cap is flagged" with scenarios, test_tabs {
   play(() => {
     school = small_school()
-    _ = add_pledge(school.bo, school.sam, "Pat", per_lap(0.01, 0.01))
+    school.promise("Pat", "Sam", per_lap(0.01, 0.01))
     tab = school.admin.open_tab("/sponsors")
     expect column(tab, 4)[2] == "$0.01" and column(tab, 7)[2] == "Caps differ Uneven split?"
     tab.click("Pat")
@@ -130,29 +127,23 @@ test "a flat sum that's cut by another family's cap is flagged" with scenarios, 
 test "a sponsor can be both listed twice and have caps that differ" with scenarios, test_tabs {
   play(() => {
     school = small_school()
-    first = Details {
-      name: each("Al Ruiz", "Al"),
-      contact: "al.ruiz@example.org",
-      terms: per_lap(1.00, 14.00),
-    }
-
-    _ = school.ann.send(Server.pledges.add(school.mia, first))
-    _ = add_pledge(school.ann, school.leo, "Al Ruiz", per_lap(1.00, 41.00))
-    by_phone = Details { ..first, name: "Al Ruiz", contact: "415 555 0100" }
-    _ = school.bo.send(Server.pledges.add(school.sam, by_phone))
+    first_name = each("Al Ruiz", "Al")
+    school.promise(first_name, "Mia", per_lap(1.00, 14.00), contact: "al.ruiz@example.org")
+    school.promise("Al Ruiz", "Leo", per_lap(1.00, 41.00))
+    school.promise("Al Ruiz", "Sam", per_lap(1.00, 14.00), contact: "415 555 0100")
     tab = school.admin.open_tab("/sponsors")
     expect column(tab, 7).count(it => it.contains("Listed twice?")) == 2
     expect column(tab, 7)[0].contains("Caps differ")
     tab.click("Filter by To check")
     tab.click("Caps differ")
-    expect tab.texts(css(".row-link")) == [first.name, "Gran"]
+    expect tab.texts(css(".row-link")) == [Text(first_name), "Gran"]
   })
 }
 
 test "an uneven split shows beside other warnings, and has a filter" with scenarios, test_tabs {
   play(() => {
     school = small_school()
-    _ = add_pledge(school.bo, school.sam, "Joe", per_lap(29.00, 11.25))
+    school.promise("Joe", "Sam", per_lap(29.00, 11.25))
     tab = school.admin.open_tab("/sponsors")
     expect tab.texts(css(".badge.danger")) == ["Caps differ", "Uneven split?", "Uneven split?"]
     tab.click("Filter by To check")
@@ -167,7 +158,7 @@ test "a statement explains an uneven split, if it has one" with scenarios, test_
     tab = school.admin.open_tab("/sponsors")
     tab.click("Joe")
     expect tab.count(css(".alert")) == 0
-    _ = add_pledge(school.bo, school.sam, "Joe", per_lap(29.00, 11.25))
+    school.promise("Joe", "Sam", per_lap(29.00, 11.25))
     wait(2s)
     expect tab.texts(css(".alert")) is [only]
       and only.starts_with("The cap is divided between families")
@@ -177,10 +168,10 @@ test "a statement explains an uneven split, if it has one" with scenarios, test_
 test "an organizer sees each walker's totals, and those of a class" with scenarios, test_tabs {
   play(() => {
     school = small_school()
-    confirm_laps(school.admin, school.mia, 20)
-    confirm_laps(school.admin, school.leo, 10)
-    pay(school.ann, one_bill(school, school.mia, "Pat"), 30.00)
-    pay(school.ann, one_bill(school, school.mia, "Joe"), 4.00)
+    school.confirm("Mia", 20)
+    school.confirm("Leo", 10)
+    pay(school.ann, school.one_bill("Mia", "Pat"), 30.00)
+    pay(school.ann, school.one_bill("Mia", "Joe"), 4.00)
     tab = school.admin.open_tab("/all-walkers")
     expect tab.texts(css(".row-link")) == ["Mia", "Sam", "Leo"]
       and column(tab, 4) == ["3", "1", "1"]
@@ -198,8 +189,8 @@ test "an organizer sees each walker's totals, and those of a class" with scenari
 test "the spreadsheet has a row for each promise" with scenarios, test_tabs {
   play(() => {
     school = after_the_walk()
-    pay(school.ann, one_bill(school, school.mia), 10.00)
-    pay(school.bo, one_bill(school, school.sam), 21.00, is_gift_meant: true)
+    pay(school.ann, school.one_bill("Mia"), 10.00)
+    pay(school.bo, school.one_bill("Sam"), 21.00, is_gift_meant: true)
     tab = school.admin.open_tab("/all-walkers")
     tab.click("Download spreadsheet")
     expect tab.downloads()[0].text().replace("\"", "").lines() == [

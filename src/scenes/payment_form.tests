@@ -1,7 +1,7 @@
 import test_tabs { css }
 import server/scenarios { wait }
-import ../collecting { grans_bills, left_to_pay, one_bill }
 import ../helpers/requests { pay }
+import ../helpers/schools { grans_bills }
 import ../helpers/screens { stats }
 import ../main { play }
 
@@ -9,7 +9,7 @@ test "a sponsor pays for one walker, then for all, and then too much for a famil
     with scenarios, test_tabs {
   play(() => {
     school = grans_bills()
-    tab = school.ann.open_tab("/walkers/{school.mia}")
+    tab = school.ann.open_tab(school.page("Mia"))
     tab.click("Record payment: Gran")
     expect tab.value("Amount ($)") == "32.00"
     tab.type("Amount ($)", "10")
@@ -54,8 +54,8 @@ test "only a family with several of a sponsor's bills is offered a choice"
     with scenarios, test_tabs {
   play(() => {
     school = grans_bills()
-    (caller, id) = each((copy school.bo, copy school.sam), (copy school.admin, copy school.mia))
-    tab = caller.open_tab("/walkers/{id}")
+    (caller, walker) = each((copy school.bo, "Sam"), (copy school.admin, "Mia"))
+    tab = caller.open_tab(school.page(walker))
     tab.click("Record payment: Gran")
     expect tab.is_visible("Save payment") and not tab.screen().contains("together")
   })
@@ -64,7 +64,7 @@ test "only a family with several of a sponsor's bills is offered a choice"
 test "the form refuses nothing, too much and a long note" with scenarios, test_tabs {
   play(() => {
     school = grans_bills()
-    tab = school.ann.open_tab("/walkers/{school.mia}")
+    tab = school.ann.open_tab(school.page("Mia"))
     tab.click("Record payment: Gran")
     tab.type("Amount ($)", "0")
     tab.type("Note, if any", "é".repeat(61))
@@ -85,16 +85,16 @@ test "the form refuses nothing, too much and a long note" with scenarios, test_t
 test "a form is stopped once if someone else has paid since it opened" with scenarios, test_tabs {
   play(() => {
     (school, is_for_both) = (grans_bills(), each(false, true))
-    tab = school.ann.open_tab("/walkers/{school.mia}")
+    tab = school.ann.open_tab(school.page("Mia"))
     tab.click("Record payment: Gran")
     if is_for_both { tab.click("Mia and Leo together") }
     tab.type("Amount ($)", "9")
-    pay(school.admin, one_bill(school, if is_for_both { school.leo } else { school.mia }), 4.00)
+    pay(school.admin, school.one_bill(if is_for_both { "Leo" } else { "Mia" }), 4.00)
     wait(each(0s, 5s))
     tab.click("Save payment")
-    expect tab.screen().contains("changed") and left_to_pay(school).sum() == 5600
+    expect tab.screen().contains("changed") and school.left_to_pay().sum() == 5600
     wait(2s)
     tab.click("Save payment")
-    expect left_to_pay(school) == if is_for_both { [2400, 300, 2000] } else { [1900, 800, 2000] }
+    expect school.left_to_pay() == if is_for_both { [2400, 300, 2000] } else { [1900, 800, 2000] }
   })
 }

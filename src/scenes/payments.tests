@@ -2,9 +2,9 @@ import calls { Seen }
 import test_tabs { BrowserTab, css }
 import server/scenarios { wait }
 import ../books
-import ../collecting { after_three_payments, grans_bills, one_bill }
 import ../helpers/accounts { invited, joined, signed_in }
 import ../helpers/requests { add_walker, from_sponsor, pay, per_lap, remove_walker, seen_tally }
+import ../helpers/schools { after_three_payments, grans_bills }
 import ../helpers/screens { stats }
 import ../laps
 import ../main { play }
@@ -51,9 +51,9 @@ test "the Payments screen follows each payment to the school" with scenarios, te
 test "Receive all is stopped once if the family has just recorded more" with scenarios, test_tabs {
   play(() => {
     school = grans_bills()
-    pay(school.ann, one_bill(school, school.mia), 5.00)
+    pay(school.ann, school.one_bill("Mia"), 5.00)
     tab = school.admin.open_tab("/payments")
-    pay(school.ann, one_bill(school, school.mia), 2.00)
+    pay(school.ann, school.one_bill("Mia"), 2.00)
     wait(each(0s, 5s))
     tab.click("Receive all: ann")
     wait(2s)

@@ -1,8 +1,8 @@
 import test_tabs { BrowserTab, css }
 import server/scenarios { wait }
-import ../books { small_school }
 import ../helpers/accounts { joined }
-import ../helpers/requests { add_pledge, add_walker, confirm_laps }
+import ../helpers/requests { add_pledge, add_walker }
+import ../helpers/schools { small_school }
 import ../helpers/screens { column }
 import ../main { play }
 
@@ -68,7 +68,7 @@ test "each mistake in a promise is explained, and what was typed stays" with sce
 test "a sister's sponsor is picked from a list, and comes under one cap" with scenarios, test_tabs {
   play(() => {
     school = small_school()
-    tab = school.ann.open_tab("/walkers/{school.leo}")
+    tab = school.ann.open_tab(school.page("Leo"))
     tab.click("Add a sponsor")
     tab.type("Sponsor's name", "j")
     tab.click(css("[role=option]"))
@@ -86,7 +86,7 @@ test "an organizer picks from the walker's family's sponsors, and not their own"
   play(() => {
     school = small_school()
     _ = add_pledge(school.admin, add_walker(school.admin, "Zed"), "Joan", :flat(5.00))
-    tab = school.admin.open_tab("/walkers/{school.leo}")
+    tab = school.admin.open_tab(school.page("Leo"))
     tab.click("Add a sponsor")
     tab.type("Sponsor's name", "Jo")
     expect tab.texts(css("[role=option] small")) == ["joe@example.org"]
@@ -96,7 +96,7 @@ test "an organizer picks from the walker's family's sponsors, and not their own"
 test "a walker is told when another family's lower cap holds" with scenarios, test_tabs {
   play(() => {
     school = small_school()
-    tab = school.bo.open_tab("/walkers/{school.sam}")
+    tab = school.bo.open_tab(school.page("Sam"))
     expect terms_shown(tab) == ["$2 a lap, up to $100"] and column(tab, 4) == ["$22.50"]
     expect tab.screen()
       .contains("Another promise sets the cap. $60 cap shared with 2 other walkers")
@@ -118,9 +118,9 @@ test "a promise is added once, whatever the network does" with scenarios, test_t
 test "a form that's open when the laps are confirmed is refused" with scenarios, test_tabs {
   play(() => {
     school = small_school()
-    tab = school.ann.open_tab("/walkers/{school.leo}")
+    tab = school.ann.open_tab(school.page("Leo"))
     begin_promise(tab, "Pat", "pat@example.org")
-    confirm_laps(school.admin, school.leo, 9)
+    school.confirm("Leo", 9)
     wait(2s)
     tab.click("Add promise")
     expect tab.is_visible("Leo's laps are confirmed, so only an organizer can change this now.")
