@@ -1,16 +1,14 @@
-import calls { Edit }
 import tasks
-import server/scenarios { TestClient, anonymous, kill, start, wait }
+import server/scenarios { anonymous, kill, start, wait }
 import ./books
 import ./helpers/accounts { invited, joined, signed_in }
+import ./helpers/classes { Meanwhile, at_the_finish, change_class }
 import ./helpers/requests {
-  add_lap, add_pledge, add_walker, confirm_laps, enter_laps, first_balance, move_walker, pay,
-  per_lap, remove_walker, seen_class, seen_tally,
+  add_lap, add_walker, confirm_laps, enter_laps, first_balance, pay, seen_class, seen_tally,
 }
 import ./main { play }
 import ./people
 import ./roles { Role }
-import ./walkers { Profile }
 
 test "nobody can change their own walker's count, whatever their role" with scenarios {
   play(() => {
@@ -106,53 +104,12 @@ test "a tap keeps its answer, whatever has happened since" with scenarios {
 
 // ## Confirming a class
 
-pub data Finish {
-  admin: TestClient,
-  max: TestClient,
-  ann: TestClient,
-  bo: TestClient,
-  cy: TestClient,
-  mia: Text,
-  sam: Text,
-  zoe: Text,
-  eli: Text,
-  leo: Text,
-}
-
-// Max is a marshal. Leo is in class 1A, and the others are in 3B.
-pub fn at_the_finish() -> Finish {
-  (admin, (max, _)) = (signed_in("admin"), invited("max", :marshal))
-  (ann, bo, cy) = (joined("ann"), joined("bo"), joined("cy"))
-  (mia, sam, zoe) = (add_walker(ann, "Mia"), add_walker(bo, "Sam"), add_walker(bo, "Zoe"))
-  (eli, leo) = (add_walker(cy, "Eli"), add_walker(ann, "Leo", class_name: "1A"))
-  _ = add_pledge(ann, mia, "Gran", per_lap(2.00, 60.00))
-  _ = add_pledge(ann, leo, "Gran", per_lap(1.00, 60.00))
-  _ = add_pledge(bo, sam, "Gran", per_lap(2.00, 60.00))
-  _ = (add_pledge(bo, zoe, "Pat", :flat(25.00)), add_pledge(bo, zoe, "Joe", per_lap(1.00)))
-  _ = add_pledge(cy, eli, "Kim", per_lap(1.00))
-  enter_laps(admin, mia, 24)
-  enter_laps(admin, sam, 15)
-  confirm_laps(admin, eli, 18)
-  enter_laps(admin, leo, 12)
-  Finish { admin, max, ann, bo, cy, mia, sam, zoe, eli, leo }
-}
-
-pub fn Finish.desk(self) -> List<DeskRow> { @admin.send(Server.laps.desk()) }
-
-// Each walker's count, with the name of whoever confirmed it.
-pub fn Finish.counts(self) -> List<Text> {
-  @desk().map(row => {
-    laps = row.tally.laps else return Text(row.tally.name)
-    by = if row.tally.stage is :confirmed { " by {row.counted_by}" } else { "" }
-    "{row.tally.name} {laps}{by}"
-  })
-}
-
 test "a class is confirmed around a walker who has been paid for, and reopened singly"
     with scenarios {
   play(() => {
     school = at_the_finish()
-    Finish { max, cy, sam, eli, .. } = school
+    (max, cy) = (school.max, school.parent("Eli"))
+    (sam, eli) = (school.id("Sam"), school.id("Eli"))
     pay(cy, first_balance(cy, eli), 18.00)
     (elis_book, elis_tally) = (cy.send(Server.books.one(eli)), seen_tally(max, eli).value)
     expect max.send(Server.laps.confirm_class(seen_class(max, "3B"))) == 3
@@ -167,42 +124,11 @@ test "a class is confirmed around a walker who has been paid for, and reopened s
   })
 }
 
-pub type Meanwhile =
-  | lap_for_sam
-  | lap_for_zoe
-  | ivy_joins
-  | leo_joins
-  | zoe_leaves
-  | zoe_is_removed
-  | zoe_is_renamed
-  | mia_is_confirmed
-  | eli_is_reopened
-  | sam_is_changed_back
-
-pub fn Finish.change(self, meanwhile: Meanwhile) {
-  Finish { admin, bo, cy, mia, sam, zoe, eli, leo, .. } = self
-  match meanwhile {
-    :lap_for_sam => add_lap(admin, sam)
-    :lap_for_zoe => add_lap(admin, zoe)
-    :ivy_joins => _ = add_walker(cy, "Ivy")
-    :leo_joins => move_walker(admin, leo, "3B")
-    :zoe_leaves => move_walker(bo, zoe, "1A")
-    :zoe_is_removed => remove_walker(bo, bo.send(Server.books.one(zoe)))
-    :zoe_is_renamed => {
-      was = bo.send(Server.books.one(zoe)).profile
-      _ = bo.send(Server.walkers.update(zoe, Edit.of(was, Profile { ..was, name: "Ivy" })))
-    }
-    :mia_is_confirmed => confirm_laps(admin, mia, 24)
-    :eli_is_reopened => admin.send(Server.laps.reopen(seen_tally(admin, eli)))
-    :sam_is_changed_back => for laps in [16, 15] { enter_laps(admin, sam, laps) }
-  }
-}
-
 test "a class that has changed since it was seen isn't confirmed" with scenarios {
   play(() => {
     school = at_the_finish()
     seen = seen_class(school.max, "3B")
-    school.change(each(Meanwhile.all))
+    change_class(school, each(Meanwhile.all))
     before = school.desk()
     expect school.max.send(Server.laps.confirm_class(seen)) fails e
       and e.message == "Class 3B has just changed."
@@ -214,8 +140,8 @@ test "a change in another class doesn't stop one from being confirmed" with scen
   play(() => {
     school = at_the_finish()
     seen = seen_class(school.max, "3B")
-    add_lap(school.admin, school.leo)
-    _ = add_walker(school.cy, "Ivy", class_name: "1A")
+    add_lap(school.admin, school.id("Leo"))
+    _ = add_walker(school.parent("Eli"), "Ivy", class_name: "1A")
     expect school.max.send(Server.laps.confirm_class(seen)) == 3
     expect school.counts()[4..] == ["Leo 13", "Ivy"]
   })
@@ -257,7 +183,7 @@ test "of two confirmations of a class and a lap at the same time, just one is ac
       replies = tasks.map_index(3, i => match i {
         0 => school.max.post_call(confirming)
         1 => school.admin.post_call(confirming)
-        else => school.admin.post_call(Server.laps.add_one(school.sam, "a tap"))
+        else => school.admin.post_call(Server.laps.add_one(school.id("Sam"), "a tap"))
       })
 
       // A refused lap is an answer, and not a failure.

@@ -7,6 +7,7 @@ import ../../share/terms { Terms }
 import ../../share/walking { Laps }
 import ../books { Line }
 import ../collecting { Balance }
+import ../laps { DeskRow }
 import ../payments { Receipt, Status }
 import ../pledges { Details }
 import ../sponsors
@@ -90,7 +91,7 @@ pub fn after_three_payments() -> School {
   school
 }
 
-fn School.add_grans_promises(self, sams_cap: Amount = 60.00) {
+pub fn School.add_grans_promises(self, sams_cap: Amount = 60.00) {
   @promise("Gran", "Mia", per_lap(2.00, 60.00))
   @promise("Gran", "Leo", per_lap(1.00, 60.00))
   @promise("Gran", "Sam", per_lap(2.00, sams_cap))
@@ -122,6 +123,17 @@ pub fn School.parent(self, walker: Str) -> TestClient { @walkers[walker].parent 
 
 // The address of the walker's screen.
 pub fn School.page(self, walker: Str) -> Text { "/walkers/{@id(walker)}" }
+
+pub fn School.desk(self) -> List<DeskRow> { @admin.send(Server.laps.desk()) }
+
+// Each walker's count, with the name of whoever confirmed it.
+pub fn School.counts(self) -> List<Text> {
+  @desk().map(row => {
+    laps = row.tally.laps else return Text(row.tally.name)
+    by = if row.tally.stage is :confirmed { " by {row.counted_by}" } else { "" }
+    "{row.tally.name} {laps}{by}"
+  })
+}
 
 pub fn School.line(self, walker: Str, sponsor: Str) -> Line {
   lines = @admin.send(Server.books.one(@id(walker))).lines

@@ -1,8 +1,9 @@
 import test_tabs { BrowserTab, css }
 import server/scenarios { becomes_true, kill, start, wait }
-import ../helpers/requests { add_lap, add_walker, enter_laps, first_balance, pay, seen_class }
+import ../helpers/classes { Meanwhile, at_the_finish, change_class }
+import ../helpers/requests { add_lap, add_walker, enter_laps, pay, seen_class }
 import ../helpers/screens { column, desk_for, stats, toggle }
-import ../laps { Meanwhile, at_the_finish }
+import ../laps
 import ../main { play }
 
 fn question(tab: BrowserTab) -> Text { tab.texts(css("dialog p")).join(" ") }
@@ -29,7 +30,7 @@ test "two classes are confirmed, and their sponsor's bills fall due" with scenar
     expect column(tab, 4)
       == ["Confirmed by Organizer", "Confirmed by max", "Confirmed by max", "Confirmed by max"]
     expect school.counts()[4] == "Leo 12"
-    zoes = school.bo.open_tab("/walkers/{school.zoe}")
+    zoes = school.bo.open_tab(school.page("Zoe"))
     expect zoes.texts(css("tbody .badge")) == ["To collect", "Nothing owed"]  // Pat's and Joe's
     expect stats(zoes)[0] == "To collect: $25.00"
     statement = school.admin.open_tab("/sponsors")
@@ -46,7 +47,7 @@ test "two classes are confirmed, and their sponsor's bills fall due" with scenar
     expect column(statement, 5) == ["$32.00", "$8.00", "$20.00"]
     expect column(statement, 6) == List.filled(3, Text("To collect"))
     expect stats(statement)[4] == "To collect: $60.00"
-    pay(school.ann, first_balance(school.ann, school.mia), 10.00)
+    pay(school.ann, school.one_bill("Mia"), 10.00)
     wait(2s)
     expect stats(statement)[4] == "To collect: $50.00"
 
@@ -71,7 +72,7 @@ test "if the class changes while the question is open, it's asked again" with sc
     school = at_the_finish()
     tab = desk_for(school.max, "3B")
     tab.click("Confirm class 3B")
-    school.change(meanwhile)
+    change_class(school, meanwhile)
     changed = school.desk()
     wait(each(0s, 5s))
     tab.click("Confirm")
@@ -86,10 +87,10 @@ test "a lap before the question, or in another class, doesn't stop it" with scen
   play(() => {
     school = at_the_finish()
     tab = desk_for(school.max, "3B")
-    school.change(:lap_for_sam)
+    change_class(school, :lap_for_sam)
     wait(each(0s, 5s))
     tab.click("Confirm class 3B")
-    add_lap(school.admin, school.leo)
+    add_lap(school.admin, school.id("Leo"))
     wait(5s)
     tab.click("Confirm")
     expect school.counts()
@@ -143,7 +144,7 @@ test "a class can have any name, and all of its absent walkers are named"
   play(() => {
     (school, class_name) = (at_the_finish(), each("3B, EAST", "3/4: A;B|C", "É 100%", "3"))
     ids = ["Eve", "Al", "Di", "Cal", "Bea", "Nil"].map(it => {
-      add_walker(school.cy, it, class_name: class_name)
+      add_walker(school.parent("Eli"), it, class_name: class_name)
     })
 
     enter_laps(school.admin, ids[5], 0)  // A count of 0 isn't an absence.
@@ -177,8 +178,8 @@ test "a class of 60 is confirmed once, whatever the network does" with scenarios
   play(() => {
     school = at_the_finish()
     for number in 0..60 {
-      id = add_walker(if number < 30 { school.bo } else { school.cy }, "Child {number}", 20, "5C")
-      enter_laps(school.admin, id, 20)
+      parent = school.parent(if number < 30 { "Sam" } else { "Eli" })
+      enter_laps(school.admin, add_walker(parent, "Child {number}", 20, "5C"), 20)
     }
 
     tab = desk_for(school.max, "5C")

@@ -1,7 +1,7 @@
 import test_tabs { BrowserTab, css }
-import server/scenarios { TestClient, wait }
-import ../helpers/accounts { joined, signed_in }
-import ../helpers/requests { add_pledge, add_walker, confirm_laps, first_balance, pay, per_lap }
+import server/scenarios { wait }
+import ../helpers/requests { add_pledge, add_walker, confirm_laps, pay, per_lap }
+import ../helpers/schools { School, mia, sam }
 import ../helpers/screens { stats }
 import ../main { play }
 import ../treasury
@@ -12,23 +12,23 @@ const warning =
 const tick = "The extra is meant as a gift"
 
 // Gran owes $30 for Ann's Mia and $30 for Bo's Sam. Pat owes $25 for Mia.
-data Bills { admin: TestClient, ann: TestClient, bo: TestClient, mia: Text, sam: Text }
+fn two_families_bills() -> School {
+  school = School([mia, sam])
+  for walker in ["Mia", "Sam"] {
+    _ = add_pledge(school.admin, school.id(walker), "Gran", per_lap(5.00, 60.00))
+  }
 
-fn Bills.new() -> Bills {
-  (admin, ann, bo) = (signed_in("admin"), joined("ann"), joined("bo"))
-  (mia, sam) = (add_walker(ann, "Mia"), add_walker(bo, "Sam"))
-  for id in [copy mia, copy sam] { _ = add_pledge(admin, id, "Gran", per_lap(5.00, 60.00)) }
-  _ = add_pledge(ann, mia, "Pat", :flat(25.00))
-  for id in [copy mia, copy sam] { confirm_laps(admin, id, 20) }
-  Bills { admin, ann, bo, mia, sam }
+  school.promise("Pat", "Mia", :flat(25.00))
+  for walker in ["Mia", "Sam"] { school.confirm(walker, 20) }
+  school
 }
 
 // Each payment's amount and gift.
-fn Bills.payments(self) -> List<(Int, Int)> {
+fn School.payments(self) -> List<(Int, Int)> {
   @admin.send(Server.treasury.overview()).payments.map(it => (it.receipt.amount, it.receipt.gift))
 }
 
-fn Bills.grans_statement(self) -> BrowserTab {
+fn School.grans_statement(self) -> BrowserTab {
   tab = @admin.open_tab("/sponsors")
   tab.click("Gran")
   tab
@@ -42,16 +42,16 @@ fn start_payment(tab: BrowserTab, button: Str, amount: Str) {
 test "a check for a whole cap isn't made a gift unasked, and an organizer records it"
     with scenarios, test_tabs {
   play(() => {
-    bills = Bills()
-    tab = bills.ann.open_tab("/walkers/{bills.mia}")
+    school = two_families_bills()
+    tab = school.ann.open_tab(school.page("Mia"))
     start_payment(tab, "Record payment: Gran", "60")
     tab.click("Save payment")
-    expect bills.payments().is_empty() and tab.is_visible(warning)
+    expect school.payments().is_empty() and tab.is_visible(warning)
     expect tab.texts(css(".field-error"))
       == ["Tick this if the extra is a gift. If it isn't, ask an organizer."]
     tab.click("Cancel")
 
-    office = bills.grans_statement()
+    office = school.grans_statement()
     start_payment(office, "Record payment for all", "60")
     expect not office.is_visible(tick)
     office.click("Save payment")
@@ -63,17 +63,17 @@ test "a check for a whole cap isn't made a gift unasked, and an organizer record
 
 test "a gift on one of two bills is saved once it's ticked" with scenarios, test_tabs {
   play(() => {
-    (bills, is_anns) = (Bills(), each(true, false))
-    tab = if is_anns { bills.ann.open_tab("/walkers/{bills.mia}") } else { bills.grans_statement() }
+    (school, is_anns) = (two_families_bills(), each(true, false))
+    tab = if is_anns { school.ann.open_tab(school.page("Mia")) } else { school.grans_statement() }
     start_payment(tab, if is_anns { "Record payment: Gran" } else { "Record payment: Mia" }, "35")
     tab.click("Save payment")
-    expect bills.payments().is_empty() and tab.is_visible(warning)
+    expect school.payments().is_empty() and tab.is_visible(warning)
     tab.click(tick)
     wait(1s)
     tab.click("Save payment")
-    expect bills.payments() == [(3500, 500)]
-    expect bills.grans_statement().texts(css("tbody .badge")) == ["Collected", "To collect"]
-    expect stats(bills.bo.open_tab("/walkers/{bills.sam}"))[0] == "To collect: $30.00"
+    expect school.payments() == [(3500, 500)]
+    expect school.grans_statement().texts(css("tbody .badge")) == ["Collected", "To collect"]
+    expect stats(school.bo.open_tab(school.page("Sam")))[0] == "To collect: $30.00"
   })
 }
 
@@ -84,25 +84,25 @@ test "nobody is asked for a tick without both a gift and another bill" with scen
     (true, "Record payment: Pat", "30", (3000, 500)),
   )
   play(() => {
-    bills = Bills()
-    tab = if is_anns { bills.ann.open_tab("/walkers/{bills.mia}") } else { bills.grans_statement() }
+    school = two_families_bills()
+    tab = if is_anns { school.ann.open_tab(school.page("Mia")) } else { school.grans_statement() }
     start_payment(tab, button, amount)
     expect not tab.is_visible(tick) and not tab.screen().contains("other bills")
     tab.click("Save payment")
-    expect bills.payments() == [saved]
+    expect school.payments() == [saved]
   })
 }
 
 test "a tick goes when the gift changes" with scenarios, test_tabs {
   play(() => {
-    bills = Bills()
-    tab = bills.ann.open_tab("/walkers/{bills.mia}")
+    school = two_families_bills()
+    tab = school.ann.open_tab(school.page("Mia"))
     start_payment(tab, "Record payment: Gran", "35")
     tab.click(tick)
     if each(true, false) {
       tab.type("Amount ($)", "60")
     } else {
-      pay(bills.admin, first_balance(bills.ann, bills.mia), 10.00)
+      pay(school.admin, school.one_bill("Mia"), 10.00)
       wait(2s)
     }
 
@@ -113,16 +113,16 @@ test "a tick goes when the gift changes" with scenarios, test_tabs {
 test "a family that has all of a sponsor's bills is asked only if it leaves one out"
     with scenarios, test_tabs {
   play(() => {
-    bills = Bills()
-    leo = add_walker(bills.ann, "Leo")
-    _ = add_pledge(bills.admin, leo, "Pat", :flat(10.00))
-    confirm_laps(bills.admin, leo, 5)
-    tab = bills.ann.open_tab("/walkers/{bills.mia}")
+    school = two_families_bills()
+    leo = add_walker(school.ann, "Leo")
+    _ = add_pledge(school.admin, leo, "Pat", :flat(10.00))
+    confirm_laps(school.admin, leo, 5)
+    tab = school.ann.open_tab(school.page("Mia"))
     start_payment(tab, "Record payment: Pat", "40")
     expect tab.is_visible(tick)
     tab.click("Mia and Leo together")
     expect not tab.is_visible(tick)
     tab.click("Save payment")
-    expect bills.payments() == [(4000, 500)]
+    expect school.payments() == [(4000, 500)]
   })
 }

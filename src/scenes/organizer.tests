@@ -1,11 +1,10 @@
 import test_tabs { css }
 import server/scenarios { wait }
-import ../helpers/accounts { joined, signed_in }
-import ../helpers/requests { add_walker, confirm_laps, pay, per_lap }
-import ../helpers/schools { after_the_walk, small_school }
+import ../helpers/accounts { signed_in }
+import ../helpers/requests { pay, per_lap }
+import ../helpers/schools { School, after_the_walk, mia, sam, small_school }
 import ../helpers/screens { column, pay_in_full, stats }
 import ../main { play }
-import ../pledges { Details }
 
 test "an organizer reads a sponsor's statement, and collects part of it" with scenarios, test_tabs {
   play(() => {
@@ -72,15 +71,13 @@ test "a sponsor who is listed twice is flagged, and can be put under one cap"
   })
 }
 
-// Gran promises $5 a lap, up to $60, to Ann's Mia and Bo's Sam, who each walk 20. Returns Sam's id.
-fn enter_gran_twice(for_mia: Str, for_sam: Str) -> Text {
-  (admin, mia, sam) =
-    (signed_in("admin"), add_walker(joined("ann"), "Mia"), add_walker(joined("bo"), "Sam"))
-  gran = Details { name: "Gran", contact: for_mia, terms: per_lap(5.00, 60.00) }
-  _ = admin.send(Server.pledges.add(mia, gran))
-  _ = admin.send(Server.pledges.add(sam, Details { ..gran, contact: for_sam }))
-  for id in [copy mia, copy sam] { confirm_laps(admin, id, 20) }
-  sam
+// Gran promises $5 a lap, up to $60, to Ann's Mia and Bo's Sam, who each walk 20.
+fn enter_gran_twice(for_mia: Str, for_sam: Str) -> School {
+  school = School([mia, sam])
+  school.promise("Gran", "Mia", per_lap(5.00, 60.00), contact: for_mia)
+  school.promise("Gran", "Sam", per_lap(5.00, 60.00), contact: for_sam)
+  for walker in ["Mia", "Sam"] { school.confirm(walker, 20) }
+  school
 }
 
 test "two spellings of one phone number are flagged, and can be put under one cap"
@@ -88,11 +85,11 @@ test "two spellings of one phone number are flagged, and can be put under one ca
   (first, second) =
     each(("+36 30 123 4567", "06 30 123 4567"), ("0412 345 678", "0412 345 678 (12)"))
   play(() => {
-    sam = enter_gran_twice(first, second)
-    tab = signed_in("admin").open_tab("/sponsors")
+    school = enter_gran_twice(first, second)
+    tab = school.admin.open_tab("/sponsors")
     expect column(tab, 7) == ["Listed twice?", "Listed twice?"]
 
-    tab.visit("/walkers/{sam}?show=promises")
+    tab.visit("/walkers/{school.id("Sam")}?show=promises")
     tab.click("Edit Gran")
     tab.type("Their email or phone", first)
     tab.click("Save")
@@ -108,8 +105,8 @@ test "different phone numbers aren't flagged, and nor is one that's matched"
   (first, second, rows) =
     each(("415 555 0100", "415 555 0101", 2), ("+61 412 345 678", "0412 345 678", 1))
   play(() => {
-    _ = enter_gran_twice(first, second)
-    expect column(signed_in("admin").open_tab("/sponsors"), 7) == List.filled(rows, Text(""))
+    tab = enter_gran_twice(first, second).admin.open_tab("/sponsors")
+    expect column(tab, 7) == List.filled(rows, Text(""))
   })
 }
 

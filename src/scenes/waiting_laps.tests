@@ -1,27 +1,29 @@
+import calls { Seen }
 import test_server { NetworkMode, every_time }
 import test_tabs { BrowserTab, css }
-import server/scenarios { TestClient, kill, start, wait }
-import ../helpers/accounts { invited, joined, signed_in }
-import ../helpers/requests { add_walker, enter_laps, seen_tally }
+import server/scenarios { kill, start, wait }
+import ../helpers/requests { seen_tally }
+import ../helpers/schools { School, mia, sam }
 import ../helpers/screens { column, desk_for }
-import ../laps
+import ../laps { Tally }
 import ../main { play }
 import ../people
 
 // Max has the desk open at class 3B, where Ann's Mia has 24 laps and Bo's Sam has 15.
-data Track { admin: TestClient, tab: BrowserTab, mia: Text, sam: Text, max_id: Text }
+data Track { school: School, tab: BrowserTab }
 
 fn Track.new() -> Track {
-  (admin, (max, max_id)) = (signed_in("admin"), invited("max", :marshal))
-  (mia, sam) = (add_walker(joined("ann"), "Mia"), add_walker(joined("bo"), "Sam"))
-  enter_laps(admin, mia, 24)
-  enter_laps(admin, sam, 15)
-  Track { admin, tab: desk_for(max, "3B"), mia, sam, max_id }
+  school = School([mia, sam])
+  school.enter("Mia", 24)
+  school.enter("Sam", 15)
+  Track { tab: desk_for(school.max, "3B"), school }
 }
+
+fn Track.mias_tally(self) -> Seen<Tally> { seen_tally(@school.admin, @school.id("Mia")) }
 
 // Mia's and Sam's, as the server has them.
 fn Track.laps(self) -> List<Int> {
-  @admin.send(Server.laps.desk()).map(row => Int(row.tally.laps else 0))
+  @school.admin.send(Server.laps.desk()).map(row => Int(row.tally.laps else 0))
 }
 
 fn Track.tap(self, name: Str) { @tab.click("+1 lap for {name}") }
@@ -110,10 +112,10 @@ test "a notice says how many waiting laps were refused, until it's dismissed"
       wait(1m)
     }
 
-    track.admin.send(Server.laps.enter(seen_tally(track.admin, track.mia), total, is_final))
+    track.school.admin.send(Server.laps.enter(track.mias_tally(), total, is_final))
     track.reconnect()
     expect track.laps() == [laps, 16] and track.notices() == [notice]
-    expect (seen_tally(track.admin, track.mia).value.stage is :confirmed) == is_final
+    expect (track.mias_tally().value.stage is :confirmed) == is_final
     track.tap("Sam")
     wait(5m)
     expect track.laps() == [laps, 17] and track.notices() == [notice]
@@ -138,7 +140,7 @@ test "waiting laps are added to a total that someone else has entered" with scen
     track.tab.set_network(:offline)
     for _ in 0..2 { track.tap("Mia") }
     expect track.tab.is_enabled("Confirm Sam") and track.tab.is_enabled("Enter laps for Sam")
-    enter_laps(track.admin, track.mia, 40)
+    track.school.enter("Mia", 40)
     track.reconnect()
     expect track.laps() == [42, 15] and track.notices().is_empty()
   })
@@ -186,10 +188,10 @@ test "laps wait while the marshal signs in again, and are refused if they're dem
     for _ in 0..2 { track.tap("Mia") }
     is_demoted = each(false, true)
     if is_demoted {
-      track.admin.send(Server.people.set_role(track.max_id, :family))
+      track.school.admin.send(Server.people.set_role(track.school.max_id, :family))
     } else {
       for is_disabled in [true, false] {
-        track.admin.send(Server.people.set_disabled(track.max_id, is_disabled))
+        track.school.admin.send(Server.people.set_disabled(track.school.max_id, is_disabled))
       }
     }
 
@@ -234,12 +236,12 @@ fn Track.switch_to(self, network: Network) {
 }
 
 fn Track.confirm_or_reopen_mia(self) {
-  seen = seen_tally(@admin, @mia)
+  seen = @mias_tally()
   if seen.value.stage is :confirmed {
-    @admin.send(Server.laps.reopen(seen))
+    @school.admin.send(Server.laps.reopen(seen))
   } else {
     // A waiting lap may arrive between the look and the decision.
-    @admin.send(Server.laps.confirm(seen)) catch e {
+    @school.admin.send(Server.laps.confirm(seen)) catch e {
       expect e.code == "changed_elsewhere"
       @confirm_or_reopen_mia()
     }
