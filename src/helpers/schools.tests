@@ -91,6 +91,22 @@ pub fn after_three_payments() -> School {
   school
 }
 
+// A shop backs a walker for each of these counts, at which they're confirmed. The walkers are in
+// their teachers' accounts, 40 in each.
+pub fn shops_bills(terms: Terms, counts: [Int]) -> School {
+  children =
+    List.filled_by(counts.size, i => Child { name: "Child {i}", parent: "teacher{i / 40}" })
+  school = School(children)
+  for child in children { school.promise("Shop", child.name, terms) }
+
+  // This reads the desk once, where `confirm` would read it for each walker.
+  for i, row in school.desk() {
+    school.admin.send(Server.laps.enter(Seen.of(row.tally), counts[i], true))
+  }
+
+  school
+}
+
 pub fn School.add_grans_promises(self, sams_cap: Amount = 60.00) {
   @promise("Gran", "Mia", per_lap(2.00, 60.00))
   @promise("Gran", "Leo", per_lap(1.00, 60.00))

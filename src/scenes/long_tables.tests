@@ -6,6 +6,7 @@ import ../helpers/accounts { joined, signed_in }
 import ../helpers/requests {
   add_pledge, add_walker, confirm_laps, first_balance, pay_up, per_lap, remove_pledge,
 }
+import ../helpers/schools { shops_bills }
 import ../helpers/screens { column, stats }
 import ../laps
 import ../main { play }
@@ -14,20 +15,7 @@ import ../walkers
 
 // A shop promises $1 a lap to each of these walkers, who are confirmed at these counts.
 fn shops_statement(counts: [Int]) -> BrowserTab {
-  admin = signed_in("admin")
-  for number, walkers in counts.chunks(40) {
-    teacher = joined("teacher{number}")
-    for place in 0..walkers.size {
-      id = add_walker(teacher, "Child {number * 40 + place}")
-      _ = add_pledge(teacher, id, "Shop", per_lap(1.00))
-    }
-  }
-
-  for i, row in admin.send(Server.laps.desk()) {
-    admin.send(Server.laps.enter(Seen.of(row.tally), counts[i], true))
-  }
-
-  tab = admin.open_tab("/sponsors")
+  tab = shops_bills(per_lap(1.00), counts).admin.open_tab("/sponsors")
   tab.click("Shop")
   tab
 }

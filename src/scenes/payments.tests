@@ -1,14 +1,12 @@
-import calls { Seen }
 import test_tabs { BrowserTab, css }
 import server/scenarios { wait }
 import ../books
-import ../helpers/accounts { invited, joined, signed_in }
-import ../helpers/requests { add_walker, from_sponsor, pay, per_lap, remove_walker, seen_tally }
-import ../helpers/schools { after_three_payments, grans_bills }
+import ../helpers/accounts { invited, signed_in }
+import ../helpers/requests { pay, per_lap, remove_walker, seen_tally }
+import ../helpers/schools { after_three_payments, grans_bills, shops_bills }
 import ../helpers/screens { stats }
 import ../laps
 import ../main { play }
-import ../pledges
 import ../sponsors
 
 fn rows(tab: BrowserTab, section: Str) -> List<Text> {
@@ -79,16 +77,8 @@ test "a shop's one check pays 400 bills, and stays listed once it's void"
     with scenarios, test_tabs {
   set_time_limit(5m)
   play(() => {
-    (admin, promise) = (signed_in("admin"), from_sponsor("Shop", per_lap(0.25, 1_000.00)))
-    for number in 0..10 {
-      teacher = joined("teacher{number}")
-      for _ in 0..40 {
-        _ = teacher.send(Server.pledges.add(add_walker(teacher, "A child"), promise))
-      }
-    }
-
-    desk = admin.send(Server.laps.desk())
-    for row in desk { admin.send(Server.laps.enter(Seen.of(row.tally), 20, true)) }
+    school = shops_bills(per_lap(0.25, 1_000.00), List.filled(400, 20))
+    admin = school.admin
     statement = Server.sponsors.statement(admin.send(Server.sponsors.list())[0].sponsor_key)
 
     tab = admin.open_tab("/sponsors")
@@ -103,7 +93,7 @@ test "a shop's one check pays 400 bills, and stays listed once it's void"
     tab.click("Void payment")
     expect admin.send(statement).portions.count(it => it.bill.standing is :due) == 400
 
-    first = desk[0].tally.walker_id
+    first = school.id("Child 0")
     admin.send(Server.laps.reopen(seen_tally(admin, first)))
     remove_walker(admin, admin.send(Server.books.one(first)))
     tab.reload()
