@@ -1,4 +1,4 @@
-import ./state { held_by, sample, taken_by }
+import ./helpers/rows { held_by, sample, taken_by }
 
 test "a mark keeps its amount, time and name, and is received if it's another account's" {
   (at, marker_id) = (Moment.epoch() + 5h, each<Text?>("ann", "olga", none))

@@ -1,44 +1,7 @@
 // These tests break each rule in `State.rules` on purpose. The mutations never do, so nothing else
 // would notice if a rule were weakened or removed.
-import ./helpers/requests { per_lap }
-
-// Ann's Mia has 10 laps confirmed, and Bo's Sam has 30 that aren't. Gran gives each $1 a lap, up to
-// $20, so Mia's share is $5.
-pub fn sample() -> State {
-  var db = State {}
-  db.walkers.insert("mia", walker_of("ann"))
-  db.walkers.insert("sam", walker_of("bo"))
-  set_count(edit db, "mia", 10, true)
-  set_count(edit db, "sam", 30, false)
-  db.pledges.insert("for mia", pledge_to("mia"))
-  db.pledges.insert("for sam", pledge_to("sam"))
-  db
-}
-
-fn pledge_to(
-  walker_id: Str,
-  sponsor_key: Str = "gran",
-  terms: Terms = per_lap(1.00, 20.00),
-) -> Pledge {
-  sponsor = sponsor_of(if walker_id == "sam" { "bo" } else { "ann" })
-  Pledge { walker_id, sponsor_key, sponsor, terms }
-}
-
-fn sponsor_of(family: Str) -> Private<Sponsor> {
-  Private(family, Sponsor { name: "A sponsor", contact: "" })
-}
-
-fn walker_of(
-  family: Str,
-  name: Str = "A child",
-  class_name: Str = "3B",
-  lap_goal: Int = 20,
-) -> Private<Walker> {
-  Private(family, Walker { name, class_name, lap_goal })
-}
-
-fn set_count(edit db: State, walker_id: Str, laps: Laps, is_confirmed: Bool) {
-  db.counts.put(walker_id, Count { laps, is_confirmed, marshal_id: "max", revision: 1 })
+import ./helpers/rows {
+  all_confirmed, held_by, pledge_to, sample, set_count, sponsor_of, stamp, taken_by, walker_of,
 }
 
 fn State.allows(self, user_id: Str, role: Role, make_edit: fn(edit State)) -> Bool {
@@ -151,16 +114,9 @@ test "a pledge's sponsor is private to its walker's family" {
   expect sample().allows("olga", :organizer, db => db.pledges.put("new", pledge)) == (owner == "bo")
 }
 
-// Sam's count is confirmed too.
-fn after_the_walk() -> State {
-  var db = sample()
-  set_count(edit db, "sam", 30, true)
-  db
-}
-
 test "only an organizer adds to a sponsor who has been billed" {
   is_billed = each(true, false)
-  var start = if is_billed { after_the_walk() } else { sample() }
+  var start = if is_billed { all_confirmed() } else { sample() }
   start.walkers.insert("leo", walker_of("ann"))
   role = each(Role.all)
   expect start.allows("ann", role, db => db.pledges.put("new", pledge_to("leo", "joe")))
@@ -168,46 +124,25 @@ test "only an organizer adds to a sponsor who has been billed" {
     == (role is :organizer or not is_billed)
 }
 
-fn stamp(user_id: Str) -> Stamp { Stamp { user_id, at: Moment.epoch() } }
-
-// A payment for Mia that a family has recorded, and still holds.
-pub fn held_by(family: Str, part: Part = 200) -> Payment {
-  Payment {
-    sponsor_key: "gran",
-    amount: part,
-    method: :cash,
-    parts: Map.of([part], it => (Text("for mia"), it)),
-    slip: Private(family, Slip { sponsor: Sponsor { name: "A sponsor", contact: "" }, note: none }),
-    recorder_id: Text(family),
-    recorded_at: Moment.epoch(),
-    received: none,
-    voided: none,
-  }
-}
-
-pub fn taken_by(organizer: Str) -> Payment {
-  Payment { ..held_by(organizers), recorder_id: Text(organizer), received: stamp(organizer) }
-}
-
 fn State.may_save(self, user_id: Str, role: Role, payment: Payment, id: Str = "first") -> Bool {
   @allows(user_id, role, db => db.payments.put(id, payment))
 }
 
 fn after_paying(payment: Payment) -> State {
-  var db = after_the_walk()
+  var db = all_confirmed()
   db.payments.put("first", payment)
   db
 }
 
 test "nothing is marked without a payment" {
   mark = Collection { amount: 500, at: Moment.epoch() }
-  expect not after_the_walk()
+  expect not all_confirmed()
     .allows("olga", :organizer, db => db.collections.put(("gran", "for mia"), mark))
 }
 
 test "only a start turns a mark into a payment, which can't overpay its bill" {
   (user_id, part) = (each("", "olga"), each(500, 501))
-  var marked = after_the_walk()
+  var marked = all_confirmed()
   marked.collections.put(("gran", "for mia"), Collection { amount: 500, at: Moment.epoch() })
   is_allowed = marked.allows(user_id, :organizer, db => {
     db.collections.remove(("gran", "for mia"))
@@ -215,11 +150,11 @@ test "only a start turns a mark into a payment, which can't overpay its bill" {
   })
 
   expect is_allowed == (user_id == "" and part == 500)
-  expect not after_the_walk().may_save("", :family, held_by("ann"))
+  expect not all_confirmed().may_save("", :family, held_by("ann"))
 }
 
 test "nothing is paid until all of the sponsor's walkers are confirmed" {
-  expect after_the_walk().may_save("olga", :organizer, taken_by("olga"))
+  expect all_confirmed().may_save("olga", :organizer, taken_by("olga"))
   expect not sample()
     .may_save("olga", :organizer, Payment { ..taken_by("olga"), sponsor_key: each("gran", "joe") })
 }
@@ -233,13 +168,13 @@ test "no bill is paid more than its share, by the payments that stand" {
 
 test "a gift is from $0 to $10,000" {
   amount = each(499, 500, 1_000_500, 1_000_501)
-  expect after_the_walk().may_save("ann", :family, Payment { ..held_by("ann", 500), amount })
+  expect all_confirmed().may_save("ann", :family, Payment { ..held_by("ann", 500), amount })
     == (amount is 500 | 1_000_500)
 }
 
 test "a family records payments only for its own bills" {
   family = each("ann", "bo")
-  expect after_the_walk().may_save(family, :marshal, held_by(family)) == (family == "ann")
+  expect all_confirmed().may_save(family, :marshal, held_by(family)) == (family == "ann")
 }
 
 test "a payment keeps who recorded it, and when" {
@@ -251,13 +186,13 @@ test "a payment keeps who recorded it, and when" {
     Payment { ..held_by("ann"), voided: stamp("olga") },
     Payment { ..held_by("bo"), recorder_id: "ann" },
   )
-  expect not after_the_walk().may_save("ann", :family, forged)
+  expect not all_confirmed().may_save("ann", :family, forged)
 }
 
 test "just an organizer's payment is received at once" {
   role = each(Role.all)
-  expect after_the_walk().may_save("ann", role, taken_by("ann")) == (role is :organizer)
-  expect after_the_walk().may_save("ann", role, held_by("ann")) == (role is not :organizer)
+  expect all_confirmed().may_save("ann", role, taken_by("ann")) == (role is :organizer)
+  expect all_confirmed().may_save("ann", role, held_by("ann")) == (role is not :organizer)
 }
 
 test "a payment is never edited or deleted" {
