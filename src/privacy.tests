@@ -6,12 +6,13 @@ import server/two_worlds
 import ../share/money { Amount }
 import ../share/terms { Terms }
 import ./collecting { Balance, Bill, Tender }
-import ./helpers/accounts { invited, joined, signed_in }
+import ./helpers/accounts { joined }
 import ./helpers/requests {
   add_lap, add_pledge, add_walker, balance_of, change_pledge, confirm_laps, enter_laps,
   from_sponsor, make_code, pay, pay_up, per_lap, remove_pledge, remove_walker, seen_class,
   seen_setting, seen_tally,
 }
+import ./helpers/schools { School, mia, sam }
 import ./laps { ClassTally, Tally }
 import ./main { play }
 import ./payments { Status }
@@ -23,86 +24,83 @@ import ./treasury
 import ./walkathon
 import ./walkers { Profile, Removal }
 
-// Ann has Mia, Bo has Sam, and Max is a marshal. Gran backs both children, under one cap.
-data Cast {
-  admin: TestClient,
-  ann: TestClient,
-  bo: TestClient,
-  max: TestClient,
-  mia: Text,
-  sam: Text,
-  gran_to_mia: Written,
+const gran_for_mia = from_sponsor("Gran", per_lap(1.00, 9.00))
+
+// Gran backs Ann's Mia and Bo's Sam, under one cap. Nothing is counted.
+fn sharing_gran() -> School {
+  school = School([mia, sam])
+  school.promise("Gran", "Mia", gran_for_mia.terms)
+  school.promise("Gran", "Sam", :flat(5.00))
+  school
 }
 
-fn Cast.new() -> Cast {
-  (ann, bo, (max, _)) = (joined("ann"), joined("bo"), invited("max", :marshal))
-  (mia, sam) = (add_walker(ann, "Mia"), add_walker(bo, "Sam"))
-  gran_to_mia = add_pledge(ann, mia, "Gran", per_lap(1.00, 9.00))
-  _ = add_pledge(bo, sam, "Gran", :flat(5.00))
-  Cast { admin: signed_in("admin"), ann, bo, max, mia, sam, gran_to_mia }
+// It's as it was first entered, so an outsider's request that has it is the same in both worlds.
+fn School.grans_promise(self) -> Written {
+  Written { id: @bills("Mia")[0].pledge_id, details: gran_for_mia }
 }
 
-fn Cast.all_but_ann(self) -> List<TestClient> { [copy @bo, copy @max, anonymous()] }
+fn School.all_but_ann(self) -> List<TestClient> { [copy @bo, copy @max, anonymous()] }
 
-fn Cast.bills(self, walker_id: Str) -> List<Bill> {
-  @admin.send(Server.books.one(walker_id)).lines.map(line => line.bill)
+fn School.bills(self, walker: Str) -> List<Bill> {
+  @admin.send(Server.books.one(@id(walker))).lines.map(line => line.bill)
 }
 
 // Outsiders don't know which have been received, so that mustn't be in what they send.
-fn Cast.payments(self, walker_id: Str) -> List<Seen<Status>> {
-  credits = @admin.send(Server.books.one(walker_id)).lines.flat_map(line => line.credits)
+fn School.payments(self, walker: Str) -> List<Seen<Status>> {
+  credits = @admin.send(Server.books.one(@id(walker))).lines.flat_map(line => line.credits)
   credits
     .filter_map(it => it.receipt?.status)
     .map(status => Seen.of(Status { ..status, custody: :held }))
 }
 
-fn Cast.rewrite_gran(self, details: Details) -> Reply {
-  @ann.post_call(Server.pledges.update(@gran_to_mia.id, Edit.of(@gran_to_mia.details, details)))
+fn School.rewrite_gran(self, details: Details) -> Reply {
+  @ann.post_call(Server.pledges.update(@grans_promise().id, Edit.of(gran_for_mia, details)))
 }
 
 // two_worlds can't make up a bill or a tally that's accepted. So here the outsiders confirm,
 // reopen, collect and void, and meet each refusal that another family's rows can cause.
-fn Cast.walk_and_collect(self) {
-  Cast { admin, ann, bo, max, mia, sam, .. } = self
-  change_pledge(bo, bo.send(Server.books.one(sam)).lines[0].pledge, "Gran", :flat(6.00))
+fn School.walk_and_collect(self) {
+  School { admin, ann, bo, max, .. } = self
+  (mia_id, sam_id) = (@id("Mia"), @id("Sam"))
+  change_pledge(bo, bo.send(Server.books.one(sam_id)).lines[0].pledge, "Gran", :flat(6.00))
   for outsider in [copy bo, copy max] {
-    expect change_pledge(outsider, @gran_to_mia, "Gran", :flat(6.00)) fails e
+    expect change_pledge(outsider, @grans_promise(), "Gran", :flat(6.00)) fails e
       and e.kind is :not_found
   }
 
   @remove_walkers()
-  enter_laps(max, sam, 15)
-  max.send(Server.laps.confirm(seen_tally(max, sam)))
-  expect pay_up(bo, balance_of(@bills(sam)[0])) fails e and e.message.starts_with("Wait until")
+  enter_laps(max, sam_id, 15)
+  max.send(Server.laps.confirm(seen_tally(max, sam_id)))
+  expect pay_up(bo, @one_bill("Sam")) fails e and e.message.starts_with("Wait until")
 
-  enter_laps(max, mia, 5)
-  expect bo.send(Server.laps.confirm(unnamed_tally(admin, mia))) fails e and e.kind is :forbidden
-  max.send(Server.laps.confirm(seen_tally(max, mia)))
-  expect bo.send(Server.laps.reopen(unnamed_tally(admin, mia))) fails e and e.kind is :forbidden
-  max.send(Server.laps.reopen(seen_tally(max, mia)))
-  add_lap(max, mia)
-  max.send(Server.laps.confirm(seen_tally(max, mia)))
+  enter_laps(max, mia_id, 5)
+  expect bo.send(Server.laps.confirm(unnamed_tally(admin, mia_id))) fails e and e.kind is :forbidden
+  max.send(Server.laps.confirm(seen_tally(max, mia_id)))
+  expect bo.send(Server.laps.reopen(unnamed_tally(admin, mia_id))) fails e and e.kind is :forbidden
+  max.send(Server.laps.reopen(seen_tally(max, mia_id)))
+  add_lap(max, mia_id)
+  max.send(Server.laps.confirm(seen_tally(max, mia_id)))
   @pry()
 
-  for bill in @bills(mia) {
+  for bill in @bills("Mia") {
     if bill.standing is :due { pay_up(ann, balance_of(bill)) }
   }
 
   @pry()
-  for id in [copy mia, copy sam] {
+  for id in [copy mia_id, copy sam_id] {
     expect max.send(Server.laps.reopen(seen_tally(max, id))) fails e
       and e.message.contains("has already paid")
   }
 
   expect add_pledge(bo, add_walker(bo, "Latecomer"), "Gran", :flat(1.00)) fails e
     and e.message.contains("Money has been collected")
-  pay_up(bo, balance_of(@bills(sam)[0]))
-  bo.send(Server.payments.void(@payments(sam)[0]))
+  pay_up(bo, @one_bill("Sam"))
+  bo.send(Server.payments.void(@payments("Sam")[0]))
   @confirm_a_class()
 }
 
 // Bo guesses that a class is empty, and Max confirms one.
-fn Cast.confirm_a_class(self) {
+fn School.confirm_a_class(self) {
   guess = Seen.of(ClassTally { class_name: "1A", tallies: [] })
   expect @bo.send(Server.laps.confirm_class(guess)) fails e and e.kind is :forbidden
   _ = add_walker(@bo, "Absentee", class_name: "6D")
@@ -110,12 +108,13 @@ fn Cast.confirm_a_class(self) {
 }
 
 // Bo removes a walker who shares Gran's cap, and tries to remove Mia by guessing who she is.
-fn Cast.remove_walkers(self) {
+fn School.remove_walkers(self) {
   dropout = add_walker(@bo, "Dropout")
   _ = add_pledge(@bo, dropout, "Gran", :flat(1.00))
   remove_walker(@bo, @bo.send(Server.books.one(dropout)))
   guess = Removal { profile: Profile { name: "Amy", class_name: "1A" }, counted: none, pledges: [] }
-  expect @bo.send(Server.walkers.remove(@mia, Seen.of(guess))) fails e and e.kind is :not_found
+  expect @bo.send(Server.walkers.remove(@id("Mia"), Seen.of(guess))) fails e
+    and e.kind is :not_found
 }
 
 // Bo doesn't know the name, so it mustn't be in what he sends.
@@ -124,15 +123,15 @@ fn unnamed_tally(admin: TestClient, walker_id: Str) -> Seen<Tally> {
 }
 
 // The outsiders read the school's totals, and try to change Mia's bills by guessing at them.
-fn Cast.pry(self) {
+fn School.pry(self) {
   for outsider in [copy @bo, copy @max] {
     _ = outsider.send(Server.walkathon.totals())
-    for bill in @bills(@mia) {
+    for bill in @bills("Mia") {
       guess = balance_of(Bill { ..bill, left: 500 })
       expect pay_up(outsider, guess) fails e and e.kind is :not_found
     }
 
-    for payment in @payments(@mia) {
+    for payment in @payments("Mia") {
       expect outsider.send(Server.payments.void(payment)) fails e and e.kind is :not_found
     }
   }
@@ -141,14 +140,14 @@ fn Cast.pry(self) {
 test "only an organizer can tell what a family's email address is" with scenarios {
   set_time_limit(5m)
   two_worlds.run(play, worlds => {
-    cast = Cast()
+    school = sharing_gran()
     _ = worlds.secretly_either(
-      owner: cast.admin,
-      outsiders: cast.all_but_ann(),
-      () => cast.admin.post_call(Server.people.invite("Cy", "cy@example.com", :family)),
-      () => cast.admin.post_call(Server.people.invite("Cy", "di@example.com", :family)),
+      owner: school.admin,
+      outsiders: school.all_but_ann(),
+      () => school.admin.post_call(Server.people.invite("Cy", "cy@example.com", :family)),
+      () => school.admin.post_call(Server.people.invite("Cy", "di@example.com", :family)),
     )
-    cast.walk_and_collect()
+    school.walk_and_collect()
   })
 }
 
@@ -157,27 +156,27 @@ test "only an organizer can tell what a family's email address is" with scenario
 test "only an organizer can tell what the school code is" with scenarios {
   set_time_limit(5m)
   two_worlds.run(play, except: ["POST /_calls/walkers/add"], worlds => {
-    (cast, newcomer) = (Cast(), joined("cy"))
+    (school, newcomer) = (sharing_gran(), joined("cy"))
     _ = worlds.secretly_either(
-      owner: cast.admin,
-      outsiders: cast.all_but_ann() + [copy cast.ann, copy newcomer],
-      () => cast.make_codes(1),
-      () => cast.make_codes(2),
+      owner: school.admin,
+      outsiders: school.all_but_ann() + [copy school.ann, copy newcomer],
+      () => school.make_codes(1),
+      () => school.make_codes(2),
     )
     guess = Seen.of(Setting { code: "ABCDEFGHJK" })
     expect add_walker(newcomer, "Zoe") fails e and e.kind is :invalid
     expect add_walker(newcomer, "Zoe", code: guess.value.code) fails e and e.kind is :invalid
-    for outsider in [copy newcomer, copy cast.max] {
+    for outsider in [copy newcomer, copy school.max] {
       expect outsider.send(Server.school_code.make(guess)) fails e and e.kind is :forbidden
       expect outsider.send(Server.school_code.turn_off(guess)) fails e and e.kind is :forbidden
     }
 
-    cast.walk_and_collect()
+    school.walk_and_collect()
   })
 }
 
 // Both worlds draw the same random numbers, so one has to make more codes to end with another.
-fn Cast.make_codes(self, count: Int) -> Reply {
+fn School.make_codes(self, count: Int) -> Reply {
   for _ in 1..count { _ = make_code(@admin) }
   @admin.post_call(Server.school_code.make(seen_setting(@admin)))
 }
@@ -185,49 +184,48 @@ fn Cast.make_codes(self, count: Int) -> Reply {
 test "sharing a sponsor doesn't reveal who the other family's child is" with scenarios {
   set_time_limit(5m)
   two_worlds.run(play, worlds => {
-    cast = Cast()
+    school = sharing_gran()
     _ = worlds.secretly_either(
-      owner: cast.ann,
-      outsiders: [copy cast.bo, anonymous()],
-      () => cast.rewrite_mia(Profile { name: "Amy", class_name: "1A" }),
-      () => cast.rewrite_mia(Profile { name: "Zoe", class_name: "5C" }),
+      owner: school.ann,
+      outsiders: [copy school.bo, anonymous()],
+      () => school.rewrite_mia(Profile { name: "Amy", class_name: "1A" }),
+      () => school.rewrite_mia(Profile { name: "Zoe", class_name: "5C" }),
     )
-    cast.walk_and_collect()
+    school.walk_and_collect()
   })
 }
 
-fn Cast.rewrite_mia(self, profile: Profile) -> Reply {
-  was = @ann.send(Server.books.one(@mia)).profile
-  @ann.post_call(Server.walkers.update(@mia, Edit.of(was, profile)))
+fn School.rewrite_mia(self, profile: Profile) -> Reply {
+  was = @ann.send(Server.books.one(@id("Mia"))).profile
+  @ann.post_call(Server.walkers.update(@id("Mia"), Edit.of(was, profile)))
 }
 
 test "neither another family nor a marshal can tell who a walker's sponsors are" with scenarios {
   set_time_limit(5m)
   two_worlds.run(play, worlds => {
-    cast = Cast()
-    gran = cast.gran_to_mia.details
+    school = sharing_gran()
     _ = worlds.secretly_either(
-      owner: cast.ann,
-      outsiders: cast.all_but_ann(),
-      () => cast.rewrite_gran(Details { ..gran, name: "Edith" }),
-      () => cast.rewrite_gran(Details { ..gran, name: "Nana" }),
+      owner: school.ann,
+      outsiders: school.all_but_ann(),
+      () => school.rewrite_gran(Details { ..gran_for_mia, name: "Edith" }),
+      () => school.rewrite_gran(Details { ..gran_for_mia, name: "Nana" }),
     )
-    cast.walk_and_collect()
+    school.walk_and_collect()
   })
 }
 
 test "outsiders can't tell how to reach a sponsor whom they don't share" with scenarios {
   set_time_limit(5m)
   two_worlds.run(play, worlds => {
-    cast = Cast()
+    school = sharing_gran()
     joe = from_sponsor("Joe", :flat(5.00))
     _ = worlds.secretly_either(
-      owner: cast.ann,
-      outsiders: cast.all_but_ann(),
-      () => cast.add_for_mia(Details { ..joe, contact: "joe@example.net" }),
-      () => cast.add_for_mia(Details { ..joe, contact: "415 555 0100" }),
+      owner: school.ann,
+      outsiders: school.all_but_ann(),
+      () => school.add_for_mia(Details { ..joe, contact: "joe@example.net" }),
+      () => school.add_for_mia(Details { ..joe, contact: "415 555 0100" }),
     )
-    cast.walk_and_collect()
+    school.walk_and_collect()
   })
 }
 
@@ -236,14 +234,14 @@ test "outsiders can't tell how to reach a sponsor whom they don't share" with sc
 test "outsiders can't tell what each sponsor promised, beyond the school's totals" with scenarios {
   set_time_limit(5m)
   two_worlds.run(play, worlds => {
-    cast = Cast()
+    school = sharing_gran()
     _ = worlds.secretly_either(
-      owner: cast.ann,
-      outsiders: cast.all_but_ann(),
-      () => cast.promise_mia(per_lap(1.00, 400.00), per_lap(2.00), :flat(25.00)),
-      () => cast.promise_mia(:flat(25.00), per_lap(0.50, 200.00), per_lap(2.50, 900.00)),
+      owner: school.ann,
+      outsiders: school.all_but_ann(),
+      () => school.promise_mia(per_lap(1.00, 400.00), per_lap(2.00), :flat(25.00)),
+      () => school.promise_mia(:flat(25.00), per_lap(0.50, 200.00), per_lap(2.50, 900.00)),
     )
-    cast.walk_and_collect()
+    school.walk_and_collect()
   })
 }
 
@@ -251,15 +249,15 @@ test "outsiders can't tell what each sponsor promised, beyond the school's total
 test "outsiders can't tell what each walker raised, beyond the school's totals" with scenarios {
   set_time_limit(5m)
   two_worlds.run(play, worlds => {
-    cast = Cast()
-    leo = add_walker(cast.ann, "Leo")
+    school = sharing_gran()
+    leo_id = add_walker(school.ann, "Leo")
     _ = worlds.secretly_either(
-      owner: cast.ann,
-      outsiders: cast.all_but_ann(),
-      () => cast.split_joes_gift(leo, for_mia: 5.00, for_leo: 20.00),
-      () => cast.split_joes_gift(leo, for_mia: 18.00, for_leo: 7.00),
+      owner: school.ann,
+      outsiders: school.all_but_ann(),
+      () => school.split_joes_gift(leo_id, for_mia: 5.00, for_leo: 20.00),
+      () => school.split_joes_gift(leo_id, for_mia: 18.00, for_leo: 7.00),
     )
-    cast.walk_and_collect()
+    school.walk_and_collect()
   })
 }
 
@@ -267,63 +265,67 @@ test "outsiders can't tell what each walker raised, beyond the school's totals" 
 test "no family can tell the total or the note of an organizer's payment" with scenarios {
   set_time_limit(5m)
   two_worlds.run(play, worlds => {
-    cast = Cast()
-    cast.confirm_counts()
-    sponsor_key = cast.admin.send(Server.sponsors.list())[0].sponsor_key
+    school = sharing_gran()
+    school.confirm_counts()
+    sponsor_key = school.admin.send(Server.sponsors.list())[0].sponsor_key
     both = Balance { bills: :all(sponsor_key), left: [400, 500] }
     _ = worlds.secretly_either(
-      owner: cast.admin,
-      outsiders: cast.all_but_ann() + [copy cast.ann],
-      () => post_payment(cast.admin, both, Tender {
+      owner: school.admin,
+      outsiders: school.all_but_ann() + [copy school.ann],
+      () => post_payment(school.admin, both, Tender {
         amount: 9.00,
         method: :check,
         note: "No. 1042",
       }),
-      () => post_payment(cast.admin, both, Tender { amount: 25.00, method: :check }),
+      () => post_payment(school.admin, both, Tender { amount: 25.00, method: :check }),
     )
-    cast.pry_at_locks()
+    school.pry_at_locks()
   })
 }
 
 test "outsiders can't tell how a family was paid, or whether it has handed that in" with scenarios {
   set_time_limit(5m)
   two_worlds.run(play, worlds => {
-    cast = Cast()
-    cast.confirm_counts()
-    mias = balance_of(cast.bills(cast.mia)[0])
+    school = sharing_gran()
+    school.confirm_counts()
+    mias = school.one_bill("Mia")
     _ = worlds.secretly_either(
-      owner: cast.ann,
-      outsiders: cast.all_but_ann(),
-      () => post_payment(cast.ann, mias, Tender { amount: 4.00, method: :cash, note: "In coins" }),
+      owner: school.ann,
+      outsiders: school.all_but_ann(),
+      () => post_payment(school.ann, mias, Tender {
+        amount: 4.00,
+        method: :cash,
+        note: "In coins",
+      }),
       () => {
-        reply = post_payment(cast.ann, mias, Tender {
+        reply = post_payment(school.ann, mias, Tender {
           amount: 20.00,
           method: :check,
           is_gift_meant: true,
         })
 
-        cast.admin.send(Server.treasury.receive(cast.payments(cast.mia)[0]))
+        school.admin.send(Server.treasury.receive(school.payments("Mia")[0]))
         reply
       },
     )
-    pay(cast.bo, balance_of(cast.bills(cast.sam)[0]), 1.00)
-    cast.bo.send(Server.payments.void(cast.payments(cast.sam)[0]))
-    cast.pry_at_locks()
+    pay(school.bo, school.one_bill("Sam"), 1.00)
+    school.bo.send(Server.payments.void(school.payments("Sam")[0]))
+    school.pry_at_locks()
   })
 }
 
-fn Cast.confirm_counts(self) {
-  for id in [copy @mia, copy @sam] { confirm_laps(@max, id, 4) }
+fn School.confirm_counts(self) {
+  for walker in ["Mia", "Sam"] { confirm_laps(@max, @id(walker), 4) }
 }
 
 // The outsiders meet the locks that Gran's payment sets, and make the same changes where it
 // doesn't.
-fn Cast.pry_at_locks(self) {
-  Cast { bo, max, sam, .. } = self
+fn School.pry_at_locks(self) {
+  (bo, max, sam_id) = (@bo, @max, @id("Sam"))
   @pry()
-  promise = bo.send(Server.books.one(sam)).lines[0].pledge
+  promise = bo.send(Server.books.one(sam_id)).lines[0].pledge
   expect change_pledge(bo, promise, "Gran", :flat(6.00)) fails e and e.kind is :invalid
-  expect max.send(Server.laps.reopen(seen_tally(max, sam))) fails e and e.kind is :invalid
+  expect max.send(Server.laps.reopen(seen_tally(max, sam_id))) fails e and e.kind is :invalid
 
   latecomer = add_walker(bo, "Latecomer")
   change_pledge(bo, add_pledge(bo, latecomer, "Joe", :flat(1.00)), "Joe", :flat(2.00))
@@ -340,16 +342,16 @@ fn post_payment(caller: TestClient, balance: Balance, tender: Tender) -> Reply {
   caller.post_call(Server.collecting.record(Seen.of(balance), tender))
 }
 
-fn Cast.add_for_mia(self, details: Details) -> Reply {
-  @ann.post_call(Server.pledges.add(@mia, details))
+fn School.add_for_mia(self, details: Details) -> Reply {
+  @ann.post_call(Server.pledges.add(@id("Mia"), details))
 }
 
-fn Cast.promise_mia(self, joe: Terms, pat: Terms, kim: Terms) -> Reply {
-  _ = (add_pledge(@ann, @mia, "Joe", joe), add_pledge(@ann, @mia, "Pat", pat))
+fn School.promise_mia(self, joe: Terms, pat: Terms, kim: Terms) -> Reply {
+  _ = (add_pledge(@ann, @id("Mia"), "Joe", joe), add_pledge(@ann, @id("Mia"), "Pat", pat))
   @add_for_mia(from_sponsor("Kim", kim))
 }
 
-fn Cast.split_joes_gift(self, leo: Str, for_mia: Amount, for_leo: Amount) -> Reply {
-  _ = add_pledge(@ann, leo, "Joe", :flat(for_leo))
+fn School.split_joes_gift(self, leo_id: Str, for_mia: Amount, for_leo: Amount) -> Reply {
+  _ = add_pledge(@ann, leo_id, "Joe", :flat(for_leo))
   @add_for_mia(from_sponsor("Joe", :flat(for_mia)))
 }
