@@ -1,7 +1,8 @@
 import test_tabs { BrowserTab, css }
 import server/scenarios { becomes_true, kill, start, wait }
 import ../helpers/classes { Meanwhile, at_the_finish, change_class }
-import ../helpers/requests { add_lap, add_walker, enter_laps, pay, seen_class }
+import ../helpers/requests { add_lap, add_walker, enter_laps, move_walker, pay, seen_class }
+import ../helpers/schools { School, mia, sam }
 import ../helpers/screens { column, desk_for, stats, toggle }
 import ../laps
 import ../main { play }
@@ -95,6 +96,24 @@ test "a lap before the question, or in another class, doesn't stop it" with scen
     tab.click("Confirm")
     expect school.counts()
       == ["Mia 24 by max", "Sam 16 by max", "Zoe 0 by max", "Eli 18 by Organizer", "Leo 13"]
+  })
+}
+
+test "a walker who is moved out and back doesn't stop it" with scenarios, test_tabs {
+  play(() => {
+    school = School([mia, sam])
+    school.enter("Mia", 24)
+    tab = desk_for(school.max, "3B")
+    tab.click("Confirm class 3B")
+    pause = each(0s, 5s)
+    for class_name in ["1A", "3B"] {
+      move_walker(school.bo, school.id("Sam"), class_name)
+      wait(pause)
+    }
+
+    tab.click("Confirm")
+    expect tab.count(css("dialog")) == 0 and tab.is_visible("2 walkers were confirmed in class 3B.")
+    expect school.counts() == ["Mia 24 by max", "Sam 0 by max"]
   })
 }
 

@@ -77,6 +77,25 @@ test "a gift on one of two bills is saved once it's ticked" with scenarios, test
   })
 }
 
+test "a gift needs its tick even if the other bill is $0.00" with scenarios, test_tabs {
+  play(() => {
+    school = School([mia, sam])
+    for walker in ["Mia", "Sam"] { school.promise("Gran", walker, per_lap(1.00)) }
+    school.confirm("Mia", 20)
+    school.confirm("Sam", 0)
+    tab = school.ann.open_tab(school.page("Mia"))
+    start_payment(tab, "Record payment: Gran", "25")
+    tab.click("Save payment")
+    expect school.payments().is_empty() and tab.is_visible(warning)
+    tab.click(tick)
+    wait(1s)
+    tab.click("Save payment")
+    expect stats(tab)[1] == "Collected: $20.00"
+    expect stats(school.admin.open_tab("/payments"))[1..]
+      == ["With families: $25.00", "Gifts: $5.00"]
+  })
+}
+
 test "nobody is asked for a tick without both a gift and another bill" with scenarios, test_tabs {
   (is_anns, button, amount, saved) = each(
     (true, "Record payment: Gran", "30", (3000, 0)),

@@ -5,6 +5,7 @@ import ../helpers/requests { pay, per_lap }
 import ../helpers/schools { School, after_the_walk, mia, sam, small_school }
 import ../helpers/screens { column, pay_in_full, stats }
 import ../main { play }
+import ../sponsors
 
 test "an organizer reads a sponsor's statement, and collects part of it" with scenarios, test_tabs {
   play(() => {
@@ -68,6 +69,37 @@ test "a sponsor who is listed twice is flagged, and can be put under one cap"
     tab.click("Sponsors")
     tab.click("Al Ruiz")
     expect column(tab, 3) == ["about 20", "about 15"] and column(tab, 5) == ["$8.00", "$6.00"]
+  })
+}
+
+test "Listed twice? is on the list, and not on either statement" with scenarios, test_tabs {
+  play(() => {
+    school = School([mia, sam])
+    school.promise("Kim Lee", "Mia", :flat(5.00), contact: "kim@example.org")
+    school.promise("Kim Lee", "Sam", :flat(5.00), contact: "415 555 0111")
+    tab = school.admin.open_tab("/sponsors")
+    expect column(tab, 7) == ["Listed twice?", "Listed twice?"]
+    for row in school.admin.send(Server.sponsors.list()) {
+      tab.visit("/sponsors/{row.sponsor_key}")
+      expect tab.is_visible(row.contact) and not tab.screen().contains("Listed twice?")
+      expect tab.count(css(".alert")) == 0
+      expect school.admin.send(Server.sponsors.statement(row.sponsor_key)).summary.doubts.is_empty()
+    }
+  })
+}
+
+test "two people who share an address are one sponsor, under the first name"
+    with scenarios, test_tabs {
+  play(() => {
+    school = School([mia, sam])
+    school.promise("Joe Smith", "Mia", per_lap(5.00, 50.00), contact: "home@example.org")
+    school.promise("Rita Khan", "Sam", per_lap(5.00, 50.00), contact: "home@example.org")
+    tab = school.admin.open_tab("/sponsors")
+    expect tab.texts(css(".row-link")) == ["Joe Smith"]
+    expect column(tab, 4) == ["$50.00"] and column(tab, 7) == [""]
+    tab.click("Joe Smith")
+    expect column(tab, 5) == ["$25.00", "$25.00"]
+    expect tab.texts(css("tbody .two-lines > small")) == ["as Joe Smith", "as Rita Khan"]
   })
 }
 

@@ -3,7 +3,7 @@ import server/scenarios { wait }
 import ../books
 import ../helpers/accounts { invited, signed_in }
 import ../helpers/requests { pay, per_lap, remove_walker, seen_tally }
-import ../helpers/schools { after_three_payments, grans_bills, shops_bills }
+import ../helpers/schools { Child, School, after_three_payments, grans_bills, shops_bills }
 import ../helpers/screens { stats }
 import ../laps
 import ../main { play }
@@ -58,6 +58,23 @@ test "Receive all is stopped once if the family has just recorded more" with sce
     expect stats(tab)[..2] == ["Received: $0.00", "With families: $7.00"]
     tab.click("Receive all: ann")
     expect stats(tab)[..2] == ["Received: $7.00", "With families: $0.00"]
+  })
+}
+
+test "a large family's first three walkers are named, and the rest are counted"
+    with scenarios, test_tabs {
+  play(() => {
+    children = ["Al", "Bea", "Cal", "Di", "Eve"].map(name => Child { name: name, parent: "cy" })
+    school = School(children)
+    for child in children { school.promise("Gran", child.name, :flat(10.00)) }
+    for child in children { school.confirm(child.name, 20) }
+    tab = school.parent("Al").open_tab(school.page("Al"))
+    tab.click("Record payment: Gran")
+    expect tab.is_visible("Al alone")
+    tab.click("Al, Bea, Cal and 2 other walkers together")
+    tab.click("Save payment")
+    expect rows(school.admin.open_tab("/payments"), "holders")
+      == ["cy Al, Bea, Cal and 2 other walkers 1 $50.00 Receive all"]
   })
 }
 

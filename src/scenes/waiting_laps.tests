@@ -2,7 +2,8 @@ import calls { Seen }
 import test_server { NetworkMode, every_time }
 import test_tabs { BrowserTab, css }
 import server/scenarios { kill, start, wait }
-import ../helpers/requests { seen_tally }
+import ../books
+import ../helpers/requests { remove_walker, seen_class, seen_tally }
 import ../helpers/schools { School, mia, sam }
 import ../helpers/screens { column, desk_for }
 import ../laps { Tally }
@@ -122,6 +123,26 @@ test "a notice says how many waiting laps were refused, until it's dismissed"
     track.tab.click("Dismiss")
     wait(1s)
     expect track.notices().is_empty()
+  })
+}
+
+test "each walker's refused laps get their own notice, even if the walker has gone"
+    with scenarios, test_tabs {
+  play(() => {
+    school = School([mia, sam])
+    School { admin, bo, max, .. } = school
+    school.enter("Mia", 24)
+    track = Track { school, tab: desk_for(max, "3B") }
+    track.tab.set_network(:offline)
+    for name in ["Mia", "Mia", "Sam"] { track.tap(name) }
+    remove_walker(bo, bo.send(Server.books.one(school.id("Sam"))))
+    _ = admin.send(Server.laps.confirm_class(seen_class(admin, "3B")))
+    track.reconnect()
+    expect school.counts() == ["Mia 24 by Organizer"] and track.waiting().is_empty()
+    expect track.notices().sorted() == [
+      "1 lap wasn't counted for Sam. That walker wasn't found. They may have been removed.",
+      "2 laps weren't counted for Mia. Their count was already confirmed.",
+    ]
   })
 }
 
