@@ -3,7 +3,7 @@ import server/backend { User }
 import ../share/money { Cents }
 import ../share/walking { Laps }
 import ./access
-import ./collecting { Bill }
+import ./billing { Bill }
 import ./ledger { Account }
 import ./model
 import ./payments { Credit }
@@ -123,7 +123,7 @@ fn line_of(db: State, user: User, accounts: Map<Text, Account>, id: Str) -> Line
   Line {
     pledge: pledges.written(db, user, id),
     earned: entry.promise.earned(),
-    bill: collecting.bill_of(account, id),
+    bill: billing.bill_of(account, id),
     credits: payments.credits_of(db, user, account, id),
     cap: account.cap,
     others: Others {

@@ -8,6 +8,7 @@ import ./helpers/requests {
 }
 import ./helpers/schools { School, after_the_walk, after_three_payments, grans_bills, small_school }
 import ./laps
+import ./ledger { Standing }
 import ./main { play }
 import ./payments
 import ./pledges

@@ -4,7 +4,6 @@ import server/backend { Tx, User }
 import server/private_rows { Private }
 import ../share/terms { Terms, max_pledges }
 import ./access
-import ./collecting
 import ./contacts
 import ./state { Pledge, Sponsor, State }
 
@@ -68,7 +67,7 @@ export mutation update(user: User, edit db: State, id: Text, change: Edit<Detail
   claim db.pledges.differs_only_at(old db.pledges, id)
 
   (saved, sponsor) = access.pledge(db, user, id)
-  collecting.check_none_collected(db, saved.sponsor_key, sponsor.name)
+  check_no_payments(db, saved.sponsor_key, sponsor.name)
   details = change.over(written(db, user, id).details)
   db.pledges.put(id, checked_pledge(db, user, id, saved.walker_id, details))
   details
@@ -81,7 +80,7 @@ export mutation remove(user: User, edit db: State, seen: Seen<Written>) {
   id = seen.value.id
   (saved, sponsor) = access.pledge(db, user, id)
   _ = access.check_may_change(db, user, saved.walker_id)
-  collecting.check_none_collected(db, saved.sponsor_key, sponsor.name)
+  check_no_payments(db, saved.sponsor_key, sponsor.name)
   seen.check_unchanged(written(db, user, id))
   db.pledges.remove(id)
 }
@@ -111,7 +110,16 @@ fn checked_pledge(db: State, user: User, id: Str, walker_id: Str, details: Detai
     )
   }
 
-  collecting.check_none_collected(db, sponsor_key, name)
+  check_no_payments(db, sponsor_key, name)
   access.check_may_join(db, user, sponsor_key, name)
   Pledge { walker_id, sponsor_key, sponsor: Private(family, Sponsor { name, contact }), terms }
+}
+
+// Any change to a sponsor's promises could change a share that they've already paid.
+fn check_no_payments(db: State, sponsor_key: Str, name: Str) {
+  if db.has_paid(sponsor_key) {
+    fail calls.invalid(
+      "Money has been collected from {name}, so their promises are final. An organizer can void their payments."
+    )
+  }
 }

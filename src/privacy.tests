@@ -5,7 +5,8 @@ import server/scenarios { Reply, TestClient, anonymous }
 import server/two_worlds
 import ../share/money { Amount }
 import ../share/terms { Terms }
-import ./collecting { Balance, Bill, Tender }
+import ./billing { Bill }
+import ./collecting { Balance, Tender }
 import ./helpers/accounts { joined }
 import ./helpers/requests {
   add_lap, add_pledge, add_walker, balance_of, change_pledge, confirm_laps, enter_laps,

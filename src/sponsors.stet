@@ -6,8 +6,8 @@ import server/backend { User }
 import ../share/money { Cents }
 import ../share/terms { Terms }
 import ./access
+import ./billing { Bill }
 import ./caps { Promise }
-import ./collecting { Bill }
 import ./contacts
 import ./ledger { Account, Standing }
 import ./model
@@ -134,7 +134,7 @@ fn portions_of(db: State, user: User, account: Account) -> List<Portion> {
     laps: entry.promise.laps,
     is_confirmed: entry.is_confirmed,
     earned: entry.promise.earned(),
-    bill: collecting.bill_of(account, entry.pledge_id),
+    bill: billing.bill_of(account, entry.pledge_id),
     credits: payments.credits_of(db, user, account, entry.pledge_id),
   })
 }

@@ -3,7 +3,7 @@ import calls
 import locale
 import widgets/dialog
 import ../../share/money { dollars }
-import ../../src/collecting { Bill }
+import ../../src/billing { Bill }
 import ../../src/ledger { Standing }
 import ../../src/payments { Credit, Receipt }
 import ./wording { is_payable }

@@ -4,7 +4,8 @@ import editing { Draft }
 import widgets/dialog { Dialog }
 import ../../share/money { Dollars, dollars }
 import ../../share/paying { Method, PaidAmount }
-import ../../src/collecting { Balance, Bill, Tender }
+import ../../src/billing { Bill }
+import ../../src/collecting { Balance, Tender }
 import ./layout { Field, FormButtons }
 
 // Some bills that a payment could be for, and whose they are.

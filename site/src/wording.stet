@@ -1,7 +1,7 @@
 // Figures and phrases that several screens show.
 import ../../share/money { Cents, short_dollars }
+import ../../src/billing { Bill }
 import ../../src/books { Book, Line }
-import ../../src/collecting { Bill }
 
 pub fn laps_text(count: Int) -> Text { count.with_noun("lap", "laps") }
 

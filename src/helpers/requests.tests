@@ -6,8 +6,9 @@ import ../../share/money { Amount, Dollars }
 import ../../share/paying { Method, Note, PaidAmount }
 import ../../share/terms { PerLap, Terms }
 import ../../share/walking { Laps }
+import ../billing { Bill }
 import ../books { Book }
-import ../collecting { Balance, Bill, Tender }
+import ../collecting { Balance, Tender }
 import ../laps { ClassTally, Tally }
 import ../pledges { Details, Written }
 import ../school_code { Setting }
