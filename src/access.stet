@@ -3,7 +3,7 @@
 import calls
 import server/backend { User }
 import server/private_rows { Private }
-import ./collecting { Bills }
+import ./collecting { WhichBills }
 import ./ledger { Account }
 import ./model
 import ./roles { is_marshal, is_organizer }
@@ -127,7 +127,7 @@ pub fn pledge(db: State, user: User, id: Str) -> (Pledge, Sponsor) {
 }
 
 // The key of the sponsor who owes these bills, if the user may record a payment for them.
-pub fn sponsor_of(db: State, user: User, bills: Bills) -> Text {
+pub fn sponsor_of(db: State, user: User, bills: WhichBills) -> Text {
   match bills {
     :one(id) => pledge(db, user, id).0.sponsor_key
     :own(id) => {

@@ -12,15 +12,15 @@ import ./ledger { Account, Entry }
 import ./model
 import ./rules
 import ./settled
-import ./state { Part, Payment, Pledge, Slip, Stamp, State }
+import ./state { Part, Payment, Pledge, Slip, Sponsor, Stamp, State }
 
 // Which of a sponsor's bills a payment is for. `own` is all those in the user's own account, and
 // names any one of them.
-pub type Bills = one(pledge_id: Text) | own(pledge_id: Text) | all(sponsor_key: Text)
+pub type WhichBills = one(pledge_id: Text) | own(pledge_id: Text) | all(sponsor_key: Text)
 
 // What someone is looking at when they record a payment: what's left on each of its bills, in the
 // order that they were promised. If any of that has changed since, they're refused.
-pub data Balance { bills: Bills, left: List<Cents> }
+pub data Balance { bills: WhichBills, left: List<Cents> }
 
 pub data OwnBill { walker: Text, left: Cents }
 
@@ -119,39 +119,17 @@ fn checked_payment(
   bills = seen.value.bills
   sponsor_key = access.sponsor_of(db, user, bills)
   entries = entries_in(db, user, sponsor_key, bills)
-  first = entries.first() else fail calls.not_found("That sponsor has no promises now.")
-  (_, sponsor) = access.pledge(db, user, first.pledge_id)
-  if not db.has_final_counts(sponsor_key) {
-    fail calls.invalid("Wait until all of {sponsor.name}'s walkers have their laps confirmed.")
-  }
-
+  sponsor = billed_sponsor(db, user, sponsor_key, entries)
   left = entries.map(it => it.left())
   prove left == bills.pledge_ids(db, user, sponsor_key).map(id => model.left_on(db, id))
-  check_amount(seen, left, tender.amount.units)
-  is_gift_unticked = tender.amount.units > left.sum() and not tender.is_gift_meant
-  if is_gift_unticked and leaves_out_a_bill(db, user, sponsor_key, bills) {
-    fail calls.invalid(
-      "Tick this if the extra is a gift. If it isn't, ask an organizer.",
-      field: "is_gift_meant",
-    )
-  }
-
-  is_received = access.takes_for_school(user)
-  owner = if is_received { state.organizers } else { user.id }
-  Payment {
-    sponsor_key,
-    amount: tender.amount.units,
-    method: tender.method,
-    parts: parts_of(tender.amount.units, entries.map(it => it.pledge_id), left),
-    slip: Private(owner, Slip { sponsor, note: tender.note }),
-    recorder_id: user.id,
-    recorded_at: now,
-    received: if is_received { Stamp { user_id: user.id, at: now } } else { none },
-    voided: none,
-  }
+  check_balance(seen, left)
+  check_amount(tender.amount.units, left.sum())
+  if tender.amount.units > left.sum() { check_gift(db, user, sponsor_key, bills, tender) }
+  parts = parts_of(tender.amount.units, entries.map(it => it.pledge_id), left)
+  new_payment(user, now, sponsor_key, sponsor, tender, parts)
 }
 
-fn entries_in(db: State, user: User, sponsor_key: Str, bills: Bills) -> List<Entry> {
+fn entries_in(db: State, user: User, sponsor_key: Str, bills: WhichBills) -> List<Entry> {
   claim result.map(it => it.pledge_id) == bills.pledge_ids(db, user, sponsor_key)
   claim every entry in result { entry.is_true_to(db) }
 
@@ -164,21 +142,24 @@ fn entries_in(db: State, user: User, sponsor_key: Str, bills: Bills) -> List<Ent
   })
 }
 
-// A paid bill counts too, or a family would learn whether another has been paid.
-fn leaves_out_a_bill(db: State, user: User, sponsor_key: Str, bills: Bills) -> Bool {
-  claim result == not bills.are_all(db, user, sponsor_key)
+// ## Refusing a payment
 
-  entries_in(db, user, sponsor_key, bills).size < ledger.pledges_from(db, sponsor_key).size
-}
-
-fn check_amount(seen: Seen<Balance>, left: [Cents], amount: Cents) {
-  claim if succeeds {
-    seen.value.left == left and left.sum() != 0 and amount <= left.sum() + 1_000_000
+// Who the sponsor is, as the first of these bills has it. They can't pay until every count is in.
+fn billed_sponsor(db: State, user: User, sponsor_key: Str, entries: [Entry]) -> Sponsor {
+  first = entries.first() else fail calls.not_found("That sponsor has no promises now.")
+  (_, sponsor) = access.pledge(db, user, first.pledge_id)
+  if not db.has_final_counts(sponsor_key) {
+    fail calls.invalid("Wait until all of {sponsor.name}'s walkers have their laps confirmed.")
   }
 
+  sponsor
+}
+
+// Something has to be left, and it has to be what the person saw.
+fn check_balance(seen: Seen<Balance>, left: [Cents]) {
+  claim if succeeds { seen.value.left == left and left.sum() != 0 }
   claim if seen.value.left == left
       and left.sum() > 0
-      and amount <= left.sum() + 1_000_000
       and seen.check_unchanged(seen.value) succeeds {
     succeeds
   }
@@ -186,9 +167,55 @@ fn check_amount(seen: Seen<Balance>, left: [Cents], amount: Cents) {
   if left.sum() == 0 { fail calls.invalid("Nothing is left to pay.") }
   message = "What's left to pay has just changed. Check it, and try again."
   seen.check_unchanged(Balance { ..seen.value, left }, message: message)
-  most = left.sum() + max_gift
+}
+
+fn check_amount(amount: Cents, left: Cents) {
+  claim succeeds == (amount <= left + 1_000_000)
+
+  most = left + max_gift
   if amount > most {
     fail calls.invalid("Enter an amount of up to {dollars(most)}.", field: "amount")
+  }
+}
+
+fn check_gift(db: State, user: User, sponsor_key: Str, bills: WhichBills, tender: Tender) {
+  if not tender.is_gift_meant and leaves_out_a_bill(db, user, sponsor_key, bills) {
+    fail calls.invalid(
+      "Tick this if the extra is a gift. If it isn't, ask an organizer.",
+      field: "is_gift_meant",
+    )
+  }
+}
+
+// A paid bill counts too, or a family would learn whether another has been paid.
+fn leaves_out_a_bill(db: State, user: User, sponsor_key: Str, bills: WhichBills) -> Bool {
+  claim result == not bills.are_all(db, user, sponsor_key)
+
+  entries_in(db, user, sponsor_key, bills).size < ledger.pledges_from(db, sponsor_key).size
+}
+
+// ## Building its row
+
+fn new_payment(
+  user: User,
+  now: Moment,
+  sponsor_key: Str,
+  take sponsor: Sponsor,
+  tender: Tender,
+  take parts: Map<Text, Part>,
+) -> Payment {
+  is_received = access.takes_for_school(user)
+  owner = if is_received { state.organizers } else { user.id }
+  Payment {
+    sponsor_key,
+    amount: tender.amount.units,
+    method: tender.method,
+    parts,
+    slip: Private(owner, Slip { sponsor, note: tender.note }),
+    recorder_id: user.id,
+    recorded_at: now,
+    received: if is_received { Stamp { user_id: user.id, at: now } } else { none },
+    voided: none,
   }
 }
 

@@ -1,14 +1,14 @@
 // What `record` claims, said in terms of the saved rows. None of this is built.
 part of collecting
 
-spec fn Bills.owed_by(self, db: State) -> Text? {
+spec fn WhichBills.owed_by(self, db: State) -> Text? {
   match self {
     :one(id) | :own(id) => db.pledges.row(id)?.sponsor_key
     :all(sponsor_key) => sponsor_key
   }
 }
 
-spec fn Bills.pledge_ids(self, db: State, user: User, sponsor_key: Str) -> [Text] {
+spec fn WhichBills.pledge_ids(self, db: State, user: User, sponsor_key: Str) -> [Text] {
   claim every j in 0..result.size {
     every i in 0..j { result[i] < result[j] }
   }
@@ -24,11 +24,11 @@ spec fn Bills.pledge_ids(self, db: State, user: User, sponsor_key: Str) -> [Text
     .map(row => row.0)
 }
 
-spec fn Bills.are_all(self, db: State, user: User, sponsor_key: Str) -> Bool {
+spec fn WhichBills.are_all(self, db: State, user: User, sponsor_key: Str) -> Bool {
   @pledge_ids(db, user, sponsor_key) == model.pledges_from(db, sponsor_key).map(row => row.0)
 }
 
-spec fn Bills.has(self, db: State, user: User, id: Str, walker_id: Str) -> Bool {
+spec fn WhichBills.has(self, db: State, user: User, id: Str, walker_id: Str) -> Bool {
   match self {
     :one(only) => id == only
     :own(_) => db.walkers.row(walker_id)?.owner == user.id
@@ -100,7 +100,7 @@ pub spec fn may_record(db: State, user: User, seen: Seen<Balance>, tender: Tende
 proof fn filters_agree(
   db: State,
   user: User,
-  bills: Bills,
+  bills: WhichBills,
   entries: [Entry],
   rows: [(Text, Pledge)],
 ) {

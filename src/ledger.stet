@@ -199,7 +199,7 @@ pub fn Entry.left(self) -> Cents { @share - @paid }
 
 pub fn Account.earned(self) -> Cents { @entries.sum(it => it.promise.earned()) }
 pub fn Account.owed(self) -> Cents { @entries.sum(it => it.share) }
-pub fn Account.collected(self) -> Cents { @entries.sum(it => it.paid) }
+pub fn Account.paid(self) -> Cents { @entries.sum(it => it.paid) }
 
 pub fn Account.unconfirmed(self) -> Int {
   claim every db: State {
@@ -215,10 +215,10 @@ pub fn Account.standing(self, entry: Entry) -> Standing {
 }
 
 // Only a bill is ever `part_paid`. A sponsor is `due` until nothing is left.
-pub fn standing_of(unconfirmed: Int, owed: Cents, collected: Cents) -> Standing {
+pub fn standing_of(unconfirmed: Int, owed: Cents, paid: Cents) -> Standing {
   if unconfirmed > 0 { return :waiting }
   if owed == 0 { return :nothing_owed }
-  if collected == owed { :collected } else { :due }
+  if paid == owed { :collected } else { :due }
 }
 
 pub fn Account.entry(self, pledge_id: Str) -> Entry {

@@ -161,9 +161,9 @@ fn summary_of(db: State, user: User, account: Account, is_listed_twice: Bool = f
     cap: account.cap,
     earned: account.earned(),
     owed: account.owed(),
-    collected: account.collected(),
+    collected: account.paid(),
     unconfirmed: account.unconfirmed(),
-    standing: ledger.standing_of(account.unconfirmed(), account.owed(), account.collected()),
+    standing: ledger.standing_of(account.unconfirmed(), account.owed(), account.paid()),
     doubts,
   }
 }

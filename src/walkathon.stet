@@ -50,7 +50,7 @@ export query totals(_user: User, db: State) -> Totals {
     laps: db.counts.all().values().sum(count => Int(count.laps)),
     sponsors: accounts.size,
     pledged: accounts.sum(it => it.owed()),
-    collected: accounts.sum(it => it.collected()),
+    collected: accounts.sum(it => it.paid()),
     is_final: not accounts.is_empty() and accounts.all(it => it.unconfirmed() == 0),
   }
 }
