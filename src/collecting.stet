@@ -13,6 +13,7 @@ import ./model
 import ./rules
 import ./settled
 import ./state { Part, Payment, Pledge, Slip, Sponsor, Stamp, State }
+import ./stated
 
 // Which of a sponsor's bills a payment is for. `own` is all those in the user's own account, and
 // names any one of them.
@@ -105,11 +106,11 @@ fn checked_payment(
 ) -> Payment {
   claim if succeeds { is_as_tendered(db, user, result, seen.value, tender) }
   claim if succeeds { fits(db, result) }
-  claim if succeeds { 0 <= result.gift() <= 1_000_000 }
+  claim if succeeds { 0 <= result.gift() <= stated.max_gift }
   claim if succeeds {
     every id, _ in result.parts {
       db.pledges.row(id) is some(pledge)
-        and (user.role >= 5 or db.family_of(pledge.walker_id) == user.id)
+        and (user.role >= stated.organizer_rank or db.family_of(pledge.walker_id) == user.id)
     }
   }
 
@@ -170,7 +171,7 @@ fn check_balance(seen: Seen<Balance>, left: [Cents]) {
 }
 
 fn check_amount(amount: Cents, left: Cents) {
-  claim succeeds == (amount <= left + 1_000_000)
+  claim succeeds == (amount <= left + stated.max_gift)
 
   most = left + max_gift
   if amount > most {

@@ -82,7 +82,7 @@ pub spec fn may_record(db: State, user: User, seen: Seen<Balance>, tender: Tende
   may_pay = match bills {
     :one(id) => db.pledges.row(id) is some(pledge) and access.may_see(db, user, pledge.walker_id)
     :own(id) => db.pledges.row(id) is some(pledge) and db.family_of(pledge.walker_id) == user.id
-    :all(_) => user.role >= 5
+    :all(_) => user.role >= stated.organizer_rank
   }
 
   rules.is_linked(db)
@@ -90,7 +90,7 @@ pub spec fn may_record(db: State, user: User, seen: Seen<Balance>, tender: Tende
     and model.has_final_counts(db, sponsor_key)
     and left == bills.pledge_ids(db, user, sponsor_key).map(id => model.left_on(db, id))
     and left.sum() > 0
-    and tender.amount.units <= left.sum() + 1_000_000
+    and tender.amount.units <= left.sum() + stated.max_gift
     and (tender.amount.units <= left.sum()
       or tender.is_gift_meant
       or bills.are_all(db, user, sponsor_key))

@@ -11,6 +11,7 @@ import ./account
 import ./model
 import ./roles { is_marshal }
 import ./state { Count, Fate, State, Walker }
+import ./stated
 
 pub type Stage = not_counted | counting | confirmed
 

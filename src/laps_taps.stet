@@ -13,20 +13,15 @@ export mutation add_one(user: User, edit db: State, walker_id: Text, tap_id: Tap
   spec adds_lap = earlier is none
     and may_count(old db, user, walker_id)
     and not (old db).is_confirmed(walker_id)
-    and so_far < 300
+    and so_far < stated.max_laps
+  spec is_too_late = is_marshal_of(old db, user, walker_id) and (old db).is_confirmed(walker_id)
 
   // However often a tap is sent, it gets the same answer, and only the first changes anything.
   claim if succeeds { db.taps.row((user.id, tap_id)) == result }
   claim if earlier is some(fate) { succeeds and result == fate and identical(db, old db) }
 
-  // A count that's confirmed or at 300 gets such an answer too.
-  claim if may_count(old db, user, walker_id)
-      or (is_marshal(user.role)
-        and (old db).family_of(walker_id) is some(family)
-        and family != user.id
-        and (old db).is_confirmed(walker_id)) {
-    succeeds
-  }
+  // A count that's confirmed or at the limit gets such an answer too.
+  claim if may_count(old db, user, walker_id) or is_too_late { succeeds }
 
   claim if earlier is none { (succeeds and result is :counted) == adds_lap }
   claim if adds_lap {
@@ -54,10 +49,12 @@ export mutation add_one(user: User, edit db: State, walker_id: Text, tap_id: Tap
 
 // ## What `add_one` claims
 
-// Whether rules 6 and 7 let this user change the walker's count.
+// Whether rule 7 lets this user count the walker, who has to be in another account.
+spec fn is_marshal_of(db: State, user: User, id: Str) -> Bool {
+  is_marshal(user.role) and db.family_of(id) is some(family) and family != user.id
+}
+
+// Whether rule 6 does too.
 pub spec fn may_count(db: State, user: User, id: Str) -> Bool {
-  is_marshal(user.role)
-    and db.family_of(id) is some(family)
-    and family != user.id
-    and not db.has_paying_sponsor(id)
+  is_marshal_of(db, user, id) and not db.has_paying_sponsor(id)
 }

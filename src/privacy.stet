@@ -10,10 +10,8 @@ import ./rules
 import ./school_code
 import ./sponsors
 import ./state { State }
+import ./stated { marshal_rank, organizer_rank }
 import ./treasury
-
-const marshal_rank = 1
-const organizer_rank = 5
 
 type Outcome<T, E> = replied(T) | refused(E)
 

@@ -1,5 +1,6 @@
 // Each account has one role, which is saved as its rank (`user.role`). An export that takes `Staff`
 // in place of `User` is only for organizers.
+import ./stated
 
 pub type Role = family | marshal | organizer
 
@@ -16,13 +17,13 @@ pub fn with_rank(rank: Int) -> Role {
 
 // An organizer is a marshal too.
 pub fn is_marshal(rank: Int) -> Bool {
-  claim result == (rank >= 1)  // Accounts are saved with these numbers, so they're written out.
+  claim result == (rank >= stated.marshal_rank)
 
   rank >= Role.marshal.rank()
 }
 
 pub fn is_organizer(rank: Int) -> Bool {
-  claim result == (rank >= 5)
+  claim result == (rank >= stated.organizer_rank)
 
   rank >= Role.organizer.rank()
 }

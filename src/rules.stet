@@ -3,6 +3,7 @@ import server/private_rows
 import ./ledger
 import ./roles { is_marshal, is_organizer }
 import ./state { Payment, Pledge, Stamp, State }
+import ./stated
 
 // Whoever is making the change, and when.
 pub data Actor { id: Text, rank: Int, now: Moment }
@@ -165,7 +166,7 @@ pub fn within_shares(before: State, after: State) -> Bool {
 }
 
 pub fn gifts_in_range(before: State, after: State) -> Bool {
-  all_new_payments(before, after, payment => 0 <= payment.gift() <= 1_000_000)
+  all_new_payments(before, after, payment => 0 <= payment.gift() <= stated.max_gift)
 }
 
 pub fn paid_pledges_stay(before: State, after: State) -> Bool {

@@ -8,6 +8,7 @@ import ./access
 import ./pledges { Written }
 import ./spelling
 import ./state { State, Walker }
+import ./stated
 
 const max_walkers = 40
 
@@ -28,7 +29,7 @@ fn Profile.to_walker(self) -> Walker {
 // Rule 14.
 pub spec fn is_let_in(db: State, user: User, typed_code: Text?) -> Bool {
   saved = db.school_code else return true
-  user.role >= 1
+  user.role >= stated.marshal_rank
     or (any id: Text { db.walkers.row(id)?.owner == user.id })
     or (typed_code is some(typed) and saved == state.for_organizers(spelling.plain_code(typed)))
 }
@@ -47,7 +48,8 @@ export mutation add(
   school_code: Text? = none,
 ) -> Text {
   claim if succeeds { is_let_in(old db, user, school_code) } else { identical(db, old db) }
-  claim if is_let_in(old db, user, school_code) and access.own_walkers(old db, user).size < 40 {
+  claim if is_let_in(old db, user, school_code)
+      and access.own_walkers(old db, user).size < stated.max_walkers {
     succeeds
   }
 
