@@ -2,29 +2,29 @@
 // `upgrade` couldn't do it, since a payment needs the walker's family and the sponsor's name.
 import server/private_rows { Private }
 import server/rules { no_caller }
-import ./state { Collection, Part, Payment, Slip, Stamp, State, database }
+import ./state { OldMark, Part, Payment, Slip, Stamp, State, database }
 
 // The store limits the size of a change. If a start is cut short, the next one does the rest.
 const marks_per_change = 5_000
 
 pub fn convert() {
-  var marks = database.state().collections.all().to_list()
+  var marks = database.state().old_marks.all().to_list()
   marks.sort_by(row => row.1.at)  // so that the payments' ids are in order of time
   for batch in marks.chunks(marks_per_change) {
     database.change(no_caller(), (db, tx) => {
-      spec marks_before = db.collections.size()
+      spec marks_before = db.old_marks.size()
       for done, (key, _) in batch {
-        invariant db.collections.size() == marks_before - done
+        invariant db.old_marks.size() == marks_before - done
 
-        mark = db.collections.get(key) else panic("only this removes a mark")
+        mark = db.old_marks.get(key) else panic("only this removes a mark")
         db.payments.insert(tx.new_id(), payment_for(db, key.1, mark))
-        db.collections.remove(key)
+        db.old_marks.remove(key)
       }
     })
   }
 }
 
-pub fn payment_for(db: State, pledge_id: Str, mark: Collection) -> Payment {
+pub fn payment_for(db: State, pledge_id: Str, mark: OldMark) -> Payment {
   claim result.slip.owner == state.organizers
     or result.slip.owner == db.pledges.row(pledge_id)?.sponsor.owner
 

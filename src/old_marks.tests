@@ -8,6 +8,6 @@ test "a mark keeps its amount, time and name, and is received if it's another ac
     held_by("ann")
   }
 
-  expect payment_for(sample(), "for mia", Collection { amount: 200, at, marker_id })
+  expect payment_for(sample(), "for mia", OldMark { amount: 200, at, marker_id })
     == Payment { ..expected, method: :other, recorder_id: marker_id, recorded_at: at }
 }

@@ -88,11 +88,11 @@ pub fn billed_sponsors_are_closed(before: State, after: State, actor: Actor) -> 
 
 // No mark is left by the time that requests are served, so none of those can pass for this.
 pub fn is_converting_marks(before: State, after: State, actor: Actor) -> Bool {
-  actor.id == "" and after.collections.size() < before.collections.size()
+  actor.id == "" and after.old_marks.size() < before.old_marks.size()
 }
 
 pub fn no_more_marks(before: State, after: State) -> Bool {
-  after.collections.all_changes(before.collections, (_, _, _) => false)
+  after.old_marks.all_changes(before.old_marks, (_, _, _) => false)
 }
 
 fn all_new_payments(before: State, after: State, rule: fn(Payment) -> Bool) -> Bool {

@@ -71,8 +71,8 @@ fn reach(stage: Stage, admin: TestClient, family: TestClient) -> Text {
   if stage.is_confirmed { confirm_laps(admin, mia, 10) }
   if stage is :due or stage.has_paid { confirm_laps(admin, sam, 30) }
   if stage.has_paid {
-    marker = if stage is :paid_to_mia { family } else { admin }
-    try_it(:collect, marker, admin, if stage is :paid_to_sam { sam } else { mia })
+    recorder = if stage is :paid_to_mia { family } else { admin }
+    try_it(:collect, recorder, admin, if stage is :paid_to_sam { sam } else { mia })
   }
 
   mia

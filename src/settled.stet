@@ -21,7 +21,9 @@ spec fn is_rightly_paid(db: State, sponsor_key: Str, id: Str) -> Bool {
     and paid_for(db, id) <= owed_for(db, id)
 }
 
-pub spec fn is_payable(db: State, sponsor_key: Str, id: Str, amount: Int) -> Bool {
+// Whether the sponsor's counts are all confirmed, and this bill of theirs is for `amount`. It may
+// have been paid.
+pub spec fn is_final_bill(db: State, sponsor_key: Str, id: Str, amount: Int) -> Bool {
   db.pledges.row(id)?.sponsor_key == sponsor_key
     and model.has_final_counts(db, sponsor_key)
     and amount == owed_for(db, id)
@@ -106,7 +108,7 @@ proof fn stays_rightly_paid(before: State, after: State, payment_id: Text, id: T
 
   // Otherwise its share is the same, and it can only have lost payments.
   prove is_rightly_paid(before, sponsor_key, id)
-  stays_payable(before, after, sponsor_key, id, owed_for(before, id))
+  an_untouched_bill_stays(before, after, sponsor_key, id, owed_for(before, id))
   fewer_pay_no_more(standing, payments_from(before, sponsor_key), id)
 }
 
@@ -137,19 +139,25 @@ pub proof fn a_final_bill_stays(
   id: Str,
   amount: Int,
 ) {
-  require respects_final_bills(before, after) and is_payable(before, sponsor_key, id, amount)
-  claim is_payable(after, sponsor_key, id, amount)
+  require respects_final_bills(before, after) and is_final_bill(before, sponsor_key, id, amount)
+  claim is_final_bill(after, sponsor_key, id, amount)
 
-  stays_payable(before, after, sponsor_key, id, amount)
+  an_untouched_bill_stays(before, after, sponsor_key, id, amount)
 }
 
-proof fn stays_payable(before: State, after: State, sponsor_key: Str, id: Str, amount: Int) {
-  spec was_payable = is_payable(before, sponsor_key, id, amount)
-  claim if was_payable and is_untouched(before, after, sponsor_key) {
-    is_payable(after, sponsor_key, id, amount)
+proof fn an_untouched_bill_stays(
+  before: State,
+  after: State,
+  sponsor_key: Str,
+  id: Str,
+  amount: Int,
+) {
+  spec was_final = is_final_bill(before, sponsor_key, id, amount)
+  claim if was_final and is_untouched(before, after, sponsor_key) {
+    is_final_bill(after, sponsor_key, id, amount)
   }
 
-  if not (was_payable and is_untouched(before, after, sponsor_key)) { return }
+  if not (was_final and is_untouched(before, after, sponsor_key)) { return }
   (was, now) = (pledges_from(before, sponsor_key), pledges_from(after, sponsor_key))
 
   // Both lists have the same rows, in order of id, so they're equal.

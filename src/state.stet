@@ -110,7 +110,7 @@ pub PaymentIndexes is store.Indexes<Text, Payment> {
 
 // How a bill was marked collected before there were payments. `marker_id` is the account that
 // marked it. It's none if it was saved before those were kept.
-pub data Collection { amount: Cents, at: Moment, marker_id: Text? = none }
+pub data OldMark { amount: Cents, at: Moment, marker_id: Text? = none }
 
 pub type State {
   pub walkathon: Walkathon = Walkathon {},
@@ -138,10 +138,12 @@ pub type State {
   pub payments: store.Table<Text, Payment, store.InMemory, PaymentIndexes> = store.Table(),
 
   // By sponsor key and pledge id. It's empty once a start has turned these into payments.
-  pub collections: store.Table<(Text, Text), Collection> = store.Table(),
+  pub old_marks: store.Table<(Text, Text), OldMark> = store.Table(),
 }
 
-pub State is store.Tables
+pub State is store.Tables {
+  old_marks as "collections"  // Earlier releases saved the marks under this name.
+}
 
 // The rules and the mutations share these lookups, so only their own claims would notice a mistake
 // in one.
@@ -225,7 +227,7 @@ pub State is saved_state.Stored {
       taps: _,
       pledges: _,
       payments: _,
-      collections: _,
+      old_marks: _,
     } = after
 
     actor = rules.Actor { id: tx.user_id, rank: tx.role, now: tx.now }

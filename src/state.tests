@@ -135,17 +135,17 @@ fn after_paying(payment: Payment) -> State {
 }
 
 test "nothing is marked without a payment" {
-  mark = Collection { amount: 500, at: Moment.epoch() }
+  mark = OldMark { amount: 500, at: Moment.epoch() }
   expect not all_confirmed()
-    .allows("olga", :organizer, db => db.collections.put(("gran", "for mia"), mark))
+    .allows("olga", :organizer, db => db.old_marks.put(("gran", "for mia"), mark))
 }
 
 test "only a start turns a mark into a payment, which can't overpay its bill" {
   (user_id, part) = (each("", "olga"), each(500, 501))
   var marked = all_confirmed()
-  marked.collections.put(("gran", "for mia"), Collection { amount: 500, at: Moment.epoch() })
+  marked.old_marks.put(("gran", "for mia"), OldMark { amount: 500, at: Moment.epoch() })
   is_allowed = marked.allows(user_id, :organizer, db => {
-    db.collections.remove(("gran", "for mia"))
+    db.old_marks.remove(("gran", "for mia"))
     db.payments.put("first", held_by("ann", part))
   })
 

@@ -1,3 +1,3 @@
 #!/bin/sh
-# Starts the built server, fills one account to its limits, and checks the totals and their speed.
+# Starts the built server, and taps and confirms a class of 400 walkers.
 exec node "$(dirname "$0")/largest_class/run.mjs" "$PROGRAM"
