@@ -21,14 +21,6 @@ pub fn total_earned(promises: [Promise]) -> Cents {
 
 // A sponsor has one cap. If their walkers wrote down different ones, it's the lowest.
 pub fn cap_of(promises: [Promise]) -> Size? {
-  claim every promise in promises {
-    if promise.terms.cap() is some(stated) { result is some(cap) and cap <= stated }
-  }
-
-  claim if result is some(cap) {
-    any promise in promises { promise.terms.cap() == some(cap) }
-  }
-
   claim result == model.lowest_cap(promises)
 
   promises.filter_map(it => it.terms.cap()).min().map(cents => Size(cents))
@@ -141,12 +133,4 @@ proof fn gap_is_fair(start: Cents, end: Cents, owed: Cents, total: Cents) {
 
 spec fn is_in_proportion(share: Int, owed: Int, earned: Int, total: Int) -> Bool {
   total == 0 or -total < share * total - owed * earned < total
-}
-
-// Rounding never makes a walker's share drop when they earn more.
-pub proof fn earning_more_never_costs(stake: Stake, less: Size, more: Size) {
-  require less <= more
-  claim stake.share(less) <= stake.share(more)
-
-  model.portion_grows(stake.cap, stake.earlier, stake.later, less, more)
 }

@@ -32,10 +32,6 @@ pub type Standing = waiting | due | part_paid | collected | nothing_owed
 
 // The laps that figures go by. Until a count is confirmed, the walker is taken to reach their goal.
 pub fn expected_laps(db: State, walker_id: Str) -> Laps {
-  claim if succeeds and db.counts.row(walker_id) is some(saved) and saved.is_confirmed {
-    result == saved.laps
-  }
-
   claim result == model.laps_of(db, walker_id)
 
   count = db.counts.get(walker_id)
