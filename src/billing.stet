@@ -1,10 +1,13 @@
 // A bill, which is one walker's share of what a sponsor owes, as the screens show it.
 import ../share/money { Cents }
-import ./ledger { Account, Standing }
+import ./ledger { Account, Entry }
 import ./model
 import ./state { State }
 
-pub data Bill { pledge_id: Text, amount: Cents, paid: Cents, left: Cents, standing: Standing }
+// A bill is `waiting` until all of its sponsor's walkers have confirmed counts.
+pub type BillStanding = waiting | due | part_paid | collected | nothing_owed
+
+pub data Bill { pledge_id: Text, amount: Cents, paid: Cents, left: Cents, standing: BillStanding }
 
 pub spec fn Bill.is_true_to(self, db: State) -> Bool {
   pledge = db.pledges.row(@pledge_id) else return false
@@ -41,6 +44,13 @@ pub fn bill_of(account: Account, pledge_id: Str) -> Bill {
     amount: entry.share,
     paid: entry.paid,
     left: entry.left(),
-    standing: account.standing(entry),
+    standing: standing_of(account, entry),
   }
+}
+
+pub fn standing_of(account: Account, entry: Entry) -> BillStanding {
+  if account.unconfirmed() > 0 { return :waiting }
+  if entry.share == 0 { return :nothing_owed }
+  if entry.left() == 0 { return :collected }
+  if entry.paid == 0 { :due } else { :part_paid }
 }

@@ -1,6 +1,7 @@
 import tasks
 import server/scenarios { kill, start }
 import ../share/money { Dollars }
+import ./billing { BillStanding }
 import ./helpers/accounts { joined }
 import ./helpers/requests {
   add_pledge, add_walker, change_pledge, from_sponsor, pay, pay_up, per_lap, remove_pledge,
@@ -8,7 +9,6 @@ import ./helpers/requests {
 }
 import ./helpers/schools { School, after_the_walk, after_three_payments, grans_bills, small_school }
 import ./laps
-import ./ledger { Standing }
 import ./main { play }
 import ./payments
 import ./pledges
@@ -223,7 +223,7 @@ test "of a collection and a recount that race, just one happens" with scenarios 
       })
 
       expect replies.count(reply => reply.status() == 200) == 1
-      expected: Standing = if replies[0].status() == 200 { :collected } else { :waiting }
+      expected: BillStanding = if replies[0].status() == 200 { :collected } else { :waiting }
       expect school.line("Mia", "Gran").bill.standing == expected
     })
   })

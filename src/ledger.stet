@@ -27,9 +27,6 @@ pub data Account {
   payments: List<(Text, Payment)>,
 }
 
-// A promise is `waiting` until all of its sponsor's walkers have confirmed counts.
-pub type Standing = waiting | due | part_paid | collected | nothing_owed
-
 // The laps that figures go by. Until a count is confirmed, the walker is taken to reach their goal.
 pub fn expected_laps(db: State, walker_id: Str) -> Laps {
   claim result == model.laps_of(db, walker_id)
@@ -203,18 +200,6 @@ pub fn Account.unconfirmed(self) -> Int {
   }
 
   @entries.count(it => not it.is_confirmed)
-}
-
-pub fn Account.standing(self, entry: Entry) -> Standing {
-  standing = standing_of(@unconfirmed(), entry.share, entry.paid)
-  if standing is :due and entry.paid != 0 { :part_paid } else { standing }
-}
-
-// Only a bill is ever `part_paid`. A sponsor is `due` until nothing is left.
-pub fn standing_of(unconfirmed: Int, owed: Cents, paid: Cents) -> Standing {
-  if unconfirmed > 0 { return :waiting }
-  if owed == 0 { return :nothing_owed }
-  if paid == owed { :collected } else { :due }
 }
 
 pub fn Account.entry(self, pledge_id: Str) -> Entry {

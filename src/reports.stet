@@ -5,7 +5,7 @@ import server/backend { User }
 import ../share/money { Cents, Dollars }
 import ./access
 import ./account
-import ./ledger { Standing }
+import ./billing { BillStanding }
 import ./state { State }
 
 // What's `raised` is either collected, due, or still waiting for a count.
@@ -70,7 +70,7 @@ export query spreadsheet(user: User, db: State) -> Text {
         Dollars.units(entry.share).text(),
         Dollars.units(entry.paid).text(),
         Dollars.units(entry.left()).text(),
-        status_of(sponsors_account.standing(entry)),
+        status_of(billing.standing_of(sponsors_account, entry)),
       ])
     }
   }
@@ -79,7 +79,7 @@ export query spreadsheet(user: User, db: State) -> Text {
   "\u{feff}{sheet.take_text()}"
 }
 
-table status_of(standing: Standing) -> Str {
+table status_of(standing: BillStanding) -> Str {
   :waiting      => "Estimate"
   :due          => "To collect"
   :part_paid    => "Part paid"

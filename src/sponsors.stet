@@ -9,7 +9,7 @@ import ./access
 import ./billing { Bill }
 import ./caps { Promise }
 import ./contacts
-import ./ledger { Account, Standing }
+import ./ledger { Account }
 import ./model
 import ./payments { Credit }
 import ./spelling
@@ -17,6 +17,9 @@ import ./state { Sponsor, State }
 
 // Something that the organizer should ask the sponsor about.
 pub type Doubt = caps_differ | listed_twice | uneven_split
+
+// A sponsor is `due` until nothing is left on any of their bills, however much they've paid.
+pub type SponsorStanding = waiting | due | collected | nothing_owed
 
 pub data Summary {
   sponsor_key: Text,
@@ -28,7 +31,7 @@ pub data Summary {
   owed: Cents,
   collected: Cents,
   unconfirmed: Int,
-  standing: Standing,
+  standing: SponsorStanding,
   doubts: List<Doubt>,
 }
 
@@ -163,9 +166,16 @@ fn summary_of(db: State, user: User, account: Account, is_listed_twice: Bool = f
     owed: account.owed(),
     collected: account.paid(),
     unconfirmed: account.unconfirmed(),
-    standing: ledger.standing_of(account.unconfirmed(), account.owed(), account.paid()),
+    standing: standing_of(account),
     doubts,
   }
+}
+
+fn standing_of(account: Account) -> SponsorStanding {
+  if account.unconfirmed() > 0 { return :waiting }
+  owed = account.owed()
+  if owed == 0 { return :nothing_owed }
+  if account.paid() == owed { :collected } else { :due }
 }
 
 // A flat sum names no cap, so it disagrees only with one that cuts it.

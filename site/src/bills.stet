@@ -3,12 +3,11 @@ import calls
 import locale
 import widgets/dialog
 import ../../share/money { dollars }
-import ../../src/billing { Bill }
-import ../../src/ledger { Standing }
+import ../../src/billing { Bill, BillStanding }
 import ../../src/payments { Credit, Receipt }
 import ./wording { is_payable }
 
-pub view StandingBadge(standing: Standing, unconfirmed: Int) {
+pub view StandingBadge(standing: BillStanding, unconfirmed: Int) {
   match standing {
     :waiting => <span class="badge">"Waiting for {unconfirmed.with_noun("count", "counts")}"</span>
     :due => <span class="badge warning">"To collect"</span>

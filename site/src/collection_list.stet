@@ -5,14 +5,14 @@ import extra/data_table { Query, column }
 import widgets/toasts
 import ../../share/money { Cents, dollars }
 import ../../share/terms { max_pledges }
+import ../../src/billing { BillStanding }
 import ../../src/books { Book, Line }
 import ../../src/collecting { Balance, OwnBill }
-import ../../src/ledger { Standing }
 import ./bills { Credits, PayButton, StandingBadge }
 import ./payment_dialog { Choice, PaymentDialog, one_bill }
 import ./wording { cap_note, is_payable, laps_text, names_text, to_collect }
 
-data Row { line: Line, name: Text, amount: Cents, standing: Standing }
+data Row { line: Line, name: Text, amount: Cents, standing: BillStanding }
 
 Row is fields.Fields
 

@@ -2,8 +2,9 @@
 import icons { Icon }
 import extra/data_table { DataTable, FilterOption, Query, column }
 import ../../share/money { dollars }
+import ../../src/billing { BillStanding }
 import ../../src/collecting { Balance }
-import ../../src/sponsors { Doubt, Portion, Statement, Summary }
+import ../../src/sponsors { Doubt, Portion, SponsorStanding, Statement, Summary }
 import ./bills { Credits, PayButton, StandingBadge }
 import ./layout { Shell }
 import ./paging
@@ -16,16 +17,25 @@ table label_of(doubt: Doubt) -> Str {
   :uneven_split => "Uneven split?"
 }
 
-// Only a bill can be part paid.
-const standings: List<FilterOption> = [
-  FilterOption { value: "waiting", label: "Waiting" },
-  FilterOption { value: "due", label: "Due" },
-  FilterOption { value: "collected", label: "Collected" },
-  FilterOption { value: "nothing_owed", label: "Nothing owed" },
-]
+table filter_label_of(standing: SponsorStanding) -> Str {
+  :waiting      => "Waiting"
+  :due          => "Due"
+  :collected    => "Collected"
+  :nothing_owed => "Nothing owed"
+}
+
+// A sponsor has the badge that a bill would.
+table badge_of(standing: SponsorStanding) -> BillStanding {
+  :waiting      => :waiting
+  :due          => :due
+  :collected    => :collected
+  :nothing_owed => :nothing_owed
+}
 
 view SponsorsScreen() at "/sponsors" in Shell {
   live everyone = await Server.sponsors.list()
+  live standings =
+    SponsorStanding.all.map(it => FilterOption { value: it.name, label: filter_label_of(it) })
   live doubts = Doubt.all.map(it => FilterOption { value: it.name, label: label_of(it) })
   live columns = [
     column("name", "Sponsor", also_shows: ["contact"]),
@@ -33,7 +43,7 @@ view SponsorsScreen() at "/sponsors" in Shell {
     column("cap", "Cap", cell_class: "wide-only", searchable: false),
     column("owed", "Owes", searchable: false),
     column("collected", "Collected", searchable: false),
-    column("standing", "Status", options: standings),
+    column("standing", "Status", options: @standings),
     column("doubts", "To check", options: @doubts, cell_class: "card-top"),
   ]
   live table = data_table.table(@everyone, it => it.sponsor_key, @columns, default_sort: "name")
@@ -56,7 +66,10 @@ view SponsorsScreen() at "/sponsors" in Shell {
         "cap" => "{cap_text(sponsor)}"
         "owed" => <strong>{dollars(sponsor.owed)}</strong>
         "collected" => "{dollars(sponsor.collected)}"
-        "standing" => <StandingBadge standing={sponsor.standing} unconfirmed={sponsor.unconfirmed}/>
+        "standing" => <StandingBadge
+          standing={badge_of(sponsor.standing)}
+          unconfirmed={sponsor.unconfirmed}
+        />
         else => <span class="row">
           for doubt in sponsor.doubts key doubt {
             <span class="badge danger">{label_of(doubt)}</span>
