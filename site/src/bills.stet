@@ -5,7 +5,7 @@ import widgets/dialog
 import ../../share/money { dollars }
 import ../../src/billing { Bill, BillStanding }
 import ../../src/payments { Credit, Receipt }
-import ./wording { is_payable }
+import ./sums { is_payable }
 
 pub view StandingBadge(standing: BillStanding, unconfirmed: Int) {
   match standing {

@@ -10,7 +10,8 @@ import ../../src/books { Book, Line }
 import ../../src/collecting { Balance, OwnBill }
 import ./bills { Credits, PayButton, StandingBadge }
 import ./payment_dialog { Choice, PaymentDialog, one_bill }
-import ./wording { cap_note, is_payable, laps_text, names_text, to_collect }
+import ./sums { bills_in, is_payable, to_collect }
+import ./wording { cap_note, first_three_names_text, laps_text }
 
 data Row { line: Line, name: Text, amount: Cents, standing: BillStanding }
 
@@ -40,7 +41,7 @@ pub view CollectionList(book: Book) {
   var paying_id: Text? = none
 
   <dl class="stats">
-    <div><dt>"To collect"</dt><dd>{dollars(to_collect(book))}</dd></div>
+    <div><dt>"To collect"</dt><dd>{dollars(to_collect(bills_in(book)))}</dd></div>
     <div><dt>"Collected"</dt><dd>{dollars(book.lines.sum(it => it.bill.paid))}</dd></div>
     <div><dt>"Waiting for counts"</dt><dd>{dollars(@waiting)}</dd></div>
   </dl>
@@ -95,7 +96,7 @@ view BillDialog(walker: Str, line: Line, on.close) {
 fn together(pledge_id: Str, own_bills: [OwnBill]) -> Choice? {
   if own_bills.size < 2 { return none }
   Choice {
-    walkers: names_text(own_bills.map(it => it.walker)),
+    walkers: first_three_names_text(own_bills.map(it => it.walker)),
     balance: Balance { bills: :own(pledge_id), left: own_bills.map(it => it.left) },
   }
 }

@@ -8,10 +8,12 @@ import ../../src/treasury
 import ../../src/walkathon
 import ../../src/walkers
 import ./banner { Banner }
+import ./count_status { CountStatus }
 import ./layout { Shell }
 import ./school_code_panel { SchoolCodePanel }
+import ./sums { bills_in, to_collect, total_of }
 import ./walker_dialogs { NewWalkerDialog }
-import ./wording { CountStatus, laps_text, to_collect, total_of }
+import ./wording { laps_text }
 
 view HomeScreen() at "/" in Shell {
   live me = await Server.account.me()
@@ -48,7 +50,7 @@ view HomeScreen() at "/" in Shell {
 
 view WalkerCard(book: Book) {
   live sponsors = book.lines.size.with_noun("sponsor", "sponsors")
-  live due = to_collect(book)
+  live due = to_collect(bills_in(book))
 
   <a class="card walker" href="/walkers/{book.walker_id}">
     <div class="who">

@@ -8,7 +8,7 @@ import ../../src/treasury { Holder, Listing }
 import ./bills { VoidButton }
 import ./layout { Shell }
 import ./paging
-import ./wording { names_text }
+import ./wording { first_three_names_text }
 
 view PaymentsScreen() at "/payments" in Shell {
   live overview = await Server.treasury.overview()
@@ -56,7 +56,7 @@ view Holders(holders: List<Holder>) {
     view cell(holder, field) {
       match field {
         "name" => <span class="two-lines">
-          <b>{holder.name}</b><small>{names_text(holder.walkers)}</small>
+          <b>{holder.name}</b><small>{first_three_names_text(holder.walkers)}</small>
         </span>
         "holding.count" => "{holder.holding.count.with_commas()}"
         "holding.total" => <strong>{dollars(holder.holding.total)}</strong>

@@ -9,7 +9,7 @@ import ./bills { Credits, PayButton, StandingBadge }
 import ./layout { Shell }
 import ./paging
 import ./payment_dialog { Choice, PaymentDialog, one_bill }
-import ./wording { is_payable }
+import ./sums
 
 table label_of(doubt: Doubt) -> Str {
   :caps_differ  => "Caps differ"
@@ -85,7 +85,7 @@ fn cap_text(sponsor: Summary) -> Text { sponsor.cap.map(cap => dollars(cap)) els
 view StatementScreen(sponsor_key: Text) at "/sponsors/{sponsor_key}" in Shell {
   live statement = await Server.sponsors.statement(sponsor_key)
   live sponsor = @statement.summary
-  live to_collect = @statement.portions.filter(it => is_payable(it.bill)).sum(it => it.bill.left)
+  live to_collect = sums.to_collect(@statement.portions.map(it => it.bill))
   var is_paying = false
 
   <title>{@sponsor.name}</title>

@@ -4,11 +4,12 @@ import widgets/tabs
 import ../../src/books
 import ../../src/forecast
 import ./collection_list { CollectionList }
+import ./count_status { CountStatus }
 import ./layout { Shell }
 import ./one_more_lap { OneMoreLap }
 import ./pledge_list { PledgeList }
 import ./walker_dialogs { EditWalkerDialog }
-import ./wording { CountStatus, laps_text }
+import ./wording { laps_text }
 
 type Part = promises | collection
 
