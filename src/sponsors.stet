@@ -1,18 +1,16 @@
 // The organizer's view of each sponsor, across all the walkers whom they back.
 import calls
 import fields
-import unicode
 import server/backend { User }
 import ../share/money { Cents }
 import ../share/terms { Terms }
 import ./access
 import ./billing { Bill }
 import ./caps { Promise }
-import ./contacts
 import ./ledger { Account }
+import ./listed_twice { Mention }
 import ./model
 import ./payments { Credit }
-import ./spelling
 import ./state { Sponsor, State }
 
 // Something that the organizer should ask the sponsor about.
@@ -59,23 +57,27 @@ export query list(user: User, db: State) -> List<Summary> {
   }
 
   accounts = access.all_accounts(db, user)
-  endings = phone_endings(db, user, accounts)
-  aliases = accounts.map(account => aliases_of(db, user, account, endings))
-  var uses = Map<Text, Int>()
-  for theirs in aliases {
-    for alias in theirs { uses.get_or_insert(alias, 0) += 1 }
-  }
-
+  doubled = listed_twice.rows_in(mentions_in(db, user, accounts))
   var summaries = List<Summary>()
-  for at, account in accounts {
+  for row, account in accounts {
     invariant every summary in summaries { summary.flags_any_cut(db) }
     invariant every summary in summaries { summary.flags_just_uneven(db) }
 
-    is_listed_twice = aliases[at].any(alias => uses.get(alias) != 1)
-    summaries.push(summary_of(db, user, account, is_listed_twice: is_listed_twice))
+    summaries.push(summary_of(db, user, account, is_listed_twice: doubled.has(row)))
   }
 
   summaries
+}
+
+fn mentions_in(db: State, user: User, accounts: [Account]) -> List<Mention> {
+  var mentions = List<Mention>()
+  for row, account in accounts {
+    for entry in account.entries {
+      mentions.push(Mention { row, sponsor: access.pledge(db, user, entry.pledge_id).1 })
+    }
+  }
+
+  mentions
 }
 
 // If a walker loses money to a cap that isn't on their own promise, the organizer is told.
@@ -112,7 +114,10 @@ export query statement(user: User, db: State, sponsor_key: Text) -> Statement {
 
   account = access.account(db, user, sponsor_key)
   if account.entries.is_empty() { fail calls.not_found("That sponsor has no promises now.") }
-  Statement { summary: summary_of(db, user, account), portions: portions_of(db, user, account) }
+
+  // By the rule in NOTES.md, a statement never says "Listed twice?". Only the list does.
+  summary = summary_of(db, user, account, is_listed_twice: false)
+  Statement { summary, portions: portions_of(db, user, account) }
 }
 
 fn portions_of(db: State, user: User, account: Account) -> List<Portion> {
@@ -143,7 +148,7 @@ fn portions_of(db: State, user: User, account: Account) -> List<Portion> {
 }
 
 // A sponsor goes by the name on their first promise.
-fn summary_of(db: State, user: User, account: Account, is_listed_twice: Bool = false) -> Summary {
+fn summary_of(db: State, user: User, account: Account, is_listed_twice: Bool) -> Summary {
   claim if succeeds {
     result.sponsor_key == account.sponsor_key and result.owed == account.entries.sum(it => it.share)
   }
@@ -207,38 +212,4 @@ fn has_one_rate(promises: [Promise]) -> Bool {
 
   :per_lap(first) = promises[0].terms else return false
   promises.all(it => it.terms is :per_lap(deal) and deal.rate == first.rate)
-}
-
-// The last eight digits of every phone number that's been entered.
-fn phone_endings(db: State, user: User, accounts: [Account]) -> Set<Text> {
-  var endings = Set<Text>()
-  for account in accounts {
-    for entry in account.entries {
-      (_, sponsor) = access.pledge(db, user, entry.pledge_id)
-      if contacts.digit_runs(sponsor.contact).last() is some(ending) { endings.add(ending) }
-    }
-  }
-
-  endings
-}
-
-// Someone who gave one family an email address and another a phone number has two caps. Only full
-// names are compared, since half of the school has a sponsor called Grandma.
-fn aliases_of(db: State, user: User, account: Account, endings: Set<Text>) -> Set<Text> {
-  var aliases = Set<Text>()
-  for entry in account.entries {
-    (_, sponsor) = access.pledge(db, user, entry.pledge_id)
-    name = unicode.name_key(spelling.tidy(sponsor.name))
-    if name.has(' ') { aliases.add(name) }
-
-    // An earlier release may have saved this contact under another key.
-    if contacts.sponsor_key(sponsor.contact) is some(key) { aliases.add(key) }
-
-    // A number has its own ending, so it shares this alias with any other that has those digits.
-    for run in contacts.digit_runs(sponsor.contact) {
-      if endings.has(run) { aliases.add(run) }
-    }
-  }
-
-  aliases
 }

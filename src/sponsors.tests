@@ -1,6 +1,7 @@
 import server/private_rows { Private }
 import server/scenarios { TestClient }
 import ./books
+import ./contacts
 import ./helpers/accounts { joined, signed_in }
 import ./helpers/requests {
   add_pledge, add_walker, balance_of, confirm_laps, enter_laps, pay_up, per_lap, remove_pledge,
@@ -20,14 +21,13 @@ table Name  | typed: Str     | person: Str? {
 
 type Mailbox = Int where 0 <= it <= 3
 
-data Mention { name: Name, mailbox: Mailbox }
+data Naming { name: Name, mailbox: Mailbox }
 
-test "a sponsor is flagged just when a full name of theirs is another's too" (
-  mentions: [Mention; 5],
-) with scenarios {
+test "a sponsor is flagged just when a full name of theirs is another's too" (namings: [Naming; 5])
+    with scenarios {
   play(() => {
     admin = signed_in("admin")
-    for it in mentions {
+    for it in namings {
       details = Details {
         name: it.name.typed,
         contact: "{it.mailbox}@example.org",
@@ -38,10 +38,10 @@ test "a sponsor is flagged just when a full name of theirs is another's too" (
     }
 
     for summary in admin.send(Server.sponsors.list()) {
-      theirs = mentions.filter(it => summary.contact == "{it.mailbox}@example.org")
+      theirs = namings.filter(it => summary.contact == "{it.mailbox}@example.org")
       has_namesake = theirs.any(own => {
         own.name.person is not none
-          and mentions.any(it => it.mailbox != own.mailbox and it.name.person == own.name.person)
+          and namings.any(it => it.mailbox != own.mailbox and it.name.person == own.name.person)
       })
 
       expect summary.doubts.has(:listed_twice) == has_namesake
@@ -120,10 +120,15 @@ test "a sponsor is flagged just when one phone number ends with eight digits of 
   })
 }
 
-test "a number that an earlier release saved under another key is still recognized" {
+// A number's digits would flag it anyway, so the address shows that today's keys are compared.
+test "a contact that an earlier release saved under another key is still recognized" {
+  (earlier, later) = each<(Text, Text)>(
+    ("+61 412 345 678", "+61 412 345 678"),
+    ("gran@example.org", "Gran@Example.org"),
+  )
   var db = State {}
-  sponsor = Private("ann", Sponsor { name: "Gran", contact: "+61 412 345 678" })
-  for id in ["old", "new"] {
+  for (id, contact) in [("old", earlier), ("new", later)] {
+    sponsor = Private("ann", Sponsor { name: "Gran", contact })
     db.walkers.insert(id, Private("ann", Walker {
       name: "A child",
       class_name: "3B",
@@ -133,8 +138,8 @@ test "a number that an earlier release saved under another key is still recogniz
     db.pledges.insert(id, Pledge { walker_id: id, sponsor_key: id, sponsor, terms: :flat(5.00) })
   }
 
-  aliases = ledger.all_accounts(db).map(it => aliases_of(db, backend.fake_user("ann"), it, Set()))
-  expect aliases[0].size == 1 and aliases[0] == aliases[1]
+  mentions = mentions_in(db, backend.fake_user("ann"), ledger.all_accounts(db))
+  expect listed_twice.rows_in(mentions) == Set.of([0, 1])
 }
 
 // Gran backs Ann's Mia, who walks 20 laps, and Leo, who is Bo's unless they're siblings.
