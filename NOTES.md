@@ -65,7 +65,7 @@ Walkers and promises
 - Removing a walker removes their promises. Once they have a count, only an organizer from another family can remove them, and not while it's confirmed.
 
 Sponsors
-- A sponsor is one email address, in any case, or one phone number with its area code, and goes by the name on their first promise. The promise form says to use the contact that they gave their other walkers. A promise is matched when it's saved, and never again by an upgrade. Numbers match by their last ten digits as they're dialed at home, so +61 412 345 678 is 0412 345 678. A country's code needs a + or an exit code such as 00, and isn't itself compared. The sponsors' list says "Listed twice?" of two sponsors if, in any spelling that's been entered for them:
+- A sponsor is one email address, in any case, or one phone number with its area code, and goes by the name on their first promise. So two people who share a contact share a cap. The promise form says to use the contact that they gave their other walkers. A promise is matched when it's saved, and never again by an upgrade. Numbers match by their last ten digits as they're dialed at home, so +61 412 345 678 is 0412 345 678. A country's code needs a + or an exit code such as 00, and isn't itself compared. The sponsors' list says "Listed twice?" of two sponsors if, in any spelling that's been entered for them:
   - they share a name of two or more words;
   - they share a contact, which an earlier release matched in another way; or
   - the last eight digits of one's phone number appear in a row in the other's.
@@ -86,7 +86,7 @@ The lap desk
 - The desk shows who confirmed each count.
 - +1 can be tapped whatever the network does. A lap waits until the server has answered for it, and meanwhile the desk shows how many are waiting for each walker, and says to keep it open. That desk can't enter that walker's total or confirm them, singly or with their class. Other desks know nothing of it, and can.
 - A waiting lap is refused if, when it arrives, the count is confirmed or at 300, the walker has been removed or the marshal has lost that role. A notice then names the walker, how many laps weren't counted and why, and stays until it's dismissed. Reopening the count doesn't bring them back. If the session has ended, laps wait for the marshal to sign in again.
-- "Confirm class" is offered when the Class filter has just one class, and takes in all of it, whatever the page, the search or the Status filter. If only the person's own walkers are left, the desk says so in place of the button. The question gives the number of walkers and their laps in all, and names those who are "Not counted" and those who are left for another marshal. After a refusal it's asked again with the new figures, unless nobody is left to confirm. Afterward, the desk says how many were confirmed.
+- "Confirm class" is offered when the Class filter has just one class, with a walker whom this person can confirm. It takes in the whole class, whatever the page, the search or the Status filter. If only the person's own walkers are left, the desk says so in place of the button. The question gives the number of walkers and their laps in all, and names those who are "Not counted" and those who are left for another marshal. After a refusal it's asked again with the new figures, unless nobody is left to confirm. Afterward, the desk says how many were confirmed.
 
 Payments
 - A payment is for one bill, for all of a sponsor's bills in the recorder's own account or, by an organizer, for all of a sponsor's bills. It's by cash, check or other, and may have a note of up to 60 characters.
