@@ -287,7 +287,7 @@ proof fn share_grows(db: State, id: Str, fewer: Laps, more: Laps) {
 }
 
 // The earlier promises' part of the cap can only shrink, and so can the later ones'.
-proof fn portion_grows(cap: Int?, earlier: Int, later: Int, less: Int, more: Int) {
+pub proof fn portion_grows(cap: Int?, earlier: Int, later: Int, less: Int, more: Int) {
   require (cap else 0) >= 0 and earlier >= 0 and later >= 0 and 0 <= less <= more
   claim portion(cap, earlier, less, later) <= portion(cap, earlier, more, later)
 
