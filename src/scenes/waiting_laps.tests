@@ -276,18 +276,18 @@ fn laps_in(lines: [Text], name: Str) -> Int {
     .sum(it => it.cut(' ').0.to_int() else panic("no number"))
 }
 
-// A tap whose reply is on its way may be both counted and waiting.
+// A tap whose reply is on its way may be both counted and waiting. The desk goes on sending while
+// the server is asked, so what's waiting is read first. Otherwise a tap could slip between the two.
 fn Track.expect_taps(self, tapped: [Text]) {
+  waiting = @waiting()
   laps = @laps()
   for (name, counted) in [("Mia", laps[0] - 24), ("Sam", laps[1] - 15)] {
     settled = counted + laps_in(@notices(), name)
-    expect settled <= tapped.count(it => it == name) <= settled + laps_in(@waiting(), name)
+    expect settled <= tapped.count(it => it == name) <= settled + laps_in(waiting, name)
   }
 }
 
-test "each tap is counted once, or is shown as waiting or not counted" (steps: [Step; 10])
-    with scenarios, test_tabs {
-  set_time_limit(5m)
+fn play_steps(steps: [Step]) {
   play(() => {
     track = Track()
     var tapped = List<Text>()
@@ -320,4 +320,15 @@ test "each tap is counted once, or is shown as waiting or not counted" (steps: [
     track.expect_taps(tapped)
     expect not track.notices().any(it => it.contains("Sam"))
   })
+}
+
+test "each tap is counted once, or is shown as waiting or not counted" (steps: [Step; 10])
+    with scenarios, test_tabs {
+  set_time_limit(5m)
+  play_steps(steps)
+}
+
+// Sam's tap is sent and answered just as the test is reading the server's counts.
+test "a tap that's queued behind a late reply is counted" with scenarios, test_tabs {
+  play_steps([:tap_on(:late_reply), :tap_sam] + List.filled(8, Step.tap_mia))
 }
