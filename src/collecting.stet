@@ -105,7 +105,10 @@ fn checked_payment(
   tender: Tender,
 ) -> Payment {
   claim if succeeds { is_as_tendered(db, user, result, seen.value, tender) }
-  claim if succeeds { fits(db, result) and model.has_final_counts(db, result.sponsor_key) }
+  claim if succeeds {
+    fits(db, result) and model.has_final_counts(db, result.sponsor_key)
+  }
+
   claim if succeeds { 0 <= result.gift() <= stated.max_gift }
   claim if succeeds {
     every id, _ in result.parts {
